@@ -1,0 +1,29 @@
+const nairobi: Str = embed "../demo/nairobi.json"
+
+test "the demo's network is read" {
+  network = json.decode_strict<Network>(nairobi)
+  expect network.kiosk("ngara").reserve == 10_000
+  expect network.runners.keys() == ["otieno", "wanjiru"]
+}
+
+test "a network that makes no sense is refused" {
+  (good, bad) = each(
+    (`"reserve": 20000`, `"reserve": 120000`),
+    (`"reserve": 20000`, `"reserve": -1`),
+    (`"min_trip": 2000`, `"min_trip": 0`),
+    (`"min_trip": 2000`, `"min_trip": 50001`),
+    (`"lat": -1.2833`, `"lat": 91`),
+    (`"ngara"`, `""`),
+  )
+  expect json.decode_strict<Network>(nairobi.replace(good, bad)) fails json.Error { .. }
+}
+
+test "Mombasa is 440 km from Nairobi" {
+  capital = Place { lat: -1.2864, lon: 36.8172 }
+  expect 435.0 < capital.km_to(Place { lat: -4.0435, lon: 39.6682 }) < 445.0
+  expect capital.km_to(capital) == 0.0
+}
+
+test "no two places are more than half the earth apart" (a: Place, b: Place) {
+  expect 0.0 <= a.km_to(b) <= 20_016.0
+}
