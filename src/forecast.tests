@@ -1,0 +1,49 @@
+import ./network { Place }
+
+// The middle is 50,000 and the cushion is 30,000.
+fn forecast(cash: Int, pace: Int = 0, incoming: Int = 0, outgoing: Int = 0) -> Forecast {
+  kiosk = Kiosk { place: Place { lat: 0.0, lon: 0.0 }, reserve: 10_000, ceiling: 90_000 }
+  Forecast { kiosk, cash, outgoing, incoming, pace, age: 0s, horizon: 1h }
+}
+
+test "a kiosk lasts until it reaches its reserve or its ceiling" {
+  expect forecast(40_000, pace: -60_000).lasts() == 30m
+  expect forecast(40_000, pace: 25_000).lasts() == 2h
+  expect forecast(40_000).lasts() is none
+  expect forecast(each(9999, 90_001), pace: each(-5, 0, 5)).lasts() == 0s
+}
+
+test "trade goes on after the last report" {
+  aged = Forecast { ..forecast(40_000, pace: -30_000), age: 20m }
+  expect aged.lasts() == 40m
+  expect aged.shortfall() == 10_000
+}
+
+test "a kiosk that stays within its bounds needs nothing" {
+  steady = forecast(each(10_000, 50_000, 90_000))
+  expect steady.wanted() == 0 and steady.spare() == 0
+}
+
+test "a kiosk is topped up before it runs short, as far as it has room" {
+  expect forecast(25_000, pace: -20_000).wanted() == 45_000
+  expect forecast(80_000, pace: -200_000).wanted() == 10_000
+}
+
+test "a kiosk below its reserve is short, even if deposits are coming" {
+  expect forecast(2000, pace: 100_000).wanted() == 28_000
+  expect forecast(2000, pace: 100_000).spare() == 0
+}
+
+test "cash on its way counts against a shortage" {
+  expect forecast(2000, incoming: 3000).shortfall() == 5000
+  expect forecast(2000, incoming: 3000).wanted() == 45_000
+  expect forecast(2000, incoming: 8000).wanted() == 0
+}
+
+test "a kiosk spares only what's in the till and not yet promised" {
+  expect forecast(120_000).spare() == 70_000
+  expect forecast(120_000, outgoing: 20_000).spare() == 50_000
+  expect forecast(120_000, pace: -50_000).spare() == 20_000
+  expect forecast(35_000, pace: 100_000).spare() == 5000
+  expect forecast(5000, incoming: 200_000).spare() == 0
+}
