@@ -1,0 +1,201 @@
+// The books: each kiosk's cash, and the trips that are open. The dispatcher chooses what to do, but
+// can only do it through these methods, so the claims on Ledger hold whatever it chooses.
+import ./activity { Activity, Totals }
+import ./network { Name, Network, Shillings }
+import ./trips { Event, Reason, Trip, TripId }
+
+// A kiosk gets an account with its first report.
+pub data Account {
+  activity: Activity,
+  moved: Int = 0,            // what runners have brought, less what they've taken
+  is_doubted: Bool = false,  // Its newest report contradicts the earlier ones.
+}
+
+pub fn Account.cash(self) -> Int { @activity.latest.net() + @moved }
+
+pub type Ledger {
+  pub readonly network: Network,
+  pub readonly accounts: Map<Name, Account> = Map(),
+  pub readonly trips: Map<TripId, Trip> = Map(),
+  next_id: TripId = 1,
+  events: List<Event> = [],
+}
+  // A kiosk that's being asked for cash keeps its reserve, even if all of its pickups happen.
+  claim every _, trip in @trips {
+    if trip.is_requested() { @can_give(trip.giver, 0) }
+  }
+  // No trip is over the carrying limit.
+  claim every _, trip in @trips { trip.amount <= @network.carry_limit }
+  // No trip gets past asking until both owners have agreed.
+  claim every _, trip in @trips {
+    trip.stage is :asking or (trip.giver_agreed and trip.receiver_agreed)
+  }
+  // An id is never used again, so a late answer can't be taken for another trip's.
+  claim every id, _ in @trips { id < @next_id }
+
+// Whether a kiosk keeps its reserve if it gives up this much more.
+pub spec fn Ledger.can_give(self, name: Name, amount: Int) -> Bool {
+  @network.kiosks.get(name) is some(kiosk)
+    and @accounts.get(name) is some(account)
+    and account.activity.latest.taken_in
+        - account.activity.latest.paid_out
+        + account.moved
+        - uncollected(@trips, name)
+        - amount
+      >= kiosk.reserve
+}
+
+pub spec fn uncollected(open: Map<TripId, Trip>, giver: Name) -> Int {
+  open.values().sum(trip => if trip.giver == giver and trip.stage is not :carrying(_) {
+    trip.amount
+  } else {
+    0
+  })
+}
+
+pub spec fn on_its_way(open: Map<TripId, Trip>, receiver: Name) -> Int {
+  open.values().sum(trip => if trip.receiver == receiver and trip.stage is not :recalled(_) {
+    trip.amount
+  } else {
+    0
+  })
+}
+
+// Why a message was ignored.
+pub table Rejection | message: LogLine {
+  unknown_kiosk     | "that kiosk isn't in the network"
+  old_report        | "a later report has already come"
+  totals_fell       | "a running total went down, so the kiosk is left out until that's mended"
+  unknown_trip      | "that trip isn't open"
+  not_yours         | "the sender has no part in that trip"
+  too_late          | "the cash has already been picked up, or the trip recalled"
+}
+
+pub fn Ledger.new(take network: Network) -> Ledger { Ledger { network } }
+
+pub fn Ledger.trip(self, id: TripId) -> Trip { @trips.get(id) else panic("the trip is open") }
+
+// What's set aside in a kiosk's till. That includes a recalled trip's cash, which may be gone.
+pub fn Ledger.outgoing(self, kiosk: Name) -> Int {
+  claim result == uncollected(@trips, kiosk)
+
+  var total = 0
+  for _, trip in @trips {
+    if trip.giver == kiosk and trip.stage is not :carrying(_) { total += trip.amount }
+  }
+
+  total
+}
+
+// Cash counts as on its way from the moment that it's offered.
+pub fn Ledger.incoming(self, kiosk: Name) -> Int {
+  claim result == on_its_way(@trips, kiosk)
+
+  var total = 0
+  for _, trip in @trips {
+    if trip.receiver == kiosk and trip.stage is not :recalled(_) { total += trip.amount }
+  }
+
+  total
+}
+
+// Returns what has happened to trips since the last call.
+pub fn Ledger.take_events(edit self) -> List<Event> { replace(edit @events, []) }
+
+// Records a kiosk's report, and calls off the pickups that it can no longer afford.
+pub fn Ledger.report(edit self, name: Name, totals: Totals, now: Moment) {
+  // The kiosk's cash is what it reported, along with what runners have moved.
+  claim if succeeds {
+    @accounts.get(name) is some(account)
+      and account.activity.latest.taken_in == totals.taken_in
+      and account.activity.latest.paid_out == totals.paid_out
+      and account.moved == ((old @accounts).get(name)?.moved else 0)
+  }
+
+  reserve = @network.kiosks.get(name)?.reserve else fail Rejection.unknown_kiosk
+  var account = @accounts.get(name) else Account { activity: Activity.new(totals) }
+  if not totals.can_follow(account.activity.latest) {
+    if totals.at <= account.activity.latest.at { fail Rejection.old_report }
+    @accounts[name] = Account { ..account, is_doubted: true }
+    fail Rejection.totals_fell
+  }
+
+  account.activity.add(totals)
+  account.is_doubted = false
+  while account.cash() - @outgoing(name) < reserve {
+    id = @easiest_to_call_off(name) else break
+    @call_off(id, :giver_needs_cash, now)
+  }
+
+  @accounts[name] = account
+}
+
+// Chooses a trip with no runner if there is one, and the newest of those.
+fn Ledger.easiest_to_call_off(self, giver: Name) -> TripId? {
+  claim match result {
+    some(id) => @trips.get(id) is some(trip) and trip.is_requested()
+    none => every _, trip in @trips { not (trip.giver == giver and trip.is_requested()) }
+  }
+
+  requested =
+    @trips.entry_list().filter(entry => entry.value.giver == giver and entry.value.is_requested())
+  requested.max_by(entry => (entry.value.stage is not :assigned(_), entry.key))?.key
+}
+
+// Opens a trip, and asks its two owners.
+pub fn Ledger.offer(edit self, giver: Name, receiver: Name, amount: Shillings, now: Moment) {
+  proved require amount <= @network.carry_limit
+  proved require @can_give(giver, amount)
+
+  trip = Trip { giver, receiver, amount, since: now }
+  @trips[@next_id] = trip
+  @events.push(Event { change: :offered, id: @next_id, trip })
+  @next_id += 1
+}
+
+pub fn Ledger.accept(edit self, id: TripId, kiosk: Name, now: Moment) {
+  // An owner agrees only for their own side.
+  claim if (old @trips).get(id) is some(was) {
+    @trips.get(id) is some(trip)
+      and trip.giver_agreed == (was.giver_agreed or kiosk == was.giver)
+      and trip.receiver_agreed == (was.receiver_agreed or kiosk == was.receiver)
+  }
+
+  var trip = @owners_trip(id, kiosk)
+  if kiosk == trip.giver { trip.giver_agreed = true }
+  if kiosk == trip.receiver { trip.receiver_agreed = true }
+  if trip.stage is :asking and trip.giver_agreed and trip.receiver_agreed {
+    trip = Trip { ..trip, stage: :waiting, since: now }
+    @events.push(Event { change: :agreed, id, trip })
+  }
+
+  @trips[id] = trip
+}
+
+// An owner may refuse, even after agreeing, until the cash has been picked up.
+pub fn Ledger.refuse(edit self, id: TripId, kiosk: Name, now: Moment) {
+  if not @owners_trip(id, kiosk).is_requested() { fail Rejection.too_late }
+  @call_off(id, :refused, now)
+}
+
+pub fn Ledger.owners_trip(self, id: TripId, kiosk: Name) -> Trip {
+  trip = @trips.get(id) else fail Rejection.unknown_trip
+  if kiosk != trip.giver and kiosk != trip.receiver { fail Rejection.not_yours }
+  trip
+}
+
+// A trip that has a runner stays open until that runner says whether they have the cash, since the
+// recall may cross with the pickup.
+pub fn Ledger.call_off(edit self, id: TripId, reason: Reason, now: Moment) {
+  require @trips.get(id) is some(open) and open.is_requested()
+
+  var trip = @trip(id)
+  if trip.stage is :assigned(runner) {
+    trip = Trip { ..trip, stage: :recalled(runner), since: now }
+    @trips[id] = trip
+    @events.push(Event { change: :recalled, id, trip, reason })
+  } else {
+    @trips.swap_remove(id)
+    @events.push(Event { change: :canceled, id, trip, reason })
+  }
+}

@@ -1,0 +1,81 @@
+import ./fixtures { minute, town }
+import ./trips { Change }
+
+const start = Moment.epoch()
+
+// Kiosk a has 100,000, and has been asked to send 30,000 to b, as trip 1.
+fn with_offer() -> Ledger {
+  var ledger = Ledger.new(town())
+  ledger.report("a", Totals { at: start, taken_in: 100_000, paid_out: 0 }, start)
+  ledger.report("b", Totals { at: start, taken_in: 0, paid_out: 0 }, start)
+  ledger.offer("a", "b", 30_000, start)
+  expect ledger.changes() == [(1, :offered)]
+  ledger
+}
+
+fn Ledger.changes(edit self) -> List<(TripId, Change)> {
+  @take_events().map(event => (event.id, event.change))
+}
+
+fn Ledger.cash(self, kiosk: Name) -> Int? { @accounts.get(kiosk)?.cash() }
+
+fn Ledger.a_has_paid_out(edit self, paid_out: Shillings, at: Int = 1) {
+  @report("a", Totals { at: minute(at), taken_in: 100_000, paid_out }, minute(at))
+}
+
+test "a trip needs both of its owners to agree, and nobody else can" {
+  var ledger = with_offer()
+  (first, second) = each(("a", "b"), ("b", "a"))
+  ledger.accept(1, first, start)
+  ledger.accept(1, first, start)
+  expect ledger.accept(1, "c", start) fails :not_yours
+  expect ledger.changes() == []
+  ledger.accept(1, second, start)
+  ledger.accept(1, second, start)
+  expect ledger.changes() == [(1, :agreed)]
+}
+
+test "a refusal frees the cash, and a late yes doesn't bring the trip back" {
+  var ledger = with_offer()
+  expect ledger.outgoing("a") == 30_000 and ledger.incoming("b") == 30_000
+  expect ledger.refuse(1, "c", start) fails :not_yours
+  ledger.refuse(1, each("a", "b"), start)
+  expect ledger.changes() == [(1, :canceled)]
+  expect ledger.outgoing("a") == 0 and ledger.incoming("b") == 0
+  expect ledger.accept(1, "a", start) fails :unknown_trip
+}
+
+test "a report calls off just the pickups that would break the reserve" {
+  var ledger = with_offer()
+  ledger.offer("a", "b", 20_000, start)
+  expect ledger.changes() == [(2, :offered)]
+  ledger.a_has_paid_out(40_000)
+  expect ledger.changes() == []
+  ledger.a_has_paid_out(40_001)
+  expect ledger.changes() == [(2, :canceled)]
+  ledger.a_has_paid_out(60_001)
+  expect ledger.changes() == [(1, :canceled)]
+}
+
+test "a report that's repeated, overtaken or a stranger's changes no cash" {
+  var ledger = with_offer()
+  ledger.a_has_paid_out(9000, at: 5)
+  ledger.a_has_paid_out(9000, at: 5)
+  expect ledger.a_has_paid_out(1000, at: 4) fails :old_report
+  expect ledger.report(
+    "z",
+    Totals { at: start, taken_in: 1, paid_out: 0 },
+    start,
+  ) fails :unknown_kiosk
+  expect ledger.cash("a") == 91_000 and ledger.cash("z") is none
+  expect ledger.accounts.get("a")?.is_doubted == false
+}
+
+test "a kiosk whose totals go down is doubted until they recover" {
+  var ledger = with_offer()
+  ledger.a_has_paid_out(9000, at: 5)
+  expect ledger.a_has_paid_out(0, at: 6) fails :totals_fell
+  expect ledger.accounts.get("a")?.is_doubted == true
+  ledger.a_has_paid_out(9000, at: 7)
+  expect ledger.accounts.get("a")?.is_doubted == false
+}

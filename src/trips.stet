@@ -1,0 +1,57 @@
+// A trip takes cash from a kiosk that has too much to one that has too little.
+import ./network { Name, Shillings }
+
+pub type TripId = Int
+
+pub type Stage =
+  | asking          // One owner or both have yet to answer.
+  | waiting         // Both have agreed, and it needs a runner.
+  | assigned(Name)  // This runner is going to pick up the cash.
+  | recalled(Name)  // It's called off, but this runner may already have picked up the cash.
+  | carrying(Name)  // This runner has the cash.
+
+pub data Trip {
+  giver: Name,
+  receiver: Name,
+  amount: Shillings,
+  stage: Stage = :asking,
+  since: Moment,  // when the stage's time limit began
+  giver_agreed: Bool = false,
+  receiver_agreed: Bool = false,
+}
+
+pub fn Trip.runner(self) -> Name? {
+  match @stage {
+    :asking | :waiting => none
+    :assigned(runner) | :recalled(runner) | :carrying(runner) => runner
+  }
+}
+
+// Whether the giver is still being asked for this cash.
+pub fn Trip.is_requested(self) -> Bool { @stage is :asking | :waiting | :assigned(_) }
+
+// Why a trip was called off.
+pub type Reason =
+  | refused
+  | no_answer
+  | no_runner
+  | no_pickup
+  | giver_needs_cash
+  | no_longer_needed
+  | kiosk_silent
+
+pub type Change =
+  | offered
+  | agreed
+  | assigned
+  | declined
+  | picked_up
+  | overdue
+  | delivered
+  | returned
+  | lost
+  | recalled
+  | canceled
+
+// Something that a trip's owners and runner have to be told.
+pub data Event { change: Change, id: TripId, trip: Trip, reason: Reason? = none }
