@@ -2,7 +2,7 @@
 // can only do it through these methods, so the claims on Ledger hold whatever it chooses.
 import ./activity { Activity, Totals }
 import ./network { Name, Network, Shillings }
-import ./trips { Event, Reason, Trip, TripId }
+import ./trips { Change, Event, Reason, Trip, TripId }
 
 // A kiosk gets an account with its first report.
 pub data Account {
@@ -17,6 +17,7 @@ pub type Ledger {
   pub readonly network: Network,
   pub readonly accounts: Map<Name, Account> = Map(),
   pub readonly trips: Map<TripId, Trip> = Map(),
+  pub readonly lost: Int = 0,
   next_id: TripId = 1,
   events: List<Event> = [],
 }
@@ -24,8 +25,11 @@ pub type Ledger {
   claim every _, trip in @trips {
     if trip.is_requested() { @can_give(trip.giver, 0) }
   }
-  // No trip is over the carrying limit.
+  // No trip is over the carrying limit, and nor is all that one runner has been assigned.
   claim every _, trip in @trips { trip.amount <= @network.carry_limit }
+  claim every runner: Name { load(@trips, runner) <= @network.carry_limit }
+  // What has left the kiosks, and not reached one, is with a runner or was reported lost.
+  claim @accounts.values().sum(account => account.moved) + carried(@trips) + @lost == 0
   // No trip gets past asking until both owners have agreed.
   claim every _, trip in @trips {
     trip.stage is :asking or (trip.giver_agreed and trip.receiver_agreed)
@@ -59,6 +63,24 @@ pub spec fn on_its_way(open: Map<TripId, Trip>, receiver: Name) -> Int {
   } else {
     0
   })
+}
+
+spec fn load(open: Map<TripId, Trip>, runner: Name) -> Int {
+  open.values().sum(trip => match trip.stage {
+    :assigned(name) | :recalled(name) | :carrying(name) if name == runner => trip.amount
+    else => 0
+  })
+}
+
+spec fn carried(open: Map<TripId, Trip>) -> Int {
+  open.values().sum(trip => if trip.stage is :carrying(_) { trip.amount } else { 0 })
+}
+
+// Where the cash that a runner picked up has gone.
+pub table Outcome | change: Change {
+  delivered       | :delivered
+  returned        | :returned
+  lost            | :lost
 }
 
 // Why a message was ignored.
@@ -198,4 +220,77 @@ pub fn Ledger.call_off(edit self, id: TripId, reason: Reason, now: Moment) {
     @trips.swap_remove(id)
     @events.push(Event { change: :canceled, id, trip, reason })
   }
+}
+
+pub fn Ledger.is_free(self, runner: Name) -> Bool {
+  @trips.all((_, trip) => trip.runner() != runner)
+}
+
+pub fn Ledger.assign(edit self, id: TripId, runner: Name, now: Moment) {
+  require @trips.get(id)?.stage == :waiting
+  require @is_free(runner)
+
+  trip = Trip { ..@trip(id), stage: :assigned(runner), since: now }
+  @trips[id] = trip
+  @events.push(Event { change: :assigned, id, trip })
+}
+
+// The runner hasn't picked up the cash, and won't. That's also how they confirm a recall.
+pub fn Ledger.decline(edit self, id: TripId, runner: Name, now: Moment) {
+  trip = @runners_trip(id, runner)
+  if trip.stage is :carrying(_) { fail Rejection.too_late }
+  if trip.stage is :assigned(_) {
+    @trips[id] = Trip { ..trip, stage: :waiting, since: now }
+    @events.push(Event { change: :declined, id, trip })
+  } else {
+    @trips.swap_remove(id)
+    @events.push(Event { change: :canceled, id, trip })
+  }
+}
+
+// A pickup is believed even after a recall, because the cash has moved.
+pub fn Ledger.pick_up(edit self, id: TripId, runner: Name, now: Moment) {
+  claim succeeds == ((old @trips).get(id) is some(was) and was.runner() == runner)
+  claim if succeeds { @trips.get(id)?.stage == :carrying(runner) }
+
+  was = @runners_trip(id, runner)
+  if was.stage is :carrying(_) { return }
+  trip = Trip { ..was, stage: :carrying(runner), since: now }
+  move_cash(edit @accounts, trip.giver, -trip.amount)
+  @trips[id] = trip
+  @events.push(Event { change: :picked_up, id, trip })
+}
+
+pub fn Ledger.finish(edit self, id: TripId, runner: Name, outcome: Outcome, now: Moment) {
+  // The trip is closed, so its cash can't be credited twice.
+  claim if succeeds { not @trips.has(id) }
+
+  @pick_up(id, runner, now)  // The message that confirmed the pickup may have gone astray.
+  trip = @trip(id)
+  match outcome {
+    :delivered => move_cash(edit @accounts, trip.receiver, trip.amount)
+    :returned => move_cash(edit @accounts, trip.giver, trip.amount)
+    :lost => @lost += trip.amount
+  }
+
+  @trips.swap_remove(id)
+  @events.push(Event { change: outcome.change, id, trip })
+}
+
+fn Ledger.runners_trip(self, id: TripId, runner: Name) -> Trip {
+  trip = @trips.get(id) else fail Rejection.unknown_trip
+  if trip.runner() != runner { fail Rejection.not_yours }
+  trip
+}
+
+// Raises the alarm about a late runner, and starts the trip's time limit again.
+pub fn Ledger.mark_overdue(edit self, id: TripId, now: Moment) {
+  trip = Trip { ..@trip(id), since: now }
+  @trips[id] = trip
+  @events.push(Event { change: :overdue, id, trip })
+}
+
+fn move_cash(edit accounts: Map<Name, Account>, kiosk: Name, amount: Int) {
+  edit account = accounts.get(kiosk) else panic("a kiosk reports before it's offered a trip")
+  account.moved += amount
 }

@@ -1,5 +1,4 @@
 import ./fixtures { minute, town }
-import ./trips { Change }
 
 const start = Moment.epoch()
 
@@ -78,4 +77,80 @@ test "a kiosk whose totals go down is doubted until they recover" {
   expect ledger.accounts.get("a")?.is_doubted == true
   ledger.a_has_paid_out(9000, at: 7)
   expect ledger.accounts.get("a")?.is_doubted == false
+}
+
+// Both owners have agreed to trip 1, and Ann has been sent for the cash.
+fn with_runner() -> Ledger {
+  var ledger = with_offer()
+  ledger.accept(1, "a", start)
+  ledger.accept(1, "b", start)
+  ledger.assign(1, "ann", start)
+  expect ledger.changes() == [(1, :agreed), (1, :assigned)]
+  ledger
+}
+
+test "cash moves once at the pickup, and once at the delivery" {
+  var ledger = with_runner()
+  ledger.pick_up(1, "ann", start)
+  ledger.pick_up(1, "ann", start)
+  expect ledger.cash("a") == 70_000 and ledger.outgoing("a") == 0
+  expect ledger.cash("b") == 0 and ledger.incoming("b") == 30_000
+  ledger.finish(1, "ann", :delivered, start)
+  expect ledger.finish(1, "ann", :delivered, start) fails :unknown_trip
+  expect ledger.cash("b") == 30_000 and ledger.incoming("b") == 0
+  expect ledger.changes() == [(1, :picked_up), (1, :delivered)]
+  expect ledger.is_free("ann")
+}
+
+test "each outcome implies the pickup, and says where the cash went" {
+  (outcome, a, b, lost) = each(
+    (Outcome.delivered, 70_000, 30_000, 0),
+    (Outcome.returned, 100_000, 0, 0),
+    (Outcome.lost, 70_000, 0, 30_000),
+  )
+  var ledger = with_runner()
+  ledger.finish(1, "ann", outcome, start)
+  expect ledger.cash("a") == a and ledger.cash("b") == b and ledger.lost == lost
+}
+
+test "a report that crosses with a pickup doesn't bring the cash back" {
+  var ledger = with_runner()
+  ledger.pick_up(1, "ann", minute(5))
+  ledger.a_has_paid_out(1000, at: each(4, 6))
+  expect ledger.cash("a") == 69_000
+}
+
+test "only a trip's own runner speaks for it" {
+  var ledger = with_runner()
+  expect ledger.pick_up(1, "ben", start) fails :not_yours
+  expect ledger.decline(1, "ben", start) fails :not_yours
+  expect ledger.finish(1, "ben", :lost, start) fails :not_yours
+  expect ledger.changes() == []
+}
+
+test "nobody can back out once the cash has been picked up" {
+  var ledger = with_runner()
+  ledger.pick_up(1, "ann", start)
+  expect ledger.decline(1, "ann", start) fails :too_late
+  expect ledger.refuse(1, "b", start) fails :too_late
+}
+
+test "a trip that one runner declines waits for another" {
+  var ledger = with_runner()
+  ledger.decline(1, "ann", start)
+  expect ledger.trip(1).stage == :waiting and ledger.is_free("ann")
+}
+
+test "a recalled trip holds its cash and its runner until the runner answers" {
+  var ledger = with_runner()
+  ledger.a_has_paid_out(65_000)
+  expect ledger.changes() == [(1, :recalled)]
+  expect ledger.outgoing("a") == 30_000 and ledger.incoming("b") == 0 and not ledger.is_free("ann")
+  if each(true, false) {
+    ledger.decline(1, "ann", start)
+    expect ledger.cash("a") == 35_000 and ledger.trips.is_empty()
+  } else {
+    ledger.pick_up(1, "ann", start)
+    expect ledger.cash("a") == 5000 and ledger.incoming("b") == 30_000
+  }
 }
