@@ -41,12 +41,18 @@ pub type Ledger {
 pub spec fn Ledger.can_give(self, name: Name, amount: Int) -> Bool {
   @network.kiosks.get(name) is some(kiosk)
     and @accounts.get(name) is some(account)
-    and account.activity.latest.taken_in
-        - account.activity.latest.paid_out
-        + account.moved
-        - uncollected(@trips, name)
-        - amount
-      >= kiosk.reserve
+    and in_till(account) - uncollected(@trips, name) - amount >= kiosk.reserve
+}
+
+// Whether a kiosk stays within its ceiling if it's sent this much more.
+pub spec fn Ledger.has_room(self, name: Name, amount: Int) -> Bool {
+  @network.kiosks.get(name) is some(kiosk)
+    and @accounts.get(name) is some(account)
+    and in_till(account) + on_its_way(@trips, name) + amount <= kiosk.ceiling
+}
+
+pub spec fn in_till(account: Account) -> Int {
+  account.activity.latest.taken_in - account.activity.latest.paid_out + account.moved
 }
 
 pub spec fn uncollected(open: Map<TripId, Trip>, giver: Name) -> Int {
@@ -142,6 +148,8 @@ pub fn Ledger.report(edit self, name: Name, totals: Totals, now: Moment) {
     fail Rejection.totals_fell
   }
 
+  // If the worker's clock has been set back, the earlier reports' times mean nothing.
+  if account.activity.latest.at > now { account.activity = Activity.new(totals) }
   account.activity.add(totals)
   account.is_doubted = false
   while account.cash() - @outgoing(name) < reserve {
@@ -168,6 +176,7 @@ fn Ledger.easiest_to_call_off(self, giver: Name) -> TripId? {
 pub fn Ledger.offer(edit self, giver: Name, receiver: Name, amount: Shillings, now: Moment) {
   proved require amount <= @network.carry_limit
   proved require @can_give(giver, amount)
+  proved require @has_room(receiver, amount)
 
   trip = Trip { giver, receiver, amount, since: now }
   @trips[@next_id] = trip
@@ -209,7 +218,7 @@ pub fn Ledger.owners_trip(self, id: TripId, kiosk: Name) -> Trip {
 // A trip that has a runner stays open until that runner says whether they have the cash, since the
 // recall may cross with the pickup.
 pub fn Ledger.call_off(edit self, id: TripId, reason: Reason, now: Moment) {
-  require @trips.get(id) is some(open) and open.is_requested()
+  proved require @trips.get(id) is some(open) and open.is_requested()
 
   var trip = @trip(id)
   if trip.stage is :assigned(runner) {
@@ -227,8 +236,8 @@ pub fn Ledger.is_free(self, runner: Name) -> Bool {
 }
 
 pub fn Ledger.assign(edit self, id: TripId, runner: Name, now: Moment) {
-  require @trips.get(id)?.stage == :waiting
-  require @is_free(runner)
+  proved require @trips.get(id)?.stage == :waiting
+  proved require @is_free(runner)
 
   trip = Trip { ..@trip(id), stage: :assigned(runner), since: now }
   @trips[id] = trip
@@ -277,7 +286,7 @@ pub fn Ledger.finish(edit self, id: TripId, runner: Name, outcome: Outcome, now:
   @events.push(Event { change: outcome.change, id, trip })
 }
 
-fn Ledger.runners_trip(self, id: TripId, runner: Name) -> Trip {
+pub fn Ledger.runners_trip(self, id: TripId, runner: Name) -> Trip {
   trip = @trips.get(id) else fail Rejection.unknown_trip
   if trip.runner() != runner { fail Rejection.not_yours }
   trip

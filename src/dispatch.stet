@@ -1,0 +1,113 @@
+// Decides which trips to make. It's given the messages and the time, and uses no ports.
+part pairing
+
+import ./activity { Totals }
+import ./forecast { Forecast }
+import ./ledger { Ledger }
+import ./messages { Message, OwnerReply, Report, RunnerReply }
+import ./network { Name, Place, Shillings }
+import ./trips { TripId }
+
+pub data Timing { horizon: Duration = 1h, silent_after: Duration = 30m, pause: Duration = 30m }
+
+// Someone who isn't to be asked again for a while.
+pub type Paused = kiosk(Name) | pair(giver: Name, receiver: Name) | runner(Name)
+
+pub type Dispatcher {
+  pub readonly ledger: Ledger,
+  timing: Timing,
+  paused_until: Map<Paused, Moment> = Map(),
+  last_stops: Map<Name, Place> = Map(),  // of the runners who have left their bases
+}
+
+pub fn Dispatcher.new(take books: Ledger, timing: Timing) -> Dispatcher {
+  Dispatcher { ledger: books, timing }
+}
+
+// Takes in one message, or fails with the reason to ignore it.
+pub fn Dispatcher.receive(edit self, message: Message, now: Moment) {
+  match message {
+    :report(report) => @record(report, now)
+    :accept(reply) => @ledger.accept(reply.trip, reply.kiosk, now)
+    :refuse(reply) => @refuse(reply, now)
+    :decline(reply) => @decline(reply, now)
+    :picked_up(reply) => @ledger.pick_up(reply.trip, reply.runner, now)
+    :delivered(reply) => @finish(reply, :delivered, now)
+    :returned(reply) => @finish(reply, :returned, now)
+    :lost(reply) => @finish(reply, :lost, now)
+  }
+}
+
+// Acts on the messages so far, and on the time that has passed.
+pub fn Dispatcher.plan(edit self, now: Moment) {
+  @paused_until.retain((_, until) => now < until)
+  @assign_runners(now)
+  @pair_kiosks(now)
+}
+
+fn Dispatcher.record(edit self, report: Report, now: Moment) {
+  // A kiosk's clock may be fast, but no report was made after it arrived.
+  at = min(report.at else now, now)
+  totals = Totals { at, taken_in: report.taken_in, paid_out: report.paid_out }
+  @ledger.report(report.kiosk, totals, now)
+}
+
+// An owner who won't give is left alone. One who won't receive is still short, so is offered
+// another partner.
+fn Dispatcher.refuse(edit self, reply: OwnerReply, now: Moment) {
+  trip = @ledger.owners_trip(reply.trip, reply.kiosk)
+  @ledger.refuse(reply.trip, reply.kiosk, now)
+  @pause(
+    if reply.kiosk == trip.giver { :kiosk(trip.giver) } else { :pair(trip.giver, trip.receiver) },
+    now,
+  )
+}
+
+// A runner who only confirms a recall hasn't turned down any work.
+fn Dispatcher.decline(edit self, reply: RunnerReply, now: Moment) {
+  was_assigned = @ledger.trips.get(reply.trip)?.stage == :assigned(reply.runner)
+  @ledger.decline(reply.trip, reply.runner, now)
+  if was_assigned { @pause(:runner(reply.runner), now) }
+}
+
+fn Dispatcher.finish(edit self, reply: RunnerReply, outcome: ledger.Outcome, now: Moment) {
+  trip = @ledger.runners_trip(reply.trip, reply.runner)
+  @ledger.finish(reply.trip, reply.runner, outcome, now)
+  @last_stops[reply.runner] =
+    @place_of(if outcome is :delivered { trip.receiver } else { trip.giver })
+}
+
+fn Dispatcher.pause(edit self, who: Paused, now: Moment) {
+  @paused_until[who] = now + @timing.pause
+}
+
+fn Dispatcher.is_paused(self, who: Paused) -> Bool { @paused_until.has(who) }
+
+fn Dispatcher.place_of(self, kiosk: Name) -> Place { @ledger.network.kiosk(kiosk).place }
+
+// Returns none for a silent kiosk, which is one with no recent report that can be trusted.
+fn Dispatcher.forecast(self, name: Name, now: Moment) -> Forecast? {
+  // It rests on the kiosk's own bounds and cash, and counts every open trip.
+  claim if result is some(outlook) {
+    @ledger.network.kiosks.get(name) is some(listed)
+      and identical(outlook.kiosk, listed)
+      and @ledger.accounts.get(name) is some(its)
+      and outlook.cash == ledger.in_till(its)
+      and outlook.outgoing == ledger.uncollected(@ledger.trips, name)
+      and outlook.incoming == ledger.on_its_way(@ledger.trips, name)
+  }
+
+  kiosk = try @ledger.network.kiosks.get(name)
+  account = try @ledger.accounts.get(name)
+  age = (now - account.activity.latest.at).abs()  // The worker's own clock may have been set back.
+  if account.is_doubted or age > @timing.silent_after { return none }
+  Forecast {
+    kiosk,
+    cash: account.cash(),
+    outgoing: @ledger.outgoing(name),
+    incoming: @ledger.incoming(name),
+    pace: account.activity.pace(),
+    age,
+    horizon: @timing.horizon,
+  }
+}

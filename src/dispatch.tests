@@ -1,0 +1,140 @@
+import ./fixtures { minute, town }
+import ./network { Network }
+
+// Each of these kiosks reports its opening cash at minute 0.
+fn opening(tills: [(Name, Shillings)], take map: Network = town()) -> Dispatcher {
+  var desk = Dispatcher.new(Ledger.new(map), Timing {})
+  for (kiosk, cash) in tills { desk.hear(0, kiosk, cash) }
+  desk
+}
+
+fn Dispatcher.hear(edit self, at: Int, kiosk: Name, taken_in: Shillings, paid_out: Shillings = 0) {
+  @receive(:report(Report { kiosk, taken_in, paid_out }), minute(at))
+}
+
+fn Dispatcher.both_accept(edit self, at: Int, id: TripId) {
+  trip = @ledger.trip(id)
+  for kiosk in [trip.giver, trip.receiver] {
+    @receive(:accept(OwnerReply { trip: id, kiosk }), minute(at))
+  }
+}
+
+// Plans at this minute, and describes what has happened to trips.
+fn Dispatcher.news(edit self, at: Int) -> List<Text> {
+  @plan(minute(at))
+  @ledger.take_events().map(event => {
+    trip = event.trip
+    var line = "{event.id} {event.change.name} {trip.giver}>{trip.receiver} {trip.amount}"
+    if trip.runner() is some(runner) { line += " {runner}" }
+    if event.reason is some(reason) { line += " {reason.name}" }
+    line
+  })
+}
+
+test "only nearby kiosks with opposite needs are paired" {
+  var desk = opening([("a", 5000), ("b", 90_000), ("far", 200_000)])
+  expect desk.news(0) == []
+  desk.hear(0, "d", 92_000)
+  expect desk.news(0) == ["1 offered d>a 42000"]
+  expect desk.news(1) == []
+}
+
+test "kiosks are paired on a forecast, while both are still within their bounds" {
+  var desk = opening([("a", 40_000), ("b", 60_000)])
+  desk.hear(20, "a", 40_000, 10_000)
+  desk.hear(20, "b", 70_000)
+  expect desk.news(20) == ["1 offered b>a 40000"]
+}
+
+test "the partner is the nearest of those that can send the most" {
+  var desk = opening([("d", 5000), ("a", 200_000), ("b", 200_000), ("c", 91_000)])
+  expect desk.news(0) == ["1 offered b>d 45000"]
+}
+
+test "the kiosk that will run short first gets the cash, and it's promised only once" {
+  var desk = opening([("a", 50_000), ("b", 15_000), ("c", 95_000)])
+  desk.hear(20, "a", 50_000, 20_000)
+  desk.hear(20, "b", 15_000, 4000)
+  expect desk.news(20) == ["1 offered c>b 45000"]
+}
+
+test "a shortage above the carrying limit takes several trips, lined up one for each runner" {
+  var desk = opening([("a", 0), ("b", 200_000)], Network { ..town(), carry_limit: 4000 })
+  expect desk.news(0) == ["1 offered b>a 4000", "2 offered b>a 4000"]
+  desk.both_accept(1, 1)
+  desk.both_accept(1, 2)
+  expect desk.news(1)[2..]
+    == ["1 assigned b>a 4000 ann", "2 assigned b>a 4000 ben", "3 offered b>a 4000"]
+  desk.both_accept(2, 3)
+  expect desk.news(2) == ["3 agreed b>a 4000"]
+  desk.receive(:delivered(RunnerReply { trip: 2, runner: "ben" }), minute(9))
+  expect desk.news(9).last() == "3 assigned b>a 4000 ben"
+}
+
+// Kiosk a is short, and has been offered b's cash as trip 1. Kiosk c could help too.
+fn with_offer() -> Dispatcher {
+  var desk = opening([("a", 5000), ("b", 100_000), ("c", 100_000)])
+  expect desk.news(0) == ["1 offered b>a 45000"]
+  desk
+}
+
+fn with_runner() -> Dispatcher {
+  var desk = with_offer()
+  desk.both_accept(0, 1)
+  expect desk.news(0) == ["1 agreed b>a 45000", "1 assigned b>a 45000 ann"]
+  desk
+}
+
+// The same three kiosks report that they've had no customers.
+fn Dispatcher.hear_no_trade(edit self, at: Int) {
+  @hear(at, "a", 5000)
+  @hear(at, "b", 100_000)
+  @hear(at, "c", 100_000)
+}
+
+test "either owner's refusal brings a new pairing, and isn't held against them for ever" {
+  var desk = with_offer()
+  desk.receive(:refuse(OwnerReply { trip: 1, kiosk: each("a", "b") }), minute(1))
+  expect desk.news(1) == ["1 canceled b>a 45000 refused", "2 offered c>a 45000"]
+  desk.receive(:refuse(OwnerReply { trip: 2, kiosk: "c" }), minute(2))
+  expect desk.news(2) == ["2 canceled c>a 45000 refused"]
+  desk.hear_no_trade(30)
+  expect desk.news(30) == []
+  expect desk.news(31) == ["3 offered b>a 45000"]
+}
+
+test "a runner who declines is replaced" {
+  var desk = with_runner()
+  desk.receive(:decline(RunnerReply { trip: 1, runner: "ann" }), minute(1))
+  expect desk.news(1) == ["1 declined b>a 45000 ann", "1 assigned b>a 45000 ben"]
+}
+
+test "a runner sets out from their last delivery" {
+  var desk = opening([("c", 5000), ("a", 100_000)])
+  expect desk.news(0) == ["1 offered a>c 45000"]
+  desk.both_accept(0, 1)
+  expect desk.news(0).last() == "1 assigned a>c 45000 ann"
+  desk.receive(:delivered(RunnerReply { trip: 1, runner: "ann" }), minute(9))
+  desk.hear(9, "c", 60_000)
+  desk.hear(9, "d", 5000)
+  expect desk.news(9).last() == "2 offered c>d 45000"
+  desk.both_accept(9, 2)
+  expect desk.news(9).last() == "2 assigned c>d 45000 ann"
+}
+
+test "a report that's dated far ahead grows old like any other" {
+  var desk = opening([])
+  desk.receive(
+    :report(Report { kiosk: "b", taken_in: 100_000, paid_out: 0, at: minute(9_999_999) }),
+    minute(0),
+  )
+  desk.hear(31, "a", 0)
+  expect desk.news(31) == []
+}
+
+test "work goes on after the worker's clock is set back" {
+  var desk = opening([("a", 5000), ("b", 100_000)])
+  expect desk.news(-9999) == []
+  desk.hear_no_trade(-9999)
+  expect desk.news(-9999) == ["1 offered b>a 45000"]
+}

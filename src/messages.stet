@@ -1,0 +1,20 @@
+// What kiosks, owners and runners tell the worker, as one JSON object on each line.
+import json { Json }
+import ./network { Name, Shillings }
+import ./trips { TripId }
+
+pub type Message =
+  | report(Report)
+  | accept(OwnerReply)
+  | refuse(OwnerReply)
+  | decline(RunnerReply)
+  | picked_up(RunnerReply)
+  | delivered(RunnerReply)
+  | returned(RunnerReply)
+  | lost(RunnerReply)
+
+pub data Report { kiosk: Name, taken_in: Shillings, paid_out: Shillings, at: Moment? = none }
+pub data OwnerReply { trip: TripId, kiosk: Name }
+pub data RunnerReply { trip: TripId, runner: Name }
+
+pub Message is Json { tag = :member("type") }

@@ -1,0 +1,85 @@
+// Matches short kiosks with overflowing ones, and agreed trips with runners.
+part of dispatch
+
+// A kiosk that could send cash to a short one.
+data Partner { name: Name, amount: Int, km: F64 }
+
+// The kiosks that will run short soonest choose first.
+fn Dispatcher.pair_kiosks(edit self, now: Moment) {
+  var short = List<(Name, Forecast)>(), givers = List<Name>()
+  for name, _ in @ledger.network.kiosks {
+    outlook = @forecast(name, now) else continue
+    if outlook.is_short() { short.push((name, outlook)) }
+    if outlook.spare() > 0 and not @is_paused(:kiosk(name)) { givers.push(name) }
+  }
+
+  short.sort_by(((_, outlook)) => (outlook.lasts() else forever, -outlook.shortfall()))
+  for (name, _) in short { @relieve(name, givers, now) }
+}
+
+// Makes offers until the kiosk's shortage is covered, or no more can be made.
+fn Dispatcher.relieve(edit self, receiver: Name, givers: [Name], now: Moment) {
+  while @forecast(receiver, now) is some(outlook) and outlook.is_short() {
+    if @is_paused(:kiosk(receiver)) or @has_full_queue() { return }
+    partner = @best_partner(receiver, outlook.wanted(), givers, now) else return
+    @ledger.offer(partner.name, receiver, partner.amount, now)
+  }
+}
+
+// One trip lined up for each runner keeps them all busy. More would have owners agree to trips that
+// nobody comes for.
+fn Dispatcher.has_full_queue(self) -> Bool {
+  @ledger.trips.count((_, trip) => trip.runner() is none) >= @ledger.network.runners.size
+}
+
+spec fn Dispatcher.is_safe_to_ask(self, partner: Partner, wanted: Int) -> Bool {
+  0 < partner.amount <= min(wanted, @ledger.network.carry_limit)
+    and @ledger.can_give(partner.name, partner.amount)
+}
+
+// Runners are scarce, so this chooses the kiosk that can send the most of what's wanted, and the
+// nearest of those.
+fn Dispatcher.best_partner(
+  self,
+  receiver: Name,
+  wanted: Int,
+  givers: [Name],
+  now: Moment,
+) -> Partner? {
+  claim if result is some(chosen) { @is_safe_to_ask(chosen, wanted) }
+
+  limits = @ledger.network
+  destination = @place_of(receiver)
+  var partners = List<Partner>()
+  for name in givers {
+    invariant every partner in partners { @is_safe_to_ask(partner, wanted) }
+
+    km = @place_of(name).km_to(destination)
+    if km > limits.nearby_km or @is_paused(:pair(name, receiver)) { continue }
+    outlook = @forecast(name, now) else continue
+    amount = min(min(outlook.spare(), wanted), limits.carry_limit)
+    if amount >= limits.min_trip { partners.push(Partner { name, amount, km }) }
+  }
+
+  partners.min_by(partner => (-partner.amount, partner.km))
+}
+
+// The oldest agreed trip gets the free runner who is nearest to its cash.
+fn Dispatcher.assign_runners(edit self, now: Moment) {
+  for id in @ledger.trips.keys().sorted() {
+    trip = @ledger.trip(id)
+    if trip.stage is not :waiting { continue }
+    runner = @nearest_free_runner(@place_of(trip.giver)) else return
+    @ledger.assign(id, runner, now)
+  }
+}
+
+fn Dispatcher.nearest_free_runner(self, pickup: Place) -> Name? {
+  claim if result is some(runner) { @ledger.is_free(runner) }
+
+  free = @ledger.network.runners.entry_list().filter(runner => {
+    @ledger.is_free(runner.key) and not @is_paused(:runner(runner.key))
+  })
+
+  free.min_by(runner => (@last_stops.get(runner.key) else runner.value.base).km_to(pickup))?.key
+}
