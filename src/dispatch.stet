@@ -1,14 +1,13 @@
 // Decides which trips to make. It's given the messages and the time, and uses no ports.
-part pairing
+part pairing, review
 
 import ./activity { Totals }
 import ./forecast { Forecast }
 import ./ledger { Ledger }
 import ./messages { Message, OwnerReply, Report, RunnerReply }
 import ./network { Name, Place, Shillings }
-import ./trips { TripId }
-
-pub data Timing { horizon: Duration = 1h, silent_after: Duration = 30m, pause: Duration = 30m }
+import ./timing { Timing }
+import ./trips { Reason, Trip, TripId }
 
 // Someone who isn't to be asked again for a while.
 pub type Paused = kiosk(Name) | pair(giver: Name, receiver: Name) | runner(Name)
@@ -20,8 +19,8 @@ pub type Dispatcher {
   last_stops: Map<Name, Place> = Map(),  // of the runners who have left their bases
 }
 
-pub fn Dispatcher.new(take books: Ledger, timing: Timing) -> Dispatcher {
-  Dispatcher { ledger: books, timing }
+pub fn Dispatcher.new(take books: Ledger, limits: Timing) -> Dispatcher {
+  Dispatcher { ledger: books, timing: limits }
 }
 
 // Takes in one message, or fails with the reason to ignore it.
@@ -41,6 +40,7 @@ pub fn Dispatcher.receive(edit self, message: Message, now: Moment) {
 // Acts on the messages so far, and on the time that has passed.
 pub fn Dispatcher.plan(edit self, now: Moment) {
   @paused_until.retain((_, until) => now < until)
+  @review_trips(now)
   @assign_runners(now)
   @pair_kiosks(now)
 }

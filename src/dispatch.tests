@@ -138,3 +138,80 @@ test "work goes on after the worker's clock is set back" {
   desk.hear_no_trade(-9999)
   expect desk.news(-9999) == ["1 offered b>a 45000"]
 }
+
+test "a giver who doesn't answer is passed over" {
+  var desk = with_offer()
+  desk.receive(:accept(OwnerReply { trip: 1, kiosk: "a" }), minute(1))
+  expect desk.news(4) == []
+  expect desk.news(5) == ["1 canceled b>a 45000 no_answer", "2 offered c>a 45000"]
+}
+
+test "a receiver who doesn't answer gives way to another" {
+  var desk = opening([("a", 0), ("b", 100_000), ("c", 5000)])
+  expect desk.news(0) == ["1 offered b>a 50000"]
+  desk.receive(:accept(OwnerReply { trip: 1, kiosk: "b" }), minute(1))
+  expect desk.news(5) == ["1 canceled b>a 50000 no_answer", "2 offered b>c 45000"]
+}
+
+test "an agreement lapses if no runner takes it" {
+  var desk = with_runner()
+  desk.timing.assign_within = 10m
+  for runner in ["ann", "ben"] {
+    desk.receive(:decline(RunnerReply { trip: 1, runner }), minute(0))
+    _ = desk.news(0)
+  }
+
+  expect desk.news(9) == []
+  expect desk.news(10) == ["1 canceled b>a 45000 no_runner", "2 offered b>a 45000"]
+}
+
+test "a silent runner is recalled, and a late pickup calls off the replacement" {
+  var desk = with_runner()
+  desk.hear_no_trade(44)
+  expect desk.news(44) == []
+  expect desk.news(45) == ["1 recalled b>a 45000 ann no_pickup", "2 offered c>a 45000"]
+  desk.receive(:picked_up(RunnerReply { trip: 1, runner: "ann" }), minute(46))
+  expect desk.news(46) == ["1 picked_up b>a 45000 ann", "2 canceled c>a 45000 no_longer_needed"]
+}
+
+test "a late delivery raises the alarm again and again, and its cash still counts" {
+  var desk = with_runner()
+  desk.receive(:picked_up(RunnerReply { trip: 1, runner: "ann" }), minute(0))
+  expect desk.news(44) == ["1 picked_up b>a 45000 ann"]
+  for at in [45, 90] {
+    desk.hear_no_trade(at)
+    expect desk.news(at) == ["1 overdue b>a 45000 ann"]
+    expect desk.news(at + 1) == []
+  }
+}
+
+test "a run on the giver forces a new pairing before it reaches the reserve" {
+  var desk = with_runner()
+  desk.hear(5, "b", 100_000, 20_000)
+  expect desk.news(5) == ["1 recalled b>a 45000 ann giver_needs_cash", "2 offered c>a 45000"]
+
+  // Confirming the recall doesn't cost Ann the next trip.
+  desk.receive(:decline(RunnerReply { trip: 1, runner: "ann" }), minute(6))
+  expect not desk.is_paused(:runner("ann"))
+}
+
+test "a large deposit at the receiver calls off its trip, but a small one doesn't" {
+  var desk = with_offer()
+  desk.hear(1, "a", 12_000)
+  expect desk.news(1) == []
+  desk.hear(2, "a", 40_000)
+  expect desk.news(2) == ["1 canceled b>a 45000 no_longer_needed"]
+}
+
+test "a kiosk that stops reporting loses its trip" {
+  var desk = with_runner()
+  desk.hear(30, "a", 5000)
+  expect desk.news(30) == []
+  expect desk.news(31) == ["1 recalled b>a 45000 ann kiosk_silent"]
+}
+
+test "a kiosk whose totals start again isn't trusted with a trip" {
+  var desk = with_offer()
+  expect desk.hear(1, "b", 500) fails :totals_fell
+  expect desk.news(1) == ["1 canceled b>a 45000 kiosk_silent", "2 offered c>a 45000"]
+}

@@ -42,6 +42,11 @@ pub fn Forecast.is_overflowing(self) -> Bool {
 // Pickups make no room until they've happened, since they may yet be called off.
 pub fn Forecast.room(self) -> Int { @kiosk.ceiling - @cash - @incoming }
 
+// Whether a delivery that has already been arranged is still worth making.
+pub fn Forecast.has_use_for(self, amount: Int) -> Bool {
+  @is_short() or (not @is_comfortable() and amount <= @room())
+}
+
 // How much more the kiosk should be sent.
 pub fn Forecast.wanted(self) -> Int {
   // Nothing is wanted if the cash that's on its way covers the shortage.

@@ -1,0 +1,48 @@
+// Calls off the trips that silence or a change in demand has overtaken, so that their kiosks can be
+// paired again.
+part of dispatch
+
+// The newest go first, so if a kiosk needs only some of its trips it keeps the oldest.
+fn Dispatcher.review_trips(edit self, now: Moment) {
+  for id in reverse @ledger.trips.keys().sorted() {
+    trip = @ledger.trip(id)
+    if now >= @timing.deadline(trip) {
+      @time_out(id, now)
+    } else if trip.is_requested() and @change_in_demand(id, now) is some(reason) {
+      @ledger.call_off(id, reason, now)
+    }
+  }
+}
+
+fn Dispatcher.time_out(edit self, id: TripId, now: Moment) {
+  trip = @ledger.trip(id)
+  match trip.stage {
+    :asking => {
+      @ledger.call_off(id, :no_answer, now)
+      if not trip.giver_agreed { @pause(:kiosk(trip.giver), now) }
+      if not trip.receiver_agreed { @pause(:kiosk(trip.receiver), now) }
+    }
+    :waiting => @ledger.call_off(id, :no_runner, now)
+    :assigned(_) => @ledger.call_off(id, :no_pickup, now)
+    // Only a person can find out where this cash is, so it stays on the books.
+    :recalled(_) | :carrying(_) => @ledger.mark_overdue(id, now)
+  }
+}
+
+// Returns the reason that a trip no longer makes sense, if there is one.
+fn Dispatcher.change_in_demand(self, id: TripId, now: Moment) -> Reason? {
+  trip = @ledger.trip(id)
+  giver = @forecast(trip.giver, now) else return :kiosk_silent
+  receiver = @forecast(trip.receiver, now) else return :kiosk_silent
+  if giver.is_short() { return :giver_needs_cash }
+
+  // Later offers were made on top of this one, so they're no reason to drop it.
+  var without = copy receiver
+  for other_id, other in @ledger.trips {
+    if other_id >= id and other.receiver == trip.receiver and other.is_requested() {
+      without.incoming -= other.amount
+    }
+  }
+
+  if without.has_use_for(trip.amount) { none } else { :no_longer_needed }
+}
