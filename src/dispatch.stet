@@ -1,13 +1,14 @@
 // Decides which trips to make. It's given the messages and the time, and uses no ports.
-part pairing, review
+part pairing, reporting, review
 
 import ./activity { Totals }
 import ./forecast { Forecast }
 import ./ledger { Ledger }
 import ./messages { Message, OwnerReply, Report, RunnerReply }
 import ./network { Name, Place, Shillings }
+import ./notices { Notice, Obstacle, OpenTrip, Overflow, Shortage, Summary, TripNotice }
 import ./timing { Timing }
-import ./trips { Reason, Trip, TripId }
+import ./trips { Event, Reason, Stage, TripId }
 
 // Someone who isn't to be asked again for a while.
 pub type Paused = kiosk(Name) | pair(giver: Name, receiver: Name) | runner(Name)
@@ -16,7 +17,9 @@ pub type Dispatcher {
   pub readonly ledger: Ledger,
   timing: Timing,
   paused_until: Map<Paused, Moment> = Map(),
-  last_stops: Map<Name, Place> = Map(),  // of the runners who have left their bases
+  last_stops: Map<Name, Place> = Map(),    // of the runners who have left their bases
+  obstacles: Map<Name, Obstacle> = Map(),  // of the kiosks that the last plan left short
+  announced: Set<Name> = Set(),            // the kiosks whose present shortage has been announced
 }
 
 pub fn Dispatcher.new(take books: Ledger, limits: Timing) -> Dispatcher {

@@ -215,3 +215,76 @@ test "a kiosk whose totals start again isn't trusted with a trip" {
   expect desk.hear(1, "b", 500) fails :totals_fell
   expect desk.news(1) == ["1 canceled b>a 45000 kiosk_silent", "2 offered c>a 45000"]
 }
+
+fn Dispatcher.alerts(edit self, at: Int) -> List<(Name, Obstacle)> {
+  @plan(minute(at))
+  @take_notices(minute(at)).filter_map(notice => {
+    if notice is :shortage(shortage) { (copy shortage.kiosk, shortage.reason) } else { none }
+  })
+}
+
+test "an unmet shortage is announced once, and again if it comes back" {
+  var desk = opening([("a", 9000), ("far", 200_000)])
+  expect desk.alerts(0) == [("a", :no_partner)]
+  desk.hear(1, "a", 11_000)
+  expect desk.alerts(1) == []
+  desk.hear(2, "a", 11_000, 2000)
+  expect desk.alerts(2) == []
+  desk.hear(3, "a", 50_000, 2000)
+  expect desk.alerts(3) == []
+  desk.hear(4, "a", 50_000, 45_000)
+  expect desk.alerts(4) == [("a", :no_partner)]
+}
+
+test "a shortage says what's in the way" {
+  var unstaffed = opening([("a", 0), ("b", 100_000)], Network { ..town(), runners: Map() })
+  expect unstaffed.alerts(0) == [("a", :runners_busy)]
+
+  var unanswered = with_offer()
+  expect unanswered.alerts(5) == [("a", :owner_silent)]
+
+  var small = opening([("a", 5000), ("b", 100_000)], Network { ..town(), min_trip: 46_000 })
+  expect small.alerts(0) == [("a", :too_small)]
+}
+
+test "the summary counts a shortage as unmet until a runner has been sent" {
+  expect with_offer().summary(minute(0)) == Summary {
+    totals: ledger.Tally {},
+    open: [
+      OpenTrip {
+        trip: 1,
+        stage: "asking",
+        giver: "b",
+        receiver: "a",
+        amount: 45_000,
+        runner: none,
+      },
+    ],
+    unmet: [
+      Shortage {
+        kiosk: "a",
+        cash: 5000,
+        short_by: 5000,
+        minutes_left: 0,
+        reason: :awaiting_owners,
+      },
+    ],
+    overflowing: [Overflow { kiosk: "c", cash: 100_000, minutes_left: 0 }],
+    silent: ["d", "far"],
+  }
+
+  var desk = with_runner()
+  expect desk.summary(minute(0)).unmet == []
+  desk.receive(:delivered(RunnerReply { trip: 1, runner: "ann" }), minute(9))
+  expect desk.summary(minute(9)).totals == ledger.Tally { deliveries: 1, delivered: 45_000 }
+}
+
+test "a notice is one line of JSON" {
+  var desk = opening([("a", 5000), ("b", 100_000)])
+  desk.plan(minute(0))
+  expect desk.take_notices(minute(0)).map(notice => notice.line(minute(0))) == [
+    `{"type":"trip","at":"1970-01-01T00:00:00.000Z","event":"offered","trip":1,"giver":"b",`
+      + `"receiver":"a","amount":45000,"due":"1970-01-01T00:05:00.000Z"}`
+      + "\n",
+  ]
+}

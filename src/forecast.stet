@@ -30,7 +30,11 @@ fn Forecast.lowest(self) -> Int { min(@balance(), @expected()) }
 // How far below its reserve the kiosk is, or is expected to fall, or 0.
 pub fn Forecast.shortfall(self) -> Int { max(@kiosk.reserve - @lowest(), 0) }
 
-pub fn Forecast.is_short(self) -> Bool { @shortfall() > 0 }
+pub fn Forecast.is_short(self) -> Bool {
+  claim result == (@cash - @outgoing + @incoming + min(@drift(), 0) < @kiosk.reserve)
+
+  @shortfall() > 0
+}
 
 // This asks more than `not is_short`, so a forecast that wavers doesn't call trips off and on.
 pub fn Forecast.is_comfortable(self) -> Bool { @lowest() >= @cushion() }

@@ -13,11 +13,14 @@ pub data Account {
 
 pub fn Account.cash(self) -> Int { @activity.latest.net() + @moved }
 
+// The trips that have been completed, and the shillings that have been delivered and lost.
+pub data Tally { deliveries: Int = 0, delivered: Int = 0, lost: Int = 0 }
+
 pub type Ledger {
   pub readonly network: Network,
   pub readonly accounts: Map<Name, Account> = Map(),
   pub readonly trips: Map<TripId, Trip> = Map(),
-  pub readonly lost: Int = 0,
+  pub readonly tally: Tally = Tally {},
   next_id: TripId = 1,
   events: List<Event> = [],
 }
@@ -29,7 +32,7 @@ pub type Ledger {
   claim every _, trip in @trips { trip.amount <= @network.carry_limit }
   claim every runner: Name { load(@trips, runner) <= @network.carry_limit }
   // What has left the kiosks, and not reached one, is with a runner or was reported lost.
-  claim @accounts.values().sum(account => account.moved) + carried(@trips) + @lost == 0
+  claim @accounts.values().sum(account => account.moved) + carried(@trips) + @tally.lost == 0
   // No trip gets past asking until both owners have agreed.
   claim every _, trip in @trips {
     trip.stage is :asking or (trip.giver_agreed and trip.receiver_agreed)
@@ -277,9 +280,13 @@ pub fn Ledger.finish(edit self, id: TripId, runner: Name, outcome: Outcome, now:
   @pick_up(id, runner, now)  // The message that confirmed the pickup may have gone astray.
   trip = @trip(id)
   match outcome {
-    :delivered => move_cash(edit @accounts, trip.receiver, trip.amount)
+    :delivered => {
+      move_cash(edit @accounts, trip.receiver, trip.amount)
+      @tally.deliveries += 1
+      @tally.delivered += trip.amount
+    }
     :returned => move_cash(edit @accounts, trip.giver, trip.amount)
-    :lost => @lost += trip.amount
+    :lost => @tally.lost += trip.amount
   }
 
   @trips.swap_remove(id)

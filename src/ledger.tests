@@ -110,7 +110,7 @@ test "each outcome implies the pickup, and says where the cash went" {
   )
   var ledger = with_runner()
   ledger.finish(1, "ann", outcome, start)
-  expect ledger.cash("a") == a and ledger.cash("b") == b and ledger.lost == lost
+  expect ledger.cash("a") == a and ledger.cash("b") == b and ledger.tally.lost == lost
 }
 
 test "a report that crosses with a pickup doesn't bring the cash back" {

@@ -4,6 +4,8 @@ part of dispatch
 // A kiosk that could send cash to a short one.
 data Partner { name: Name, amount: Int, km: F64 }
 
+type Relief = offered | covered | blocked(Obstacle)
+
 // The kiosks that will run short soonest choose first.
 fn Dispatcher.pair_kiosks(edit self, now: Moment) {
   var short = List<(Name, Forecast)>(), givers = List<Name>()
@@ -14,16 +16,29 @@ fn Dispatcher.pair_kiosks(edit self, now: Moment) {
   }
 
   short.sort_by(((_, outlook)) => (outlook.lasts() else forever, -outlook.shortfall()))
-  for (name, _) in short { @relieve(name, givers, now) }
+  @obstacles.clear()
+  for (name, _) in short {
+    var relief = Relief.offered
+    while relief is :offered { relief = @relieve(name, givers, now) }
+    if relief is :blocked(obstacle) { @obstacles[name] = obstacle }
+  }
 }
 
-// Makes offers until the kiosk's shortage is covered, or no more can be made.
-fn Dispatcher.relieve(edit self, receiver: Name, givers: [Name], now: Moment) {
-  while @forecast(receiver, now) is some(outlook) and outlook.is_short() {
-    if @is_paused(:kiosk(receiver)) or @has_full_queue() { return }
-    partner = @best_partner(receiver, outlook.wanted(), givers, now) else return
-    @ledger.offer(partner.name, receiver, partner.amount, now)
+// Makes one more offer to a kiosk, if it's still short.
+fn Dispatcher.relieve(edit self, receiver: Name, givers: [Name], now: Moment) -> Relief {
+  // Nothing is offered if the cash that's on its way covers the shortage.
+  claim if (old self).forecast(receiver, now) is some(before) and not before.is_short() {
+    identical(self, old self)
   }
+
+  outlook = @forecast(receiver, now) else panic("a short kiosk has a forecast")
+  if not outlook.is_short() { return :covered }
+  if @is_paused(:kiosk(receiver)) { return :blocked(:owner_silent) }
+  if outlook.wanted() < @ledger.network.min_trip { return :blocked(:too_small) }
+  if @has_full_queue() { return :blocked(:runners_busy) }
+  partner = @best_partner(receiver, outlook.wanted(), givers, now) else return :blocked(:no_partner)
+  @ledger.offer(partner.name, receiver, partner.amount, now)
+  :offered
 }
 
 // One trip lined up for each runner keeps them all busy. More would have owners agree to trips that
