@@ -3,9 +3,9 @@ part pairing, reporting, review
 
 import ./activity { Totals }
 import ./forecast { Forecast }
-import ./ledger { Ledger }
+import ./ledger { Books, Ledger }
 import ./messages { Message, OwnerReply, Report, RunnerReply }
-import ./network { Name, Place, Shillings }
+import ./network { Name, Network, Place, Shillings }
 import ./notices { Notice, Obstacle, OpenTrip, Overflow, Shortage, Summary, TripNotice }
 import ./timing { Timing }
 import ./trips { Event, Reason, Stage, TripId }
@@ -22,8 +22,36 @@ pub type Dispatcher {
   announced: Set<Name> = Set(),            // the kiosks whose present shortage has been announced
 }
 
-pub fn Dispatcher.new(take books: Ledger, limits: Timing) -> Dispatcher {
-  Dispatcher { ledger: books, timing: limits }
+// What a dispatcher remembers across a restart.
+pub data Snapshot {
+  books: Books = Books {},
+  paused_until: Map<Paused, Moment> = Map(),
+  last_stops: Map<Name, Place> = Map(),
+  announced: Set<Name> = Set(),
+}
+
+pub fn Dispatcher.new(
+  take map: Network,
+  limits: Timing,
+  take past: Snapshot = Snapshot {},
+) -> Dispatcher {
+  Snapshot { books, paused_until, last_stops, announced } = take past
+  Dispatcher {
+    ledger: Ledger.restore(map, books),
+    timing: limits,
+    paused_until,
+    last_stops,
+    announced,
+  }
+}
+
+pub fn Dispatcher.snapshot(self) -> Snapshot {
+  Snapshot {
+    books: @ledger.books(),
+    paused_until: @paused_until,
+    last_stops: @last_stops,
+    announced: @announced,
+  }
 }
 
 // Takes in one message, or fails with the reason to ignore it.

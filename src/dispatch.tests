@@ -1,9 +1,8 @@
 import ./fixtures { minute, town }
-import ./network { Network }
 
 // Each of these kiosks reports its opening cash at minute 0.
 fn opening(tills: [(Name, Shillings)], take map: Network = town()) -> Dispatcher {
-  var desk = Dispatcher.new(Ledger.new(map), Timing {})
+  var desk = Dispatcher.new(map, Timing {})
   for (kiosk, cash) in tills { desk.hear(0, kiosk, cash) }
   desk
 }

@@ -1,5 +1,7 @@
 // The books: each kiosk's cash, and the trips that are open. The dispatcher chooses what to do, but
 // can only do it through these methods, so the claims on Ledger hold whatever it chooses.
+part books
+
 import ./activity { Activity, Totals }
 import ./network { Name, Network, Shillings }
 import ./trips { Change, Event, Reason, Trip, TripId }
@@ -18,10 +20,10 @@ pub data Tally { deliveries: Int = 0, delivered: Int = 0, lost: Int = 0 }
 
 pub type Ledger {
   pub readonly network: Network,
-  pub readonly accounts: Map<Name, Account> = Map(),
-  pub readonly trips: Map<TripId, Trip> = Map(),
-  pub readonly tally: Tally = Tally {},
-  next_id: TripId = 1,
+  pub readonly accounts: Map<Name, Account>,
+  pub readonly trips: Map<TripId, Trip>,
+  pub readonly tally: Tally,
+  next_id: TripId,
   events: List<Event> = [],
 }
   // A kiosk that's being asked for cash keeps its reserve, even if all of its pickups happen.
@@ -102,16 +104,16 @@ pub table Rejection | message: LogLine {
   too_late          | "the cash has already been picked up, or the trip recalled"
 }
 
-pub fn Ledger.new(take network: Network) -> Ledger { Ledger { network } }
-
 pub fn Ledger.trip(self, id: TripId) -> Trip { @trips.get(id) else panic("the trip is open") }
 
 // What's set aside in a kiosk's till. That includes a recalled trip's cash, which may be gone.
-pub fn Ledger.outgoing(self, kiosk: Name) -> Int {
-  claim result == uncollected(@trips, kiosk)
+pub fn Ledger.outgoing(self, kiosk: Name) -> Int { set_aside(@trips, kiosk) }
+
+fn set_aside(open: Map<TripId, Trip>, kiosk: Name) -> Int {
+  claim result == uncollected(open, kiosk)
 
   var total = 0
-  for _, trip in @trips {
+  for _, trip in open {
     if trip.giver == kiosk and trip.stage is not :carrying(_) { total += trip.amount }
   }
 

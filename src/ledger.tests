@@ -4,7 +4,7 @@ const start = Moment.epoch()
 
 // Kiosk a has 100,000, and has been asked to send 30,000 to b, as trip 1.
 fn with_offer() -> Ledger {
-  var ledger = Ledger.new(town())
+  var ledger = Ledger.restore(town(), Books {})
   ledger.report("a", Totals { at: start, taken_in: 100_000, paid_out: 0 }, start)
   ledger.report("b", Totals { at: start, taken_in: 0, paid_out: 0 }, start)
   ledger.offer("a", "b", 30_000, start)
@@ -153,4 +153,17 @@ test "a recalled trip holds its cash and its runner until the runner answers" {
     ledger.pick_up(1, "ann", start)
     expect ledger.cash("a") == 5000 and ledger.incoming("b") == 30_000
   }
+}
+
+test "books that don't add up aren't restored" {
+  var books = with_runner().books()
+  trip = with_runner().trip(1)
+  match each(0..4) {
+    0 => books.next_id = 1
+    1 => books.tally.lost = 5
+    2 => books.trips[1] = Trip { ..trip, giver_agreed: false }
+    else => books.trips[0] = trip
+  }
+
+  expect Ledger.restore(town(), books) fails Misfit.damaged
 }

@@ -1,11 +1,10 @@
-// cash-runner --network FILE [FEED...]
+// cash-runner --network FILE --state FOLDER [FEED...]
 import cli
 import io
 import settings
 import sockets
-import ./dispatch { Dispatcher }
-import ./ledger { Ledger }
 import ./network { Network }
+import ./state { StateFolder }
 import ./timing { Period, Timing }
 import ./worker { Worker }
 
@@ -15,6 +14,8 @@ const defaults = Timing {}
 data Options {
   // the kiosks, the runners and the carrying limit
   network: cli.File,
+  // where to keep the books between runs
+  state: cli.File,
   // how often to report trips and unmet shortages
   summary_every: Period = 15m,
   // how far ahead to forecast
@@ -35,7 +36,9 @@ data Options {
   feeds: List<cli.File>,
 }
 
-Options is cli.Cli { network as "--network FILE", feeds as "FEED" }
+Options is cli.Cli {
+  network as "--network FILE", state as "--state FOLDER", feeds as "FEED"
+}
 
 fn Options.timing(self) -> Timing {
   Timing {
@@ -51,7 +54,8 @@ fn Options.timing(self) -> Timing {
 
 fn run(options: Options) -> u8 {
   map = settings.json_file<Network>(options.network.path())
-  var service = Worker.new(Dispatcher.new(Ledger.new(map), options.timing()), options.summary_every)
+  folder = StateFolder.open(options.state.path())
+  var service = Worker.resume(folder, map, options.timing(), options.summary_every)
   damaged = service.run(options.feeds)
   if damaged > 0 { io.report(1, "cash-runner: skipped {damaged} of the lines") } else { 0 }
 }

@@ -1,10 +1,12 @@
 // These tests run the real main on a simulated machine.
 import json
-import server/scenarios { HostProcess, run_command, start_command, wait, write_file }
+import server/scenarios {
+  HostProcess, power_loss, read_file, run_command, set_disk_fault, start_command, wait, write_file,
+}
 
 const nairobi: Str = embed "../demo/nairobi.json"
 const morning: Str = embed "../demo/morning.jsonl"
-const usual = "--network nairobi.json"
+const usual = "--network nairobi.json --state books"
 
 fn with_tool(scene: fn()) {
   scenarios.run(main, autostart: false, files: [("nairobi.json", nairobi)], scene)
@@ -88,6 +90,7 @@ test "a damaged line is reported, and the work goes on" with scenarios {
       expect ran.exit_code == 1
       expect ran.stderr.starts_with("cash-runner: standard input, line 2: skipped: ")
       expect headlines(ran.stdout) == ["shortage", "summary"]
+      scenarios.remove_file("books/state")
     }
   })
 }
@@ -119,5 +122,71 @@ test "the worker stops if nobody is reading its notices" with scenarios {
     process.close_output()
     send(process, morning_lines(0, 2))
     expect process.exit_code() == 2
+  })
+}
+
+test "a restart between any two messages changes no trip" with scenarios {
+  split = each(0..=7)
+  with_tool(() => {
+    first = run_command(usual, input: morning_lines(0, split))
+    power_loss()
+    second = run_command(usual, input: morning_lines(split, 7))
+    expect trip_headlines(first.stdout + second.stdout) == whole_morning
+  })
+}
+
+test "whatever fails, no notice is lost, and a replay moves no cash twice" with scenarios {
+  with_tool(() => {
+    var output = ""
+    simulate(() => { output = run_command(usual, input: morning).stdout })
+    replay = run_command(usual, input: morning)
+    expect replay.exit_code == 0
+    expect Set.of(trip_headlines(output + replay.stdout)).keys() == whole_morning
+    expect replay.stdout.contains(`"totals":{"deliveries":1,"delivered":34000,"lost":0},"open":[]`)
+  })
+}
+
+test "an offer that can't be saved isn't made" with scenarios {
+  with_tool(() => {
+    process = start_command(usual)
+    send(process, morning_lines(0, 1))
+    set_disk_fault(:full)
+    send(process, morning_lines(1, 2))
+    expect process.exit_code() == 2 and process.stdout() == ""
+  })
+}
+
+test "two workers can't share the books" with scenarios {
+  with_tool(() => {
+    send(start_command(usual), morning_lines(0, 2))
+    second = run_command(usual, input: morning)
+    expect second.exit_code == 2 and second.stdout == ""
+    expect second.stderr == "cash-runner: another worker is using that state folder\n"
+  })
+}
+
+test "the network can't be changed under an open trip, but can afterward" with scenarios {
+  (was, now, complaint) = each(
+    ("20000, ", "119000, ", `"gikomba" has promised more than its new reserve allows`),
+    ("50000", "30000", "trip 1 is open, and is over the new carrying limit"),
+    ("otieno", "kamau", `"otieno" has an open trip, so has to stay in the network`),
+    ("ngara", "pangani", `"ngara" has an open trip, so has to stay in the network`),
+  )
+  with_tool(() => {
+    _ = run_command(usual, input: morning_lines(0, 5))
+    write_file("edited.json", nairobi.replace(was, now))
+    edited = usual.replace("nairobi", "edited")
+    expect run_command(edited)
+      == scenarios.CommandResult { exit_code: 2, stderr: "cash-runner: {complaint}\n" }
+    _ = run_command(usual, input: morning_lines(5, 7))
+    expect run_command(edited).exit_code == 0
+  })
+}
+
+test "damaged books are left as they are" with scenarios {
+  with_tool(() => {
+    write_file("books/state", "nonsense")
+    expect run_command(usual).stderr == "cash-runner: the saved state is damaged\n"
+    expect read_file("books/state") == "nonsense"
   })
 }

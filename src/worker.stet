@@ -6,6 +6,9 @@ import queue
 import tasks
 import ./dispatch { Dispatcher }
 import ./feeds { Input }
+import ./network { Network }
+import ./state { Saved, StateFolder }
+import ./timing { Timing }
 
 // How often deadlines are looked at while no messages come.
 const tick = 1s
@@ -13,10 +16,28 @@ const tick = 1s
 // The feeds wait while this many messages are queued.
 const inbox_size = 4096
 
-pub type Worker { desk: Dispatcher, summary_every: Duration, next_summary: MonotonicTime }
+// Each round saves the state, so messages are left to gather for this long between rounds.
+const gather_time = 100ms
 
-pub fn Worker.new(take desk: Dispatcher, summary_every: Duration) -> Worker {
-  Worker { desk, summary_every, next_summary: Clock.monotonic() + summary_every }
+pub type Worker {
+  desk: Dispatcher,
+  folder: StateFolder,
+  summary_every: Duration,
+  next_summary: MonotonicTime,
+}
+
+// Carries on from the last run, and first writes any notices that it may not have.
+pub fn Worker.resume(
+  take folder: StateFolder,
+  take map: Network,
+  limits: Timing,
+  summary_every: Duration,
+) -> Worker {
+  saved = folder.load()
+  desk = Dispatcher.new(map, limits, saved.snapshot)
+  worker = Worker { desk, folder, summary_every, next_summary: Clock.monotonic() + summary_every }
+  worker.save_and_send(saved.unsent)
+  worker
 }
 
 // Works until the feeds end or the task is canceled, and returns the number of damaged lines. A
@@ -54,7 +75,10 @@ fn Worker.serve(
 ) {
   loop {
     match tasks.limit_waits(tick, () => queue.pop_many(inbox, inbox_size)) {
-      :ok(inputs) => @round(inputs)
+      :ok(inputs) => {
+        @round(inputs)
+        if inputs.size < inbox_size { _ = tasks.sleep(gather_time) }
+      }
       :not_yet => @round([])
       :done => return @round([], is_last: true)
     }
@@ -77,7 +101,16 @@ fn Worker.round(edit self, inputs: [Input], is_last: Bool = false) {
     @next_summary = Clock.monotonic() + @summary_every
   }
 
-  if not notices.is_empty() {
-    io.write_stdout(notices.map(notice => notice.line(now)).join(""))
-  }
+  if inputs.is_empty() and notices.is_empty() { return }
+  @save_and_send(notices.map(notice => notice.line(now)).join(""))
+}
+
+fn Worker.save_and_send(self, lines: Str) {
+  // Nobody is told of a promise that a crash could make the worker forget.
+  claim before io.write_stdout(_) { io.save_private returned _ }
+
+  @folder.save(Saved { snapshot: @desk.snapshot(), unsent: lines })
+  if lines.is_empty() { return }
+  io.write_stdout(lines)
+  @folder.save(Saved { snapshot: @desk.snapshot() })
 }

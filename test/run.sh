@@ -13,7 +13,7 @@ exec 3<> reports 4<> replies
 
 start() {
   : > out
-  "$PROGRAM" --network network.json reports replies > out &
+  "$PROGRAM" --network network.json --state books reports replies > out &
   worker=$!
 }
 
@@ -37,6 +37,11 @@ echo '{"type":"accept","trip":1,"kiosk":"poor"}' >&4
 wait_for '"event":"assigned".*"runner":"ann"'
 echo '{"type":"picked_up","trip":1,"runner":"ann"}' >&4
 wait_for '"event":"picked_up"'
+
+# The worker is killed while the cash is on the road, and the next one finishes the trip.
+kill -9 "$worker"
+wait "$worker" || true
+start
 
 echo '{"type":"delivered","trip":1,"runner":"ann"}' >&4
 wait_for '"event":"delivered"'

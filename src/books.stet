@@ -1,0 +1,80 @@
+// A ledger as it's saved. It leaves out the network, which the operator may edit between runs.
+part of ledger
+
+pub data Books {
+  accounts: Map<Name, Account> = Map(),
+  trips: Map<TripId, Trip> = Map(),
+  tally: Tally = Tally {},
+  next_id: TripId = 1,
+}
+
+// Why saved books can't be used.
+pub type Misfit = unknown_name(Name) | below_reserve(Name) | over_limit(TripId) | damaged
+
+pub Misfit is Shown {
+  fn text(self) -> LogLine {
+    match self {
+      :unknown_name(name) => "{name} has an open trip, so has to stay in the network"
+      :below_reserve(name) => "{name} has promised more than its new reserve allows"
+      :over_limit(id) => "trip {id} is open, and is over the new carrying limit"
+      :damaged => "the saved state is damaged"
+    }
+  }
+}
+
+pub fn Ledger.books(self) -> Books {
+  Books { accounts: @accounts, trips: @trips, tally: @tally, next_id: @next_id }
+}
+
+// Fails if the books would break a rule in this network.
+pub fn Ledger.restore(take network: Network, take books: Books) -> Ledger {
+  claim if succeeds { identical(result.books(), old books) }
+
+  Books { accounts, trips: open, tally, next_id } = take books
+  for id, trip in open {
+    for name in [trip.giver, trip.receiver] {
+      if not network.kiosks.has(name) { fail Misfit.unknown_name(name) }
+      if not accounts.has(name) { fail Misfit.damaged }
+    }
+
+    if trip.runner() is some(name) and not network.runners.has(name) {
+      fail Misfit.unknown_name(name)
+    }
+
+    if trip.amount > network.carry_limit { fail Misfit.over_limit(id) }
+  }
+
+  check_reserves(network, accounts, open)
+  check_loads(open, network.carry_limit)
+  is_sound = open.all((id, _) => id < next_id)
+    and open.all((_, trip) => trip.stage is :asking or (trip.giver_agreed and trip.receiver_agreed))
+    and accounts.values().sum(account => account.moved) + with_runners(open) + tally.lost == 0
+  if not is_sound { fail Misfit.damaged }
+  Ledger { network, accounts, trips: open, tally, next_id }
+}
+
+fn check_reserves(network: Network, accounts: Map<Name, Account>, open: Map<TripId, Trip>) {
+  for _, trip in open {
+    if not trip.is_requested() { continue }
+    account = accounts.get(trip.giver) else fail Misfit.damaged
+    if account.cash() - set_aside(open, trip.giver) < network.kiosk(trip.giver).reserve {
+      fail Misfit.below_reserve(trip.giver)
+    }
+  }
+}
+
+fn check_loads(open: Map<TripId, Trip>, limit: Shillings) {
+  claim if succeeds {
+    every runner: Name { load(open, runner) <= limit }
+  }
+
+  for _, trip in open {
+    runner = trip.runner() else continue
+    total = open.values().sum(other => if other.runner() == runner { Int(other.amount) } else { 0 })
+    if total > limit { fail Misfit.damaged }
+  }
+}
+
+fn with_runners(open: Map<TripId, Trip>) -> Int {
+  open.values().sum(trip => if trip.stage is :carrying(_) { Int(trip.amount) } else { 0 })
+}
