@@ -287,3 +287,35 @@ test "a notice is one line of JSON" {
       + "\n",
   ]
 }
+
+type Stall = a | b | c
+
+type Step =
+  | trade(Stall, taken_in: Shillings, paid_out: Shillings)
+  | accept
+  | end(ledger.Outcome)
+  | wait(minutes: i16)
+
+test "no amount or jump of the clock breaks a plan, a summary or a restart" (steps: List<Step>) {
+  longest = Timing { horizon: 24h, silent_after: 24h }
+  var desk = Dispatcher.new(town(), longest), at = 0
+  desk.hear_no_trade(0)
+  for step in steps {
+    match step {
+      :trade(stall, taken_in, paid_out) => desk.hear(at, stall.name, taken_in, paid_out) catch e {
+        expect e is :old_report | :totals_fell
+      }
+      :accept => for id in desk.ledger.trips.keys() { desk.both_accept(at, id) }
+      :end(outcome) => for trip in desk.ledger.trips.keys() {
+        runner = desk.ledger.trip(trip).runner() else continue
+        desk.finish(RunnerReply { trip, runner }, outcome, minute(at))
+      }
+      :wait(minutes) => at += minutes
+    }
+
+    _ = desk.alerts(at)
+    var restarted = Dispatcher.new(town(), longest, desk.snapshot())
+    expect restarted.news(at) == []
+    expect restarted.summary(minute(at)) == desk.summary(minute(at))
+  }
+}
