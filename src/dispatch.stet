@@ -5,7 +5,7 @@ import ./activity { Totals }
 import ./forecast { Forecast }
 import ./ledger { Books, Ledger }
 import ./messages { Message, OwnerReply, Report, RunnerReply }
-import ./network { Name, Network, Place, Shillings }
+import ./network { Name, Network, Place, Point, Shillings }
 import ./notices { Notice, Obstacle, OpenTrip, Overflow, Shortage, Summary, TripNotice }
 import ./timing { Timing }
 import ./trips { Event, Reason, Stage, TripId }
@@ -65,6 +65,16 @@ pub fn Dispatcher.receive(edit self, message: Message, now: Moment) {
     :delivered(reply) => @finish(reply, :delivered, now)
     :returned(reply) => @finish(reply, :returned, now)
     :lost(reply) => @finish(reply, :lost, now)
+  }
+}
+
+// Whether a message answers an offer or an assignment that hasn't been made yet.
+pub fn Dispatcher.is_early(self, message: Message) -> Bool {
+  match message {
+    :report(_) => false
+    :accept(reply) | :refuse(reply) => reply.trip >= @ledger.next_id
+    :decline(reply) | :picked_up(reply) | :delivered(reply) | :returned(reply) | :lost(reply) =>
+      @ledger.trips.get(reply.trip)?.stage == :waiting
   }
 }
 

@@ -23,7 +23,7 @@ pub type Ledger {
   pub readonly accounts: Map<Name, Account>,
   pub readonly trips: Map<TripId, Trip>,
   pub readonly tally: Tally,
-  next_id: TripId,
+  pub readonly next_id: TripId,
   events: List<Event> = [],
 }
   // A kiosk that's being asked for cash keeps its reserve, even if all of its pickups happen.

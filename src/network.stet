@@ -34,12 +34,19 @@ pub fn Network.kiosk(self, name: Name) -> Kiosk {
 
 const earth_radius_km = 6371.0
 
-// The distance in a straight line, by the haversine formula.
-pub fn Place.km_to(self, other: Place) -> F64 {
-  north = ((other.lat - @lat).to_radians() / 2.0).sin()
-  east = ((other.lon - @lon).to_radians() / 2.0).sin()
-  haversine = north * north + @lat.to_radians().cos() * other.lat.to_radians().cos() * east * east
+// Kilometers from the center of the earth. The distance between two of these needs no trigonometry.
+pub data Point { x: F64, y: F64, z: F64 }
 
-  // Rounding can put opposite sides of the earth just past 1.
-  2.0 * earth_radius_km * haversine.clamp(0.0, 1.0).sqrt().asin()
+pub fn Place.point(self) -> Point {
+  (lat, lon) = (@lat.to_radians(), @lon.to_radians())
+  from_axis = earth_radius_km * lat.cos()
+  Point { x: from_axis * lon.cos(), y: from_axis * lon.sin(), z: earth_radius_km * lat.sin() }
 }
+
+// The distance in a straight line. Over 100 km, the earth's curve would add only a meter.
+pub fn Point.km_to(self, other: Point) -> F64 {
+  (x, y, z) = (other.x - @x, other.y - @y, other.z - @z)
+  (x * x + y * y + z * z).sqrt()
+}
+
+pub fn Place.km_to(self, other: Place) -> F64 { @point().km_to(other.point()) }

@@ -1,18 +1,23 @@
 // Matches short kiosks with overflowing ones, and agreed trips with runners.
 part of dispatch
 
-// A kiosk that could send cash to a short one.
+// A kiosk with cash to spare. Every short kiosk may measure its distance to every one of these.
+data Giver { name: Name, point: Point }
+
+// A giver that could send cash to a short one.
 data Partner { name: Name, amount: Int, km: F64 }
 
 type Relief = offered | covered | blocked(Obstacle)
 
 // The kiosks that will run short soonest choose first.
 fn Dispatcher.pair_kiosks(edit self, now: Moment) {
-  var short = List<(Name, Forecast)>(), givers = List<Name>()
+  var short = List<(Name, Forecast)>(), givers = List<Giver>()
   for name, _ in @ledger.network.kiosks {
     outlook = @forecast(name, now) else continue
     if outlook.is_short() { short.push((name, outlook)) }
-    if outlook.spare() > 0 and not @is_paused(:kiosk(name)) { givers.push(name) }
+    if outlook.spare() >= @ledger.network.min_trip and not @is_paused(:kiosk(name)) {
+      givers.push(Giver { name, point: outlook.kiosk.place.point() })
+    }
   }
 
   short.sort_by(((_, outlook)) => (outlook.lasts() else forever, -outlook.shortfall()))
@@ -25,7 +30,7 @@ fn Dispatcher.pair_kiosks(edit self, now: Moment) {
 }
 
 // Makes one more offer to a kiosk, if it's still short.
-fn Dispatcher.relieve(edit self, receiver: Name, givers: [Name], now: Moment) -> Relief {
+fn Dispatcher.relieve(edit self, receiver: Name, givers: [Giver], now: Moment) -> Relief {
   // Nothing is offered if the cash that's on its way covers the shortage.
   claim if (old self).forecast(receiver, now) is some(before) and not before.is_short() {
     identical(self, old self)
@@ -58,22 +63,22 @@ fn Dispatcher.best_partner(
   self,
   receiver: Name,
   wanted: Int,
-  givers: [Name],
+  givers: [Giver],
   now: Moment,
 ) -> Partner? {
   claim if result is some(chosen) { @is_safe_to_ask(chosen, wanted) }
 
   limits = @ledger.network
-  destination = @place_of(receiver)
+  destination = @place_of(receiver).point()
   var partners = List<Partner>()
-  for name in givers {
+  for giver in givers {
     invariant every partner in partners { @is_safe_to_ask(partner, wanted) }
 
-    km = @place_of(name).km_to(destination)
-    if km > limits.nearby_km or @is_paused(:pair(name, receiver)) { continue }
-    outlook = @forecast(name, now) else continue
+    km = giver.point.km_to(destination)
+    if km > limits.nearby_km or @is_paused(:pair(giver.name, receiver)) { continue }
+    outlook = @forecast(giver.name, now) else continue
     amount = min(min(outlook.spare(), wanted), limits.carry_limit)
-    if amount >= limits.min_trip { partners.push(Partner { name, amount, km }) }
+    if amount >= limits.min_trip { partners.push(Partner { name: giver.name, amount, km }) }
   }
 
   partners.min_by(partner => (-partner.amount, partner.km))

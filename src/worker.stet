@@ -87,10 +87,9 @@ fn Worker.serve(
 
 fn Worker.round(edit self, inputs: [Input], is_last: Bool = false) {
   now = Clock.now()
-  for index, input in inputs {
-    // A burst of reports needs only one plan. But a reply has to find the offer or assignment that
-    // the lines before it led to, even if they were read together, as from a recording.
-    if index > 0 and input.message is not :report(_) { @desk.plan(now) }
+  for input in inputs {
+    // In a recording, a reply is read together with the lines that led to its question.
+    if @desk.is_early(input.message) { @desk.plan(now) }
     @desk.receive(input.message, now) catch e { input.origin.log("ignored: {e.message}") }
   }
 

@@ -1,0 +1,36 @@
+#!/usr/bin/env python3
+"""Feeds the built program half a million reports from 5,000 kiosks, among replies that are no use.
+
+The short kiosks are all too far from the overflowing ones, so every search for a partner is in vain.
+"""
+import json
+import os
+import subprocess
+
+KIOSKS, ROUNDS = 5000, 100
+
+with open("network.json", "w") as file:
+    json.dump({
+        "carry_limit": 50000,
+        "kiosks": {
+            f"k{n}": {"place": {"lat": n / 50000, "lon": 36 + n % 2}, "reserve": 10000, "ceiling": 90000}
+            for n in range(KIOSKS)
+        },
+        "runners": {f"r{n}": {"base": {"lat": 0, "lon": 36}} for n in range(10)},
+    }, file)
+
+with open("feed", "w") as file:
+    for turn in range(ROUNDS):
+        for n in range(KIOSKS):
+            report = {"type": "report", "kiosk": f"k{n}", "taken_in": n % 2 * 200000 + turn, "paid_out": turn}
+            print(json.dumps(report), file=file)
+            if n % 500 == 0:
+                print(json.dumps({"type": "accept", "trip": 0, "kiosk": "k0"}), file=file)
+
+ran = subprocess.run(
+    [os.environ["PROGRAM"], "--network", "network.json", "--state", "books", "feed"],
+    capture_output=True, check=True, timeout=120,
+)
+*alerts, summary = map(json.loads, ran.stdout.splitlines())
+assert [alert["reason"] for alert in alerts] == ["no_partner"] * (KIOSKS // 2)
+assert len(summary["unmet"]) == len(summary["overflowing"]) == KIOSKS // 2
