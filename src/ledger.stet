@@ -153,10 +153,11 @@ pub fn Ledger.report(edit self, name: Name, totals: Totals, now: Moment) {
     fail Rejection.totals_fell
   }
 
+  if totals.at > account.activity.latest.at { account.is_doubted = false }
+
   // If the worker's clock has been set back, the earlier reports' times mean nothing.
   if account.activity.latest.at > now { account.activity = Activity.new(totals) }
   account.activity.add(totals)
-  account.is_doubted = false
   while account.cash() - @outgoing(name) < reserve {
     id = @easiest_to_call_off(name) else break
     @call_off(id, :giver_needs_cash, now)

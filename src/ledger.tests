@@ -74,6 +74,7 @@ test "a kiosk whose totals go down is doubted until they recover" {
   var ledger = with_offer()
   ledger.a_has_paid_out(9000, at: 5)
   expect ledger.a_has_paid_out(0, at: 6) fails :totals_fell
+  ledger.a_has_paid_out(9000, at: 5)  // A repeat of an earlier report settles nothing.
   expect ledger.accounts.get("a")?.is_doubted == true
   ledger.a_has_paid_out(9000, at: 7)
   expect ledger.accounts.get("a")?.is_doubted == false
