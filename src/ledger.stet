@@ -39,7 +39,15 @@ pub type Ledger {
   claim every _, trip in @trips {
     trip.stage is :asking or (trip.giver_agreed and trip.receiver_agreed)
   }
+  // Nothing but `accept` records an agreement.
+  claim every method except [accept] {
+    every id, trip in @trips {
+      trip.giver_agreed == ((old @trips).get(id)?.giver_agreed else false)
+        and trip.receiver_agreed == ((old @trips).get(id)?.receiver_agreed else false)
+    }
+  }
   // An id is never used again, so a late answer can't be taken for another trip's.
+  claim every method { @next_id >= old @next_id }
   claim every id, _ in @trips { id < @next_id }
 
 // Whether a kiosk keeps its reserve if it gives up this much more.
