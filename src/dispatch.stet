@@ -11,7 +11,7 @@ import ./timing { Timing }
 import ./trips { Event, Reason, Stage, TripId }
 
 // Someone who isn't to be asked again for a while.
-pub type Paused = kiosk(Name) | pair(giver: Name, receiver: Name) | runner(Name)
+pub type Paused = kiosk(Name) | giver(Name) | pair(giver: Name, receiver: Name) | runner(Name)
 
 pub type Dispatcher {
   pub readonly ledger: Ledger,
@@ -93,13 +93,13 @@ fn Dispatcher.record(edit self, report: Report, now: Moment) {
   @ledger.report(report.kiosk, totals, now)
 }
 
-// An owner who won't give is left alone. One who won't receive is still short, so is offered
-// another partner.
+// An owner who won't give isn't asked to again, but may well need cash soon. One who won't receive
+// is still short, so is offered another partner.
 fn Dispatcher.refuse(edit self, reply: OwnerReply, now: Moment) {
   trip = @ledger.owners_trip(reply.trip, reply.kiosk)
   @ledger.refuse(reply.trip, reply.kiosk, now)
   @pause(
-    if reply.kiosk == trip.giver { :kiosk(trip.giver) } else { :pair(trip.giver, trip.receiver) },
+    if reply.kiosk == trip.giver { :giver(trip.giver) } else { :pair(trip.giver, trip.receiver) },
     now,
   )
 }

@@ -319,3 +319,12 @@ test "no amount or jump of the clock breaks a plan, a summary or a restart" (ste
     expect restarted.summary(minute(at)) == desk.summary(minute(at))
   }
 }
+
+test "an owner who refused to give is still helped when the rush comes" {
+  var desk = opening([("a", 5000), ("b", 100_000), ("c", 200_000)])
+  expect desk.news(0) == ["1 offered b>a 45000"]
+  desk.receive(:refuse(OwnerReply { trip: 1, kiosk: "b" }), minute(1))
+  expect desk.news(1).last() == "2 offered c>a 45000"
+  desk.hear(2, "b", 100_000, 95_000)
+  expect desk.news(2) == ["3 offered c>b 50000"]
+}

@@ -15,7 +15,8 @@ fn Dispatcher.pair_kiosks(edit self, now: Moment) {
   for name, _ in @ledger.network.kiosks {
     outlook = @forecast(name, now) else continue
     if outlook.is_short() { short.push((name, outlook)) }
-    if outlook.spare() >= @ledger.network.min_trip and not @is_paused(:kiosk(name)) {
+    if @is_paused(:kiosk(name)) or @is_paused(:giver(name)) { continue }
+    if outlook.spare() >= @ledger.network.min_trip {
       givers.push(Giver { name, point: outlook.kiosk.place.point() })
     }
   }
