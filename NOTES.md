@@ -15,3 +15,31 @@
 5. Every shilling that leaves a kiosk with a runner is accounted for: it's still with the runner, or
    it was delivered, returned or reported lost.
 6. A restart forgets no promise.
+
+## Other rules
+- A kiosk's pace is its net flow over the last 20 to 40 minutes, or between its last two reports if
+  they're further apart. The forecast knows nothing of opening hours or paydays.
+- Only an overflowing kiosk is asked to give. Trips aim for the middle of each kiosk's range, and an
+  offer leaves the giver at least a quarter of that range above its reserve.
+- The kiosk that will run short soonest chooses first. It gets the partner that can send the most of
+  what it wants, and the nearest of those, in a straight line.
+- Cash is on its way from the offer until the delivery or a recall, even if the runner is overdue.
+- A runner has one trip at a time, and sets out from their last stop. No offer is made while as many
+  trips are lined up as there are runners. Runners have no shifts.
+- A trip is for its whole amount. Either owner may refuse it until the pickup.
+- For the length of `--pause`: a giver who refused isn't asked to give, a receiver who refused isn't
+  offered that partner, an owner who didn't answer is asked nothing, and a runner who declined gets
+  no trip.
+- Before the pickup, a trip is called off if its time runs out, either kiosk goes silent, the giver
+  would be short, or the receiver has recovered to a quarter of its range or would overflow.
+- A recalled trip holds its runner, and the giver's cash, until that runner answers. A late pickup is
+  believed, and a delivery implies its pickup. For a runner who never answers, the operator sends
+  `decline` or `lost` in their name.
+- A kiosk is silent if its last report is older than `--silent-after`, or a newer one has a total
+  that went down. A report that's dated in the future counts as made when it arrived.
+- A shortage is announced once, until the kiosk recovers or is offered enough to. The summary lists
+  it as unmet until a runner has been sent with enough.
+- A message that's late, or from the wrong sender, is logged on standard error and ignored.
+- The network file is read at the start. The worker won't start if an edit drops a kiosk or a runner
+  that has an open trip, or puts an open trip past a reserve or the carrying limit.
+- No amount or running total may exceed a trillion shillings.
