@@ -199,7 +199,8 @@ pub fn Ledger.offer(edit self, giver: Name, receiver: Name, amount: Shillings, n
 }
 
 pub fn Ledger.accept(edit self, id: TripId, kiosk: Name, now: Moment) {
-  // An owner agrees only for their own side.
+  // An owner agrees only to this trip, and only for their own side.
+  claim every other: TripId { other == id or @trips.get(other) == (old @trips).get(other) }
   claim if (old @trips).get(id) is some(was) {
     @trips.get(id) is some(trip)
       and trip.giver_agreed == (was.giver_agreed or kiosk == was.giver)
