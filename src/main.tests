@@ -3,6 +3,7 @@ import json
 import server/scenarios {
   HostProcess, power_loss, read_file, run_command, set_disk_fault, start_command, wait, write_file,
 }
+import ./messages { Message, OwnerReply, Report, RunnerReply }
 
 const nairobi: Str = embed "../demo/nairobi.json"
 const morning: Str = embed "../demo/morning.jsonl"
@@ -25,6 +26,18 @@ fn headlines(output: Str) -> List<Text> {
 }
 
 fn morning_lines(from: Int, to: Int) -> Text { morning.lines()[from..to].join("\n") + "\n" }
+
+fn report(kiosk: Str, taken_in: Int, paid_out: Int) -> Text {
+  json.encode(Message.report(Report { kiosk, taken_in, paid_out })) + "\n"
+}
+
+fn refusal(trip: Int, kiosk: Str) -> Text {
+  json.encode(Message.refuse(OwnerReply { trip, kiosk })) + "\n"
+}
+
+fn decline(trip: Int, runner: Str) -> Text {
+  json.encode(Message.decline(RunnerReply { trip, runner })) + "\n"
+}
 
 fn send(process: HostProcess, lines: Str) {
   process.type_text(lines)
@@ -64,6 +77,44 @@ test "deadlines and summaries come while the input is quiet, and a signal brings
     process.signal(:term)
     expect process.wait_for_exit(2s) == 143
     expect headlines(process.stdout())[4..] == ["summary"]
+  })
+}
+
+test "each time limit on the command line runs out when it says" with scenarios {
+  (option, input, headline, reason) = each(
+    ("--answer-within", morning_lines(0, 2), "canceled 1", "no_answer"),
+    (
+      "--assign-within",
+      morning_lines(0, 5) + decline(1, "otieno") + decline(1, "wanjiru"),
+      "canceled 1",
+      "no_runner",
+    ),
+    ("--pickup-within", morning_lines(0, 5), "recalled 1", "no_pickup"),
+    ("--deliver-within", morning_lines(0, 6), "overdue 1", ""),
+    ("--silent-after", morning_lines(0, 5), "recalled 1", "kiosk_silent"),
+    ("--pause", morning_lines(0, 2) + refusal(1, "gikomba"), "offered 2", ""),
+  )
+  with_tool(() => {
+    process = start_command("{usual} {option} 2m")
+    send(process, input)
+    earlier = process.stdout()
+    wait(116s)
+    expect process.stdout() == earlier
+    wait(4s)
+    later = process.stdout().trim_prefix(earlier)
+    expect headlines(later).first() == headline
+    expect (json.parse(later.lines()[0]).at("reason").opt_text() else "") == reason
+  })
+}
+
+test "the horizon on the command line is how far ahead a shortage is seen" with scenarios {
+  // At 12,000 an hour, Ngara will reach its reserve in 140 minutes.
+  input = report("ngara", 42_000, 0) + report("ngara", 42_000, 4000)
+  (horizon, is_short) = each(("139m", false), ("141m", true))
+  with_tool(() => {
+    ran = run_command("{usual} --horizon {horizon}", input)
+    expect ran.exit_code == 0
+    expect headlines(ran.stdout).has("shortage") == is_short
   })
 }
 
