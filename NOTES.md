@@ -39,7 +39,12 @@
   that went down. A report that's dated in the future counts as made when it arrived.
 - A shortage is announced once, until the kiosk recovers or is offered enough to. The summary lists
   it as unmet until a runner has been sent with enough.
-- A message that's late, or from the wrong sender, is logged on standard error and ignored.
+- An `accept`, `refuse` or `decline` counts from when the worker reads it, and time limits run on
+  while the worker is stopped. If its trip's time has run out, the trip is called off first. So an
+  `accept` that's read at or after the offer's `due` is ignored, and a late `decline` only confirms
+  the recall. A runner's word on where the cash is counts for as long as their trip is open.
+- A reply about a closed trip or from the wrong sender, and a `refuse` or `decline` after the pickup,
+  are logged on standard error and ignored.
 - The network file is read at the start. The worker won't start if an edit drops a kiosk or a runner
   that has an open trip, or puts an open trip past a reserve or the carrying limit.
 - No amount or running total may exceed a trillion shillings.

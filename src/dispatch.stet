@@ -56,6 +56,18 @@ pub fn Dispatcher.snapshot(self) -> Snapshot {
 
 // Takes in one message, or fails with the reason to ignore it.
 pub fn Dispatcher.receive(edit self, message: Message, now: Moment) {
+  // An offer can't be accepted once its answer is due, and until then either owner can accept it.
+  claim if message is :accept(reply) and (old @ledger).trips.get(reply.trip) is some(was) {
+    if was.stage is :asking {
+      if now >= was.since + @timing.answer_within {
+        fails and not @ledger.trips.has(reply.trip)
+      } else {
+        succeeds == (reply.kiosk == was.giver or reply.kiosk == was.receiver)
+      }
+    }
+  }
+
+  if message.answered_trip() is some(id) { @call_off_if_due(id, now) }
   match message {
     :report(report) => @record(report, now)
     :accept(reply) => @ledger.accept(reply.trip, reply.kiosk, now)

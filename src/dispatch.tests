@@ -152,6 +152,29 @@ test "a receiver who doesn't answer gives way to another" {
   expect desk.news(5) == ["1 canceled b>a 50000 no_answer", "2 offered b>c 45000"]
 }
 
+test "an answer that's read when it's due is too late, though no plan has said so yet" {
+  var desk = with_offer()
+  desk.receive(:accept(OwnerReply { trip: 1, kiosk: "a" }), minute(5) - 1ms)
+  reply = OwnerReply { trip: 1, kiosk: "b" }
+  answer = each(Message.accept(reply), Message.refuse(reply))
+  expect desk.receive(answer, minute(5)) fails :unknown_trip
+  expect desk.news(5) == ["1 canceled b>a 45000 no_answer", "2 offered c>a 45000"]
+}
+
+test "a runner who declines after the pickup was due doesn't pass the trip on" {
+  var desk = with_runner()
+  desk.hear_no_trade(45)
+  desk.receive(:decline(RunnerReply { trip: 1, runner: "ann" }), minute(45))
+  expect desk.news(45)
+    == ["1 recalled b>a 45000 ann no_pickup", "1 canceled b>a 45000 ann", "2 offered b>a 45000"]
+}
+
+test "a late pickup that's read before any recall needs none" {
+  var desk = with_runner()
+  desk.receive(:picked_up(RunnerReply { trip: 1, runner: "ann" }), minute(45))
+  expect desk.news(45) == ["1 picked_up b>a 45000 ann"]
+}
+
 test "an agreement lapses if no runner takes it" {
   var desk = with_runner()
   desk.timing.assign_within = 10m

@@ -154,6 +154,22 @@ test "a reply that comes too late is only logged" with scenarios {
   })
 }
 
+test "an answer has to be read before it's due, even if the worker was stopped" with scenarios {
+  (gap, is_in_time) = each((299s, true), (301s, false))
+  with_tool(() => {
+    _ = run_command(usual, input: morning_lines(0, 2))
+    wait(gap)
+    ran = run_command(usual, input: morning_lines(3, 5))
+    expect ran.exit_code == 0
+    if is_in_time {
+      expect trip_headlines(ran.stdout) == ["agreed 1", "assigned 1"] and ran.stderr == ""
+    } else {
+      expect trip_headlines(ran.stdout) == ["canceled 1"]
+      expect ran.stderr.count("ignored: that trip isn't open\n") == 2
+    }
+  })
+}
+
 test "a bad setting or a missing file exits with 2" with scenarios {
   with_tool(() => {
     for arguments in [

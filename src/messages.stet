@@ -18,3 +18,13 @@ pub data OwnerReply { trip: TripId, kiosk: Name }
 pub data RunnerReply { trip: TripId, runner: Name }
 
 pub Message is Json { tag = :member("type") }
+
+// The trip that this says yes or no to. The other messages say where cash is, however late they
+// are.
+pub fn Message.answered_trip(self) -> TripId? {
+  match self {
+    :accept(reply) | :refuse(reply) => reply.trip
+    :decline(reply) => reply.trip
+    :report(_) | :picked_up(_) | :delivered(_) | :returned(_) | :lost(_) => none
+  }
+}

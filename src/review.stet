@@ -14,6 +14,12 @@ fn Dispatcher.review_trips(edit self, now: Moment) {
   }
 }
 
+// A trip's time may have run out since the last plan, as it does while the worker is stopped.
+fn Dispatcher.call_off_if_due(edit self, id: TripId, now: Moment) {
+  trip = @ledger.trips.get(id) else return
+  if trip.is_requested() and now >= @timing.deadline(trip) { @time_out(id, now) }
+}
+
 fn Dispatcher.time_out(edit self, id: TripId, now: Moment) {
   trip = @ledger.trip(id)
   match trip.stage {
