@@ -1,5 +1,5 @@
 // Decides which trips to make. It's given the messages and the time, and uses no ports.
-part pairing, reporting, review
+part pairing, reporting, review, rules
 
 import ./activity { Totals }
 import ./forecast { Forecast }
@@ -8,7 +8,7 @@ import ./messages { Message, OwnerReply, Report, RunnerReply }
 import ./network { Name, Network, Place, Point, Shillings }
 import ./notices { Notice, Obstacle, OpenTrip, Overflow, Shortage, Summary, TripNotice }
 import ./timing { Timing }
-import ./trips { Event, Reason, Stage, TripId }
+import ./trips { Event, Reason, Stage, Trip, TripId }
 
 // Someone who isn't to be asked again for a while.
 pub type Paused = kiosk(Name) | giver(Name) | pair(giver: Name, receiver: Name) | runner(Name)
@@ -67,6 +67,25 @@ pub fn Dispatcher.receive(edit self, message: Message, now: Moment) {
     }
   }
 
+  // A report is put down to the kiosk that it names.
+  claim every kiosk: Name {
+    @ledger.reported(kiosk) == match message {
+      :report(report) if succeeds and report.kiosk == kiosk => report.taken_in - report.paid_out
+      else => (old @ledger).reported(kiosk)
+    }
+  }
+
+  // A trip's own runner is always believed, and the cash goes where they say and nowhere else.
+  claim match confirmed_trip(old @ledger, message) {
+    some(trip) => succeeds
+      and @ledger.tally.lost - old @ledger.tally.lost == amount_if(message is :lost(_), trip)
+      and every kiosk: Name {
+        @ledger.moved(kiosk) - (old @ledger).moved(kiosk) == gain(kiosk, trip, message)
+      }
+    none => @ledger.tally == old @ledger.tally
+      and every kiosk: Name { @ledger.moved(kiosk) == (old @ledger).moved(kiosk) }
+  }
+
   if message.answered_trip() is some(id) { @call_off_if_due(id, now) }
   match message {
     :report(report) => @record(report, now)
@@ -92,6 +111,9 @@ pub fn Dispatcher.is_early(self, message: Message) -> Bool {
 
 // Acts on the messages so far, and on the time that has passed.
 pub fn Dispatcher.plan(edit self, now: Moment) {
+  // Planning moves no cash.
+  claim identical(@ledger.accounts, old @ledger.accounts) and @ledger.tally == old @ledger.tally
+
   @paused_until.retain((_, until) => now < until)
   @review_trips(now)
   @assign_runners(now)

@@ -35,6 +35,19 @@ pub type Ledger {
   claim every runner: Name { load(@trips, runner) <= @network.carry_limit }
   // What has left the kiosks, and not reached one, is with a runner or was reported lost.
   claim @accounts.values().sum(account => account.moved) + carried(@trips) + @tally.lost == 0
+  // Only a report changes what a kiosk has reported, and only a runner's word moves cash.
+  claim every method except [report] {
+    every kiosk: Name { @reported(kiosk) == (old self).reported(kiosk) }
+  }
+  claim every method except [pick_up, finish] {
+    @tally == old @tally and every kiosk: Name { @moved(kiosk) == (old self).moved(kiosk) }
+  }
+  // Cash that has been picked up stays with its runner until they say where it went.
+  claim every method except [finish] {
+    every id, was in old @trips {
+      if was.stage is :carrying(_) { @trips.get(id)?.stage == was.stage }
+    }
+  }
   // No trip gets past asking until both owners have agreed.
   claim every _, trip in @trips {
     trip.stage is :asking or (trip.giver_agreed and trip.receiver_agreed)
@@ -66,6 +79,20 @@ pub spec fn Ledger.has_room(self, name: Name, amount: Int) -> Bool {
 
 pub spec fn in_till(account: Account) -> Int {
   account.activity.latest.taken_in - account.activity.latest.paid_out + account.moved
+}
+
+// A kiosk's cash is what it has reported, along with what runners have moved.
+pub spec fn Ledger.reported(self, name: Name) -> Int {
+  account = @accounts.get(name) else return 0
+  account.activity.latest.taken_in - account.activity.latest.paid_out
+}
+
+pub spec fn Ledger.moved(self, name: Name) -> Int { @accounts.get(name)?.moved else 0 }
+
+// What a kiosk has yet to hand over for one trip.
+spec fn Ledger.owed(self, id: TripId, name: Name) -> Int {
+  trip = @trips.get(id) else return 0
+  if trip.giver == name and trip.stage is not :carrying(_) { trip.amount } else { 0 }
 }
 
 pub spec fn uncollected(open: Map<TripId, Trip>, giver: Name) -> Int {
@@ -152,6 +179,18 @@ pub fn Ledger.report(edit self, name: Name, totals: Totals, now: Moment) {
       and account.activity.latest.paid_out == totals.paid_out
       and account.moved == ((old @accounts).get(name)?.moved else 0)
   }
+
+  // No other kiosk's cash changes, and nor does this one's if the report is ignored.
+  claim every other: Name {
+    if fails or other != name { @reported(other) == (old self).reported(other) }
+  }
+
+  // A report from a known kiosk is ignored only if one of its totals has gone down.
+  claim fails
+    == (not @network.kiosks.has(name)
+      or ((old @accounts).get(name) is some(was)
+        and (totals.taken_in < was.activity.latest.taken_in
+          or totals.paid_out < was.activity.latest.paid_out)))
 
   reserve = @network.kiosks.get(name)?.reserve else fail Rejection.unknown_kiosk
   var account = @accounts.get(name) else Account { activity: Activity.new(totals) }
@@ -277,6 +316,12 @@ pub fn Ledger.pick_up(edit self, id: TripId, runner: Name, now: Moment) {
   claim succeeds == ((old @trips).get(id) is some(was) and was.runner() == runner)
   claim if succeeds { @trips.get(id)?.stage == :carrying(runner) }
 
+  // The cash leaves the giver, and does so only once.
+  claim @tally == old @tally
+  claim every kiosk: Name {
+    @moved(kiosk) == (old self).moved(kiosk) - if succeeds { (old self).owed(id, kiosk) } else { 0 }
+  }
+
   was = @runners_trip(id, runner)
   if was.stage is :carrying(_) { return }
   trip = Trip { ..was, stage: :carrying(runner), since: now }
@@ -288,6 +333,18 @@ pub fn Ledger.pick_up(edit self, id: TripId, runner: Name, now: Moment) {
 pub fn Ledger.finish(edit self, id: TripId, runner: Name, outcome: Outcome, now: Moment) {
   // The trip is closed, so its cash can't be credited twice.
   claim if succeeds { not @trips.has(id) }
+
+  // A delivery reaches the receiver, a return reaches the giver, and a loss reaches nobody.
+  claim if succeeds and (old @trips).get(id) is some(was) {
+    every kiosk: Name {
+      @moved(kiosk)
+        == (old self).moved(kiosk) - (old self).owed(id, kiosk) + match outcome {
+          :delivered if kiosk == was.receiver => was.amount
+          :returned if kiosk == was.giver => was.amount
+          else => 0
+        }
+    }
+  }
 
   @pick_up(id, runner, now)  // The message that confirmed the pickup may have gone astray.
   trip = @trip(id)

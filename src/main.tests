@@ -66,6 +66,18 @@ test "the demo makes one trip, and leaves one shortage unmet" with scenarios {
   })
 }
 
+test "cash that's returned or lost doesn't reach the receiver" with scenarios {
+  // After a loss, Gikomba is no longer overflowing.
+  (outcome, lost, next) = each(("returned", 0, "offered 2"), ("lost", 34_000, "shortage"))
+  with_tool(() => {
+    _ = run_command(usual, input: morning_lines(0, 6))
+    ran = run_command(usual, input: morning_lines(6, 7).replace("delivered", outcome))
+    expect headlines(ran.stdout) == ["{outcome} 1", next, "summary"]
+    expect ran.stdout.contains(`"totals":{"deliveries":0,"delivered":0,"lost":` + "{lost}}")
+    expect ran.stdout.contains(`{"kiosk":"ngara","cash":6000,`)
+  })
+}
+
 test "deadlines and summaries come while the input is quiet, and a signal brings a last summary"
     with scenarios {
   with_tool(() => {
