@@ -111,6 +111,11 @@ pub fn Dispatcher.is_early(self, message: Message) -> Bool {
 
 // Acts on the messages so far, and on the time that has passed.
 pub fn Dispatcher.plan(edit self, now: Moment) {
+  // Every offer is for a shortage that's left after the cash on its way, earlier offers included.
+  claim before Ledger.offer(books, _, receiver, amount, _) {
+    still_needs(books, receiver, amount, now, old @timing.horizon)
+  }
+
   // Planning moves no cash.
   claim identical(@ledger.accounts, old @ledger.accounts) and @ledger.tally == old @ledger.tally
 

@@ -59,6 +59,17 @@ pub type Ledger {
         and trip.receiver_agreed == ((old @trips).get(id)?.receiver_agreed else false)
     }
   }
+  // Nothing but `offer` opens a trip, and a trip's kiosks and amount never change.
+  claim every method except [offer] {
+    every id, _ in @trips { (old @trips).has(id) }
+  }
+  claim every method {
+    every id, trip in @trips {
+      if (old @trips).get(id) is some(was) {
+        trip.giver == was.giver and trip.receiver == was.receiver and trip.amount == was.amount
+      }
+    }
+  }
   // An id is never used again, so a late answer can't be taken for another trip's.
   claim every method { @next_id >= old @next_id }
   claim every id, _ in @trips { id < @next_id }

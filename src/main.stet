@@ -3,10 +3,15 @@ import cli
 import io
 import settings
 import sockets
+import ./dispatch { Dispatcher }
+import ./ledger { Ledger }
 import ./network { Network }
 import ./state { StateFolder }
 import ./timing { Period, Timing }
 import ./worker { Worker }
+
+// The claims on `plan` are about every offer that the program makes.
+claim never uses Ledger.offer except [Dispatcher.plan]
 
 const defaults = Timing {}
 

@@ -1,5 +1,28 @@
-// The terms that the dispatcher's claims use. They share no code with what they check.
+// The terms that the dispatcher's claims use.
 part of dispatch
+
+// Whether a kiosk is short even with all the cash that's on its way, and this much more would lift
+// its lowest point no further than the middle of its range.
+spec fn still_needs(
+  books: Ledger,
+  name: Name,
+  amount: Int,
+  now: Moment,
+  horizon: Duration,
+) -> Bool {
+  kiosk = books.network.kiosks.get(name) else return false
+  account = books.accounts.get(name) else return false
+  lowest = ledger.in_till(account)
+    - ledger.uncollected(books.trips, name)
+    + ledger.on_its_way(books.trips, name)
+    + min(expected_trade(account, now, horizon), 0)
+  lowest < kiosk.reserve and amount > 0 and lowest + amount <= (kiosk.reserve + kiosk.ceiling) / 2
+}
+
+// What customers will add between a kiosk's last report and the horizon. The pace is only tested.
+spec fn expected_trade(account: ledger.Account, now: Moment, horizon: Duration) -> Int {
+  account.activity.pace() * ((now - account.activity.latest.at).abs() + horizon).seconds() / 3600
+}
 
 // The open trip whose own runner says, in this message, where its cash is.
 spec fn confirmed_trip(books: Ledger, message: Message) -> Trip? {
