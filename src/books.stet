@@ -29,6 +29,7 @@ pub fn Ledger.books(self) -> Books {
 // Fails if the books would break a rule in this network.
 pub fn Ledger.restore(take network: Network, take books: Books) -> Ledger {
   claim if succeeds { identical(result.books(), old books) }
+  claim if succeeds { identical(result.network, old network) }
 
   Books { accounts, trips: open, tally, next_id } = take books
   for id, trip in open {

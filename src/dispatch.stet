@@ -67,6 +67,13 @@ pub fn Dispatcher.receive(edit self, message: Message, now: Moment) {
     }
   }
 
+  // An owner has agreed to a trip only if they've sent an `accept` for it.
+  claim every id, trip in @ledger.trips {
+    (old @ledger).trips.get(id) is some(was)
+      and trip.giver_agreed == (was.giver_agreed or is_acceptance(message, id, was.giver))
+      and trip.receiver_agreed == (was.receiver_agreed or is_acceptance(message, id, was.receiver))
+  }
+
   // A report is put down to the kiosk that it names.
   claim every kiosk: Name {
     @ledger.reported(kiosk) == match message {

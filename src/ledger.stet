@@ -28,11 +28,13 @@ pub type Ledger {
 }
   // A kiosk that's being asked for cash keeps its reserve, even if all of its pickups happen.
   claim every _, trip in @trips {
-    if trip.is_requested() { @can_give(trip.giver, 0) }
+    trip.stage is :recalled(_) | :carrying(_) or @can_give(trip.giver, 0)
   }
   // No trip is over the carrying limit, and nor is all that one runner has been assigned.
   claim every _, trip in @trips { trip.amount <= @network.carry_limit }
   claim every runner: Name { load(@trips, runner) <= @network.carry_limit }
+  // The reserves and the limit stay as the operator gave them.
+  claim every method { identical(@network, old @network) }
   // What has left the kiosks, and not reached one, is with a runner or was reported lost.
   claim @accounts.values().sum(account => account.moved) + carried(@trips) + @tally.lost == 0
   // Only a report changes what a kiosk has reported, and only a runner's word moves cash.

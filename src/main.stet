@@ -10,8 +10,9 @@ import ./state { StateFolder }
 import ./timing { Period, Timing }
 import ./worker { Worker }
 
-// The claims on `plan` are about every offer that the program makes.
+// The claims on `plan` and `receive` cover every offer and agreement in the program.
 claim never uses Ledger.offer except [Dispatcher.plan]
+claim never uses Ledger.accept except [Dispatcher.receive]
 
 const defaults = Timing {}
 

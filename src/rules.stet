@@ -24,6 +24,10 @@ spec fn expected_trade(account: ledger.Account, now: Moment, horizon: Duration) 
   account.activity.pace() * ((now - account.activity.latest.at).abs() + horizon).seconds() / 3600
 }
 
+spec fn is_acceptance(message: Message, id: TripId, kiosk: Name) -> Bool {
+  message is :accept(reply) and reply.trip == id and reply.kiosk == kiosk
+}
+
 // The open trip whose own runner says, in this message, where its cash is.
 spec fn confirmed_trip(books: Ledger, message: Message) -> Trip? {
   match message {
