@@ -51,7 +51,7 @@ pub fn Ledger.restore(take network: Network, take books: Books) -> Ledger {
     and open.all((_, trip) => trip.stage is :asking or (trip.giver_agreed and trip.receiver_agreed))
     and accounts.values().sum(account => account.moved) + with_runners(open) + tally.lost == 0
   if not is_sound { fail Misfit.damaged }
-  Ledger { network, accounts, trips: open, tally, next_id }
+  Ledger { network, accounts, trips: open, tally, next_id, told: proof_only(old books) }
 }
 
 fn check_reserves(network: Network, accounts: Map<Name, Account>, open: Map<TripId, Trip>) {

@@ -1,10 +1,10 @@
 // The books: each kiosk's cash, and the trips that are open. The dispatcher chooses what to do, but
 // can only do it through these methods, so the claims on Ledger hold whatever it chooses.
-part books
+part books, history
 
 import ./activity { Activity, Totals }
 import ./network { Name, Network, Shillings }
-import ./trips { Change, Event, Reason, Trip, TripId }
+import ./trips { Change, Event, Reason, Stage, Trip, TripId }
 
 // A kiosk gets an account with its first report.
 pub data Account {
@@ -25,6 +25,7 @@ pub type Ledger {
   pub readonly tally: Tally,
   pub readonly next_id: TripId,
   events: List<Event> = [],
+  pub readonly told: ProofOnly<Books>,  // the books when the events were last taken
 }
   // A kiosk that's being asked for cash keeps its reserve, even if all of its pickups happen.
   claim every _, trip in @trips {
@@ -72,6 +73,11 @@ pub type Ledger {
       }
     }
   }
+  // Each change to a trip or to a kiosk's cash since then has its event, and each event is true.
+  claim is_in_order(@told.trips, @events)
+  claim every id: TripId { heard(@told.trips, @events, id) == standing(@trips, id) }
+  claim every kiosk: Name { heard_moved(@told.accounts, @events, kiosk) == @moved(kiosk) }
+  claim every method except [take_events] { identical(@told, old @told) }
   // An id is never used again, so a late answer can't be taken for another trip's.
   claim every method { @next_id >= old @next_id }
   claim every id, _ in @trips { id < @next_id }
@@ -181,7 +187,12 @@ pub fn Ledger.incoming(self, kiosk: Name) -> Int {
 }
 
 // Returns what has happened to trips since the last call.
-pub fn Ledger.take_events(edit self) -> List<Event> { replace(edit @events, []) }
+pub fn Ledger.take_events(edit self) -> List<Event> {
+  claim tells(result, old @told, @books()) and identical(@told, @books())
+
+  @told = proof_only(@books())
+  replace(edit @events, [])
+}
 
 // Records a kiosk's report, and calls off the pickups that it can no longer afford.
 pub fn Ledger.report(edit self, name: Name, totals: Totals, now: Moment) {
@@ -383,6 +394,8 @@ pub fn Ledger.runners_trip(self, id: TripId, runner: Name) -> Trip {
 
 // Raises the alarm about a late runner, and starts the trip's time limit again.
 pub fn Ledger.mark_overdue(edit self, id: TripId, now: Moment) {
+  proved require @trips.get(id) is some(open) and open.stage is :recalled(_) | :carrying(_)
+
   trip = Trip { ..@trip(id), since: now }
   @trips[id] = trip
   @events.push(Event { change: :overdue, id, trip })

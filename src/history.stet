@@ -1,0 +1,76 @@
+// What owners and runners know, if all that they go by is the events that they're told.
+part of ledger
+
+// Whether these events are the whole story of how one set of books became another.
+pub spec fn tells(events: [Event], from: Books, to: Books) -> Bool {
+  is_in_order(from.trips, events)
+    and (every id: TripId { heard(from.trips, events, id) == standing(to.trips, id) })
+    and every kiosk: Name {
+      heard_moved(from.accounts, events, kiosk) == (to.accounts.get(kiosk)?.moved else 0)
+    }
+}
+
+// A trip as its notices describe it. They don't say which owner answered first.
+spec data Standing { giver: Name, receiver: Name, amount: Int, stage: Stage }
+
+spec fn standing(open: Map<TripId, Trip>, id: TripId) -> Standing? {
+  trip = try open.get(id)
+  Standing { giver: trip.giver, receiver: trip.receiver, amount: trip.amount, stage: trip.stage }
+}
+
+// Where the events leave a trip, or none if it isn't open.
+spec fn heard(start: Map<TripId, Trip>, events: [Event], id: TripId) -> Standing? {
+  event = events.last() else return standing(start, id)
+  earlier = heard(start, events[..events.size - 1], id)
+  if event.id == id { standing_after(earlier, event) } else { earlier }
+}
+
+spec fn standing_after(earlier: Standing?, event: Event) -> Standing? {
+  trip = event.trip
+  stage: Stage = match event.change {
+    :offered => :asking
+    :agreed | :declined => :waiting
+    :assigned => :assigned(try trip.runner())
+    :recalled => :recalled(try trip.runner())
+    :picked_up => :carrying(try trip.runner())
+    :overdue => return earlier
+    :delivered | :returned | :lost | :canceled => return none
+  }
+
+  Standing { giver: trip.giver, receiver: trip.receiver, amount: trip.amount, stage }
+}
+
+// Whether no trip's events skip a step, repeat one or contradict each other.
+spec fn is_in_order(start: Map<TripId, Trip>, events: [Event]) -> Bool {
+  event = events.last() else return true
+  earlier = events[..events.size - 1]
+  is_in_order(start, earlier) and can_follow(heard(start, earlier, event.id), event)
+}
+
+spec fn can_follow(earlier: Standing?, event: Event) -> Bool {
+  (trip, change) = (event.trip, event.change)
+  was = earlier else return change is :offered and trip.runner() is none
+  is_next_step = match was.stage {
+    :asking => change is :agreed | :canceled and trip.runner() is none
+    :waiting => if trip.runner() is none { change is :canceled } else { change is :assigned }
+    :assigned(runner) => change is :declined | :recalled | :picked_up and trip.runner() == runner
+    :recalled(runner) => change is :canceled | :overdue | :picked_up and trip.runner() == runner
+    :carrying(runner) =>
+      change is :delivered | :returned | :lost | :overdue and trip.runner() == runner
+  }
+
+  is_next_step
+    and trip.giver == was.giver
+    and trip.receiver == was.receiver
+    and trip.amount == was.amount
+}
+
+// What the events say that runners have brought to a kiosk, less what they've taken.
+spec fn heard_moved(start: Map<Name, Account>, events: [Event], kiosk: Name) -> Int {
+  (start.get(kiosk)?.moved else 0) + events.sum(event => match event.change {
+    :picked_up if event.trip.giver == kiosk => -event.trip.amount
+    :delivered if event.trip.receiver == kiosk => event.trip.amount
+    :returned if event.trip.giver == kiosk => event.trip.amount
+    else => 0
+  })
+}
