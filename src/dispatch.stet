@@ -21,6 +21,8 @@ pub type Dispatcher {
   obstacles: Map<Name, Obstacle> = Map(),  // of the kiosks that the last plan left short
   announced: Set<Name> = Set(),            // the kiosks whose present shortage has been announced
 }
+  // No event is taken from the ledger without becoming a notice.
+  claim every pub method except [take_notices] { identical(@ledger.told, old @ledger.told) }
 
 // What a dispatcher remembers across a restart.
 pub data Snapshot {

@@ -311,6 +311,21 @@ test "a notice is one line of JSON" {
   ]
 }
 
+test "a notice that asks for a reply says when it's due" {
+  var desk = opening([("a", 5000), ("b", 100_000)])
+  desk.timing = Timing { answer_within: 3m, pickup_within: 10m, deliver_within: 20m }
+  desk.plan(minute(0))
+  desk.both_accept(1, 1)
+  desk.plan(minute(2))
+  desk.receive(:picked_up(RunnerReply { trip: 1, runner: "ann" }), minute(7))
+  desk.receive(:delivered(RunnerReply { trip: 1, runner: "ann" }), minute(9))
+  dues = desk.take_notices(minute(9)).filter_map(notice => {
+    if notice is :trip(about) and about.due is some(due) { (about.event, due) } else { none }
+  })
+
+  expect dues == [(:offered, minute(3)), (:assigned, minute(12)), (:picked_up, minute(27))]
+}
+
 type Stall = a | b | c
 
 type Step =

@@ -24,7 +24,7 @@ pub type Ledger {
   pub readonly trips: Map<TripId, Trip>,
   pub readonly tally: Tally,
   pub readonly next_id: TripId,
-  events: List<Event> = [],
+  pub readonly events: List<Event> = [],
   pub readonly told: ProofOnly<Books>,  // the books when the events were last taken
 }
   // A kiosk that's being asked for cash keeps its reserve, even if all of its pickups happen.

@@ -3,6 +3,16 @@ part of dispatch
 
 // Returns what has happened since the last call. Call it after `plan`.
 pub fn Dispatcher.take_notices(edit self, now: Moment) -> List<Notice> {
+  // The trip notices are the whole story of what has changed in the books, one for each event.
+  spec events = old @ledger.events
+  claim ledger.tells(events, old @ledger.told, @ledger.books())
+  claim result.size >= events.size and every at, notice in result {
+    match notice {
+      :trip(about) => at < events.size and is_about(about, events[at])
+      :shortage(_) | :summary(_) => at >= events.size
+    }
+  }
+
   var news = @ledger.take_events().map(event => Notice.trip(@describe(event)))
 
   // A shortage is announced once, and not again each time that its forecast wavers.

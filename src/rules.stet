@@ -53,3 +53,13 @@ spec fn gain(kiosk: Name, trip: Trip, confirmation: Message) -> Int {
 spec fn amount_if(counts: Bool, trip: Trip) -> Int {
   if counts { trip.amount } else { 0 }
 }
+
+spec fn is_about(notice: TripNotice, event: Event) -> Bool {
+  notice.event == event.change
+    and notice.trip == event.id
+    and notice.giver == event.trip.giver
+    and notice.receiver == event.trip.receiver
+    and notice.amount == event.trip.amount
+    and notice.runner == event.trip.runner()
+    and notice.reason == event.reason
+}
