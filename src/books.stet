@@ -23,11 +23,17 @@ pub Misfit is Shown {
 }
 
 pub fn Ledger.books(self) -> Books {
+  // Nothing is left out, and a restart in the same network won't refuse them.
+  claim identical(result.accounts, @accounts) and identical(result.trips, @trips)
+  claim result.tally == @tally and result.next_id == @next_id
+  claim result.fit(@network)
+
   Books { accounts: @accounts, trips: @trips, tally: @tally, next_id: @next_id }
 }
 
 // Fails if the books would break a rule in this network.
 pub fn Ledger.restore(take network: Network, take books: Books) -> Ledger {
+  claim succeeds == (old books).fit(old network)
   claim if succeeds { identical(result.books(), old books) }
   claim if succeeds { identical(result.network, old network) }
 
@@ -54,7 +60,43 @@ pub fn Ledger.restore(take network: Network, take books: Books) -> Ledger {
   Ledger { network, accounts, trips: open, tally, next_id, told: proof_only(old books) }
 }
 
+// Whether the books keep the ledger's rules in this network.
+pub spec fn Books.fit(self, network: Network) -> Bool {
+  @accounts.values().sum(account => account.moved) + carried(@trips) + @tally.lost == 0
+    and (every runner: Name { load(@trips, runner) <= network.carry_limit })
+    and keeps_reserves(network, @accounts, @trips)
+    and every id, trip in @trips {
+      id < @next_id
+        and is_known(trip, network, @accounts)
+        and trip.amount <= network.carry_limit
+        and (trip.stage is :asking or (trip.giver_agreed and trip.receiver_agreed))
+    }
+}
+
+spec fn keeps_reserves(
+  network: Network,
+  accounts: Map<Name, Account>,
+  open: Map<TripId, Trip>,
+) -> Bool {
+  every _, trip in open {
+    trip.stage is :recalled(_) | :carrying(_)
+      or (network.kiosks.get(trip.giver) is some(kiosk)
+        and accounts.get(trip.giver) is some(account)
+        and in_till(account) - uncollected(open, trip.giver) >= kiosk.reserve)
+  }
+}
+
+spec fn is_known(trip: Trip, network: Network, accounts: Map<Name, Account>) -> Bool {
+  network.kiosks.has(trip.giver)
+    and accounts.has(trip.giver)
+    and network.kiosks.has(trip.receiver)
+    and accounts.has(trip.receiver)
+    and if trip.runner() is some(runner) { network.runners.has(runner) } else { true }
+}
+
 fn check_reserves(network: Network, accounts: Map<Name, Account>, open: Map<TripId, Trip>) {
+  claim succeeds == keeps_reserves(network, accounts, open)
+
   for _, trip in open {
     if not trip.is_requested() { continue }
     account = accounts.get(trip.giver) else fail Misfit.damaged
@@ -65,13 +107,12 @@ fn check_reserves(network: Network, accounts: Map<Name, Account>, open: Map<Trip
 }
 
 fn check_loads(open: Map<TripId, Trip>, limit: Shillings) {
-  claim if succeeds {
-    every runner: Name { load(open, runner) <= limit }
-  }
+  claim succeeds == every runner: Name { load(open, runner) <= limit }
 
   for _, trip in open {
     runner = trip.runner() else continue
     total = open.values().sum(other => if other.runner() == runner { Int(other.amount) } else { 0 })
+    prove total == load(open, runner)
     if total > limit { fail Misfit.damaged }
   }
 }

@@ -56,6 +56,17 @@ pub fn Dispatcher.snapshot(self) -> Snapshot {
   }
 }
 
+// What the next run starts with, if its settings are the same.
+pub fn Dispatcher.restarted(self) -> Dispatcher {
+  // Nothing is forgotten, in any field that's added later either. Only the obstacles aren't saved,
+  // since each plan works them out afresh.
+  claim succeeds and identical(result.ledger.books(), @ledger.books())
+  claim succeeds
+    and identical(result, Dispatcher { ..self, ledger: result.ledger, obstacles: result.obstacles })
+
+  Dispatcher.new(@ledger.network, @timing, @snapshot())
+}
+
 // Takes in one message, or fails with the reason to ignore it.
 pub fn Dispatcher.receive(edit self, message: Message, now: Moment) {
   // An offer can't be accepted once its answer is due, and until then either owner can accept it.

@@ -34,6 +34,8 @@ pub type Ledger {
   // No trip is over the carrying limit, and nor is all that one runner has been assigned.
   claim every _, trip in @trips { trip.amount <= @network.carry_limit }
   claim every runner: Name { load(@trips, runner) <= @network.carry_limit }
+  // Everyone in an open trip is known, or a restart would refuse the books.
+  claim every _, trip in @trips { is_known(trip, @network, @accounts) }
   // The reserves and the limit stay as the operator gave them.
   claim every method { identical(@network, old @network) }
   // What has left the kiosks, and not reached one, is with a runner or was reported lost.
@@ -262,6 +264,9 @@ pub fn Ledger.offer(edit self, giver: Name, receiver: Name, amount: Shillings, n
 }
 
 pub fn Ledger.accept(edit self, id: TripId, kiosk: Name, now: Moment) {
+  claim succeeds
+    == ((old @trips).get(id) is some(was) and (kiosk == was.giver or kiosk == was.receiver))
+
   // An owner agrees only to this trip, and only for their own side.
   claim every other: TripId { other == id or @trips.get(other) == (old @trips).get(other) }
   claim if (old @trips).get(id) is some(was) {
@@ -315,7 +320,7 @@ pub fn Ledger.is_free(self, runner: Name) -> Bool {
 
 pub fn Ledger.assign(edit self, id: TripId, runner: Name, now: Moment) {
   proved require @trips.get(id)?.stage == :waiting
-  proved require @is_free(runner)
+  proved require @network.runners.has(runner) and @is_free(runner)
 
   trip = Trip { ..@trip(id), stage: :assigned(runner), since: now }
   @trips[id] = trip
@@ -402,6 +407,17 @@ pub fn Ledger.mark_overdue(edit self, id: TripId, now: Moment) {
 }
 
 fn move_cash(edit accounts: Map<Name, Account>, kiosk: Name, amount: Int) {
+  claim accounts.values().sum(account => account.moved)
+    == (old accounts).values().sum(account => account.moved) + amount
+  claim every other: Name {
+    other == kiosk or accounts.get(other) == (old accounts).get(other)
+  }
+
+  claim (old accounts).get(kiosk) is some(was)
+    and accounts.get(kiosk) is some(now)
+    and now.activity == was.activity
+    and now.moved == was.moved + amount
+
   edit account = accounts.get(kiosk) else panic("a kiosk reports before it's offered a trip")
   account.moved += amount
 }

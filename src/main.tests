@@ -214,6 +214,42 @@ test "a restart between any two messages changes no trip" with scenarios {
   })
 }
 
+test "a restart doesn't announce a shortage again" with scenarios {
+  with_tool(() => {
+    expect headlines(run_command(usual, morning_lines(2, 3)).stdout) == ["shortage", "summary"]
+    power_loss()
+    expect headlines(run_command(usual, morning_lines(2, 3)).stdout) == ["summary"]
+  })
+}
+
+test "a restart neither ends a pause nor makes it longer" with scenarios {
+  with_tool(() => {
+    _ = run_command(usual, morning_lines(0, 2) + refusal(1, "gikomba"))
+    power_loss()
+    wait(29m)
+    expect trip_headlines(run_command(usual, morning_lines(0, 2)).stdout) == []
+    wait(1m)
+    expect trip_headlines(run_command(usual, morning_lines(0, 2)).stdout) == ["offered 2"]
+  })
+}
+
+test "after a restart, a runner still sets out from their last stop" with scenarios {
+  // Otieno's base is nearer to Ngara than Wanjiru's is, but she makes the delivery there.
+  first_trip =
+    morning_lines(0, 5) + decline(1, "otieno") + morning_lines(5, 7).replace("otieno", "wanjiru")
+  trip_back = report("ngara", 142_000, 36_000)
+    + report("gikomba", 180_000, 140_000)
+    + morning_lines(3, 5).replace(`"trip":1`, `"trip":2`)
+  with_tool(() => {
+    expect trip_headlines(run_command(usual, first_trip).stdout).last() == "delivered 1"
+    power_loss()
+    wait(24h)
+    output = run_command(usual, trip_back).stdout
+    expect trip_headlines(output) == ["offered 2", "agreed 2", "assigned 2"]
+    expect output.contains(`"runner":"wanjiru"`) and not output.contains("otieno")
+  })
+}
+
 test "whatever fails, no notice is lost, and a replay moves no cash twice" with scenarios {
   with_tool(() => {
     var output = ""

@@ -96,7 +96,9 @@ fn Dispatcher.assign_runners(edit self, now: Moment) {
 }
 
 fn Dispatcher.nearest_free_runner(self, pickup: Place) -> Name? {
-  claim if result is some(runner) { @ledger.is_free(runner) }
+  claim if result is some(runner) {
+    @ledger.network.runners.has(runner) and @ledger.is_free(runner)
+  }
 
   free = @ledger.network.runners.entry_list().filter(runner => {
     @ledger.is_free(runner.key) and not @is_paused(:runner(runner.key))

@@ -10,6 +10,8 @@ pub data Saved { snapshot: Snapshot = Snapshot {}, unsent: Text = "" }
 
 pub Saved is Bytes { is_saved = true }
 
+claim every saved: Saved { bytes.try_decode<Saved>(bytes.encode(saved)) == saved }
+
 pub type StateFolder { file: Path, _lock: io.Lock }
 
 pub fn StateFolder.open(folder: Path) -> StateFolder {

@@ -51,10 +51,7 @@ fn Town.run_day(edit self) {
     for id in @errands.keys() { @act_on(id) }
     @listen()
     for name, till in @tills { expect @desk.ledger.accounts.get(name)?.cash() == till.cash }
-    if @clock % 7 == 0 {
-      @desk = Dispatcher.new(@desk.ledger.network, Timing {}, @desk.snapshot())
-    }
-
+    if @clock % 7 == 0 { @desk = @desk.restarted() }
     @clock += 1
   }
 }
