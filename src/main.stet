@@ -14,6 +14,10 @@ import ./worker { Worker }
 claim never uses Ledger.offer except [Dispatcher.plan]
 claim never uses Ledger.accept except [Dispatcher.receive]
 
+// Notices leave in one way, which saves the books first.
+claim never uses Dispatcher.take_notices except [Worker.round]
+claim never uses Stdout except [Worker.save_and_send, cli.read, cli.report]
+
 const defaults = Timing {}
 
 // Sends runners from kiosks with too much cash to kiosks with too little.

@@ -214,6 +214,18 @@ test "a restart between any two messages changes no trip" with scenarios {
   })
 }
 
+test "a power cut between any two messages changes no trip" with scenarios {
+  split = each(1..=7)
+  with_tool(() => {
+    process = start_command(usual)
+    for line in 0..split { send(process, morning_lines(line, line + 1)) }
+    first = process.stdout()
+    power_loss()
+    second = run_command(usual, input: morning_lines(split, 7))
+    expect trip_headlines(first + second.stdout) == whole_morning
+  })
+}
+
 test "a restart doesn't announce a shortage again" with scenarios {
   with_tool(() => {
     expect headlines(run_command(usual, morning_lines(2, 3)).stdout) == ["shortage", "summary"]

@@ -29,4 +29,12 @@ pub fn StateFolder.load(self) -> Saved {
 }
 
 // The file is private, because it says who is carrying how much, and where.
-pub fn StateFolder.save(self, saved: Saved) { io.save_private(@file, bytes.encode(saved)) }
+pub fn StateFolder.save(self, saved: Saved) {
+  claim if succeeds {
+    last io.save_private(path, contents) returned _
+      and path == @file
+      and bytes.try_decode<Saved>(contents) == saved
+  }
+
+  io.save_private(@file, bytes.encode(saved))
+}

@@ -7,6 +7,7 @@ import tasks
 import ./dispatch { Dispatcher }
 import ./feeds { Input }
 import ./network { Network }
+import ./notices { Notice }
 import ./state { Saved, StateFolder }
 import ./timing { Timing }
 
@@ -33,6 +34,12 @@ pub fn Worker.resume(
   limits: Timing,
   summary_every: Duration,
 ) -> Worker {
+  claim if succeeds {
+    last StateFolder.load returned found
+      and identical(result.desk.snapshot(), found.snapshot)
+      and io.printed() == found.unsent.bytes
+  }
+
   saved = folder.load()
   desk = Dispatcher.new(map, limits, saved.snapshot)
   worker = Worker { desk, folder, summary_every, next_summary: Clock.monotonic() + summary_every }
@@ -86,6 +93,22 @@ fn Worker.serve(
 }
 
 fn Worker.round(edit self, inputs: [Input], is_last: Bool = false) {
+  // Every notice is written, once and in order, and nothing else is but a summary.
+  claim Dispatcher.take_notices.calls.size == 1
+  claim if succeeds {
+    last Dispatcher.take_notices(_, at) returned taken
+      and if last Dispatcher.summary returned summary {
+        io.printed() == lines_of(taken + [:summary(summary)], at).bytes
+      } else {
+        io.printed() == lines_of(taken, at).bytes
+      }
+  }
+
+  // What a message changed is saved, even if it led to no notice.
+  claim if succeeds and not inputs.is_empty() {
+    last StateFolder.save(_, saved) returned _ and identical(saved.snapshot, @desk.snapshot())
+  }
+
   now = Clock.now()
   for input in inputs {
     // In a recording, a reply is read together with the lines that led to its question.
@@ -94,19 +117,30 @@ fn Worker.round(edit self, inputs: [Input], is_last: Bool = false) {
   }
 
   @desk.plan(now)
-  var notices = @desk.take_notices(now)
+  var news = @desk.take_notices(now)
   if is_last or Clock.monotonic() >= @next_summary {
-    notices.push(:summary(@desk.summary(now)))
+    news.push(:summary(@desk.summary(now)))
     @next_summary = Clock.monotonic() + @summary_every
   }
 
-  if inputs.is_empty() and notices.is_empty() { return }
-  @save_and_send(notices.map(notice => notice.line(now)).join(""))
+  if inputs.is_empty() and news.is_empty() { return }
+  @save_and_send(lines_of(news, now))
 }
+
+fn lines_of(news: [Notice], at: Moment) -> Text { news.map(notice => notice.line(at)).join("") }
 
 fn Worker.save_and_send(self, lines: Str) {
   // Nobody is told of a promise that a crash could make the worker forget.
   claim before io.write_stdout(_) { io.save_private returned _ }
+
+  // What was saved is all that the dispatcher knows, along with these very lines.
+  claim before io.write_stdout(written) {
+    last StateFolder.save(_, saved) returned _
+      and identical(saved.snapshot, @desk.snapshot())
+      and saved.unsent.bytes == written
+  }
+
+  claim if succeeds { io.printed() == lines.bytes }
 
   @folder.save(Saved { snapshot: @desk.snapshot(), unsent: lines })
   if lines.is_empty() { return }
