@@ -1,6 +1,11 @@
 # Notes
 
 ## Open questions
+- Should a replacement wait until a recalled runner has answered? It doesn't, since SPEC.md says that
+  silence forces a new pairing. So if that runner picks up the cash anyway, the receiver can be sent
+  it twice, and pass its ceiling. Waiting would keep rule 2 there too, but leave the kiosk short for
+  as long as the runner is silent. Such a pickup can also take the giver below its reserve, though
+  it's no longer being asked for the cash. Only its owner can stop that, by heeding the recall.
 - SPEC.md doesn't say how owners and runners are reached. The worker reads and writes JSON lines,
   and leaves SMS, and checking who sent a message, to a gateway in front of it.
 - Can kiosks report running totals of the notes that they've taken in and paid out? The worker

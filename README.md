@@ -59,6 +59,11 @@ reported, along with what runners have confirmed.
 - The cash that runners have taken from kiosks equals what they've brought to kiosks, still carry or
   have reported lost.
 
+**The first two stop at a recall.** A recalled trip's cash is no longer asked for, and no longer
+counts as on its way, so a replacement can be offered at once. If the recalled runner picks it up
+anyway, the books believe them. That can leave the giver below its reserve, and if the replacement
+has been picked up too, it can take the receiver past its ceiling.
+
 Saved books are checked against the reserves, the limit and that total at each start.
 
 The rest is only tested: the forecasts, that a partner and a runner are found when there are some,

@@ -196,6 +196,61 @@ test "a silent runner is recalled, and a late pickup calls off the replacement" 
   expect desk.news(46) == ["1 picked_up b>a 45000 ann", "2 canceled c>a 45000 no_longer_needed"]
 }
 
+fn Dispatcher.cash(self, kiosk: Name) -> Int? { @ledger.accounts.get(kiosk)?.cash() }
+
+// Ann has been recalled from trip 1, and Ben has been sent for c's cash instead, as trip 2.
+fn with_replacement() -> Dispatcher {
+  var desk = with_runner()
+  desk.hear_no_trade(45)
+  _ = desk.news(45)
+  desk.both_accept(45, 2)
+  expect desk.news(45) == ["2 agreed c>a 45000", "2 assigned c>a 45000 ben"]
+  desk
+}
+
+test "a pickup after a recall has the replacement's runner recalled, if there's still time" {
+  var desk = with_replacement()
+  desk.receive(:picked_up(RunnerReply { trip: 1, runner: "ann" }), minute(46))
+  expect desk.news(46) == ["1 picked_up b>a 45000 ann", "2 recalled c>a 45000 ben no_longer_needed"]
+}
+
+// This test and the next show where rules 2 and 1 stop. See the open question in NOTES.md.
+test "a pickup after a recall can put cash on the road twice, and both lots are accounted for" {
+  var desk = with_replacement()
+  (ann, ben) = (RunnerReply { trip: 1, runner: "ann" }, RunnerReply { trip: 2, runner: "ben" })
+  desk.receive(:picked_up(ben), minute(46))
+  desk.receive(:picked_up(ann), minute(47))
+  expect desk.news(47) == ["2 picked_up c>a 45000 ben", "1 picked_up b>a 45000 ann"]
+  expect desk.summary(minute(47)).overflowing.map(overflow => overflow.kiosk) == ["a"]
+
+  (ending, a, b) =
+    each((Message.delivered(ann), 95_000, 55_000), (Message.returned(ann), 50_000, 100_000))
+  desk.receive(:delivered(ben), minute(48))
+  desk.receive(ending, minute(48))
+  expect desk.cash("a") == a and desk.cash("b") == b and desk.cash("c") == 55_000
+}
+
+test "a pickup after a recall can take the giver's reserve, and it's then offered cash" {
+  var desk = with_runner()
+  desk.hear(5, "b", 100_000, 50_000)
+  desk.receive(:picked_up(RunnerReply { trip: 1, runner: "ann" }), minute(5))
+  expect desk.cash("b") == 5000
+  expect desk.news(5) == [
+    "1 recalled b>a 45000 ann giver_needs_cash",
+    "1 picked_up b>a 45000 ann",
+    "2 offered c>b 50000",
+  ]
+}
+
+test "a recalled runner who stays silent is chased, and the giver's cash isn't offered again" {
+  var desk = with_runner()
+  desk.receive(:refuse(OwnerReply { trip: 1, kiosk: "a" }), minute(0))
+  _ = desk.ledger.take_events()
+  desk.hear(45, "a", 5000)
+  desk.hear(45, "b", 100_000)
+  expect desk.news(45) == ["1 overdue b>a 45000 ann"]
+}
+
 test "a late delivery raises the alarm again and again, and its cash still counts" {
   var desk = with_runner()
   desk.receive(:picked_up(RunnerReply { trip: 1, runner: "ann" }), minute(0))

@@ -351,6 +351,13 @@ pub fn Ledger.pick_up(edit self, id: TripId, runner: Name, now: Moment) {
     @moved(kiosk) == (old self).moved(kiosk) - if succeeds { (old self).owed(id, kiosk) } else { 0 }
   }
 
+  // Unless the trip was recalled, the giver is left with its reserve, and no more cash is on its
+  // way than had been counted.
+  claim if succeeds and (old @trips).get(id) is some(was) and was.stage is :assigned(_) {
+    @can_give(was.giver, 0)
+      and every kiosk: Name { on_its_way(@trips, kiosk) == on_its_way(old @trips, kiosk) }
+  }
+
   was = @runners_trip(id, runner)
   if was.stage is :carrying(_) { return }
   trip = Trip { ..was, stage: :carrying(runner), since: now }
