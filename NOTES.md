@@ -50,6 +50,12 @@
   the recall. A runner's word on where the cash is counts for as long as their trip is open.
 - A reply about a closed trip or from the wrong sender, and a `refuse` or `decline` after the pickup,
   are logged on standard error and ignored.
+- A reply counts if it's read together with the lines that lead to its question, though that notice
+  hasn't been written yet. That lets a recording be replayed.
+- A runner who has the cash, or hasn't answered a recall, is reported `overdue` each time that
+  `--deliver-within` passes.
+- If a report leaves a giver below its reserve after its pickups, its trips with no runner are called
+  off first, the newest first.
 - The network file is read at the start. The worker won't start if an edit drops a kiosk or a runner
   that has an open trip, or puts an open trip past a reserve or the carrying limit.
 - No amount or running total may exceed a trillion shillings.

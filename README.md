@@ -27,7 +27,7 @@ Each line is one JSON object, as in [demo/morning.jsonl](demo/morning.jsonl).
 | `type` | Fields | Meaning |
 |-|-|-|
 | `report` | `kiosk`, `taken_in`, `paid_out`, `at` | The kiosk's running totals |
-| `accept`, `refuse` | `trip`, `kiosk` | An owner's answer |
+| `accept`, `refuse` | `trip`, `kiosk` | An owner's answer. An offer lapses unless both `accept`s are read before its `due` |
 | `picked_up`, `delivered` | `trip`, `runner` | A runner's confirmation |
 | `decline` | `trip`, `runner` | The runner has no cash and won't go. This also confirms a recall |
 | `returned`, `lost` | `trip`, `runner` | The cash went back to the giver, or is gone |
@@ -49,24 +49,49 @@ written again.
 
 ## What's proved
 These hold of the worker's books, for any messages in any order. A kiosk's cash there is what it last
-reported, along with what runners have confirmed.
-- No kiosk has an open request for cash that would take it below its reserve, counting all of its
-  promised pickups. That stays true when a report lowers its cash.
-- A kiosk is offered nothing if the cash on its way covers its forecast shortage, and never so much
-  that its cash and all that's on its way would pass its ceiling.
-- No runner's trips add up to more than the carrying limit.
-- No trip has a runner until both of its owners have accepted it.
-- The cash that runners have taken from kiosks equals what they've brought to kiosks, still carry or
-  have reported lost.
+reported, along with what runners have confirmed. The first six are the rules in NOTES.md.
+1. No kiosk has an open request for cash that would take it below its reserve, counting all of its
+   promised pickups. That stays true when a report lowers its cash, and a pickup that wasn't recalled
+   leaves the kiosk its reserve.
+2. Every offer is to a kiosk that's forecast to be short even with all the cash on its way, earlier
+   offers included. It's never for so much that the kiosk's cash and all that's on its way would pass
+   its ceiling, or that the forecast's lowest point would pass the middle of its range.
+3. No runner's trips add up to more than the carrying limit.
+4. No trip has a runner until both of its owners have sent an `accept` for it, and neither can accept
+   once the answer is due. A trip's kiosks and amount never change.
+5. A pickup leaves the giver, just once. A delivery reaches the receiver, a return reaches the giver
+   and a loss reaches nobody. A trip's own runner is always believed, and nothing else moves its cash.
+   What has left the kiosks equals what has reached them, is still carried or was reported lost.
+6. The books are saved after each batch of messages, and before any notice is written. With the same
+   network, a restart accepts them, and has the same cash, trips, agreements, pauses, runners' last
+   stops and announced shortages.
+7. Each time that a trip opens, changes stage or closes, there's a notice with its amount, kiosks and
+   runner. A trip's notices skip no step, and agree with the cash that moved. One owner's `accept`
+   has no notice until the other's comes.
 
-**The first two stop at a recall.** A recalled trip's cash is no longer asked for, and no longer
-counts as on its way, so a replacement can be offered at once. If the recalled runner picks it up
-anyway, the books believe them. That can leave the giver below its reserve, and if the replacement
-has been picked up too, it can take the receiver past its ceiling.
+### Where the proofs stop
+- **The first two stop at a recall.** A recalled trip's cash is no longer asked for, and no longer
+  counts as on its way, so a replacement can be offered at once. If the recalled runner picks it up
+  anyway, the books believe them. That can leave the giver below its reserve, and if the replacement
+  is picked up too, it can take the receiver past its ceiling.
+- The second is about the moment of the offer. Later deposits, or cash that's returned, can still
+  take a kiosk past its ceiling.
+- The books know nothing of trade since a kiosk's last report, or of who really sent a message.
+- A crash loses the messages that were read since the last save, so the gateway should send recent
+  ones again.
+- Nothing proves that an offer is ever made, or that the worker never panics.
 
-Saved books are checked against the reserves, the limit and that total at each start.
+### Checked at each start
+The network file's bounds are checked. So are the saved books, against that network's names, reserves
+and carrying limit, the owners' consent and the total of the cash.
 
-The rest is only tested: the forecasts, that a partner and a runner are found when there are some,
-the time limits, that the right kiosk is credited, that messages are read and notices written as the
-books have them, and that a crash or a power cut loses no promise. src/town.tests runs whole days in
-a simulated town with its own tills, and test/load.py runs 500,000 reports from 5,000 kiosks.
+### Only tested
+- Each kiosk's pace, which its forecast rests on, and how long it can last.
+- That a partner and a runner are found when there are some, and which are chosen.
+- The other time limits, the pauses, calling trips off when demand changes, and the command line.
+- Reading messages, turning notices into lines of JSON, a notice's `due` and `reason`, and what
+  shortages and summaries say.
+- That the saved file survives a crash or a power cut, and is what the next run reads.
+
+src/town.tests runs whole days in a simulated town with its own tills, and test/load.py runs 500,000
+reports from 5,000 kiosks.

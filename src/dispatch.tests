@@ -102,6 +102,58 @@ test "either owner's refusal brings a new pairing, and isn't held against them f
   expect desk.news(31) == ["3 offered b>a 45000"]
 }
 
+test "a giver who refuses isn't asked for anyone, but one who is refused can help another" {
+  var desk = opening([("a", 0), ("b", 100_000), ("c", 5000)])
+  expect desk.news(0) == ["1 offered b>a 50000"]
+  kiosk = each("a", "b")
+  desk.receive(:refuse(OwnerReply { trip: 1, kiosk }), minute(1))
+  expect desk.news(1).has("2 offered b>c 45000") == (kiosk == "a")
+}
+
+test "what a giver has left after one offer has to be worth a trip" {
+  (cash, offers) = each((136_999, 1), (137_000, 2))
+  var desk =
+    opening([("a", 5000), ("b", cash), ("c", 5000)], Network { ..town(), min_trip: 42_000 })
+  expect desk.news(0).size == offers
+}
+
+// Both runners are out, and trips 3 and 4 have been waiting for them since minute 2.
+fn with_queue() -> Dispatcher {
+  var desk = opening([("a", 0), ("b", 200_000)], Network { ..town(), carry_limit: 3000 })
+  for (at, id) in [(0, 1), (0, 2), (2, 3), (2, 4)] {
+    desk.plan(minute(0))
+    desk.both_accept(at, id)
+  }
+
+  expect desk.news(2).last() == "4 agreed b>a 3000"
+  desk
+}
+
+test "the oldest agreed trip gets the next free runner" {
+  var desk = with_queue()
+  desk.receive(:delivered(RunnerReply { trip: 1, runner: "ann" }), minute(9))
+  expect desk.news(9).last() == "3 assigned b>a 3000 ann"
+}
+
+test "the wait for a runner is counted from the agreement" {
+  var desk = with_queue()
+  desk.timing.assign_within = 10m
+  expect desk.news(11) == []
+  expect desk.news(12)[..2] == ["4 canceled b>a 3000 no_runner", "3 canceled b>a 3000 no_runner"]
+}
+
+test "a trip that's declined has another hour to find a runner" {
+  var desk = with_runner()
+  desk.timing = Timing { pause: 2h, silent_after: 2h }
+  for (at, runner) in [(5, "ann"), (10, "ben")] {
+    desk.receive(:decline(RunnerReply { trip: 1, runner }), minute(at))
+    _ = desk.news(at)
+  }
+
+  expect desk.news(69) == []
+  expect desk.news(70).first() == "1 canceled b>a 45000 no_runner"
+}
+
 test "a runner who declines is replaced" {
   var desk = with_runner()
   desk.receive(:decline(RunnerReply { trip: 1, runner: "ann" }), minute(1))
@@ -119,6 +171,30 @@ test "a runner sets out from their last delivery" {
   expect desk.news(9).last() == "2 offered c>d 45000"
   desk.both_accept(9, 2)
   expect desk.news(9).last() == "2 assigned c>d 45000 ann"
+}
+
+test "a runner who didn't deliver sets out from the giver" {
+  var desk = opening([("c", 5000), ("a", 100_000)])
+  expect desk.news(0) == ["1 offered a>c 45000"]
+  desk.both_accept(0, 1)
+  expect desk.news(0).last() == "1 assigned a>c 45000 ann"
+  reply = RunnerReply { trip: 1, runner: "ann" }
+  desk.receive(each(Message.returned(reply), Message.lost(reply)), minute(9))
+  desk.hear(9, "c", 105_000)
+  desk.hear(9, "d", 5000)
+  expect desk.news(9).last() == "2 offered c>d 45000"
+  desk.both_accept(9, 2)
+  expect desk.news(9).last() == "2 assigned c>d 45000 ben"
+}
+
+test "a report is as old as its date says, but is never from the future" {
+  (at, is_fresh) = each((-31, false), (-30, true), (9_999_999, true))
+  var desk = opening([("a", 5000)])
+  desk.receive(
+    :report(Report { kiosk: "b", taken_in: 100_000, paid_out: 0, at: minute(at) }),
+    minute(0),
+  )
+  expect desk.news(0).has("1 offered b>a 45000") == is_fresh
 }
 
 test "a report that's dated far ahead grows old like any other" {
@@ -246,9 +322,11 @@ test "a recalled runner who stays silent is chased, and the giver's cash isn't o
   var desk = with_runner()
   desk.receive(:refuse(OwnerReply { trip: 1, kiosk: "a" }), minute(0))
   _ = desk.ledger.take_events()
-  desk.hear(45, "a", 5000)
-  desk.hear(45, "b", 100_000)
-  expect desk.news(45) == ["1 overdue b>a 45000 ann"]
+  desk.timing.deliver_within = 40m
+  desk.hear(39, "a", 5000)
+  desk.hear(39, "b", 100_000)
+  expect desk.news(39) == []
+  expect desk.news(40) == ["1 overdue b>a 45000 ann"]
 }
 
 test "a late delivery raises the alarm again and again, and its cash still counts" {
@@ -272,6 +350,13 @@ test "a run on the giver forces a new pairing before it reaches the reserve" {
   expect not desk.is_paused(:runner("ann"))
 }
 
+test "a giver that can afford only one of its trips keeps the older" {
+  var desk = opening([("a", 5000), ("b", 200_000), ("c", 5000)])
+  expect desk.news(0) == ["1 offered b>a 45000", "2 offered b>c 45000"]
+  desk.hear(1, "b", 200_000, 30_000)
+  expect desk.news(1) == ["2 canceled b>c 45000 giver_needs_cash"]
+}
+
 test "a large deposit at the receiver calls off its trip, but a small one doesn't" {
   var desk = with_offer()
   desk.hear(1, "a", 12_000)
@@ -282,7 +367,8 @@ test "a large deposit at the receiver calls off its trip, but a small one doesn'
 
 test "a kiosk that stops reporting loses its trip" {
   var desk = with_runner()
-  desk.hear(30, "a", 5000)
+  (kiosk, cash) = each(("a", 5000), ("b", 100_000))
+  desk.hear(30, kiosk, cash)
   expect desk.news(30) == []
   expect desk.news(31) == ["1 recalled b>a 45000 ann kiosk_silent"]
 }
@@ -354,6 +440,18 @@ test "the summary counts a shortage as unmet until a runner has been sent" {
   expect desk.summary(minute(0)).unmet == []
   desk.receive(:delivered(RunnerReply { trip: 1, runner: "ann" }), minute(9))
   expect desk.summary(minute(9)).totals == ledger.Tally { deliveries: 1, delivered: 45_000 }
+}
+
+test "the summary names each trip's runner, and puts the most urgent shortage first" {
+  var desk = with_runner()
+  desk.hear(0, "d", 30_000)
+  desk.hear(20, "d", 30_000, 10_000)
+  desk.hear(20, "far", 9000)
+  desk.plan(minute(20))
+  summary = desk.summary(minute(20))
+  expect summary.open[0].runner == "ann"
+  expect summary.unmet.map(unmet => "{unmet.kiosk} {unmet.short_by} in {unmet.minutes_left}")
+    == ["far 1000 in 0", "d 20000 in 20"]
 }
 
 test "a notice is one line of JSON" {

@@ -56,6 +56,16 @@ test "a report calls off just the pickups that would break the reserve" {
   expect ledger.changes() == [(1, :canceled)]
 }
 
+test "a report calls off a trip with no runner before it recalls one" {
+  var ledger = with_offer()
+  ledger.offer("a", "b", 20_000, start)
+  for kiosk in ["a", "b"] { ledger.accept(2, kiosk, start) }
+  ledger.assign(2, "ann", start)
+  _ = ledger.changes()
+  ledger.a_has_paid_out(40_001)
+  expect ledger.changes() == [(1, :canceled)]
+}
+
 test "a report that's repeated, overtaken or a stranger's changes no cash" {
   var ledger = with_offer()
   ledger.a_has_paid_out(9000, at: 5)

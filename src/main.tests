@@ -119,6 +119,18 @@ test "each time limit on the command line runs out when it says" with scenarios 
   })
 }
 
+test "summaries keep coming, every 15 minutes unless the command line says otherwise"
+    with scenarios {
+  (options, count) = each(("", 2), (" --summary-every 10m", 3))
+  with_tool(() => {
+    process = start_command(usual + options)
+    wait(30m - 5s, jumps: 1800)  // The usual jumps would skip the second when one is due.
+    expect headlines(process.stdout()).size == count - 1
+    wait(10s)
+    expect headlines(process.stdout()).size == count
+  })
+}
+
 test "the horizon on the command line is how far ahead a shortage is seen" with scenarios {
   // At 12,000 an hour, Ngara will reach its reserve in 140 minutes.
   input = report("ngara", 42_000, 0) + report("ngara", 42_000, 4000)
