@@ -76,7 +76,8 @@ reported, along with what runners have confirmed. The first six are the rules in
   is picked up too, it can take the receiver past its ceiling.
 - The second is about the moment of the offer. Later deposits, or cash that's returned, can still
   take a kiosk past its ceiling.
-- The books know nothing of trade since a kiosk's last report, or of who really sent a message.
+- The books know nothing of trade since a kiosk's last report, or of who really sent a message. Nor
+  do they know whether an owner saw the offer that they accepted.
 - A crash loses the messages that were read since the last save, so the gateway should send recent
   ones again.
 - Nothing proves that an offer is ever made, or that the worker never panics.

@@ -10,9 +10,12 @@ import ./state { StateFolder }
 import ./timing { Period, Timing }
 import ./worker { Worker }
 
-// The claims on `plan` and `receive` cover every offer and agreement in the program.
+// The claims on `plan` and `receive` cover every offer, agreement and movement of cash in the
+// program.
 claim never uses Ledger.offer except [Dispatcher.plan]
 claim never uses Ledger.accept except [Dispatcher.receive]
+claim never uses Ledger.pick_up except [Dispatcher.receive]
+claim never uses Ledger.finish except [Dispatcher.receive]
 
 // Notices leave in one way, which saves the books first.
 claim never uses Dispatcher.take_notices except [Worker.round]
