@@ -379,6 +379,14 @@ test "a kiosk whose totals start again isn't trusted with a trip" {
   expect desk.news(1) == ["1 canceled b>a 45000 kiosk_silent", "2 offered c>a 45000"]
 }
 
+test "a report that was held up doesn't clear the doubt that a newer one raised" {
+  var desk = opening([("a", 5000), ("b", 100_000)])
+  expect desk.hear(9, "b", 500) fails :totals_fell
+  held_up = Report { kiosk: "b", taken_in: 101_000, paid_out: 0, at: minute(5) }
+  desk.receive(:report(held_up), minute(10))
+  expect desk.news(10) == []
+}
+
 fn Dispatcher.alerts(edit self, at: Int) -> List<(Name, Obstacle)> {
   @plan(minute(at))
   @take_notices(minute(at)).filter_map(notice => {

@@ -154,6 +154,15 @@ test "two feeds that race for one kiosk's cash get it once" with scenarios {
   })
 }
 
+test "a total that goes down is doubted, even if it's read with the report before" with scenarios {
+  input = report("gikomba", 180_000, 0) + report("gikomba", 18_000, 0) + report("ngara", 1000, 0)
+  with_tool(() => {
+    ran = run_command(usual, input)
+    expect trip_headlines(ran.stdout) == []
+    expect ran.stderr.contains("line 2: ignored: a running total went down")
+  })
+}
+
 test "a damaged line is reported, and the work goes on" with scenarios {
   with_tool(() => {
     for damaged in [
