@@ -387,6 +387,31 @@ test "a report that was held up doesn't clear the doubt that a newer one raised"
   expect desk.news(10) == []
 }
 
+type Few = Int where 0 <= it <= 3
+
+// A report that's read some minutes after the one before. If it's dated, it was made this long ago.
+data Arrival { gap: Few, age: Few?, taken_in: Few, paid_out: Few }
+
+test "a kiosk is trusted just if its newest report was believed" (arrivals: List<Arrival>) {
+  var desk = opening([("a", 0)]), now = minute(0), newest = minute(0), was_believed = true
+  for Arrival { gap, age, taken_in, paid_out } in arrivals {
+    now += 1m * gap
+    at = age.map(minutes => now - 1m * minutes - 1s)
+    var is_believed = true
+    desk.receive(:report(Report { kiosk: "a", taken_in, paid_out, at }), now) catch _ {
+      is_believed = false
+    }
+
+    // Reports that have no date come in order.
+    if at.map(made => made > newest) else true {
+      newest = at else now
+      was_believed = is_believed
+    }
+
+    expect (desk.forecast("a", newest) is not none) == was_believed
+  }
+}
+
 fn Dispatcher.alerts(edit self, at: Int) -> List<(Name, Obstacle)> {
   @plan(minute(at))
   @take_notices(minute(at)).filter_map(notice => {
