@@ -40,8 +40,9 @@
 - A recalled trip holds its runner, and the giver's cash, until that runner answers. A late pickup is
   believed, and a delivery implies its pickup. For a runner who never answers, the operator sends
   `decline` or `lost` in their name.
-- A kiosk is silent if its last report is older than `--silent-after`, or a newer one has a total
-  that went down. A report that's dated in the future counts as made when it arrived.
+- A kiosk is silent if its last report is older than `--silent-after`, or its newest has a total that
+  went down. A report that has no date, or one in the future, counts as made when it arrived, and so
+  as the newest.
 - A shortage is announced once, until the kiosk recovers or is offered enough to. The summary lists
   it as unmet until a runner has been sent with enough.
 - An `accept`, `refuse` or `decline` counts from when the worker reads it, and time limits run on

@@ -8,6 +8,18 @@ pub data Books {
   next_id: TripId = 1,
 }
 
+pub Account is Bytes {
+  version = 2
+  fn upgrade(take old: AccountV1) -> Account {
+    doubted_at = if old.is_doubted { old.activity.latest.at } else { none }
+    Account { activity: old.activity, moved: old.moved, doubted_at }
+  }
+}
+
+data AccountV1 { activity: Activity, moved: Int = 0, is_doubted: Bool = false }
+
+pub AccountV1 is Bytes
+
 // Why saved books can't be used.
 pub type Misfit = unknown_name(Name) | below_reserve(Name) | over_limit(TripId) | damaged
 

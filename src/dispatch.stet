@@ -200,7 +200,7 @@ fn Dispatcher.forecast(self, name: Name, now: Moment) -> Forecast? {
   kiosk = try @ledger.network.kiosks.get(name)
   account = try @ledger.accounts.get(name)
   age = (now - account.activity.latest.at).abs()  // The worker's own clock may have been set back.
-  if account.is_doubted or age > @timing.silent_after { return none }
+  if account.doubted_at is not none or age > @timing.silent_after { return none }
   Forecast {
     kiosk,
     cash: account.cash(),

@@ -387,6 +387,16 @@ test "a report that was held up doesn't clear the doubt that a newer one raised"
   expect desk.news(10) == []
 }
 
+test "a doubt can be cleared after the worker's clock is set back" {
+  var desk = opening([("a", 5000)])
+  expect desk.hear(9999, "a", 500) fails :totals_fell
+  desk.receive(
+    :report(Report { kiosk: "a", taken_in: 5000, paid_out: 0, at: minute(1) }),
+    minute(2),
+  )
+  expect desk.forecast("a", minute(2)) is not none
+}
+
 type Few = Int where 0 <= it <= 3
 
 // A report that's read some minutes after the one before. If it's dated, it was made this long ago.

@@ -2,6 +2,7 @@
 // can only do it through these methods, so the claims on Ledger hold whatever it chooses.
 part books, history
 
+import bytes { Bytes }
 import ./activity { Activity, Totals }
 import ./network { Name, Network, Shillings }
 import ./trips { Change, Event, Reason, Stage, Trip, TripId }
@@ -9,11 +10,18 @@ import ./trips { Change, Event, Reason, Stage, Trip, TripId }
 // A kiosk gets an account with its first report.
 pub data Account {
   activity: Activity,
-  moved: Int = 0,            // what runners have brought, less what they've taken
-  is_doubted: Bool = false,  // Its newest report contradicts the earlier ones.
+  moved: Int = 0,              // what runners have brought, less what they've taken
+  doubted_at: Moment? = none,  // the time of its newest report, if that contradicts earlier ones
 }
 
 pub fn Account.cash(self) -> Int { @activity.latest.net() + @moved }
+
+// Whether a report was made after all the others. Those that are dated by their arrival come in
+// order, even if they come together. Once the clock is set back, the others' times mean nothing.
+fn Account.is_newest(self, totals: Totals, now: Moment) -> Bool {
+  newest = @doubted_at else @activity.latest.at
+  totals.at > newest or totals.at >= now or newest > now
+}
 
 // The trips that have been completed, and the shillings that have been delivered and lost.
 pub data Tally { deliveries: Int = 0, delivered: Int = 0, lost: Int = 0 }
@@ -220,13 +228,14 @@ pub fn Ledger.report(edit self, name: Name, totals: Totals, now: Moment) {
 
   reserve = @network.kiosks.get(name)?.reserve else fail Rejection.unknown_kiosk
   var account = @accounts.get(name) else Account { activity: Activity.new(totals) }
+  is_newest = account.is_newest(totals, now)
   if not totals.can_follow(account.activity.latest) {
-    if totals.at <= account.activity.latest.at { fail Rejection.old_report }
-    @accounts[name] = Account { ..account, is_doubted: true }
+    if not is_newest { fail Rejection.old_report }
+    @accounts[name] = Account { ..account, doubted_at: totals.at }
     fail Rejection.totals_fell
   }
 
-  if totals.at > account.activity.latest.at { account.is_doubted = false }
+  if is_newest { account.doubted_at = none }
 
   // If the worker's clock has been set back, the earlier reports' times mean nothing.
   if account.activity.latest.at > now { account.activity = Activity.new(totals) }

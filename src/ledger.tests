@@ -18,8 +18,9 @@ fn Ledger.changes(edit self) -> List<(TripId, Change)> {
 
 fn Ledger.cash(self, kiosk: Name) -> Int? { @accounts.get(kiosk)?.cash() }
 
+// Each report is read at minute 10, whenever it was made.
 fn Ledger.a_has_paid_out(edit self, paid_out: Shillings, at: Int = 1) {
-  @report("a", Totals { at: minute(at), taken_in: 100_000, paid_out }, minute(at))
+  @report("a", Totals { at: minute(at), taken_in: 100_000, paid_out }, minute(10))
 }
 
 test "a trip needs both of its owners to agree, and nobody else can" {
@@ -77,7 +78,7 @@ test "a report that's repeated, overtaken or a stranger's changes no cash" {
     start,
   ) fails :unknown_kiosk
   expect ledger.cash("a") == 91_000 and ledger.cash("z") is none
-  expect ledger.accounts.get("a")?.is_doubted == false
+  expect ledger.accounts.get("a")?.doubted_at is none
 }
 
 test "a kiosk whose totals go down is doubted until they recover" {
@@ -85,9 +86,9 @@ test "a kiosk whose totals go down is doubted until they recover" {
   ledger.a_has_paid_out(9000, at: 5)
   expect ledger.a_has_paid_out(0, at: 6) fails :totals_fell
   ledger.a_has_paid_out(9000, at: 5)  // A repeat of an earlier report settles nothing.
-  expect ledger.accounts.get("a")?.is_doubted == true
+  expect ledger.accounts.get("a")?.doubted_at == minute(6)
   ledger.a_has_paid_out(9000, at: 7)
-  expect ledger.accounts.get("a")?.is_doubted == false
+  expect ledger.accounts.get("a")?.doubted_at is none
 }
 
 // Both owners have agreed to trip 1, and Ann has been sent for the cash.

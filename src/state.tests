@@ -1,0 +1,10 @@
+// Saved while trip 1 was on the road, and Kibera was in doubt.
+const first_version: [u8] = embed "../test/data/books-v1.bin"
+
+test "books that the first version saved keep their trips, cash and doubts" {
+  books = bytes.try_decode<Saved>(first_version)?.snapshot.books else panic("they were refused")
+  expect books.trips.get(1)?.stage == :carrying("otieno")
+  expect books.accounts.map(
+    (name, account) => (copy name, account.cash(), account.doubted_at is none)
+  ) == [("gikomba", 116_000, true), ("ngara", 6000, true), ("kibera", 4000, false)]
+}
