@@ -45,6 +45,15 @@ test "kiosks are paired on a forecast, while both are still within their bounds"
   expect desk.news(20) == ["1 offered b>a 40000"]
 }
 
+test "a rush at opening time is seen, though the kiosk was shut all night" {
+  var desk = opening([("a", 40_000)])
+  desk.hear(720, "a", 40_000)
+  desk.hear(728, "a", 40_000, 12_000)
+  desk.hear(735, "a", 40_000, 25_000)
+  desk.hear(735, "b", 200_000)
+  expect desk.news(735) == ["1 offered b>a 50000"]
+}
+
 test "the partner is the nearest of those that can send the most" {
   var desk = opening([("d", 5000), ("a", 200_000), ("b", 200_000), ("c", 91_000)])
   expect desk.news(0) == ["1 offered b>d 45000"]
