@@ -33,3 +33,31 @@ test "a kiosk's clock that goes back doesn't hide what was paid out" {
   activity.add(totals(5, 9000, 4000))
   expect activity.latest == totals(10, 9000, 4000)
 }
+
+type Gap = short(ShortGap) | long(LongGap)
+type ShortGap = Int where 1 <= it <= 25
+type LongGap = Int where 26 <= it <= 1000
+type PerMinute = Int where 0 <= it <= 10_000
+
+// The minutes between two reports, and the trade in each of them.
+data Stretch { gap: Gap, taken_in: PerMinute, paid_out: PerMinute }
+
+test "the pace is the flow of the last 20 to 40 minutes, whatever the gaps" (day: List<Stretch>) {
+  var last = totals(0, 0, 0), activity = Activity.new(last), flows = List<Int>()
+  for stretch in day {
+    minutes: Int = match stretch.gap {
+      :short(count) => count
+      :long(count) => count
+    }
+
+    flows.grow_by(minutes, stretch.taken_in - stretch.paid_out)
+    last = totals(
+      flows.size,
+      last.taken_in + minutes * stretch.taken_in,
+      last.paid_out + minutes * stretch.paid_out,
+    )
+    activity.add(last)
+    paces = List.filled_by(21, more => flows.last_items(20 + more).sum() * 60 / (20 + more))
+    expect paces.has(activity.pace())
+  }
+}
