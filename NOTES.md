@@ -22,8 +22,8 @@
 6. A restart forgets no promise.
 
 ## Other rules
-- A kiosk's pace is its net flow over the last 20 to 40 minutes, or between its last two reports if
-  they're further apart. The forecast knows nothing of opening hours or paydays.
+- A kiosk's pace is its net flow over the 20 to 40 minutes before its last report, as if trade were
+  even between one report and the next. The forecast knows nothing of opening hours or paydays.
 - Only an overflowing kiosk is asked to give. Trips aim for the middle of each kiosk's range, and an
   offer leaves the giver at least a quarter of that range above its reserve.
 - The kiosk that will run short soonest chooses first. It gets the partner that can send the most of

@@ -11,8 +11,22 @@ pub fn Totals.can_follow(self, earlier: Totals) -> Bool {
   @taken_in >= earlier.taken_in and @paid_out >= earlier.paid_out
 }
 
-// The pace is measured from `start` to `latest`. Once `next_start` is a window old it takes over,
-// so the pace covers between one window and two, however often the kiosk reports.
+// The totals at a time between two reports, if trade was even from one to the other.
+fn between(earlier: Totals, later: Totals, at: Moment) -> Totals {
+  (part, whole) = ((at - earlier.at).micros(), (later.at - earlier.at).micros())
+  Totals {
+    at,
+    taken_in: earlier.taken_in + share(later.taken_in - earlier.taken_in, part, whole),
+    paid_out: earlier.paid_out + share(later.paid_out - earlier.paid_out, part, whole),
+  }
+}
+
+fn share(amount: Int, part: Int, whole: Int) -> Int {
+  amount.mul_div(part, whole, :floor) else panic("the time is between two reports")
+}
+
+// The pace is measured from `start` to `latest`. Both starts move on by whole windows, even to a
+// time that has no report, so the pace covers between one window and two whenever reports come.
 pub data Activity { start: Totals, next_start: Totals, latest: Totals }
 
 const window = 20m
@@ -22,11 +36,13 @@ pub fn Activity.new(first: Totals) -> Activity {
 }
 
 pub fn Activity.add(edit self, totals: Totals) {
+  previous = @latest
   @latest = Totals { ..totals, at: max(totals.at, @latest.at) }
-  if @latest.at - @next_start.at >= window {
-    @start = @next_start
-    @next_start = @latest
-  }
+  step = (@latest.at - @next_start.at).round_down(window)
+  if step < window { return }
+  mark = @next_start.at + step
+  @start = if step == window { @next_start } else { between(previous, @latest, mark - window) }
+  @next_start = between(previous, @latest, mark)
 }
 
 // In shillings an hour, and negative if the kiosk is draining. A kiosk's first few customers are

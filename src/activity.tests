@@ -61,3 +61,10 @@ test "the pace is the flow of the last 20 to 40 minutes, whatever the gaps" (day
     expect paces.has(activity.pace())
   }
 }
+
+test "the largest totals, at any times, have a pace" (first: Moment, later: List<Moment>) {
+  most = 1_000_000_000_000
+  var activity = Activity.new(Totals { at: first, taken_in: 0, paid_out: 0 })
+  for at in later { activity.add(Totals { at, taken_in: most, paid_out: 0 }) }
+  expect 0 <= activity.pace() <= 3 * most
+}
