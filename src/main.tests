@@ -187,6 +187,16 @@ test "a reply that comes too late is only logged" with scenarios {
   })
 }
 
+test "in service, owners who haven't been asked yet can't agree" with scenarios {
+  with_tool(() => {
+    process = start_command(usual)
+    process.type_text(morning_lines(0, 2) + morning_lines(3, 5))
+    wait(2s)
+    expect headlines(process.stdout()) == ["offered 1"]
+    expect process.stderr().count("ignored: that trip isn't open\n") == 2
+  })
+}
+
 test "an answer has to be read before it's due, even if the worker was stopped" with scenarios {
   (gap, is_in_time) = each((299s, true), (301s, false))
   with_tool(() => {

@@ -34,3 +34,14 @@ ran = subprocess.run(
 *alerts, summary = map(json.loads, ran.stdout.splitlines())
 assert [alert["reason"] for alert in alerts] == ["no_partner"] * (KIOSKS // 2)
 assert len(summary["unmet"]) == len(summary["overflowing"]) == KIOSKS // 2
+
+# In service, replies about trips that were never offered mustn't hold up the rest.
+with open("feed") as file:
+    reports = [next(file) for _ in range(2 * KIOSKS)]
+strays = [json.dumps({"type": "accept", "trip": 1 + n % 2 * n, "kiosk": "k0"}) + "\n" for n in range(len(reports))]
+ran = subprocess.run(
+    [os.environ["PROGRAM"], "--network", "network.json", "--state", "other_books"],
+    input="".join(report + stray for report, stray in zip(reports, strays)),
+    capture_output=True, check=True, text=True, timeout=30,
+)
+assert len(json.loads(ran.stdout.splitlines()[-1])["unmet"]) == KIOSKS // 2
