@@ -197,6 +197,24 @@ test "in service, owners who haven't been asked yet can't agree" with scenarios 
   })
 }
 
+type MorningLine = Int where 0 <= it < 7
+type Burst = List<MorningLine> where it.size <= 8
+type Bursts = List<Burst> where it.size <= 4
+
+test "in service, no question is written along with its answer" (bursts: Bursts) with scenarios {
+  with_tool(() => {
+    process = start_command(usual)
+    for burst in bursts {
+      earlier = process.stdout()
+      process.type_text(burst.map(line => morning_lines(line, line + 1)).join(""))
+      wait(2s)
+      news = headlines(process.stdout().trim_prefix(earlier))
+      expect not (news.has("offered 1") and news.has("agreed 1"))
+      expect not (news.has("assigned 1") and news.has("picked_up 1"))
+    }
+  })
+}
+
 test "an answer has to be read before it's due, even if the worker was stopped" with scenarios {
   (gap, is_in_time) = each((299s, true), (301s, false))
   with_tool(() => {
