@@ -51,8 +51,8 @@
   the recall. A runner's word on where the cash is counts for as long as their trip is open.
 - A reply about a closed trip or from the wrong sender, and a `refuse` or `decline` after the pickup,
   are logged on standard error and ignored.
-- A reply counts if it's read together with the lines that lead to its question, though that notice
-  hasn't been written yet. That lets a recording be replayed.
+- In a recording, a reply counts if the lines before it lead to its question, though that notice
+  hasn't been written yet. From a pipe, a reply that's taken up before its question is ignored.
 - A runner who has the cash, or hasn't answered a recall, is reported `overdue` each time that
   `--deliver-within` passes.
 - If a report leaves a giver below its reserve after its pickups, its trips with no runner are called

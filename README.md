@@ -8,7 +8,8 @@ sends the nearest free runner, and pairs again after a refusal, silence or a cha
     tmp/main --network demo/nairobi.json --state tmp/books demo/morning.jsonl
 
 That replays a trip of 34,000 shillings from Gikomba to Ngara, and reports that Kibera is short with
-no partner nearby. Remove tmp/books to see it again.
+no partner nearby. Remove tmp/books to see it again. A plain file is taken for a recording, even
+after `<`, so its replies needn't wait for their questions. Those from a pipe do.
 
 In service, give it standard input, or any number of named pipes, which it reads at the same time.
 It runs until they've all ended or it gets a signal, and the next run carries on from the state

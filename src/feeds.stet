@@ -6,8 +6,8 @@ import system
 import tasks
 import ./messages { Message }
 
-// Where a message came from, for the log.
-pub data Origin { feed: Text, line: Int }
+// Where a message came from. A plain file is a recording, and anything else is live.
+pub data Origin { feed: Text, is_recording: Bool, line: Int = 0 }
 pub data Input { origin: Origin, message: Message }
 
 pub fn Origin.log(self, problem: LogLine) {
@@ -23,7 +23,7 @@ pub fn read_all(files: [cli.File], deliver: concurrent fn(take Input)) -> Int {
 
 fn read(path: Path?, deliver: concurrent fn(take Input)) -> Int {
   reader = io.reader_or_stdin(path)
-  var origin = Origin { feed: reader.name, line: 0 }, damaged = 0
+  var origin = Origin { feed: reader.name, is_recording: reader.size() is not none }, damaged = 0
   reader.each_line(line => {
     origin.line += 1
     if line.trim().is_empty() { return }

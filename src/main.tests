@@ -39,9 +39,19 @@ fn decline(trip: Int, runner: Str) -> Text {
   json.encode(Message.decline(RunnerReply { trip, runner })) + "\n"
 }
 
+// Each line is dealt with before the next is sent.
 fn send(process: HostProcess, lines: Str) {
-  process.type_text(lines)
+  for line in lines.lines() {
+    process.type_text("{line}\n")
+    wait(200ms)
+  }
+
   wait(2s)
+}
+
+fn replay(recording: Str) -> scenarios.CommandResult {
+  write_file("recording", recording)
+  run_command("{usual} recording")
 }
 
 const whole_morning: List<Text> = [
@@ -54,7 +64,7 @@ fn trip_headlines(output: Str) -> List<Text> {
 
 test "the demo makes one trip, and leaves one shortage unmet" with scenarios {
   with_tool(() => {
-    ran = run_command(usual, input: morning)
+    ran = replay(morning)
     expect ran.exit_code == 0 and ran.stderr == ""
     expect trip_headlines(ran.stdout) == whole_morning
     expect ran.stdout.ends_with(
@@ -70,7 +80,7 @@ test "cash that's returned or lost doesn't reach the receiver" with scenarios {
   // After a loss, Gikomba is no longer overflowing.
   (outcome, lost, next) = each(("returned", 0, "offered 2"), ("lost", 34_000, "shortage"))
   with_tool(() => {
-    _ = run_command(usual, input: morning_lines(0, 6))
+    _ = replay(morning_lines(0, 6))
     ran = run_command(usual, input: morning_lines(6, 7).replace("delivered", outcome))
     expect headlines(ran.stdout) == ["{outcome} 1", next, "summary"]
     expect ran.stdout.contains(`"totals":{"deliveries":0,"delivered":0,"lost":` + "{lost}}")
@@ -256,9 +266,9 @@ test "the worker stops if nobody is reading its notices" with scenarios {
 test "a restart between any two messages changes no trip" with scenarios {
   split = each(0..=7)
   with_tool(() => {
-    first = run_command(usual, input: morning_lines(0, split))
+    first = replay(morning_lines(0, split))
     power_loss()
-    second = run_command(usual, input: morning_lines(split, 7))
+    second = replay(morning_lines(split, 7))
     expect trip_headlines(first.stdout + second.stdout) == whole_morning
   })
 }
@@ -270,7 +280,7 @@ test "a power cut between any two messages changes no trip" with scenarios {
     for line in 0..split { send(process, morning_lines(line, line + 1)) }
     first = process.stdout()
     power_loss()
-    second = run_command(usual, input: morning_lines(split, 7))
+    second = replay(morning_lines(split, 7))
     expect trip_headlines(first + second.stdout) == whole_morning
   })
 }
@@ -285,7 +295,7 @@ test "a restart doesn't announce a shortage again" with scenarios {
 
 test "a restart neither ends a pause nor makes it longer" with scenarios {
   with_tool(() => {
-    _ = run_command(usual, morning_lines(0, 2) + refusal(1, "gikomba"))
+    _ = replay(morning_lines(0, 2) + refusal(1, "gikomba"))
     power_loss()
     wait(29m)
     expect trip_headlines(run_command(usual, morning_lines(0, 2)).stdout) == []
@@ -302,10 +312,10 @@ test "after a restart, a runner still sets out from their last stop" with scenar
     + report("gikomba", 180_000, 140_000)
     + morning_lines(3, 5).replace(`"trip":1`, `"trip":2`)
   with_tool(() => {
-    expect trip_headlines(run_command(usual, first_trip).stdout).last() == "delivered 1"
+    expect trip_headlines(replay(first_trip).stdout).last() == "delivered 1"
     power_loss()
     wait(24h)
-    output = run_command(usual, trip_back).stdout
+    output = replay(trip_back).stdout
     expect trip_headlines(output) == ["offered 2", "agreed 2", "assigned 2"]
     expect output.contains(`"runner":"wanjiru"`) and not output.contains("otieno")
   })
@@ -314,11 +324,12 @@ test "after a restart, a runner still sets out from their last stop" with scenar
 test "whatever fails, no notice is lost, and a replay moves no cash twice" with scenarios {
   with_tool(() => {
     var output = ""
-    simulate(() => { output = run_command(usual, input: morning).stdout })
-    replay = run_command(usual, input: morning)
-    expect replay.exit_code == 0
-    expect Set.of(trip_headlines(output + replay.stdout)).keys() == whole_morning
-    expect replay.stdout.contains(`"totals":{"deliveries":1,"delivered":34000,"lost":0},"open":[]`)
+    write_file("recording", morning)
+    simulate(() => { output = run_command("{usual} recording").stdout })
+    again = replay(morning)
+    expect again.exit_code == 0
+    expect Set.of(trip_headlines(output + again.stdout)).keys() == whole_morning
+    expect again.stdout.contains(`"totals":{"deliveries":1,"delivered":34000,"lost":0},"open":[]`)
   })
 }
 
@@ -349,7 +360,7 @@ test "the network can't be changed under an open trip, but can afterward" with s
     ("ngara", "pangani", `"ngara" has an open trip, so has to stay in the network`),
   )
   with_tool(() => {
-    _ = run_command(usual, input: morning_lines(0, 5))
+    _ = replay(morning_lines(0, 5))
     write_file("edited.json", nairobi.replace(was, now))
     edited = usual.replace("nairobi", "edited")
     expect run_command(edited)

@@ -112,7 +112,7 @@ fn Worker.round(edit self, inputs: [Input], is_last: Bool = false) {
   now = Clock.now()
   for input in inputs {
     // In a recording, a reply is read together with the lines that led to its question.
-    if @desk.is_early(input.message) { @desk.plan(now) }
+    if input.origin.is_recording and @desk.is_early(input.message) { @desk.plan(now) }
     @desk.receive(input.message, now) catch e { input.origin.log("ignored: {e.message}") }
   }
 
