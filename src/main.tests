@@ -102,6 +102,21 @@ test "deadlines and summaries come while the input is quiet, and a signal brings
   })
 }
 
+test "a signal in the middle of a line doesn't lose its message" with scenarios {
+  pickup = morning_lines(5, 6)
+  with_tool(() => {
+    process = start_command(usual)
+    send(process, morning_lines(0, 5))
+    process.type_text(pickup[..20])
+    wait(1s)
+    process.signal(:term)
+    wait(10ms)
+    process.type_text(pickup[20..])
+    expect process.wait_for_exit(2s) == 143
+    expect trip_headlines(process.stdout()).last() == "picked_up 1"
+  })
+}
+
 test "each time limit on the command line runs out when it says" with scenarios {
   (option, input, headline, reason) = each(
     ("--answer-within", morning_lines(0, 2), "canceled 1", "no_answer"),
