@@ -117,6 +117,30 @@ test "a signal in the middle of a line doesn't lose its message" with scenarios 
   })
 }
 
+test "wherever a signal comes, each line that was begun is dealt with or reported" with scenarios {
+  line = refusal(1, "ngara")  // It's logged as ignored, since there's no such trip.
+  (cut, is_finished) = (each(1..line.size - 1), each(true, false))
+  with_tool(() => {
+    process = start_command(usual)
+    process.type_text(line + line[..cut])
+    wait(1s)
+    process.signal(:term)
+    wait(1s)
+
+    // The rest may come with the start of yet another line.
+    if is_finished {
+      process.type_text(line[cut..] + line[..cut])
+      wait(100ms)
+      process.type_text(line[cut..])
+    }
+
+    expect process.wait_for_exit(5s) == 143
+    expect process.stderr().count("ignored: ") == if is_finished { 3 } else { 1 }
+    expect process.stderr().contains("line 2: skipped: ") == not is_finished
+    expect headlines(process.stdout()) == ["summary"]
+  })
+}
+
 test "each time limit on the command line runs out when it says" with scenarios {
   (option, input, headline, reason) = each(
     ("--answer-within", morning_lines(0, 2), "canceled 1", "no_answer"),
