@@ -57,6 +57,8 @@
   `--deliver-within` passes.
 - If a report leaves a giver below its reserve after its pickups, its trips with no runner are called
   off first, the newest first.
+- After a signal, a line that has been begun gets 3 s to end, and is otherwise logged as skipped.
+  Later lines stay in their pipe for the next run.
 - The network file is read at the start. The worker won't start if an edit drops a kiosk or a runner
   that has an open trip, or puts an open trip past a reserve or the carrying limit.
 - No amount or running total may exceed a trillion shillings.

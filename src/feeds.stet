@@ -22,9 +22,10 @@ pub fn read_all(files: [cli.File], deliver: concurrent fn(take Input)) -> Int {
 }
 
 fn read(path: Path?, deliver: concurrent fn(take Input)) -> Int {
-  reader = io.reader_or_stdin(path)
+  file = if path is some(named) { io.open(named) } else { none }
+  reader = if file is some(opened) { opened.reader() } else { io.stdin() }
   var origin = Origin { feed: reader.name, is_recording: reader.size() is not none }, damaged = 0
-  reader.each_line(line => {
+  each_whole_line(reader, file, line => {
     origin.line += 1
     if line.trim().is_empty() { return }
     message = json.decode_strict<Message>(line) catch e {
@@ -34,7 +35,43 @@ fn read(path: Path?, deliver: concurrent fn(take Input)) -> Int {
     }
 
     deliver(Input { origin, message })
-  }) catch io.Error { reason: :canceled, .. } {}
+  })
 
   damaged
+}
+
+// What has been read from a pipe can't be put back for the next run, so a cancel doesn't stop this
+// in the middle of a line.
+fn each_whole_line(take reader: io.Reader, file: io.File?, handle: fn([u8])) {
+  {
+    while reader.read_line() is some(line) { handle(line) }
+  } catch io.Error { reason: :canceled, .. } {
+    is_cut = reader.size() is none and not reader.buffered().is_empty()
+    if is_cut { handle(finish_line(reader, file)) }
+  }
+}
+
+// This leaves most of main's 10 s for the last round.
+const finish_within = 3s
+
+// Reads a byte at a time, to leave the next line in the pipe. It gives up if the rest doesn't come.
+fn finish_line(reader: io.Reader, file: io.File?) -> List<u8> {
+  var line = copy reader.buffered()
+  tasks.uncanceled(finish_within, () => {
+    while next_byte(file, reader.position() + line.size) is some(byte) and byte != '\n' {
+      line.push(byte)
+    }
+  }) catch io.Error { reason: :canceled | :busy, .. } {}
+
+  line
+}
+
+// Even a named pipe is read by offset, which is the count of the bytes so far.
+fn next_byte(file: io.File?, at: Int) -> u8? {
+  if file is some(opened) {
+    var byte: [u8; 1] = [0]
+    return if opened.read_at(at, edit byte) == 1 { byte[0] } else { none }
+  }
+
+  if Stdin.read(1) is :ok(bytes) { bytes.first() } else { none }
 }

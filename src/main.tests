@@ -127,15 +127,10 @@ test "wherever a signal comes, each line that was begun is dealt with or reporte
     process.signal(:term)
     wait(1s)
 
-    // The rest may come with the start of yet another line.
-    if is_finished {
-      process.type_text(line[cut..] + line[..cut])
-      wait(100ms)
-      process.type_text(line[cut..])
-    }
-
+    // The line after it is left for the next run.
+    if is_finished { process.type_text(line[cut..] + line) }
     expect process.wait_for_exit(5s) == 143
-    expect process.stderr().count("ignored: ") == if is_finished { 3 } else { 1 }
+    expect process.stderr().count("ignored: ") == if is_finished { 2 } else { 1 }
     expect process.stderr().contains("line 2: skipped: ") == not is_finished
     expect headlines(process.stdout()) == ["summary"]
   })
