@@ -506,6 +506,15 @@ test "the summary names each trip's runner, and puts the most urgent shortage fi
     == ["far 1000 in 0", "d 20000 in 20"]
 }
 
+test "a full kiosk that's draining fast isn't said to be out of cash already" {
+  var desk = opening([("a", 140_000), ("b", 30_000)])
+  desk.hear(20, "a", 140_000, 40_000)
+  desk.hear(20, "b", 30_000, 10_000)
+  desk.plan(minute(20))
+  expect desk.summary(minute(20)).unmet.map(unmet => "{unmet.kiosk} in {unmet.minutes_left}")
+    == ["b in 20", "a in 45"]
+}
+
 test "a notice is one line of JSON" {
   var desk = opening([("a", 5000), ("b", 100_000)])
   desk.plan(minute(0))
