@@ -13,6 +13,29 @@ test "a kiosk lasts until it reaches its reserve or its ceiling" {
   expect forecast(each(9999, 90_001), pace: each(-5, 0, 5)).lasts() == 0s
 }
 
+type Thousands = Int where 0 <= it <= 150
+type ThousandsAMinute = Int where -5 <= it <= 5
+type Minutes = Int where 0 <= it <= 30
+
+test "a kiosk lasts until the trouble that it's in" (
+  cash: Thousands,
+  flow: ThousandsAMinute,
+  age: Minutes,
+) {
+  outlook = Forecast { ..forecast(cash * 1000, pace: flow * 60_000), age: 1m * age }
+  if not outlook.is_short() and not outlook.is_overflowing() { return }
+
+  // Follow the till from its last report, for each whole minute that it keeps out of that trouble.
+  var minutes = 0
+  while [cash, cash + flow * (minutes + 1)].all(till => {
+    if outlook.is_short() { till >= 10 } else { till <= 90 }
+  }) {
+    minutes += 1
+  }
+
+  expect outlook.lasts().map(left => left / 1m) == max(minutes - age, 0)
+}
+
 test "trade goes on after the last report" {
   aged = Forecast { ..forecast(40_000, pace: -30_000), age: 20m }
   expect aged.lasts() == 40m
