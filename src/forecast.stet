@@ -80,8 +80,9 @@ pub fn Forecast.spare(self) -> Int {
 }
 
 // How long the kiosk can last before it passes its reserve or its ceiling, or none if it's steady.
+// A short kiosk lasts until its reserve, even if it's above its ceiling for now.
 pub fn Forecast.lasts(self) -> Duration? {
-  if not @kiosk.reserve <= @balance() <= @kiosk.ceiling { return 0s }
+  if @balance() < @kiosk.reserve or (@balance() > @kiosk.ceiling and not @is_short()) { return 0s }
   if @pace == 0 { return none }
   bound = if @pace < 0 { @kiosk.reserve } else { @kiosk.ceiling }
   max(Duration.from_seconds((bound - @balance()) * 3600 / @pace) - @age, 0s)
