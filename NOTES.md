@@ -6,6 +6,19 @@
   it twice, and pass its ceiling. Waiting would keep rule 2 there too, but leave the kiosk short for
   as long as the runner is silent. Such a pickup can also take the giver below its reserve, though
   it's no longer being asked for the cash. Only its owner can stop that, by heeding the recall.
+- Should a runner who goes silent after the pickup force a new pairing? They don't. Their cash counts
+  as on its way until it's reported `lost`, so the receiver can run dry without being listed as unmet.
+  Giving up on that cash sooner could send it twice.
+- Should a runner be believed about a trip that's no longer theirs? They aren't. After a `decline` or
+  a `lost`, even one that the operator sent in their name, their pickup or delivery is only logged.
+  The books are then wrong until the kiosks' totals are mended. The worker could keep such trips open.
+- Should a report set banking and corrections apart from customers? It can't, so they count in the
+  pace for up to 40 minutes. A kiosk that banks 110,000 looks like a run, and is offered cash back.
+- Should a reply have to quote a code from its notice? It names only the trip, and ids go up by one.
+  So a mistyped `accept` can count for an offer that has only just been written, and a `decline` that's
+  sent again can count for a later assignment of that trip to the same runner.
+- Should a named pipe be opened again when its last writer closes it? It isn't, so that a run can end.
+  If only the replies' pipe closes, the worker goes on making offers, and can't hear the answers.
 - SPEC.md doesn't say how owners and runners are reached. The worker reads and writes JSON lines,
   and leaves SMS, and checking who sent a message, to a gateway in front of it.
 - Can kiosks report running totals of the notes that they've taken in and paid out? The worker
@@ -36,7 +49,8 @@
   offered that partner, an owner who didn't answer is asked nothing, and a runner who declined gets
   no trip.
 - Before the pickup, a trip is called off if its time runs out, either kiosk goes silent, the giver
-  would be short, or the receiver has recovered to a quarter of its range or would overflow.
+  would be short, or the receiver has recovered to a quarter of its range or would overflow. A receiver
+  that's still forecast to be short keeps its trips, even if they'd take it past its ceiling.
 - A recalled trip holds its runner, and the giver's cash, until that runner answers. A late pickup is
   believed, and a delivery implies its pickup. For a runner who never answers, the operator sends
   `decline` or `lost` in their name.

@@ -15,6 +15,7 @@ In service, give it standard input, or any number of named pipes, which it reads
 It runs until they've all ended or it gets a signal, and the next run carries on from the state
 folder. `--help` lists the time limits. It exits with 1 if it skipped a damaged line, and with 2 if
 it couldn't go on. It believes its input, so whatever feeds it has to check who sent each message.
+A pipe ends for good when its last writer closes it, so hold each one open if its writer may restart.
 
 ## The network
 [demo/nairobi.json](demo/nairobi.json) has every field. Amounts are whole shillings. A kiosk is short
@@ -80,19 +81,22 @@ reported, along with what runners have confirmed. The first six are the rules in
 - The books know nothing of trade since a kiosk's last report, or of who really sent a message. Nor
   do they know whether an owner saw the offer that they accepted.
 - A crash loses the messages that were read since the last save, so the gateway should send recent
-  ones again.
+  ones again. Give those reports an `at`, or an old one looks like a total that went down.
 - Nothing proves that an offer is ever made, or that the worker never panics.
 
 ### Checked at each start
 The network file's bounds are checked. So are the saved books, against that network's names, reserves
-and carrying limit, the owners' consent and the total of the cash.
+and carrying limit, the owners' consent and the total of the cash. They have no checksum, so other
+damage to the file can go unnoticed.
 
 ### Only tested
-- Each kiosk's pace, which its forecast rests on, and how long it can last.
+- Each kiosk's pace, which its forecast rests on, how long it can last, and when it counts as silent.
+- That a reply from a pipe can't count before its question has been written.
 - That a partner and a runner are found when there are some, and which are chosen.
 - The other time limits, the pauses, calling trips off when demand changes, and the command line.
-- Reading messages, turning notices into lines of JSON, a notice's `due` and `reason`, and what
-  shortages and summaries say.
+- Reading messages and handing each one to the books, even at a signal.
+- Turning notices into lines of JSON, a notice's `due` and `reason`, and what shortages and summaries
+  say.
 - That the saved file survives a crash or a power cut, and is what the next run reads.
 
 src/town.tests runs whole days in a simulated town with its own tills, and test/load.py runs 500,000
