@@ -88,6 +88,42 @@ test "cash that's returned or lost doesn't reach the receiver" with scenarios {
   })
 }
 
+const banking_day = """
+  \{"type":"report","kiosk":"gikomba","taken_in":150000,"paid_out":0}
+  \{"type":"report","kiosk":"gikomba","taken_in":150000,"paid_out":0,"banked":110000}
+  \{"type":"report","kiosk":"ngara","taken_in":30000,"paid_out":0}
+  \{"type":"report","kiosk":"ngara","taken_in":30000,"paid_out":0,"topped_up":100000}
+  \{"type":"report","kiosk":"kibera","taken_in":30000,"paid_out":0}
+  \{"type":"report","kiosk":"kibera","taken_in":30000,"paid_out":0,"topped_up":30000}
+  """
+
+const only_ngara_overflows =
+  `"open":[],"unmet":[],"overflowing":[{"kiosk":"ngara","cash":130000,"minutes_left":0}],`
+
+test "banking isn't taken for a run, nor a top-up for a rush of deposits" with scenarios {
+  with_tool(() => {
+    ran = replay(banking_day)
+    expect ran.exit_code == 0 and ran.stderr == ""
+    expect headlines(ran.stdout) == ["summary"]
+    expect ran.stdout.contains(only_ngara_overflows + `"silent":[]`)
+  })
+}
+
+test "a banking total can't go down, by being left out, or be out of bounds" with scenarios {
+  (field, amount) = (each("banked", "topped_up"), each(-1, 1_000_000_000_001))
+  out_of_bounds =
+    `{"type":"report","kiosk":"ngara","taken_in":30000,"paid_out":0,` + "\"{field}\":{amount}}"
+  with_tool(() => {
+    _ = replay(banking_day)
+    ran = replay(banking_day.lines()[0] + "\n" + out_of_bounds)
+    expect ran.exit_code == 1
+    expect ran.stderr.contains("line 1: ignored: a running total went down")
+    expect ran.stderr.contains("line 2: skipped: ") and ran.stderr.contains(field)
+    expect headlines(ran.stdout) == ["summary"]
+    expect ran.stdout.contains(only_ngara_overflows + `"silent":["gikomba"]`)
+  })
+}
+
 test "deadlines and summaries come while the input is quiet, and a signal brings a last summary"
     with scenarios {
   with_tool(() => {
