@@ -409,17 +409,16 @@ test "a doubt can be cleared after the worker's clock is set back" {
 type Few = Int where 0 <= it <= 3
 
 // A report that's read some minutes after the one before. If it's dated, it was made this long ago.
-data Arrival { gap: Few, age: Few?, taken_in: Few, paid_out: Few }
+data Arrival { gap: Few, age: Few?, taken_in: Few, paid_out: Few, banked: Few, topped_up: Few }
 
 test "a kiosk is trusted just if its newest report was believed" (arrivals: List<Arrival>) {
   var desk = opening([("a", 0)]), now = minute(0), newest = minute(0), was_believed = true
-  for Arrival { gap, age, taken_in, paid_out } in arrivals {
+  for Arrival { gap, age, taken_in, paid_out, banked, topped_up } in arrivals {
     now += 1m * gap
     at = age.map(minutes => now - 1m * minutes - 1s)
     var is_believed = true
-    desk.receive(:report(Report { kiosk: "a", taken_in, paid_out, at }), now) catch _ {
-      is_believed = false
-    }
+    report = Report { kiosk: "a", taken_in, paid_out, banked, topped_up, at }
+    desk.receive(:report(report), now) catch _ { is_believed = false }
 
     // Reports that have no date come in order.
     if at.map(made => made > newest) else true {
@@ -428,6 +427,44 @@ test "a kiosk is trusted just if its newest report was believed" (arrivals: List
     }
 
     expect (desk.forecast("a", newest) is not none) == was_believed
+  }
+}
+
+test "a report is ignored if any one of its totals has gone down" {
+  first = Report { kiosk: "a", taken_in: 9000, paid_out: 1000, banked: 4000, topped_up: 2000 }
+  fallen = each(
+    Report { ..first, taken_in: 8999 },
+    Report { ..first, paid_out: 999 },
+    Report { ..first, banked: 3999 },
+    Report { ..first, topped_up: 1999 },
+  )
+  var desk = opening([])
+  desk.receive(:report(first), minute(0))
+  expect desk.receive(:report(Report { ..fallen, at: minute(-1) }), minute(1)) fails :old_report
+  expect desk.forecast("a", minute(1))?.cash == 6000
+  expect desk.receive(:report(fallen), minute(1)) fails :totals_fell
+  expect desk.cash("a") == 6000 and desk.forecast("a", minute(1)) is none
+}
+
+// The minutes since a kiosk's last report, and the cash that has come and gone in them.
+data Spell { minutes: i8, taken_in: u16, paid_out: u16, banked: u16, topped_up: u16 }
+
+test "banking changes a kiosk's cash, and never its pace" (day: List<Spell>) {
+  // Kiosk a has the same customers as b, which never goes to the bank.
+  var desk = opening([]), at = 0, till = 0, totals = Report { kiosk: "a", taken_in: 0, paid_out: 0 }
+  for spell in day {
+    at += spell.minutes
+    till += Int(spell.taken_in) - spell.paid_out - spell.banked + spell.topped_up
+    totals.taken_in += spell.taken_in
+    totals.paid_out += spell.paid_out
+    totals.banked += spell.banked
+    totals.topped_up += spell.topped_up
+    desk.receive(:report(totals), minute(at))
+    desk.hear(at, "b", totals.taken_in, totals.paid_out)
+    desk = desk.restarted()
+    outlook = desk.forecast("a", minute(at)) else panic("it has just reported")
+    expect outlook.cash == till
+    expect outlook.pace == desk.forecast("b", minute(at))?.pace
   }
 }
 

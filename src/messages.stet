@@ -13,7 +13,15 @@ pub type Message =
   | returned(RunnerReply)
   | lost(RunnerReply)
 
-pub data Report { kiosk: Name, taken_in: Shillings, paid_out: Shillings, at: Moment? = none }
+pub data Report {
+  kiosk: Name,
+  taken_in: Shillings,
+  paid_out: Shillings,
+  banked: Shillings = 0,
+  topped_up: Shillings = 0,
+  at: Moment? = none,
+}
+
 pub data OwnerReply { trip: TripId, kiosk: Name }
 pub data RunnerReply { trip: TripId, runner: Name }
 
