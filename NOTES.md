@@ -12,8 +12,6 @@
 - Should a runner be believed about a trip that's no longer theirs? They aren't. After a `decline` or
   a `lost`, even one that the operator sent in their name, their pickup or delivery is only logged.
   The books are then wrong until the kiosks' totals are mended. The worker could keep such trips open.
-- Should a report set banking and corrections apart from customers? It can't, so they count in the
-  pace for up to 40 minutes. A kiosk that banks 110,000 looks like a run, and is offered cash back.
 - Should a reply have to quote a code from its notice? It names only the trip, and ids go up by one.
   So a mistyped `accept` can count for an offer that has only just been written, and a `decline` that's
   sent again can count for a later assignment of that trip to the same runner.
@@ -33,10 +31,11 @@
 5. Every shilling that leaves a kiosk with a runner is accounted for: it's still with the runner, or
    it was delivered, returned or reported lost.
 6. A restart forgets no promise.
+7. Banking changes my kiosk's cash, and never its pace.
 
 ## Other rules
-- A kiosk's pace is its net flow over the 20 to 40 minutes before its last report, as if trade were
-  even between one report and the next. The forecast knows nothing of opening hours or paydays.
+- A kiosk's pace is its customers' net flow over the 20 to 40 minutes before its last report, as if
+  trade were even between reports. The forecast knows nothing of opening hours or paydays.
 - Only an overflowing kiosk is asked to give. Trips aim for the middle of each kiosk's range, and an
   offer leaves the giver at least a quarter of that range above its reserve.
 - The kiosk that will run short soonest chooses first. It gets the partner that can send the most of

@@ -28,16 +28,18 @@ Each line is one JSON object, as in [demo/morning.jsonl](demo/morning.jsonl).
 
 | `type` | Fields | Meaning |
 |-|-|-|
-| `report` | `kiosk`, `taken_in`, `paid_out`, `at` | The kiosk's running totals |
+| `report` | `kiosk`, `taken_in`, `paid_out`, `banked`, `topped_up`, `at` | The kiosk's running totals |
 | `accept`, `refuse` | `trip`, `kiosk` | An owner's answer. An offer lapses unless both `accept`s are read before its `due` |
 | `picked_up`, `delivered` | `trip`, `runner` | A runner's confirmation |
 | `decline` | `trip`, `runner` | The runner has no cash and won't go. This also confirms a recall |
 | `returned`, `lost` | `trip`, `runner` | The cash went back to the giver, or is gone |
 
-The totals count **all notes since the kiosk joined, apart from runners' visits**. Its opening cash
-is taken in, and cash that goes to the bank is paid out. They never go down, so mend a mistake in one
-by raising the other. `at` is an RFC 3339 time, and can be left out if reports arrive promptly and in
-order.
+The totals count **all notes since the kiosk joined, apart from runners' visits**. `taken_in` and
+`paid_out` are its customers', and set its pace, and its first report can count its opening cash as
+taken in. `banked` and `topped_up` are cash that left or entered the till in any other way. They change
+its cash and never its pace, and one that's left out is 0. No total may go down, so once one of those
+two is used, every report has to carry it. To correct a kiosk's cash, raise `banked` or `topped_up`.
+`at` is an RFC 3339 time, and can be left out if reports arrive promptly and in order.
 
 ## Notices out
 Each line is one JSON object, with a `type` and the time `at`. After a crash, the last ones may be

@@ -1,7 +1,7 @@
 // What a kiosk has reported, and how fast its cash is changing.
 import ./network { Shillings }
 
-// The notes that a kiosk has taken in and paid out since it joined, apart from runners' visits.
+// The notes that a kiosk has taken in from customers and paid out to them since it joined.
 // They're running totals, so a report that's lost or repeated does no harm.
 pub data Totals { at: Moment, taken_in: Shillings, paid_out: Shillings }
 
@@ -9,6 +9,16 @@ pub fn Totals.net(self) -> Int { @taken_in - @paid_out }
 
 pub fn Totals.can_follow(self, earlier: Totals) -> Bool {
   @taken_in >= earlier.taken_in and @paid_out >= earlier.paid_out
+}
+
+// Running totals of the cash that has left and entered the till other than by customers or runners.
+// An Activity never sees these, so they can't count in the pace.
+pub data Banking { banked: Shillings = 0, topped_up: Shillings = 0 }
+
+pub fn Banking.net(self) -> Int { @topped_up - @banked }
+
+pub fn Banking.can_follow(self, earlier: Banking) -> Bool {
+  @banked >= earlier.banked and @topped_up >= earlier.topped_up
 }
 
 // The totals at a time between two reports, if trade was even from one to the other.

@@ -1,7 +1,7 @@
 // Decides which trips to make. It's given the messages and the time, and uses no ports.
 part pairing, reporting, review, rules
 
-import ./activity { Totals }
+import ./activity { Banking, Totals }
 import ./forecast { Forecast }
 import ./ledger { Books, Ledger }
 import ./messages { Message, OwnerReply, Report, RunnerReply }
@@ -90,7 +90,8 @@ pub fn Dispatcher.receive(edit self, message: Message, now: Moment) {
   // A report is put down to the kiosk that it names.
   claim every kiosk: Name {
     @ledger.reported(kiosk) == match message {
-      :report(report) if succeeds and report.kiosk == kiosk => report.taken_in - report.paid_out
+      :report(report) if succeeds and report.kiosk == kiosk =>
+        report.taken_in - report.paid_out + report.topped_up - report.banked
       else => (old @ledger).reported(kiosk)
     }
   }
@@ -149,7 +150,8 @@ fn Dispatcher.record(edit self, report: Report, now: Moment) {
   // A kiosk's clock may be fast, but no report was made after it arrived.
   at = min(report.at else now, now)
   totals = Totals { at, taken_in: report.taken_in, paid_out: report.paid_out }
-  @ledger.report(report.kiosk, totals, now)
+  banking = Banking { banked: report.banked, topped_up: report.topped_up }
+  @ledger.report(report.kiosk, totals, banking, now)
 }
 
 // An owner who won't give isn't asked to again, but may well need cash soon. One who won't receive

@@ -359,6 +359,15 @@ test "a run on the giver forces a new pairing before it reaches the reserve" {
   expect not desk.is_paused(:runner("ann"))
 }
 
+test "a giver that banks keeps its trip for as long as it keeps its reserve" {
+  var desk = with_runner()
+  report = Report { kiosk: "b", taken_in: 100_000, paid_out: 0, banked: 45_000 }
+  desk.receive(:report(report), minute(5))
+  expect desk.news(5) == []
+  desk.receive(:report(Report { ..report, banked: 45_001 }), minute(6))
+  expect desk.news(6) == ["1 recalled b>a 45000 ann giver_needs_cash", "2 offered c>a 45000"]
+}
+
 test "a giver that can afford only one of its trips keeps the older" {
   var desk = opening([("a", 5000), ("b", 200_000), ("c", 5000)])
   expect desk.news(0) == ["1 offered b>a 45000", "2 offered b>c 45000"]

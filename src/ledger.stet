@@ -3,18 +3,19 @@
 part books, history
 
 import bytes { Bytes }
-import ./activity { Activity, Totals }
+import ./activity { Activity, Banking, Totals }
 import ./network { Name, Network, Shillings }
 import ./trips { Change, Event, Reason, Stage, Trip, TripId }
 
 // A kiosk gets an account with its first report.
 pub data Account {
   activity: Activity,
+  banking: Banking = Banking {},
   moved: Int = 0,              // what runners have brought, less what they've taken
   doubted_at: Moment? = none,  // the time of its newest report, if that contradicts earlier ones
 }
 
-pub fn Account.cash(self) -> Int { @activity.latest.net() + @moved }
+pub fn Account.cash(self) -> Int { @activity.latest.net() + @banking.net() + @moved }
 
 // Whether a report was made after all the others. Those that are dated by their arrival come in
 // order, even if they come together. Once the clock is set back, the others' times mean nothing.
@@ -106,14 +107,19 @@ pub spec fn Ledger.has_room(self, name: Name, amount: Int) -> Bool {
     and in_till(account) + on_its_way(@trips, name) + amount <= kiosk.ceiling
 }
 
-pub spec fn in_till(account: Account) -> Int {
-  account.activity.latest.taken_in - account.activity.latest.paid_out + account.moved
+// A kiosk's cash is what it has reported, along with what runners have moved.
+pub spec fn in_till(account: Account) -> Int { reported_by(account) + account.moved }
+
+spec fn reported_by(account: Account) -> Int {
+  account.activity.latest.taken_in
+    - account.activity.latest.paid_out
+    + account.banking.topped_up
+    - account.banking.banked
 }
 
-// A kiosk's cash is what it has reported, along with what runners have moved.
 pub spec fn Ledger.reported(self, name: Name) -> Int {
   account = @accounts.get(name) else return 0
-  account.activity.latest.taken_in - account.activity.latest.paid_out
+  reported_by(account)
 }
 
 pub spec fn Ledger.moved(self, name: Name) -> Int { @accounts.get(name)?.moved else 0 }
@@ -205,12 +211,13 @@ pub fn Ledger.take_events(edit self) -> List<Event> {
 }
 
 // Records a kiosk's report, and calls off the pickups that it can no longer afford.
-pub fn Ledger.report(edit self, name: Name, totals: Totals, now: Moment) {
+pub fn Ledger.report(edit self, name: Name, totals: Totals, banking: Banking, now: Moment) {
   // The kiosk's cash is what it reported, along with what runners have moved.
   claim if succeeds {
     @accounts.get(name) is some(account)
       and account.activity.latest.taken_in == totals.taken_in
       and account.activity.latest.paid_out == totals.paid_out
+      and account.banking == banking
       and account.moved == ((old @accounts).get(name)?.moved else 0)
   }
 
@@ -224,12 +231,14 @@ pub fn Ledger.report(edit self, name: Name, totals: Totals, now: Moment) {
     == (not @network.kiosks.has(name)
       or ((old @accounts).get(name) is some(was)
         and (totals.taken_in < was.activity.latest.taken_in
-          or totals.paid_out < was.activity.latest.paid_out)))
+          or totals.paid_out < was.activity.latest.paid_out
+          or banking.banked < was.banking.banked
+          or banking.topped_up < was.banking.topped_up)))
 
   reserve = @network.kiosks.get(name)?.reserve else fail Rejection.unknown_kiosk
   var account = @accounts.get(name) else Account { activity: Activity.new(totals) }
   is_newest = account.is_newest(totals, now)
-  if not totals.can_follow(account.activity.latest) {
+  if not totals.can_follow(account.activity.latest) or not banking.can_follow(account.banking) {
     if not is_newest { fail Rejection.old_report }
     @accounts[name] = Account { ..account, doubted_at: totals.at }
     fail Rejection.totals_fell
@@ -240,6 +249,7 @@ pub fn Ledger.report(edit self, name: Name, totals: Totals, now: Moment) {
   // If the worker's clock has been set back, the earlier reports' times mean nothing.
   if account.activity.latest.at > now { account.activity = Activity.new(totals) }
   account.activity.add(totals)
+  account.banking = banking
   while account.cash() - @outgoing(name) < reserve {
     id = @easiest_to_call_off(name) else break
     @call_off(id, :giver_needs_cash, now)
@@ -432,6 +442,7 @@ fn move_cash(edit accounts: Map<Name, Account>, kiosk: Name, amount: Int) {
   claim (old accounts).get(kiosk) is some(was)
     and accounts.get(kiosk) is some(now)
     and now.activity == was.activity
+    and now.banking == was.banking
     and now.moved == was.moved + amount
 
   edit account = accounts.get(kiosk) else panic("a kiosk reports before it's offered a trip")

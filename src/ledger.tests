@@ -5,8 +5,8 @@ const start = Moment.epoch()
 // Kiosk a has 100,000, and has been asked to send 30,000 to b, as trip 1.
 fn with_offer() -> Ledger {
   var ledger = Ledger.restore(town(), Books {})
-  ledger.report("a", Totals { at: start, taken_in: 100_000, paid_out: 0 }, start)
-  ledger.report("b", Totals { at: start, taken_in: 0, paid_out: 0 }, start)
+  ledger.report("a", Totals { at: start, taken_in: 100_000, paid_out: 0 }, Banking {}, start)
+  ledger.report("b", Totals { at: start, taken_in: 0, paid_out: 0 }, Banking {}, start)
   ledger.offer("a", "b", 30_000, start)
   expect ledger.changes() == [(1, :offered)]
   ledger
@@ -20,7 +20,7 @@ fn Ledger.cash(self, kiosk: Name) -> Int? { @accounts.get(kiosk)?.cash() }
 
 // Each report is read at minute 10, whenever it was made.
 fn Ledger.a_has_paid_out(edit self, paid_out: Shillings, at: Int = 1) {
-  @report("a", Totals { at: minute(at), taken_in: 100_000, paid_out }, minute(10))
+  @report("a", Totals { at: minute(at), taken_in: 100_000, paid_out }, Banking {}, minute(10))
 }
 
 test "a trip needs both of its owners to agree, and nobody else can" {
@@ -75,6 +75,7 @@ test "a report that's repeated, overtaken or a stranger's changes no cash" {
   expect ledger.report(
     "z",
     Totals { at: start, taken_in: 1, paid_out: 0 },
+    Banking {},
     start,
   ) fails :unknown_kiosk
   expect ledger.cash("a") == 91_000 and ledger.cash("z") is none

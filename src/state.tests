@@ -8,3 +8,13 @@ test "books that the first version saved keep their trips, cash and doubts" {
     (name, account) => (copy name, account.cash(), account.doubted_at is none)
   ) == [("gikomba", 116_000, true), ("ngara", 6000, true), ("kibera", 4000, false)]
 }
+
+// Saved after trip 1 was lost, while trip 2 was on the road.
+const second_version: [u8] = embed "../test/data/books-v2.bin"
+
+test "books that were saved before kiosks could bank keep their trips, cash and totals" {
+  books = bytes.try_decode<Saved>(second_version)?.snapshot.books else panic("they were refused")
+  expect books.trips.get(2)?.stage == :carrying("otieno") and books.tally.lost == 34_000
+  expect books.accounts.map((name, account) => (copy name, account.cash()))
+    == [("gikomba", 182_000), ("ngara", 6000)]
+}
