@@ -39,6 +39,10 @@ fn decline(trip: Int, runner: Str) -> Text {
   json.encode(Message.decline(RunnerReply { trip, runner })) + "\n"
 }
 
+fn says(runner: Str, word: Str) -> Text {
+  "\{\"type\":\"{word}\",\"trip\":1,\"runner\":\"{runner}\"}\n"
+}
+
 // Each line is dealt with before the next is sent.
 fn send(process: HostProcess, lines: Str) {
   for line in lines.lines() {
@@ -85,6 +89,33 @@ test "cash that's returned or lost doesn't reach the receiver" with scenarios {
     expect headlines(ran.stdout) == ["{outcome} 1", next, "summary"]
     expect ran.stdout.contains(`"totals":{"deliveries":0,"delivered":0,"lost":` + "{lost}}")
     expect ran.stdout.contains(`{"kiosk":"ngara","cash":6000,`)
+  })
+}
+
+// Trip 1 takes 34,000 from Gikomba to Ngara, and is assigned to Otieno.
+fn first_trip() -> Text { morning_lines(0, 2) + morning_lines(3, 5) }
+
+test "lost cash that turns up is counted once, and only on its own runner's word" with scenarios {
+  with_tool(() => {
+    lost = replay(first_trip() + says("otieno", "picked_up") + says("otieno", "lost"))
+    expect headlines(lost.stdout)[3..] == ["picked_up 1", "lost 1", "shortage", "summary"]
+    expect lost.stdout.contains(`"short_by":4000,"minutes_left":0,"reason":"no_partner"`)
+    expect lost.stdout.contains(`"totals":{"deliveries":0,"delivered":0,"lost":34000}`)
+    power_loss()
+    found = replay(
+      says("wanjiru", "delivered")
+        + says("otieno", "delivered").repeat(2)
+        + says("otieno", "returned")
+    )
+    expect headlines(found.stdout) == ["delivered 1", "summary"]
+    expect found.stdout.contains(
+      `"totals":{"deliveries":1,"delivered":34000,"lost":0},"open":[],"unmet":[]`
+    )
+    expect found.exit_code == 0
+    expect found.stderr
+      == [1, 3, 4]
+        .map(line => "cash-runner: recording, line {line}: ignored: that trip isn't open\n")
+        .join("")
   })
 }
 
@@ -376,13 +407,13 @@ test "a restart neither ends a pause nor makes it longer" with scenarios {
 
 test "after a restart, a runner still sets out from their last stop" with scenarios {
   // Otieno's base is nearer to Ngara than Wanjiru's is, but she makes the delivery there.
-  first_trip =
+  trip_out =
     morning_lines(0, 5) + decline(1, "otieno") + morning_lines(5, 7).replace("otieno", "wanjiru")
   trip_back = report("ngara", 142_000, 36_000)
     + report("gikomba", 180_000, 140_000)
     + morning_lines(3, 5).replace(`"trip":1`, `"trip":2`)
   with_tool(() => {
-    expect trip_headlines(replay(first_trip).stdout).last() == "delivered 1"
+    expect trip_headlines(replay(trip_out).stdout).last() == "delivered 1"
     power_loss()
     wait(24h)
     output = replay(trip_back).stdout
