@@ -1,0 +1,153 @@
+// Runners say anything about any trip, at any time. A plain model, which learns from the notices
+// only who has been sent or recalled, says what each word should do.
+import json
+import ./dispatch { Dispatcher }
+import ./fixtures { minute, town }
+import ./ledger { Tally }
+import ./messages { Message, OwnerReply, Report, RunnerReply }
+import ./network { Name, Network }
+import ./notices { Notice, TripNotice }
+import ./timing { Timing }
+
+// Every trip takes this much from b to a.
+const amount = 2000
+
+const week = 24h * 7
+
+type Word = decline | picked_up | delivered | returned | lost
+
+// One runner's part in one trip.
+type Errand = sent | carrying | lost(at: Moment) | over
+
+data Model {
+  errands: Map<RunnerReply, Errand> = Map(),
+  a: Int = 0,
+  b: Int = 200_000,
+  totals: Tally = Tally {},
+}
+
+// Returns the notices about cash that a word should lead to.
+fn Model.hear(edit self, reply: RunnerReply, word: Word, now: Moment) -> List<Text> {
+  match (@errands.get(reply) else :over, word) {
+    (:sent, :decline) => {
+      @errands[reply] = :over
+      []
+    }
+    (:sent, _) => {
+      @errands[reply] = :carrying
+      @b -= amount
+      [headline(reply, "picked_up")] + @hear(reply, word, now)
+    }
+    (:carrying, :lost) => {
+      @errands[reply] = :lost(now)
+      @totals.lost += amount
+      [headline(reply, "lost")]
+    }
+    (:carrying, :delivered | :returned) => @hand_in(reply, word)
+    (:lost(at), :delivered | :returned) if now - at < week => {
+      @totals.lost -= amount
+      @hand_in(reply, word)
+    }
+    else => []
+  }
+}
+
+fn Model.hand_in(edit self, reply: RunnerReply, word: Word) -> List<Text> {
+  @errands[reply] = :over
+  if word is :returned {
+    @b += amount
+  } else {
+    @a += amount
+    @totals.deliveries += 1
+    @totals.delivered += amount
+  }
+
+  [headline(reply, word.name)]
+}
+
+fn headline(reply: RunnerReply, what: Str) -> Text {
+  "{reply.trip} {reply.runner} b>a {amount} {what}"
+}
+
+// Follows the notices that direct runners, and returns those about cash.
+fn Model.read(edit self, news: [Notice]) -> List<Text> {
+  var about_cash = List<Text>()
+  for notice in news {
+    :trip(about) = notice else continue
+    reply = RunnerReply { trip: about.trip, runner: about.runner else continue }
+    match about.event {
+      :assigned => @errands[reply] = :sent
+      :picked_up | :delivered | :returned | :lost => about_cash.push(
+        "{about.trip} {reply.runner} {about.giver}>{about.receiver} {about.amount} {about.event.name}"
+      )
+      else => {}
+    }
+  }
+
+  about_cash
+}
+
+// The kiosks report that they've had no customers, and agree to every offer.
+fn carry_on(edit desk: Dispatcher, now: Moment) -> List<Notice> {
+  desk.receive(:report(Report { kiosk: "a", taken_in: 0, paid_out: 0 }), now)
+  desk.receive(:report(Report { kiosk: "b", taken_in: 200_000, paid_out: 0 }), now)
+  desk.plan(now)
+  for trip in desk.ledger.trips.keys() {
+    for kiosk in ["a", "b"] { desk.receive(:accept(OwnerReply { trip, kiosk }), now) }
+  }
+
+  desk.plan(now)
+  desk.take_notices(now)
+}
+
+table Wait      | length: Duration {
+  no_time       | 0s
+  instant       | 1ms
+  pause         | 30m
+  time_limit    | 45m
+  nearly_a_week | week - 1ms
+}
+
+type Few = Int where 0 <= it <= 3
+type Speaker = ann | ben
+
+// After a wait, a runner speaks of one of the last few trips that had a runner.
+data Step { wait: Wait, speaker: Speaker, word: Word, trips_ago: Few, is_restarted: Bool }
+
+fn play(steps: [Step]) {
+  var desk = Dispatcher.new(Network { ..town(), carry_limit: amount }, Timing {})
+  var model = Model {}, now = minute(0)
+  _ = model.read(carry_on(edit desk, now))
+  for step in steps {
+    if step.is_restarted { desk = desk.restarted() }
+    now += step.wait.length
+    trip = model.errands.keys()[max(model.errands.size - 1 - step.trips_ago, 0)].trip
+    reply = RunnerReply { trip, runner: step.speaker.name }
+    line = "\{\"type\":\"{step.word.name}\",\"trip\":{trip},\"runner\":\"{reply.runner}\"}"
+    desk.receive(json.decode_strict<Message>(line), now) catch _ {}
+    expected = model.hear(reply, step.word, now)
+    expect model.read(carry_on(edit desk, now)) == expected
+    expect desk.ledger.accounts.get("a")?.cash() == model.a
+    expect desk.ledger.accounts.get("b")?.cash() == model.b
+    summary = desk.summary(now)
+    expect summary.totals == model.totals
+
+    // Nobody's word has taken a trip from the runner who has it.
+    held = model.errands.keys().filter(key => model.errands.get(key) is some(:sent | :carrying))
+    expect Set.of(held) == Set.of(summary.open.filter_map(open => RunnerReply {
+      trip: open.trip,
+      runner: try open.runner,
+    }))
+  }
+}
+
+test "whatever runners say, and whenever, each shilling is counted once" (steps: List<Step>) {
+  play(steps)
+}
+
+test "a runner's second and third words on a trip do what they should, to the millisecond" {
+  (first, second, third) = (each(Word.all), each(Word.all), each(Word.all))
+  (wait, later) = each((Wait.no_time, Wait.time_limit), (Wait.nearly_a_week, Wait.instant))
+  step = Step { wait: :no_time, speaker: :ann, word: first, trips_ago: 3, is_restarted: true }
+  play([step, Step { ..step, wait, word: second }, Step { ..step, wait: later, word: third }])
+}
