@@ -9,9 +9,8 @@
 - Should a runner who goes silent after the pickup force a new pairing? They don't. Their cash counts
   as on its way until it's reported `lost`, so the receiver can run dry without being listed as unmet.
   Giving up on that cash sooner could send it twice.
-- Should a runner be believed about a trip that's no longer theirs? They aren't. After a `decline` or
-  a `lost`, even one that the operator sent in their name, their pickup or delivery is only logged.
-  The books are then wrong until the kiosks' totals are mended. The worker could keep such trips open.
+- Should a runner be believed about a trip that they've declined? They aren't. Their pickup or
+  delivery is only logged, and the books are then wrong until the kiosks' totals are mended.
 - Should a reply have to quote a code from its notice? It names only the trip, and ids go up by one.
   So a mistyped `accept` can count for an offer that has only just been written, and a `decline` that's
   sent again can count for a later assignment of that trip to the same runner.
@@ -29,7 +28,7 @@
 3. As a runner, I'm never assigned more than the carrying limit.
 4. No runner is sent until both owners have agreed.
 5. Every shilling that leaves a kiosk with a runner is accounted for: it's still with the runner, or
-   it was delivered, returned or reported lost.
+   it was delivered, returned or reported lost. It's counted once, even when lost cash turns up.
 6. A restart forgets no promise.
 7. Banking changes my kiosk's cash, and never its pace.
 
@@ -62,8 +61,9 @@
   while the worker is stopped. If its trip's time has run out, the trip is called off first. So an
   `accept` that's read at or after the offer's `due` is ignored, and a late `decline` only confirms
   the recall. A runner's word on where the cash is counts for as long as their trip is open.
-- A reply about a closed trip or from the wrong sender, and a `refuse` or `decline` after the pickup,
-  are logged on standard error and ignored.
+- The seven days after a `lost` run from when the worker reads it, and a repeat doesn't restart them.
+- Any other reply about a closed trip or from the wrong sender, and a `refuse` or `decline` after the
+  pickup, are logged on standard error and ignored.
 - In a recording, a reply counts if the lines before it lead to its question, though that notice
   hasn't been written yet. From a pipe, a reply that's taken up before its question is ignored.
 - A runner who has the cash, or hasn't answered a recall, is reported `overdue` each time that

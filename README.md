@@ -41,6 +41,14 @@ its cash and never its pace, and one that's left out is 0. No total may go down,
 two is used, every report has to carry it. To correct a kiosk's cash, raise `banked` or `topped_up`.
 `at` is an RFC 3339 time, and can be left out if reports arrive promptly and in order.
 
+### When a runner takes back their word
+For seven days after a `lost`, that runner's `delivered` or `returned` for the trip still counts, once.
+The amount comes off the `lost` total, and they keep any newer trip. After that, have the kiosk that
+got the cash raise its `topped_up`.
+
+The worker remembers this across a restart, unless the network has dropped one of the trip's kiosks
+or its runner.
+
 ## Notices out
 Each line is one JSON object, with a `type` and the time `at`. After a crash, the last ones may be
 written again.

@@ -4,6 +4,7 @@ part of ledger
 pub data Books {
   accounts: Map<Name, Account> = Map(),
   trips: Map<TripId, Trip> = Map(),
+  losses: Map<TripId, Trip> = Map(),
   tally: Tally = Tally {},
   next_id: TripId = 1,
 }
@@ -40,7 +41,7 @@ pub fn Ledger.books(self) -> Books {
   claim result.tally == @tally and result.next_id == @next_id
   claim result.fit(@network)
 
-  Books { accounts: @accounts, trips: @trips, tally: @tally, next_id: @next_id }
+  Books { accounts: @accounts, trips: @trips, losses: @losses, tally: @tally, next_id: @next_id }
 }
 
 // Fails if the books would break a rule in this network.
@@ -49,7 +50,9 @@ pub fn Ledger.restore(take network: Network, take books: Books) -> Ledger {
   claim if succeeds { identical(result.books(), old books) }
   claim if succeeds { identical(result.network, old network) }
 
-  Books { accounts, trips: open, tally, next_id } = take books
+  books.forget_strangers(network)
+  spec kept = books
+  Books { accounts, trips: open, losses, tally, next_id } = take books
   for id, trip in open {
     for name in [trip.giver, trip.receiver] {
       if not network.kiosks.has(name) { fail Misfit.unknown_name(name) }
@@ -69,7 +72,24 @@ pub fn Ledger.restore(take network: Network, take books: Books) -> Ledger {
     and open.all((_, trip) => trip.stage is :asking or (trip.giver_agreed and trip.receiver_agreed))
     and accounts.values().sum(account => account.moved) + with_runners(open) + tally.lost == 0
   if not is_sound { fail Misfit.damaged }
-  Ledger { network, accounts, trips: open, tally, next_id, told: proof_only(old books) }
+  Ledger { network, accounts, trips: open, losses, tally, next_id, told: proof_only(kept) }
+}
+
+// What's remembered of a runner's old trips never stops a start, so it's forgotten if it doesn't
+// fit.
+fn Books.forget_strangers(edit self, network: Network) {
+  @losses.retain(
+    (id, trip) => id < @next_id and not @trips.has(id) and knows(network, @accounts, trip)
+  )
+}
+
+fn knows(network: Network, accounts: Map<Name, Account>, trip: Trip) -> Bool {
+  network.kiosks.has(trip.giver)
+    and accounts.has(trip.giver)
+    and network.kiosks.has(trip.receiver)
+    and accounts.has(trip.receiver)
+    and trip.runner() is some(runner)
+    and network.runners.has(runner)
 }
 
 // Whether the books keep the ledger's rules in this network.

@@ -141,6 +141,7 @@ pub fn Dispatcher.plan(edit self, now: Moment) {
   claim identical(@ledger.accounts, old @ledger.accounts) and @ledger.tally == old @ledger.tally
 
   @paused_until.retain((_, until) => now < until)
+  @ledger.forget_old_words(now)
   @review_trips(now)
   @assign_runners(now)
   @pair_kiosks(now)
@@ -173,8 +174,14 @@ fn Dispatcher.decline(edit self, reply: RunnerReply, now: Moment) {
 }
 
 fn Dispatcher.finish(edit self, reply: RunnerReply, outcome: ledger.Outcome, now: Moment) {
-  trip = @ledger.runners_trip(reply.trip, reply.runner)
-  @ledger.finish(reply.trip, reply.runner, outcome, now)
+  found = if outcome is :lost { none } else { @ledger.lost_by(reply.trip, reply.runner, now) }
+  trip = found else @ledger.runners_trip(reply.trip, reply.runner)
+  if found is none {
+    @ledger.finish(reply.trip, reply.runner, outcome, now)
+  } else {
+    @ledger.recover(reply.trip, outcome)
+  }
+
   @last_stops[reply.runner] =
     @place_of(if outcome is :delivered { trip.receiver } else { trip.giver })
 }

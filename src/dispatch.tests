@@ -196,6 +196,25 @@ test "a runner who didn't deliver sets out from the giver" {
   expect desk.news(9).last() == "2 assigned c>d 45000 ben"
 }
 
+test "lost cash that turns up calls off its replacement, and is its runner's last stop" {
+  var desk = with_runner()
+  reply = RunnerReply { trip: 1, runner: "ann" }
+  desk.receive(:lost(reply), minute(1))
+  expect desk.news(1).last() == "2 offered c>a 45000"
+  desk.both_accept(1, 2)
+  expect desk.news(1).last() == "2 assigned c>a 45000 ann"
+  desk.receive(:delivered(reply), minute(2))
+  expect desk.news(2) == ["1 delivered b>a 45000 ann", "2 recalled c>a 45000 ann no_longer_needed"]
+  expect desk.last_stops.get("ann") == desk.place_of("a")
+}
+
+test "a loss isn't kept in the books for more than seven days" {
+  var desk = with_runner()
+  desk.receive(:lost(RunnerReply { trip: 1, runner: "ann" }), minute(1))
+  desk.plan(minute(1) + 168h)
+  expect desk.snapshot().books.losses.is_empty()
+}
+
 test "a report is as old as its date says, but is never from the future" {
   (at, is_fresh) = each((-31, false), (-30, true), (9_999_999, true))
   var desk = opening([("a", 5000)])

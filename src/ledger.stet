@@ -1,6 +1,6 @@
 // The books: each kiosk's cash, and the trips that are open. The dispatcher chooses what to do, but
 // can only do it through these methods, so the claims on Ledger hold whatever it chooses.
-part books, history
+part books, former, history
 
 import bytes { Bytes }
 import ./activity { Activity, Banking, Totals }
@@ -31,6 +31,7 @@ pub type Ledger {
   pub readonly network: Network,
   pub readonly accounts: Map<Name, Account>,
   pub readonly trips: Map<TripId, Trip>,
+  pub readonly losses: Map<TripId, Trip>,  // closed trips whose cash may yet turn up
   pub readonly tally: Tally,
   pub readonly next_id: TripId,
   pub readonly events: List<Event> = [],
@@ -403,16 +404,8 @@ pub fn Ledger.finish(edit self, id: TripId, runner: Name, outcome: Outcome, now:
 
   @pick_up(id, runner, now)  // The message that confirmed the pickup may have gone astray.
   trip = @trip(id)
-  match outcome {
-    :delivered => {
-      move_cash(edit @accounts, trip.receiver, trip.amount)
-      @tally.deliveries += 1
-      @tally.delivered += trip.amount
-    }
-    :returned => move_cash(edit @accounts, trip.giver, trip.amount)
-    :lost => @tally.lost += trip.amount
-  }
-
+  credit(edit @accounts, edit @tally, trip, outcome)
+  if outcome is :lost { @losses[id] = Trip { ..trip, since: now } }
   @trips.swap_remove(id)
   @events.push(Event { change: outcome.change, id, trip })
 }
@@ -430,6 +423,19 @@ pub fn Ledger.mark_overdue(edit self, id: TripId, now: Moment) {
   trip = Trip { ..@trip(id), since: now }
   @trips[id] = trip
   @events.push(Event { change: :overdue, id, trip })
+}
+
+// Puts a trip's cash where its runner says that it went.
+fn credit(edit accounts: Map<Name, Account>, edit tally: Tally, trip: Trip, outcome: Outcome) {
+  match outcome {
+    :delivered => {
+      move_cash(edit accounts, trip.receiver, trip.amount)
+      tally.deliveries += 1
+      tally.delivered += trip.amount
+    }
+    :returned => move_cash(edit accounts, trip.giver, trip.amount)
+    :lost => tally.lost += trip.amount
+  }
 }
 
 fn move_cash(edit accounts: Map<Name, Account>, kiosk: Name, amount: Int) {

@@ -16,6 +16,7 @@ claim never uses Ledger.offer except [Dispatcher.plan]
 claim never uses Ledger.accept except [Dispatcher.receive]
 claim never uses Ledger.pick_up except [Dispatcher.receive]
 claim never uses Ledger.finish except [Dispatcher.receive]
+claim never uses Ledger.recover except [Dispatcher.receive]
 
 // Notices leave in one way, which saves the books first.
 claim never uses Dispatcher.take_notices except [Worker.round]

@@ -471,6 +471,26 @@ test "the network can't be changed under an open trip, but can afterward" with s
   })
 }
 
+// An edit to the network, and whether trip 1's kiosks and runner are still in it.
+const network_edits: List<(Text, Text, Bool)> = [
+  ("gikomba", "kariokor", false),
+  ("ngara", "pangani", false),
+  ("otieno", "kamau", false),
+  ("kibera", "kawangware", true),
+  ("wanjiru", "kamau", true),
+  ("50000", "30000", true),
+]
+
+test "a loss never stops a start, and is forgotten with its kiosks or its runner" with scenarios {
+  (was, now, is_kept) = each(network_edits)
+  with_tool(() => {
+    _ = replay(first_trip() + says("otieno", "lost"))
+    write_file("edited.json", nairobi.replace(was, now))
+    expect run_command(usual.replace("nairobi", "edited")).exit_code == 0
+    expect headlines(replay(says("otieno", "delivered")).stdout).has("delivered 1") == is_kept
+  })
+}
+
 test "damaged books are left as they are" with scenarios {
   with_tool(() => {
     write_file("books/state", "nonsense")
