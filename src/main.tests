@@ -119,6 +119,31 @@ test "lost cash that turns up is counted once, and only on its own runner's word
   })
 }
 
+test "a runner's word after their decline is disputed, and moves no cash" with scenarios {
+  words = says("otieno", "picked_up").repeat(2) + says("otieno", "delivered")
+  with_tool(() => {
+    ran = replay(first_trip() + decline(1, "otieno") + words)
+    expect headlines(ran.stdout)[3..]
+      == ["declined 1", "assigned 1", "dispute", "dispute", "summary"]
+    for at, said in ["picked_up", "delivered"] {
+      expect ran.stdout.lines()[5 + at].ends_with(
+        `Z","trip":1,"giver":"gikomba","receiver":"ngara","amount":34000,"runner":"otieno",`
+          + "\"said\":\"{said}\"}"
+      )
+    }
+
+    expect ran.stdout.contains(
+      `"totals":{"deliveries":0,"delivered":0,"lost":0},"open":[{"trip":1,"stage":"assigned",`
+        + `"giver":"gikomba","receiver":"ngara","amount":34000,"runner":"wanjiru"}]`
+    )
+    expect ran.exit_code == 0
+    expect ran.stderr.starts_with("cash-runner: recording, line 7: ignored: ")
+    expect ran.stderr.lines().size == 1
+    power_loss()
+    expect headlines(replay(words + says("otieno", "lost")).stdout) == ["dispute", "summary"]
+  })
+}
+
 const banking_day = """
   \{"type":"report","kiosk":"gikomba","taken_in":150000,"paid_out":0}
   \{"type":"report","kiosk":"gikomba","taken_in":150000,"paid_out":0,"banked":110000}
