@@ -6,7 +6,7 @@ import ./fixtures { minute, town }
 import ./ledger { Tally }
 import ./messages { Message, OwnerReply, Report, RunnerReply }
 import ./network { Name, Network }
-import ./notices { Notice, TripNotice }
+import ./notices { Notice }
 import ./timing { Timing }
 
 // Every trip takes this much from b to a.
@@ -17,7 +17,7 @@ const week = 24h * 7
 type Word = decline | picked_up | delivered | returned | lost
 
 // One runner's part in one trip.
-type Errand = sent | carrying | lost(at: Moment) | over
+type Errand = sent | carrying | lost(at: Moment) | declined(at: Moment, disputed: List<Word>) | over
 
 data Model {
   errands: Map<RunnerReply, Errand> = Map(),
@@ -30,7 +30,7 @@ data Model {
 fn Model.hear(edit self, reply: RunnerReply, word: Word, now: Moment) -> List<Text> {
   match (@errands.get(reply) else :over, word) {
     (:sent, :decline) => {
-      @errands[reply] = :over
+      @errands[reply] = :declined(now, [])
       []
     }
     (:sent, _) => {
@@ -47,6 +47,11 @@ fn Model.hear(edit self, reply: RunnerReply, word: Word, now: Moment) -> List<Te
     (:lost(at), :delivered | :returned) if now - at < week => {
       @totals.lost -= amount
       @hand_in(reply, word)
+    }
+    (:declined(at, disputed), _)
+        if now - at < week and word is not :decline and not disputed.has(word) => {
+      @errands[reply] = :declined(at, disputed + [word])
+      [headline(reply, "dispute {word.name}")]
     }
     else => []
   }
@@ -73,15 +78,17 @@ fn headline(reply: RunnerReply, what: Str) -> Text {
 fn Model.read(edit self, news: [Notice]) -> List<Text> {
   var about_cash = List<Text>()
   for notice in news {
-    :trip(about) = notice else continue
-    reply = RunnerReply { trip: about.trip, runner: about.runner else continue }
-    match about.event {
-      :assigned => @errands[reply] = :sent
-      :picked_up | :delivered | :returned | :lost => about_cash.push(
-        "{about.trip} {reply.runner} {about.giver}>{about.receiver} {about.amount} {about.event.name}"
-      )
-      else => {}
+    if notice is :trip(about) and about.runner is some(runner) {
+      reply = RunnerReply { trip: about.trip, runner }
+      if about.event is :assigned { @errands[reply] = :sent }
+      if about.event is not :picked_up | :delivered | :returned | :lost { continue }
     }
+
+    line = json.parse(notice.line(minute(0)))
+    runner = line.at("runner").opt_text() else continue
+    route = "{line.at("giver").text()}>{line.at("receiver").text()} {line.at("amount").int()}"
+    what = line.at("event").opt_text() else "{line.at("type").text()} {line.at("said").text()}"
+    about_cash.push("{line.at("trip").int()} {runner} {route} {what}")
   }
 
   about_cash
@@ -147,7 +154,20 @@ test "whatever runners say, and whenever, each shilling is counted once" (steps:
 
 test "a runner's second and third words on a trip do what they should, to the millisecond" {
   (first, second, third) = (each(Word.all), each(Word.all), each(Word.all))
-  (wait, later) = each((Wait.no_time, Wait.time_limit), (Wait.nearly_a_week, Wait.instant))
+  (wait, later) = each(
+    (Wait.no_time, Wait.time_limit),
+    (Wait.pause, Wait.no_time),
+    (Wait.nearly_a_week, Wait.instant),
+  )
   step = Step { wait: :no_time, speaker: :ann, word: first, trips_ago: 3, is_restarted: true }
   play([step, Step { ..step, wait, word: second }, Step { ..step, wait: later, word: third }])
+}
+
+test "a decline is forgotten if its runner gets the trip again, and a second one starts afresh" {
+  step = Step { wait: :no_time, speaker: :ann, word: :decline, trips_ago: 3, is_restarted: true }
+  pickup = Step { ..step, word: :picked_up }
+  again = Step { ..step, word: each(Word.all) }
+
+  // Ann is sent again when her pause ends.
+  play([step, pickup, Step { ..pickup, wait: :pause }, again, pickup, Step { ..step, word: :lost }])
 }
