@@ -9,8 +9,6 @@
 - Should a runner who goes silent after the pickup force a new pairing? They don't. Their cash counts
   as on its way until it's reported `lost`, so the receiver can run dry without being listed as unmet.
   Giving up on that cash sooner could send it twice.
-- Should a runner be believed about a trip that they've declined? They aren't. Their pickup or
-  delivery is only logged, and the books are then wrong until the kiosks' totals are mended.
 - Should a reply have to quote a code from its notice? It names only the trip, and ids go up by one.
   So a mistyped `accept` can count for an offer that has only just been written, and a `decline` that's
   sent again can count for a later assignment of that trip to the same runner.
@@ -61,7 +59,8 @@
   while the worker is stopped. If its trip's time has run out, the trip is called off first. So an
   `accept` that's read at or after the offer's `due` is ignored, and a late `decline` only confirms
   the recall. A runner's word on where the cash is counts for as long as their trip is open.
-- The seven days after a `lost` run from when the worker reads it, and a repeat doesn't restart them.
+- The seven days after a `lost` or a `decline` run from when the worker reads it, and a repeat doesn't
+  restart them. A `dispute` is written after the trip notices that have the same `at`.
 - Any other reply about a closed trip or from the wrong sender, and a `refuse` or `decline` after the
   pickup, are logged on standard error and ignored.
 - In a recording, a reply counts if the lines before it lead to its question, though that notice

@@ -46,8 +46,18 @@ For seven days after a `lost`, that runner's `delivered` or `returned` for the t
 The amount comes off the `lost` total, and they keep any newer trip. After that, have the kiosk that
 got the cash raise its `topped_up`.
 
-The worker remembers this across a restart, unless the network has dropped one of the trip's kiosks
-or its runner.
+For seven days after a `decline`, even one that confirms a recall, that runner's `picked_up`,
+`delivered`, `returned` or `lost` for the trip writes a `dispute`, once for each type. The worker can't
+know which word is true, so **no cash moves and no trip changes, and the books may be wrong until you
+put them right.** After the seven days such a message is only logged. The decline is forgotten if the
+trip is assigned to that runner again. To settle a dispute, find out where the cash went:
+1. If the runner took it and the trip is still open, have an owner `refuse` it, so that it isn't
+   collected twice.
+2. If the cash left the giver, have the giver add the amount to its `banked`.
+3. If it then reached either kiosk, have that one add the amount to its `topped_up`.
+
+The summary's `totals` won't count that cash. Losses and declines are remembered across a restart,
+unless the network has dropped one of the trip's kiosks or that runner.
 
 ## Notices out
 Each line is one JSON object, with a `type` and the time `at`. After a crash, the last ones may be
@@ -56,6 +66,7 @@ written again.
 | `type` | For | Meaning |
 |-|-|-|
 | `trip` | Its `giver`, `receiver` and `runner` | Its `event` is `offered`, `agreed`, `assigned`, `declined`, `picked_up`, `overdue` or `recalled`, and at last `delivered`, `returned`, `lost` or `canceled`. It may have a `reason`, or the time that a reply is `due` |
+| `dispute` | The operator | A `runner` who declined a `trip` has since `said` that they handled its cash. It has the `giver`, `receiver` and `amount` |
 | `shortage` | The operator | A kiosk is short and can't be offered enough: by how much, how soon and why |
 | `summary` | The operator | Every 15 minutes and at the end: `totals`, `open` trips, `unmet` shortages, and `overflowing` and `silent` kiosks |
 

@@ -5,6 +5,7 @@ pub data Books {
   accounts: Map<Name, Account> = Map(),
   trips: Map<TripId, Trip> = Map(),
   losses: Map<TripId, Trip> = Map(),
+  declines: Map<(TripId, Name), Decline> = Map(),
   tally: Tally = Tally {},
   next_id: TripId = 1,
 }
@@ -41,7 +42,14 @@ pub fn Ledger.books(self) -> Books {
   claim result.tally == @tally and result.next_id == @next_id
   claim result.fit(@network)
 
-  Books { accounts: @accounts, trips: @trips, losses: @losses, tally: @tally, next_id: @next_id }
+  Books {
+    accounts: @accounts,
+    trips: @trips,
+    losses: @losses,
+    declines: @declines,
+    tally: @tally,
+    next_id: @next_id,
+  }
 }
 
 // Fails if the books would break a rule in this network.
@@ -52,7 +60,7 @@ pub fn Ledger.restore(take network: Network, take books: Books) -> Ledger {
 
   books.forget_strangers(network)
   spec kept = books
-  Books { accounts, trips: open, losses, tally, next_id } = take books
+  Books { accounts, trips: open, losses, declines, tally, next_id } = take books
   for id, trip in open {
     for name in [trip.giver, trip.receiver] {
       if not network.kiosks.has(name) { fail Misfit.unknown_name(name) }
@@ -72,7 +80,16 @@ pub fn Ledger.restore(take network: Network, take books: Books) -> Ledger {
     and open.all((_, trip) => trip.stage is :asking or (trip.giver_agreed and trip.receiver_agreed))
     and accounts.values().sum(account => account.moved) + with_runners(open) + tally.lost == 0
   if not is_sound { fail Misfit.damaged }
-  Ledger { network, accounts, trips: open, losses, tally, next_id, told: proof_only(kept) }
+  Ledger {
+    network,
+    accounts,
+    trips: open,
+    losses,
+    declines,
+    tally,
+    next_id,
+    told: proof_only(kept),
+  }
 }
 
 // What's remembered of a runner's old trips never stops a start, so it's forgotten if it doesn't
@@ -81,6 +98,11 @@ fn Books.forget_strangers(edit self, network: Network) {
   @losses.retain(
     (id, trip) => id < @next_id and not @trips.has(id) and knows(network, @accounts, trip)
   )
+  @declines.retain(((id, runner), decline) => {
+    knows(network, @accounts, decline.trip)
+      and @trips.get(id)?.runner() != runner
+      and @losses.get(id)?.runner() != runner
+  })
 }
 
 fn knows(network: Network, accounts: Map<Name, Account>, trip: Trip) -> Bool {

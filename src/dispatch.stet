@@ -107,6 +107,11 @@ pub fn Dispatcher.receive(edit self, message: Message, now: Moment) {
       and every kiosk: Name { @ledger.moved(kiosk) == (old @ledger).moved(kiosk) }
   }
 
+  if message.confirmation() is some((reply, said))
+      and @ledger.has_declined(reply.trip, reply.runner, now) {
+    return @ledger.dispute(reply.trip, reply.runner, said)
+  }
+
   if message.answered_trip() is some(id) { @call_off_if_due(id, now) }
   match message {
     :report(report) => @record(report, now)

@@ -208,11 +208,25 @@ test "lost cash that turns up calls off its replacement, and is its runner's las
   expect desk.last_stops.get("ann") == desk.place_of("a")
 }
 
-test "a loss isn't kept in the books for more than seven days" {
+test "a loss or a decline isn't kept in the books for more than seven days" {
   var desk = with_runner()
-  desk.receive(:lost(RunnerReply { trip: 1, runner: "ann" }), minute(1))
+  reply = RunnerReply { trip: 1, runner: "ann" }
+  desk.receive(each(Message.lost(reply), Message.decline(reply)), minute(1))
   desk.plan(minute(1) + 168h)
-  expect desk.snapshot().books.losses.is_empty()
+  expect desk.ledger.losses.is_empty() and desk.ledger.declines.is_empty()
+}
+
+test "each runner who declined is disputed, even about cash that another lost and may yet find" {
+  var desk = with_runner()
+  (ann, ben) = (RunnerReply { trip: 1, runner: "ann" }, RunnerReply { trip: 1, runner: "ben" })
+  desk.receive(:decline(ann), minute(1))
+  desk.plan(minute(1))
+  is_lost = each(true, false)
+  desk.receive(if is_lost { :lost(ben) } else { :decline(ben) }, minute(2))
+  for reply in [ann, ben] { desk.receive(:delivered(reply), minute(3)) }
+  disputed = desk.ledger.take_disputes().map(dispute => dispute.runner).join(" ")
+  expect disputed == if is_lost { "ann" } else { "ann ben" }
+  expect desk.cash("a") == if is_lost { 50_000 } else { 5000 }
 }
 
 test "a report is as old as its date says, but is never from the future" {

@@ -1,11 +1,15 @@
 // What runners say about trips that are no longer theirs.
 part of ledger
 
-// A loss is remembered for seven days.
+// A trip as it was when its runner declined it, and what they've been disputed for saying since.
+pub data Decline { trip: Trip, disputed: List<Confirmation> = [] }
+
+// A loss or a decline is remembered for seven days, from the `since` of its copy of the trip.
 fn is_recent(trip: Trip, now: Moment) -> Bool { now < trip.since + 24h * 7 }
 
 pub fn Ledger.forget_old_words(edit self, now: Moment) {
   @losses.retain((_, trip) => is_recent(trip, now))
+  @declines.retain((_, decline) => is_recent(decline.trip, now))
 }
 
 // The trip whose cash this runner reported lost, if they can still hand it in.
@@ -24,3 +28,21 @@ pub fn Ledger.recover(edit self, id: TripId, outcome: Outcome) {
   credit(edit @accounts, edit @tally, trip, outcome)
   @events.push(Event { change: outcome.change, id, trip })
 }
+
+pub fn Ledger.has_declined(self, id: TripId, runner: Name, now: Moment) -> Bool {
+  @declines.get((id, runner)) is some(decline) and is_recent(decline.trip, now)
+}
+
+// Only a person can find out which of the runner's words is true, so neither cash nor trip changes.
+pub fn Ledger.dispute(edit self, id: TripId, runner: Name, said: Confirmation) {
+  proved require @declines.has((id, runner))
+
+  edit decline = @declines.get((id, runner)) else panic("the decline is remembered")
+  if decline.disputed.has(said) { fail Rejection.already_disputed }
+  decline.disputed.push(said)
+  Trip { giver, receiver, amount, .. } = decline.trip
+  @disputes.push(Dispute { trip: id, giver, receiver, amount, runner, said })
+}
+
+// Returns the disputes that have been raised since the last call.
+pub fn Ledger.take_disputes(edit self) -> List<Dispute> { replace(edit @disputes, []) }

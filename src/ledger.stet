@@ -5,7 +5,7 @@ part books, former, history
 import bytes { Bytes }
 import ./activity { Activity, Banking, Totals }
 import ./network { Name, Network, Shillings }
-import ./trips { Change, Event, Reason, Stage, Trip, TripId }
+import ./trips { Change, Confirmation, Dispute, Event, Reason, Stage, Trip, TripId }
 
 // A kiosk gets an account with its first report.
 pub data Account {
@@ -32,9 +32,11 @@ pub type Ledger {
   pub readonly accounts: Map<Name, Account>,
   pub readonly trips: Map<TripId, Trip>,
   pub readonly losses: Map<TripId, Trip>,  // closed trips whose cash may yet turn up
+  pub readonly declines: Map<(TripId, Name), Decline>,
   pub readonly tally: Tally,
   pub readonly next_id: TripId,
   pub readonly events: List<Event> = [],
+  pub readonly disputes: List<Dispute> = [],
   pub readonly told: ProofOnly<Books>,  // the books when the events were last taken
 }
   // A kiosk that's being asked for cash keeps its reserve, even if all of its pickups happen.
@@ -173,6 +175,7 @@ pub table Rejection | message: LogLine {
   unknown_trip      | "that trip isn't open"
   not_yours         | "the sender has no part in that trip"
   too_late          | "the cash has already been picked up, or the trip recalled"
+  already_disputed  | "the runner declined that trip, and this has already been disputed"
 }
 
 pub fn Ledger.trip(self, id: TripId) -> Trip { @trips.get(id) else panic("the trip is open") }
@@ -344,6 +347,7 @@ pub fn Ledger.assign(edit self, id: TripId, runner: Name, now: Moment) {
 
   trip = Trip { ..@trip(id), stage: :assigned(runner), since: now }
   @trips[id] = trip
+  @declines.swap_remove((id, runner))
   @events.push(Event { change: :assigned, id, trip })
 }
 
@@ -358,6 +362,8 @@ pub fn Ledger.decline(edit self, id: TripId, runner: Name, now: Moment) {
     @trips.swap_remove(id)
     @events.push(Event { change: :canceled, id, trip })
   }
+
+  @declines[(id, runner)] = Decline { trip: Trip { ..trip, since: now } }
 }
 
 // A pickup is believed even after a recall, because the cash has moved.

@@ -168,6 +168,14 @@ test "a recalled trip holds its cash and its runner until the runner answers" {
   }
 }
 
+test "a loss or a decline that the books contradict is forgotten, and doesn't stop a start" {
+  var books = with_runner().books()
+  trip = with_runner().trip(1)
+  books.losses[each(1, 2)] = trip
+  books.declines[(1, "ann")] = Decline { trip }
+  expect Ledger.restore(town(), books).books() == with_runner().books()
+}
+
 test "books that don't add up aren't restored" {
   var books = with_runner().books()
   trip = with_runner().trip(1)

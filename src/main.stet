@@ -20,6 +20,7 @@ claim never uses Ledger.recover except [Dispatcher.receive]
 
 // Notices leave in one way, which saves the books first.
 claim never uses Dispatcher.take_notices except [Worker.round]
+claim never uses Ledger.take_disputes except [Dispatcher.take_notices]
 claim never uses Stdout except [Worker.save_and_send, cli.read, cli.report]
 
 const defaults = Timing {}

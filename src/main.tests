@@ -516,6 +516,19 @@ test "a loss never stops a start, and is forgotten with its kiosks or its runner
   })
 }
 
+test "a decline never stops a start, and is forgotten with its kiosks or its runner"
+    with scenarios {
+  (was, now, is_kept) = each(network_edits)
+  with_tool(() => {
+    _ = replay(first_trip())
+    recall = replay(refusal(1, "gikomba") + decline(1, "otieno"))
+    expect trip_headlines(recall.stdout) == ["recalled 1", "canceled 1"]
+    write_file("edited.json", nairobi.replace(was, now))
+    expect run_command(usual.replace("nairobi", "edited")).exit_code == 0
+    expect headlines(replay(says("otieno", "delivered")).stdout).has("dispute") == is_kept
+  })
+}
+
 test "damaged books are left as they are" with scenarios {
   with_tool(() => {
     write_file("books/state", "nonsense")

@@ -1,7 +1,7 @@
 // What kiosks, owners and runners tell the worker, as one JSON object on each line.
 import json { Json }
 import ./network { Name, Shillings }
-import ./trips { TripId }
+import ./trips { Confirmation, TripId }
 
 pub type Message =
   | report(Report)
@@ -34,5 +34,15 @@ pub fn Message.answered_trip(self) -> TripId? {
     :accept(reply) | :refuse(reply) => reply.trip
     :decline(reply) => reply.trip
     :report(_) | :picked_up(_) | :delivered(_) | :returned(_) | :lost(_) => none
+  }
+}
+
+pub fn Message.confirmation(self) -> (RunnerReply, Confirmation)? {
+  match self {
+    :picked_up(reply) => (reply, :picked_up)
+    :delivered(reply) => (reply, :delivered)
+    :returned(reply) => (reply, :returned)
+    :lost(reply) => (reply, :lost)
+    :report(_) | :accept(_) | :refuse(_) | :decline(_) => none
   }
 }

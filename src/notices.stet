@@ -3,9 +3,9 @@ import format
 import json { Json }
 import ./ledger { Tally }
 import ./network { Name, Shillings }
-import ./trips { Change, Reason, TripId }
+import ./trips { Change, Dispute, Reason, TripId }
 
-pub type Notice = trip(TripNotice) | shortage(Shortage) | summary(Summary)
+pub type Notice = trip(TripNotice) | dispute(Dispute) | shortage(Shortage) | summary(Summary)
 
 pub Notice is Json { tag = :member("type") }
 

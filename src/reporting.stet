@@ -1,4 +1,4 @@
-// Reports on trips and unmet shortages.
+// Reports on trips, disputes and unmet shortages.
 part of dispatch
 
 // Returns what has happened since the last call. Call it after `plan`.
@@ -9,11 +9,12 @@ pub fn Dispatcher.take_notices(edit self, now: Moment) -> List<Notice> {
   claim result.size >= events.size and every at, notice in result {
     match notice {
       :trip(about) => at < events.size and is_about(about, events[at])
-      :shortage(_) | :summary(_) => at >= events.size
+      :dispute(_) | :shortage(_) | :summary(_) => at >= events.size
     }
   }
 
   var news = @ledger.take_events().map(event => Notice.trip(@describe(event)))
+  news += @ledger.take_disputes().map(dispute => Notice.dispute(dispute))
 
   // A shortage is announced once, and not again each time that its forecast wavers.
   for name in @announced.keys() {

@@ -55,3 +55,16 @@ pub type Change =
 
 // Something that a trip's owners and runner have to be told.
 pub data Event { change: Change, id: TripId, trip: Trip, reason: Reason? = none }
+
+// What a runner says about a trip's cash.
+pub type Confirmation = picked_up | delivered | returned | lost
+
+// A runner who declined a trip has since said that they handled its cash.
+pub data Dispute {
+  trip: TripId,
+  giver: Name,
+  receiver: Name,
+  amount: Shillings,
+  runner: Name,
+  said: Confirmation,
+}
