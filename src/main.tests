@@ -144,6 +144,22 @@ test "a runner's word after their decline is disputed, and moves no cash" with s
   })
 }
 
+test "a kiosk that's dry behind an overdue runner is unmet until the cash comes" with scenarios {
+  unmet = `"unmet":[{"kiosk":"ngara","cash":6000,"short_by":4000,"minutes_left":0,"reason":"runner_overdue"}]`
+  with_tool(() => {
+    // Gikomba has enough for a second trip.
+    picked_up = replay(first_trip().replace("180000", "280000") + says("otieno", "picked_up"))
+    expect picked_up.stdout.contains(`"unmet":[]`)
+    wait(2s)
+    late = run_command("{usual} --deliver-within 1s")
+    expect headlines(late.stdout) == ["overdue 1", "summary"] and late.stdout.contains(unmet)
+    power_loss()
+    further = replay(says("otieno", "picked_up"))
+    expect headlines(further.stdout) == ["summary"] and further.stdout.contains(unmet)
+    expect replay(says("otieno", "delivered")).stdout.contains(`"unmet":[]`)
+  })
+}
+
 const banking_day = """
   \{"type":"report","kiosk":"gikomba","taken_in":150000,"paid_out":0}
   \{"type":"report","kiosk":"gikomba","taken_in":150000,"paid_out":0,"banked":110000}
