@@ -17,10 +17,17 @@ const week = 24h * 7
 type Word = decline | picked_up | delivered | returned | lost
 
 // One runner's part in one trip.
-type Errand = sent | carrying | lost(at: Moment) | declined(at: Moment, disputed: List<Word>) | over
+type Errand =
+  | sent
+  | recalled
+  | carrying
+  | lost(at: Moment)
+  | declined(at: Moment, disputed: List<Word>)
+  | over
 
 data Model {
   errands: Map<RunnerReply, Errand> = Map(),
+  overdue: Set<RunnerReply> = Set(),  // those that have been reported overdue since their pickup
   a: Int = 0,
   b: Int = 200_000,
   totals: Tally = Tally {},
@@ -29,11 +36,11 @@ data Model {
 // Returns the notices about cash that a word should lead to.
 fn Model.hear(edit self, reply: RunnerReply, word: Word, now: Moment) -> List<Text> {
   match (@errands.get(reply) else :over, word) {
-    (:sent, :decline) => {
+    (:sent | :recalled, :decline) => {
       @errands[reply] = :declined(now, [])
       []
     }
-    (:sent, _) => {
+    (:sent | :recalled, _) => {
       @errands[reply] = :carrying
       @b -= amount
       [headline(reply, "picked_up")] + @hear(reply, word, now)
@@ -81,6 +88,8 @@ fn Model.read(edit self, news: [Notice]) -> List<Text> {
     if notice is :trip(about) and about.runner is some(runner) {
       reply = RunnerReply { trip: about.trip, runner }
       if about.event is :assigned { @errands[reply] = :sent }
+      if about.event is :recalled and @errands.get(reply) == :sent { @errands[reply] = :recalled }
+      if about.event is :overdue and @errands.get(reply) == :carrying { @overdue.add(reply) }
       if about.event is not :picked_up | :delivered | :returned | :lost { continue }
     }
 
@@ -92,6 +101,14 @@ fn Model.read(edit self, news: [Notice]) -> List<Text> {
   }
 
   about_cash
+}
+
+// How far a is below its reserve, if it can only count on runners who aren't overdue with its cash.
+fn Model.shortage(self) -> (Int, Bool)? {
+  late = @errands.count((reply, errand) => errand is :carrying and @overdue.has(reply))
+  on_time = @errands.count((_, errand) => errand is :sent | :carrying) - late
+  short_by = 10_000 - @a - amount * on_time
+  if short_by > 0 { (short_by, late > 0) } else { none }
 }
 
 // The kiosks report that they've had no customers, and agree to every offer.
@@ -138,9 +155,12 @@ fn play(steps: [Step]) {
     expect desk.ledger.accounts.get("b")?.cash() == model.b
     summary = desk.summary(now)
     expect summary.totals == model.totals
+    unmet = summary.unmet.first_where(shortage => shortage.kiosk == "a")
+    expect unmet.map(it => (it.short_by, it.reason.name == "runner_overdue")) == model.shortage()
 
     // Nobody's word has taken a trip from the runner who has it.
-    held = model.errands.keys().filter(key => model.errands.get(key) is some(:sent | :carrying))
+    held = model.errands.keys()
+      .filter(key => model.errands.get(key) is some(:sent | :recalled | :carrying))
     expect Set.of(held) == Set.of(summary.open.filter_map(open => RunnerReply {
       trip: open.trip,
       runner: try open.runner,
