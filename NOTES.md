@@ -6,9 +6,6 @@
   it twice, and pass its ceiling. Waiting would keep rule 2 there too, but leave the kiosk short for
   as long as the runner is silent. Such a pickup can also take the giver below its reserve, though
   it's no longer being asked for the cash. Only its owner can stop that, by heeding the recall.
-- Should a runner who goes silent after the pickup force a new pairing? They don't. Their cash counts
-  as on its way until it's reported `lost`, so the receiver can run dry without being listed as unmet.
-  Giving up on that cash sooner could send it twice.
 - Should a reply have to quote a code from its notice? It names only the trip, and ids go up by one.
   So a mistyped `accept` can count for an offer that has only just been written, and a `decline` that's
   sent again can count for a later assignment of that trip to the same runner.
@@ -23,6 +20,7 @@
 1. My kiosk is never asked for cash that would take it below its reserve, counting the pickups that
    it has already promised.
 2. Cash that's already on its way to my kiosk counts against its shortage, so I'm not sent it twice.
+   Cash that's been picked up counts against new offers, however late it is.
 3. As a runner, I'm never assigned more than the carrying limit.
 4. No runner is sent until both owners have agreed.
 5. Every shilling that leaves a kiosk with a runner is accounted for: it's still with the runner, or
@@ -37,7 +35,7 @@
   offer leaves the giver at least a quarter of that range above its reserve.
 - The kiosk that will run short soonest chooses first. It gets the partner that can send the most of
   what it wants, and the nearest of those, in a straight line.
-- Cash is on its way from the offer until the delivery or a recall, even if the runner is overdue.
+- Cash is on its way from the offer until its trip closes or is recalled.
 - A runner has one trip at a time, and sets out from their last stop. No offer is made while as many
   trips are lined up as there are runners. Runners have no shifts.
 - A trip is for its whole amount. Either owner may refuse it until the pickup.
@@ -54,7 +52,8 @@
   went down. A report that has no date, or one in the future, counts as made when it arrived, and so
   as the newest.
 - A shortage is announced once, until the kiosk recovers or is offered enough to. The summary lists
-  it as unmet until a runner has been sent with enough.
+  it as unmet until a runner has been sent with enough, and never as overflowing too. An overdue
+  runner alone brings no announcement.
 - An `accept`, `refuse` or `decline` counts from when the worker reads it, and time limits run on
   while the worker is stopped. If its trip's time has run out, the trip is called off first. So an
   `accept` that's read at or after the offer's `due` is ignored, and a late `decline` only confirms

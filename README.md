@@ -70,6 +70,10 @@ written again.
 | `shortage` | The operator | A kiosk is short and can't be offered enough: by how much, how soon and why |
 | `summary` | The operator | Every 15 minutes and at the end: `totals`, `open` trips, `unmet` shortages, and `overflowing` and `silent` kiosks |
 
+Once a trip has been reported `overdue` after its pickup, `unmet` and `shortage` leave its cash out of
+their figures, and a receiver that's then short has the reason `runner_overdue`. The cash still counts
+against new offers, so none is sent in its place until the trip closes.
+
 ## What's proved
 These hold of the worker's books, for any messages in any order. A kiosk's cash there is what it last
 reported, along with what runners have confirmed. The first six are the rules in NOTES.md.

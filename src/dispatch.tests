@@ -541,6 +541,40 @@ test "a shortage says what's in the way" {
   expect small.alerts(0) == [("a", :too_small)]
 }
 
+test "overdue cash announces no shortage, but is left out of one that's announced anyway" {
+  var desk = opening([("a", 5000), ("b", 100_000)])
+  desk.plan(minute(0))
+  desk.both_accept(0, 1)
+  desk.plan(minute(0))
+  desk.receive(:picked_up(RunnerReply { trip: 1, runner: "ann" }), minute(0))
+  desk.hear(45, "a", 5000)
+  expect desk.alerts(45) == []
+
+  // At 12,000 an hour, it's short within four hours even with the 45,000.
+  desk.timing.horizon = 4h
+  desk.hear(45, "a", 5000, 5000)
+  desk.plan(minute(45))
+  expect desk.take_notices(minute(45)) == [
+    :shortage(Shortage {
+      kiosk: "a",
+      cash: 0,
+      short_by: 58_000,
+      minutes_left: 0,
+      reason: :runner_overdue,
+    }),
+  ]
+}
+
+test "a runner who was overdue with a recall isn't yet overdue with the cash" {
+  var desk = with_runner()
+  desk.receive(:refuse(OwnerReply { trip: 1, kiosk: "b" }), minute(0))
+  expect desk.news(45).last() == "1 overdue b>a 45000 ann"
+  desk.receive(:picked_up(RunnerReply { trip: 1, runner: "ann" }), minute(46))
+  desk.hear_no_trade(46)
+  desk.plan(minute(46))
+  expect desk.summary(minute(46)).unmet == []
+}
+
 test "the summary counts a shortage as unmet until a runner has been sent" {
   expect with_offer().summary(minute(0)) == Summary {
     totals: ledger.Tally {},

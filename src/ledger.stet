@@ -426,7 +426,8 @@ pub fn Ledger.runners_trip(self, id: TripId, runner: Name) -> Trip {
 pub fn Ledger.mark_overdue(edit self, id: TripId, now: Moment) {
   proved require @trips.get(id) is some(open) and open.stage is :recalled(_) | :carrying(_)
 
-  trip = Trip { ..@trip(id), since: now }
+  was = @trip(id)
+  trip = Trip { ..was, since: now, is_cash_overdue: was.stage is :carrying(_) }
   @trips[id] = trip
   @events.push(Event { change: :overdue, id, trip })
 }

@@ -21,7 +21,13 @@ pub data TripNotice {
 }
 
 // Why no runner is bringing a short kiosk enough cash.
-pub type Obstacle = no_partner | too_small | owner_silent | awaiting_owners | runners_busy
+pub type Obstacle =
+  | no_partner
+  | too_small
+  | owner_silent
+  | awaiting_owners
+  | runners_busy
+  | runner_overdue
 
 pub data Shortage { kiosk: Name, cash: Int, short_by: Int, minutes_left: Int, reason: Obstacle }
 pub data Overflow { kiosk: Name, cash: Int, minutes_left: Int }

@@ -86,13 +86,15 @@ pub fn Dispatcher.summary(self, now: Moment) -> Summary {
   Summary { totals: @ledger.tally, open, unmet, overflowing, silent }
 }
 
-// An offer is enough to stop a second one, but a shortage isn't met until a runner has been sent.
+// An offer is enough to stop a second one, but a shortage isn't met until a runner has been sent,
+// or while that runner is overdue with the cash.
 fn Dispatcher.unmet_shortage(self, name: Name, outlook: Forecast) -> Shortage? {
-  var firm = copy outlook, delay = Obstacle.runners_busy
+  var firm = copy outlook, delay = Obstacle.runners_busy, is_overdue = false
   for _, trip in @ledger.trips {
-    if trip.receiver == name and trip.runner() is none {
+    if trip.receiver == name and (trip.runner() is none or trip.is_cash_overdue) {
       firm.incoming -= trip.amount
       if trip.stage is :asking { delay = :awaiting_owners }
+      if trip.is_cash_overdue { is_overdue = true }
     }
   }
 
@@ -102,7 +104,7 @@ fn Dispatcher.unmet_shortage(self, name: Name, outlook: Forecast) -> Shortage? {
     cash: firm.cash,
     short_by: firm.shortfall(),
     minutes_left: minutes_left(firm),
-    reason: @obstacles.get(name) else delay,
+    reason: if is_overdue { :runner_overdue } else { @obstacles.get(name) else delay },
   }
 }
 

@@ -18,6 +18,7 @@ pub data Trip {
   since: Moment,  // when the stage's time limit began
   giver_agreed: Bool = false,
   receiver_agreed: Bool = false,
+  is_cash_overdue: Bool = false,  // It has been reported overdue since its pickup.
 }
 
 pub fn Trip.runner(self) -> Name? {
