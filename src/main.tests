@@ -160,6 +160,24 @@ test "a kiosk that's dry behind an overdue runner is unmet until the cash comes"
   })
 }
 
+test "a pickup after a recall is believed, and says so" with scenarios {
+  banking =
+    `{"type":"report","kiosk":"gikomba","taken_in":180000,"paid_out":30000,"banked":100000}` + "\n"
+  with_tool(() => {
+    ran = replay(
+      first_trip() + says("wanjiru", "picked_up") + banking + says("otieno", "picked_up")
+    )
+    expect ran.exit_code == 0 and ran.stderr.contains("line 5: ignored: ")
+    expect headlines(ran.stdout)[3..] == ["recalled 1", "picked_up 1", "shortage", "summary"]
+    lines = ran.stdout.lines()
+    expect lines[3].contains(`"reason":"giver_needs_cash"`)
+    expect lines[4].contains(`"reason":"after_recall"`)
+    expect lines[5].ends_with(
+      `"kiosk":"gikomba","cash":16000,"short_by":4000,"minutes_left":0,"reason":"no_partner"}`
+    )
+  })
+}
+
 const banking_day = """
   \{"type":"report","kiosk":"gikomba","taken_in":150000,"paid_out":0}
   \{"type":"report","kiosk":"gikomba","taken_in":150000,"paid_out":0,"banked":110000}
