@@ -41,9 +41,10 @@ fn Model.hear(edit self, reply: RunnerReply, word: Word, now: Moment) -> List<Te
       []
     }
     (:sent | :recalled, _) => {
+      pickup = if @errands.get(reply) == :recalled { "picked_up after_recall" } else { "picked_up" }
       @errands[reply] = :carrying
       @b -= amount
-      [headline(reply, "picked_up")] + @hear(reply, word, now)
+      [headline(reply, pickup)] + @hear(reply, word, now)
     }
     (:carrying, :lost) => {
       @errands[reply] = :lost(now)
@@ -96,7 +97,11 @@ fn Model.read(edit self, news: [Notice]) -> List<Text> {
     line = json.parse(notice.line(minute(0)))
     runner = line.at("runner").opt_text() else continue
     route = "{line.at("giver").text()}>{line.at("receiver").text()} {line.at("amount").int()}"
-    what = line.at("event").opt_text() else "{line.at("type").text()} {line.at("said").text()}"
+    var what = "{line.at("event").opt_text() else line.at("type").text()}"
+    for field in ["said", "reason"] {
+      if line.at(field).opt_text() is some(word) { what += " {word}" }
+    }
+
     about_cash.push("{line.at("trip").int()} {runner} {route} {what}")
   }
 
