@@ -1,11 +1,6 @@
 # Notes
 
 ## Open questions
-- Should a replacement wait until a recalled runner has answered? It doesn't, since SPEC.md says that
-  silence forces a new pairing. So if that runner picks up the cash anyway, the receiver can be sent
-  it twice, and pass its ceiling. Waiting would keep rule 2 there too, but leave the kiosk short for
-  as long as the runner is silent. Such a pickup can also take the giver below its reserve, though
-  it's no longer being asked for the cash. Only its owner can stop that, by heeding the recall.
 - Should a reply have to quote a code from its notice? It names only the trip, and ids go up by one.
   So a mistyped `accept` can count for an offer that has only just been written, and a `decline` that's
   sent again can count for a later assignment of that trip to the same runner.
@@ -47,7 +42,7 @@
   that's still forecast to be short keeps its trips, even if they'd take it past its ceiling.
 - A recalled trip holds its runner, and the giver's cash, until that runner answers. A late pickup is
   believed, and a delivery implies its pickup. For a runner who never answers, the operator sends
-  `decline` or `lost` in their name.
+  `decline` or `lost` in their name. A replacement doesn't wait for that answer.
 - A kiosk is silent if its last report is older than `--silent-after`, or its newest has a total that
   went down. A report that has no date, or one in the future, counts as made when it arrived, and so
   as the newest.

@@ -70,6 +70,9 @@ written again.
 | `shortage` | The operator | A kiosk is short and can't be offered enough: by how much, how soon and why |
 | `summary` | The operator | Every 15 minutes and at the end: `totals`, `open` trips, `unmet` shortages, and `overflowing` and `silent` kiosks |
 
+A pickup after a recall is believed, but may take the giver's reserve or send cash twice. So its
+`picked_up` notice has the reason `after_recall`, even if it was only implied by a later message.
+
 Once a trip has been reported `overdue` after its pickup, `unmet` and `shortage` leave its cash out of
 their figures, and a receiver that's then short has the reason `runner_overdue`. The cash still counts
 against new offers, so none is sent in its place until the trip closes.

@@ -311,7 +311,8 @@ test "a silent runner is recalled, and a late pickup calls off the replacement" 
   expect desk.news(44) == []
   expect desk.news(45) == ["1 recalled b>a 45000 ann no_pickup", "2 offered c>a 45000"]
   desk.receive(:picked_up(RunnerReply { trip: 1, runner: "ann" }), minute(46))
-  expect desk.news(46) == ["1 picked_up b>a 45000 ann", "2 canceled c>a 45000 no_longer_needed"]
+  expect desk.news(46)
+    == ["1 picked_up b>a 45000 ann after_recall", "2 canceled c>a 45000 no_longer_needed"]
 }
 
 fn Dispatcher.cash(self, kiosk: Name) -> Int? { @ledger.accounts.get(kiosk)?.cash() }
@@ -329,16 +330,17 @@ fn with_replacement() -> Dispatcher {
 test "a pickup after a recall has the replacement's runner recalled, if there's still time" {
   var desk = with_replacement()
   desk.receive(:picked_up(RunnerReply { trip: 1, runner: "ann" }), minute(46))
-  expect desk.news(46) == ["1 picked_up b>a 45000 ann", "2 recalled c>a 45000 ben no_longer_needed"]
+  expect desk.news(46)
+    == ["1 picked_up b>a 45000 ann after_recall", "2 recalled c>a 45000 ben no_longer_needed"]
 }
 
-// This test and the next show where rules 2 and 1 stop. See the open question in NOTES.md.
+// This test and the next show where rules 2 and 1 stop. README.md says so too.
 test "a pickup after a recall can put cash on the road twice, and both lots are accounted for" {
   var desk = with_replacement()
   (ann, ben) = (RunnerReply { trip: 1, runner: "ann" }, RunnerReply { trip: 2, runner: "ben" })
   desk.receive(:picked_up(ben), minute(46))
   desk.receive(:picked_up(ann), minute(47))
-  expect desk.news(47) == ["2 picked_up c>a 45000 ben", "1 picked_up b>a 45000 ann"]
+  expect desk.news(47) == ["2 picked_up c>a 45000 ben", "1 picked_up b>a 45000 ann after_recall"]
   expect desk.summary(minute(47)).overflowing.map(overflow => overflow.kiosk) == ["a"]
 
   (ending, a, b) =
@@ -355,7 +357,7 @@ test "a pickup after a recall can take the giver's reserve, and it's then offere
   expect desk.cash("b") == 5000
   expect desk.news(5) == [
     "1 recalled b>a 45000 ann giver_needs_cash",
-    "1 picked_up b>a 45000 ann",
+    "1 picked_up b>a 45000 ann after_recall",
     "2 offered c>b 50000",
   ]
 }

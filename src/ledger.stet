@@ -387,9 +387,10 @@ pub fn Ledger.pick_up(edit self, id: TripId, runner: Name, now: Moment) {
   was = @runners_trip(id, runner)
   if was.stage is :carrying(_) { return }
   trip = Trip { ..was, stage: :carrying(runner), since: now }
+  reason = if was.stage is :recalled(_) { Reason.after_recall } else { none }
   move_cash(edit @accounts, trip.giver, -trip.amount)
   @trips[id] = trip
-  @events.push(Event { change: :picked_up, id, trip })
+  @events.push(Event { change: :picked_up, id, trip, reason })
 }
 
 pub fn Ledger.finish(edit self, id: TripId, runner: Name, outcome: Outcome, now: Moment) {

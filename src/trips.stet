@@ -31,7 +31,7 @@ pub fn Trip.runner(self) -> Name? {
 // Whether the giver is still being asked for this cash.
 pub fn Trip.is_requested(self) -> Bool { @stage is :asking | :waiting | :assigned(_) }
 
-// Why a trip was called off.
+// Why a trip was called off, or that its cash was picked up all the same.
 pub type Reason =
   | refused
   | no_answer
@@ -40,6 +40,7 @@ pub type Reason =
   | giver_needs_cash
   | no_longer_needed
   | kiosk_silent
+  | after_recall
 
 pub type Change =
   | offered
