@@ -1,15 +1,7 @@
 # Notes
 
 ## Open questions
-- Should a reply have to quote a code from its notice? It names only the trip, and ids go up by one.
-  So a mistyped `accept` can count for an offer that has only just been written, and a `decline` that's
-  sent again can count for a later assignment of that trip to the same runner.
-- Should a named pipe be opened again when its last writer closes it? It isn't, so that a run can end.
-  If only the replies' pipe closes, the worker goes on making offers, and can't hear the answers.
-- SPEC.md doesn't say how owners and runners are reached. The worker reads and writes JSON lines,
-  and leaves SMS, and checking who sent a message, to a gateway in front of it.
-- Can kiosks report running totals of the notes that they've taken in and paid out? The worker
-  assumes so. A count of the till wouldn't say whether it was made before or after a runner's visit.
+None.
 
 ## Rules that must always hold
 1. My kiosk is never asked for cash that would take it below its reserve, counting the pickups that
@@ -63,6 +55,7 @@
   `--deliver-within` passes.
 - If a report leaves a giver below its reserve after its pickups, its trips with no runner are called
   off first, the newest first.
+- A reply names only its trip, so one that's mistyped or sent again can answer a newer question.
 - After a signal, a line that has been begun gets 3 s to end, and is otherwise logged as skipped.
   Later lines stay in their pipe for the next run.
 - The network file is read at the start. The worker won't start if an edit drops a kiosk or a runner

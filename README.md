@@ -16,6 +16,7 @@ It runs until they've all ended or it gets a signal, and the next run carries on
 folder. `--help` lists the time limits. It exits with 1 if it skipped a damaged line, and with 2 if
 it couldn't go on. It believes its input, so whatever feeds it has to check who sent each message.
 A pipe ends for good when its last writer closes it, so hold each one open if its writer may restart.
+If any other feed is still open then, a line on standard error says which pipe has ended.
 
 ## The network
 [demo/nairobi.json](demo/nairobi.json) has every field. Amounts are whole shillings. A kiosk is short

@@ -14,11 +14,23 @@ pub fn Origin.log(self, problem: LogLine) {
   Log.line("cash-runner: {system.unquoted_line(@feed)}, line {@line}: {problem}")
 }
 
+shared port Feeds = OpenFeeds { end_one }
+
+type OpenFeeds { count: Int }
+
+// Returns whether any are still open.
+fn OpenFeeds.end_one(edit self) -> Bool {
+  @count -= 1
+  @count > 0
+}
+
 // Reads until every feed has ended or the task is canceled, and returns the number of lines that
 // weren't messages. With no feeds, it reads standard input.
 pub fn read_all(files: [cli.File], deliver: concurrent fn(take Input)) -> Int {
-  if files.is_empty() { return read(none, deliver) }
-  tasks.map(files, max_tasks: tasks.unlimited, file => read(file.path(), deliver)).sum()
+  with Feeds = OpenFeeds { count: max(files.size, 1) } {
+    if files.is_empty() { return read(none, deliver) }
+    tasks.map(files, max_tasks: tasks.unlimited, file => read(file.path(), deliver)).sum()
+  }
 }
 
 fn read(path: Path?, deliver: concurrent fn(take Input)) -> Int {
@@ -36,6 +48,13 @@ fn read(path: Path?, deliver: concurrent fn(take Input)) -> Int {
 
     deliver(Input { origin, message })
   })
+
+  is_work_going_on = Feeds.end_one() and not tasks.is_canceled()
+  if is_work_going_on and not origin.is_recording {
+    Log.line(
+      "cash-runner: {system.unquoted_line(origin.feed)}: ended, and won't be read again in this run"
+    )
+  }
 
   damaged
 }
