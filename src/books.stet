@@ -39,8 +39,9 @@ pub Misfit is Shown {
 pub fn Ledger.books(self) -> Books {
   // Nothing is left out, and a restart in the same network won't refuse them.
   claim identical(result.accounts, @accounts) and identical(result.trips, @trips)
+  claim identical(result.losses, @losses) and identical(result.declines, @declines)
   claim result.tally == @tally and result.next_id == @next_id
-  claim result.fit(@network)
+  claim result.fit(@network) and result.has_nothing_to_forget(@network)
 
   Books {
     accounts: @accounts,
@@ -55,12 +56,29 @@ pub fn Ledger.books(self) -> Books {
 // Fails if the books would break a rule in this network.
 pub fn Ledger.restore(take network: Network, take books: Books) -> Ledger {
   claim succeeds == (old books).fit(old network)
-  claim if succeeds { identical(result.books(), old books) }
+  claim if succeeds { result.books().is_restored_from(old books, old network) }
   claim if succeeds { identical(result.network, old network) }
 
+  check_books(network, books)
   books.forget_strangers(network)
   spec kept = books
   Books { accounts, trips: open, losses, declines, tally, next_id } = take books
+  Ledger {
+    network,
+    accounts,
+    trips: open,
+    losses,
+    declines,
+    tally,
+    next_id,
+    told: proof_only(kept),
+  }
+}
+
+fn check_books(network: Network, books: Books) {
+  claim succeeds == books.fit(network)
+
+  Books { accounts, trips: open, tally, next_id, .. } = books
   for id, trip in open {
     for name in [trip.giver, trip.receiver] {
       if not network.kiosks.has(name) { fail Misfit.unknown_name(name) }
@@ -80,21 +98,13 @@ pub fn Ledger.restore(take network: Network, take books: Books) -> Ledger {
     and open.all((_, trip) => trip.stage is :asking or (trip.giver_agreed and trip.receiver_agreed))
     and accounts.values().sum(account => account.moved) + with_runners(open) + tally.lost == 0
   if not is_sound { fail Misfit.damaged }
-  Ledger {
-    network,
-    accounts,
-    trips: open,
-    losses,
-    declines,
-    tally,
-    next_id,
-    told: proof_only(kept),
-  }
 }
 
 // What's remembered of a runner's old trips never stops a start, so it's forgotten if it doesn't
 // fit.
 fn Books.forget_strangers(edit self, network: Network) {
+  claim @is_restored_from(old self, network)
+
   @losses.retain(
     (id, trip) => id < @next_id and not @trips.has(id) and knows(network, @accounts, trip)
   )
@@ -110,8 +120,47 @@ fn knows(network: Network, accounts: Map<Name, Account>, trip: Trip) -> Bool {
     and accounts.has(trip.giver)
     and network.kiosks.has(trip.receiver)
     and accounts.has(trip.receiver)
-    and trip.runner() is some(runner)
-    and network.runners.has(runner)
+    and if trip.runner() is some(runner) { network.runners.has(runner) } else { true }
+}
+
+// Whether these are the saved books, less just the losses and declines that don't fit.
+pub spec fn Books.is_restored_from(self, saved: Books, network: Network) -> Bool {
+  identical(self, Books { ..saved, losses: @losses, declines: @declines })
+    and @has_nothing_to_forget(network)
+    and (every id, trip in saved.losses {
+      not @keeps_loss(network, id, trip) or @losses.get(id) == trip
+    })
+    and (every key, decline in saved.declines {
+      not @keeps_decline(network, key, decline) or @declines.get(key) == decline
+    })
+    and (every id, trip in @losses { saved.losses.get(id) == trip })
+    and (every key, decline in @declines { saved.declines.get(key) == decline })
+}
+
+pub spec fn Books.has_nothing_to_forget(self, network: Network) -> Bool {
+  (every id, trip in @losses { @keeps_loss(network, id, trip) })
+    and every key, decline in @declines { @keeps_decline(network, key, decline) }
+}
+
+spec fn Books.keeps_loss(self, network: Network, id: TripId, trip: Trip) -> Bool {
+  is_known(trip, network, @accounts) and is_closed(id, @trips, @next_id)
+}
+
+spec fn Books.keeps_decline(self, network: Network, key: (TripId, Name), decline: Decline) -> Bool {
+  is_known(decline.trip, network, @accounts) and has_no_part(key.1, key.0, @trips, @losses)
+}
+
+spec fn is_closed(id: TripId, open: Map<TripId, Trip>, next_id: TripId) -> Bool {
+  id < next_id and not open.has(id)
+}
+
+spec fn has_no_part(
+  runner: Name,
+  id: TripId,
+  open: Map<TripId, Trip>,
+  losses: Map<TripId, Trip>,
+) -> Bool {
+  open.get(id)?.runner() != runner and losses.get(id)?.runner() != runner
 }
 
 // Whether the books keep the ledger's rules in this network.

@@ -60,7 +60,14 @@ pub fn Dispatcher.snapshot(self) -> Snapshot {
 pub fn Dispatcher.restarted(self) -> Dispatcher {
   // Nothing is forgotten, in any field that's added later either. Only the obstacles aren't saved,
   // since each plan works them out afresh.
-  claim succeeds and identical(result.ledger.books(), @ledger.books())
+  claim succeeds
+    and identical(
+      Books { ..result.ledger.books(), losses: @ledger.losses, declines: @ledger.declines },
+      @ledger.books(),
+    )
+  claim succeeds
+    and result.ledger.losses == @ledger.losses
+    and result.ledger.declines == @ledger.declines
   claim succeeds
     and identical(result, Dispatcher { ..self, ledger: result.ledger, obstacles: result.obstacles })
 
@@ -97,13 +104,31 @@ pub fn Dispatcher.receive(edit self, message: Message, now: Moment) {
   }
 
   // A trip's own runner is always believed, and the cash goes where they say and nowhere else.
-  claim match confirmed_trip(old @ledger, message) {
-    some(trip) => succeeds
+  claim if confirmed_trip(old @ledger, message) is some(trip) {
+    succeeds
       and @ledger.tally.lost - old @ledger.tally.lost == amount_if(message is :lost(_), trip)
+      and every kiosk: Name {
+        @ledger.moved(kiosk) - (old @ledger).moved(kiosk)
+          == gain(kiosk, trip, message) - pickup(kiosk, trip)
+      }
+  }
+
+  // So is one whose lost cash turns up. It comes off the lost total, and can't turn up again.
+  claim if found_trip(old @ledger, message, now) is some(trip) {
+    succeeds
+      and @ledger.tally.lost == old @ledger.tally.lost - trip.amount
+      and message.confirmation() is some((reply, _))
+      and not @ledger.losses.has(reply.trip)
+      and identical(@ledger.trips, old @ledger.trips)
       and every kiosk: Name {
         @ledger.moved(kiosk) - (old @ledger).moved(kiosk) == gain(kiosk, trip, message)
       }
-    none => @ledger.tally == old @ledger.tally
+  }
+
+  // No other message moves any cash.
+  claim if confirmed_trip(old @ledger, message) is none
+      and found_trip(old @ledger, message, now) is none {
+    @ledger.tally == old @ledger.tally
       and every kiosk: Name { @ledger.moved(kiosk) == (old @ledger).moved(kiosk) }
   }
 

@@ -5,7 +5,7 @@ part of ledger
 pub data Decline { trip: Trip, disputed: List<Confirmation> = [] }
 
 // A loss or a decline is remembered for seven days, from the `since` of its copy of the trip.
-fn is_recent(trip: Trip, now: Moment) -> Bool { now < trip.since + 24h * 7 }
+fn is_recent(trip: Trip, now: Moment) -> Bool { now - trip.since < 24h * 7 }
 
 pub fn Ledger.forget_old_words(edit self, now: Moment) {
   @losses.retain((_, trip) => is_recent(trip, now))

@@ -3,7 +3,7 @@ part of ledger
 
 // Whether these events are the whole story of how one set of books became another.
 pub spec fn tells(events: [Event], from: Books, to: Books) -> Bool {
-  is_in_order(from.trips, events)
+  is_in_order(from.trips, from.losses, events)
     and (every id: TripId { heard(from.trips, events, id) == standing(to.trips, id) })
     and every kiosk: Name {
       heard_moved(from.accounts, events, kiosk) == (to.accounts.get(kiosk)?.moved else 0)
@@ -13,8 +13,9 @@ pub spec fn tells(events: [Event], from: Books, to: Books) -> Bool {
 // A trip as its notices describe it. They don't say which owner answered first.
 spec data Standing { giver: Name, receiver: Name, amount: Int, stage: Stage }
 
-spec fn standing(open: Map<TripId, Trip>, id: TripId) -> Standing? {
-  trip = try open.get(id)
+spec fn standing(open: Map<TripId, Trip>, id: TripId) -> Standing? { standing_of(try open.get(id)) }
+
+spec fn standing_of(trip: Trip) -> Standing {
   Standing { giver: trip.giver, receiver: trip.receiver, amount: trip.amount, stage: trip.stage }
 }
 
@@ -40,11 +41,22 @@ spec fn standing_after(earlier: Standing?, event: Event) -> Standing? {
   Standing { giver: trip.giver, receiver: trip.receiver, amount: trip.amount, stage }
 }
 
-// Whether no trip's events skip a step, repeat one or contradict each other.
-spec fn is_in_order(start: Map<TripId, Trip>, events: [Event]) -> Bool {
+// The trip as it was when it was lost, if that's the last that has been heard of it.
+spec fn heard_lost(losses: Map<TripId, Trip>, events: [Event], id: TripId) -> Standing? {
+  event = events.last() else return standing(losses, id)
+  if event.id != id { return heard_lost(losses, events[..events.size - 1], id) }
+  if event.change is :lost { standing_of(event.trip) } else { none }
+}
+
+// Whether no trip's events skip a step, repeat one or contradict each other. The only step after a
+// trip has closed is that its lost cash turns up.
+spec fn is_in_order(start: Map<TripId, Trip>, losses: Map<TripId, Trip>, events: [Event]) -> Bool {
   event = events.last() else return true
   earlier = events[..events.size - 1]
-  is_in_order(start, earlier) and can_follow(heard(start, earlier, event.id), event)
+  turns_up = event.change is :delivered | :returned
+    and heard_lost(losses, earlier, event.id) == standing_of(event.trip)
+  is_in_order(start, losses, earlier)
+    and (turns_up or can_follow(heard(start, earlier, event.id), event))
 }
 
 spec fn can_follow(earlier: Standing?, event: Event) -> Bool {

@@ -48,6 +48,13 @@ pub type Ledger {
   claim every runner: Name { load(@trips, runner) <= @network.carry_limit }
   // Everyone in an open trip is known, or a restart would refuse the books.
   claim every _, trip in @trips { is_known(trip, @network, @accounts) }
+  // Nor would it forget a loss or a decline.
+  claim every id, trip in @losses {
+    is_known(trip, @network, @accounts) and is_closed(id, @trips, @next_id)
+  }
+  claim every key, decline in @declines {
+    is_known(decline.trip, @network, @accounts) and has_no_part(key.1, key.0, @trips, @losses)
+  }
   // The reserves and the limit stay as the operator gave them.
   claim every method { identical(@network, old @network) }
   // What has left the kiosks, and not reached one, is with a runner or was reported lost.
@@ -56,7 +63,7 @@ pub type Ledger {
   claim every method except [report] {
     every kiosk: Name { @reported(kiosk) == (old self).reported(kiosk) }
   }
-  claim every method except [pick_up, finish] {
+  claim every method except [pick_up, finish, recover] {
     @tally == old @tally and every kiosk: Name { @moved(kiosk) == (old self).moved(kiosk) }
   }
   // Cash that has been picked up stays with its runner until they say where it went.
@@ -88,8 +95,11 @@ pub type Ledger {
     }
   }
   // Each change to a trip or to a kiosk's cash since then has its event, and each event is true.
-  claim is_in_order(@told.trips, @events)
+  claim is_in_order(@told.trips, @told.losses, @events)
   claim every id: TripId { heard(@told.trips, @events, id) == standing(@trips, id) }
+  claim every id, _ in @losses {
+    heard_lost(@told.losses, @events, id) == standing(@losses, id)
+  }
   claim every kiosk: Name { heard_moved(@told.accounts, @events, kiosk) == @moved(kiosk) }
   claim every method except [take_events] { identical(@told, old @told) }
   // An id is never used again, so a late answer can't be taken for another trip's.
@@ -394,8 +404,8 @@ pub fn Ledger.pick_up(edit self, id: TripId, runner: Name, now: Moment) {
 }
 
 pub fn Ledger.finish(edit self, id: TripId, runner: Name, outcome: Outcome, now: Moment) {
-  // The trip is closed, so its cash can't be credited twice.
-  claim if succeeds { not @trips.has(id) }
+  // The trip is closed, so its cash can't be credited twice. Only lost cash can still turn up.
+  claim if succeeds { not @trips.has(id) and @losses.has(id) == (outcome is :lost) }
 
   // A delivery reaches the receiver, a return reaches the giver, and a loss reaches nobody.
   claim if succeeds and (old @trips).get(id) is some(was) {

@@ -42,12 +42,26 @@ spec fn confirmed_trip(books: Ledger, message: Message) -> Trip? {
   }
 }
 
-// What a runner's confirmation adds to a kiosk's cash. Each kind implies the pickup, which leaves
-// the giver just once. A delivery reaches the receiver, and a return reaches the giver.
+// The trip whose runner reported its cash lost less than seven days ago, and now hands it in.
+spec fn found_trip(books: Ledger, message: Message, now: Moment) -> Trip? {
+  match message {
+    :delivered(reply) | :returned(reply) => {
+      trip = try books.losses.get(reply.trip)
+      if trip.runner() == reply.runner and now - trip.since < 168h { trip } else { none }
+    }
+    else => none
+  }
+}
+
+// A delivery reaches the receiver, and a return reaches the giver.
 spec fn gain(kiosk: Name, trip: Trip, confirmation: Message) -> Int {
   amount_if(kiosk == trip.receiver and confirmation is :delivered(_), trip)
     + amount_if(kiosk == trip.giver and confirmation is :returned(_), trip)
-    - amount_if(kiosk == trip.giver and trip.stage is not :carrying(_), trip)
+}
+
+// Each kind of confirmation implies the pickup, which leaves the giver just once.
+spec fn pickup(kiosk: Name, trip: Trip) -> Int {
+  amount_if(kiosk == trip.giver and trip.stage is not :carrying(_), trip)
 }
 
 spec fn amount_if(counts: Bool, trip: Trip) -> Int {

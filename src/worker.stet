@@ -4,7 +4,7 @@ import cli
 import io
 import queue
 import tasks
-import ./dispatch { Dispatcher }
+import ./dispatch { Dispatcher, Snapshot }
 import ./feeds { Input }
 import ./network { Network }
 import ./notices { Notice }
@@ -36,7 +36,11 @@ pub fn Worker.resume(
 ) -> Worker {
   claim if succeeds {
     last StateFolder.load returned found
-      and identical(result.desk.snapshot(), found.snapshot)
+      and identical(
+        Snapshot { ..result.desk.snapshot(), books: found.snapshot.books },
+        found.snapshot,
+      )
+      and result.desk.ledger.books().is_restored_from(found.snapshot.books, old map)
       and io.printed() == found.unsent.bytes
   }
 
