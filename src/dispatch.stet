@@ -8,7 +8,7 @@ import ./messages { Message, OwnerReply, Report, RunnerReply }
 import ./network { Name, Network, Place, Point, Shillings }
 import ./notices { Notice, Obstacle, OpenTrip, Overflow, Shortage, Summary, TripNotice }
 import ./timing { Timing }
-import ./trips { Event, Reason, Stage, Trip, TripId }
+import ./trips { Dispute, Event, Reason, Stage, Trip, TripId }
 
 // Someone who isn't to be asked again for a while.
 pub type Paused = kiosk(Name) | giver(Name) | pair(giver: Name, receiver: Name) | runner(Name)
@@ -130,6 +130,16 @@ pub fn Dispatcher.receive(edit self, message: Message, now: Moment) {
       and found_trip(old @ledger, message, now) is none {
     @ledger.tally == old @ledger.tally
       and every kiosk: Name { @ledger.moved(kiosk) == (old @ledger).moved(kiosk) }
+  }
+
+  // A word on the cash within seven days of its runner's decline is disputed, once for each kind,
+  // and changes no trip. No other message is disputed.
+  claim match dispute_for(old @ledger, message, now) {
+    some(dispute) => succeeds
+      and @ledger.disputes == old @ledger.disputes + [dispute]
+      and identical(@ledger.trips, old @ledger.trips)
+      and dispute_for(@ledger, message, now) is none
+    none => @ledger.disputes == old @ledger.disputes
   }
 
   if message.confirmation() is some((reply, said))

@@ -8,6 +8,8 @@ pub data Decline { trip: Trip, disputed: List<Confirmation> = [] }
 fn is_recent(trip: Trip, now: Moment) -> Bool { now - trip.since < 24h * 7 }
 
 pub fn Ledger.forget_old_words(edit self, now: Moment) {
+  claim every id, trip in old @losses { now - trip.since >= 168h or @losses.get(id) == trip }
+
   @losses.retain((_, trip) => is_recent(trip, now))
   @declines.retain((_, decline) => is_recent(decline.trip, now))
 }

@@ -102,6 +102,11 @@ pub type Ledger {
   }
   claim every kiosk: Name { heard_moved(@told.accounts, @events, kiosk) == @moved(kiosk) }
   claim every method except [take_events] { identical(@told, old @told) }
+  // A loss is remembered until its cash turns up or it's too old, and a dispute until it's taken.
+  claim every method except [recover, forget_old_words] {
+    every id, trip in old @losses { @losses.get(id) == trip }
+  }
+  claim every method except [dispute, take_disputes] { @disputes == old @disputes }
   // An id is never used again, so a late answer can't be taken for another trip's.
   claim every method { @next_id >= old @next_id }
   claim every id, _ in @trips { id < @next_id }
@@ -363,6 +368,10 @@ pub fn Ledger.assign(edit self, id: TripId, runner: Name, now: Moment) {
 
 // The runner hasn't picked up the cash, and won't. That's also how they confirm a recall.
 pub fn Ledger.decline(edit self, id: TripId, runner: Name, now: Moment) {
+  claim if succeeds and (old @trips).get(id) is some(was) {
+    @declines.get((id, runner)) == Decline { trip: Trip { ..was, since: now }, disputed: [] }
+  }
+
   trip = @runners_trip(id, runner)
   if trip.stage is :carrying(_) { fail Rejection.too_late }
   if trip.stage is :assigned(_) {
@@ -406,6 +415,9 @@ pub fn Ledger.pick_up(edit self, id: TripId, runner: Name, now: Moment) {
 pub fn Ledger.finish(edit self, id: TripId, runner: Name, outcome: Outcome, now: Moment) {
   // The trip is closed, so its cash can't be credited twice. Only lost cash can still turn up.
   claim if succeeds { not @trips.has(id) and @losses.has(id) == (outcome is :lost) }
+  claim if succeeds and outcome is :lost {
+    @losses.get(id) is some(loss) and loss.since == now and loss.runner() == runner
+  }
 
   // A delivery reaches the receiver, a return reaches the giver, and a loss reaches nobody.
   claim if succeeds and (old @trips).get(id) is some(was) {

@@ -13,6 +13,11 @@ pub fn Dispatcher.take_notices(edit self, now: Moment) -> List<Notice> {
     }
   }
 
+  // Each dispute comes next.
+  claim every at, dispute in old @ledger.disputes {
+    result.get(events.size + at) == Notice.dispute(dispute)
+  }
+
   var news = @ledger.take_events().map(event => Notice.trip(@describe(event)))
   news += @ledger.take_disputes().map(dispute => Notice.dispute(dispute))
 

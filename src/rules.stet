@@ -53,6 +53,16 @@ spec fn found_trip(books: Ledger, message: Message, now: Moment) -> Trip? {
   }
 }
 
+// The dispute that a message raises, if its runner declined the trip less than seven days ago and
+// hasn't said this since.
+spec fn dispute_for(books: Ledger, message: Message, now: Moment) -> Dispute? {
+  (reply, said) = try message.confirmation()
+  decline = try books.declines.get((reply.trip, reply.runner))
+  if now - decline.trip.since >= 168h or decline.disputed.has(said) { return none }
+  Trip { giver, receiver, amount, .. } = decline.trip
+  Dispute { trip: reply.trip, giver, receiver, amount, runner: reply.runner, said }
+}
+
 // A delivery reaches the receiver, and a return reaches the giver.
 spec fn gain(kiosk: Name, trip: Trip, confirmation: Message) -> Int {
   amount_if(kiosk == trip.receiver and confirmation is :delivered(_), trip)
