@@ -71,7 +71,9 @@ spec fn can_follow(earlier: Standing?, event: Event) -> Bool {
       change is :delivered | :returned | :lost | :overdue and trip.runner() == runner
   }
 
+  warns_truly = (event.reason == :after_recall) == (was.stage is :recalled(_))
   is_next_step
+    and (change is not :picked_up or warns_truly)
     and trip.giver == was.giver
     and trip.receiver == was.receiver
     and trip.amount == was.amount

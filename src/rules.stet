@@ -1,4 +1,4 @@
-// The terms that the dispatcher's claims use.
+// The terms that the dispatcher's claims use, and a rule that compares two of its calls.
 part of dispatch
 
 // Whether a kiosk is short even with all the cash that's on its way, and this much more would lift
@@ -86,4 +86,27 @@ spec fn is_about(notice: TripNotice, event: Event) -> Bool {
     and notice.amount == event.trip.amount
     and notice.runner == event.trip.runner()
     and notice.reason == event.reason
+}
+
+// Banking never counts in a pace. If two reports differ only in their banking, and both are
+// believed, they leave the kiosk with the same activity, which is all that its pace comes from.
+pub fn banking_leaves_the_pace(
+  desk: Dispatcher,
+  report: Report,
+  other: Banking,
+  now: Moment,
+) -> Bool {
+  claim result
+
+  var one = copy desk, another = copy desk
+  one.receive(:report(report), now) catch _ { return true }
+  another.receive(
+    :report(Report { ..report, banked: other.banked, topped_up: other.topped_up }),
+    now,
+  ) catch _ {
+    return true
+  }
+
+  one.ledger.accounts.get(report.kiosk)?.activity
+    == another.ledger.accounts.get(report.kiosk)?.activity
 }
