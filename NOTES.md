@@ -12,6 +12,7 @@ None.
 4. No runner is sent until both owners have agreed.
 5. Every shilling that leaves a kiosk with a runner is accounted for: it's still with the runner, or
    it was delivered, returned or reported lost. It's counted once, even when lost cash turns up.
+   If its runner had declined the trip, the operator is told, and has to put the books right.
 6. A restart forgets no promise.
 7. Banking changes my kiosk's cash, and never its pace.
 
@@ -44,7 +45,7 @@ None.
 - An `accept`, `refuse` or `decline` counts from when the worker reads it, and time limits run on
   while the worker is stopped. If its trip's time has run out, the trip is called off first. So an
   `accept` that's read at or after the offer's `due` is ignored, and a late `decline` only confirms
-  the recall. A runner's word on where the cash is counts for as long as their trip is open.
+  the recall. A runner's word on where the cash is counts while their trip is open, however late.
 - The seven days after a `lost` or a `decline` run from when the worker reads it, and a repeat doesn't
   restart them. A `dispute` is written after the trip notices that have the same `at`.
 - Any other reply about a closed trip or from the wrong sender, and a `refuse` or `decline` after the

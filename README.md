@@ -36,16 +36,16 @@ Each line is one JSON object, as in [demo/morning.jsonl](demo/morning.jsonl).
 | `returned`, `lost` | `trip`, `runner` | The cash went back to the giver, or is gone |
 
 The totals count **all notes since the kiosk joined, apart from runners' visits**. `taken_in` and
-`paid_out` are its customers', and set its pace, and its first report can count its opening cash as
-taken in. `banked` and `topped_up` are cash that left or entered the till in any other way. They change
-its cash and never its pace, and one that's left out is 0. No total may go down, so once one of those
-two is used, every report has to carry it. To correct a kiosk's cash, raise `banked` or `topped_up`.
+`paid_out` are its customers', and set its pace. Its first report can count its opening cash as taken
+in. `banked` and `topped_up` are cash that left or entered the till in any other way. They change its
+cash and never its pace, and one that's left out is 0. No total may go down, so once one of those two
+is used, every report has to carry it. To correct a kiosk's cash, raise `banked` or `topped_up`.
 `at` is an RFC 3339 time, and can be left out if reports arrive promptly and in order.
 
 ### When a runner takes back their word
 For seven days after a `lost`, that runner's `delivered` or `returned` for the trip still counts, once.
-The amount comes off the `lost` total, and they keep any newer trip. After that, have the kiosk that
-got the cash raise its `topped_up`.
+The amount comes off the `lost` total, and they keep any newer trip. If the cash turns up any later,
+have the kiosk that got it raise its `topped_up`.
 
 For seven days after a `decline`, even one that confirms a recall, that runner's `picked_up`,
 `delivered`, `returned` or `lost` for the trip writes a `dispute`, once for each type. The worker can't
@@ -58,7 +58,8 @@ trip is assigned to that runner again. To settle a dispute, find out where the c
 3. If it then reached either kiosk, have that one add the amount to its `topped_up`.
 
 The summary's `totals` won't count that cash. Losses and declines are remembered across a restart,
-unless the network has dropped one of the trip's kiosks or that runner.
+unless the network has dropped one of the trip's kiosks or that runner. Books from a build that didn't
+remember them open without any, and their trips count as overdue from their next `overdue` notice.
 
 ## Notices out
 Each line is one JSON object, with a `type` and the time `at`. After a crash, the last ones may be
@@ -66,7 +67,7 @@ written again.
 
 | `type` | For | Meaning |
 |-|-|-|
-| `trip` | Its `giver`, `receiver` and `runner` | Its `event` is `offered`, `agreed`, `assigned`, `declined`, `picked_up`, `overdue` or `recalled`, and at last `delivered`, `returned`, `lost` or `canceled`. It may have a `reason`, or the time that a reply is `due` |
+| `trip` | Its `giver`, `receiver` and `runner` | Its `event` is `offered`, `agreed`, `assigned`, `declined`, `picked_up`, `overdue` or `recalled`, and at last `delivered`, `returned`, `lost` or `canceled`. Lost cash may yet be `delivered` or `returned`. It may have a `reason`, or the time that a reply is `due` |
 | `dispute` | The operator | A `runner` who declined a `trip` has since `said` that they handled its cash. It has the `giver`, `receiver` and `amount` |
 | `shortage` | The operator | A kiosk is short and can't be offered enough: by how much, how soon and why |
 | `summary` | The operator | Every 15 minutes and at the end: `totals`, `open` trips, `unmet` shortages, and `overflowing` and `silent` kiosks |
@@ -80,33 +81,42 @@ against new offers, so none is sent in its place until the trip closes.
 
 ## What's proved
 These hold of the worker's books, for any messages in any order. A kiosk's cash there is what it last
-reported, along with what runners have confirmed. The first six are the rules in NOTES.md.
+reported, along with what runners have confirmed. The first seven are the rules in NOTES.md.
 1. No kiosk has an open request for cash that would take it below its reserve, counting all of its
    promised pickups. That stays true when a report lowers its cash, and a pickup that wasn't recalled
    leaves the kiosk its reserve.
 2. Every offer is to a kiosk that's forecast to be short even with all the cash on its way, earlier
-   offers included. It's never for so much that the kiosk's cash and all that's on its way would pass
-   its ceiling, or that the forecast's lowest point would pass the middle of its range.
+   offers and overdue runners included. It's never for so much that the kiosk's cash and all that's on
+   its way would pass its ceiling, or that the forecast's lowest point would pass the middle of its
+   range.
 3. No runner's trips add up to more than the carrying limit.
 4. No trip has a runner until both of its owners have sent an `accept` for it, and neither can accept
    once the answer is due. A trip's kiosks and amount never change.
 5. A pickup leaves the giver, just once. A delivery reaches the receiver, a return reaches the giver
-   and a loss reaches nobody. A trip's own runner is always believed, and nothing else moves its cash.
-   What has left the kiosks equals what has reached them, is still carried or was reported lost.
+   and a loss reaches nobody. An open trip's own runner is always believed. So is one who delivers or
+   returns cash that the books remember them losing in the last seven days, which then comes off the
+   lost total, once, and changes no open trip. Nothing else moves a trip's cash. What has left the
+   kiosks equals what has reached them, is still carried or is in the lost total.
 6. The books are saved after each batch of messages, and before any notice is written. With the same
-   network, a restart accepts them, and has the same cash, trips, agreements, pauses, runners' last
-   stops and announced shortages.
-7. Each time that a trip opens, changes stage or closes, there's a notice with its amount, kiosks and
-   runner. A trip's notices skip no step, and agree with the cash that moved. One owner's `accept`
-   has no notice until the other's comes.
+   network, a restart accepts them, and has the same cash, trips, agreements, losses, declines, pauses,
+   runners' last stops and announced shortages. No loss or decline stops a start in any network.
+7. A report's `banked` and `topped_up` count in its kiosk's cash. If it's believed, the kiosk's pace is
+   the same whatever they are.
+8. Each time that a trip opens, changes stage or closes, there's a notice with its amount, kiosks and
+   runner. A trip's notices skip no step, and agree with the cash that moved. A pickup's has the reason
+   `after_recall` just if it follows a recall. One owner's `accept` has no notice until the other's comes.
+9. If the books remember a runner declining a trip in the last seven days, their word on its cash
+   writes a `dispute`, unless that type is down as disputed. It moves no cash and changes no trip.
 
 ### Where the proofs stop
 - **The first two stop at a recall.** A recalled trip's cash is no longer asked for, and no longer
   counts as on its way, so a replacement can be offered at once. If the recalled runner picks it up
   anyway, the books believe them. That can leave the giver below its reserve, and if the replacement
   is picked up too, it can take the receiver past its ceiling.
-- The second is about the moment of the offer. Later deposits, or cash that's returned, can still
-  take a kiosk past its ceiling.
+- **They know nothing of disputed cash.** Until a dispute is settled, the giver may have less than the
+  books say, and the receiver may be sent the cash again.
+- The second is about the moment of the offer. Later deposits or top-ups, or cash that's returned or
+  turns up, can still take a kiosk past its ceiling.
 - The books know nothing of trade since a kiosk's last report, or of who really sent a message. Nor
   do they know whether an owner saw the offer that they accepted.
 - A crash loses the messages that were read since the last save, so the gateway should send recent
@@ -123,10 +133,11 @@ damage to the file can go unnoticed.
 - That a reply from a pipe can't count before its question has been written.
 - That a partner and a runner are found when there are some, and which are chosen.
 - The other time limits, the pauses, calling trips off when demand changes, and the command line.
-- Reading messages and handing each one to the books, even at a signal.
-- Turning notices into lines of JSON, a notice's `due` and `reason`, and what shortages and summaries
-  say.
+- That each loss and decline, and what has been disputed, is remembered for the whole seven days.
+- Reading messages and handing each one to the books, even at a signal, and logging a pipe's end.
+- Turning notices into lines of JSON, a notice's `due`, why a trip is called off, and what shortages
+  and summaries say, with or without an overdue runner.
 - That the saved file survives a crash or a power cut, and is what the next run reads.
 
-src/town.tests runs whole days in a simulated town with its own tills, and test/load.py runs 500,000
-reports from 5,000 kiosks.
+src/town.tests runs whole days in a simulated town with its own tills, src/runners.tests checks
+whatever runners say against a plain model, and test/load.py runs 500,000 reports from 5,000 kiosks.
