@@ -145,7 +145,8 @@ test "a runner's word after their decline is disputed, and moves no cash" with s
 }
 
 test "a kiosk that's dry behind an overdue runner is unmet until the cash comes" with scenarios {
-  unmet = `"unmet":[{"kiosk":"ngara","cash":6000,"short_by":4000,"minutes_left":0,"reason":"runner_overdue"}]`
+  unmet = `"unmet":[{"kiosk":"ngara","cash":6000,"short_by":4000,"minutes_left":0,`
+    + `"reason":"runner_overdue"}]`
   with_tool(() => {
     // Gikomba has enough for a second trip.
     picked_up = replay(first_trip().replace("180000", "280000") + says("otieno", "picked_up"))
