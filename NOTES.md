@@ -1,7 +1,10 @@
 # Notes
 
 ## Open questions
-None.
+- **Should a disputed draw count against its depot's limit?** If a runner declines a recalled draw, it's
+  canceled and stops counting. If they then say that they picked it up, that's a dispute, which moves no
+  cash, so the limit and `drawn` leave it out. A depot sends no reports, so no message corrects them.
+  Until that's settled, the operator can close the depot or lower its limit for a day.
 
 ## Rules that must always hold
 1. My kiosk is never asked for cash that would take it below its reserve, counting the pickups that
@@ -10,11 +13,14 @@ None.
    Cash that's been picked up counts against new offers, however late it is.
 3. As a runner, I'm never assigned more than the carrying limit.
 4. No runner is sent until both owners have agreed.
-5. Every shilling that leaves a kiosk with a runner is accounted for: it's still with the runner, or
-   it was delivered, returned or reported lost. It's counted once, even when lost cash turns up.
+5. Every shilling that leaves a kiosk or a depot with a runner is accounted for: it's still with the
+   runner, or it was delivered, returned or reported lost. It's counted once, even when lost cash turns up.
    If its runner had declined the trip, the operator is told, and has to put the books right.
 6. A restart forgets no promise.
 7. Banking changes my kiosk's cash, and never its pace.
+8. No draw is offered that would take my depot past its limit in any 24 hours, counting those already
+   promised.
+9. A deposit never takes a runner while an agreed trip to a kiosk waits for one.
 
 ## Other rules
 - A kiosk's pace is its customers' net flow over the 20 to 40 minutes before its last report, as if
@@ -24,15 +30,22 @@ None.
 - The kiosk that will run short soonest chooses first. It gets the partner that can send the most of
   what it wants, and the nearest of those, in a straight line.
 - Cash is on its way from the offer until its trip closes or is recalled.
-- A runner has one trip at a time, and sets out from their last stop. No offer is made while as many
-  trips are lined up as there are runners. Runners have no shifts.
+- A runner has one trip at a time, and sets out from their last stop. No offer is made to a short
+  kiosk while as many trips to kiosks are lined up as there are runners. Runners have no shifts.
 - A trip is for its whole amount. Either owner may refuse it until the pickup.
 - For the length of `--pause`: a giver who refused isn't asked to give, a receiver who refused isn't
   offered that partner, an owner who didn't answer is asked nothing, and a runner who declined gets
-  no trip.
+  no trip. So a depot that refused a draw still takes deposits, and one that refused a deposit still
+  gives, and takes other kiosks' deposits.
 - Before the pickup, a trip is called off if its time runs out, either kiosk goes silent, the giver
   would be short, or the receiver has recovered to a quarter of its range or would overflow. A receiver
   that's still forecast to be short keeps its trips, even if they'd take it past its ceiling.
+- A kiosk draws only if no kiosk can send it `min_trip`, even if a depot could send more. A deposit that
+  has been offered isn't called off to free its cash for a neighbor that then runs short.
+- A draw's 24 hours run from when the worker reads its pickup, or the word that implies it, and end at
+  exactly 24 hours, even if the runner still has the cash.
+- A kiosk's low point leaves out cash that's on its way to it, and counts a recalled pickup as promised.
+- Closing a depot leaves cash that's on the road to be delivered or returned, even to that depot.
 - A recalled trip holds its runner, and the giver's cash, until that runner answers. A late pickup is
   believed, and a delivery implies its pickup. For a runner who never answers, the operator sends
   `decline` or `lost` in their name. A replacement doesn't wait for that answer.
@@ -59,6 +72,9 @@ None.
 - A reply names only its trip, so one that's mistyped or sent again can answer a newer question.
 - After a signal, a line that has been begun gets 3 s to end, and is otherwise logged as skipped.
   Later lines stay in their pipe for the next run.
-- The network file is read at the start. The worker won't start if an edit drops a kiosk or a runner
-  that has an open trip, or puts an open trip past a reserve or the carrying limit.
+- The network file is read at the start. The worker won't start if an edit drops a kiosk, a depot or
+  a runner that has an open trip, or puts an open trip past a reserve or the carrying limit. Giving a
+  kiosk's name to a depot counts as dropping the kiosk, and likewise the other way.
+- A depot that's dropped and later put back is as it was: open or closed, with its totals and the draws
+  that still count against its limit.
 - No amount or running total may exceed a trillion shillings.
