@@ -22,12 +22,18 @@ data AccountV1 { activity: Activity, moved: Int = 0, is_doubted: Bool = false }
 
 pub AccountV1 is Bytes
 
-// Why saved books can't be used.
-pub type Misfit = unknown_name(Name) | below_reserve(Name) | over_limit(TripId) | damaged
+// Why saved books can't be used with a network.
+pub type Misfit =
+  | shared_name(Name)
+  | unknown_name(Name)
+  | below_reserve(Name)
+  | over_limit(TripId)
+  | damaged
 
 pub Misfit is Shown {
   fn text(self) -> LogLine {
     match self {
+      :shared_name(name) => "{name} is the name of both a kiosk and a depot"
       :unknown_name(name) => "{name} has an open trip, so has to stay in the network"
       :below_reserve(name) => "{name} has promised more than its new reserve allows"
       :over_limit(id) => "trip {id} is open, and is over the new carrying limit"
@@ -77,6 +83,10 @@ pub fn Ledger.restore(take network: Network, take books: Books) -> Ledger {
 
 fn check_books(network: Network, books: Books) {
   claim succeeds == books.fit(network)
+
+  for name, _ in network.depots {
+    if network.kiosks.has(name) { fail Misfit.shared_name(name) }
+  }
 
   Books { accounts, trips: open, tally, next_id, .. } = books
   for id, trip in open {

@@ -571,3 +571,22 @@ test "damaged books are left as they are" with scenarios {
     expect read_file("books/state") == "nonsense"
   })
 }
+
+// The same town with the depot Equity, which reaches all three kiosks and gives 60,000 a day.
+const with_equity: Str = embed "../demo/payday.json"
+
+fn with_network(map: Str, scene: fn()) {
+  with_tool(() => {
+    write_file("nairobi.json", map)
+    scene()
+  })
+}
+
+test "a depot can't have a kiosk's name" with scenarios {
+  with_network(with_equity.replace("equity", "ngara"), () => {
+    expect replay("") == scenarios.CommandResult {
+      exit_code: 2,
+      stderr: "cash-runner: \"ngara\" is the name of both a kiosk and a depot\n",
+    }
+  })
+}

@@ -1,4 +1,4 @@
-// The kiosks and runners that the worker looks after, as the operator's file describes them.
+// The kiosks, runners and depots that the worker deals with, as the operator's file describes them.
 import json { Json }
 
 // Amounts are whole shillings. The bound is far above all the notes that Kenya has in circulation,
@@ -18,12 +18,16 @@ pub data Kiosk { place: Place, reserve: Shillings, ceiling: Shillings }
 
 pub data Runner { base: Place }
 
+// A bank branch. Kiosks within its reach can draw cash from it, and pay cash into it.
+pub data Depot { place: Place, reach_km: Kilometers, daily_limit: Shillings }
+
 pub data Network {
   carry_limit: Shillings,
   min_trip: Shillings = 1000,  // Less than this isn't worth a runner's time.
   nearby_km: Kilometers = 3.0,
   kiosks: Map<Name, Kiosk>,
   runners: Map<Name, Runner>,
+  depots: Map<Name, Depot> = Map(),
 } where 0 < min_trip <= carry_limit, "min_trip must be from 1 to carry_limit"
 
 pub Network is Json

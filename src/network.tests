@@ -27,3 +27,22 @@ test "Mombasa is 440 km from Nairobi" {
 test "no two places are more than half the earth apart" (a: Place, b: Place) {
   expect 0.0 <= a.km_to(b) <= 20_016.0
 }
+
+const payday: Str = embed "../demo/payday.json"
+
+test "a network may have depots" {
+  expect json.decode_strict<Network>(nairobi).depots.is_empty()
+  expect json.decode_strict<Network>(payday).depots.get("equity")
+    == Depot { place: Place { lat: -1.285, lon: 36.825 }, reach_km: 6.0, daily_limit: 60_000 }
+}
+
+test "a depot that makes no sense is refused" {
+  (good, bad) = each(
+    (`"reach_km": 6`, `"reach_km": -1`),
+    (`"reach_km": 6,`, ""),
+    (`"daily_limit": 60000`, `"daily_limit": -1`),
+    (`, "daily_limit": 60000`, ""),
+    (`"equity"`, `""`),
+  )
+  expect json.decode_strict<Network>(payday.replace(good, bad)) fails json.Error { .. }
+}
