@@ -8,6 +8,7 @@ pub data Books {
   declines: Map<(TripId, Name), Decline> = Map(),
   tally: Tally = Tally {},
   next_id: TripId = 1,
+  depots: Map<Name, DepotAccount> = Map(),
 }
 
 pub Account is Bytes {
@@ -51,6 +52,7 @@ pub fn Ledger.books(self) -> Books {
 
   Books {
     accounts: @accounts,
+    depots: @depots,
     trips: @trips,
     losses: @losses,
     declines: @declines,
@@ -68,10 +70,11 @@ pub fn Ledger.restore(take network: Network, take books: Books) -> Ledger {
   check_books(network, books)
   books.forget_strangers(network)
   spec kept = books
-  Books { accounts, trips: open, losses, declines, tally, next_id } = take books
+  Books { accounts, depots, trips: open, losses, declines, tally, next_id } = take books
   Ledger {
     network,
     accounts,
+    depots,
     trips: open,
     losses,
     declines,

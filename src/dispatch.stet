@@ -3,10 +3,12 @@ part pairing, reporting, review, rules
 
 import ./activity { Banking, Totals }
 import ./forecast { Forecast }
-import ./ledger { Books, Ledger }
+import ./ledger { Books, DepotAccount, Ledger }
 import ./messages { Message, OwnerReply, Report, RunnerReply }
 import ./network { Name, Network, Place, Point, Shillings }
-import ./notices { Notice, Obstacle, OpenTrip, Overflow, Shortage, Summary, TripNotice }
+import ./notices {
+  DepotStatus, Notice, Obstacle, OpenTrip, Overflow, Shortage, Summary, TripNotice,
+}
 import ./timing { Timing }
 import ./trips { Dispute, Event, Reason, Stage, Trip, TripId }
 
@@ -157,13 +159,15 @@ pub fn Dispatcher.receive(edit self, message: Message, now: Moment) {
     :delivered(reply) => @finish(reply, :delivered, now)
     :returned(reply) => @finish(reply, :returned, now)
     :lost(reply) => @finish(reply, :lost, now)
+    :open(news) => @ledger.open_depot(news.depot)
+    :close(news) => @ledger.close_depot(news.depot)
   }
 }
 
 // Whether a message answers an offer or an assignment that hasn't been made yet.
 pub fn Dispatcher.is_early(self, message: Message) -> Bool {
   match message {
-    :report(_) => false
+    :report(_) | :open(_) | :close(_) => false
     :accept(reply) | :refuse(reply) => reply.trip >= @ledger.next_id
     :decline(reply) | :picked_up(reply) | :delivered(reply) | :returned(reply) | :lost(reply) =>
       @ledger.trips.get(reply.trip)?.stage == :waiting

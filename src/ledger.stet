@@ -1,6 +1,6 @@
 // The books: each kiosk's cash, and the trips that are open. The dispatcher chooses what to do, but
 // can only do it through these methods, so the claims on Ledger hold whatever it chooses.
-part books, former, history
+part books, depots, former, history
 
 import bytes { Bytes }
 import ./activity { Activity, Banking, Totals }
@@ -30,6 +30,7 @@ pub data Tally { deliveries: Int = 0, delivered: Int = 0, lost: Int = 0 }
 pub type Ledger {
   pub readonly network: Network,
   pub readonly accounts: Map<Name, Account>,
+  pub readonly depots: Map<Name, DepotAccount>,
   pub readonly trips: Map<TripId, Trip>,
   pub readonly losses: Map<TripId, Trip>,  // closed trips whose cash may yet turn up
   pub readonly declines: Map<(TripId, Name), Decline>,
@@ -185,6 +186,7 @@ pub table Outcome | change: Change {
 // Why a message was ignored.
 pub table Rejection | message: LogLine {
   unknown_kiosk     | "that kiosk isn't in the network"
+  unknown_depot     | "that depot isn't in the network"
   old_report        | "a later report has already come"
   totals_fell       | "a running total went down, so the kiosk is left out until that's mended"
   unknown_trip      | "that trip isn't open"

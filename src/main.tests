@@ -4,6 +4,7 @@ import server/scenarios {
   HostProcess, power_loss, read_file, run_command, set_disk_fault, start_command, wait, write_file,
 }
 import ./messages { Message, OwnerReply, Report, RunnerReply }
+import ./notices { Line }
 
 const nairobi: Str = embed "../demo/nairobi.json"
 const morning: Str = embed "../demo/morning.jsonl"
@@ -579,6 +580,76 @@ fn with_network(map: Str, scene: fn()) {
   with_tool(() => {
     write_file("nairobi.json", map)
     scene()
+  })
+}
+
+fn depot_news(word: Str, depot: Str = "equity") -> Text {
+  "\{\"type\":\"{word}\",\"depot\":\"{depot}\"}\n"
+}
+
+fn tills(cash: [(Str, Int)]) -> Text {
+  cash.map(((kiosk, taken_in)) => report(kiosk, taken_in, 0)).join("")
+}
+
+// Describes each notice but the summaries, as in "1 assigned equity>kibera 38000 otieno".
+fn story(output: Str) -> List<Text> {
+  output.lines().filter_map(line => match json.decode_strict<Line>(line).notice.value {
+    :trip(about) => {
+      var told = "{about.trip} {about.event.name} {about.giver}>{about.receiver} {about.amount}"
+      if about.runner is some(runner) { told += " {runner}" }
+      if about.reason is some(reason) { told += " {reason.name}" }
+      told
+    }
+    :dispute(about) => "{about.trip} disputed {about.giver}>{about.receiver} {about.said.name}"
+    :shortage(shortage) => "{shortage.kiosk} short {shortage.reason.name}"
+    :summary(_) => none
+  })
+}
+
+// Whether the last summary ends with Equity, and says this of it.
+fn has_equity(output: Str, is_open: Bool, drawn: Int, paid_in: Int, left: Int) -> Bool {
+  output.ends_with(
+    `"depots":[{"depot":"equity","open":`
+      + "{is_open},\"drawn\":{drawn},\"paid_in\":{paid_in},\"left\":{left}}]}\n"
+  )
+}
+
+fn dry_morning() -> Text {
+  tills([("gikomba", 60_000), ("ngara", 6000), ("kibera", 2000)])
+}
+
+test "a new depot is closed, and an unknown one can't be opened or closed" with scenarios {
+  stray = depot_news(each("open", "close"), each("kcb", "ngara"))
+  with_network(with_equity, () => {
+    ran = replay(stray + dry_morning())
+    expect ran.exit_code == 0
+    expect ran.stderr
+      == "cash-runner: recording, line 1: ignored: that depot isn't in the network\n"
+    expect story(ran.stdout) == ["kibera short no_partner", "ngara short no_partner"]
+    expect has_equity(ran.stdout, is_open: false, drawn: 0, paid_in: 0, left: 60_000)
+  })
+}
+
+test "a depot stays as it last said, across repeats and a power cut" with scenarios {
+  (first, second) = (each("open", "close"), each("open", "close"))
+  with_network(with_equity, () => {
+    expect replay(depot_news(first) + depot_news(second)).stderr == ""
+    power_loss()
+    expect has_equity(replay("").stdout, second == "open", drawn: 0, paid_in: 0, left: 60_000)
+  })
+}
+
+test "a depot sends no reports, and is never silent" with scenarios {
+  with_network(with_equity, () => {
+    ran = replay(depot_news("open") + report("equity", 1000, 0))
+    expect ran.stderr.contains("line 2: ignored: that kiosk isn't in the network")
+    expect ran.stdout.contains(`"unmet":[],"overflowing":[],"silent":["gikomba","ngara","kibera"],`)
+  })
+}
+
+test "an empty list of depots isn't in the summary" with scenarios {
+  with_network(nairobi.replace(`"runners"`, `"depots": {}, "runners"`), () => {
+    expect replay("").stdout.ends_with(`"silent":["gikomba","ngara","kibera"]}` + "\n")
   })
 }
 

@@ -1,4 +1,4 @@
-// What kiosks, owners and runners tell the worker, as one JSON object on each line.
+// What kiosks, depots, owners and runners tell the worker, as one JSON object on each line.
 import json { Json }
 import ./network { Name, Shillings }
 import ./trips { Confirmation, TripId }
@@ -12,6 +12,8 @@ pub type Message =
   | delivered(RunnerReply)
   | returned(RunnerReply)
   | lost(RunnerReply)
+  | open(DepotNews)
+  | close(DepotNews)
 
 pub data Report {
   kiosk: Name,
@@ -24,16 +26,17 @@ pub data Report {
 
 pub data OwnerReply { trip: TripId, kiosk: Name }
 pub data RunnerReply { trip: TripId, runner: Name }
+pub data DepotNews { depot: Name }
 
 pub Message is Json { tag = :member("type") }
 
-// The trip that this says yes or no to. The other messages say where cash is, however late they
-// are.
+// The trip that this says yes or no to. The other messages count however late they are.
 pub fn Message.answered_trip(self) -> TripId? {
   match self {
     :accept(reply) | :refuse(reply) => reply.trip
     :decline(reply) => reply.trip
     :report(_) | :picked_up(_) | :delivered(_) | :returned(_) | :lost(_) => none
+    :open(_) | :close(_) => none
   }
 }
 
@@ -43,6 +46,6 @@ pub fn Message.confirmation(self) -> (RunnerReply, Confirmation)? {
     :delivered(reply) => (reply, :delivered)
     :returned(reply) => (reply, :returned)
     :lost(reply) => (reply, :lost)
-    :report(_) | :accept(_) | :refuse(_) | :decline(_) => none
+    :report(_) | :accept(_) | :refuse(_) | :decline(_) | :open(_) | :close(_) => none
   }
 }

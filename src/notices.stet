@@ -41,12 +41,15 @@ pub data OpenTrip {
   runner: Name?,
 }
 
+pub data DepotStatus { depot: Name, open: Bool, drawn: Int, paid_in: Int, left: Int }
+
 pub data Summary {
   totals: Tally,
   open: List<OpenTrip>,
   unmet: List<Shortage>,
   overflowing: List<Overflow>,
   silent: List<Name>,
+  depots: List<DepotStatus>? = none,  // left out if the network has none
 }
 
 pub data Line { at: Moment, notice: format.Flat<Notice> }

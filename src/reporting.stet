@@ -88,7 +88,21 @@ pub fn Dispatcher.summary(self, now: Moment) -> Summary {
     }
   })
 
-  Summary { totals: @ledger.tally, open, unmet, overflowing, silent }
+  Summary { totals: @ledger.tally, open, unmet, overflowing, silent, depots: @depot_statuses() }
+}
+
+fn Dispatcher.depot_statuses(self) -> List<DepotStatus>? {
+  if @ledger.network.depots.is_empty() { return none }
+  @ledger.network.depots.map((depot, listed) => {
+    account = @ledger.depots.get(depot) else DepotAccount {}
+    DepotStatus {
+      depot,
+      open: account.is_open,
+      drawn: account.drawn,
+      paid_in: account.paid_in,
+      left: listed.daily_limit,
+    }
+  })
 }
 
 // An offer is enough to stop a second one, but a shortage isn't met until a runner has been sent,

@@ -38,7 +38,7 @@ spec fn confirmed_trip(books: Ledger, message: Message) -> Trip? {
         else => none
       }
     }
-    :report(_) | :accept(_) | :refuse(_) | :decline(_) => none
+    :report(_) | :accept(_) | :refuse(_) | :decline(_) | :open(_) | :close(_) => none
   }
 }
 

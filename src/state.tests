@@ -18,3 +18,14 @@ test "books that were saved before kiosks could bank keep their trips, cash and 
   expect books.accounts.map((name, account) => (copy name, account.cash()))
     == [("gikomba", 182_000), ("ngara", 6000)]
 }
+
+// Saved after trip 1 was lost, and Otieno declined trip 2, which Wanjiru then picked up.
+const third_version: [u8] = embed "../test/data/books-v3.bin"
+
+test "books that were saved before there were depots keep their trips, losses and declines" {
+  books = bytes.try_decode<Saved>(third_version)?.snapshot.books else panic("they were refused")
+  expect books.trips.get(2)?.stage == :carrying("wanjiru") and books.depots.is_empty()
+  expect books.losses.has(1) and books.declines.has((2, "otieno"))
+  expect books.accounts.map((name, account) => (copy name, account.cash()))
+    == [("gikomba", 182_000), ("ngara", 6000)]
+}
