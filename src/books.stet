@@ -91,11 +91,14 @@ fn check_books(network: Network, books: Books) {
     if network.kiosks.has(name) { fail Misfit.shared_name(name) }
   }
 
-  Books { accounts, trips: open, tally, next_id, .. } = books
+  Books { accounts, depots, trips: open, tally, next_id, .. } = books
   for id, trip in open {
-    for name in [trip.giver, trip.receiver] {
-      if not network.kiosks.has(name) { fail Misfit.unknown_name(name) }
-      if not accounts.has(name) { fail Misfit.damaged }
+    for (name, is_depot) in [
+      (trip.giver, trip.kind is :draw),
+      (trip.receiver, trip.kind is :deposit),
+    ] {
+      if not network.lists(name, is_depot) { fail Misfit.unknown_name(name) }
+      if not has_account(accounts, depots, name, is_depot) { fail Misfit.damaged }
     }
 
     if trip.runner() is some(name) and not network.runners.has(name) {
@@ -109,7 +112,11 @@ fn check_books(network: Network, books: Books) {
   check_loads(open, network.carry_limit)
   is_sound = open.all((id, _) => id < next_id)
     and open.all((_, trip) => trip.stage is :asking or (trip.giver_agreed and trip.receiver_agreed))
-    and accounts.values().sum(account => account.moved) + with_runners(open) + tally.lost == 0
+    and accounts.values().sum(account => account.moved)
+        + depots.values().sum(account => account.paid_in - account.drawn)
+        + with_runners(open)
+        + tally.lost
+      == 0
   if not is_sound { fail Misfit.damaged }
 }
 
@@ -119,21 +126,35 @@ fn Books.forget_strangers(edit self, network: Network) {
   claim @is_restored_from(old self, network)
 
   @losses.retain(
-    (id, trip) => id < @next_id and not @trips.has(id) and knows(network, @accounts, trip)
+    (id, trip) => id < @next_id and not @trips.has(id) and knows(network, @accounts, @depots, trip)
   )
   @declines.retain(((id, runner), decline) => {
-    knows(network, @accounts, decline.trip)
+    knows(network, @accounts, @depots, decline.trip)
       and @trips.get(id)?.runner() != runner
       and @losses.get(id)?.runner() != runner
   })
 }
 
-fn knows(network: Network, accounts: Map<Name, Account>, trip: Trip) -> Bool {
-  network.kiosks.has(trip.giver)
-    and accounts.has(trip.giver)
-    and network.kiosks.has(trip.receiver)
-    and accounts.has(trip.receiver)
+fn knows(
+  network: Network,
+  accounts: Map<Name, Account>,
+  depots: Map<Name, DepotAccount>,
+  trip: Trip,
+) -> Bool {
+  network.lists(trip.giver, trip.kind is :draw)
+    and has_account(accounts, depots, trip.giver, trip.kind is :draw)
+    and network.lists(trip.receiver, trip.kind is :deposit)
+    and has_account(accounts, depots, trip.receiver, trip.kind is :deposit)
     and if trip.runner() is some(runner) { network.runners.has(runner) } else { true }
+}
+
+fn has_account(
+  accounts: Map<Name, Account>,
+  depots: Map<Name, DepotAccount>,
+  name: Name,
+  is_depot: Bool,
+) -> Bool {
+  if is_depot { depots.has(name) } else { accounts.has(name) }
 }
 
 // Whether these are the saved books, less just the losses and declines that don't fit.
@@ -214,7 +235,7 @@ fn check_reserves(network: Network, accounts: Map<Name, Account>, open: Map<Trip
   claim succeeds == keeps_reserves(network, accounts, open)
 
   for _, trip in open {
-    if not trip.is_requested() { continue }
+    if not trip.is_requested() or trip.kind is :draw { continue }
     account = accounts.get(trip.giver) else fail Misfit.damaged
     if account.cash() - set_aside(open, trip.giver) < network.kiosk(trip.giver).reserve {
       fail Misfit.below_reserve(trip.giver)

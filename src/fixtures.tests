@@ -1,5 +1,5 @@
 // What the tests of several modules share.
-import ./network { Kiosk, Name, Network, Place, Runner }
+import ./network { Depot, Kiosk, Name, Network, Place, Runner, Shillings }
 
 pub fn minute(count: Int) -> Moment { Moment.epoch() + 1m * count }
 
@@ -24,4 +24,13 @@ pub fn town() -> Network {
       ("ben", Runner { base: at_km(2.9) }),
     ]),
   }
+}
+
+pub fn depot_at(km: F64, daily_limit: Shillings = 60_000, reach_km: F64 = 5.0) -> Depot {
+  Depot { place: at_km(km), reach_km, daily_limit }
+}
+
+// Unless it's told otherwise, the town's one depot is a bank that reaches every kiosk.
+pub fn town_with(depots: [(Name, Depot)] = [("bank", depot_at(2.0))]) -> Network {
+  Network { ..town(), depots: Map<Name, Depot>.of_pairs(depots) }
 }

@@ -27,7 +27,7 @@ pub fn Ledger.recover(edit self, id: TripId, outcome: Outcome) {
 
   trip = @losses.swap_remove(id) else panic("the loss is remembered")
   @tally.lost -= trip.amount
-  credit(edit @accounts, edit @tally, trip, outcome)
+  credit(edit @accounts, edit @depots, edit @tally, trip, outcome)
   @events.push(Event { change: outcome.change, id, trip })
 }
 

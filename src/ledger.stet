@@ -5,7 +5,7 @@ part books, depots, former, history
 import bytes { Bytes }
 import ./activity { Activity, Banking, Totals }
 import ./network { Name, Network, Shillings }
-import ./trips { Change, Confirmation, Dispute, Event, Reason, Stage, Trip, TripId }
+import ./trips { Change, Confirmation, Dispute, Event, Kind, Reason, Stage, Trip, TripId }
 
 // A kiosk gets an account with its first report.
 pub data Account {
@@ -197,8 +197,8 @@ pub table Rejection | message: LogLine {
 
 pub fn Ledger.trip(self, id: TripId) -> Trip { @trips.get(id) else panic("the trip is open") }
 
-// What's set aside in a kiosk's till. That includes a recalled trip's cash, which may be gone.
-pub fn Ledger.outgoing(self, kiosk: Name) -> Int { set_aside(@trips, kiosk) }
+// What a giver has set aside. That includes a recalled trip's cash, which may be gone.
+pub fn Ledger.outgoing(self, giver: Name) -> Int { set_aside(@trips, giver) }
 
 fn set_aside(open: Map<TripId, Trip>, kiosk: Name) -> Int {
   claim result == uncollected(open, kiosk)
@@ -292,12 +292,19 @@ fn Ledger.easiest_to_call_off(self, giver: Name) -> TripId? {
 }
 
 // Opens a trip, and asks its two owners.
-pub fn Ledger.offer(edit self, giver: Name, receiver: Name, amount: Shillings, now: Moment) {
+pub fn Ledger.offer(
+  edit self,
+  giver: Name,
+  receiver: Name,
+  amount: Shillings,
+  now: Moment,
+  kind: Kind = :transfer,
+) {
   proved require amount <= @network.carry_limit
   proved require @can_give(giver, amount)
   proved require @has_room(receiver, amount)
 
-  trip = Trip { giver, receiver, amount, since: now }
+  trip = Trip { giver, receiver, amount, since: now, kind }
   @trips[@next_id] = trip
   @events.push(Event { change: :offered, id: @next_id, trip })
   @next_id += 1
@@ -409,7 +416,12 @@ pub fn Ledger.pick_up(edit self, id: TripId, runner: Name, now: Moment) {
   if was.stage is :carrying(_) { return }
   trip = Trip { ..was, stage: :carrying(runner), since: now }
   reason = if was.stage is :recalled(_) { Reason.after_recall } else { none }
-  move_cash(edit @accounts, trip.giver, -trip.amount)
+  if trip.kind is :draw {
+    depot_account(edit @depots, trip.giver).hand_out(trip.amount, now)
+  } else {
+    move_cash(edit @accounts, trip.giver, -trip.amount)
+  }
+
   @trips[id] = trip
   @events.push(Event { change: :picked_up, id, trip, reason })
 }
@@ -435,7 +447,7 @@ pub fn Ledger.finish(edit self, id: TripId, runner: Name, outcome: Outcome, now:
 
   @pick_up(id, runner, now)  // The message that confirmed the pickup may have gone astray.
   trip = @trip(id)
-  credit(edit @accounts, edit @tally, trip, outcome)
+  credit(edit @accounts, edit @depots, edit @tally, trip, outcome)
   if outcome is :lost { @losses[id] = Trip { ..trip, since: now } }
   @trips.swap_remove(id)
   @events.push(Event { change: outcome.change, id, trip })
@@ -458,13 +470,25 @@ pub fn Ledger.mark_overdue(edit self, id: TripId, now: Moment) {
 }
 
 // Puts a trip's cash where its runner says that it went.
-fn credit(edit accounts: Map<Name, Account>, edit tally: Tally, trip: Trip, outcome: Outcome) {
+fn credit(
+  edit accounts: Map<Name, Account>,
+  edit depots: Map<Name, DepotAccount>,
+  edit tally: Tally,
+  trip: Trip,
+  outcome: Outcome,
+) {
   match outcome {
     :delivered => {
-      move_cash(edit accounts, trip.receiver, trip.amount)
+      if trip.kind is :deposit {
+        depot_account(edit depots, trip.receiver).paid_in += trip.amount
+      } else {
+        move_cash(edit accounts, trip.receiver, trip.amount)
+      }
+
       tally.deliveries += 1
       tally.delivered += trip.amount
     }
+    :returned if trip.kind is :draw => depot_account(edit depots, trip.giver).drawn -= trip.amount
     :returned => move_cash(edit accounts, trip.giver, trip.amount)
     :lost => tally.lost += trip.amount
   }

@@ -36,6 +36,14 @@ pub fn Network.kiosk(self, name: Name) -> Kiosk {
   @kiosks.get(name) else panic("a kiosk's name is checked where it comes in")
 }
 
+pub fn Network.depot(self, name: Name) -> Depot {
+  @depots.get(name) else panic("a depot's name is checked where it comes in")
+}
+
+pub fn Network.lists(self, name: Name, is_depot: Bool) -> Bool {
+  if is_depot { @depots.has(name) } else { @kiosks.has(name) }
+}
+
 const earth_radius_km = 6371.0
 
 // Kilometers from the center of the earth. The distance between two of these needs no trigonometry.

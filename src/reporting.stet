@@ -88,19 +88,19 @@ pub fn Dispatcher.summary(self, now: Moment) -> Summary {
     }
   })
 
-  Summary { totals: @ledger.tally, open, unmet, overflowing, silent, depots: @depot_statuses() }
+  Summary { totals: @ledger.tally, open, unmet, overflowing, silent, depots: @depot_statuses(now) }
 }
 
-fn Dispatcher.depot_statuses(self) -> List<DepotStatus>? {
+fn Dispatcher.depot_statuses(self, now: Moment) -> List<DepotStatus>? {
   if @ledger.network.depots.is_empty() { return none }
-  @ledger.network.depots.map((depot, listed) => {
+  @ledger.network.depots.map((depot, _) => {
     account = @ledger.depots.get(depot) else DepotAccount {}
     DepotStatus {
       depot,
       open: account.is_open,
       drawn: account.drawn,
       paid_in: account.paid_in,
-      left: listed.daily_limit,
+      left: @ledger.left(depot, now),
     }
   })
 }

@@ -1,7 +1,14 @@
-// A trip takes cash from a kiosk that has too much to one that has too little.
+// A trip takes cash from a kiosk that has too much to one that has too little. A depot can take the
+// place of either.
 import ./network { Name, Shillings }
 
 pub type TripId = Int
+
+// A trip records this, since an edit to the network may give a kiosk's name to a depot.
+pub type Kind =
+  | transfer  // between two kiosks
+  | draw      // from a depot to a kiosk
+  | deposit   // from a kiosk to a depot
 
 pub type Stage =
   | asking          // One owner or both have yet to answer.
@@ -19,6 +26,7 @@ pub data Trip {
   giver_agreed: Bool = false,
   receiver_agreed: Bool = false,
   is_cash_overdue: Bool = false,  // It has been reported overdue since its pickup.
+  kind: Kind = :transfer,
 }
 
 pub fn Trip.runner(self) -> Name? {
