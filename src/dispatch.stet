@@ -1,5 +1,5 @@
 // Decides which trips to make. It's given the messages and the time, and uses no ports.
-part pairing, reporting, review, rules
+part depot_trips, pairing, reporting, review, rules
 
 import ./activity { Banking, Totals }
 import ./forecast { Forecast }
@@ -236,7 +236,9 @@ fn Dispatcher.pause(edit self, who: Paused, now: Moment) {
 
 fn Dispatcher.is_paused(self, who: Paused) -> Bool { @paused_until.has(who) }
 
-fn Dispatcher.place_of(self, kiosk: Name) -> Place { @ledger.network.kiosk(kiosk).place }
+fn Dispatcher.place_of(self, name: Name) -> Place {
+  @ledger.network.kiosks.get(name)?.place else @ledger.network.depot(name).place
+}
 
 // Returns none for a silent kiosk, which is one with no recent report that can be trusted.
 fn Dispatcher.forecast(self, name: Name, now: Moment) -> Forecast? {

@@ -1,4 +1,5 @@
-import ./fixtures { minute, town }
+import ./fixtures { depot_at, minute, town, town_with }
+import ./messages { DepotNews }
 
 // Each of these kiosks reports its opening cash at minute 0.
 fn opening(tills: [(Name, Shillings)], take map: Network = town()) -> Dispatcher {
@@ -694,4 +695,97 @@ test "an owner who refused to give is still helped when the rush comes" {
   expect desk.news(1).last() == "2 offered c>a 45000"
   desk.hear(2, "b", 100_000, 95_000)
   expect desk.news(2) == ["3 offered c>b 50000"]
+}
+
+// The kiosks have reported, and every depot has opened.
+fn with_depots(tills: [(Name, Shillings)], take map: Network = town_with()) -> Dispatcher {
+  var desk = opening(tills, map)
+  for depot in desk.ledger.network.depots.keys() {
+    desk.receive(:open(DepotNews { depot }), minute(0))
+  }
+
+  desk
+}
+
+test "a kiosk draws only if it has no partner, though a depot could send more" {
+  var desk = with_depots([("a", 0), ("b", 91_000), ("far", 5000)])
+  expect desk.news(0) == ["1 offered b>a 41000", "2 offered bank>far 45000"]
+}
+
+test "a draw is from the depot that can send the most, then the nearest, then the first" {
+  (first, second) = each(("north", "south"), ("south", "north"))
+  map = town_with([
+    ("small", depot_at(0.0, daily_limit: 44_999)),
+    ("rich", depot_at(3.0, daily_limit: 900_000)),
+    (first, depot_at(1.0)),
+    (second, depot_at(1.0)),
+  ])
+  var desk = with_depots([("a", 5000)], map)
+  expect desk.news(0) == ["1 offered {first}>a 45000"]
+}
+
+test "a depot serves the kiosks within its own reach, whatever counts as nearby" {
+  (km, reach_km, is_reached) = each((0.0, 0.0, true), (1.0, 0.99, false), (9.0, 9.01, true))
+  var desk = with_depots([("a", 5000)], town_with([("bank", depot_at(km, reach_km: reach_km))]))
+  expect desk.news(0).has("1 offered bank>a 45000") == is_reached
+}
+
+test "draws keep to the carrying limit, and are lined up one for each runner" {
+  var desk = with_depots([("a", 0)], Network { ..town_with(), carry_limit: 4000 })
+  expect desk.news(0) == ["1 offered bank>a 4000", "2 offered bank>a 4000"]
+  expect desk.alerts(0) == [("a", :runners_busy)]
+}
+
+test "what a depot has left has to be worth a trip" {
+  (limit, is_enough) = each((50_999, false), (51_000, true))
+  var desk = with_depots([("a", 0), ("b", 9500)], town_with([("bank", depot_at(2.0, limit))]))
+  expect desk.news(0).has("2 offered bank>b 1000") == is_enough
+  expect desk.alerts(0) == if is_enough { [] } else { [("b", :depot_limit)] }
+}
+
+test "a depot's limit is the reason only if nothing else is in the way" {
+  var desk = with_depots([("a", 0), ("far", 0)], town_with([("bank", depot_at(0.0, 0))]))
+  expect desk.alerts(0) == [("a", :depot_limit), ("far", :no_partner)]
+  desk.receive(:close(DepotNews { depot: "bank" }), minute(0))
+  desk.plan(minute(0))
+  expect desk.summary(minute(0)).unmet.map(unmet => unmet.reason) == [:no_partner, :no_partner]
+}
+
+test "a clerk who refuses or doesn't answer gives to nobody, but one who is refused helps another" {
+  var desk = with_depots([("a", 0)])
+  expect desk.news(0) == ["1 offered bank>a 50000"]
+  desk.receive(:accept(OwnerReply { trip: 1, kiosk: "a" }), minute(0))
+  refuser = each("a", "bank", "")
+  if refuser != "" {
+    desk.receive(:refuse(OwnerReply { trip: 1, kiosk: refuser }), minute(4))
+  }
+
+  desk.hear(5, "b", 5000)
+  expect desk.news(5)[1..] == if refuser == "a" { ["2 offered bank>b 45000"] } else { [] }
+  if refuser == "a" {
+    desk.receive(:refuse(OwnerReply { trip: 2, kiosk: "b" }), minute(6))
+  }
+
+  desk.hear(35, "a", 0)
+  expect desk.news(35).any(line => line.ends_with("offered bank>a 50000"))
+}
+
+test "a draw is called off if its kiosk recovers or goes silent" {
+  var desk = with_depots([("a", 5000)])
+  desk.plan(minute(0))
+  desk.both_accept(0, 1)
+  expect desk.news(30).last() == "1 assigned bank>a 45000 ben"
+  is_silent = each(true, false)
+  if not is_silent { desk.hear(31, "a", 40_000) }
+  reason = if is_silent { "kiosk_silent" } else { "no_longer_needed" }
+  expect desk.news(31) == ["1 recalled bank>a 45000 ben {reason}"]
+}
+
+test "the runner who is nearest to the depot is sent, and sets out from it after a return" {
+  var desk = with_depots([("a", 5000)])
+  desk.plan(minute(0))
+  desk.both_accept(0, 1)
+  expect desk.news(0).last() == "1 assigned bank>a 45000 ben"
+  desk.receive(:returned(RunnerReply { trip: 1, runner: "ben" }), minute(1))
+  expect desk.last_stops.get("ben") == depot_at(2.0).place
 }

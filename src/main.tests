@@ -40,8 +40,8 @@ fn decline(trip: Int, runner: Str) -> Text {
   json.encode(Message.decline(RunnerReply { trip, runner })) + "\n"
 }
 
-fn says(runner: Str, word: Str) -> Text {
-  "\{\"type\":\"{word}\",\"trip\":1,\"runner\":\"{runner}\"}\n"
+fn says(runner: Str, word: Str, trip: Int = 1) -> Text {
+  "\{\"type\":\"{word}\",\"trip\":{trip},\"runner\":\"{runner}\"}\n"
 }
 
 // Each line is dealt with before the next is sent.
@@ -659,5 +659,95 @@ test "a depot can't have a kiosk's name" with scenarios {
       exit_code: 2,
       stderr: "cash-runner: \"ngara\" is the name of both a kiosk and a depot\n",
     }
+  })
+}
+
+fn accepts(trip: Int, owners: [Str]) -> Text {
+  owners.map(kiosk => json.encode(Message.accept(OwnerReply { trip, kiosk })) + "\n").join("")
+}
+
+test "draws stop at a depot's limit, which comes back 24 hours after the pickups" with scenarios {
+  ending = `"totals":{"deliveries":1,"delivered":38000,"lost":0},"open":[],"unmet":[{"kiosk":`
+    + `"ngara","cash":6000,"short_by":4000,"minutes_left":0,"reason":"depot_limit"}]`
+  with_network(with_equity, () => {
+    _ = replay(depot_news("open", "kcb") + dry_morning())
+    ran = replay(
+      depot_news("open")
+        + accepts(1, ["equity", "kibera"])
+        + says("otieno", "picked_up")
+        + accepts(2, ["equity", "ngara"])
+        + says("wanjiru", "picked_up", 2)
+        + says("otieno", "delivered")
+        + says("wanjiru", "returned", 2)
+    )
+    expect ran.exit_code == 0 and ran.stderr == ""
+    expect story(ran.stdout) == [
+      "1 offered equity>kibera 38000",
+      "2 offered equity>ngara 22000",
+      "1 agreed equity>kibera 38000",
+      "1 assigned equity>kibera 38000 otieno",
+      "1 picked_up equity>kibera 38000 otieno",
+      "2 agreed equity>ngara 22000",
+      "2 assigned equity>ngara 22000 wanjiru",
+      "2 picked_up equity>ngara 22000 wanjiru",
+      "1 delivered equity>kibera 38000 otieno",
+      "2 returned equity>ngara 22000 wanjiru",
+    ]
+    power_loss()
+    further = replay("").stdout
+    expect story(further) == []
+    for output in [ran.stdout, further] {
+      expect output.contains(ending)
+      expect has_equity(output, is_open: true, drawn: 38_000, paid_in: 0, left: 0)
+    }
+
+    wait(24h - 1m)
+    expect has_equity(replay("").stdout, is_open: true, drawn: 38_000, paid_in: 0, left: 0)
+    wait(1m)
+    expect has_equity(replay("").stdout, is_open: true, drawn: 38_000, paid_in: 0, left: 60_000)
+  })
+}
+
+test "a kiosk that has a partner doesn't draw" with scenarios {
+  with_network(with_equity, () => {
+    ran = replay(
+      tills([("gikomba", 150_000), ("ngara", 6000), ("kibera", 2000)]) + depot_news("open")
+    )
+    expect story(ran.stdout) == ["1 offered equity>kibera 38000", "2 offered gikomba>ngara 34000"]
+    expect has_equity(ran.stdout, is_open: true, drawn: 0, paid_in: 0, left: 22_000)
+  })
+}
+
+test "a depot that refuses is paused, and a smaller one is asked" with scenarios {
+  posta = `60000 }, "posta": { "place": { "lat": -1.275, "lon": 36.827 }, "reach_km": 1, `
+    + `"daily_limit": 20000 }`
+  with_network(with_equity.replace("60000 }", posta), () => {
+    ran = replay(
+      depot_news("open")
+        + depot_news("open", "posta")
+        + report("ngara", 6000, 0)
+        + refusal(1, "equity")
+        + report("kibera", 2000, 0)
+    )
+    expect story(ran.stdout) == [
+      "1 offered equity>ngara 34000",
+      "1 canceled equity>ngara 34000 refused",
+      "2 offered posta>ngara 20000",
+      "kibera short no_partner",
+    ]
+    expect ran.stdout.ends_with(
+      `"depots":[{"depot":"equity","open":true,"drawn":0,"paid_in":0,"left":60000},`
+        + `{"depot":"posta","open":true,"drawn":0,"paid_in":0,"left":0}]}`
+        + "\n"
+    )
+  })
+}
+
+test "two feeds that race for a depot's limit share it" with scenarios {
+  with_network(with_equity, () => {
+    _ = replay(depot_news("open"))
+    for kiosk in ["ngara", "kibera"] { write_file(kiosk, report(kiosk, 2000, 0)) }
+    ran = run_command("{usual} {each("ngara kibera", "kibera ngara")}")
+    expect story(ran.stdout).map(line => line.last_bytes(5).to_int()) == [38_000, 22_000]
   })
 }

@@ -23,6 +23,7 @@ pub data TripNotice {
 // Why no runner is bringing a short kiosk enough cash.
 pub type Obstacle =
   | no_partner
+  | depot_limit
   | too_small
   | owner_silent
   | awaiting_owners

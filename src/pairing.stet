@@ -4,7 +4,7 @@ part of dispatch
 // A kiosk with cash to spare. Every short kiosk may measure its distance to every one of these.
 data Giver { name: Name, point: Point }
 
-// A giver that could send cash to a short one.
+// A kiosk or a depot that could send cash to a short kiosk.
 data Partner { name: Name, amount: Int, km: F64 }
 
 type Relief = offered | covered | blocked(Obstacle)
@@ -22,16 +22,23 @@ fn Dispatcher.pair_kiosks(edit self, now: Moment) {
   }
 
   short.sort_by(((_, outlook)) => (outlook.lasts() else forever, -outlook.shortfall()))
+  depots = @open_depots()
   @obstacles.clear()
   for (name, _) in short {
     var relief = Relief.offered
-    while relief is :offered { relief = @relieve(name, givers, now) }
+    while relief is :offered { relief = @relieve(name, givers, depots, now) }
     if relief is :blocked(obstacle) { @obstacles[name] = obstacle }
   }
 }
 
 // Makes one more offer to a kiosk, if it's still short.
-fn Dispatcher.relieve(edit self, receiver: Name, givers: [Giver], now: Moment) -> Relief {
+fn Dispatcher.relieve(
+  edit self,
+  receiver: Name,
+  givers: [Giver],
+  depots: [OpenDepot],
+  now: Moment,
+) -> Relief {
   // Nothing is offered if the cash that's on its way covers the shortage.
   claim if (old self).forecast(receiver, now) is some(before) and not before.is_short() {
     identical(self, old self)
@@ -42,7 +49,9 @@ fn Dispatcher.relieve(edit self, receiver: Name, givers: [Giver], now: Moment) -
   if @is_paused(:kiosk(receiver)) { return :blocked(:owner_silent) }
   if outlook.wanted() < @ledger.network.min_trip { return :blocked(:too_small) }
   if @has_full_queue() { return :blocked(:runners_busy) }
-  partner = @best_partner(receiver, outlook.wanted(), givers, now) else return :blocked(:no_partner)
+  partner = @best_partner(receiver, outlook.wanted(), givers, now)
+    else return @offer_draw(receiver, outlook.wanted(), depots, now)
+
   @ledger.offer(partner.name, receiver, partner.amount, now)
   :offered
 }

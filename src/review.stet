@@ -38,9 +38,11 @@ fn Dispatcher.time_out(edit self, id: TripId, now: Moment) {
 // Returns the reason that a trip no longer makes sense, if there is one.
 fn Dispatcher.change_in_demand(self, id: TripId, now: Moment) -> Reason? {
   trip = @ledger.trip(id)
-  giver = @forecast(trip.giver, now) else return :kiosk_silent
   receiver = @forecast(trip.receiver, now) else return :kiosk_silent
-  if giver.is_short() { return :giver_needs_cash }
+  if trip.kind is not :draw {
+    giver = @forecast(trip.giver, now) else return :kiosk_silent
+    if giver.is_short() { return :giver_needs_cash }
+  }
 
   // Later offers were made on top of this one, so they're no reason to drop it.
   var without = copy receiver
