@@ -46,7 +46,13 @@ pub fn Ledger.open_depot(edit self, depot: Name) {
   @depots.get_or_insert(depot, DepotAccount {}).is_open = true
 }
 
-pub fn Ledger.close_depot(edit self, depot: Name) {
+// Calls off the depot's trips that haven't been picked up, the newest first.
+pub fn Ledger.close_depot(edit self, depot: Name, now: Moment) {
   if not @network.depots.has(depot) { fail Rejection.unknown_depot }
+  for id in reverse @trips.keys().sorted() {
+    trip = @trip(id)
+    if trip.depot() == depot and trip.is_requested() { @call_off(id, :depot_closed, now) }
+  }
+
   if edit @depots.get(depot) is some(account) { account.is_open = false }
 }

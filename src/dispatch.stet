@@ -160,7 +160,7 @@ pub fn Dispatcher.receive(edit self, message: Message, now: Moment) {
     :returned(reply) => @finish(reply, :returned, now)
     :lost(reply) => @finish(reply, :lost, now)
     :open(news) => @ledger.open_depot(news.depot)
-    :close(news) => @ledger.close_depot(news.depot)
+    :close(news) => @ledger.close_depot(news.depot, now)
   }
 }
 

@@ -789,3 +789,24 @@ test "the runner who is nearest to the depot is sent, and sets out from it after
   desk.receive(:returned(RunnerReply { trip: 1, runner: "ben" }), minute(1))
   expect desk.last_stops.get("ben") == depot_at(2.0).place
 }
+
+test "closing a depot calls off just its own trips, the newest first, even if it opens again" {
+  map = town_with([("bank", depot_at(0.0, 200_000)), ("post", depot_at(6.0, reach_km: 1.0))])
+  var desk = with_depots([("a", 5000), ("b", 5000), ("c", 5000), ("far", 5000)], map)
+  desk.plan(minute(0))
+  for id in [1, 2] { desk.both_accept(0, id) }
+  desk.plan(minute(0))
+  desk.both_accept(0, 3)
+  expect desk.news(0).has("4 offered post>far 45000")
+  desk.receive(:refuse(OwnerReply { trip: 1, kiosk: "a" }), minute(1))
+  for _ in 0..each(1, 2) { desk.receive(:close(DepotNews { depot: "bank" }), minute(1)) }
+  is_reopened = each(true, false)
+  if is_reopened { desk.receive(:open(DepotNews { depot: "bank" }), minute(1)) }
+  news = desk.news(1)
+  expect news[..3] == [
+    "1 recalled bank>a 45000 ann refused",
+    "3 canceled bank>c 45000 depot_closed",
+    "2 recalled bank>b 45000 ben depot_closed",
+  ]
+  expect news[3..] == if is_reopened { ["5 offered bank>b 45000"] } else { [] }
+}

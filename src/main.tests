@@ -751,3 +751,64 @@ test "two feeds that race for a depot's limit share it" with scenarios {
     expect story(ran.stdout).map(line => line.last_bytes(5).to_int()) == [38_000, 22_000]
   })
 }
+
+// Otieno has picked up 38,000 from Equity for Kibera, and Wanjiru has been sent for Ngara's 22,000.
+fn two_draws() -> Text {
+  tills([("ngara", 6000), ("kibera", 2000)])
+    + depot_news("open")
+    + accepts(1, ["equity", "kibera"])
+    + accepts(2, ["equity", "ngara"])
+    + says("otieno", "picked_up")
+}
+
+test "closing recalls a draw that hasn't been picked up, which still counts" with scenarios {
+  with_network(with_equity, () => {
+    ran = replay(two_draws() + depot_news("close") + says("otieno", "lost"))
+    expect ran.exit_code == 0 and ran.stderr == ""
+    expect story(ran.stdout)[6..] == [
+      "1 picked_up equity>kibera 38000 otieno",
+      "2 recalled equity>ngara 22000 wanjiru depot_closed",
+      "1 lost equity>kibera 38000 otieno",
+      "kibera short no_partner",
+      "ngara short no_partner",
+    ]
+    expect ran.stdout.contains(`"totals":{"deliveries":0,"delivered":0,"lost":38000}`)
+    expect has_equity(ran.stdout, is_open: false, drawn: 38_000, paid_in: 0, left: 0)
+  })
+}
+
+test "a closed depot's cash can be picked up late, or disputed, and found" with scenarios {
+  is_declined = each(true, false)
+  with_network(with_equity, () => {
+    _ = replay(two_draws() + depot_news("close") + says("otieno", "lost"))
+    if is_declined { _ = replay(decline(2, "wanjiru")) }
+    power_loss()
+    ran = replay(says("wanjiru", "picked_up", 2) + says("otieno", "returned").repeat(2))
+    expect ran.stdout.contains(`"totals":{"deliveries":0,"delivered":0,"lost":0}`)
+    found = "1 returned equity>kibera 38000 otieno"
+    if is_declined {
+      expect story(ran.stdout) == [found, "2 disputed equity>ngara picked_up"]
+      expect has_equity(ran.stdout, is_open: false, drawn: 0, paid_in: 0, left: 22_000)
+    } else {
+      expect story(ran.stdout) == ["2 picked_up equity>ngara 22000 wanjiru after_recall", found]
+      expect has_equity(ran.stdout, is_open: false, drawn: 22_000, paid_in: 0, left: 0)
+    }
+  })
+}
+
+test "a depot can be dropped once its trips are over, and comes back as it was" with scenarios {
+  with_network(with_equity, () => {
+    write_file("edited.json", nairobi)
+    edited = usual.replace("nairobi", "edited")
+    _ = replay(two_draws())
+    expect run_command(edited) == scenarios.CommandResult {
+      exit_code: 2,
+      stderr: "cash-runner: \"equity\" has an open trip, so has to stay in the network\n",
+    }
+
+    _ = replay(says("otieno", "delivered") + says("wanjiru", "delivered", 2))
+    without = run_command(edited)
+    expect without.exit_code == 0 and not without.stdout.contains("depots")
+    expect has_equity(replay("").stdout, is_open: true, drawn: 60_000, paid_in: 0, left: 0)
+  })
+}

@@ -39,6 +39,14 @@ pub fn Trip.runner(self) -> Name? {
 // Whether the giver is still being asked for this cash.
 pub fn Trip.is_requested(self) -> Bool { @stage is :asking | :waiting | :assigned(_) }
 
+pub fn Trip.depot(self) -> Name? {
+  match @kind {
+    :transfer => none
+    :draw => @giver
+    :deposit => @receiver
+  }
+}
+
 // Why a trip was called off, or that its cash was picked up all the same.
 pub type Reason =
   | refused
@@ -48,6 +56,7 @@ pub type Reason =
   | giver_needs_cash
   | no_longer_needed
   | kiosk_silent
+  | depot_closed
   | after_recall
 
 pub type Change =
