@@ -34,3 +34,40 @@ fn Dispatcher.offer_draw(
   @ledger.offer(best.name, receiver, best.amount, now, :draw)
   :offered
 }
+
+// The next deposit that a kiosk could be offered.
+data Deposit { giver: Name, depot: Name, amount: Int, excess: Int }
+
+// Deposits only use runners that no other trip is lined up for. The fullest kiosk goes first.
+fn Dispatcher.offer_deposits(edit self, now: Moment) {
+  depots = @open_depots()
+  if depots.is_empty() { return }
+  idle = @ledger.network.runners.count((runner, _) => @is_available(runner))
+    - @ledger.trips.count((_, trip) => trip.runner() is none)
+  if idle <= 0 { return }
+  var deposits = @ledger.network.kiosks.filter_map((name, _) => @next_deposit(name, depots, now))
+  for _ in 0..idle {
+    at = deposits.find_max_by(deposit => deposit.excess) else return
+    deposit = deposits[at]
+    @ledger.offer(deposit.giver, deposit.depot, deposit.amount, now, :deposit)
+    match @next_deposit(deposit.giver, depots, now) {
+      some(next) => deposits[at] = next
+      none => _ = deposits.remove(at)
+    }
+  }
+}
+
+fn Dispatcher.next_deposit(self, giver: Name, depots: [OpenDepot], now: Moment) -> Deposit? {
+  outlook = try @forecast(giver, now)
+  amount = min(outlook.to_deposit(), @ledger.network.carry_limit)
+  if amount < @ledger.network.min_trip { return none }
+  if @is_paused(:kiosk(giver)) or @is_paused(:giver(giver)) { return none }
+  origin = outlook.kiosk.place.point()
+  nearest = try depots
+    .filter(
+      depot => depot.point.km_to(origin) <= depot.reach_km
+        and not @is_paused(:pair(giver, depot.name))
+    )
+    .min_by(depot => depot.point.km_to(origin))
+  Deposit { giver, depot: nearest.name, amount, excess: outlook.excess() }
+}

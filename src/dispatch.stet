@@ -189,6 +189,7 @@ pub fn Dispatcher.plan(edit self, now: Moment) {
   @review_trips(now)
   @assign_runners(now)
   @pair_kiosks(now)
+  @offer_deposits(now)
 }
 
 fn Dispatcher.record(edit self, report: Report, now: Moment) {

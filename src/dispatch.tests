@@ -810,3 +810,102 @@ test "closing a depot calls off just its own trips, the newest first, even if it
   ]
   expect news[3..] == if is_reopened { ["5 offered bank>b 45000"] } else { [] }
 }
+
+test "the kiosk that's furthest above its ceiling deposits first, counted afresh each time" {
+  (cash, second) = each((149_999, "b"), (150_000, "a"))
+  var desk = with_depots([("b", 200_000), ("a", cash)])
+  expect desk.news(0) == ["1 offered b>bank 50000", "2 offered {second}>bank 50000"]
+}
+
+test "a deposit goes to the nearest depot that can be asked, whatever its limit" {
+  map = town_with([
+    ("distant", depot_at(3.0)),
+    ("local", depot_at(0.5, reach_km: 0.4)),
+    ("first", depot_at(1.0, daily_limit: 0)),
+    ("second", depot_at(1.0)),
+  ])
+  var desk = with_depots([("a", 95_000)], map)
+  expect desk.news(0) == ["1 offered a>first 45000"]
+  desk.receive(:refuse(OwnerReply { trip: 1, kiosk: "first" }), minute(0))
+  expect desk.news(0).last() == "2 offered a>second 45000"
+  desk.receive(:accept(OwnerReply { trip: 2, kiosk: "a" }), minute(0))
+  expect desk.news(5) == ["2 canceled a>second 45000 no_answer", "3 offered a>distant 45000"]
+  desk.receive(:close(DepotNews { depot: "distant" }), minute(5))
+  expect desk.news(5) == ["3 canceled a>distant 45000 depot_closed"]
+}
+
+test "a kiosk that can't be offered a deposit doesn't hold up the next" {
+  var desk = with_depots([("a", 95_000)], town_with([("bank", depot_at(0.0))]))
+  desk.plan(minute(0))
+  desk.receive(:accept(OwnerReply { trip: 1, kiosk: "bank" }), minute(0))
+  if each(true, false) {
+    desk.receive(:refuse(OwnerReply { trip: 1, kiosk: "a" }), minute(0))
+  }
+
+  desk.hear(5, "far", 200_000)
+  desk.hear(5, "b", 91_000)
+  expect desk.news(5)[2..] == ["2 offered b>bank 41000"]
+}
+
+test "a deposit has to be worth a trip" {
+  (cash, offers) = each((94_999, 0), (95_000, 1))
+  var desk = with_depots([("a", cash)], Network { ..town_with(), min_trip: 45_000 })
+  expect desk.news(0).size == offers
+}
+
+test "a depot that refuses a draw still takes a deposit, and the other way round" {
+  (cash, other_cash, next) =
+    each((5000, 95_000, "2 offered far>bank 45000"), (95_000, 5000, "2 offered bank>far 45000"))
+  var desk = with_depots([("a", cash)])
+  desk.plan(minute(0))
+  desk.receive(:refuse(OwnerReply { trip: 1, kiosk: "bank" }), minute(0))
+  desk.hear(0, "far", other_cash)
+  expect desk.news(0)[2..] == [next]
+}
+
+test "a deposit is called off if it would leave its kiosk low or short, or the kiosk is silent" {
+  (at, banked, paid_out, reason) = each(
+    (30, 20_000, 0, ""),
+    (30, 20_001, 0, "no_longer_needed"),
+    (20, 0, 5000, ""),
+    (20, 0, 5001, "no_longer_needed"),
+    (20, 0, 10_001, "giver_needs_cash"),
+    (30, 40_000, 0, "no_longer_needed"),
+    (61, 0, 0, "kiosk_silent"),
+  )
+  var desk = with_depots([("a", 100_000)])
+  desk.timing.pickup_within = 2h
+  desk.plan(minute(0))
+  desk.both_accept(0, 1)
+  expect desk.news(0).last() == "1 assigned a>bank 50000 ann"
+  desk.receive(
+    :report(Report { kiosk: "a", taken_in: 100_000, paid_out, banked }),
+    minute(min(at, 30)),
+  )
+  expect desk.news(at) == if reason == "" { [] } else { ["1 recalled a>bank 50000 ann {reason}"] }
+}
+
+test "a recalled deposit holds its kiosk's cash, as any trip does, until its runner answers" {
+  var desk = with_depots([("a", 100_000)])
+  desk.plan(minute(0))
+  desk.both_accept(0, 1)
+  expect desk.news(0).last() == "1 assigned a>bank 50000 ann"
+  report = Report { kiosk: "a", taken_in: 100_000, paid_out: 0, banked: 40_001 }
+  desk.receive(:report(report), minute(1))
+  expect desk.news(1) == ["1 recalled a>bank 50000 ann giver_needs_cash", "2 offered bank>a 30001"]
+  desk.receive(:decline(RunnerReply { trip: 1, runner: "ann" }), minute(2))
+  expect desk.news(2) == ["1 canceled a>bank 50000 ann", "2 canceled bank>a 30001 no_longer_needed"]
+}
+
+test "a deposit is offered only for a runner who is free, unpaused and not spoken for" {
+  var desk = with_depots([("a", 400_000), ("far", 5000)])
+  expect desk.news(0) == ["1 offered bank>far 45000", "2 offered a>bank 50000"]
+  desk.both_accept(0, 1)
+  expect desk.news(0) == ["1 agreed bank>far 45000", "1 assigned bank>far 45000 ben"]
+  desk.both_accept(0, 2)
+  expect desk.news(0) == ["2 agreed a>bank 50000", "2 assigned a>bank 50000 ann"]
+  desk.receive(:decline(RunnerReply { trip: 2, runner: "ann" }), minute(0))
+  desk.receive(:delivered(RunnerReply { trip: 1, runner: "ben" }), minute(0))
+  expect desk.news(29).last() == "2 assigned a>bank 50000 ben"
+  expect desk.news(30) == ["3 offered a>bank 50000"]
+}

@@ -4,8 +4,8 @@ import ./network { Kiosk }
 pub data Forecast {
   kiosk: Kiosk,
   cash: Int,      // in the till at the last report, after the runners' confirmed visits
-  outgoing: Int,  // promised to other kiosks, and not yet picked up
-  incoming: Int,  // on its way from other kiosks
+  outgoing: Int,  // promised to others, and not yet picked up
+  incoming: Int,  // on its way from others
   pace: Int,      // shillings an hour
   age: Duration,  // of the last report
   horizon: Duration,
@@ -78,6 +78,20 @@ pub fn Forecast.spare(self) -> Int {
   if not @is_overflowing() { return 0 }
   max(min(@expected() - @middle(), @cash - @outgoing - @cushion()), 0)
 }
+
+// A deposit rests on this, and so never on cash that has yet to come from customers or runners.
+fn Forecast.low_point(self) -> Int { @cash - @outgoing + min(@drift(), 0) }
+
+// How far the kiosk stays above its ceiling, even at its low point, or 0.
+pub fn Forecast.excess(self) -> Int { max(@low_point() - @kiosk.ceiling, 0) }
+
+// How much more the kiosk should pay into a depot.
+pub fn Forecast.to_deposit(self) -> Int {
+  if @excess() > 0 { @low_point() - @middle() } else { 0 }
+}
+
+// Whether the deposits that have already been arranged are still worth making.
+pub fn Forecast.has_use_for_deposits(self) -> Bool { @low_point() >= @cushion() }
 
 // How long the kiosk can last before it passes its reserve or its ceiling, or none if it's steady.
 // A short kiosk lasts until its reserve, even if it's above its ceiling for now.

@@ -70,3 +70,10 @@ test "a kiosk spares only what's in the till and not yet promised" {
   expect forecast(35_000, pace: 100_000).spare() == 5000
   expect forecast(5000, incoming: 200_000).spare() == 0
 }
+
+test "a kiosk deposits only if it stays above its ceiling without the cash that's expected" {
+  expect forecast(90_000, pace: 50_000, incoming: 50_000).to_deposit() == 0
+  expect forecast(90_001, pace: 50_000, incoming: 50_000).to_deposit() == 40_001
+  expect forecast(120_000, pace: -10_000, outgoing: 20_000).to_deposit() == 0
+  expect forecast(120_001, pace: -10_000, outgoing: 20_000).to_deposit() == 40_001
+}

@@ -812,3 +812,33 @@ test "a depot can be dropped once its trips are over, and comes back as it was" 
     expect has_equity(replay("").stdout, is_open: true, drawn: 60_000, paid_in: 0, left: 0)
   })
 }
+
+test "kiosks that stay above their ceilings pay into a depot, the fullest first" with scenarios {
+  with_network(with_equity, () => {
+    ran = replay(
+      tills([("gikomba", 200_000), ("ngara", 115_000), ("kibera", 70_000)])
+        + depot_news("open")
+        + accepts(1, ["gikomba", "equity"])
+        + says("otieno", "picked_up")
+        + `{"type":"report","kiosk":"ngara","taken_in":115000,"paid_out":0,"banked":50000}`
+        + "\n"
+        + says("otieno", "delivered")
+    )
+    expect ran.exit_code == 0 and ran.stderr == ""
+    expect story(ran.stdout) == [
+      "1 offered gikomba>equity 50000",
+      "2 offered ngara>equity 50000",
+      "1 agreed gikomba>equity 50000",
+      "1 assigned gikomba>equity 50000 otieno",
+      "1 picked_up gikomba>equity 50000 otieno",
+      "1 delivered gikomba>equity 50000 otieno",
+      "2 canceled ngara>equity 50000 no_longer_needed",
+      "3 offered gikomba>equity 50000",
+    ]
+    expect ran.stdout.contains(`"totals":{"deliveries":1,"delivered":50000,"lost":0}`)
+    power_loss()
+    for output in [ran.stdout, replay("").stdout] {
+      expect has_equity(output, is_open: true, drawn: 0, paid_in: 50_000, left: 60_000)
+    }
+  })
+}

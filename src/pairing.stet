@@ -109,9 +109,10 @@ fn Dispatcher.nearest_free_runner(self, pickup: Place) -> Name? {
     @ledger.network.runners.has(runner) and @ledger.is_free(runner)
   }
 
-  free = @ledger.network.runners.entry_list().filter(runner => {
-    @ledger.is_free(runner.key) and not @is_paused(:runner(runner.key))
-  })
-
+  free = @ledger.network.runners.entry_list().filter(runner => @is_available(runner.key))
   free.min_by(runner => (@last_stops.get(runner.key) else runner.value.base).km_to(pickup))?.key
+}
+
+fn Dispatcher.is_available(self, runner: Name) -> Bool {
+  @ledger.is_free(runner) and not @is_paused(:runner(runner))
 }

@@ -38,8 +38,14 @@ fn Dispatcher.time_out(edit self, id: TripId, now: Moment) {
 // Returns the reason that a trip no longer makes sense, if there is one.
 fn Dispatcher.change_in_demand(self, id: TripId, now: Moment) -> Reason? {
   trip = @ledger.trip(id)
+  if trip.kind is :deposit {
+    giver = @forecast(trip.giver, now) else return :kiosk_silent
+    if giver.is_short() { return :giver_needs_cash }
+    return if giver.has_use_for_deposits() { none } else { :no_longer_needed }
+  }
+
   receiver = @forecast(trip.receiver, now) else return :kiosk_silent
-  if trip.kind is not :draw {
+  if trip.kind is :transfer {
     giver = @forecast(trip.giver, now) else return :kiosk_silent
     if giver.is_short() { return :giver_needs_cash }
   }
