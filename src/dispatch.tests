@@ -909,3 +909,22 @@ test "a deposit is offered only for a runner who is free, unpaused and not spoke
   expect desk.news(29).last() == "2 assigned a>bank 50000 ben"
   expect desk.news(30) == ["3 offered a>bank 50000"]
 }
+
+test "deposits that are lined up don't stop an offer to a short kiosk, or take its runner" {
+  var desk = with_depots([("a", 400_000)])
+  expect desk.news(0) == ["1 offered a>bank 50000", "2 offered a>bank 50000"]
+  desk.hear(0, "b", 5000)
+  desk.hear(0, "far", 5000)
+  expect desk.news(0) == ["3 offered a>b 45000", "4 offered bank>far 45000"]
+  desk.both_accept(0, 1)
+  desk.both_accept(0, 2)
+  desk.both_accept(0, 3)
+
+  // Trip 4 hasn't been agreed, so no runner is kept for it.
+  expect desk.news(0)[3..] == ["3 assigned a>b 45000 ann", "1 assigned a>bank 50000 ben"]
+  desk.both_accept(0, 4)
+  desk.receive(:delivered(RunnerReply { trip: 3, runner: "ann" }), minute(9))
+  expect desk.news(9).last() == "4 assigned bank>far 45000 ann"
+  desk.receive(:delivered(RunnerReply { trip: 1, runner: "ben" }), minute(9))
+  expect desk.news(9).last() == "2 assigned a>bank 50000 ben"
+}

@@ -842,3 +842,35 @@ test "kiosks that stay above their ceilings pay into a depot, the fullest first"
     }
   })
 }
+
+test "the only runner takes a later draw before an older deposit" with scenarios {
+  wanjiru = ",\n" + `    "wanjiru": { "base": { "lat": -1.2676, "lon": 36.8108 } }`
+  with_network(with_equity.replace(wanjiru, ""), () => {
+    ran = replay(
+      report("gikomba", 130_000, 0)
+        + depot_news("open")
+        + accepts(1, ["gikomba"])
+        + report("kibera", 2000, 0)
+        + accepts(2, ["equity", "kibera"])
+        + says("otieno", "picked_up", 2)
+        + accepts(1, ["equity"])
+        + report("ngara", 6000, 0)
+        + accepts(3, ["equity", "ngara"])
+        + says("otieno", "delivered", 2)
+    )
+    expect ran.exit_code == 0 and ran.stderr == ""
+    expect story(ran.stdout) == [
+      "1 offered gikomba>equity 50000",
+      "2 offered equity>kibera 38000",
+      "2 agreed equity>kibera 38000",
+      "2 assigned equity>kibera 38000 otieno",
+      "2 picked_up equity>kibera 38000 otieno",
+      "1 agreed gikomba>equity 50000",
+      "3 offered equity>ngara 22000",
+      "3 agreed equity>ngara 22000",
+      "2 delivered equity>kibera 38000 otieno",
+      "3 assigned equity>ngara 22000 otieno",
+    ]
+    expect ran.stdout.contains(`"open":[{"trip":1,"stage":"waiting",`)
+  })
+}

@@ -57,9 +57,10 @@ fn Dispatcher.relieve(
 }
 
 // One trip lined up for each runner keeps them all busy. More would have owners agree to trips that
-// nobody comes for.
+// nobody comes for. Deposits don't count, since they give way.
 fn Dispatcher.has_full_queue(self) -> Bool {
-  @ledger.trips.count((_, trip) => trip.runner() is none) >= @ledger.network.runners.size
+  @ledger.trips.count((_, trip) => trip.runner() is none and trip.kind is not :deposit)
+    >= @ledger.network.runners.size
 }
 
 spec fn Dispatcher.is_safe_to_ask(self, partner: Partner, wanted: Int) -> Bool {
@@ -94,14 +95,17 @@ fn Dispatcher.best_partner(
   partners.min_by(partner => (-partner.amount, partner.km))
 }
 
-// The oldest agreed trip gets the free runner who is nearest to its cash.
+// The oldest agreed trip gets the free runner who is nearest to its cash, but deposits come last.
 fn Dispatcher.assign_runners(edit self, now: Moment) {
-  for id in @ledger.trips.keys().sorted() {
-    trip = @ledger.trip(id)
-    if trip.stage is not :waiting { continue }
-    runner = @nearest_free_runner(@place_of(trip.giver)) else return
+  while @next_in_line() is some(id) {
+    runner = @nearest_free_runner(@place_of(@ledger.trip(id).giver)) else return
     @ledger.assign(id, runner, now)
   }
+}
+
+fn Dispatcher.next_in_line(self) -> TripId? {
+  waiting = @ledger.trips.entry_list().filter(entry => entry.value.stage is :waiting)
+  waiting.min_by(entry => (entry.value.kind is :deposit, entry.key))?.key
 }
 
 fn Dispatcher.nearest_free_runner(self, pickup: Place) -> Name? {
