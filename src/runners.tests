@@ -2,14 +2,15 @@
 // only who has been sent or recalled, says what each word should do.
 import json
 import ./dispatch { Dispatcher }
-import ./fixtures { minute, town }
+import ./fixtures { depot_at, minute, town }
 import ./ledger { Tally }
-import ./messages { Message, OwnerReply, Report, RunnerReply }
+import ./messages { DepotNews, Message, OwnerReply, Report, RunnerReply }
 import ./network { Name, Network }
 import ./notices { Notice }
 import ./timing { Timing }
+import ./trips { Kind }
 
-// Every trip takes this much from b to a.
+// Every trip takes this much from b to a. For draws b is a depot, and for deposits a is.
 const amount = 2000
 
 const week = 24h * 7
@@ -118,8 +119,14 @@ fn Model.shortage(self) -> (Int, Bool)? {
 
 // The kiosks report that they've had no customers, and agree to every offer.
 fn carry_on(edit desk: Dispatcher, now: Moment) -> List<Notice> {
-  desk.receive(:report(Report { kiosk: "a", taken_in: 0, paid_out: 0 }), now)
-  desk.receive(:report(Report { kiosk: "b", taken_in: 200_000, paid_out: 0 }), now)
+  for (kiosk, taken_in) in [("a", 0), ("b", 200_000)] {
+    if desk.ledger.network.depots.has(kiosk) {
+      desk.receive(:open(DepotNews { depot: kiosk }), now)
+    } else {
+      desk.receive(:report(Report { kiosk, taken_in, paid_out: 0 }), now)
+    }
+  }
+
   desk.plan(now)
   for trip in desk.ledger.trips.keys() {
     for kiosk in ["a", "b"] { desk.receive(:accept(OwnerReply { trip, kiosk }), now) }
@@ -143,8 +150,17 @@ type Speaker = ann | ben
 // After a wait, a runner speaks of one of the last few trips that had a runner.
 data Step { wait: Wait, speaker: Speaker, word: Word, trips_ago: Few, is_restarted: Bool }
 
-fn play(steps: [Step]) {
-  var desk = Dispatcher.new(Network { ..town(), carry_limit: amount }, Timing {})
+fn network_for(kind: Kind) -> Network {
+  var map = Network { ..town(), carry_limit: amount }
+  if kind is :transfer { return map }
+  (depot, km) = if kind is :draw { ("b", 0.5) } else { ("a", 0.0) }
+  map.kiosks.swap_remove(depot)
+  map.depots[depot] = depot_at(km, daily_limit: 200_000)
+  map
+}
+
+fn play(steps: [Step], kind: Kind) {
+  var desk = Dispatcher.new(network_for(kind), Timing {})
   var model = Model {}, now = minute(0)
   _ = model.read(carry_on(edit desk, now))
   for step in steps {
@@ -156,12 +172,19 @@ fn play(steps: [Step]) {
     desk.receive(json.decode_strict<Message>(line), now) catch _ {}
     expected = model.hear(reply, step.word, now)
     expect model.read(carry_on(edit desk, now)) == expected
-    expect desk.ledger.accounts.get("a")?.cash() == model.a
-    expect desk.ledger.accounts.get("b")?.cash() == model.b
     summary = desk.summary(now)
+    if kind is not :deposit { expect desk.ledger.accounts.get("a")?.cash() == model.a }
+    if kind is not :draw { expect desk.ledger.accounts.get("b")?.cash() == model.b }
+    expect summary.depots?.first().map(depot => (depot.drawn, depot.paid_in)) == match kind {
+      :transfer => none
+      :draw => (200_000 - model.b, 0)
+      :deposit => (0, model.a)
+    }
+
     expect summary.totals == model.totals
     unmet = summary.unmet.first_where(shortage => shortage.kiosk == "a")
-    expect unmet.map(it => (it.short_by, it.reason.name == "runner_overdue")) == model.shortage()
+    expect unmet.map(it => (it.short_by, it.reason.name == "runner_overdue"))
+      == if kind is :deposit { none } else { model.shortage() }
 
     // Nobody's word has taken a trip from the runner who has it.
     held = model.errands.keys()
@@ -174,7 +197,7 @@ fn play(steps: [Step]) {
 }
 
 test "whatever runners say, and whenever, each shilling is counted once" (steps: List<Step>) {
-  play(steps)
+  play(steps, each(Kind.all))
 }
 
 test "a runner's second and third words on a trip do what they should, to the millisecond" {
@@ -185,7 +208,10 @@ test "a runner's second and third words on a trip do what they should, to the mi
     (Wait.nearly_a_week, Wait.instant),
   )
   step = Step { wait: :no_time, speaker: :ann, word: first, trips_ago: 3, is_restarted: true }
-  play([step, Step { ..step, wait, word: second }, Step { ..step, wait: later, word: third }])
+  play(
+    [step, Step { ..step, wait, word: second }, Step { ..step, wait: later, word: third }],
+    each(Kind.all),
+  )
 }
 
 test "a decline is forgotten if its runner gets the trip again, and a second one starts afresh" {
@@ -194,5 +220,8 @@ test "a decline is forgotten if its runner gets the trip again, and a second one
   again = Step { ..step, word: each(Word.all) }
 
   // Ann is sent again when her pause ends.
-  play([step, pickup, Step { ..pickup, wait: :pause }, again, pickup, Step { ..step, word: :lost }])
+  play(
+    [step, pickup, Step { ..pickup, wait: :pause }, again, pickup, Step { ..step, word: :lost }],
+    each(Kind.all),
+  )
 }

@@ -3,8 +3,8 @@
 // ledger.
 import random
 import ./dispatch { Dispatcher }
-import ./fixtures { at_km, kiosk_at, minute }
-import ./messages { Message, OwnerReply, Report, RunnerReply }
+import ./fixtures { at_km, depot_at, kiosk_at, minute }
+import ./messages { DepotNews, Message, OwnerReply, Report, RunnerReply }
 import ./network { Name, Network, Runner, Shillings }
 import ./notices { TripNotice }
 import ./timing { Timing }
@@ -12,6 +12,9 @@ import ./timing { Timing }
 const reserve = 10_000
 const ceiling = 90_000
 const carry_limit = 50_000
+
+// On an ordinary day the kiosks have opposite needs. On the others, they all need the same thing.
+type Day = ordinary | payday | market_day
 
 data Till { cash: Int = 50_000, taken_in: Shillings = 50_000, paid_out: Shillings = 0 }
 
@@ -26,9 +29,17 @@ data Town {
   errands: Map<Int, Errand> = Map(),
   clock: Int = 0,
   turned_away: Int = 0,
+  minutes_overflowing: Int = 0,
+  day: Day = :ordinary,
+  vault: Int = 0,  // what the bank has gained
 }
 
-fn Town.new(seed: Int, runner_count: Size) -> Town {
+fn Town.new(
+  seed: Int,
+  runner_count: Size,
+  day: Day = :ordinary,
+  bank_limit: Shillings? = none,
+) -> Town {
   var map = Network { carry_limit, kiosks: Map(), runners: Map() }, tills = Map<Name, Till>()
   for index in 0..10 {
     map.kiosks["kiosk{index}"] = kiosk_at(F64(index) / 2.0)
@@ -36,21 +47,25 @@ fn Town.new(seed: Int, runner_count: Size) -> Town {
   }
 
   for index in 0..runner_count { map.runners["runner{index}"] = Runner { base: at_km(2.0) } }
+  if bank_limit is some(limit) { map.depots["bank"] = depot_at(2.2, limit) }
   Town {
     desk: Dispatcher.new(map, Timing {}),
     tills,
     customers: random.new(seed),
     people: random.new(seed + 1),
+    day,
   }
 }
 
 fn Town.run_day(edit self) {
   while @clock < 600 {
+    if @desk.ledger.network.depots.has("bank") { @keep_bank_hours() }
     @trade()
     @listen()
     for id in @errands.keys() { @act_on(id) }
     @listen()
     for name, till in @tills { expect @desk.ledger.accounts.get(name)?.cash() == till.cash }
+    @minutes_overflowing += @tills.count((_, till) => till.cash > ceiling)
     if @clock % 7 == 0 { @desk = @desk.restarted() }
     @clock += 1
   }
@@ -58,11 +73,24 @@ fn Town.run_day(edit self) {
 
 fn Town.tell(edit self, message: Message) { @desk.receive(message, minute(@clock)) }
 
-// Every other kiosk mostly pays out, and at midday they all change over.
+// The bank shuts for lunch.
+fn Town.keep_bank_hours(edit self) {
+  news = DepotNews { depot: "bank" }
+  @tell(if 300 <= @clock < 320 { :close(news) } else { :open(news) })
+  bank = @desk.summary(minute(@clock)).depots?.first() else panic("the town has a bank")
+  expect bank.paid_in - bank.drawn == @vault
+}
+
+// On an ordinary day, every other kiosk mostly pays out, and at midday they all change over.
 fn Town.trade(edit self) {
   for index, kiosk in @tills.keys() {
     edit till = @tills.get(kiosk) else panic("it's one of the keys")
-    is_draining = (index % 2 == 0) == (@clock < 300)
+    is_draining = match @day {
+      :ordinary => (index % 2 == 0) == (@clock < 300)
+      :payday => true
+      :market_day => false
+    }
+
     amount = @customers.below(2000)
     if @customers.below(100) >= (if is_draining { 70 } else { 30 }) {
       till.cash += amount
@@ -88,6 +116,7 @@ fn Town.listen(edit self) {
 
   for _, errand in @errands {
     giver = errand.notice.giver
+    if giver == "bank" { continue }
     asked = @total(
       other => other.giver == giver and other.event is :offered | :agreed | :assigned | :declined
     )
@@ -109,7 +138,7 @@ fn Town.hear(edit self, notice: TripNotice) {
 
   agreed = @errands.get(notice.trip)?.agreed else Set()
   @errands[notice.trip] = Errand { notice, heard_at: @clock, agreed }
-  if notice.event is :offered {
+  if notice.event is :offered and notice.receiver != "bank" {
     coming = @total(other => other.receiver == notice.receiver and other.event is not :recalled)
     expect @cash(notice.receiver) + coming <= ceiling
   }
@@ -154,7 +183,12 @@ fn Town.answer(edit self, offer: TripNotice) {
 }
 
 fn Town.hand_over(edit self, kiosk: Name, amount: Int, confirmation: Message) {
-  @tills.get_or_insert(kiosk, Till {}).cash += amount
+  if kiosk == "bank" {
+    @vault += amount
+  } else {
+    @tills.get_or_insert(kiosk, Till {}).cash += amount
+  }
+
   @tell(confirmation)
 }
 
@@ -175,4 +209,26 @@ test "three runners serve nine in ten of the customers who would be turned away"
   alone.run_day()
   helped.run_day()
   expect helped.turned_away * 10 < alone.turned_away
+}
+
+test "the rules hold all day with a bank, whose limit runs out on payday" {
+  var town = Town.new(each(0..2), each(1, 8), each(Day.all), bank_limit: 500_000)
+  town.run_day()
+  expect town.vault >= -500_000
+}
+
+test "on payday, a bank serves nine in ten of the customers who would be turned away" {
+  seed = each(0..2)
+  var alone = Town.new(seed, 5, :payday), helped = Town.new(seed, 5, :payday, bank_limit: 5_000_000)
+  alone.run_day()
+  helped.run_day()
+  expect helped.turned_away * 10 < alone.turned_away
+}
+
+test "on market day, a bank saves kiosks two thirds of the time that they would overflow" {
+  seed = each(0..2)
+  var alone = Town.new(seed, 5, :market_day), helped = Town.new(seed, 5, :market_day, bank_limit: 0)
+  alone.run_day()
+  helped.run_day()
+  expect helped.minutes_overflowing * 3 < alone.minutes_overflowing
 }
