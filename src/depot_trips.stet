@@ -2,12 +2,20 @@
 part of dispatch
 
 // A depot that's open, and whose clerk hasn't lately left an offer unanswered.
-data OpenDepot { name: Name, point: Point, reach_km: F64 }
+data OpenDepot {
+  name: Name,
+  point: Point,
+  reach_km: F64,
+  is_spent: Bool,  // This saves adding up its draws again for every short kiosk.
+}
 
-fn Dispatcher.open_depots(self) -> List<OpenDepot> {
+fn OpenDepot.reaches(self, kiosk: Point) -> Bool { @point.km_to(kiosk) <= @reach_km }
+
+fn Dispatcher.open_depots(self, now: Moment) -> List<OpenDepot> {
   @ledger.network.depots.filter_map((name, depot) => {
     if not @ledger.is_open(name) or @is_paused(:kiosk(name)) { return none }
-    OpenDepot { name, point: depot.place.point(), reach_km: depot.reach_km }
+    is_spent = @ledger.left(name, now) < @ledger.network.min_trip
+    OpenDepot { name, point: depot.place.point(), reach_km: depot.reach_km, is_spent }
   })
 }
 
@@ -22,17 +30,26 @@ fn Dispatcher.offer_draw(
   destination = @place_of(receiver).point()
   var sources = List<Partner>()
   for depot in depots {
-    km = depot.point.km_to(destination)
-    if km > depot.reach_km { continue }
-    if @is_paused(:giver(depot.name)) or @is_paused(:pair(depot.name, receiver)) { continue }
+    if depot.is_spent or not @may_draw(depot, receiver, destination) { continue }
     amount = min(min(@ledger.left(depot.name, now), wanted), @ledger.network.carry_limit)
-    sources.push(Partner { name: depot.name, amount, km })
+    if amount < @ledger.network.min_trip { continue }
+    sources.push(Partner { name: depot.name, amount, km: depot.point.km_to(destination) })
   }
 
-  best = sources.min_by(source => (-source.amount, source.km)) else return :blocked(:no_partner)
-  if best.amount < @ledger.network.min_trip { return :blocked(:depot_limit) }
+  best = sources.min_by(source => (-source.amount, source.km)) else {
+    has_depot = depots.any(depot => @may_draw(depot, receiver, destination))
+    return :blocked(if has_depot { :depot_limit } else { :no_partner })
+  }
+
   @ledger.offer(best.name, receiver, best.amount, now, :draw)
   :offered
+}
+
+// Whether a depot can be asked to send cash to a kiosk, apart from its limit.
+fn Dispatcher.may_draw(self, depot: OpenDepot, receiver: Name, destination: Point) -> Bool {
+  depot.reaches(destination)
+    and not @is_paused(:giver(depot.name))
+    and not @is_paused(:pair(depot.name, receiver))
 }
 
 // The next deposit that a kiosk could be offered.
@@ -40,7 +57,7 @@ data Deposit { giver: Name, depot: Name, amount: Int, excess: Int }
 
 // Deposits only use runners that no other trip is lined up for. The fullest kiosk goes first.
 fn Dispatcher.offer_deposits(edit self, now: Moment) {
-  depots = @open_depots()
+  depots = @open_depots(now)
   if depots.is_empty() { return }
   idle = @ledger.network.runners.count((runner, _) => @is_available(runner))
     - @ledger.trips.count((_, trip) => trip.runner() is none)
@@ -64,10 +81,7 @@ fn Dispatcher.next_deposit(self, giver: Name, depots: [OpenDepot], now: Moment) 
   if @is_paused(:kiosk(giver)) or @is_paused(:giver(giver)) { return none }
   origin = outlook.kiosk.place.point()
   nearest = try depots
-    .filter(
-      depot => depot.point.km_to(origin) <= depot.reach_km
-        and not @is_paused(:pair(giver, depot.name))
-    )
+    .filter(depot => depot.reaches(origin) and not @is_paused(:pair(giver, depot.name)))
     .min_by(depot => depot.point.km_to(origin))
   Deposit { giver, depot: nearest.name, amount, excess: outlook.excess() }
 }

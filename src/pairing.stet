@@ -22,7 +22,7 @@ fn Dispatcher.pair_kiosks(edit self, now: Moment) {
   }
 
   short.sort_by(((_, outlook)) => (outlook.lasts() else forever, -outlook.shortfall()))
-  depots = @open_depots()
+  depots = @open_depots(now)
   @obstacles.clear()
   for (name, _) in short {
     var relief = Relief.offered

@@ -45,3 +45,28 @@ ran = subprocess.run(
     capture_output=True, check=True, text=True, timeout=30,
 )
 assert len(json.loads(ran.stdout.splitlines()[-1])["unmet"]) == KIOSKS // 2
+
+# The short kiosks use up the limits of 200 depots, and the runners who are left over take deposits.
+DEPOTS, RUNNERS = 200, 300
+with open("network.json") as file:
+    network = json.load(file)
+network["runners"] = {f"r{n}": {"base": {"lat": 0, "lon": 36}} for n in range(RUNNERS)}
+network["depots"] = {
+    f"d{n}": {"place": {"lat": n / 2000, "lon": 36.5}, "reach_km": 100, "daily_limit": 50000}
+    for n in range(DEPOTS)
+}
+with open("network.json", "w") as file:
+    json.dump(network, file)
+with open("feed") as feed, open("payday", "w") as file:
+    for n in range(DEPOTS):
+        print(json.dumps({"type": "open", "depot": f"d{n}"}), file=file)
+    file.writelines(feed)
+
+ran = subprocess.run(
+    [os.environ["PROGRAM"], "--network", "network.json", "--state", "payday_books", "payday"],
+    capture_output=True, check=True, timeout=120,
+)
+summary = json.loads(ran.stdout.splitlines()[-1])
+assert [depot["left"] for depot in summary["depots"]] == [0] * DEPOTS
+assert [trip["giver"][0] for trip in summary["open"]] == ["d"] * DEPOTS + ["k"] * (RUNNERS - DEPOTS)
+assert sum(kiosk["reason"] == "depot_limit" for kiosk in summary["unmet"]) == KIOSKS // 2 - DEPOTS
