@@ -46,6 +46,7 @@ pub Misfit is Shown {
 pub fn Ledger.books(self) -> Books {
   // Nothing is left out, and a restart in the same network won't refuse them.
   claim identical(result.accounts, @accounts) and identical(result.trips, @trips)
+  claim identical(result.depots, @depots)
   claim identical(result.losses, @losses) and identical(result.declines, @declines)
   claim result.tally == @tally and result.next_id == @next_id
   claim result.fit(@network) and result.has_nothing_to_forget(@network)
@@ -87,20 +88,11 @@ pub fn Ledger.restore(take network: Network, take books: Books) -> Ledger {
 fn check_books(network: Network, books: Books) {
   claim succeeds == books.fit(network)
 
-  for name, _ in network.depots {
-    if network.kiosks.has(name) { fail Misfit.shared_name(name) }
-  }
-
+  check_names(network)
   Books { accounts, depots, trips: open, tally, next_id, .. } = books
   for id, trip in open {
-    for (name, is_depot) in [
-      (trip.giver, trip.kind is :draw),
-      (trip.receiver, trip.kind is :deposit),
-    ] {
-      if not network.lists(name, is_depot) { fail Misfit.unknown_name(name) }
-      if not has_account(accounts, depots, name, is_depot) { fail Misfit.damaged }
-    }
-
+    check_end(network, books, trip.giver, trip.kind is :draw)
+    check_end(network, books, trip.receiver, trip.kind is :deposit)
     if trip.runner() is some(name) and not network.runners.has(name) {
       fail Misfit.unknown_name(name)
     }
@@ -177,11 +169,11 @@ pub spec fn Books.has_nothing_to_forget(self, network: Network) -> Bool {
 }
 
 spec fn Books.keeps_loss(self, network: Network, id: TripId, trip: Trip) -> Bool {
-  is_known(trip, network, @accounts) and is_closed(id, @trips, @next_id)
+  is_known(trip, network, @accounts, @depots) and is_closed(id, @trips, @next_id)
 }
 
 spec fn Books.keeps_decline(self, network: Network, key: (TripId, Name), decline: Decline) -> Bool {
-  is_known(decline.trip, network, @accounts) and has_no_part(key.1, key.0, @trips, @losses)
+  is_known(decline.trip, network, @accounts, @depots) and has_no_part(key.1, key.0, @trips, @losses)
 }
 
 spec fn is_closed(id: TripId, open: Map<TripId, Trip>, next_id: TripId) -> Bool {
@@ -199,12 +191,17 @@ spec fn has_no_part(
 
 // Whether the books keep the ledger's rules in this network.
 pub spec fn Books.fit(self, network: Network) -> Bool {
-  @accounts.values().sum(account => account.moved) + carried(@trips) + @tally.lost == 0
+  has_distinct_names(network)
+    and @accounts.values().sum(account => account.moved)
+        + net_paid_in(@depots)
+        + carried(@trips)
+        + @tally.lost
+      == 0
     and (every runner: Name { load(@trips, runner) <= network.carry_limit })
     and keeps_reserves(network, @accounts, @trips)
     and every id, trip in @trips {
       id < @next_id
-        and is_known(trip, network, @accounts)
+        and is_known(trip, network, @accounts, @depots)
         and trip.amount <= network.carry_limit
         and (trip.stage is :asking or (trip.giver_agreed and trip.receiver_agreed))
     }
@@ -217,18 +214,51 @@ spec fn keeps_reserves(
 ) -> Bool {
   every _, trip in open {
     trip.stage is :recalled(_) | :carrying(_)
+      or trip.kind is :draw
       or (network.kiosks.get(trip.giver) is some(kiosk)
         and accounts.get(trip.giver) is some(account)
         and in_till(account) - uncollected(open, trip.giver) >= kiosk.reserve)
   }
 }
 
-spec fn is_known(trip: Trip, network: Network, accounts: Map<Name, Account>) -> Bool {
-  network.kiosks.has(trip.giver)
-    and accounts.has(trip.giver)
-    and network.kiosks.has(trip.receiver)
-    and accounts.has(trip.receiver)
+spec fn has_distinct_names(network: Network) -> Bool {
+  every name, _ in network.depots { not network.kiosks.has(name) }
+}
+
+spec fn is_known(
+  trip: Trip,
+  network: Network,
+  accounts: Map<Name, Account>,
+  depots: Map<Name, DepotAccount>,
+) -> Bool {
+  is_listed(source(trip), network, accounts, depots)
+    and is_listed(destination(trip), network, accounts, depots)
     and if trip.runner() is some(runner) { network.runners.has(runner) } else { true }
+}
+
+spec fn is_listed(
+  till: Till,
+  network: Network,
+  accounts: Map<Name, Account>,
+  depots: Map<Name, DepotAccount>,
+) -> Bool {
+  match till {
+    :kiosk(name) => network.kiosks.has(name) and accounts.has(name)
+    :draws(name) | :deposits(name) => network.depots.has(name) and depots.has(name)
+  }
+}
+
+fn check_names(network: Network) {
+  claim succeeds == has_distinct_names(network)
+
+  for name, _ in network.depots {
+    if network.kiosks.has(name) { fail Misfit.shared_name(name) }
+  }
+}
+
+fn check_end(network: Network, books: Books, name: Name, is_depot: Bool) {
+  if not network.lists(name, is_depot) { fail Misfit.unknown_name(name) }
+  if not has_account(books.accounts, books.depots, name, is_depot) { fail Misfit.damaged }
 }
 
 fn check_reserves(network: Network, accounts: Map<Name, Account>, open: Map<TripId, Trip>) {

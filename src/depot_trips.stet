@@ -11,7 +11,13 @@ data OpenDepot {
 
 fn OpenDepot.reaches(self, kiosk: Point) -> Bool { @point.km_to(kiosk) <= @reach_km }
 
+spec fn Dispatcher.are_open(self, depots: [OpenDepot]) -> Bool {
+  every depot in depots { @ledger.is_open_depot(depot.name) }
+}
+
 fn Dispatcher.open_depots(self, now: Moment) -> List<OpenDepot> {
+  claim @are_open(result)
+
   @ledger.network.depots.filter_map((name, depot) => {
     if not @ledger.is_open(name) or @is_paused(:kiosk(name)) { return none }
     is_spent = @ledger.left(name, now) < @ledger.network.min_trip
@@ -27,9 +33,16 @@ fn Dispatcher.offer_draw(
   depots: [OpenDepot],
   now: Moment,
 ) -> Relief {
+  proved require @are_open(depots) and @ledger.has_room(receiver, wanted)
+
   destination = @place_of(receiver).point()
   var sources = List<Partner>()
   for depot in depots {
+    invariant every source in sources {
+      0 < source.amount <= min(wanted, @ledger.network.carry_limit)
+        and @ledger.can_draw(source.name, source.amount, now)
+    }
+
     if depot.is_spent or not @may_draw(depot, receiver, destination) { continue }
     amount = min(min(@ledger.left(depot.name, now), wanted), @ledger.network.carry_limit)
     if amount < @ledger.network.min_trip { continue }
@@ -59,22 +72,25 @@ data Deposit { giver: Name, depot: Name, amount: Int, excess: Int }
 fn Dispatcher.offer_deposits(edit self, now: Moment) {
   depots = @open_depots(now)
   if depots.is_empty() { return }
-  idle = @ledger.network.runners.count((runner, _) => @is_available(runner))
+  var idle = @ledger.network.runners.count((runner, _) => @is_available(runner))
     - @ledger.trips.count((_, trip) => trip.runner() is none)
   if idle <= 0 { return }
-  var deposits = @ledger.network.kiosks.filter_map((name, _) => @next_deposit(name, depots, now))
-  for _ in 0..idle {
-    at = deposits.find_max_by(deposit => deposit.excess) else return
-    deposit = deposits[at]
-    @ledger.offer(deposit.giver, deposit.depot, deposit.amount, now, :deposit)
-    match @next_deposit(deposit.giver, depots, now) {
-      some(next) => deposits[at] = next
-      none => _ = deposits.remove(at)
+  var fullest = @ledger.network.kiosks.filter_map((name, _) => @next_deposit(name, depots, now))
+  while idle > 0 and fullest.find_max_by(entry => entry.excess) is some(at) {
+    deposit = @next_deposit(fullest[at].giver, depots, now) else {
+      fullest.remove(at)
+      continue
     }
+
+    @ledger.offer(deposit.giver, deposit.depot, deposit.amount, now, :deposit)
+    fullest[at].excess -= deposit.amount
+    idle -= 1
   }
 }
 
 fn Dispatcher.next_deposit(self, giver: Name, depots: [OpenDepot], now: Moment) -> Deposit? {
+  claim if @are_open(depots) and result is some(deposit) { @ledger.is_open_depot(deposit.depot) }
+
   outlook = try @forecast(giver, now)
   amount = min(outlook.to_deposit(), @ledger.network.carry_limit)
   if amount < @ledger.network.min_trip { return none }

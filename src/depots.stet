@@ -27,6 +27,9 @@ fn depot_account(depots: Map<Name, DepotAccount>, name: Name) -> edit DepotAccou
 // What's left of a depot's daily limit. A draw counts from its offer until it's canceled, or until
 // 24 hours after its pickup. They can add up to more than a limit that has since been lowered.
 pub fn Ledger.left(self, depot: Name, now: Moment) -> Int {
+  claim @network.depots.get(depot) is some(listed)
+    and result == max(listed.daily_limit - @used(depot, now), 0)
+
   var used = @outgoing(depot)
   if @depots.get(depot) is some(account) {
     used += account.pickups.sum(pickup => if pickup.is_counted(now) {
@@ -55,4 +58,29 @@ pub fn Ledger.close_depot(edit self, depot: Name, now: Moment) {
   }
 
   if edit @depots.get(depot) is some(account) { account.is_open = false }
+}
+
+spec fn net_paid_in(depots: Map<Name, DepotAccount>) -> Int {
+  depots.values().sum(account => account.paid_in - account.drawn)
+}
+
+pub spec fn Ledger.is_open_depot(self, name: Name) -> Bool {
+  @network.depots.has(name) and @depots.get(name) is some(account) and account.is_open
+}
+
+// Whether a depot is open, and stays within its limit if it's asked for this much more.
+pub spec fn Ledger.can_draw(self, name: Name, amount: Int, now: Moment) -> Bool {
+  @is_open_depot(name)
+    and @network.depots.get(name) is some(depot)
+    and @used(name, now) + amount <= depot.daily_limit
+}
+
+// What a depot has promised, or has handed out in the last 24 hours.
+pub spec fn Ledger.used(self, depot: Name, now: Moment) -> Int {
+  uncollected(@trips, depot) + handed_out(@depots, depot, now)
+}
+
+pub spec fn handed_out(depots: Map<Name, DepotAccount>, depot: Name, now: Moment) -> Int {
+  account = depots.get(depot) else return 0
+  account.pickups.sum(pickup => if now - pickup.at < 24h { pickup.amount } else { 0 })
 }

@@ -3,7 +3,7 @@ part depot_trips, pairing, reporting, review, rules
 
 import ./activity { Banking, Totals }
 import ./forecast { Forecast }
-import ./ledger { Books, DepotAccount, Ledger }
+import ./ledger { Books, DepotAccount, Ledger, Till }
 import ./messages { Message, OwnerReply, Report, RunnerReply }
 import ./network { Name, Network, Place, Point, Shillings }
 import ./notices {
@@ -109,9 +109,9 @@ pub fn Dispatcher.receive(edit self, message: Message, now: Moment) {
   claim if confirmed_trip(old @ledger, message) is some(trip) {
     succeeds
       and @ledger.tally.lost - old @ledger.tally.lost == amount_if(message is :lost(_), trip)
-      and every kiosk: Name {
-        @ledger.moved(kiosk) - (old @ledger).moved(kiosk)
-          == gain(kiosk, trip, message) - pickup(kiosk, trip)
+      and every till: Till {
+        @ledger.moved(till) - (old @ledger).moved(till)
+          == gain(till, trip, message) - pickup(till, trip)
       }
   }
 
@@ -122,8 +122,8 @@ pub fn Dispatcher.receive(edit self, message: Message, now: Moment) {
       and message.confirmation() is some((reply, _))
       and not @ledger.losses.has(reply.trip)
       and identical(@ledger.trips, old @ledger.trips)
-      and every kiosk: Name {
-        @ledger.moved(kiosk) - (old @ledger).moved(kiosk) == gain(kiosk, trip, message)
+      and every till: Till {
+        @ledger.moved(till) - (old @ledger).moved(till) == gain(till, trip, message)
       }
   }
 
@@ -131,7 +131,7 @@ pub fn Dispatcher.receive(edit self, message: Message, now: Moment) {
   claim if confirmed_trip(old @ledger, message) is none
       and found_trip(old @ledger, message, now) is none {
     @ledger.tally == old @ledger.tally
-      and every kiosk: Name { @ledger.moved(kiosk) == (old @ledger).moved(kiosk) }
+      and every till: Till { @ledger.moved(till) == (old @ledger).moved(till) }
   }
 
   // A word on the cash within seven days of its runner's decline is disputed, once for each kind,
@@ -176,13 +176,20 @@ pub fn Dispatcher.is_early(self, message: Message) -> Bool {
 
 // Acts on the messages so far, and on the time that has passed.
 pub fn Dispatcher.plan(edit self, now: Moment) {
-  // Every offer is for a shortage that's left after the cash on its way, earlier offers included.
-  claim before Ledger.offer(books, _, receiver, amount, _) {
-    still_needs(books, receiver, amount, now, old @timing.horizon)
+  // Every offer to a kiosk is for a shortage that's left after the cash on its way, earlier offers
+  // included. Every deposit is of an excess that's left after its kiosk's other pickups.
+  claim before Ledger.offer(books, giver, receiver, amount, at, kind) {
+    at == now
+      and if kind is :deposit {
+        still_overflows(books, giver, amount, now, old @timing.horizon)
+      } else {
+        still_needs(books, receiver, amount, now, old @timing.horizon)
+      }
   }
 
   // Planning moves no cash.
   claim identical(@ledger.accounts, old @ledger.accounts) and @ledger.tally == old @ledger.tally
+  claim identical(@ledger.depots, old @ledger.depots)
 
   @paused_until.retain((_, until) => now < until)
   @ledger.forget_old_words(now)

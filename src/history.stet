@@ -5,18 +5,24 @@ part of ledger
 pub spec fn tells(events: [Event], from: Books, to: Books) -> Bool {
   is_in_order(from.trips, from.losses, events)
     and (every id: TripId { heard(from.trips, events, id) == standing(to.trips, id) })
-    and every kiosk: Name {
-      heard_moved(from.accounts, events, kiosk) == (to.accounts.get(kiosk)?.moved else 0)
+    and every till: Till {
+      heard_moved(from, events, till) == moved_in(to.accounts, to.depots, till)
     }
 }
 
 // A trip as its notices describe it. They don't say which owner answered first.
-spec data Standing { giver: Name, receiver: Name, amount: Int, stage: Stage }
+spec data Standing { giver: Name, receiver: Name, amount: Int, kind: Kind, stage: Stage }
 
 spec fn standing(open: Map<TripId, Trip>, id: TripId) -> Standing? { standing_of(try open.get(id)) }
 
 spec fn standing_of(trip: Trip) -> Standing {
-  Standing { giver: trip.giver, receiver: trip.receiver, amount: trip.amount, stage: trip.stage }
+  Standing {
+    giver: trip.giver,
+    receiver: trip.receiver,
+    amount: trip.amount,
+    kind: trip.kind,
+    stage: trip.stage,
+  }
 }
 
 // Where the events leave a trip, or none if it isn't open.
@@ -38,7 +44,13 @@ spec fn standing_after(earlier: Standing?, event: Event) -> Standing? {
     :delivered | :returned | :lost | :canceled => return none
   }
 
-  Standing { giver: trip.giver, receiver: trip.receiver, amount: trip.amount, stage }
+  Standing {
+    giver: trip.giver,
+    receiver: trip.receiver,
+    amount: trip.amount,
+    kind: trip.kind,
+    stage,
+  }
 }
 
 // The trip as it was when it was lost, if that's the last that has been heard of it.
@@ -77,14 +89,15 @@ spec fn can_follow(earlier: Standing?, event: Event) -> Bool {
     and trip.giver == was.giver
     and trip.receiver == was.receiver
     and trip.amount == was.amount
+    and trip.kind == was.kind
 }
 
-// What the events say that runners have brought to a kiosk, less what they've taken.
-spec fn heard_moved(start: Map<Name, Account>, events: [Event], kiosk: Name) -> Int {
-  (start.get(kiosk)?.moved else 0) + events.sum(event => match event.change {
-    :picked_up if event.trip.giver == kiosk => -event.trip.amount
-    :delivered if event.trip.receiver == kiosk => event.trip.amount
-    :returned if event.trip.giver == kiosk => event.trip.amount
+// What the events say that runners have brought to a till, less what they've taken.
+spec fn heard_moved(start: Books, events: [Event], till: Till) -> Int {
+  moved_in(start.accounts, start.depots, till) + events.sum(event => match event.change {
+    :picked_up if source(event.trip) == till => -event.trip.amount
+    :delivered if destination(event.trip) == till => event.trip.amount
+    :returned if source(event.trip) == till => event.trip.amount
     else => 0
   })
 }

@@ -42,30 +42,39 @@ pub type Ledger {
 }
   // A kiosk that's being asked for cash keeps its reserve, even if all of its pickups happen.
   claim every _, trip in @trips {
-    trip.stage is :recalled(_) | :carrying(_) or @can_give(trip.giver, 0)
+    trip.stage is :recalled(_) | :carrying(_) or trip.kind is :draw or @can_give(trip.giver, 0)
   }
+  // No name is both a kiosk's and a depot's, so a trip's kind says truly which of its ends is
+  // which.
+  claim has_distinct_names(@network)
   // No trip is over the carrying limit, and nor is all that one runner has been assigned.
   claim every _, trip in @trips { trip.amount <= @network.carry_limit }
   claim every runner: Name { load(@trips, runner) <= @network.carry_limit }
   // Everyone in an open trip is known, or a restart would refuse the books.
-  claim every _, trip in @trips { is_known(trip, @network, @accounts) }
+  claim every _, trip in @trips { is_known(trip, @network, @accounts, @depots) }
   // Nor would it forget a loss or a decline.
   claim every id, trip in @losses {
-    is_known(trip, @network, @accounts) and is_closed(id, @trips, @next_id)
+    is_known(trip, @network, @accounts, @depots) and is_closed(id, @trips, @next_id)
   }
   claim every key, decline in @declines {
-    is_known(decline.trip, @network, @accounts) and has_no_part(key.1, key.0, @trips, @losses)
+    is_known(decline.trip, @network, @accounts, @depots)
+      and has_no_part(key.1, key.0, @trips, @losses)
   }
   // The reserves and the limit stay as the operator gave them.
   claim every method { identical(@network, old @network) }
-  // What has left the kiosks, and not reached one, is with a runner or was reported lost.
-  claim @accounts.values().sum(account => account.moved) + carried(@trips) + @tally.lost == 0
+  // What has left the kiosks and depots, and not reached one, is with a runner or was reported
+  // lost.
+  claim @accounts.values().sum(account => account.moved)
+      + net_paid_in(@depots)
+      + carried(@trips)
+      + @tally.lost
+    == 0
   // Only a report changes what a kiosk has reported, and only a runner's word moves cash.
   claim every method except [report] {
     every kiosk: Name { @reported(kiosk) == (old self).reported(kiosk) }
   }
   claim every method except [pick_up, finish, recover] {
-    @tally == old @tally and every kiosk: Name { @moved(kiosk) == (old self).moved(kiosk) }
+    @tally == old @tally and every till: Till { @moved(till) == (old self).moved(till) }
   }
   // Cash that has been picked up stays with its runner until they say where it went.
   claim every method except [finish] {
@@ -84,24 +93,27 @@ pub type Ledger {
         and trip.receiver_agreed == ((old @trips).get(id)?.receiver_agreed else false)
     }
   }
-  // Nothing but `offer` opens a trip, and a trip's kiosks and amount never change.
+  // Nothing but `offer` opens a trip, and a trip's ends and amount never change.
   claim every method except [offer] {
     every id, _ in @trips { (old @trips).has(id) }
   }
   claim every method {
     every id, trip in @trips {
       if (old @trips).get(id) is some(was) {
-        trip.giver == was.giver and trip.receiver == was.receiver and trip.amount == was.amount
+        trip.giver == was.giver
+          and trip.receiver == was.receiver
+          and trip.amount == was.amount
+          and trip.kind == was.kind
       }
     }
   }
-  // Each change to a trip or to a kiosk's cash since then has its event, and each event is true.
+  // Each change to a trip or to anyone's cash since then has its event, and each event is true.
   claim is_in_order(@told.trips, @told.losses, @events)
   claim every id: TripId { heard(@told.trips, @events, id) == standing(@trips, id) }
   claim every id, _ in @losses {
     heard_lost(@told.losses, @events, id) == standing(@losses, id)
   }
-  claim every kiosk: Name { heard_moved(@told.accounts, @events, kiosk) == @moved(kiosk) }
+  claim every till: Till { heard_moved(@told, @events, till) == @moved(till) }
   claim every method except [take_events] { identical(@told, old @told) }
   // A loss is remembered until its cash turns up or it's too old, and a dispute until it's taken.
   claim every method except [recover, forget_old_words] {
@@ -141,12 +153,32 @@ pub spec fn Ledger.reported(self, name: Name) -> Int {
   reported_by(account)
 }
 
-pub spec fn Ledger.moved(self, name: Name) -> Int { @accounts.get(name)?.moved else 0 }
+// Where runners take cash from, or bring it to. A depot's draws are kept apart from its deposits.
+pub type Till = kiosk(Name) | draws(depot: Name) | deposits(depot: Name)
 
-// What a kiosk has yet to hand over for one trip.
-spec fn Ledger.owed(self, id: TripId, name: Name) -> Int {
+pub spec fn source(trip: Trip) -> Till {
+  if trip.kind is :draw { :draws(trip.giver) } else { :kiosk(trip.giver) }
+}
+
+pub spec fn destination(trip: Trip) -> Till {
+  if trip.kind is :deposit { :deposits(trip.receiver) } else { :kiosk(trip.receiver) }
+}
+
+// What runners have brought to a till, less what they've taken.
+pub spec fn Ledger.moved(self, till: Till) -> Int { moved_in(@accounts, @depots, till) }
+
+spec fn moved_in(accounts: Map<Name, Account>, depots: Map<Name, DepotAccount>, till: Till) -> Int {
+  match till {
+    :kiosk(name) => accounts.get(name)?.moved else 0
+    :draws(name) => -(depots.get(name)?.drawn else 0)
+    :deposits(name) => depots.get(name)?.paid_in else 0
+  }
+}
+
+// What a till has yet to hand over for one trip.
+spec fn Ledger.owed(self, id: TripId, till: Till) -> Int {
   trip = @trips.get(id) else return 0
-  if trip.giver == name and trip.stage is not :carrying(_) { trip.amount } else { 0 }
+  if source(trip) == till and trip.stage is not :carrying(_) { trip.amount } else { 0 }
 }
 
 pub spec fn uncollected(open: Map<TripId, Trip>, giver: Name) -> Int {
@@ -301,8 +333,17 @@ pub fn Ledger.offer(
   kind: Kind = :transfer,
 ) {
   proved require amount <= @network.carry_limit
-  proved require @can_give(giver, amount)
-  proved require @has_room(receiver, amount)
+  proved require if kind is :draw {
+    @can_draw(giver, amount, now)
+  } else {
+    @can_give(giver, amount)
+  }
+
+  proved require if kind is :deposit {
+    @is_open_depot(receiver)
+  } else {
+    @has_room(receiver, amount)
+  }
 
   trip = Trip { giver, receiver, amount, since: now, kind }
   @trips[@next_id] = trip
@@ -401,14 +442,14 @@ pub fn Ledger.pick_up(edit self, id: TripId, runner: Name, now: Moment) {
 
   // The cash leaves the giver, and does so only once.
   claim @tally == old @tally
-  claim every kiosk: Name {
-    @moved(kiosk) == (old self).moved(kiosk) - if succeeds { (old self).owed(id, kiosk) } else { 0 }
+  claim every till: Till {
+    @moved(till) == (old self).moved(till) - if succeeds { (old self).owed(id, till) } else { 0 }
   }
 
-  // Unless the trip was recalled, the giver is left with its reserve, and no more cash is on its
-  // way than had been counted.
+  // Unless the trip was recalled, a kiosk that gives is left with its reserve, and no more cash is
+  // on its way than had been counted.
   claim if succeeds and (old @trips).get(id) is some(was) and was.stage is :assigned(_) {
-    @can_give(was.giver, 0)
+    (was.kind is :draw or @can_give(was.giver, 0))
       and every kiosk: Name { on_its_way(@trips, kiosk) == on_its_way(old @trips, kiosk) }
   }
 
@@ -435,11 +476,11 @@ pub fn Ledger.finish(edit self, id: TripId, runner: Name, outcome: Outcome, now:
 
   // A delivery reaches the receiver, a return reaches the giver, and a loss reaches nobody.
   claim if succeeds and (old @trips).get(id) is some(was) {
-    every kiosk: Name {
-      @moved(kiosk)
-        == (old self).moved(kiosk) - (old self).owed(id, kiosk) + match outcome {
-          :delivered if kiosk == was.receiver => was.amount
-          :returned if kiosk == was.giver => was.amount
+    every till: Till {
+      @moved(till)
+        == (old self).moved(till) - (old self).owed(id, till) + match outcome {
+          :delivered if till == destination(was) => was.amount
+          :returned if till == source(was) => was.amount
           else => 0
         }
     }
@@ -447,6 +488,7 @@ pub fn Ledger.finish(edit self, id: TripId, runner: Name, outcome: Outcome, now:
 
   @pick_up(id, runner, now)  // The message that confirmed the pickup may have gone astray.
   trip = @trip(id)
+  prove is_known(trip, @network, @accounts, @depots)
   credit(edit @accounts, edit @depots, edit @tally, trip, outcome)
   if outcome is :lost { @losses[id] = Trip { ..trip, since: now } }
   @trips.swap_remove(id)
@@ -477,6 +519,32 @@ fn credit(
   trip: Trip,
   outcome: Outcome,
 ) {
+  claim accounts.values().sum(account => account.moved) + net_paid_in(depots) + tally.lost
+    == (old accounts).values().sum(account => account.moved)
+      + net_paid_in(old depots)
+      + old tally.lost
+      + trip.amount
+  claim every name: Name {
+    accounts.has(name) == (old accounts).has(name) and depots.has(name) == (old depots).has(name)
+  }
+
+  claim every name: Name {
+    if (old accounts).get(name) is some(was) {
+      accounts.get(name) is some(now)
+        and reported_by(now) == reported_by(was)
+        and now.moved >= was.moved
+    }
+  }
+
+  claim every till: Till {
+    moved_in(accounts, depots, till)
+      == moved_in(old accounts, old depots, till) + match outcome {
+        :delivered if till == destination(trip) => trip.amount
+        :returned if till == source(trip) => trip.amount
+        else => 0
+      }
+  }
+
   match outcome {
     :delivered => {
       if trip.kind is :deposit {

@@ -39,6 +39,8 @@ fn Dispatcher.relieve(
   depots: [OpenDepot],
   now: Moment,
 ) -> Relief {
+  proved require @are_open(depots)
+
   // Nothing is offered if the cash that's on its way covers the shortage.
   claim if (old self).forecast(receiver, now) is some(before) and not before.is_short() {
     identical(self, old self)

@@ -19,6 +19,23 @@ spec fn still_needs(
   lowest < kiosk.reserve and amount > 0 and lowest + amount <= (kiosk.reserve + kiosk.ceiling) / 2
 }
 
+// Whether a kiosk's low point is above its ceiling, and paying in this much would take it no lower
+// than the middle of its range.
+spec fn still_overflows(
+  books: Ledger,
+  name: Name,
+  amount: Int,
+  now: Moment,
+  horizon: Duration,
+) -> Bool {
+  kiosk = books.network.kiosks.get(name) else return false
+  account = books.accounts.get(name) else return false
+  lowest = ledger.in_till(account)
+    - ledger.uncollected(books.trips, name)
+    + min(expected_trade(account, now, horizon), 0)
+  lowest > kiosk.ceiling and amount > 0 and lowest - amount >= (kiosk.reserve + kiosk.ceiling) / 2
+}
+
 // What customers will add between a kiosk's last report and the horizon. The pace is only tested.
 spec fn expected_trade(account: ledger.Account, now: Moment, horizon: Duration) -> Int {
   account.activity.pace() * ((now - account.activity.latest.at).abs() + horizon).seconds() / 3600
@@ -64,14 +81,14 @@ spec fn dispute_for(books: Ledger, message: Message, now: Moment) -> Dispute? {
 }
 
 // A delivery reaches the receiver, and a return reaches the giver.
-spec fn gain(kiosk: Name, trip: Trip, confirmation: Message) -> Int {
-  amount_if(kiosk == trip.receiver and confirmation is :delivered(_), trip)
-    + amount_if(kiosk == trip.giver and confirmation is :returned(_), trip)
+spec fn gain(till: Till, trip: Trip, confirmation: Message) -> Int {
+  amount_if(till == ledger.destination(trip) and confirmation is :delivered(_), trip)
+    + amount_if(till == ledger.source(trip) and confirmation is :returned(_), trip)
 }
 
 // Each kind of confirmation implies the pickup, which leaves the giver just once.
-spec fn pickup(kiosk: Name, trip: Trip) -> Int {
-  amount_if(kiosk == trip.giver and trip.stage is not :carrying(_), trip)
+spec fn pickup(till: Till, trip: Trip) -> Int {
+  amount_if(till == ledger.source(trip) and trip.stage is not :carrying(_), trip)
 }
 
 spec fn amount_if(counts: Bool, trip: Trip) -> Int {
