@@ -98,6 +98,9 @@ fn check_books(network: Network, books: Books) {
     }
 
     if trip.amount > network.carry_limit { fail Misfit.over_limit(id) }
+    if trip.is_requested() and trip.depot() is some(name) and depots.get(name)?.is_open != true {
+      fail Misfit.damaged
+    }
   }
 
   check_reserves(network, accounts, open)
@@ -202,6 +205,7 @@ pub spec fn Books.fit(self, network: Network) -> Bool {
     and every id, trip in @trips {
       id < @next_id
         and is_known(trip, network, @accounts, @depots)
+        and has_no_closed_depot(trip, @depots)
         and trip.amount <= network.carry_limit
         and (trip.stage is :asking or (trip.giver_agreed and trip.receiver_agreed))
     }

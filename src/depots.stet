@@ -15,6 +15,17 @@ pub data DepotAccount {
 }
 
 fn DepotAccount.hand_out(edit self, amount: Shillings, now: Moment) {
+  claim every at: Moment {
+    last_day(@pickups, at) <= last_day(old @pickups, at) + amount
+  }
+
+  claim every later: Moment {
+    if later >= now {
+      last_day(@pickups, later)
+        == last_day(old @pickups, later) + if later - now < 24h { amount } else { 0 }
+    }
+  }
+
   @drawn += amount
   @pickups.retain(pickup => pickup.is_counted(now))
   @pickups.push(Pickup { at: now, amount })
@@ -45,19 +56,30 @@ pub fn Ledger.left(self, depot: Name, now: Moment) -> Int {
 pub fn Ledger.is_open(self, depot: Name) -> Bool { @depots.get(depot)?.is_open == true }
 
 pub fn Ledger.open_depot(edit self, depot: Name) {
+  claim @is_open_depot(depot) == @network.depots.has(depot)
+
   if not @network.depots.has(depot) { fail Rejection.unknown_depot }
   @depots.get_or_insert(depot, DepotAccount {}).is_open = true
 }
 
 // Calls off the depot's trips that haven't been picked up, the newest first.
 pub fn Ledger.close_depot(edit self, depot: Name, now: Moment) {
+  claim not @is_open_depot(depot)
+
   if not @network.depots.has(depot) { fail Rejection.unknown_depot }
-  for id in reverse @trips.keys().sorted() {
-    trip = @trip(id)
-    if trip.depot() == depot and trip.is_requested() { @call_off(id, :depot_closed, now) }
+  while @newest_request(depot) is some(id) { @call_off(id, :depot_closed, now) }
+  if edit @depots.get(depot) is some(account) { account.is_open = false }
+}
+
+fn Ledger.newest_request(self, depot: Name) -> TripId? {
+  claim match result {
+    some(id) => @trips.get(id) is some(trip) and trip.is_requested()
+    none => every _, trip in @trips { not (trip.depot() == depot and trip.is_requested()) }
   }
 
-  if edit @depots.get(depot) is some(account) { account.is_open = false }
+  requested =
+    @trips.entry_list().filter(entry => entry.value.depot() == depot and entry.value.is_requested())
+  requested.max_by(entry => entry.key)?.key
 }
 
 spec fn net_paid_in(depots: Map<Name, DepotAccount>) -> Int {
@@ -82,5 +104,17 @@ pub spec fn Ledger.used(self, depot: Name, now: Moment) -> Int {
 
 pub spec fn handed_out(depots: Map<Name, DepotAccount>, depot: Name, now: Moment) -> Int {
   account = depots.get(depot) else return 0
-  account.pickups.sum(pickup => if now - pickup.at < 24h { pickup.amount } else { 0 })
+  last_day(account.pickups, now)
+}
+
+spec fn last_day(pickups: [Pickup], now: Moment) -> Int {
+  pickups.sum(pickup => if now - pickup.at < 24h { pickup.amount } else { 0 })
+}
+
+spec fn has_no_closed_depot(trip: Trip, depots: Map<Name, DepotAccount>) -> Bool {
+  trip.stage is :recalled(_) | :carrying(_) or match trip.kind {
+    :transfer => true
+    :draw => depots.get(trip.giver)?.is_open == true
+    :deposit => depots.get(trip.receiver)?.is_open == true
+  }
 }

@@ -134,6 +134,28 @@ pub fn Dispatcher.receive(edit self, message: Message, now: Moment) {
       and every till: Till { @ledger.moved(till) == (old @ledger).moved(till) }
   }
 
+  // A depot opens and closes just when a message says so.
+  claim every depot: Name {
+    @ledger.is_open_depot(depot) == match message {
+      :open(news) if news.depot == depot => @ledger.network.depots.has(depot)
+      :close(news) if news.depot == depot => false
+      else => (old @ledger).is_open_depot(depot)
+    }
+  }
+
+  // A draw counts against its depot for 24 hours from its pickup, whatever else is said.
+  claim every depot: Name, later: Moment {
+    if later >= now {
+      ledger.handed_out(@ledger.depots, depot, later)
+        == ledger.handed_out(old @ledger.depots, depot, later)
+          + if confirmed_trip(old @ledger, message) is some(trip) and later - now < 24h {
+            pickup(:draws(depot), trip)
+          } else {
+            0
+          }
+    }
+  }
+
   // A word on the cash within seven days of its runner's decline is disputed, once for each kind,
   // and changes no trip. No other message is disputed.
   claim match dispute_for(old @ledger, message, now) {

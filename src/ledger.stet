@@ -47,6 +47,15 @@ pub type Ledger {
   // No name is both a kiosk's and a depot's, so a trip's kind says truly which of its ends is
   // which.
   claim has_distinct_names(@network)
+  // Nothing but an offer adds to what a depot has promised or handed out in any 24 hours.
+  claim every method except [offer] {
+    every depot: Name, at: Moment { @used(depot, at) <= (old self).used(depot, at) }
+  }
+  // A closed depot is asked for nothing, and no trip opens or closes one.
+  claim every _, trip in @trips { has_no_closed_depot(trip, @depots) }
+  claim every method except [open_depot, close_depot] {
+    every depot: Name { @is_open_depot(depot) == (old self).is_open_depot(depot) }
+  }
   // No trip is over the carrying limit, and nor is all that one runner has been assigned.
   claim every _, trip in @trips { trip.amount <= @network.carry_limit }
   claim every runner: Name { load(@trips, runner) <= @network.carry_limit }
@@ -345,6 +354,11 @@ pub fn Ledger.offer(
     @has_room(receiver, amount)
   }
 
+  // What a depot has promised, and handed out in the last 24 hours, never rises past its limit.
+  claim every name, depot in @network.depots {
+    @used(name, now) <= max(depot.daily_limit, (old self).used(name, now))
+  }
+
   trip = Trip { giver, receiver, amount, since: now, kind }
   @trips[@next_id] = trip
   @events.push(Event { change: :offered, id: @next_id, trip })
@@ -410,6 +424,13 @@ pub fn Ledger.assign(edit self, id: TripId, runner: Name, now: Moment) {
   proved require @trips.get(id)?.stage == :waiting
   proved require @network.runners.has(runner) and @is_free(runner)
 
+  // A deposit never takes a runner while an agreed trip to a kiosk waits for one.
+  proved require if @trips.get(id) is some(chosen) and @network.depots.has(chosen.receiver) {
+    every _, other in @trips {
+      other.stage is not :waiting or not @network.kiosks.has(other.receiver)
+    }
+  }
+
   trip = Trip { ..@trip(id), stage: :assigned(runner), since: now }
   @trips[id] = trip
   @declines.swap_remove((id, runner))
@@ -444,6 +465,16 @@ pub fn Ledger.pick_up(edit self, id: TripId, runner: Name, now: Moment) {
   claim @tally == old @tally
   claim every till: Till {
     @moved(till) == (old self).moved(till) - if succeeds { (old self).owed(id, till) } else { 0 }
+  }
+
+  // A draw counts against its depot for the next 24 hours, and earlier ones count as long as they
+  // did.
+  claim every depot: Name, later: Moment {
+    if later >= now {
+      handed_out(@depots, depot, later)
+        == handed_out(old @depots, depot, later)
+          + if succeeds and later - now < 24h { (old self).owed(id, :draws(depot)) } else { 0 }
+    }
   }
 
   // Unless the trip was recalled, a kiosk that gives is left with its reserve, and no more cash is
@@ -524,6 +555,11 @@ fn credit(
       + net_paid_in(old depots)
       + old tally.lost
       + trip.amount
+  claim every name: Name {
+    depots.get(name)?.pickups == (old depots).get(name)?.pickups
+      and depots.get(name)?.is_open == (old depots).get(name)?.is_open
+  }
+
   claim every name: Name {
     accounts.has(name) == (old accounts).has(name) and depots.has(name) == (old depots).has(name)
   }

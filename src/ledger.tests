@@ -284,3 +284,9 @@ test "a depot that's dropped loses its losses and declines, and keeps its accoun
   expect Ledger.restore(town(), ledger.books()).books()
     == Books { ..ledger.books(), losses: Map(), declines: Map() }
 }
+
+test "books that ask a closed depot for a trip aren't restored" {
+  var books = with_depot_trip(each(Kind.draw, Kind.deposit)).books()
+  books.depots["bank"] = DepotAccount { is_open: false }
+  expect Ledger.restore(town_with(), books) fails Misfit.damaged
+}

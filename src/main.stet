@@ -14,6 +14,8 @@ import ./worker { Worker }
 // program.
 claim never uses Ledger.offer except [Dispatcher.plan]
 claim never uses Ledger.accept except [Dispatcher.receive]
+claim never uses Ledger.open_depot except [Dispatcher.receive]
+claim never uses Ledger.close_depot except [Dispatcher.receive]
 claim never uses Ledger.pick_up except [Dispatcher.receive]
 claim never uses Ledger.finish except [Dispatcher.receive]
 claim never uses Ledger.recover except [Dispatcher.receive]
