@@ -57,6 +57,9 @@ pub fn Ledger.is_open(self, depot: Name) -> Bool { @depots.get(depot)?.is_open =
 
 pub fn Ledger.open_depot(edit self, depot: Name) {
   claim @is_open_depot(depot) == @network.depots.has(depot)
+  claim every other: Name {
+    other == depot or @is_open_depot(other) == (old self).is_open_depot(other)
+  }
 
   if not @network.depots.has(depot) { fail Rejection.unknown_depot }
   @depots.get_or_insert(depot, DepotAccount {}).is_open = true
@@ -65,6 +68,9 @@ pub fn Ledger.open_depot(edit self, depot: Name) {
 // Calls off the depot's trips that haven't been picked up, the newest first.
 pub fn Ledger.close_depot(edit self, depot: Name, now: Moment) {
   claim not @is_open_depot(depot)
+  claim every other: Name {
+    other == depot or @is_open_depot(other) == (old self).is_open_depot(other)
+  }
 
   if not @network.depots.has(depot) { fail Rejection.unknown_depot }
   while @newest_request(depot) is some(id) { @call_off(id, :depot_closed, now) }
