@@ -3,6 +3,7 @@
 A worker that keeps mobile money kiosks in banknotes. It reads their activity reports, forecasts
 which will run short or overflow, and pairs nearby kiosks with opposite needs. It asks both owners,
 sends the nearest free runner, and pairs again after a refusal, silence or a change in demand.
+When the kiosks all need the same thing, runners draw cash from a bank branch, or pay it into one.
 
     stet build
     tmp/main --network demo/nairobi.json --state tmp/books demo/morning.jsonl
@@ -19,10 +20,53 @@ A pipe ends for good when its last writer closes it, so hold each one open if it
 If any other feed is still open then, a line on standard error says which pipe has ended.
 
 ## The network
-[demo/nairobi.json](demo/nairobi.json) has every field. Amounts are whole shillings. A kiosk is short
+[demo/payday.json](demo/payday.json) has every field. Amounts are whole shillings. A kiosk is short
 if it's below its `reserve` or will be within the hour, and overflows likewise above its `ceiling`.
 Partners are at most `nearby_km` apart (3 by default), and a trip carries from `min_trip` (1,000 by
 default) to `carry_limit`.
+
+## Depots
+A network may have `depots`, such as bank branches. Each has a `place`, a `reach_km` and a
+`daily_limit`, and a name that no kiosk has. It's a trip's `giver` (a draw) or `receiver` (a deposit),
+for kiosks within its reach, whatever `nearby_km` is. It sends no reports. Its clerk answers as an owner
+does, with its name in `kiosk`, and a trip's other rules all hold.
+
+- **Opening.** A depot gets no offers until it sends `open`. Its `close` calls off its trips that
+  haven't been picked up, with the reason `depot_closed`.
+- **Draws.** A short kiosk that has no partner draws what it wants from the depot that can send the
+  most, and the nearest of those. If only daily limits prevent that, its reason is `depot_limit`.
+- **The daily limit.** A draw counts from its offer until it's canceled, or until 24 hours after its
+  pickup. Deposits, returns and losses give nothing back, and lowering a limit only stops new offers.
+- **Deposits.** A kiosk's low point is its cash, less its promised pickups and any fall that's forecast.
+  If that's above its ceiling, it's offered a deposit at the nearest depot, to bring it to the middle of
+  its range. The kiosk that's furthest above goes first. Until its pickup, a deposit is
+  `no_longer_needed` if the low point falls below a quarter of the way up the range.
+- **Shortages come first.** A deposit is offered only while free, unpaused runners outnumber the trips
+  that have none. It gets a runner only when no agreed trip to a kiosk is waiting for one, and never
+  holds up an offer to a short kiosk.
+
+Remaining ties go by the network's order. Once a build with depots has saved the books, an earlier build
+refuses them, so keep a copy if you may roll back.
+
+### A payday
+In [demo/payday.jsonl](demo/payday.jsonl), all three kiosks are short, and Equity has 60,000 a day to give.
+
+    tmp/main --network demo/payday.json --state tmp/payday demo/payday.jsonl
+
+That writes these notices, shown here without their `at` and `due`. Remove tmp/payday to see them again.
+
+    {"type":"trip","event":"offered","trip":1,"giver":"equity","receiver":"kibera","amount":38000}
+    {"type":"trip","event":"offered","trip":2,"giver":"equity","receiver":"ngara","amount":22000}
+    {"type":"trip","event":"agreed","trip":1,"giver":"equity","receiver":"kibera","amount":38000}
+    {"type":"trip","event":"agreed","trip":2,"giver":"equity","receiver":"ngara","amount":22000}
+    {"type":"trip","event":"assigned","trip":1,"giver":"equity","receiver":"kibera","amount":38000,"runner":"otieno"}
+    {"type":"trip","event":"assigned","trip":2,"giver":"equity","receiver":"ngara","amount":22000,"runner":"wanjiru"}
+    {"type":"trip","event":"picked_up","trip":1,"giver":"equity","receiver":"kibera","amount":38000,"runner":"otieno"}
+    {"type":"trip","event":"picked_up","trip":2,"giver":"equity","receiver":"ngara","amount":22000,"runner":"wanjiru"}
+    {"type":"trip","event":"delivered","trip":1,"giver":"equity","receiver":"kibera","amount":38000,"runner":"otieno"}
+    {"type":"trip","event":"delivered","trip":2,"giver":"equity","receiver":"ngara","amount":22000,"runner":"wanjiru"}
+    {"type":"shortage","kiosk":"gikomba","cash":18000,"short_by":2000,"minutes_left":0,"reason":"depot_limit"}
+    {"type":"summary","totals":{"deliveries":2,"delivered":60000,"lost":0},"open":[],"unmet":[{"kiosk":"gikomba","cash":18000,"short_by":2000,"minutes_left":0,"reason":"depot_limit"}],"overflowing":[],"silent":[],"depots":[{"depot":"equity","open":true,"drawn":60000,"paid_in":0,"left":0}]}
 
 ## Messages in
 Each line is one JSON object, as in [demo/morning.jsonl](demo/morning.jsonl).
@@ -30,10 +74,11 @@ Each line is one JSON object, as in [demo/morning.jsonl](demo/morning.jsonl).
 | `type` | Fields | Meaning |
 |-|-|-|
 | `report` | `kiosk`, `taken_in`, `paid_out`, `banked`, `topped_up`, `at` | The kiosk's running totals |
-| `accept`, `refuse` | `trip`, `kiosk` | An owner's answer. An offer lapses unless both `accept`s are read before its `due` |
+| `accept`, `refuse` | `trip`, `kiosk` | An owner's or a clerk's answer. An offer lapses unless both `accept`s are read before its `due` |
 | `picked_up`, `delivered` | `trip`, `runner` | A runner's confirmation |
 | `decline` | `trip`, `runner` | The runner has no cash and won't go. This also confirms a recall |
 | `returned`, `lost` | `trip`, `runner` | The cash went back to the giver, or is gone |
+| `open`, `close` | `depot` | A depot opens or closes. A repeat changes nothing |
 
 The totals count **all notes since the kiosk joined, apart from runners' visits**. `taken_in` and
 `paid_out` are its customers', and set its pace. Its first report can count its opening cash as taken
@@ -57,9 +102,13 @@ trip is assigned to that runner again. To settle a dispute, find out where the c
 2. If the cash left the giver, have the giver add the amount to its `banked`.
 3. If it then reached either kiosk, have that one add the amount to its `topped_up`.
 
-The summary's `totals` won't count that cash. Losses and declines are remembered across a restart,
-unless the network has dropped one of the trip's kiosks or that runner. Books from a build that didn't
-remember them open without any, and their trips count as overdue from their next `overdue` notice.
+The summary's `totals` won't count that cash. A depot has no such totals to raise, so its `drawn`,
+`paid_in` and `left` won't count it either. If it did leave a depot, lower that depot's limit by the
+amount for a day.
+
+Losses and declines are remembered across a restart, unless the network has dropped one of the trip's
+kiosks, its depot or that runner. Books from a build that didn't remember them open without any, and
+their trips count as overdue from their next `overdue` notice.
 
 ## Notices out
 Each line is one JSON object, with a `type` and the time `at`. After a crash, the last ones may be
@@ -70,7 +119,11 @@ written again.
 | `trip` | Its `giver`, `receiver` and `runner` | Its `event` is `offered`, `agreed`, `assigned`, `declined`, `picked_up`, `overdue` or `recalled`, and at last `delivered`, `returned`, `lost` or `canceled`. Lost cash may yet be `delivered` or `returned`. It may have a `reason`, or the time that a reply is `due` |
 | `dispute` | The operator | A `runner` who declined a `trip` has since `said` that they handled its cash. It has the `giver`, `receiver` and `amount` |
 | `shortage` | The operator | A kiosk is short and can't be offered enough: by how much, how soon and why |
-| `summary` | The operator | Every 15 minutes and at the end: `totals`, `open` trips, `unmet` shortages, and `overflowing` and `silent` kiosks |
+| `summary` | The operator | Every 15 minutes and at the end: `totals`, `open` trips, `unmet` shortages, `overflowing` and `silent` kiosks, and any `depots` |
+
+Each of the summary's `depots` has its name in `depot`, whether it's `open`, all that has been `drawn`
+from it less returns, all that has been `paid_in`, and what's `left` of its limit. `totals` counts
+draws and deposits like any other trips.
 
 A pickup after a recall is believed, but may take the giver's reserve or send cash twice. So its
 `picked_up` notice has the reason `after_recall`, even if it was only implied by a later message.
@@ -81,32 +134,42 @@ against new offers, so none is sent in its place until the trip closes.
 
 ## What's proved
 These hold of the worker's books, for any messages in any order. A kiosk's cash there is what it last
-reported, along with what runners have confirmed. The first seven are the rules in NOTES.md.
+reported, along with what runners have confirmed. The first nine are the rules in NOTES.md.
 1. No kiosk has an open request for cash that would take it below its reserve, counting all of its
    promised pickups. That stays true when a report lowers its cash, and a pickup that wasn't recalled
    leaves the kiosk its reserve.
-2. Every offer is to a kiosk that's forecast to be short even with all the cash on its way, earlier
+2. Cash is only offered to a kiosk that's forecast to be short even with all the cash on its way, earlier
    offers and overdue runners included. It's never for so much that the kiosk's cash and all that's on
    its way would pass its ceiling, or that the forecast's lowest point would pass the middle of its
    range.
 3. No runner's trips add up to more than the carrying limit.
 4. No trip has a runner until both of its owners have sent an `accept` for it, and neither can accept
-   once the answer is due. A trip's kiosks and amount never change.
+   once the answer is due. A trip's giver, receiver and amount never change.
 5. A pickup leaves the giver, just once. A delivery reaches the receiver, a return reaches the giver
    and a loss reaches nobody. An open trip's own runner is always believed. So is one who delivers or
    returns cash that the books remember them losing in the last seven days, which then comes off the
    lost total, once, and changes no open trip. Nothing else moves a trip's cash. What has left the
-   kiosks equals what has reached them, is still carried or is in the lost total.
+   kiosks and depots equals what has reached them, is still carried or is in the lost total. A depot's
+   `drawn` changes just by its draws' pickups and returns, and its `paid_in` just by deliveries to it.
 6. The books are saved after each batch of messages, and before any notice is written. With the same
    network, a restart accepts them, and has the same cash, trips, agreements, losses, declines, pauses,
-   runners' last stops and announced shortages. No loss or decline stops a start in any network.
+   depots' accounts, runners' last stops and announced shortages. No loss or decline stops a start in any network.
 7. A report's `banked` and `topped_up` count in its kiosk's cash. If it's believed, the kiosk's pace is
    the same whatever they are.
-8. Each time that a trip opens, changes stage or closes, there's a notice with its amount, kiosks and
-   runner. A trip's notices skip no step, and agree with the cash that moved. A pickup's has the reason
-   `after_recall` just if it follows a recall. One owner's `accept` has no notice until the other's comes.
-9. If the books remember a runner declining a trip in the last seven days, their word on its cash
-   writes a `dispute`, unless that type is down as disputed. It moves no cash and changes no trip.
+8. No draw is offered unless it fits in its depot's limit, along with the draws that are promised or
+   recalled, and all that was picked up in the last 24 hours. Nothing but an offer adds to that sum, and
+   no message shortens a pickup's 24 hours.
+9. No runner is assigned a trip to a depot while an agreed trip to a kiosk is waiting for one.
+10. A depot opens and closes just when a message says so. A closed one has no trip that's being asked
+    for, waiting or assigned.
+11. A deposit is only offered to a kiosk whose low point is above its ceiling, and never for so much
+    that the low point would fall below the middle of its range.
+12. Each time that a trip opens, changes stage or closes, there's a notice with its amount, giver,
+    receiver and runner. A trip's notices skip no step, and agree with the cash that moved. A pickup's has
+    the reason `after_recall` just if it follows a recall. One owner's `accept` has no notice until the
+    other's comes.
+13. If the books remember a runner declining a trip in the last seven days, their word on its cash
+    writes a `dispute`, unless that type is down as disputed. It moves no cash and changes no trip.
 
 ### Where the proofs stop
 - **The first two stop at a recall.** A recalled trip's cash is no longer asked for, and no longer
@@ -114,7 +177,10 @@ reported, along with what runners have confirmed. The first seven are the rules 
   anyway, the books believe them. That can leave the giver below its reserve, and if the replacement
   is picked up too, it can take the receiver past its ceiling.
 - **They know nothing of disputed cash.** Until a dispute is settled, the giver may have less than the
-  books say, and the receiver may be sent the cash again.
+  books say, and the receiver may be sent the cash again. A draw that was canceled and then disputed
+  doesn't count against its depot's limit.
+- The eighth goes by the worker's clock, and by when it reads each pickup. A clock that jumps forward
+  frees a limit early.
 - The second is about the moment of the offer. Later deposits or top-ups, or cash that's returned or
   turns up, can still take a kiosk past its ceiling.
 - The books know nothing of trade since a kiosk's last report, or of who really sent a message. Nor
@@ -125,13 +191,15 @@ reported, along with what runners have confirmed. The first seven are the rules 
 
 ### Checked at each start
 The network file's bounds are checked. So are the saved books, against that network's names, reserves
-and carrying limit, the owners' consent and the total of the cash. They have no checksum, so other
+and carrying limit, the owners' consent, which depots are open and the total of the cash. They have no checksum, so other
 damage to the file can go unnoticed.
 
 ### Only tested
 - Each kiosk's pace, which its forecast rests on, how long it can last, and when it counts as silent.
 - That a reply from a pipe can't count before its question has been written.
-- That a partner and a runner are found when there are some, and which are chosen.
+- That a partner, a depot and a runner are found when there are some, and which are chosen. So is a
+  depot's reach, and that a draw or a deposit is as large as it may be.
+- That a deposit is offered only for a spare runner, and doesn't hold up an offer to a short kiosk.
 - The other time limits, the pauses, calling trips off when demand changes, and the command line.
 - That each loss and decline, and what has been disputed, is remembered for the whole seven days.
 - Reading messages and handing each one to the books, even at a signal, and logging a pipe's end.
@@ -139,5 +207,7 @@ damage to the file can go unnoticed.
   and summaries say, with or without an overdue runner.
 - That the saved file survives a crash or a power cut, and is what the next run reads.
 
-src/town.tests runs whole days in a simulated town with its own tills, src/runners.tests checks
-whatever runners say against a plain model, and test/load.py runs 500,000 reports from 5,000 kiosks.
+src/town.tests runs whole days, paydays and market days in a simulated town with its own tills.
+src/runners.tests checks whatever runners say against a plain model, and src/branches.tests does the same
+for each draw and deposit that's offered. test/load.py runs 500,000 reports from 5,000 kiosks, with and
+without 200 depots.

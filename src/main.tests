@@ -874,3 +874,21 @@ test "the only runner takes a later draw before an older deposit" with scenarios
     expect ran.stdout.contains(`"open":[{"trip":1,"stage":"waiting",`)
   })
 }
+
+const readme: Str = embed "../README.md"
+const payday: Str = embed "../demo/payday.jsonl"
+
+fn without_time(line: Str, field: Str) -> Text {
+  (before, some(rest)) = line.cut_text(",\"{field}\":\"") else return line
+  before + (rest.cut('"').1 else panic("a time is in quotes"))
+}
+
+test "the payday runs as README.md shows it" with scenarios {
+  shown =
+    readme.lines().filter(line => line.starts_with(`    {"type":`)).map(line => copy line.trim())
+  with_network(with_equity, () => {
+    ran = replay(payday)
+    expect ran.exit_code == 0 and ran.stderr == ""
+    expect ran.stdout.lines().map(line => without_time(without_time(line, "at"), "due")) == shown
+  })
+}
