@@ -102,6 +102,12 @@ pub type Ledger {
         and trip.receiver_agreed == ((old @trips).get(id)?.receiver_agreed else false)
     }
   }
+  // Nothing but `assign` sends a runner, so its rule on deposits can't be got around.
+  claim every method except [assign] {
+    every id, trip in @trips {
+      if trip.stage is :assigned(_) { (old @trips).get(id)?.stage == trip.stage }
+    }
+  }
   // Nothing but `offer` opens a trip, and a trip's ends and amount never change.
   claim every method except [offer] {
     every id, _ in @trips { (old @trips).has(id) }
