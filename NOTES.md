@@ -1,10 +1,10 @@
 # Notes
 
 ## Open questions
-- **Should a disputed draw count against its depot's limit?** If a runner declines a recalled draw, it's
-  canceled and stops counting. If they then say that they picked it up, that's a dispute, which moves no
-  cash, so the limit and `drawn` leave it out. A depot sends no reports, so no message corrects them.
-  Until that's settled, the operator can close the depot or lower its limit for a day.
+- **May rounding up take a giver into the lowest quarter of its range?** The ticket on bundles only lets
+  a kiosk go a little past the middle. So a giver still keeps that quarter, and such an offer is rounded
+  down, even if the giver would have kept its reserve. A deposit has to be, or it would be called off at
+  once. A trip between kiosks could go either way.
 
 ## Rules that must always hold
 1. My kiosk is never asked for cash that would take it below its reserve, counting the pickups that
@@ -21,12 +21,17 @@
 8. No draw is offered that would take my depot past its limit in any 24 hours, counting those already
    promised.
 9. A deposit never takes a runner while an agreed trip to a kiosk waits for one.
+10. Every new offer is a whole number of bundles, and is less than one bundle from what it would have
+    been without rounding.
 
 ## Other rules
 - A kiosk's pace is its customers' net flow over the 20 to 40 minutes before its last report, as if
   trade were even between reports. The forecast knows nothing of opening hours or paydays.
 - Only an overflowing kiosk is asked to give. Trips aim for the middle of each kiosk's range, and an
-  offer leaves the giver at least a quarter of that range above its reserve.
+  offer leaves the giver at least a quarter of that range above its reserve, even once it's rounded.
+- An offer is rounded up to whole bundles, even past the middle of a kiosk's range. It's rounded down if
+  rounding up would pass the carrying limit, a depot's limit, the receiver's ceiling or the giver's quarter.
+  Its giver and receiver are chosen before that, even if another could have sent the larger amount.
 - The kiosk that will run short soonest chooses first. It gets the partner that can send the most of
   what it wants, and the nearest of those, in a straight line.
 - Cash is on its way from the offer until its trip closes or is recalled.
