@@ -875,6 +875,17 @@ test "the only runner takes a later draw before an older deposit" with scenarios
   })
 }
 
+fn with_bundle(bundle: Str) -> Text {
+  with_equity.replace(`"nearby_km"`, "\"bundle\": {bundle}, \"nearby_km\"")
+}
+
+test "a bundle has to be whole shillings that divide min_trip" with scenarios {
+  with_network(with_bundle(each("5000", "0", "-1000", "300", "0.5", "null", `"1000"`)), () => {
+    ran = replay(report("ngara", 5783, 0))
+    expect ran.exit_code == 2 and ran.stdout == "" and ran.stderr.contains("bundle")
+  })
+}
+
 const readme: Str = embed "../README.md"
 const payday: Str = embed "../demo/payday.jsonl"
 

@@ -4,6 +4,7 @@ import json { Json }
 // Amounts are whole shillings. The bound is far above all the notes that Kenya has in circulation,
 // and keeps sums and forecasts from overflowing.
 pub type Shillings = Int where 0 <= it <= 1_000_000_000_000
+pub type Bundle = Int where it >= 1
 
 pub type Name = Text where not it.is_empty(), "can't be blank"
 pub type Latitude = F64 where -90.0 <= it <= 90.0
@@ -24,11 +25,14 @@ pub data Depot { place: Place, reach_km: Kilometers, daily_limit: Shillings }
 pub data Network {
   carry_limit: Shillings,
   min_trip: Shillings = 1000,  // Less than this isn't worth a runner's time.
+  bundle: Bundle = 1,          // Offers are for whole numbers of these.
   nearby_km: Kilometers = 3.0,
   kiosks: Map<Name, Kiosk>,
   runners: Map<Name, Runner>,
   depots: Map<Name, Depot> = Map(),
-} where 0 < min_trip <= carry_limit, "min_trip must be from 1 to carry_limit"
+}
+  where min_trip % bundle == 0, "min_trip must be a multiple of bundle",
+    0 < min_trip <= carry_limit, "min_trip must be from 1 to carry_limit"
 
 pub Network is Json
 

@@ -46,3 +46,15 @@ test "a depot that makes no sense is refused" {
   )
   expect json.decode_strict<Network>(payday.replace(good, bad)) fails json.Error { .. }
 }
+
+test "a network's bundle is 1 unless it has one" {
+  expect json.decode_strict<Network>(nairobi).bundle == 1
+  bundle = each(1, 500, 2000)
+  map = nairobi.replace(`"min_trip"`, "\"bundle\": {bundle}, \"min_trip\"")
+  expect json.decode_strict<Network>(map).bundle == bundle
+}
+
+test "a bundle has to divide min_trip, even if that's left out" {
+  map = nairobi.replace(`"min_trip": 2000`, `"bundle": 2000`)
+  expect json.decode_strict<Network>(map) fails json.Error { .. }
+}
