@@ -44,9 +44,10 @@ fn Dispatcher.offer_draw(
     }
 
     if depot.is_spent or not @may_draw(depot, receiver, destination) { continue }
-    amount = min(min(@ledger.left(depot.name, now), wanted), @ledger.network.carry_limit)
+    most = @ledger.left(depot.name, now)
+    amount = min(min(most, wanted), @ledger.network.carry_limit)
     if amount < @ledger.network.min_trip { continue }
-    sources.push(Partner { name: depot.name, amount, km: depot.point.km_to(destination) })
+    sources.push(Partner { name: depot.name, amount, most, km: depot.point.km_to(destination) })
   }
 
   best = sources.min_by(source => (-source.amount, source.km)) else {

@@ -928,3 +928,49 @@ test "deposits that are lined up don't stop an offer to a short kiosk, or take i
   desk.receive(:delivered(RunnerReply { trip: 1, runner: "ben" }), minute(9))
   expect desk.news(9).last() == "2 assigned a>bank 50000 ben"
 }
+
+fn in_bundles_of(bundle: Shillings, take map: Network = town_with()) -> Network {
+  Network { ..map, bundle, min_trip: bundle }
+}
+
+test "an offer is rounded up, unless it's already in whole bundles" {
+  (cash, amount) = each((5999, 45_000), (5001, 45_000), (5000, 45_000), (4999, 46_000))
+  var desk = opening([("a", cash), ("b", 200_000)], in_bundles_of(1000))
+  expect desk.news(0) == ["1 offered b>a {amount}"]
+}
+
+test "an offer is rounded down if it would pass the carrying limit" {
+  (carry_limit, amount) = each((45_000, 45_000), (44_999, 44_000), (44_100, 44_000))
+  var desk = opening([("a", 5783), ("b", 200_000)], Network { ..in_bundles_of(1000), carry_limit })
+  expect desk.news(0) == ["1 offered b>a {amount}"]
+}
+
+test "an offer is rounded down if it would take its receiver past its ceiling" {
+  (cash, amount) = each((60_000, 30_000), (60_001, 29_000))
+  var desk = opening([("a", cash + 20_000)], in_bundles_of(1000))
+  desk.hear(20, "a", cash + 20_000, 20_000)
+  desk.hear(20, "b", 200_000)
+  expect desk.news(20) == ["1 offered b>a {amount}"]
+}
+
+test "an offer is rounded down if its giver wouldn't keep a quarter of its range in the till" {
+  (cash, amount) = each((60_000, 30_000), (59_999, 29_000))
+  var desk = opening([("b", cash - 20_000)], in_bundles_of(1000))
+  desk.hear(20, "a", 5000)
+  desk.hear(20, "b", cash)
+  expect desk.news(20) == ["1 offered b>a {amount}"]
+}
+
+test "an offer is rounded down if its giver is forecast not to keep that quarter" {
+  (cash, amount) = each((120_000, 60_000), (119_999, 30_000))
+  var desk =
+    opening([("b", cash + 10_000)], Network { ..in_bundles_of(30_000), carry_limit: 90_000 })
+  desk.hear(20, "a", 5000)
+  desk.hear(20, "b", cash + 10_000, 10_000)
+  expect desk.news(20) == ["1 offered b>a {amount}"]
+}
+
+test "a giver's next offer counts the rounded amount of its last" {
+  var desk = opening([("a", 5783), ("b", 136_000), ("c", 6000)], in_bundles_of(1000))
+  expect desk.news(0) == ["1 offered b>a 45000", "2 offered b>c 41000"]
+}

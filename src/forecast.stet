@@ -79,6 +79,9 @@ pub fn Forecast.spare(self) -> Int {
   max(min(@expected() - @middle(), @cash - @outgoing - @cushion()), 0)
 }
 
+// How far what it spares may be rounded up. That can pass the middle, but not the cushion.
+pub fn Forecast.most_to_spare(self) -> Int { min(@cash - @outgoing, @expected()) - @cushion() }
+
 // A deposit rests on this, and so never on cash that has yet to come from customers or runners.
 fn Forecast.low_point(self) -> Int { @cash - @outgoing + min(@drift(), 0) }
 

@@ -886,6 +886,37 @@ test "a bundle has to be whole shillings that divide min_trip" with scenarios {
   })
 }
 
+test "a trip is rounded up to whole bundles, and a shortage stays exact" with scenarios {
+  with_network(with_bundle("1000"), () => {
+    ran = replay(
+      tills([("gikomba", 150_000), ("ngara", 5783), ("kibera", 2650)])
+        + accepts(1, ["gikomba", "ngara"])
+        + says("otieno", "picked_up")
+        + says("otieno", "delivered")
+    )
+    expect ran.exit_code == 0 and ran.stderr == ""
+    expect story(ran.stdout) == [
+      "1 offered gikomba>ngara 35000",
+      "1 agreed gikomba>ngara 35000",
+      "1 assigned gikomba>ngara 35000 otieno",
+      "1 picked_up gikomba>ngara 35000 otieno",
+      "1 delivered gikomba>ngara 35000 otieno",
+      "kibera short no_partner",
+    ]
+    expect ran.stdout.lines()[5].contains(`"kiosk":"kibera","cash":2650,"short_by":7350,`)
+    expect ran.stdout.contains(`"totals":{"deliveries":1,"delivered":35000,"lost":0},"open":[],`)
+  })
+}
+
+test "a partner is chosen on the amounts before rounding" with scenarios {
+  with_network(with_bundle("1000").replace(`"nearby_km": 3`, `"nearby_km": 9`), () => {
+    ran = replay(tills([("gikomba", 1000), ("ngara", 70_200), ("kibera", 70_450)]))
+    expect ran.exit_code == 0 and ran.stderr == ""
+    expect story(ran.stdout) == ["1 offered kibera>gikomba 31000"]
+    expect ran.stdout.contains(`"overflowing":[{"kiosk":"ngara","cash":70200,"minutes_left":0}]`)
+  })
+}
+
 const readme: Str = embed "../README.md"
 const payday: Str = embed "../demo/payday.jsonl"
 

@@ -48,6 +48,12 @@ pub fn Network.lists(self, name: Name, is_depot: Bool) -> Bool {
   if is_depot { @depots.has(name) } else { @kiosks.has(name) }
 }
 
+// Rounds an amount up to whole bundles, or down if that would pass `most` or the carrying limit.
+pub fn Network.in_bundles(self, amount: Int, most: Int) -> Int {
+  up = amount.round_up(@bundle)
+  if up <= min(most, @carry_limit) { up } else { amount - amount % @bundle }
+}
+
 const earth_radius_km = 6371.0
 
 // Kilometers from the center of the earth. The distance between two of these needs no trigonometry.

@@ -5,7 +5,12 @@ part of dispatch
 data Giver { name: Name, point: Point }
 
 // A kiosk or a depot that could send cash to a short kiosk.
-data Partner { name: Name, amount: Int, km: F64 }
+data Partner {
+  name: Name,
+  amount: Int,  // before rounding
+  most: Int,    // that it could send, if the amount is rounded up
+  km: F64,
+}
 
 type Relief = offered | covered | blocked(Obstacle)
 
@@ -54,7 +59,8 @@ fn Dispatcher.relieve(
   partner = @best_partner(receiver, outlook.wanted(), givers, now)
     else return @offer_draw(receiver, outlook.wanted(), depots, now)
 
-  @ledger.offer(partner.name, receiver, partner.amount, now)
+  amount = @ledger.network.in_bundles(partner.amount, min(partner.most, outlook.room()))
+  @ledger.offer(partner.name, receiver, amount, now)
   :offered
 }
 
@@ -91,7 +97,8 @@ fn Dispatcher.best_partner(
     if km > limits.nearby_km or @is_paused(:pair(giver.name, receiver)) { continue }
     outlook = @forecast(giver.name, now) else continue
     amount = min(min(outlook.spare(), wanted), limits.carry_limit)
-    if amount >= limits.min_trip { partners.push(Partner { name: giver.name, amount, km }) }
+    if amount < limits.min_trip { continue }
+    partners.push(Partner { name: giver.name, amount, most: outlook.most_to_spare(), km })
   }
 
   partners.min_by(partner => (-partner.amount, partner.km))
