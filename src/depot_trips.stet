@@ -30,6 +30,7 @@ fn Dispatcher.offer_draw(
   edit self,
   receiver: Name,
   wanted: Int,
+  room: Int,
   depots: [OpenDepot],
   now: Moment,
 ) -> Relief {
@@ -55,7 +56,8 @@ fn Dispatcher.offer_draw(
     return :blocked(if has_depot { :depot_limit } else { :no_partner })
   }
 
-  @ledger.offer(best.name, receiver, best.amount, now, :draw)
+  amount = @ledger.network.in_bundles(best.amount, min(best.most, room))
+  @ledger.offer(best.name, receiver, amount, now, :draw)
   :offered
 }
 
@@ -100,5 +102,6 @@ fn Dispatcher.next_deposit(self, giver: Name, depots: [OpenDepot], now: Moment) 
   nearest = try depots
     .filter(depot => depot.reaches(origin) and not @is_paused(:pair(giver, depot.name)))
     .min_by(depot => depot.point.km_to(origin))
-  Deposit { giver, depot: nearest.name, amount, excess: outlook.excess() }
+  rounded = @ledger.network.in_bundles(amount, outlook.most_to_deposit())
+  Deposit { giver, depot: nearest.name, amount: rounded, excess: outlook.excess() }
 }

@@ -93,6 +93,9 @@ pub fn Forecast.to_deposit(self) -> Int {
   if @excess() > 0 { @low_point() - @middle() } else { 0 }
 }
 
+// How far a deposit may be rounded up. Any more would be called off as soon as it was offered.
+pub fn Forecast.most_to_deposit(self) -> Int { @low_point() - @cushion() }
+
 // Whether the deposits that have already been arranged are still worth making.
 pub fn Forecast.has_use_for_deposits(self) -> Bool { @low_point() >= @cushion() }
 

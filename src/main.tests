@@ -917,6 +917,75 @@ test "a partner is chosen on the amounts before rounding" with scenarios {
   })
 }
 
+test "a draw is rounded up, and counts against its depot as rounded" with scenarios {
+  with_network(with_bundle("1000"), () => {
+    ran = replay(
+      depot_news("open")
+        + tills([("gikomba", 150_000), ("ngara", 6000), ("kibera", 2650)])
+        + accepts(1, ["equity", "kibera"])
+        + says("otieno", "picked_up")
+    )
+    expect ran.exit_code == 0 and ran.stderr == ""
+    expect story(ran.stdout) == [
+      "1 offered equity>kibera 38000",
+      "2 offered gikomba>ngara 34000",
+      "1 agreed equity>kibera 38000",
+      "1 assigned equity>kibera 38000 otieno",
+      "1 picked_up equity>kibera 38000 otieno",
+    ]
+    expect ran.stdout.contains(
+      `{"trip":2,"stage":"asking","giver":"gikomba","receiver":"ngara","amount":34000}`
+    )
+    expect has_equity(ran.stdout, is_open: true, drawn: 38_000, paid_in: 0, left: 22_000)
+  })
+}
+
+test "a deposit is rounded up" with scenarios {
+  with_network(with_bundle("1000"), () => {
+    ran = replay(
+      depot_news("open")
+        + tills([("gikomba", 60_000), ("ngara", 84_217), ("kibera", 40_000)])
+        + accepts(1, ["ngara", "equity"])
+        + says("otieno", "delivered")
+    )
+    expect ran.exit_code == 0 and ran.stderr == ""
+    expect story(ran.stdout) == [
+      "1 offered ngara>equity 45000",
+      "1 agreed ngara>equity 45000",
+      "1 assigned ngara>equity 45000 otieno",
+      "1 picked_up ngara>equity 45000 otieno",
+      "1 delivered ngara>equity 45000 otieno",
+    ]
+    expect has_equity(ran.stdout, is_open: true, drawn: 0, paid_in: 45_000, left: 60_000)
+  })
+}
+
+test "an open trip keeps its amount when the bundle changes" with scenarios {
+  with_network(with_equity, () => {
+    exact = replay(tills([("gikomba", 150_000), ("ngara", 5783), ("kibera", 40_000)]))
+    expect exact.exit_code == 0 and story(exact.stdout) == ["1 offered gikomba>ngara 34217"]
+    expect exact.stdout.contains(`"open":[{"trip":1,"stage":"asking",`)
+    write_file("nairobi.json", with_bundle("500"))
+    ran = replay(
+      accepts(1, ["gikomba", "ngara"])
+        + says("otieno", "delivered")
+        + depot_news("open")
+        + `{"type":"report","kiosk":"kibera","taken_in":40000,"paid_out":0,"banked":37350}`
+        + "\n"
+    )
+    expect ran.exit_code == 0 and ran.stderr == ""
+    expect story(ran.stdout) == [
+      "1 agreed gikomba>ngara 34217",
+      "1 assigned gikomba>ngara 34217 otieno",
+      "1 picked_up gikomba>ngara 34217 otieno",
+      "1 delivered gikomba>ngara 34217 otieno",
+      "2 offered equity>kibera 37500",
+    ]
+    expect ran.stdout.contains(`"totals":{"deliveries":1,"delivered":34217,"lost":0}`)
+    expect has_equity(ran.stdout, is_open: true, drawn: 0, paid_in: 0, left: 22_500)
+  })
+}
+
 const readme: Str = embed "../README.md"
 const payday: Str = embed "../demo/payday.jsonl"
 

@@ -57,7 +57,7 @@ fn Dispatcher.relieve(
   if outlook.wanted() < @ledger.network.min_trip { return :blocked(:too_small) }
   if @has_full_queue() { return :blocked(:runners_busy) }
   partner = @best_partner(receiver, outlook.wanted(), givers, now)
-    else return @offer_draw(receiver, outlook.wanted(), depots, now)
+    else return @offer_draw(receiver, outlook.wanted(), outlook.room(), depots, now)
 
   amount = @ledger.network.in_bundles(partner.amount, min(partner.most, outlook.room()))
   @ledger.offer(partner.name, receiver, amount, now)
