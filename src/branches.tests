@@ -5,7 +5,7 @@ import random
 import ./dispatch { Dispatcher }
 import ./fixtures { depot_at, minute, town_with }
 import ./messages { DepotNews, Message, OwnerReply, Report, RunnerReply }
-import ./network { Name, Network }
+import ./network { Name, Network, Shillings }
 import ./notices { Obstacle, TripNotice }
 import ./timing { Timing }
 
@@ -21,18 +21,20 @@ table Branch | limit: Int {
   post       | 50_500
 }
 
-fn branches() -> Network {
+fn branches(bundle: Shillings, min_trip: Shillings) -> Network {
   depots: List<(Name, network.Depot)> = [
     ("bank", depot_at(0.0, Branch.bank.limit)),
     ("post", depot_at(1.5, Branch.post.limit, reach_km: 1.2)),
   ]
-  Network { ..town_with(depots), nearby_km: 0.0 }
+  Network { ..town_with(depots), nearby_km: 0.0, bundle, min_trip }
 }
 
 fn is_depot(name: Name) -> Bool { Branch.from_name(name) is not none }
 
 data Model {
-  desk: Dispatcher = Dispatcher.new(branches(), Timing {}),
+  desk: Dispatcher,
+  bundle: Int,
+  min_trip: Int,
   now: Moment = minute(0),
   reports: Map<Name, Report> = Map(),
   cash: Map<Name, Int> = Map(),
@@ -81,12 +83,20 @@ fn Model.lined_up(self) -> List<TripNotice> {
 
 type Offer = (Name, Name, Int)
 
+// Counts out bundles until there's enough, and puts one back if that's too much.
+fn Model.count_out(self, amount: Int, limits: [Int]) -> Int {
+  if @bundle == 1 { return amount }
+  var counted = 0
+  while counted < amount { counted += @bundle }
+  if limits.any(limit => counted > limit) { counted - @bundle } else { counted }
+}
+
 // The draw that a short kiosk should be offered, or why there's none.
 fn Model.draw_for(self, kiosk: Name, depots: [Name]) -> Offer {
   if @is_paused(kiosk) { fail Obstacle.owner_silent }
   room = 90_000 - (@cash.get(kiosk) else 0) - @coming(kiosk)
   wanted = min(50_000 - @low_point(kiosk) - @coming(kiosk), room)
-  if wanted < 1000 { fail Obstacle.too_small }
+  if wanted < @min_trip { fail Obstacle.too_small }
   if @lined_up().count(trip => not is_depot(trip.receiver)) >= 2 { fail Obstacle.runners_busy }
   var best: Offer? = none
   for depot in depots {
@@ -97,8 +107,8 @@ fn Model.draw_for(self, kiosk: Name, depots: [Name]) -> Offer {
   }
 
   offer = best else fail Obstacle.no_partner
-  if offer.2 < 1000 { fail Obstacle.depot_limit }
-  offer
+  if offer.2 < @min_trip { fail Obstacle.depot_limit }
+  (offer.0, kiosk, @count_out(offer.2, [50_000, room, @left(offer.0)]))
 }
 
 fn Model.next_deposit(self) -> Offer? {
@@ -111,7 +121,8 @@ fn Model.next_deposit(self) -> Offer? {
   for (kiosk, depots) in reach.sorted_by(((kiosk, _)) => -@low_point(kiosk)) {
     depot = depots.first_where(name => @can_ask(kiosk, name)) else continue
     if @low_point(kiosk) > 90_000 {
-      return (kiosk, depot, min(@low_point(kiosk) - 50_000, 50_000))
+      amount = min(@low_point(kiosk) - 50_000, 50_000)
+      return (kiosk, depot, @count_out(amount, [50_000, @low_point(kiosk) - 30_000]))
     }
   }
 
@@ -251,8 +262,14 @@ fn Model.step(edit self, edit dice: random.Rng) {
   }
 }
 
-test "draws and deposits are offered just as they should be, and no day goes over a limit" {
-  var model = Model {}, dice = random.new(each(0..40))
+fn run_model(seed: Int, bundle: Shillings, min_trip: Shillings) {
+  var model = Model {
+    desk: Dispatcher.new(branches(bundle, min_trip), Timing {}),
+    bundle,
+    min_trip,
+  }
+
+  var dice = random.new(seed)
   for _ in 0..1000 {
     model.step(edit dice)
     model.carry_on()
@@ -261,4 +278,13 @@ test "draws and deposits are offered just as they should be, and no day goes ove
   // The run wasn't idle.
   expect model.pickups.count(((giver, _, _)) => is_depot(giver)) >= 3
   expect model.pickups.count(((giver, _, _)) => not is_depot(giver)) >= 3
+}
+
+test "draws and deposits are offered just as they should be, and no day goes over a limit" {
+  run_model(each(0..40), bundle: 1, min_trip: 1000)
+}
+
+test "so are those in whole bundles" {
+  (bundle, min_trip) = each((500, 1000), (7000, 7000), (12_000, 24_000))
+  run_model(each(0..10), bundle, min_trip)
 }

@@ -39,8 +39,11 @@ fn Town.new(
   runner_count: Size,
   day: Day = :ordinary,
   bank_limit: Shillings? = none,
+  bundle: Shillings = 1,
 ) -> Town {
-  var map = Network { carry_limit, kiosks: Map(), runners: Map() }, tills = Map<Name, Till>()
+  min_trip = max(bundle, 1000)
+  var map = Network { carry_limit, min_trip, bundle, kiosks: Map(), runners: Map() }
+  var tills = Map<Name, Till>()
   for index in 0..10 {
     map.kiosks["kiosk{index}"] = kiosk_at(F64(index) / 2.0)
     tills["kiosk{index}"] = Till {}
@@ -130,6 +133,7 @@ fn Town.listen(edit self) {
 }
 
 fn Town.hear(edit self, notice: TripNotice) {
+  expect notice.amount > 0 and notice.amount % @desk.ledger.network.bundle == 0
   if notice.event is :overdue { return }
   if notice.event is :canceled | :delivered | :returned | :lost {
     expect @errands.swap_remove(notice.trip) is not none
@@ -215,6 +219,12 @@ test "the rules hold all day with a bank, whose limit runs out on payday" {
   var town = Town.new(each(0..2), each(1, 8), each(Day.all), bank_limit: 500_000)
   town.run_day()
   expect town.vault >= -500_000
+}
+
+test "the rules hold all day in bundles, even of a size that fits none of the limits" {
+  var town = Town.new(0, 4, each(Day.all), bank_limit: 500_000, bundle: each(1000, 7000, 24_000))
+  town.run_day()
+  expect town.vault >= -500_000 and town.desk.ledger.tally.deliveries > 0
 }
 
 test "on payday, a bank serves nine in ten of the customers who would be turned away" {
