@@ -34,14 +34,15 @@ fn Dispatcher.offer_draw(
   depots: [OpenDepot],
   now: Moment,
 ) -> Relief {
-  proved require @are_open(depots) and @ledger.has_room(receiver, wanted)
+  proved require @are_open(depots) and wanted <= room and @ledger.has_room(receiver, room)
 
   destination = @place_of(receiver).point()
   var sources = List<Partner>()
   for depot in depots {
     invariant every source in sources {
-      0 < source.amount <= min(wanted, @ledger.network.carry_limit)
-        and @ledger.can_draw(source.name, source.amount, now)
+      @ledger.network.min_trip <= source.amount <= min(wanted, @ledger.network.carry_limit)
+        and source.amount <= source.most
+        and @ledger.can_draw(source.name, source.most, now)
     }
 
     if depot.is_spent or not @may_draw(depot, receiver, destination) { continue }

@@ -10,7 +10,7 @@ import ./notices {
   DepotStatus, Notice, Obstacle, OpenTrip, Overflow, Shortage, Summary, TripNotice,
 }
 import ./timing { Timing }
-import ./trips { Dispute, Event, Reason, Stage, Trip, TripId }
+import ./trips { Dispute, Event, Kind, Reason, Stage, Trip, TripId }
 
 // Someone who isn't to be asked again for a while.
 pub type Paused = kiosk(Name) | giver(Name) | pair(giver: Name, receiver: Name) | runner(Name)
@@ -207,6 +207,18 @@ pub fn Dispatcher.plan(edit self, now: Moment) {
       } else {
         still_needs(books, receiver, amount, now, old @timing.horizon)
       }
+  }
+
+  // Every offer is less than a bundle from the amount that was chosen, and is still worth a trip.
+  claim before Ledger.offer(books, _, _, amount, _, _) {
+    last Network.in_bundles(_, chosen, _) returned _
+      and (amount - chosen).abs() < books.network.bundle
+      and amount >= books.network.min_trip
+  }
+
+  // However it's rounded, no offer leaves a kiosk that gives near its reserve.
+  claim before Ledger.offer(books, giver, _, amount, _, kind) {
+    kind is :draw or keeps_a_quarter(books, giver, amount, kind, now, old @timing.horizon)
   }
 
   // Planning moves no cash.

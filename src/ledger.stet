@@ -347,7 +347,7 @@ pub fn Ledger.offer(
   now: Moment,
   kind: Kind = :transfer,
 ) {
-  proved require amount <= @network.carry_limit
+  proved require amount <= @network.carry_limit and amount % @network.bundle == 0
   proved require if kind is :draw {
     @can_draw(giver, amount, now)
   } else {

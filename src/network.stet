@@ -50,6 +50,12 @@ pub fn Network.lists(self, name: Name, is_depot: Bool) -> Bool {
 
 // Rounds an amount up to whole bundles, or down if that would pass `most` or the carrying limit.
 pub fn Network.in_bundles(self, amount: Int, most: Int) -> Int {
+  proved require amount >= @min_trip
+  claim result % @bundle == 0 and amount - @bundle < result < amount + @bundle
+
+  // Rounding never makes a trip too small to be worth making, or takes it past a limit.
+  claim @min_trip <= result <= max(amount, min(most, @carry_limit))
+
   up = amount.round_up(@bundle)
   if up <= min(most, @carry_limit) { up } else { amount - amount % @bundle }
 }

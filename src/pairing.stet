@@ -71,9 +71,10 @@ fn Dispatcher.has_full_queue(self) -> Bool {
     >= @ledger.network.runners.size
 }
 
-spec fn Dispatcher.is_safe_to_ask(self, partner: Partner, wanted: Int) -> Bool {
-  0 < partner.amount <= min(wanted, @ledger.network.carry_limit)
-    and @ledger.can_give(partner.name, partner.amount)
+spec fn Dispatcher.is_safe_to_ask(self, partner: Partner, wanted: Int, now: Moment) -> Bool {
+  @ledger.network.min_trip <= partner.amount <= min(wanted, @ledger.network.carry_limit)
+    and partner.amount <= partner.most
+    and keeps_a_quarter(@ledger, partner.name, partner.most, :transfer, now, @timing.horizon)
 }
 
 // Runners are scarce, so this chooses the kiosk that can send the most of what's wanted, and the
@@ -85,13 +86,13 @@ fn Dispatcher.best_partner(
   givers: [Giver],
   now: Moment,
 ) -> Partner? {
-  claim if result is some(chosen) { @is_safe_to_ask(chosen, wanted) }
+  claim if result is some(chosen) { @is_safe_to_ask(chosen, wanted, now) }
 
   limits = @ledger.network
   destination = @place_of(receiver).point()
   var partners = List<Partner>()
   for giver in givers {
-    invariant every partner in partners { @is_safe_to_ask(partner, wanted) }
+    invariant every partner in partners { @is_safe_to_ask(partner, wanted, now) }
 
     km = giver.point.km_to(destination)
     if km > limits.nearby_km or @is_paused(:pair(giver.name, receiver)) { continue }

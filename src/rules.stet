@@ -2,7 +2,7 @@
 part of dispatch
 
 // Whether a kiosk is short even with all the cash that's on its way, and this much more would lift
-// its lowest point no further than the middle of its range.
+// its lowest point less than a bundle past the middle of its range.
 spec fn still_needs(
   books: Ledger,
   name: Name,
@@ -16,11 +16,13 @@ spec fn still_needs(
     - ledger.uncollected(books.trips, name)
     + ledger.on_its_way(books.trips, name)
     + min(expected_trade(account, now, horizon), 0)
-  lowest < kiosk.reserve and amount > 0 and lowest + amount <= (kiosk.reserve + kiosk.ceiling) / 2
+  lowest < kiosk.reserve
+    and amount > 0
+    and lowest + amount < (kiosk.reserve + kiosk.ceiling) / 2 + books.network.bundle
 }
 
-// Whether a kiosk's low point is above its ceiling, and paying in this much would take it no lower
-// than the middle of its range.
+// Whether a kiosk's low point is above its ceiling, and paying in this much would take it less
+// than a bundle below the middle of its range.
 spec fn still_overflows(
   books: Ledger,
   name: Name,
@@ -33,7 +35,27 @@ spec fn still_overflows(
   lowest = ledger.in_till(account)
     - ledger.uncollected(books.trips, name)
     + min(expected_trade(account, now, horizon), 0)
-  lowest > kiosk.ceiling and amount > 0 and lowest - amount >= (kiosk.reserve + kiosk.ceiling) / 2
+  lowest > kiosk.ceiling
+    and amount > 0
+    and lowest - amount > (kiosk.reserve + kiosk.ceiling) / 2 - books.network.bundle
+}
+
+// Whether a kiosk that gives this much is still a quarter of the way up its range, both in its till
+// and at the horizon. A deposit can't count on cash that's on its way.
+spec fn keeps_a_quarter(
+  books: Ledger,
+  name: Name,
+  amount: Int,
+  kind: Kind,
+  now: Moment,
+  horizon: Duration,
+) -> Bool {
+  kiosk = books.network.kiosks.get(name) else return false
+  account = books.accounts.get(name) else return false
+  quarter = (kiosk.reserve + (kiosk.reserve + kiosk.ceiling) / 2) / 2
+  kept = ledger.in_till(account) - ledger.uncollected(books.trips, name) - amount
+  coming = if kind is :deposit { 0 } else { ledger.on_its_way(books.trips, name) }
+  kept >= quarter and kept + coming + expected_trade(account, now, horizon) >= quarter
 }
 
 // What customers will add between a kiosk's last report and the horizon. The pace is only tested.
