@@ -20,10 +20,25 @@ A pipe ends for good when its last writer closes it, so hold each one open if it
 If any other feed is still open then, a line on standard error says which pipe has ended.
 
 ## The network
-[demo/payday.json](demo/payday.json) has every field. Amounts are whole shillings. A kiosk is short
-if it's below its `reserve` or will be within the hour, and overflows likewise above its `ceiling`.
-Partners are at most `nearby_km` apart (3 by default), and a trip carries from `min_trip` (1,000 by
-default) to `carry_limit`.
+[demo/payday.json](demo/payday.json) has every field but `bundle`. Amounts are whole shillings.
+A kiosk is short if it's below its `reserve` or will be within the hour, and overflows likewise above
+its `ceiling`. Partners are at most `nearby_km` apart (3 by default), and a trip carries from `min_trip`
+(1,000 by default) to `carry_limit`.
+
+### Bundles
+With `"bundle": 1000`, every new offer is for whole thousands, whether it's between kiosks, a draw or a
+deposit. `bundle` is 1 by default. It must be at least 1, and `min_trip` must be a whole number of
+bundles, or the worker exits with 2.
+
+The giver and receiver are chosen on the exact amounts. Then the offer is rounded up, so 34,217 becomes
+35,000, even if that takes a kiosk past the middle of its range. It's rounded down instead if rounding
+up would:
+- pass `carry_limit`, or what's left of a depot's daily limit
+- take the receiver's cash, with all that's on its way, past its ceiling
+- leave the giver less than a quarter of the way up its range, now or by its forecast.
+
+The rounded amount is the trip's from then on, even if `bundle` is changed while it's open. No other
+figure is rounded, so `cash` and `short_by` are exact.
 
 ## Depots
 A network may have `depots`, such as bank branches. Each has a `place`, a `reach_km` and a
@@ -134,14 +149,14 @@ against new offers, so none is sent in its place until the trip closes.
 
 ## What's proved
 These hold of the worker's books, for any messages in any order. A kiosk's cash there is what it last
-reported, along with what runners have confirmed. The first nine are the rules in NOTES.md.
+reported, along with what runners have confirmed. The first ten are the rules in NOTES.md.
 1. No kiosk has an open request for cash that would take it below its reserve, counting all of its
    promised pickups. That stays true when a report lowers its cash, and a pickup that wasn't recalled
    leaves the kiosk its reserve.
 2. Cash is only offered to a kiosk that's forecast to be short even with all the cash on its way, earlier
    offers and overdue runners included. It's never for so much that the kiosk's cash and all that's on
    its way would pass its ceiling, or that the forecast's lowest point would pass the middle of its
-   range.
+   range by a bundle or more.
 3. No runner's trips add up to more than the carrying limit.
 4. No trip has a runner until both of its owners have sent an `accept` for it, and neither can accept
    once the answer is due. A trip's giver, receiver and amount never change.
@@ -160,15 +175,19 @@ reported, along with what runners have confirmed. The first nine are the rules i
    recalled, and all that was picked up in the last 24 hours. Nothing but an offer adds to that sum, and
    no message shortens a pickup's 24 hours.
 9. No runner is assigned a trip to a depot while an agreed trip to a kiosk is waiting for one.
-10. A depot opens and closes just when a message says so. A closed one has no trip that's being asked
+10. Every new offer is a whole number of bundles, and at least `min_trip`. Rounding changes its amount by
+    less than one bundle.
+11. A depot opens and closes just when a message says so. A closed one has no trip that's being asked
     for, waiting or assigned.
-11. A deposit is only offered to a kiosk whose low point is above its ceiling, and never for so much
-    that the low point would fall below the middle of its range.
-12. Each time that a trip opens, changes stage or closes, there's a notice with its amount, giver,
+12. A deposit is only offered to a kiosk whose low point is above its ceiling, and never for so much
+    that the low point would fall below the middle of its range by a bundle or more.
+13. No offer leaves a kiosk that gives less than a quarter of the way up its range, in its till or by its
+    forecast, counting its promised pickups.
+14. Each time that a trip opens, changes stage or closes, there's a notice with its amount, giver,
     receiver and runner. A trip's notices skip no step, and agree with the cash that moved. A pickup's has
     the reason `after_recall` just if it follows a recall. One owner's `accept` has no notice until the
     other's comes.
-13. If the books remember a runner declining a trip in the last seven days, their word on its cash
+15. If the books remember a runner declining a trip in the last seven days, their word on its cash
     writes a `dispute`, unless that type is down as disputed. It moves no cash and changes no trip.
 
 ### Where the proofs stop
@@ -181,8 +200,8 @@ reported, along with what runners have confirmed. The first nine are the rules i
   doesn't count against its depot's limit.
 - The eighth goes by the worker's clock, and by when it reads each pickup. A clock that jumps forward
   frees a limit early.
-- The second is about the moment of the offer. Later deposits or top-ups, or cash that's returned or
-  turns up, can still take a kiosk past its ceiling.
+- The second and the thirteenth are about the moment of the offer. Later deposits or top-ups, or cash
+  that's returned or turns up, can still take a kiosk past its ceiling.
 - The books know nothing of trade since a kiosk's last report, or of who really sent a message. Nor
   do they know whether an owner saw the offer that they accepted.
 - A crash loses the messages that were read since the last save, so the gateway should send recent
@@ -199,6 +218,8 @@ damage to the file can go unnoticed.
 - That a reply from a pipe can't count before its question has been written.
 - That a partner, a depot and a runner are found when there are some, and which are chosen. So is a
   depot's reach, and that a draw or a deposit is as large as it may be.
+- That an offer is rounded up whenever it may be, and that its giver, its receiver and the amount that's
+  rounded are what they'd be with no bundle.
 - That a deposit is offered only for a spare runner, and doesn't hold up an offer to a short kiosk.
 - The other time limits, the pauses, calling trips off when demand changes, and the command line.
 - That each loss and decline, and what has been disputed, is remembered for the whole seven days.
@@ -209,5 +230,5 @@ damage to the file can go unnoticed.
 
 src/town.tests runs whole days, paydays and market days in a simulated town with its own tills.
 src/runners.tests checks whatever runners say against a plain model, and src/branches.tests does the same
-for each draw and deposit that's offered. test/load.py runs 500,000 reports from 5,000 kiosks, with and
-without 200 depots.
+for each draw and deposit that's offered. src/bundles.tests compares offers with and without a bundle.
+test/load.py runs 500,000 reports from 5,000 kiosks, with and without 200 depots.
