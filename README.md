@@ -148,8 +148,9 @@ their figures, and a receiver that's then short has the reason `runner_overdue`.
 against new offers, so none is sent in its place until the trip closes.
 
 ## What's proved
-These hold of the worker's books, for any messages in any order. A kiosk's cash there is what it last
-reported, along with what runners have confirmed. The first ten are the rules in NOTES.md.
+These hold of the worker's books, for any messages in any order. A kiosk's cash there comes from the last
+report that the worker believed, along with what runners have confirmed. Rules 1 to 10 are the proved parts
+of the ten rules in NOTES.md.
 1. No kiosk has an open request for cash that would take it below its reserve, counting all of its
    promised pickups. That stays true when a report lowers its cash, and a pickup that wasn't recalled
    leaves the kiosk its reserve.
@@ -181,27 +182,33 @@ reported, along with what runners have confirmed. The first ten are the rules in
     for, waiting or assigned.
 12. A deposit is only offered to a kiosk whose low point is above its ceiling, and never for so much
     that the low point would fall below the middle of its range by a bundle or more.
-13. No offer leaves a kiosk that gives less than a quarter of the way up its range, in its till or by its
-    forecast, counting its promised pickups.
+13. Every offer leaves the giving kiosk at least a quarter of the way up its range, both in its till and by
+    its forecast, counting its promised pickups.
 14. Each time that a trip opens, changes stage or closes, there's a notice with its amount, giver,
     receiver and runner. A trip's notices skip no step, and agree with the cash that moved. A pickup's has
     the reason `after_recall` just if it follows a recall. One owner's `accept` has no notice until the
     other's comes.
 15. If the books remember a runner declining a trip in the last seven days, their word on its cash
-    writes a `dispute`, unless that type is down as disputed. It moves no cash and changes no trip.
+    writes a `dispute`, unless the books already have one for that type of message. It moves no cash and
+    changes no trip.
 
 ### Where the proofs stop
-- **The first two stop at a recall.** A recalled trip's cash is no longer asked for, and no longer
+- **Rules 1 and 2 stop at a recall.** A recalled trip's cash is no longer asked for, and no longer
   counts as on its way, so a replacement can be offered at once. If the recalled runner picks it up
   anyway, the books believe them. That can leave the giver below its reserve, and if the replacement
   is picked up too, it can take the receiver past its ceiling.
 - **They know nothing of disputed cash.** Until a dispute is settled, the giver may have less than the
   books say, and the receiver may be sent the cash again. A draw that was canceled and then disputed
   doesn't count against its depot's limit.
-- The eighth goes by the worker's clock, and by when it reads each pickup. A clock that jumps forward
+- **The report that's believed may not be the newest.** Any report is believed if none of its totals is
+  lower than the books have, whatever its `at`. So a late report with a total that's too high replaces a
+  newer, correct one, and the kiosk can be asked for cash that it hasn't got.
+- Rules 2, 12 and 13 are about the moment of the offer. Afterwards, customers, top-ups, or cash that's
+  returned or turns up can still take a receiver past its ceiling, and a giver can fall below its quarter.
+- In rule 4, an answer is due by the running worker's `--answer-within`. If a restart changes that, it's no
+  longer the `due` that the owners were told.
+- Rule 8 goes by the worker's clock, and by when it reads each pickup. A clock that jumps forward
   frees a limit early.
-- The second and the thirteenth are about the moment of the offer. Later deposits or top-ups, or cash
-  that's returned or turns up, can still take a kiosk past its ceiling.
 - The books know nothing of trade since a kiosk's last report, or of who really sent a message. Nor
   do they know whether an owner saw the offer that they accepted.
 - A crash loses the messages that were read since the last save, so the gateway should send recent
@@ -215,13 +222,16 @@ damage to the file can go unnoticed.
 
 ### Only tested
 - Each kiosk's pace, which its forecast rests on, how long it can last, and when it counts as silent.
-- That a reply from a pipe can't count before its question has been written.
+- That a reply from a pipe waits for its question, and that one in a recording needn't. Both have known
+  bugs when a recording is read, and a recording can lose deliveries. See REVIEWS.md.
 - That a partner, a depot and a runner are found when there are some, and which are chosen. So is a
   depot's reach, and that a draw or a deposit is as large as it may be.
 - That an offer is rounded up whenever it may be, and that its giver, its receiver and the amount that's
   rounded are what they'd be with no bundle.
-- That a deposit is offered only for a spare runner, and doesn't hold up an offer to a short kiosk.
-- The other time limits, the pauses, calling trips off when demand changes, and the command line.
+- That a deposit is offered only for a spare runner, and takes no short kiosk's place in the line for one.
+  It can still hold cash that a neighbor then needs.
+- When the time to answer starts, the other time limits, the pauses, calling trips off when demand changes,
+  and the command line.
 - That each loss and decline, and what has been disputed, is remembered for the whole seven days.
 - Reading messages and handing each one to the books, even at a signal, and logging a pipe's end.
 - Turning notices into lines of JSON, a notice's `due`, why a trip is called off, and what shortages
