@@ -98,3 +98,83 @@ I saw each of these. They follow the written rules, or are gaps that the documen
   output. One raised Gikomba's cash from 116,000 to 181,536.
 - **The quarter rounds an offer down though the reserve is safe,** which is NOTES.md's open question. With a
   bundle of 5,000, a giver with 38,500 and a range of 20,000 to 36,000 gives 10,000, and not 15,000.
+
+## 2027-01-08, at 9161e43
+The program hasn't changed since the review above, so its bugs stand, and these are numbered after them.
+I read all of the program, and tried what that review hadn't:
+- a slow reader of the notices, a signal in the middle of a line on each kind of input, a socket as the
+  input, closed outputs, a bad feed beside a good one, and books that are behind a link
+- the real `main` on a simulated machine, with its clock set back, and for a minute either side of the
+  24 hours and the seven days, which both end when they should
+- 200 random networks with many ties, each for 25 runs, beside the build from before bundles and sharing
+  books with it. With no `bundle`, every notice was the same, and the cash added up
+- 3.8 million reports and 4,155 deliveries over three pipes at once. The cash added up, no runner had two
+  trips, and memory stayed at 8 MB or less
+- 34,098 offers to kiosks whose pace kept turning, with no bundle, to look for a plan that undoes itself.
+  None did.
+
+I didn't try a clock that jumps forward, or check README.md's proved section again.
+
+### Bugs
+Bugs 5 and 6 need a gateway that has fallen behind with the notices. I used demo/nairobi.json with 2,500
+more kiosks like Kibera, which all report 4,000 at once, as on a payday. The worker's output is a Unix
+socket, and the gateway takes one notice a second from it. With a pipe, I saw the same with 10,000 more
+kiosks, and not with 1,000. The time limits are the defaults.
+
+#### 5. A stop while the gateway is behind loses a delivery that was read
+Otieno is carrying trip 1, for 34,000. Send the 2,500 reports to a named pipe that's held open, and his
+`delivered` 3 s later. After 5 s more, send SIGTERM. Then start the worker again, on the same books and pipe.
+
+**Right:** the trip is delivered, by one run or the other, as it is with a fast gateway. README.md says that
+the next run carries on after a signal, and that only a crash loses messages. NOTES.md says that a line is
+finished, logged as skipped, or left in its pipe.
+
+**Seen:** the worker ended with "the grace period after a signal ran out", and named no lost line. The
+`delivered` was in neither the books nor the pipe. The next run has 0 delivered and the trip still
+`carrying`, so Otieno gets no other work.
+
+#### 6. While the gateway is behind, owners who answered at once are taken for silent
+Gikomba has 150,000. Ngara reports 6,000, just ahead of the 2,500 reports, and trip 1's offer is the first
+notice. Both owners `accept` 10 s later, and the worker takes those lines from its input at once. The gateway
+catches up after five and a half minutes.
+
+**Right:** trip 1 is agreed and assigned, as it is with a fast gateway. NOTES.md says that an `accept`
+"counts from when the worker reads it", and these were read 4 min 50 s before the `due`.
+
+**Seen:** trip 1 was `canceled` with `no_answer`, and both `accept`s were logged as "that trip isn't open".
+Ngara got no other offer, and was announced as `owner_silent`.
+
+#### 7. Setting the clock back 90 s wipes a kiosk's pace, and recalls its runner
+Use demo/nairobi.json. Each minute, Gikomba reports 150,000, and Ngara reports 60,000 taken in and 600 more
+paid out, from 0. Neither gives an `at`. Trip 1 is offered in minute 23, and is accepted and assigned in
+minute 24. Just before the reports of minute 26, set the worker's clock back 90 s. I saw this by running
+`main` in a test, with `scenarios.move_clock`.
+
+**Right:** the trip stands, as it does if the clock is set back 30 s. By NOTES.md, a pace covers the last 20
+to 40 minutes. Ngara has 44,400 and is losing 36,000 an hour, so it's still short.
+
+**Seen:** Otieno was `recalled` with `no_longer_needed`, and no shortage was announced. Ngara's next offer
+came 15 minutes later.
+
+### For the owner to decide
+I saw each of these. They follow the written rules, or no rule covers them, but could hurt.
+- **A full kiosk that's draining fast can take every runner, for tiny trips.** Ngara had 65,000, and had paid
+  out 20,000 in 19 minutes. It was sent 5,000, and then offered 2,000 more each time that it paid out 2,000.
+  Both runners were sent, with 7,000 between them, and two more trips were lined up. A neighbor then reported
+  0, and got no offer, with `runners_busy`. Should a kiosk wait for room for a worthwhile trip?
+- **A kiosk that was helped can run dry with no announcement.** Ngara was announced with 6,000, and drew
+  Equity's last 18,000. That's well above its reserve, but 1,000 short of a quarter of its range. When it
+  later fell to 0, there was no `shortage`, and only the summary showed it.
+- **Renaming a kiosk forgets its runners' visits.** Gikomba gave 34,000 of its 125,000, and was then respelled
+  in the network. With the same totals and 91,000 in its till, it was taken to be overflowing, and was asked
+  for 34,000 again. Nothing was logged, and README.md doesn't warn of it.
+- **Cash below zero is believed.** Ngara's first report had 10,000 taken in and 70,000 paid out, as it might
+  if its opening cash were left out. It was offered 100,000 against a ceiling of 70,000, and nothing was logged.
+- **A refusal that crosses a recall is forgotten.** Gikomba's `refuse` came just after a `no_pickup` recall,
+  and was logged as ignored. When the runner declined, Gikomba was at once asked for the same trip. NOTES.md
+  says that an owner may refuse "until the pickup", and that a giver who refused is left alone.
+- **A clock that's set back stretches the time limits.** After three hours back, as when it had been set to
+  Nairobi's time for UTC, a 30-minute pause lasted 3 h 30 min. A runner with 34,000 was first `overdue` after
+  3 h 45 min.
+- **A pipe that's given twice is read twice at once,** even if one name is a link. Of 20,000 reports, 16 lines
+  were torn and skipped, and about 5,300 were ignored. Should the worker refuse to start?
