@@ -1003,3 +1003,20 @@ test "the payday runs as README.md shows it" with scenarios {
     expect ran.stdout.lines().map(line => without_time(without_time(line, "at"), "due")) == shown
   })
 }
+
+test "setting the clock back doesn't recall the runner of a kiosk that's still short"
+    with scenarios {
+  with_tool(() => {
+    process = start_command(usual)
+    for minute in 0..=30 {
+      if minute == 24 { process.type_text(accepts(1, ["gikomba", "ngara"])) }
+      if minute == 26 { scenarios.move_clock(-90s) }
+      process.type_text(report("gikomba", 150_000, 0) + report("ngara", 60_000, 600 * minute))
+      wait(1m)
+    }
+
+    expect headlines(process.stdout()).filter(line => line != "summary")
+      == ["offered 1", "agreed 1", "assigned 1"]
+    expect process.stderr() == ""
+  })
+}
