@@ -513,6 +513,32 @@ test "banking changes a kiosk's cash, and never its pace" (day: List<Spell>) {
   }
 }
 
+// What the worker's clock says has passed since a kiosk's last report, and the trade since then.
+// A slip has a total that's down.
+data Reading { minutes: i8, taken_in: u16, paid_out: u16, is_slip: Bool }
+
+test "a kiosk's forecast is as if the clock had stood still, each time that it's set back" (
+  day: List<Reading>,
+) {
+  var jumpy = opening([("a", 50_000)]), steady = opening([("a", 50_000)])
+  var jumpy_at = 0, steady_at = 0, taken_in: Shillings = 50_000, paid_out: Shillings = 0
+  for reading in day {
+    jumpy_at += reading.minutes
+    steady_at += max(reading.minutes, 0)
+    taken_in += reading.taken_in
+    paid_out += reading.paid_out
+    if reading.is_slip {
+      expect jumpy.hear(jumpy_at, "a", 0, paid_out) fails :totals_fell
+      expect steady.hear(steady_at, "a", 0, paid_out) fails :totals_fell
+    } else {
+      jumpy.hear(jumpy_at, "a", taken_in, paid_out)
+      steady.hear(steady_at, "a", taken_in, paid_out)
+    }
+
+    expect jumpy.forecast("a", minute(jumpy_at)) == steady.forecast("a", minute(steady_at))
+  }
+}
+
 fn Dispatcher.alerts(edit self, at: Int) -> List<(Name, Obstacle)> {
   @plan(minute(at))
   @take_notices(minute(at)).filter_map(notice => {
