@@ -27,6 +27,8 @@
 ## Other rules
 - A kiosk's pace is its customers' net flow over the 20 to 40 minutes before its last report, as if
   trade were even between reports. The forecast knows nothing of opening hours or paydays.
+- If a report arrives before the time of its kiosk's last, the worker's clock has been set back. No time
+  is taken to have passed between the two, and the pace keeps the trade that it rests on.
 - Only an overflowing kiosk is asked to give. Trips aim for the middle of each kiosk's range, and an
   offer leaves the giver at least a quarter of that range above its reserve, even once it's rounded.
 - An offer is rounded up to whole bundles, even past the middle of a kiosk's range. It's rounded down if

@@ -209,6 +209,9 @@ of the ten rules in NOTES.md.
   longer the `due` that the owners were told.
 - Rule 8 goes by the worker's clock, and by when it reads each pickup. A clock that jumps forward
   frees a limit early.
+- A kiosk's pace survives a clock that's set back, but is overstated for up to 40 minutes, since the trade
+  is kept and some of the time isn't. Time limits still go by the clock, so they run that much longer.
+  If it goes back by more than `--silent-after`, a kiosk can be silent until it next reports, and lose its trips.
 - The books know nothing of trade since a kiosk's last report, or of who really sent a message. Nor
   do they know whether an owner saw the offer that they accepted.
 - A crash loses the messages that were read since the last save, so the gateway should send recent
@@ -221,7 +224,8 @@ and carrying limit, the owners' consent, which depots are open and the total of 
 damage to the file can go unnoticed.
 
 ### Only tested
-- Each kiosk's pace, which its forecast rests on, how long it can last, and when it counts as silent.
+- Each kiosk's pace, which its forecast rests on, even after the clock is set back. So are how long it can
+  last, and when it counts as silent.
 - That a reply from a pipe waits for its question, and that one in a recording needn't. Both have known
   bugs when a recording is read, and a recording can lose deliveries. See REVIEWS.md.
 - That a partner, a depot and a runner are found when there are some, and which are chosen. So is a

@@ -55,6 +55,15 @@ pub fn Activity.add(edit self, totals: Totals) {
   @next_start = between(previous, @latest, mark)
 }
 
+// The same trade, as a clock that's this much slower would have timed it.
+pub fn Activity.earlier_by(self, gap: Duration) -> Activity {
+  Activity {
+    start: Totals { ..@start, at: @start.at - gap },
+    next_start: Totals { ..@next_start, at: @next_start.at - gap },
+    latest: Totals { ..@latest, at: @latest.at - gap },
+  }
+}
+
 // In shillings an hour, and negative if the kiosk is draining. A kiosk's first few customers are
 // spread over a whole window, so that they don't look like a rush.
 pub fn Activity.pace(self) -> Int {
