@@ -3,6 +3,7 @@ import json
 import server/scenarios {
   HostProcess, power_loss, read_file, run_command, set_disk_fault, start_command, wait, write_file,
 }
+import time
 import ./messages { Message, OwnerReply, Report, RunnerReply }
 import ./notices { Line }
 
@@ -1018,5 +1019,49 @@ test "setting the clock back doesn't recall the runner of a kiosk that's still s
     expect headlines(process.stdout()).filter(line => line != "summary")
       == ["offered 1", "agreed 1", "assigned 1"]
     expect process.stderr() == ""
+  })
+}
+
+// A report that was made long before the others.
+fn late_report(kiosk: Str, taken_in: Int) -> Text {
+  at = time.parse("2026-01-01T09:00:00Z")
+  json.encode(Message.report(Report { kiosk, taken_in, paid_out: 0, at })) + "\n"
+}
+
+const only_kibera_is_silent = `"overflowing":[],"silent":["kibera"]}` + "\n"
+
+test "a late slip doesn't get a short kiosk asked for cash, or shut out its true totals"
+    with scenarios {
+  with_tool(() => {
+    ran = replay(
+      report("gikomba", 15_000, 0) + late_report("gikomba", 150_000) + report("ngara", 6000, 0)
+    )
+    expect ran.exit_code == 0
+    expect ran.stderr
+      == "cash-runner: recording, line 2: ignored: a later report has already come\n"
+    expect story(ran.stdout) == ["gikomba short no_partner", "ngara short no_partner"]
+    expect ran.stdout.lines()[0].contains(`"cash":15000,"short_by":5000,`)
+    expect ran.stdout.lines()[1].contains(`"cash":6000,"short_by":4000,`)
+    expect ran.stdout.ends_with(only_kibera_is_silent)
+
+    topped_up =
+      replay(`{"type":"report","kiosk":"gikomba","taken_in":15000,"paid_out":0,"topped_up":110000}`)
+    expect topped_up.exit_code == 0 and topped_up.stderr == ""
+    expect story(topped_up.stdout) == ["1 offered gikomba>ngara 34000"]
+  })
+}
+
+test "a late slip is ignored even if the newest report wasn't believed" with scenarios {
+  with_tool(() => {
+    ran = replay(
+      tills([("gikomba", 60_000), ("gikomba", 50_000)])
+        + late_report("gikomba", 150_000)
+        + tills([("gikomba", 60_000), ("ngara", 6000)])
+    )
+    expect ran.exit_code == 0 and ran.stderr.lines().size == 2
+    expect ran.stderr.contains("line 2: ignored: a running total went down")
+    expect ran.stderr.contains("line 3: ignored: a later report has already come")
+    expect story(ran.stdout) == ["ngara short no_partner"]
+    expect ran.stdout.ends_with(only_kibera_is_silent)
   })
 }
