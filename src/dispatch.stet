@@ -105,6 +105,16 @@ pub fn Dispatcher.receive(edit self, message: Message, now: Moment) {
     }
   }
 
+  // An older report never overrules a kiosk's newest. It calls off no trip, and neither raises a
+  // doubt nor clears one.
+  claim if message is :report(report)
+      and report.at is some(at)
+      and (old @ledger).is_late(report.kiosk, at, now) {
+    fails
+      and identical(@ledger.trips, old @ledger.trips)
+      and is_doubted(@ledger, report.kiosk) == is_doubted(old @ledger, report.kiosk)
+  }
+
   // A trip's own runner is always believed, and the cash goes where they say and nowhere else.
   claim if confirmed_trip(old @ledger, message) is some(trip) {
     succeeds

@@ -475,6 +475,25 @@ test "a kiosk is trusted just if its newest report was believed" (arrivals: List
   }
 }
 
+test "the reports that come late leave no trace, whatever their totals" (arrivals: List<Arrival>) {
+  var desk = opening([("a", 0)]), spared = opening([("a", 0)]), now = minute(0), newest = minute(0)
+  for Arrival { gap, age, taken_in, paid_out, banked, topped_up } in arrivals {
+    now += 1m * gap
+    at = age.map(minutes => now - 1m * minutes)
+    report = Message.report(Report { kiosk: "a", taken_in, paid_out, banked, topped_up, at })
+    if (at else now) < newest {
+      expect desk.receive(report, now) fails :old_report
+    } else {
+      newest = at else now
+      desk.receive(report, now) catch _ {}
+      spared.receive(report, now) catch _ {}
+    }
+
+    desk = desk.restarted()
+    expect desk.snapshot() == spared.snapshot()
+  }
+}
+
 test "a report is ignored if any one of its totals has gone down" {
   first = Report { kiosk: "a", taken_in: 9000, paid_out: 1000, banked: 4000, topped_up: 2000 }
   fallen = each(

@@ -177,6 +177,13 @@ pub spec fn Ledger.reported(self, name: Name) -> Int {
   reported_by(account)
 }
 
+// Whether a report is dated in the past, and before another of its kiosk's, believed or not.
+pub spec fn Ledger.is_late(self, name: Name, at: Moment, now: Moment) -> Bool {
+  account = @accounts.get(name) else return false
+  at < now
+    and (at < account.activity.latest.at or (account.doubted_at is some(doubted) and at < doubted))
+}
+
 // Where runners take cash from, or bring it to. A depot's draws are kept apart from its deposits.
 pub type Till = kiosk(Name) | draws(depot: Name) | deposits(depot: Name)
 
@@ -303,14 +310,20 @@ pub fn Ledger.report(edit self, name: Name, totals: Totals, banking: Banking, no
     if fails or other != name { @reported(other) == (old self).reported(other) }
   }
 
-  // A report from a known kiosk is ignored only if one of its totals has gone down.
+  // A report from a known kiosk is ignored just if it's late, or one of its totals has gone down.
   claim fails
     == (not @network.kiosks.has(name)
+      or (old self).is_late(name, totals.at, now)
       or ((old @accounts).get(name) is some(was)
         and (totals.taken_in < was.activity.latest.taken_in
           or totals.paid_out < was.activity.latest.paid_out
           or banking.banked < was.banking.banked
           or banking.topped_up < was.banking.topped_up)))
+
+  // Whatever becomes of this report, any that's dated before it will be late.
+  claim every at: Moment {
+    if @network.kiosks.has(name) and at < totals.at <= now { @is_late(name, at, now) }
+  }
 
   reserve = @network.kiosks.get(name)?.reserve else fail Rejection.unknown_kiosk
   var account = @accounts.get(name) else Account { activity: Activity.new(totals) }
