@@ -1,10 +1,9 @@
 # Notes
 
 ## Open questions
-- **May rounding up take a giver into the lowest quarter of its range?** The ticket on bundles only lets
-  a kiosk go a little past the middle. So a giver still keeps that quarter, and such an offer is rounded
-  down, even if the giver would have kept its reserve. A deposit has to be, or it would be called off at
-  once. A trip between kiosks could go either way.
+- **Just after the worker's clock is set back, is a report that's dated in the past late?** It may be an old
+  slip, or a prompt report that was dated by the same clock. An older report must never overrule the newest,
+  so it's ignored. The newest then counts as made at that moment, so the kiosk's next report is believed.
 
 ## Rules that must always hold
 1. My kiosk is never asked for cash that would take it below its reserve, counting the pickups that
@@ -22,7 +21,8 @@
    promised.
 9. A deposit never takes a runner while an agreed trip to a kiosk waits for one.
 10. Every new offer is a whole number of bundles, and is less than one bundle from what it would have
-    been without rounding.
+    been without rounding. Rounding up never takes a giver into the lowest quarter of its range.
+11. An older report never overrules my kiosk's newest.
 
 ## Other rules
 - A kiosk's pace is its customers' net flow over the 20 to 40 minutes before its last report, as if
@@ -59,6 +59,9 @@
 - A kiosk is silent if its last report is older than `--silent-after`, or its newest has a total that
   went down. A report that has no date, or one in the future, counts as made when it arrived, and so
   as the newest.
+- A report that's dated before its kiosk's newest is logged and ignored, whatever its totals, even if the
+  newest wasn't believed. It doesn't make the kiosk silent. One with the same date as the newest is believed
+  unless a total is down, and neither makes the kiosk silent nor ends its silence.
 - A shortage is announced once, until the kiosk recovers or is offered enough to. The summary lists
   it as unmet until a runner has been sent with enough, and never as overflowing too. An overdue
   runner alone brings no announcement.

@@ -100,7 +100,8 @@ The totals count **all notes since the kiosk joined, apart from runners' visits*
 in. `banked` and `topped_up` are cash that left or entered the till in any other way. They change its
 cash and never its pace, and one that's left out is 0. No total may go down, so once one of those two
 is used, every report has to carry it. To correct a kiosk's cash, raise `banked` or `topped_up`.
-`at` is an RFC 3339 time, and can be left out if reports arrive promptly and in order.
+`at` is an RFC 3339 time, and can be left out if reports arrive promptly and in order. A report that's dated
+before its kiosk's newest is logged and ignored, whatever its totals.
 
 ### When a runner takes back their word
 For seven days after a `lost`, that runner's `delivered` or `returned` for the trip still counts, once.
@@ -150,7 +151,7 @@ against new offers, so none is sent in its place until the trip closes.
 ## What's proved
 These hold of the worker's books, for any messages in any order. A kiosk's cash there comes from the last
 report that the worker believed, along with what runners have confirmed. Rules 1 to 10 are the proved parts
-of the ten rules in NOTES.md.
+of the first ten rules in NOTES.md, and rule 16 is that of its eleventh.
 1. No kiosk has an open request for cash that would take it below its reserve, counting all of its
    promised pickups. That stays true when a report lowers its cash, and a pickup that wasn't recalled
    leaves the kiosk its reserve.
@@ -191,6 +192,9 @@ of the ten rules in NOTES.md.
 15. If the books remember a runner declining a trip in the last seven days, their word on its cash
     writes a `dispute`, unless the books already have one for that type of message. It moves no cash and
     changes no trip.
+16. A report that's dated in the past, and before the newest that the books have of its kiosk, is ignored,
+    even if that newest one wasn't believed. It changes no cash or trip, and neither raises a doubt about the
+    kiosk's totals nor clears one. Any other report from a kiosk is believed, unless a total has gone down.
 
 ### Where the proofs stop
 - **Rules 1 and 2 stop at a recall.** A recalled trip's cash is no longer asked for, and no longer
@@ -200,9 +204,10 @@ of the ten rules in NOTES.md.
 - **They know nothing of disputed cash.** Until a dispute is settled, the giver may have less than the
   books say, and the receiver may be sent the cash again. A draw that was canceled and then disputed
   doesn't count against its depot's limit.
-- **The report that's believed may not be the newest.** Any report is believed if none of its totals is
-  lower than the books have, whatever its `at`. So a late report with a total that's too high replaces a
-  newer, correct one, and the kiosk can be asked for cash that it hasn't got.
+- **Rule 16 knows a late report only by its date.** One with no `at`, or a date that the worker's clock hasn't
+  reached, counts as made when it arrived. So it can still replace a newer one, and so can one with the same
+  date. After the clock is set back, the newest counts as made when the kiosk's next report arrives. If
+  that report is dated any earlier, it's ignored, even if it was prompt.
 - Rules 2, 12 and 13 are about the moment of the offer. Afterwards, customers, top-ups, or cash that's
   returned or turns up can still take a receiver past its ceiling, and a giver can fall below its quarter.
 - In rule 4, an answer is due by the running worker's `--answer-within`. If a restart changes that, it's no

@@ -437,18 +437,35 @@ test "a report that was held up doesn't clear the doubt that a newer one raised"
   var desk = opening([("a", 5000), ("b", 100_000)])
   expect desk.hear(9, "b", 500) fails :totals_fell
   held_up = Report { kiosk: "b", taken_in: 101_000, paid_out: 0, at: minute(5) }
-  desk.receive(:report(held_up), minute(10))
+  expect desk.receive(:report(held_up), minute(10)) fails :old_report
   expect desk.news(10) == []
 }
 
 test "a doubt can be cleared after the worker's clock is set back" {
   var desk = opening([("a", 5000)])
   expect desk.hear(9999, "a", 500) fails :totals_fell
-  desk.receive(
-    :report(Report { kiosk: "a", taken_in: 5000, paid_out: 0, at: minute(1) }),
-    minute(2),
-  )
-  expect desk.forecast("a", minute(2)) is not none
+  report = Report { kiosk: "a", taken_in: 5000, paid_out: 0, at: minute(1) }
+  expect desk.receive(:report(report), minute(2)) fails :old_report
+  desk.receive(:report(Report { ..report, at: minute(3) }), minute(4))
+  expect desk.forecast("a", minute(4)) is not none
+}
+
+test "a late slip is still ignored just after the worker's clock is set back" {
+  var desk = opening([("a", 5000), ("b", 15_000)])
+  slip = Report { kiosk: "b", taken_in: 150_000, paid_out: 0, at: minute(-10) }
+  for _ in 0..2 {
+    expect desk.receive(:report(slip), minute(0) - 90s) fails :old_report
+  }
+
+  expect desk.news(-1) == [] and desk.forecast("b", minute(-1))?.cash == 15_000
+}
+
+test "a report with the newest one's date is believed, unless a total is down" {
+  var desk = opening([("a", 5000)])
+  report = Report { kiosk: "a", taken_in: 6000, paid_out: 0, at: minute(0) }
+  desk.receive(:report(report), minute(1))
+  expect desk.receive(:report(Report { ..report, taken_in: 5999 }), minute(1)) fails :old_report
+  expect desk.forecast("a", minute(1))?.cash == 6000
 }
 
 type Few = Int where 0 <= it <= 3

@@ -18,19 +18,16 @@ pub data Account {
 pub fn Account.cash(self) -> Int { @activity.latest.net() + @banking.net() + @moved }
 
 // When the newest report was made, whether or not it was believed.
-fn Account.newest_at(self) -> Moment { @doubted_at else @activity.latest.at }
+fn Account.newest_at(self) -> Moment {
+  max(@activity.latest.at, @doubted_at else @activity.latest.at)
+}
 
 // If the worker's clock has been set back past the newest report, no time has passed since that.
 fn Account.follow_clock(edit self, now: Moment) {
-  if @newest_at() <= now { return }
-  @activity = @activity.earlier_by(@newest_at() - now)
-  if @doubted_at is not none { @doubted_at = now }
-}
-
-// Whether a report was made after all the others. Those that are dated by their arrival come in
-// order, even if they come together. Once the clock is set back, the others' times mean nothing.
-fn Account.is_newest(self, totals: Totals, now: Moment) -> Bool {
-  totals.at > @newest_at() or totals.at >= now or @newest_at() > now
+  gap = @newest_at() - now
+  if gap <= 0s { return }
+  @activity = @activity.earlier_by(gap)
+  if @doubted_at is some(at) { @doubted_at = at - gap }
 }
 
 // The trips that have been completed, and the shillings that have been delivered and lost.
@@ -327,8 +324,15 @@ pub fn Ledger.report(edit self, name: Name, totals: Totals, banking: Banking, no
 
   reserve = @network.kiosks.get(name)?.reserve else fail Rejection.unknown_kiosk
   var account = @accounts.get(name) else Account { activity: Activity.new(totals) }
-  is_newest = account.is_newest(totals, now)
   account.follow_clock(now)
+  if totals.at < account.newest_at() {
+    // It has to follow the clock even so, or its dated reports would be late until that caught up.
+    @accounts[name] = account
+    fail Rejection.old_report
+  }
+
+  // Reports that are dated by their arrival come in order, even if they come together.
+  is_newest = totals.at > account.newest_at() or totals.at >= now
   if not totals.can_follow(account.activity.latest) or not banking.can_follow(account.banking) {
     if not is_newest { fail Rejection.old_report }
     @accounts[name] = Account { ..account, doubted_at: totals.at }

@@ -86,7 +86,9 @@ test "a kiosk whose totals go down is doubted until they recover" {
   var ledger = with_offer()
   ledger.a_has_paid_out(9000, at: 5)
   expect ledger.a_has_paid_out(0, at: 6) fails :totals_fell
-  ledger.a_has_paid_out(9000, at: 5)  // A repeat of an earlier report settles nothing.
+
+  // A repeat of an earlier report settles nothing.
+  expect ledger.a_has_paid_out(9000, at: 5) fails :old_report
   expect ledger.accounts.get("a")?.doubted_at == minute(6)
   ledger.a_has_paid_out(9000, at: 7)
   expect ledger.accounts.get("a")?.doubted_at is none
