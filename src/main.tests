@@ -1065,3 +1065,100 @@ test "a late slip is ignored even if the newest report wasn't believed" with sce
     expect ran.stdout.ends_with(only_kibera_is_silent)
   })
 }
+
+fn agreed_transfer() -> Text {
+  tills([("gikomba", 150_000), ("ngara", 6000)]) + accepts(1, ["gikomba", "ngara"])
+}
+
+test "in a recording, a trip that's refused after it was agreed already has its runner"
+    with scenarios {
+  with_tool(() => {
+    ran = replay(
+      agreed_transfer()
+        + refusal(1, "ngara")
+        + says("otieno", "picked_up")
+        + says("otieno", "delivered")
+    )
+    expect ran.exit_code == 0 and ran.stderr == ""
+    expect story(ran.stdout) == [
+      "1 offered gikomba>ngara 34000",
+      "1 agreed gikomba>ngara 34000",
+      "1 assigned gikomba>ngara 34000 otieno",
+      "1 recalled gikomba>ngara 34000 otieno refused",
+      "1 picked_up gikomba>ngara 34000 otieno after_recall",
+      "1 delivered gikomba>ngara 34000 otieno",
+    ]
+    expect ran.stdout.contains(
+      `"totals":{"deliveries":1,"delivered":34000,"lost":0},"open":[],"unmet":[]`
+    )
+  })
+}
+
+test "in a recording, a trip that's declined has its next runner before a report calls it off"
+    with scenarios {
+  with_tool(() => {
+    ran = replay(
+      agreed_transfer()
+        + decline(1, "otieno")
+        + `{"type":"report","kiosk":"gikomba","taken_in":150000,"paid_out":0,"banked":100000}`
+        + "\n"
+        + says("wanjiru", "delivered")
+    )
+    expect ran.exit_code == 0 and ran.stderr == ""
+    expect story(ran.stdout)[2..] == [
+      "1 assigned gikomba>ngara 34000 otieno",
+      "1 declined gikomba>ngara 34000 otieno",
+      "1 assigned gikomba>ngara 34000 wanjiru",
+      "1 recalled gikomba>ngara 34000 wanjiru giver_needs_cash",
+      "1 picked_up gikomba>ngara 34000 wanjiru after_recall",
+      "1 delivered gikomba>ngara 34000 wanjiru",
+      "gikomba short no_partner",
+    ]
+    expect ran.stdout.contains(`"kiosk":"gikomba","cash":16000,"short_by":4000,`)
+    expect ran.stdout.contains(`"totals":{"deliveries":1,"delivered":34000,"lost":0}`)
+  })
+}
+
+test "in a recording, an agreed draw has its runner before the depot closes" with scenarios {
+  with_network(with_equity, () => {
+    ran = replay(
+      depot_news("open")
+        + report("kibera", 2000, 0)
+        + accepts(1, ["equity", "kibera"])
+        + depot_news("close")
+        + says("otieno", "picked_up")
+        + says("otieno", "delivered")
+    )
+    expect ran.exit_code == 0 and ran.stderr == ""
+    expect story(ran.stdout)[2..] == [
+      "1 assigned equity>kibera 38000 otieno",
+      "1 recalled equity>kibera 38000 otieno depot_closed",
+      "1 picked_up equity>kibera 38000 otieno after_recall",
+      "1 delivered equity>kibera 38000 otieno",
+    ]
+    expect has_equity(ran.stdout, is_open: false, drawn: 38_000, paid_in: 0, left: 22_000)
+  })
+}
+
+test "in a recording, trips get their runners in the order that they're agreed" with scenarios {
+  with_network(with_equity, () => {
+    ran = replay(
+      depot_news("open")
+        + tills([("kibera", 2000), ("ngara", 6000)])
+        + accepts(2, ["equity", "ngara"])
+        + accepts(1, ["equity", "kibera"])
+        + says("otieno", "delivered", 2)
+        + says("wanjiru", "delivered")
+    )
+    expect ran.exit_code == 0 and ran.stderr == ""
+    expect story(ran.stdout)[..6] == [
+      "1 offered equity>kibera 38000",
+      "2 offered equity>ngara 22000",
+      "2 agreed equity>ngara 22000",
+      "2 assigned equity>ngara 22000 otieno",
+      "1 agreed equity>kibera 38000",
+      "1 assigned equity>kibera 38000 wanjiru",
+    ]
+    expect ran.stdout.contains(`"totals":{"deliveries":2,"delivered":60000,"lost":0}`)
+  })
+}
