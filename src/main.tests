@@ -1162,3 +1162,56 @@ test "in a recording, trips get their runners in the order that they're agreed" 
     expect ran.stdout.contains(`"totals":{"deliveries":2,"delivered":60000,"lost":0}`)
   })
 }
+
+type EarlyTrip = Int where 1 <= it <= 4
+
+// What may come next in a recording. Both runners say a runner's word, so the trip's own one does.
+type Happening =
+  | agree(EarlyTrip)
+  | agree_all
+  | refuse(EarlyTrip)
+  | decline(EarlyTrip)
+  | deliver(EarlyTrip)
+  | report
+  | close_and_open
+
+type Happenings = List<Happening> where it.size <= 12
+
+fn Happening.lines(self) -> Text {
+  owners: List<Str> = ["equity", "gikomba"]
+  match self {
+    :agree(trip) => accepts(trip, owners)
+    :agree_all => List.filled_by(4, at => accepts(4 - at, owners)).join("")
+    :refuse(trip) => refusal(trip, "gikomba")
+    :decline(trip) => decline(trip, "wanjiru") + decline(trip, "otieno")
+    :deliver(trip) => says("otieno", "delivered", trip) + says("wanjiru", "delivered", trip)
+    :report => report("gikomba", 0, 0)
+    :close_and_open => depot_news("close") + depot_news("open")
+  }
+}
+
+test "in a recording, nothing happens while a trip waits for a runner who is free" (
+  happenings: Happenings,
+) with scenarios {
+  // With this carrying limit, Gikomba needs ten draws.
+  with_network(with_equity.replace("50000", "2000"), () => {
+    opening = depot_news("open") + report("gikomba", 0, 0)
+    ran = replay(opening + happenings.map(happening => happening.lines()).join(""))
+    var waiting = Set<Int>(), unavailable = Set<Text>()
+    for line in ran.stdout.lines() {
+      is_runner_due = not waiting.is_empty() and unavailable.size < 2
+      expect line.contains(`"event":"assigned"`) == is_runner_due
+      :trip(about) = json.decode_strict<Line>(line).notice.value else continue
+      if about.event is :agreed | :declined {
+        waiting.add(about.trip)
+      } else {
+        waiting.swap_remove(about.trip)
+      }
+
+      // A runner who declines is paused for the rest of the recording.
+      runner = about.runner else continue
+      if about.event is :assigned { unavailable.add(runner) }
+      if about.event is :canceled | :delivered { unavailable.swap_remove(runner) }
+    }
+  })
+}
