@@ -23,6 +23,7 @@
 10. Every new offer is a whole number of bundles, and is less than one bundle from what it would have
     been without rounding. Rounding up never takes a giver into the lowest quarter of its range.
 11. An older report never overrules my kiosk's newest.
+12. In a recording, no trip waits for a runner who's free to take it.
 
 ## Other rules
 - A kiosk's pace is its customers' net flow over the 20 to 40 minutes before its last report, as if
@@ -75,6 +76,8 @@
   pickup, are logged on standard error and ignored.
 - In a recording, a reply counts if the lines before it lead to its question, though that notice
   hasn't been written yet. From a pipe, a reply that's taken up before its question is ignored.
+- In a recording, a trip that can have a runner gets one before the next line is read. Reports that come
+  together are weighed together. A trip that's about to be called off can't have one, and rule 9 still holds.
 - A runner who has the cash, or hasn't answered a recall, is reported `overdue` each time that
   `--deliver-within` passes.
 - If a report leaves a giver below its reserve after its pickups, its trips with no runner are called

@@ -12,6 +12,11 @@ That replays a trip of 34,000 shillings from Gikomba to Ngara, and reports that 
 no partner nearby. Remove tmp/books to see it again. A plain file is taken for a recording, even
 after `<`, so its replies needn't wait for their questions. Those from a pipe do.
 
+A recording doesn't show where time passed, so a trip that can have a runner gets one before the next line is
+read, and reports that come together are weighed together. That has limits. In service, two trips that are agreed
+within a moment get their runners oldest first, so their recording can swap the runners. And a trip whose time
+has run out, or that demand has overtaken, gets no runner, but holds up deposits until it's called off.
+
 In service, give it standard input, or any number of named pipes, which it reads at the same time.
 It runs until they've all ended or it gets a signal, and the next run carries on from the state
 folder. `--help` lists the time limits. It exits with 1 if it skipped a damaged line, and with 2 if
@@ -73,8 +78,8 @@ That writes these notices, shown here without their `at` and `due`. Remove tmp/p
     {"type":"trip","event":"offered","trip":1,"giver":"equity","receiver":"kibera","amount":38000}
     {"type":"trip","event":"offered","trip":2,"giver":"equity","receiver":"ngara","amount":22000}
     {"type":"trip","event":"agreed","trip":1,"giver":"equity","receiver":"kibera","amount":38000}
-    {"type":"trip","event":"agreed","trip":2,"giver":"equity","receiver":"ngara","amount":22000}
     {"type":"trip","event":"assigned","trip":1,"giver":"equity","receiver":"kibera","amount":38000,"runner":"otieno"}
+    {"type":"trip","event":"agreed","trip":2,"giver":"equity","receiver":"ngara","amount":22000}
     {"type":"trip","event":"assigned","trip":2,"giver":"equity","receiver":"ngara","amount":22000,"runner":"wanjiru"}
     {"type":"trip","event":"picked_up","trip":1,"giver":"equity","receiver":"kibera","amount":38000,"runner":"otieno"}
     {"type":"trip","event":"picked_up","trip":2,"giver":"equity","receiver":"ngara","amount":22000,"runner":"wanjiru"}
@@ -231,8 +236,9 @@ damage to the file can go unnoticed.
 ### Only tested
 - Each kiosk's pace, which its forecast rests on, even after the clock is set back. So are how long it can
   last, and when it counts as silent.
+- That no trip in a recording waits for a runner who's free to take it.
 - That a reply from a pipe waits for its question, and that one in a recording needn't. Both have known
-  bugs when a recording is read, and a recording can lose deliveries. See REVIEWS.md.
+  bugs when a recording is read. See bugs 3 and 4 in REVIEWS.md.
 - That a partner, a depot and a runner are found when there are some, and which are chosen. So is a
   depot's reach, and that a draw or a deposit is as large as it may be.
 - That an offer is rounded up whenever it may be, and that its giver, its receiver and the amount that's

@@ -196,14 +196,10 @@ pub fn Dispatcher.receive(edit self, message: Message, now: Moment) {
   }
 }
 
-// Whether a message answers an offer or an assignment that hasn't been made yet.
-pub fn Dispatcher.is_early(self, message: Message) -> Bool {
-  match message {
-    :report(_) | :open(_) | :close(_) => false
-    :accept(reply) | :refuse(reply) => reply.trip >= @ledger.next_id
-    :decline(reply) | :picked_up(reply) | :delivered(reply) | :returned(reply) | :lost(reply) =>
-      @ledger.trips.get(reply.trip)?.stage == :waiting
-  }
+// Gives a runner to each trip that can have one, without the rest of a plan. Returns those trips.
+pub fn Dispatcher.send_runners(edit self, now: Moment) -> List<TripId> {
+  @end_pauses(now)
+  @assign_runners(now)
 }
 
 // Acts on the messages so far, and on the time that has passed.
@@ -235,10 +231,10 @@ pub fn Dispatcher.plan(edit self, now: Moment) {
   claim identical(@ledger.accounts, old @ledger.accounts) and @ledger.tally == old @ledger.tally
   claim identical(@ledger.depots, old @ledger.depots)
 
-  @paused_until.retain((_, until) => now < until)
+  @end_pauses(now)
   @ledger.forget_old_words(now)
   @review_trips(now)
-  @assign_runners(now)
+  _ = @assign_runners(now)
   @pair_kiosks(now)
   @offer_deposits(now)
 }
@@ -285,6 +281,8 @@ fn Dispatcher.finish(edit self, reply: RunnerReply, outcome: ledger.Outcome, now
 fn Dispatcher.pause(edit self, who: Paused, now: Moment) {
   @paused_until[who] = now + @timing.pause
 }
+
+fn Dispatcher.end_pauses(edit self, now: Moment) { @paused_until.retain((_, until) => now < until) }
 
 fn Dispatcher.is_paused(self, who: Paused) -> Bool { @paused_until.has(who) }
 

@@ -1215,3 +1215,45 @@ test "in a recording, nothing happens while a trip waits for a runner who is fre
     }
   })
 }
+
+test "in a recording, nobody is sent on a trip that a report has already overtaken" with scenarios {
+  with_tool(() => {
+    ran = replay(
+      tills([("gikomba", 150_000), ("ngara", 6000)])
+        + accepts(1, ["gikomba"])
+        + report("ngara", 40_000, 0)
+        + accepts(1, ["ngara"])
+        + report("kibera", 40_000, 0)
+    )
+    expect trip_headlines(ran.stdout) == ["offered 1", "agreed 1", "canceled 1"]
+  })
+}
+
+test "in a recording, a runner whose pause has ended is sent once the kiosks aren't silent"
+    with scenarios {
+  (pause, gap, reports) =
+    each(("1m", 2m, ""), ("30m", 35m, tills([("gikomba", 150_000), ("ngara", 6000)])))
+  with_tool(() => {
+    write_file("recording", agreed_transfer() + decline(1, "otieno") + decline(1, "wanjiru"))
+    _ = run_command("{usual} --pause {pause} recording")
+    wait(gap)
+    ran = replay(reports + refusal(1, "ngara") + says("otieno", "delivered"))
+    expect trip_headlines(ran.stdout) == ["assigned 1", "recalled 1", "picked_up 1", "delivered 1"]
+  })
+}
+
+test "in a recording, a runner's first word follows the offers that the lines before it led to"
+    with scenarios {
+  with_network(with_equity, () => {
+    ran = replay(
+      depot_news("open")
+        + report("gikomba", 19_000, 0)
+        + accepts(1, ["equity", "gikomba"])
+        + report("ngara", 6000, 0)
+        + says("otieno", "picked_up")
+        + report("kibera", 2000, 0)
+        + accepts(2, ["equity", "ngara"])
+    )
+    expect ran.stderr == "" and story(ran.stdout).has("2 agreed equity>ngara 10000")
+  })
+}

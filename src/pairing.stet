@@ -106,16 +106,30 @@ fn Dispatcher.best_partner(
 }
 
 // The oldest agreed trip gets the free runner who is nearest to its cash, but deposits come last.
-fn Dispatcher.assign_runners(edit self, now: Moment) {
-  while @next_in_line() is some(id) {
-    runner = @nearest_free_runner(@place_of(@ledger.trip(id).giver)) else return
-    @ledger.assign(id, runner, now)
+// Nobody is sent on a trip that the next review would call off. Returns the trips that got runners.
+fn Dispatcher.assign_runners(edit self, now: Moment) -> List<TripId> {
+  var sent = List<TripId>(), passed_over = Set<TripId>()
+  while @next_in_line(passed_over) is some(id) {
+    trip = @ledger.trip(id)
+    runner = @nearest_free_runner(@place_of(trip.giver)) else break
+    if now >= @timing.deadline(trip) or @change_in_demand(id, now) is not none {
+      passed_over.add(id)
+    } else {
+      @ledger.assign(id, runner, now)
+      sent.push(id)
+    }
   }
+
+  sent
 }
 
-fn Dispatcher.next_in_line(self) -> TripId? {
+fn Dispatcher.next_in_line(self, passed_over: Set<TripId>) -> TripId? {
   waiting = @ledger.trips.entry_list().filter(entry => entry.value.stage is :waiting)
-  waiting.min_by(entry => (entry.value.kind is :deposit, entry.key))?.key
+  are_all_deposits = waiting.all(entry => entry.value.kind is :deposit)
+  waiting
+    .filter(entry => are_all_deposits or entry.value.kind is not :deposit)
+    .filter(entry => not passed_over.has(entry.key))
+    .min_by(entry => entry.key)?.key
 }
 
 fn Dispatcher.nearest_free_runner(self, pickup: Place) -> Name? {

@@ -8,6 +8,7 @@ import ./dispatch { Dispatcher, Snapshot }
 import ./feeds { Input }
 import ./network { Network }
 import ./notices { Notice }
+import ./replay { Replay }
 import ./state { Saved, StateFolder }
 import ./timing { Timing }
 
@@ -114,9 +115,9 @@ fn Worker.round(edit self, inputs: [Input], is_last: Bool = false) {
   }
 
   now = Clock.now()
+  var replay = Replay.new()
   for input in inputs {
-    // In a recording, a reply is read together with the lines that led to its question.
-    if input.origin.is_recording and @desk.is_early(input.message) { @desk.plan(now) }
+    if input.origin.is_recording { replay.lead_up_to(edit @desk, input.message, now) }
     @desk.receive(input.message, now) catch e { input.origin.log("ignored: {e.message}") }
   }
 
