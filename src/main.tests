@@ -3,6 +3,7 @@ import json
 import server/scenarios {
   HostProcess, power_loss, read_file, run_command, set_disk_fault, start_command, wait, write_file,
 }
+import tasks
 import time
 import ./messages { Message, OwnerReply, Report, RunnerReply }
 import ./notices { Line }
@@ -1255,5 +1256,72 @@ test "in a recording, a runner's first word follows the offers that the lines be
         + accepts(2, ["equity", "ngara"])
     )
     expect ran.stderr == "" and story(ran.stdout).has("2 agreed equity>ngara 10000")
+  })
+}
+
+// A gateway that takes nothing for a while, and takes its time over each write otherwise.
+data SlowGateway { stalls_at: MonotonicTime, stall: Duration, each_write: Duration }
+
+SlowGateway is Stdout {
+  forward write, flush
+
+  fn write_unbuffered(self, data: [u8], more_ms: Int) -> Stdout.write_unbuffered {
+    stalled_for = Clock.monotonic() - @stalls_at
+    delay = if 0s <= stalled_for < @stall { @stall - stalled_for } else { @each_write }
+    match tasks.sleep(delay) {
+      :woke => Stdout.write_unbuffered(data, more_ms)
+      :timed_out => :timed_out
+      :canceled | :malformed => :canceled
+    }
+  }
+}
+
+// Sixty more kiosks like Kibera, whose notices take several writes.
+fn crowd() -> List<Text> { List.filled_by(60, n => "kibera{n}") }
+
+// The program `slow` is the worker behind a gateway that stalls ten seconds after it starts.
+fn with_slow_gateway(stall: Duration, each_write: Duration, scene: fn()) {
+  kibera = nairobi.lines().first_where(line => line.contains("kibera")) else panic("it's listed")
+  more = crowd().map(kiosk => kibera.replace("kibera", kiosk) + ",\n").join("")
+  scenarios.run(
+    main,
+    autostart: false,
+    files: [("nairobi.json", nairobi.replace(kibera, more + kibera))],
+    other_programs: _ => {
+      with Stdout = SlowGateway { stalls_at: Clock.monotonic() + 10s, stall, each_write } { main() }
+    },
+    scene,
+  )
+}
+
+type Seconds = Int where 0 <= it <= 12
+type KioskCount = Int where 0 <= it <= 30
+
+// A wait, and then the reports of some more of the crowd.
+data Wave { after: Seconds, kiosks: KioskCount }
+
+type Waves = List<Wave> where it.size <= 4
+
+test "whenever a signal comes, each line that was read counts, and each notice is written once" (
+  waves: Waves,
+  last_wait: Seconds,
+  each_write: Seconds,
+  is_stalled: Bool,
+) with scenarios {
+  with_slow_gateway(if is_stalled { 24h } else { 0s }, 1s * each_write, () => {
+    process = start_command(usual, program: "slow")
+    var reported = 0
+    for wave in waves {
+      wait(1s * wave.after)
+      kiosks = crowd()[reported..].first_items(wave.kiosks)
+      process.type_text(kiosks.map(kiosk => report(kiosk, 4000, 0)).join(""))
+      reported += kiosks.size
+    }
+
+    wait(1s * last_wait + 50ms)
+    process.signal(:term)
+    expect process.wait_for_exit(9s) == 143 and process.stderr() == ""
+    expect story(process.stdout() + run_command(usual).stdout)
+      == crowd()[..reported].map(kiosk => "{kiosk} short no_partner")
   })
 }
