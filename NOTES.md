@@ -24,6 +24,7 @@
     been without rounding. Rounding up never takes a giver into the lowest quarter of its range.
 11. An older report never overrules my kiosk's newest.
 12. In a recording, no trip waits for a runner who's free to take it.
+13. A stop by signal loses no whole line, however slow the gateway.
 
 ## Other rules
 - A kiosk's pace is its customers' net flow over the 20 to 40 minutes before its last report, as if
@@ -84,7 +85,8 @@
   off first, the newest first.
 - A reply names only its trip, so one that's mistyped or sent again can answer a newer question.
 - After a signal, a line that has been begun gets 3 s to end, and is otherwise logged as skipped.
-  Later lines stay in their pipe for the next run.
+  Later lines stay in their pipe for the next run. The gateway then gets 3 s to take the notices, and the
+  rest are owed. The next run writes those first, including the last summary.
 - The network file is read at the start. The worker won't start if an edit drops a kiosk, a depot or
   a runner that has an open trip, or puts an open trip past a reserve or the carrying limit. Giving a
   kiosk's name to a depot counts as dropping the kiosk, and likewise the other way.

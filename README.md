@@ -24,6 +24,11 @@ it couldn't go on. It believes its input, so whatever feeds it has to check who 
 A pipe ends for good when its last writer closes it, so hold each one open if its writer may restart.
 If any other feed is still open then, a line on standard error says which pipe has ended.
 
+After a signal, every whole line is in the books or still in its pipe, even if the gateway has stopped taking
+notices. The gateway gets 3 s more, and the next run begins by writing the notices that it didn't take, in order.
+A signal gives the worker 10 s in all, and a second Ctrl-C or a kill is a crash. A line of more than 4,096 bytes,
+such as a large summary, can be cut short by a stop, and so can any line over TCP. The next run writes it whole.
+
 ## The network
 [demo/payday.json](demo/payday.json) has every field but `bundle`. Amounts are whole shillings.
 A kiosk is short if it's below its `reserve` or will be within the hour, and overflows likewise above
@@ -248,7 +253,8 @@ damage to the file can go unnoticed.
 - When the time to answer starts, the other time limits, the pauses, calling trips off when demand changes,
   and the command line.
 - That each loss and decline, and what has been disputed, is remembered for the whole seven days.
-- Reading messages and handing each one to the books, even at a signal, and logging a pipe's end.
+- Reading messages and handing each one to the books, even at a signal behind a slow gateway, and logging
+  a pipe's end.
 - Turning notices into lines of JSON, a notice's `due`, why a trip is called off, and what shortages
   and summaries say, with or without an overdue runner.
 - That the saved file survives a crash or a power cut, and is what the next run reads.
@@ -256,4 +262,5 @@ damage to the file can go unnoticed.
 src/town.tests runs whole days, paydays and market days in a simulated town with its own tills.
 src/runners.tests checks whatever runners say against a plain model, and src/branches.tests does the same
 for each draw and deposit that's offered. src/bundles.tests compares offers with and without a bundle.
+test/gateway.py stalls the gateway on real pipes and sockets.
 test/load.py runs 500,000 reports from 5,000 kiosks, with and without 200 depots.

@@ -4,15 +4,8 @@ import io
 import json
 import system
 import tasks
+import ./inbox { Inbox, Input, Origin }
 import ./messages { Message }
-
-// Where a message came from. A plain file is a recording, and anything else is live.
-pub data Origin { feed: Text, is_recording: Bool, line: Int = 0 }
-pub data Input { origin: Origin, message: Message }
-
-pub fn Origin.log(self, problem: LogLine) {
-  Log.line("cash-runner: {system.unquoted_line(@feed)}, line {@line}: {problem}")
-}
 
 shared port Feeds = OpenFeeds { end_one }
 
@@ -24,16 +17,22 @@ fn OpenFeeds.end_one(edit self) -> Bool {
   @count > 0
 }
 
-// Reads until every feed has ended or the task is canceled, and returns the number of lines that
-// weren't messages. With no feeds, it reads standard input.
-pub fn read_all(files: [cli.File], deliver: concurrent fn(take Input)) -> Int {
-  with Feeds = OpenFeeds { count: max(files.size, 1) } {
-    if files.is_empty() { return read(none, deliver) }
-    tasks.map(files, max_tasks: tasks.unlimited, file => read(file.path(), deliver)).sum()
+// Fills the inbox until every feed has ended or the task is canceled, and returns the number of
+// lines that weren't messages. With no feeds, it reads standard input.
+pub fn read_all(files: [cli.File]) -> Int {
+  damaged = with Feeds = OpenFeeds { count: max(files.size, 1) } {
+    if files.is_empty() {
+      read(none)
+    } else {
+      tasks.map(files, max_tasks: tasks.unlimited, file => read(file.path())).sum()
+    }
   }
+
+  Inbox.close()
+  damaged
 }
 
-fn read(path: Path?, deliver: concurrent fn(take Input)) -> Int {
+fn read(path: Path?) -> Int {
   file = if path is some(named) { io.open(named) } else { none }
   reader = if file is some(opened) { opened.reader() } else { io.stdin() }
   var origin = Origin { feed: reader.name, is_recording: reader.size() is not none }, damaged = 0
@@ -46,7 +45,7 @@ fn read(path: Path?, deliver: concurrent fn(take Input)) -> Int {
       return
     }
 
-    deliver(Input { origin, message })
+    Inbox.add(Input { origin, message })
   })
 
   is_work_going_on = Feeds.end_one() and not tasks.is_canceled()
@@ -63,7 +62,10 @@ fn read(path: Path?, deliver: concurrent fn(take Input)) -> Int {
 // in the middle of a line.
 fn each_whole_line(take reader: io.Reader, file: io.File?, handle: fn([u8])) {
   {
-    while reader.read_line() is some(line) { handle(line) }
+    loop {
+      if not reader.buffered().has('\n') { inbox.wait_for_room() }
+      handle(reader.read_line() else break)
+    }
   } catch io.Error { reason: :canceled, .. } {
     is_cut = reader.size() is none and not reader.buffered().is_empty()
     if is_cut { handle(finish_line(reader, file)) }

@@ -1325,3 +1325,20 @@ test "whenever a signal comes, each line that was read counts, and each notice i
       == crowd()[..reported].map(kiosk => "{kiosk} short no_partner")
   })
 }
+
+test "a line that was read counts even if the gateway goes away as the signal comes"
+    with scenarios {
+  is_signaled = each(true, false)
+  with_slow_gateway(20s, 0s, () => {
+    _ = replay(first_trip() + says("otieno", "picked_up"))
+    process = start_command(usual, program: "slow")
+    wait(11s)
+    send(process, report("kibera", 4000, 0) + says("otieno", "delivered"))
+    process.close_output()
+    wait(15s)
+    if is_signaled { process.signal(:term) }
+    expect process.wait_for_exit(9s) == if is_signaled { 143 } else { 2 }
+    expect story(run_command(usual).stdout)
+      == ["kibera short no_partner", "1 delivered gikomba>ngara 34000 otieno"]
+  })
+}

@@ -1,11 +1,11 @@
-// The event loop. A task for each feed fills one queue, and one task owns the dispatcher, so two
+// The event loop. A task for each feed fills one inbox, and one task owns the dispatcher, so two
 // messages that arrive together can't both claim the same cash or runner.
 import cli
 import io
-import queue
 import tasks
 import ./dispatch { Dispatcher, Snapshot }
-import ./feeds { Input }
+import ./feeds
+import ./inbox { Inbox, Input, Tray }
 import ./network { Network }
 import ./notices { Notice }
 import ./replay { Replay }
@@ -15,20 +15,25 @@ import ./timing { Timing }
 // How often deadlines are looked at while no messages come.
 const tick = 1s
 
-// The feeds wait while this many messages are queued.
-const inbox_size = 4096
-
 // Each round saves the state, so messages are left to gather for this long between rounds.
 const gather_time = 100ms
+
+// After a signal, the gateway has this long to take the last notices. Main's 10 s also have to
+// cover the feeds' last lines, and 2 s for a write that has begun.
+const send_within = 3s
+
+// A pipe takes a write of this many bytes whole or not at all.
+const atomic_write_size = 4096
 
 pub type Worker {
   desk: Dispatcher,
   folder: StateFolder,
+  unsent: Text,  // the notices that are owed to the gateway
   summary_every: Duration,
   next_summary: MonotonicTime,
 }
 
-// Carries on from the last run, and first writes any notices that it may not have.
+// Carries on from the last run, and owes any notices that it may not have written.
 pub fn Worker.resume(
   take folder: StateFolder,
   take map: Network,
@@ -42,76 +47,64 @@ pub fn Worker.resume(
         found.snapshot,
       )
       and result.desk.ledger.books().is_restored_from(found.snapshot.books, old map)
-      and io.printed() == found.unsent.bytes
+      and result.unsent == found.unsent
   }
 
-  saved = folder.load()
-  desk = Dispatcher.new(map, limits, saved.snapshot)
-  worker = Worker { desk, folder, summary_every, next_summary: Clock.monotonic() + summary_every }
-  worker.save_and_send(saved.unsent)
+  Saved { snapshot, unsent } = take folder.load()
+  desk = Dispatcher.new(map, limits, snapshot)
+  next_summary = Clock.monotonic() + summary_every
+  worker = Worker { desk, folder, unsent, summary_every, next_summary }
+  worker.save()  // If this fails, no line has been taken from its pipe yet.
   worker
 }
 
-// Works until the feeds end or the task is canceled, and returns the number of damaged lines. A
-// cancel only stops the reading, so every line that has been read is still dealt with.
+// Works until the feeds end or the task is canceled, and returns the number of damaged lines.
+// However it ends, every line that has been read is dealt with, even if the gateway has gone.
 pub fn Worker.run(edit self, files: [cli.File]) -> Int {
-  (_, damaged) = queue.Queue<Input>.new(inbox_size).with_handle(
-    inbox => tasks.all(
-      () => closing(inbox, () => tasks.uncanceled(forever, () => @serve(inbox))),
-      () => closing(inbox, () => feeds.read_all(files, input => {
-        _ = tasks.uncanceled(forever, () => queue.put(inbox, input))
-      })),
-    )
-  )
-
-  damaged
-}
-
-// Closes the queue however the work ends, so that its other side isn't left waiting.
-fn closing<R, E>(
-  inbox: concurrent fn(take queue.Request<Input>) -> queue.Response<Input>,
-  work: fn() -> R fails E,
-) -> R {
-  outcome = work() catch e {
-    queue.close(inbox)
-    fail e
-  }
-
-  queue.close(inbox)
-  outcome
-}
-
-fn Worker.serve(
-  edit self,
-  inbox: concurrent fn(take queue.Request<Input>) -> queue.Response<Input>,
-) {
-  loop {
-    match tasks.limit_waits(tick, () => queue.pop_many(inbox, inbox_size)) {
-      :ok(inputs) => {
-        @round(inputs)
-        if inputs.size < inbox_size { _ = tasks.sleep(gather_time) }
-      }
-      :not_yet => @round([])
-      :done => return @round([], is_last: true)
+  with Inbox = Tray.new() {
+    (_, damaged) = tasks.all(() => @serve(), () => feeds.read_all(files)) catch e {
+      @finish()
+      fail e
     }
+
+    @finish()
+    damaged
   }
+}
+
+fn Worker.serve(edit self) {
+  if not @unsent.is_empty() { @save_and_send() }
+  while inbox.wait_for_input(tick) {
+    inputs = Inbox.take_all()
+    @round(inputs)
+    if 0 < inputs.size < inbox.full_size { _ = tasks.sleep(gather_time) }
+  }
+}
+
+// What the gateway doesn't take in time is left in the state folder, for the next run.
+fn Worker.finish(edit self) {
+  @round(Inbox.take_all(), is_last: true)
+  if not @unsent.is_empty() { tasks.uncanceled(send_within, () => @save_and_send()) }
 }
 
 fn Worker.round(edit self, inputs: [Input], is_last: Bool = false) {
-  // Every notice is written, once and in order, and nothing else is but a summary.
+  // Every notice is written or owed, once and in order, and nothing else is but a summary.
   claim Dispatcher.take_notices.calls.size == 1
   claim if succeeds {
     last Dispatcher.take_notices(_, at) returned taken
       and if last Dispatcher.summary returned summary {
-        io.printed() == lines_of(taken + [:summary(summary)], at).bytes
+        written() + @unsent.bytes
+          == (old @unsent).bytes + lines_of(taken + [:summary(summary)], at).bytes
       } else {
-        io.printed() == lines_of(taken, at).bytes
+        written() + @unsent.bytes == (old @unsent).bytes + lines_of(taken, at).bytes
       }
   }
 
-  // What a message changed is saved, even if it led to no notice.
+  // What a message changed is saved, even if it led to no notice, and so is what's owed.
   claim if succeeds and not inputs.is_empty() {
-    last StateFolder.save(_, saved) returned _ and identical(saved.snapshot, @desk.snapshot())
+    last StateFolder.save(_, saved) returned _
+      and identical(saved.snapshot, @desk.snapshot())
+      and saved.unsent == @unsent
   }
 
   now = Clock.now()
@@ -129,26 +122,64 @@ fn Worker.round(edit self, inputs: [Input], is_last: Bool = false) {
   }
 
   if inputs.is_empty() and news.is_empty() { return }
-  @save_and_send(lines_of(news, now))
+  @unsent += lines_of(news, now)
+  @save_and_send()
 }
 
 fn lines_of(news: [Notice], at: Moment) -> Text { news.map(notice => notice.line(at)).join("") }
 
-fn Worker.save_and_send(self, lines: Str) {
+// A cancel stops the sending, but not the saving.
+fn Worker.save_and_send(edit self) {
   // Nobody is told of a promise that a crash could make the worker forget.
-  claim before io.write_stdout(_) { io.save_private returned _ }
+  claim before send(_) { io.save_private returned _ }
 
   // What was saved is all that the dispatcher knows, along with these very lines.
-  claim before io.write_stdout(written) {
+  claim before send(lines) {
     last StateFolder.save(_, saved) returned _
-      and identical(saved.snapshot, @desk.snapshot())
-      and saved.unsent.bytes == written
+      and identical(saved.snapshot, (old @desk).snapshot())
+      and saved.unsent.bytes == lines.bytes
   }
 
-  claim if succeeds { io.printed() == lines.bytes }
+  claim if succeeds { written() + @unsent.bytes == (old @unsent).bytes }
 
-  @folder.save(Saved { snapshot: @desk.snapshot(), unsent: lines })
-  if lines.is_empty() { return }
-  io.write_stdout(lines)
-  @folder.save(Saved { snapshot: @desk.snapshot() })
+  @save()
+  sent = send(@unsent)
+  if sent == 0 { return }
+  @unsent = copy @unsent[sent..]
+  @save()
+}
+
+fn Worker.save(self) {
+  saved = Saved { snapshot: @desk.snapshot(), unsent: @unsent }
+  tasks.uncanceled(forever, () => @folder.save(saved))
+}
+
+// Writes lines until the task is canceled, and returns how many bytes of them it wrote. It writes a
+// few whole lines at a time, so that a cancel doesn't leave the gateway with half of one.
+fn send(lines: Str) -> Int {
+  claim if succeeds {
+    0 <= result <= lines.size and written() == lines.bytes[..result]
+  }
+
+  var sent = 0
+  while sent < lines.size {
+    invariant 0 <= sent <= lines.size and written() == lines.bytes[..sent]
+
+    rest = lines.bytes[sent..]
+    end = rest.first_items(atomic_write_size).find_last('\n') else rest.find_or_end('\n')
+    piece = rest.first_items(end + 1)
+    io.write_stdout(piece) catch io.Error { reason: :canceled, .. } { break }
+    sent += piece.size
+  }
+
+  sent
+}
+
+// All that the gateway has been given by writes that finished.
+spec fn written() -> [u8] {
+  Stdout.write_unbuffered.calls.flat_map(call => if call.result is :done {
+    call.args.data
+  } else {
+    []
+  })
 }

@@ -6,6 +6,7 @@ import select
 import signal
 import socket
 import subprocess
+import threading
 import time
 
 signal.alarm(150)
@@ -53,12 +54,8 @@ class Service:
     def send(self, data):
         assert os.write(self.feed, data) == len(data)
 
-    def send_crowd(self):
-        self.send(lines(*(report(kiosk, 4000) for kiosk in self.crowd)))
-
-    def wait_until_read(self):
-        while select.select([self.feed], [], [], 0)[0]:
-            time.sleep(0.01)
+    def crowd_reports(self):
+        return lines(*(report(kiosk, 4000) for kiosk in self.crowd))
 
     def take_until(self, text):
         while text not in self.taken:
@@ -81,21 +78,24 @@ class Service:
 
 
 def check_stop(gateway, crowd):
-    """A delivery that was read outlasts a stop, and the two runs write each notice once, in order."""
-    service = Service(f"stop_{gateway}", gateway, crowd)
+    """A delivery outlasts a stop, and the two runs write each notice once, in order."""
+    service = Service(f"stop_{gateway}_{crowd}", gateway, crowd)
     service.start()
     for data, answer in (OFFER, b'"offered"'), (ACCEPTS, b'"assigned"'), (PICKUP, b'"picked_up"'):
         service.send(data)
         service.take_until(answer)
-    service.send_crowd()
-    time.sleep(3)
-    service.send(DELIVERY)
-    time.sleep(1)
+
+    def send_the_rest():
+        service.send(service.crowd_reports())
+        time.sleep(3)
+        service.send(DELIVERY)
+
+    threading.Thread(target=send_the_rest, daemon=True).start()
+    time.sleep(4)
     service.stop(is_taking=False)
 
     service.start()
     service.take_until(b'"event":"delivered"')
-    service.wait_until_read()
     service.stop(is_taking=True)
     notices = service.notices()
     assert [notice["event"] for notice in notices if notice["type"] == "trip"] == [
@@ -107,3 +107,4 @@ def check_stop(gateway, crowd):
 
 check_stop("socket", 2500)
 check_stop("pipe", 2500)
+check_stop("pipe", 20000)  # The worker stops reading, with some of these in hand and the rest in the pipe.
