@@ -1342,3 +1342,26 @@ test "a line that was read counts even if the gateway goes away as the signal co
       == ["kibera short no_partner", "1 delivered gikomba>ngara 34000 otieno"]
   })
 }
+
+// Trip 1 is offered at once. Ten seconds later, the crowd's shortages meet a gateway that has
+// stalled.
+fn offer_then_fall_behind() -> HostProcess {
+  process = start_command(usual, program: "slow")
+  process.type_text(tills([("gikomba", 150_000), ("ngara", 6000)]))
+  wait(11s)
+  process.type_text(crowd().map(kiosk => report(kiosk, 4000, 0)).join(""))
+  wait(1s)
+  expect headlines(process.stdout()) == ["offered 1"]
+  process
+}
+
+test "owners who accept at once aren't taken for silent while the gateway is behind"
+    with scenarios {
+  with_slow_gateway(330s, 0s, () => {
+    process = offer_then_fall_behind()
+    process.type_text(accepts(1, ["gikomba", "ngara"]))
+    wait(6m)
+    expect trip_headlines(process.stdout()) == ["offered 1", "agreed 1", "assigned 1"]
+    expect process.stderr() == "" and not process.stdout().contains("owner_silent")
+  })
+}

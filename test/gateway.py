@@ -1,5 +1,6 @@
 #!/usr/bin/env python3
 """Runs the built program behind a gateway that has stopped taking its notices."""
+import atexit
 import json
 import os
 import select
@@ -50,6 +51,7 @@ class Service:
             [os.environ["PROGRAM"], "--network", "network.json", "--state", "books", *options, "feed"],
             cwd=self.name, stdout=self.output, stderr=subprocess.PIPE,
         )
+        atexit.register(self.worker.kill)
 
     def send(self, data):
         assert os.write(self.feed, data) == len(data)
@@ -105,6 +107,23 @@ def check_stop(gateway, crowd):
     assert notices[-1]["totals"]["delivered"] == 34000 and notices[-1]["open"] == []
 
 
+def check_prompt_owners(gateway):
+    """Accepts that were read in time count, though the gateway only catches up after they were due."""
+    service = Service(f"prompt_{gateway}", gateway, 2500)
+    service.start("--answer-within", "6s")
+    service.send(OFFER)
+    service.take_until(b'"offered"')
+    service.send(service.crowd_reports())
+    time.sleep(1)
+    service.send(ACCEPTS)
+    time.sleep(6)
+    service.take_until(b'"assigned"')
+    service.stop(is_taking=True)
+    events = [notice["event"] for notice in service.notices() if notice["type"] == "trip"]
+    assert events == ["offered", "agreed", "assigned"], events
+
+
+check_prompt_owners("socket")
 check_stop("socket", 2500)
 check_stop("pipe", 2500)
 check_stop("pipe", 20000)  # The worker stops reading, with some of these in hand and the rest in the pipe.
