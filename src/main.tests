@@ -1365,3 +1365,30 @@ test "owners who accept at once aren't taken for silent while the gateway is beh
     expect process.stderr() == "" and not process.stdout().contains("owner_silent")
   })
 }
+
+type Tens = Int where 0 <= it <= 40
+
+test "a reply counts from when it's read, however long the gateway stalls" (
+  stall: Tens,
+  first_gap: Tens,
+  second_gap: Tens,
+  is_refused: Bool,
+) with scenarios {
+  with_slow_gateway(20s + 20s * stall, 0s, () => {
+    process = offer_then_fall_behind()
+    wait(10s * first_gap)
+    process.type_text(accepts(1, ["gikomba"]))
+    wait(10s * second_gap)
+    process.type_text(if is_refused { refusal(1, "ngara") } else { accepts(1, ["ngara"]) })
+    wait(15m)
+    outcome = if 12s + 10s * (first_gap + second_gap) >= 5m {
+      "1 canceled gikomba>ngara 34000 no_answer"
+    } else if is_refused {
+      "1 canceled gikomba>ngara 34000 refused"
+    } else {
+      "1 agreed gikomba>ngara 34000"
+    }
+
+    expect story(process.stdout()).filter(line => line.starts_with("1 "))[1] == outcome
+  })
+}
