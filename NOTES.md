@@ -71,6 +71,8 @@
   while the worker is stopped. If its trip's time has run out, the trip is called off first. So an
   `accept` that's read at or after the offer's `due` is ignored, and a late `decline` only confirms
   the recall. A runner's word on where the cash is counts while their trip is open, however late.
+- The worker reads a message when it takes it from its input, however long the gateway then holds it up.
+  That's also when a report arrives, to within a second. It stops reading while 4,096 messages are waiting.
 - The seven days after a `lost` or a `decline` run from when the worker reads it, and a repeat doesn't
   restart them. A `dispute` is written after the trip notices that have the same `at`.
 - Any other reply about a closed trip or from the wrong sender, and a `refuse` or `decline` after the

@@ -29,6 +29,11 @@ notices. The gateway gets 3 s more, and the next run begins by writing the notic
 A signal gives the worker 10 s in all, and a second Ctrl-C or a kill is a crash. A line of more than 4,096 bytes,
 such as a large summary, can be cut short by a stop, and so can any line over TCP. The next run writes it whole.
 
+A reply counts from when the worker takes it from its input, however far behind the gateway is. But once 4,096
+messages are waiting, it reads no more until the gateway catches up, and a reply that's still in its pipe can
+lapse. Time limits run on meanwhile, so an offer can lapse before the gateway has taken it, and a trip that was
+agreed in time can be called off before it gets a runner.
+
 ## The network
 [demo/payday.json](demo/payday.json) has every field but `bundle`. Amounts are whole shillings.
 A kiosk is short if it's below its `reserve` or will be within the hour, and overflows likewise above
@@ -255,6 +260,7 @@ damage to the file can go unnoticed.
 - That each loss and decline, and what has been disputed, is remembered for the whole seven days.
 - Reading messages and handing each one to the books, even at a signal behind a slow gateway, and logging
   a pipe's end.
+- That a reply's time is when it was read, and that no time limit runs out while its reply is in hand.
 - Turning notices into lines of JSON, a notice's `due`, why a trip is called off, and what shortages
   and summaries say, with or without an overdue runner.
 - That the saved file survives a crash or a power cut, and is what the next run reads.

@@ -45,7 +45,7 @@ fn read(path: Path?) -> Int {
       return
     }
 
-    Inbox.add(Input { origin, message })
+    Inbox.add(Input { origin, message, read_at: Clock.now() })
   })
 
   is_work_going_on = Feeds.end_one() and not tasks.is_canceled()

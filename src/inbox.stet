@@ -6,10 +6,16 @@ import ./messages { Message }
 
 // Where a message came from. A plain file is a recording, and anything else is live.
 pub data Origin { feed: Text, is_recording: Bool, line: Int = 0 }
-pub data Input { origin: Origin, message: Message }
+pub data Input { origin: Origin, message: Message, read_at: Moment }
 
 pub fn Origin.log(self, problem: LogLine) {
   Log.line("cash-runner: {system.unquoted_line(@feed)}, line {@line}: {problem}")
+}
+
+// A message counts from when it was read. But the reports of the last second count as made now, so
+// that those that came together are weighed together, and none goes first for being a little older.
+pub fn Input.counts_from(self, now: Moment) -> Moment {
+  if @message is :report(_) and now - @read_at < 1s { now } else { @read_at }
 }
 
 // The feeds read no more while this many messages are waiting.
@@ -47,8 +53,8 @@ pub fn wait_for_room() {
   _ = changed.wait_until(forever, () => Inbox.size() < full_size)
 }
 
-// Returns false if the feeds have ended or the task is canceled, even if some messages are left.
+// Returns false if the task is canceled, or if the feeds have ended and nothing is left.
 pub fn wait_for_input(timeout: Duration) -> Bool {
   _ = changed.wait_until(timeout, () => Inbox.size() > 0 or Inbox.is_closed())
-  not Inbox.is_closed() and not tasks.is_canceled()
+  not tasks.is_canceled() and (Inbox.size() > 0 or not Inbox.is_closed())
 }

@@ -5,6 +5,7 @@ import server/scenarios {
 }
 import tasks
 import time
+import ./inbox
 import ./messages { Message, OwnerReply, Report, RunnerReply }
 import ./notices { Line }
 
@@ -1390,5 +1391,45 @@ test "a reply counts from when it's read, however long the gateway stalls" (
     }
 
     expect story(process.stdout()).filter(line => line.starts_with("1 "))[1] == outcome
+  })
+}
+
+test "replies that were read count in time, even if the worker then has too much in hand"
+    with scenarios {
+  with_slow_gateway(330s, 0s, () => {
+    process = offer_then_fall_behind()
+    filler = report("gikomba", 150_000, 0)
+    process.type_text(filler.repeat(inbox.full_size - 100))
+    wait(1s)
+
+    // One read takes all of these, and passes the limit before it gets to the replies.
+    process.type_text(filler.repeat(200) + accepts(1, ["gikomba", "ngara"]))
+    wait(6m)
+    expect trip_headlines(process.stdout()) == ["offered 1", "agreed 1", "assigned 1"]
+  })
+}
+
+test "replies are read while a new run writes the notices that it owes" with scenarios {
+  with_slow_gateway(0s, 6m, () => {
+    first = start_command(usual, program: "slow")
+    send(first, tills([("gikomba", 150_000), ("ngara", 6000)]))
+    first.signal(:term)
+    expect first.wait_for_exit(9s) == 143 and first.stdout() == ""
+    second = start_command(usual, program: "slow")
+    send(second, accepts(1, ["gikomba", "ngara"]))
+    wait(13m)
+    expect trip_headlines(second.stdout()) == ["offered 1", "agreed 1", "assigned 1"]
+  })
+}
+
+test "reports that come together are as fresh as each other" with scenarios {
+  // Both kiosks will last 20 minutes, and Kibera will be further short.
+  reports = tills([("ngara", 20_000), ("kibera", 30_000)])
+    + report("ngara", 20_000, 5000)
+    + report("kibera", 30_000, 10_000)
+  with_tool(() => {
+    ran = replay(reports)
+    expect story(ran.stdout) == ["kibera short no_partner", "ngara short no_partner"]
+    expect ran.stdout.lines()[..2].all(line => line.contains(`"minutes_left":20,`))
   })
 }

@@ -107,11 +107,21 @@ fn Worker.round(edit self, inputs: [Input], is_last: Bool = false) {
       and saved.unsent == @unsent
   }
 
+  // A reply counts from when it was read, however long it then waited.
+  claim before Dispatcher.receive(_, message, at) {
+    any input in inputs {
+      input.message == message and (message is :report(_) or at == input.read_at)
+    }
+  }
+
+  // The inputs are all that has been read by now, so no plan can time out a reply that's in hand.
   now = Clock.now()
   var replay = Replay.new()
   for input in inputs {
-    if input.origin.is_recording { replay.lead_up_to(edit @desk, input.message, now) }
-    @desk.receive(input.message, now) catch e { input.origin.log("ignored: {e.message}") }
+    if input.origin.is_recording { replay.lead_up_to(edit @desk, input.message, input.read_at) }
+    @desk.receive(input.message, input.counts_from(now)) catch e {
+      input.origin.log("ignored: {e.message}")
+    }
   }
 
   @desk.plan(now)
