@@ -124,12 +124,14 @@ fn Dispatcher.assign_runners(edit self, now: Moment) -> List<TripId> {
 }
 
 fn Dispatcher.next_in_line(self, passed_over: Set<TripId>) -> TripId? {
-  waiting = @ledger.trips.entry_list().filter(entry => entry.value.stage is :waiting)
-  are_all_deposits = waiting.all(entry => entry.value.kind is :deposit)
-  waiting
-    .filter(entry => are_all_deposits or entry.value.kind is not :deposit)
-    .filter(entry => not passed_over.has(entry.key))
-    .min_by(entry => entry.key)?.key
+  is_kiosk_waiting =
+    @ledger.trips.any((_, trip) => trip.stage is :waiting and trip.kind is not :deposit)
+  @ledger.trips
+    .filter_map((id, trip) => {
+      gives_way = is_kiosk_waiting and trip.kind is :deposit
+      if trip.stage is :waiting and not gives_way and not passed_over.has(id) { id } else { none }
+    })
+    .min()
 }
 
 fn Dispatcher.nearest_free_runner(self, pickup: Place) -> Name? {
@@ -137,7 +139,18 @@ fn Dispatcher.nearest_free_runner(self, pickup: Place) -> Name? {
     @ledger.network.runners.has(runner) and @ledger.is_free(runner)
   }
 
-  free = @ledger.network.runners.entry_list().filter(runner => @is_available(runner.key))
+  // A recording asks this at most of its lines, so the trips are gone through just once.
+  var busy = Set<Name>()
+  for _, trip in @ledger.trips {
+    invariant every id, done in @ledger.trips {
+      if not _rest.has(id) and done.runner() is some(runner) { busy.has(runner) }
+    }
+
+    if trip.runner() is some(runner) { busy.add(runner) }
+  }
+
+  free = @ledger.network.runners.entry_list()
+    .filter(runner => not busy.has(runner.key) and not @is_paused(:runner(runner.key)))
   free.min_by(runner => (@last_stops.get(runner.key) else runner.value.base).km_to(pickup))?.key
 }
 
