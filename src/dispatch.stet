@@ -112,7 +112,7 @@ pub fn Dispatcher.receive(edit self, message: Message, now: Moment) {
       and (old @ledger).is_late(report.kiosk, at, now) {
     fails
       and identical(@ledger.trips, old @ledger.trips)
-      and is_doubted(@ledger, report.kiosk) == is_doubted(old @ledger, report.kiosk)
+      and @ledger.is_doubted(report.kiosk) == (old @ledger).is_doubted(report.kiosk)
   }
 
   // A trip's own runner is always believed, and the cash goes where they say and nowhere else.

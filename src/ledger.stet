@@ -181,6 +181,10 @@ pub spec fn Ledger.is_late(self, name: Name, at: Moment, now: Moment) -> Bool {
     and (at < account.activity.latest.at or (account.doubted_at is some(doubted) and at < doubted))
 }
 
+pub spec fn Ledger.is_doubted(self, name: Name) -> Bool {
+  @accounts.get(name) is some(account) and account.doubted_at is not none
+}
+
 // Where runners take cash from, or bring it to. A depot's draws are kept apart from its deposits.
 pub type Till = kiosk(Name) | draws(depot: Name) | deposits(depot: Name)
 
@@ -316,6 +320,11 @@ pub fn Ledger.report(edit self, name: Name, totals: Totals, banking: Banking, no
           or totals.paid_out < was.activity.latest.paid_out
           or banking.banked < was.banking.banked
           or banking.topped_up < was.banking.topped_up)))
+
+  // A late report calls off no trip, and neither raises a doubt nor clears one.
+  claim if (old self).is_late(name, totals.at, now) {
+    identical(@trips, old @trips) and @is_doubted(name) == (old self).is_doubted(name)
+  }
 
   // Whatever becomes of this report, any that's dated before it will be late.
   claim every at: Moment {

@@ -63,10 +63,6 @@ spec fn expected_trade(account: ledger.Account, now: Moment, horizon: Duration) 
   account.activity.pace() * ((now - account.activity.latest.at).abs() + horizon).seconds() / 3600
 }
 
-spec fn is_doubted(books: Ledger, kiosk: Name) -> Bool {
-  books.accounts.get(kiosk)?.doubted_at is not none
-}
-
 spec fn is_acceptance(message: Message, id: TripId, kiosk: Name) -> Bool {
   message is :accept(reply) and reply.trip == id and reply.kiosk == kiosk
 }

@@ -100,6 +100,11 @@ fn Worker.round(edit self, inputs: [Input], is_last: Bool = false) {
       }
   }
 
+  // A notice is only left owed if the write that it waits for was stopped.
+  claim if succeeds and io.write_stdout never failed and (old @unsent).is_empty() {
+    @unsent.is_empty()
+  }
+
   // What a message changed is saved, even if it led to no notice, and so is what's owed.
   claim if succeeds and not inputs.is_empty() {
     last StateFolder.save(_, saved) returned _
@@ -151,6 +156,7 @@ fn Worker.save_and_send(edit self) {
   }
 
   claim if succeeds { written() + @unsent.bytes == (old @unsent).bytes }
+  claim if succeeds and io.write_stdout never failed { @unsent.is_empty() }
 
   @save()
   sent = send(@unsent)
@@ -170,6 +176,8 @@ fn send(lines: Str) -> Int {
   claim if succeeds {
     0 <= result <= lines.size and written() == lines.bytes[..result]
   }
+
+  claim if succeeds and io.write_stdout never failed { result == lines.size }
 
   var sent = 0
   while sent < lines.size {
