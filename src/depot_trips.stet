@@ -94,6 +94,10 @@ fn Dispatcher.offer_deposits(edit self, now: Moment) {
 
 fn Dispatcher.next_deposit(self, giver: Name, depots: [OpenDepot], now: Moment) -> Deposit? {
   claim if @are_open(depots) and result is some(deposit) { @ledger.is_open_depot(deposit.depot) }
+  claim if result is some(deposit) {
+    still_overflows(@ledger, deposit.giver, deposit.amount, now, @timing.horizon)
+      and keeps_a_quarter(@ledger, deposit.giver, deposit.amount, :deposit, now, @timing.horizon)
+  }
 
   outlook = try @forecast(giver, now)
   amount = min(outlook.to_deposit(), @ledger.network.carry_limit)

@@ -146,7 +146,7 @@ fn lines_of(news: [Notice], at: Moment) -> Text { news.map(notice => notice.line
 // A cancel stops the sending, but not the saving.
 fn Worker.save_and_send(edit self) {
   // Nobody is told of a promise that a crash could make the worker forget.
-  claim before send(_) { io.save_private returned _ }
+  claim before io.write_stdout(_) { io.save_private returned _ }
 
   // What was saved is all that the dispatcher knows, along with these very lines.
   claim before send(lines) {
