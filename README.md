@@ -27,7 +27,8 @@ If any other feed is still open then, a line on standard error says which pipe h
 After a signal, every whole line is in the books or still in its pipe, even if the gateway has stopped taking
 notices. The gateway gets 3 s more, and the next run begins by writing the notices that it didn't take, in order.
 A signal gives the worker 10 s in all, and a second Ctrl-C or a kill is a crash. A line of more than 4,096 bytes,
-such as a large summary, can be cut short by a stop, and so can any line over TCP. The next run writes it whole.
+such as a large summary, can be cut short by a stop, and so can any line over TCP. It's written again from its
+start, with no line break after the part that was cut.
 
 A reply counts from when the worker takes it from its input, however far behind the gateway is. But once 4,096
 messages are waiting, it reads no more until the gateway catches up, and a reply that's still in its pipe can
@@ -222,7 +223,8 @@ of the first ten rules in NOTES.md, and rule 16 is that of its eleventh.
 - **Rule 16 knows a late report only by its date.** One with no `at`, or a date that the worker's clock hasn't
   reached, counts as made when it arrived. So it can still replace a newer one, and so can one with the same
   date. After the clock is set back, the newest counts as made when the kiosk's next report arrives. If
-  that report is dated any earlier, it's ignored, even if it was prompt.
+  that report is dated any earlier, it's ignored, even if it was prompt. A kiosk whose own clock is set back is
+  ignored until its dates catch up.
 - Rules 2, 12 and 13 are about the moment of the offer. Afterwards, customers, top-ups, or cash that's
   returned or turns up can still take a receiver past its ceiling, and a giver can fall below its quarter.
 - In rule 4, an answer is due by the running worker's `--answer-within`. If a restart changes that, it's no
@@ -246,6 +248,7 @@ damage to the file can go unnoticed.
 ### Only tested
 - Each kiosk's pace, which its forecast rests on, even after the clock is set back. So are how long it can
   last, and when it counts as silent.
+- That the newest report in the books is the newest that a kiosk has sent.
 - That no trip in a recording waits for a runner who's free to take it.
 - That a reply from a pipe waits for its question, and that one in a recording needn't. Both have known
   bugs when a recording is read. See bugs 3 and 4 in REVIEWS.md.

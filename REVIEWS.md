@@ -1,4 +1,5 @@
 # Reviews
+Bugs 1, 2, 5, 6 and 7 have since been fixed, and the question on rounding is settled as it was built.
 
 ## 2027-01-08, at 93221ec
 I read all of the program, and ran the build with:

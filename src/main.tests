@@ -1433,3 +1433,16 @@ test "reports that come together are as fresh as each other" with scenarios {
     expect ran.stdout.lines()[..2].all(line => line.contains(`"minutes_left":20,`))
   })
 }
+
+test "a signal stops a worker whose input has ended, and the next run writes what it owed"
+    with scenarios {
+  with_slow_gateway(0s, 24h, () => {
+    write_file("recording", morning)
+    process = start_command("{usual} recording", program: "slow")
+    expect process.wait_for_exit(1m) is none
+    process.signal(:term)
+    expect process.wait_for_exit(9s) == 143 and process.stdout() == ""
+    expect headlines(run_command(usual).stdout)
+      == whole_morning + ["shortage", "summary", "summary"]
+  })
+}
