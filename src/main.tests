@@ -1446,3 +1446,18 @@ test "a signal stops a worker whose input has ended, and the next run writes wha
       == whole_morning + ["shortage", "summary", "summary"]
   })
 }
+
+test "books with a damaged byte are used or refused, and a report doesn't make them panic"
+    with scenarios {
+  with_tool(() => {
+    _ = replay(report("kibera", 4000, 0))
+    books = scenarios.read_file_bytes("books/state") else panic("they were saved")
+    for at in 0..books.size {
+      var damaged = copy books
+      damaged[at] ^= 0x40
+      write_file("books/state", damaged)
+      ran = replay(report("kibera", 4000, 0))
+      expect ran.exit_code == 0 or ran.stderr == "cash-runner: the saved state is damaged\n"
+    }
+  })
+}
