@@ -242,8 +242,8 @@ of the first ten rules in NOTES.md, and rule 16 is that of its eleventh.
 
 ### Checked at each start
 The network file's bounds are checked. So are the saved books, against that network's names, reserves
-and carrying limit, the owners' consent, which depots are open and the total of the cash. They have no checksum, so other
-damage to the file can go unnoticed.
+and carrying limit, the owners' consent, which depots are open, the times that each pace rests on and the total
+of the cash. They have no checksum, so other damage to the file can go unnoticed.
 
 ### Only tested
 - Each kiosk's pace, which its forecast rests on, even after the clock is set back. So are how long it can
@@ -266,7 +266,8 @@ damage to the file can go unnoticed.
 - That a reply's time is when it was read, and that no time limit runs out while its reply is in hand.
 - Turning notices into lines of JSON, a notice's `due`, why a trip is called off, and what shortages
   and summaries say, with or without an overdue runner.
-- That the saved file survives a crash or a power cut, and is what the next run reads.
+- That the saved file survives a crash or a power cut, and is what the next run reads. So is that the
+  worker's own books pass the check on each pace's times, which rule 6 leaves out.
 
 src/town.tests runs whole days, paydays and market days in a simulated town with its own tills.
 src/runners.tests checks whatever runners say against a plain model, and src/branches.tests does the same

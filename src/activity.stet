@@ -45,6 +45,9 @@ pub fn Activity.new(first: Totals) -> Activity {
   Activity { start: first, next_start: first, latest: first }
 }
 
+// `add` keeps this true and relies on it, so only damage to the saved books can make it false.
+pub fn Activity.is_sound(self) -> Bool { @latest.at - @next_start.at < window }
+
 pub fn Activity.add(edit self, totals: Totals) {
   previous = @latest
   @latest = Totals { ..totals, at: max(totals.at, @latest.at) }

@@ -68,3 +68,13 @@ test "the largest totals, at any times, have a pace" (first: Moment, later: List
   for at in later { activity.add(Totals { at, taken_in: most, paid_out: 0 }) }
   expect 0 <= activity.pace() <= 3 * most
 }
+
+test "no reports and no setting back of the clock look like damage" (gaps: List<i32>) {
+  var activity = Activity.new(totals(0, 0, 0))
+  for seconds in gaps {
+    at = activity.latest.at + 1s * seconds
+    if seconds < 0 { activity = activity.earlier_by(activity.latest.at - at) }
+    activity.add(Totals { at, taken_in: 0, paid_out: 0 })
+    expect activity.is_sound()
+  }
+}

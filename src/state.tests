@@ -29,3 +29,9 @@ test "books that were saved before there were depots keep their trips, losses an
   expect books.accounts.map((name, account) => (copy name, account.cash()))
     == [("gikomba", 182_000), ("ngara", 6000)]
 }
+
+test "the trade in books from earlier versions isn't taken for damage" {
+  saved = bytes.try_decode<Saved>(each(first_version, second_version, third_version))
+  books = saved?.snapshot.books else panic("they were refused")
+  expect books.accounts.all((_, account) => account.activity.is_sound())
+}
