@@ -5,12 +5,14 @@ import server/scenarios {
 }
 import tasks
 import time
+import ./command/script {
+  Word, accepts, agreed_transfer, closes, lone_shortage, morning, morning_messages, opens,
+  opposite_needs, refuses, report, says, tills,
+}
 import ./inbox
-import ./messages { Message, OwnerReply, Report, RunnerReply }
 import ./notices { Line }
 
 const nairobi: Str = embed "../demo/nairobi.json"
-const morning: Str = embed "../demo/morning.jsonl"
 const usual = "--network nairobi.json --state books"
 
 fn with_tool(scene: fn()) {
@@ -27,24 +29,6 @@ fn headlines(output: Str) -> List<Text> {
       "{notice.at("type").text()}"
     }
   })
-}
-
-fn morning_lines(from: Int, to: Int) -> Text { morning.lines()[from..to].join("\n") + "\n" }
-
-fn report(kiosk: Str, taken_in: Int, paid_out: Int) -> Text {
-  json.encode(Message.report(Report { kiosk, taken_in, paid_out })) + "\n"
-}
-
-fn refusal(trip: Int, kiosk: Str) -> Text {
-  json.encode(Message.refuse(OwnerReply { trip, kiosk })) + "\n"
-}
-
-fn decline(trip: Int, runner: Str) -> Text {
-  json.encode(Message.decline(RunnerReply { trip, runner })) + "\n"
-}
-
-fn says(runner: Str, word: Str, trip: Int = 1) -> Text {
-  "\{\"type\":\"{word}\",\"trip\":{trip},\"runner\":\"{runner}\"}\n"
 }
 
 // Each line is dealt with before the next is sent.
@@ -86,30 +70,25 @@ test "the demo makes one trip, and leaves one shortage unmet" with scenarios {
 
 test "cash that's returned or lost doesn't reach the receiver" with scenarios {
   // After a loss, Gikomba is no longer overflowing.
-  (outcome, lost, next) = each(("returned", 0, "offered 2"), ("lost", 34_000, "shortage"))
+  (outcome, lost, next) = each((Word.returned, 0, "offered 2"), (Word.lost, 34_000, "shortage"))
   with_tool(() => {
-    _ = replay(morning_lines(0, 6))
-    ran = run_command(usual, input: morning_lines(6, 7).replace("delivered", outcome))
-    expect headlines(ran.stdout) == ["{outcome} 1", next, "summary"]
+    _ = replay(lone_shortage() + agreed_transfer() + says("otieno", :picked_up))
+    ran = run_command(usual, input: says("otieno", outcome))
+    expect headlines(ran.stdout) == ["{outcome.name} 1", next, "summary"]
     expect ran.stdout.contains(`"totals":{"deliveries":0,"delivered":0,"lost":` + "{lost}}")
     expect ran.stdout.contains(`{"kiosk":"ngara","cash":6000,`)
   })
 }
 
-// Trip 1 takes 34,000 from Gikomba to Ngara, and is assigned to Otieno.
-fn first_trip() -> Text { morning_lines(0, 2) + morning_lines(3, 5) }
-
 test "lost cash that turns up is counted once, and only on its own runner's word" with scenarios {
   with_tool(() => {
-    lost = replay(first_trip() + says("otieno", "picked_up") + says("otieno", "lost"))
+    lost = replay(agreed_transfer() + says("otieno", :picked_up) + says("otieno", :lost))
     expect headlines(lost.stdout)[3..] == ["picked_up 1", "lost 1", "shortage", "summary"]
     expect lost.stdout.contains(`"short_by":4000,"minutes_left":0,"reason":"no_partner"`)
     expect lost.stdout.contains(`"totals":{"deliveries":0,"delivered":0,"lost":34000}`)
     power_loss()
     found = replay(
-      says("wanjiru", "delivered")
-        + says("otieno", "delivered").repeat(2)
-        + says("otieno", "returned")
+      says("wanjiru", :delivered) + says("otieno", :delivered).repeat(2) + says("otieno", :returned)
     )
     expect headlines(found.stdout) == ["delivered 1", "summary"]
     expect found.stdout.contains(
@@ -124,9 +103,9 @@ test "lost cash that turns up is counted once, and only on its own runner's word
 }
 
 test "a runner's word after their decline is disputed, and moves no cash" with scenarios {
-  words = says("otieno", "picked_up").repeat(2) + says("otieno", "delivered")
+  words = says("otieno", :picked_up).repeat(2) + says("otieno", :delivered)
   with_tool(() => {
-    ran = replay(first_trip() + decline(1, "otieno") + words)
+    ran = replay(agreed_transfer() + says("otieno", :decline) + words)
     expect headlines(ran.stdout)[3..]
       == ["declined 1", "assigned 1", "dispute", "dispute", "summary"]
     for at, said in ["picked_up", "delivered"] {
@@ -144,7 +123,7 @@ test "a runner's word after their decline is disputed, and moves no cash" with s
     expect ran.stderr.starts_with("cash-runner: recording, line 7: ignored: ")
     expect ran.stderr.lines().size == 1
     power_loss()
-    expect headlines(replay(words + says("otieno", "lost")).stdout) == ["dispute", "summary"]
+    expect headlines(replay(words + says("otieno", :lost)).stdout) == ["dispute", "summary"]
   })
 }
 
@@ -153,24 +132,28 @@ test "a kiosk that's dry behind an overdue runner is unmet until the cash comes"
     + `"reason":"runner_overdue"}]`
   with_tool(() => {
     // Gikomba has enough for a second trip.
-    picked_up = replay(first_trip().replace("180000", "280000") + says("otieno", "picked_up"))
+    picked_up = replay(
+      report("gikomba", 280_000, 30_000)
+        + report("ngara", 42_000, 36_000)
+        + accepts(1, ["gikomba", "ngara"])
+        + says("otieno", :picked_up)
+    )
     expect picked_up.stdout.contains(`"unmet":[]`)
     wait(2s)
     late = run_command("{usual} --deliver-within 1s")
     expect headlines(late.stdout) == ["overdue 1", "summary"] and late.stdout.contains(unmet)
     power_loss()
-    further = replay(says("otieno", "picked_up"))
+    further = replay(says("otieno", :picked_up))
     expect headlines(further.stdout) == ["summary"] and further.stdout.contains(unmet)
-    expect replay(says("otieno", "delivered")).stdout.contains(`"unmet":[]`)
+    expect replay(says("otieno", :delivered)).stdout.contains(`"unmet":[]`)
   })
 }
 
 test "a pickup after a recall is believed, and says so" with scenarios {
-  banking =
-    `{"type":"report","kiosk":"gikomba","taken_in":180000,"paid_out":30000,"banked":100000}` + "\n"
+  banking = report("gikomba", 180_000, 30_000, banked: 100_000)
   with_tool(() => {
     ran = replay(
-      first_trip() + says("wanjiru", "picked_up") + banking + says("otieno", "picked_up")
+      agreed_transfer() + says("wanjiru", :picked_up) + banking + says("otieno", :picked_up)
     )
     expect ran.exit_code == 0 and ran.stderr.contains("line 5: ignored: ")
     expect headlines(ran.stdout)[3..] == ["recalled 1", "picked_up 1", "shortage", "summary"]
@@ -183,21 +166,21 @@ test "a pickup after a recall is believed, and says so" with scenarios {
   })
 }
 
-const banking_day = """
-  \{"type":"report","kiosk":"gikomba","taken_in":150000,"paid_out":0}
-  \{"type":"report","kiosk":"gikomba","taken_in":150000,"paid_out":0,"banked":110000}
-  \{"type":"report","kiosk":"ngara","taken_in":30000,"paid_out":0}
-  \{"type":"report","kiosk":"ngara","taken_in":30000,"paid_out":0,"topped_up":100000}
-  \{"type":"report","kiosk":"kibera","taken_in":30000,"paid_out":0}
-  \{"type":"report","kiosk":"kibera","taken_in":30000,"paid_out":0,"topped_up":30000}
-  """
+fn banking_day() -> Text {
+  report("gikomba", 150_000)
+    + report("gikomba", 150_000, banked: 110_000)
+    + report("ngara", 30_000)
+    + report("ngara", 30_000, topped_up: 100_000)
+    + report("kibera", 30_000)
+    + report("kibera", 30_000, topped_up: 30_000)
+}
 
 const only_ngara_overflows =
   `"open":[],"unmet":[],"overflowing":[{"kiosk":"ngara","cash":130000,"minutes_left":0}],`
 
 test "banking isn't taken for a run, nor a top-up for a rush of deposits" with scenarios {
   with_tool(() => {
-    ran = replay(banking_day)
+    ran = replay(banking_day())
     expect ran.exit_code == 0 and ran.stderr == ""
     expect headlines(ran.stdout) == ["summary"]
     expect ran.stdout.contains(only_ngara_overflows + `"silent":[]`)
@@ -206,11 +189,12 @@ test "banking isn't taken for a run, nor a top-up for a rush of deposits" with s
 
 test "a banking total can't go down, by being left out, or be out of bounds" with scenarios {
   (field, amount) = (each("banked", "topped_up"), each(-1, 1_000_000_000_001))
+  left_out = `{"type":"report","kiosk":"gikomba","taken_in":150000,"paid_out":0}`
   out_of_bounds =
     `{"type":"report","kiosk":"ngara","taken_in":30000,"paid_out":0,` + "\"{field}\":{amount}}"
   with_tool(() => {
-    _ = replay(banking_day)
-    ran = replay(banking_day.lines()[0] + "\n" + out_of_bounds)
+    _ = replay(banking_day())
+    ran = replay(left_out + "\n" + out_of_bounds)
     expect ran.exit_code == 1
     expect ran.stderr.contains("line 1: ignored: a running total went down")
     expect ran.stderr.contains("line 2: skipped: ") and ran.stderr.contains(field)
@@ -223,7 +207,7 @@ test "deadlines and summaries come while the input is quiet, and a signal brings
     with scenarios {
   with_tool(() => {
     process = start_command("{usual} --answer-within 1m --summary-every 2m")
-    send(process, morning_lines(0, 2))
+    send(process, opposite_needs())
     expect headlines(process.stdout()) == ["offered 1"]
     wait(2m)
     expect headlines(process.stdout()) == ["offered 1", "canceled 1", "shortage", "summary"]
@@ -234,10 +218,10 @@ test "deadlines and summaries come while the input is quiet, and a signal brings
 }
 
 test "a signal in the middle of a line doesn't lose its message" with scenarios {
-  pickup = morning_lines(5, 6)
+  pickup = says("otieno", :picked_up)
   with_tool(() => {
     process = start_command(usual)
-    send(process, morning_lines(0, 5))
+    send(process, lone_shortage() + agreed_transfer())
     process.type_text(pickup[..20])
     wait(1s)
     process.signal(:term)
@@ -249,7 +233,7 @@ test "a signal in the middle of a line doesn't lose its message" with scenarios 
 }
 
 test "wherever a signal comes, each line that was begun is dealt with or reported" with scenarios {
-  line = refusal(1, "ngara")  // It's logged as ignored, since there's no such trip.
+  line = refuses(1, "ngara")  // It's logged as ignored, since there's no such trip.
   (cut, is_finished) = (each(1..line.size - 1), each(true, false))
   with_tool(() => {
     process = start_command(usual)
@@ -269,17 +253,22 @@ test "wherever a signal comes, each line that was begun is dealt with or reporte
 
 test "each time limit on the command line runs out when it says" with scenarios {
   (option, input, headline, reason) = each(
-    ("--answer-within", morning_lines(0, 2), "canceled 1", "no_answer"),
+    ("--answer-within", opposite_needs(), "canceled 1", "no_answer"),
     (
       "--assign-within",
-      morning_lines(0, 5) + decline(1, "otieno") + decline(1, "wanjiru"),
+      lone_shortage() + agreed_transfer() + says("otieno", :decline) + says("wanjiru", :decline),
       "canceled 1",
       "no_runner",
     ),
-    ("--pickup-within", morning_lines(0, 5), "recalled 1", "no_pickup"),
-    ("--deliver-within", morning_lines(0, 6), "overdue 1", ""),
-    ("--silent-after", morning_lines(0, 5), "recalled 1", "kiosk_silent"),
-    ("--pause", morning_lines(0, 2) + refusal(1, "gikomba"), "offered 2", ""),
+    ("--pickup-within", lone_shortage() + agreed_transfer(), "recalled 1", "no_pickup"),
+    (
+      "--deliver-within",
+      lone_shortage() + agreed_transfer() + says("otieno", :picked_up),
+      "overdue 1",
+      "",
+    ),
+    ("--silent-after", lone_shortage() + agreed_transfer(), "recalled 1", "kiosk_silent"),
+    ("--pause", opposite_needs() + refuses(1, "gikomba"), "offered 2", ""),
   )
   with_tool(() => {
     process = start_command("{usual} {option} 2m")
@@ -308,7 +297,7 @@ test "summaries keep coming, every 15 minutes unless the command line says other
 
 test "the horizon on the command line is how far ahead a shortage is seen" with scenarios {
   // At 12,000 an hour, Ngara will reach its reserve in 140 minutes.
-  input = report("ngara", 42_000, 0) + report("ngara", 42_000, 4000)
+  input = report("ngara", 42_000) + report("ngara", 42_000, 4000)
   (horizon, is_short) = each(("139m", false), ("141m", true))
   with_tool(() => {
     ran = run_command("{usual} --horizon {horizon}", input)
@@ -320,7 +309,10 @@ test "the horizon on the command line is how far ahead a shortage is seen" with 
 test "two feeds that race for one kiosk's cash get it once" with scenarios {
   with_tool(() => {
     write_file("wide.json", nairobi.replace(`"nearby_km": 3`, `"nearby_km": 30`))
-    for line in 0..3 { write_file("feed{line}", morning_lines(line, line + 1)) }
+    for at, line in (opposite_needs() + lone_shortage()).lines() {
+      write_file("feed{at}", "{line}\n")
+    }
+
     ran = run_command(
       "{usual.replace("nairobi", "wide")} {each("feed0 feed1 feed2", "feed2 feed1 feed0")}"
     )
@@ -330,7 +322,7 @@ test "two feeds that race for one kiosk's cash get it once" with scenarios {
 }
 
 test "a total that goes down is doubted, even if it's read with the report before" with scenarios {
-  input = report("gikomba", 180_000, 0) + report("gikomba", 18_000, 0) + report("ngara", 1000, 0)
+  input = report("gikomba", 180_000) + report("gikomba", 18_000) + report("ngara", 1000)
   with_tool(() => {
     ran = run_command(usual, input)
     expect trip_headlines(ran.stdout) == []
@@ -345,7 +337,7 @@ test "a damaged line is reported, and the work goes on" with scenarios {
       `{"type":"report","kiosk":"ngara","taken_in":-1,"paid_out":0}`,
       `{"type":"dance"}`,
     ] {
-      ran = run_command(usual, input: "\n{damaged}\n{morning_lines(2, 3)}")
+      ran = run_command(usual, input: "\n{damaged}\n{lone_shortage()}")
       expect ran.exit_code == 1
       expect ran.stderr.starts_with("cash-runner: standard input, line 2: skipped: ")
       expect headlines(ran.stdout) == ["shortage", "summary"]
@@ -356,7 +348,7 @@ test "a damaged line is reported, and the work goes on" with scenarios {
 
 test "a reply that comes too late is only logged" with scenarios {
   with_tool(() => {
-    ran = run_command(usual, input: morning_lines(3, 4))
+    ran = run_command(usual, input: accepts(1, ["gikomba"]))
     expect ran.exit_code == 0
     expect ran.stderr == "cash-runner: standard input, line 1: ignored: that trip isn't open\n"
   })
@@ -365,7 +357,7 @@ test "a reply that comes too late is only logged" with scenarios {
 test "in service, owners who haven't been asked yet can't agree" with scenarios {
   with_tool(() => {
     process = start_command(usual)
-    process.type_text(morning_lines(0, 2) + morning_lines(3, 5))
+    process.type_text(agreed_transfer())
     wait(2s)
     expect headlines(process.stdout()) == ["offered 1"]
     expect process.stderr().count("ignored: that trip isn't open\n") == 2
@@ -381,7 +373,7 @@ test "in service, no question is written along with its answer" (bursts: Bursts)
     process = start_command(usual)
     for burst in bursts {
       earlier = process.stdout()
-      process.type_text(burst.map(line => morning_lines(line, line + 1)).join(""))
+      process.type_text(burst.map(line => morning_messages()[line]).join(""))
       wait(2s)
       news = headlines(process.stdout().trim_prefix(earlier))
       expect not (news.has("offered 1") and news.has("agreed 1"))
@@ -393,9 +385,9 @@ test "in service, no question is written along with its answer" (bursts: Bursts)
 test "an answer has to be read before it's due, even if the worker was stopped" with scenarios {
   (gap, is_in_time) = each((299s, true), (301s, false))
   with_tool(() => {
-    _ = run_command(usual, input: morning_lines(0, 2))
+    _ = run_command(usual, input: opposite_needs())
     wait(gap)
-    ran = run_command(usual, input: morning_lines(3, 5))
+    ran = run_command(usual, input: accepts(1, ["gikomba", "ngara"]))
     expect ran.exit_code == 0
     if is_in_time {
       expect trip_headlines(ran.stdout) == ["agreed 1", "assigned 1"] and ran.stderr == ""
@@ -423,7 +415,7 @@ test "the worker stops if nobody is reading its notices" with scenarios {
   with_tool(() => {
     process = start_command(usual)
     process.close_output()
-    send(process, morning_lines(0, 2))
+    send(process, opposite_needs())
     expect process.exit_code() == 2
   })
 }
@@ -431,9 +423,9 @@ test "the worker stops if nobody is reading its notices" with scenarios {
 test "a restart between any two messages changes no trip" with scenarios {
   split = each(0..=7)
   with_tool(() => {
-    first = replay(morning_lines(0, split))
+    first = replay(morning_messages()[..split].join(""))
     power_loss()
-    second = replay(morning_lines(split, 7))
+    second = replay(morning_messages()[split..].join(""))
     expect trip_headlines(first.stdout + second.stdout) == whole_morning
   })
 }
@@ -442,40 +434,43 @@ test "a power cut between any two messages changes no trip" with scenarios {
   split = each(1..=7)
   with_tool(() => {
     process = start_command(usual)
-    for line in 0..split { send(process, morning_lines(line, line + 1)) }
+    for message in morning_messages()[..split] { send(process, message) }
     first = process.stdout()
     power_loss()
-    second = replay(morning_lines(split, 7))
+    second = replay(morning_messages()[split..].join(""))
     expect trip_headlines(first + second.stdout) == whole_morning
   })
 }
 
 test "a restart doesn't announce a shortage again" with scenarios {
   with_tool(() => {
-    expect headlines(run_command(usual, morning_lines(2, 3)).stdout) == ["shortage", "summary"]
+    expect headlines(run_command(usual, lone_shortage()).stdout) == ["shortage", "summary"]
     power_loss()
-    expect headlines(run_command(usual, morning_lines(2, 3)).stdout) == ["summary"]
+    expect headlines(run_command(usual, lone_shortage()).stdout) == ["summary"]
   })
 }
 
 test "a restart neither ends a pause nor makes it longer" with scenarios {
   with_tool(() => {
-    _ = replay(morning_lines(0, 2) + refusal(1, "gikomba"))
+    _ = replay(opposite_needs() + refuses(1, "gikomba"))
     power_loss()
     wait(29m)
-    expect trip_headlines(run_command(usual, morning_lines(0, 2)).stdout) == []
+    expect trip_headlines(run_command(usual, opposite_needs()).stdout) == []
     wait(1m)
-    expect trip_headlines(run_command(usual, morning_lines(0, 2)).stdout) == ["offered 2"]
+    expect trip_headlines(run_command(usual, opposite_needs()).stdout) == ["offered 2"]
   })
 }
 
 test "after a restart, a runner still sets out from their last stop" with scenarios {
   // Otieno's base is nearer to Ngara than Wanjiru's is, but she makes the delivery there.
-  trip_out =
-    morning_lines(0, 5) + decline(1, "otieno") + morning_lines(5, 7).replace("otieno", "wanjiru")
+  trip_out = lone_shortage()
+    + agreed_transfer()
+    + says("otieno", :decline)
+    + says("wanjiru", :picked_up)
+    + says("wanjiru", :delivered)
   trip_back = report("ngara", 142_000, 36_000)
     + report("gikomba", 180_000, 140_000)
-    + morning_lines(3, 5).replace(`"trip":1`, `"trip":2`)
+    + accepts(2, ["gikomba", "ngara"])
   with_tool(() => {
     expect trip_headlines(replay(trip_out).stdout).last() == "delivered 1"
     power_loss()
@@ -501,16 +496,16 @@ test "whatever fails, no notice is lost, and a replay moves no cash twice" with 
 test "an offer that can't be saved isn't made" with scenarios {
   with_tool(() => {
     process = start_command(usual)
-    send(process, morning_lines(0, 1))
+    send(process, report("gikomba", 180_000, 30_000))
     set_disk_fault(:full)
-    send(process, morning_lines(1, 2))
+    send(process, report("ngara", 42_000, 36_000))
     expect process.exit_code() == 2 and process.stdout() == ""
   })
 }
 
 test "two workers can't share the books" with scenarios {
   with_tool(() => {
-    send(start_command(usual), morning_lines(0, 2))
+    send(start_command(usual), opposite_needs())
     second = run_command(usual, input: morning)
     expect second.exit_code == 2 and second.stdout == ""
     expect second.stderr == "cash-runner: another worker is using that state folder\n"
@@ -525,12 +520,12 @@ test "the network can't be changed under an open trip, but can afterward" with s
     ("ngara", "pangani", `"ngara" has an open trip, so has to stay in the network`),
   )
   with_tool(() => {
-    _ = replay(morning_lines(0, 5))
+    _ = replay(lone_shortage() + agreed_transfer())
     write_file("edited.json", nairobi.replace(was, now))
     edited = usual.replace("nairobi", "edited")
     expect run_command(edited)
       == scenarios.CommandResult { exit_code: 2, stderr: "cash-runner: {complaint}\n" }
-    _ = run_command(usual, input: morning_lines(5, 7))
+    _ = run_command(usual, input: says("otieno", :picked_up) + says("otieno", :delivered))
     expect run_command(edited).exit_code == 0
   })
 }
@@ -548,10 +543,10 @@ const network_edits: List<(Text, Text, Bool)> = [
 test "a loss never stops a start, and is forgotten with its kiosks or its runner" with scenarios {
   (was, now, is_kept) = each(network_edits)
   with_tool(() => {
-    _ = replay(first_trip() + says("otieno", "lost"))
+    _ = replay(agreed_transfer() + says("otieno", :lost))
     write_file("edited.json", nairobi.replace(was, now))
     expect run_command(usual.replace("nairobi", "edited")).exit_code == 0
-    expect headlines(replay(says("otieno", "delivered")).stdout).has("delivered 1") == is_kept
+    expect headlines(replay(says("otieno", :delivered)).stdout).has("delivered 1") == is_kept
   })
 }
 
@@ -559,12 +554,12 @@ test "a decline never stops a start, and is forgotten with its kiosks or its run
     with scenarios {
   (was, now, is_kept) = each(network_edits)
   with_tool(() => {
-    _ = replay(first_trip())
-    recall = replay(refusal(1, "gikomba") + decline(1, "otieno"))
+    _ = replay(agreed_transfer())
+    recall = replay(refuses(1, "gikomba") + says("otieno", :decline))
     expect trip_headlines(recall.stdout) == ["recalled 1", "canceled 1"]
     write_file("edited.json", nairobi.replace(was, now))
     expect run_command(usual.replace("nairobi", "edited")).exit_code == 0
-    expect headlines(replay(says("otieno", "delivered")).stdout).has("dispute") == is_kept
+    expect headlines(replay(says("otieno", :delivered)).stdout).has("dispute") == is_kept
   })
 }
 
@@ -584,14 +579,6 @@ fn with_network(map: Str, scene: fn()) {
     write_file("nairobi.json", map)
     scene()
   })
-}
-
-fn depot_news(word: Str, depot: Str = "equity") -> Text {
-  "\{\"type\":\"{word}\",\"depot\":\"{depot}\"}\n"
-}
-
-fn tills(cash: [(Str, Int)]) -> Text {
-  cash.map(((kiosk, taken_in)) => report(kiosk, taken_in, 0)).join("")
 }
 
 // Describes each notice but the summaries, as in "1 assigned equity>kibera 38000 otieno".
@@ -622,7 +609,8 @@ fn dry_morning() -> Text {
 }
 
 test "a new depot is closed, and an unknown one can't be opened or closed" with scenarios {
-  stray = depot_news(each("open", "close"), each("kcb", "ngara"))
+  stranger = each("kcb", "ngara")
+  stray = each(opens(stranger), closes(stranger))
   with_network(with_equity, () => {
     ran = replay(stray + dry_morning())
     expect ran.exit_code == 0
@@ -634,17 +622,24 @@ test "a new depot is closed, and an unknown one can't be opened or closed" with 
 }
 
 test "a depot stays as it last said, across repeats and a power cut" with scenarios {
-  (first, second) = (each("open", "close"), each("open", "close"))
+  (first, second) =
+    (each(opens("equity"), closes("equity")), each(opens("equity"), closes("equity")))
   with_network(with_equity, () => {
-    expect replay(depot_news(first) + depot_news(second)).stderr == ""
+    expect replay(first + second).stderr == ""
     power_loss()
-    expect has_equity(replay("").stdout, second == "open", drawn: 0, paid_in: 0, left: 60_000)
+    expect has_equity(
+      replay("").stdout,
+      second == opens("equity"),
+      drawn: 0,
+      paid_in: 0,
+      left: 60_000,
+    )
   })
 }
 
 test "a depot sends no reports, and is never silent" with scenarios {
   with_network(with_equity, () => {
-    ran = replay(depot_news("open") + report("equity", 1000, 0))
+    ran = replay(opens("equity") + report("equity", 1000))
     expect ran.stderr.contains("line 2: ignored: that kiosk isn't in the network")
     expect ran.stdout.contains(`"unmet":[],"overflowing":[],"silent":["gikomba","ngara","kibera"],`)
   })
@@ -665,23 +660,19 @@ test "a depot can't have a kiosk's name" with scenarios {
   })
 }
 
-fn accepts(trip: Int, owners: [Str]) -> Text {
-  owners.map(kiosk => json.encode(Message.accept(OwnerReply { trip, kiosk })) + "\n").join("")
-}
-
 test "draws stop at a depot's limit, which comes back 24 hours after the pickups" with scenarios {
   ending = `"totals":{"deliveries":1,"delivered":38000,"lost":0},"open":[],"unmet":[{"kiosk":`
     + `"ngara","cash":6000,"short_by":4000,"minutes_left":0,"reason":"depot_limit"}]`
   with_network(with_equity, () => {
-    _ = replay(depot_news("open", "kcb") + dry_morning())
+    _ = replay(opens("kcb") + dry_morning())
     ran = replay(
-      depot_news("open")
+      opens("equity")
         + accepts(1, ["equity", "kibera"])
-        + says("otieno", "picked_up")
+        + says("otieno", :picked_up)
         + accepts(2, ["equity", "ngara"])
-        + says("wanjiru", "picked_up", 2)
-        + says("otieno", "delivered")
-        + says("wanjiru", "returned", 2)
+        + says("wanjiru", :picked_up, 2)
+        + says("otieno", :delivered)
+        + says("wanjiru", :returned, 2)
     )
     expect ran.exit_code == 0 and ran.stderr == ""
     expect story(ran.stdout) == [
@@ -713,9 +704,7 @@ test "draws stop at a depot's limit, which comes back 24 hours after the pickups
 
 test "a kiosk that has a partner doesn't draw" with scenarios {
   with_network(with_equity, () => {
-    ran = replay(
-      tills([("gikomba", 150_000), ("ngara", 6000), ("kibera", 2000)]) + depot_news("open")
-    )
+    ran = replay(tills([("gikomba", 150_000), ("ngara", 6000), ("kibera", 2000)]) + opens("equity"))
     expect story(ran.stdout) == ["1 offered equity>kibera 38000", "2 offered gikomba>ngara 34000"]
     expect has_equity(ran.stdout, is_open: true, drawn: 0, paid_in: 0, left: 22_000)
   })
@@ -726,11 +715,11 @@ test "a depot that refuses is paused, and a smaller one is asked" with scenarios
     + `"daily_limit": 20000 }`
   with_network(with_equity.replace("60000 }", posta), () => {
     ran = replay(
-      depot_news("open")
-        + depot_news("open", "posta")
-        + report("ngara", 6000, 0)
-        + refusal(1, "equity")
-        + report("kibera", 2000, 0)
+      opens("equity")
+        + opens("posta")
+        + report("ngara", 6000)
+        + refuses(1, "equity")
+        + report("kibera", 2000)
     )
     expect story(ran.stdout) == [
       "1 offered equity>ngara 34000",
@@ -748,8 +737,8 @@ test "a depot that refuses is paused, and a smaller one is asked" with scenarios
 
 test "two feeds that race for a depot's limit share it" with scenarios {
   with_network(with_equity, () => {
-    _ = replay(depot_news("open"))
-    for kiosk in ["ngara", "kibera"] { write_file(kiosk, report(kiosk, 2000, 0)) }
+    _ = replay(opens("equity"))
+    for kiosk in ["ngara", "kibera"] { write_file(kiosk, report(kiosk, 2000)) }
     ran = run_command("{usual} {each("ngara kibera", "kibera ngara")}")
     expect story(ran.stdout).map(line => line.last_bytes(5).to_int()) == [38_000, 22_000]
   })
@@ -758,15 +747,15 @@ test "two feeds that race for a depot's limit share it" with scenarios {
 // Otieno has picked up 38,000 from Equity for Kibera, and Wanjiru has been sent for Ngara's 22,000.
 fn two_draws() -> Text {
   tills([("ngara", 6000), ("kibera", 2000)])
-    + depot_news("open")
+    + opens("equity")
     + accepts(1, ["equity", "kibera"])
     + accepts(2, ["equity", "ngara"])
-    + says("otieno", "picked_up")
+    + says("otieno", :picked_up)
 }
 
 test "closing recalls a draw that hasn't been picked up, which still counts" with scenarios {
   with_network(with_equity, () => {
-    ran = replay(two_draws() + depot_news("close") + says("otieno", "lost"))
+    ran = replay(two_draws() + closes("equity") + says("otieno", :lost))
     expect ran.exit_code == 0 and ran.stderr == ""
     expect story(ran.stdout)[6..] == [
       "1 picked_up equity>kibera 38000 otieno",
@@ -783,10 +772,10 @@ test "closing recalls a draw that hasn't been picked up, which still counts" wit
 test "a closed depot's cash can be picked up late, or disputed, and found" with scenarios {
   is_declined = each(true, false)
   with_network(with_equity, () => {
-    _ = replay(two_draws() + depot_news("close") + says("otieno", "lost"))
-    if is_declined { _ = replay(decline(2, "wanjiru")) }
+    _ = replay(two_draws() + closes("equity") + says("otieno", :lost))
+    if is_declined { _ = replay(says("wanjiru", :decline, 2)) }
     power_loss()
-    ran = replay(says("wanjiru", "picked_up", 2) + says("otieno", "returned").repeat(2))
+    ran = replay(says("wanjiru", :picked_up, 2) + says("otieno", :returned).repeat(2))
     expect ran.stdout.contains(`"totals":{"deliveries":0,"delivered":0,"lost":0}`)
     found = "1 returned equity>kibera 38000 otieno"
     if is_declined {
@@ -809,7 +798,7 @@ test "a depot can be dropped once its trips are over, and comes back as it was" 
       stderr: "cash-runner: \"equity\" has an open trip, so has to stay in the network\n",
     }
 
-    _ = replay(says("otieno", "delivered") + says("wanjiru", "delivered", 2))
+    _ = replay(says("otieno", :delivered) + says("wanjiru", :delivered, 2))
     without = run_command(edited)
     expect without.exit_code == 0 and not without.stdout.contains("depots")
     expect has_equity(replay("").stdout, is_open: true, drawn: 60_000, paid_in: 0, left: 0)
@@ -820,12 +809,11 @@ test "kiosks that stay above their ceilings pay into a depot, the fullest first"
   with_network(with_equity, () => {
     ran = replay(
       tills([("gikomba", 200_000), ("ngara", 115_000), ("kibera", 70_000)])
-        + depot_news("open")
+        + opens("equity")
         + accepts(1, ["gikomba", "equity"])
-        + says("otieno", "picked_up")
-        + `{"type":"report","kiosk":"ngara","taken_in":115000,"paid_out":0,"banked":50000}`
-        + "\n"
-        + says("otieno", "delivered")
+        + says("otieno", :picked_up)
+        + report("ngara", 115_000, banked: 50_000)
+        + says("otieno", :delivered)
     )
     expect ran.exit_code == 0 and ran.stderr == ""
     expect story(ran.stdout) == [
@@ -850,16 +838,16 @@ test "the only runner takes a later draw before an older deposit" with scenarios
   wanjiru = ",\n" + `    "wanjiru": { "base": { "lat": -1.2676, "lon": 36.8108 } }`
   with_network(with_equity.replace(wanjiru, ""), () => {
     ran = replay(
-      report("gikomba", 130_000, 0)
-        + depot_news("open")
+      report("gikomba", 130_000)
+        + opens("equity")
         + accepts(1, ["gikomba"])
-        + report("kibera", 2000, 0)
+        + report("kibera", 2000)
         + accepts(2, ["equity", "kibera"])
-        + says("otieno", "picked_up", 2)
+        + says("otieno", :picked_up, 2)
         + accepts(1, ["equity"])
-        + report("ngara", 6000, 0)
+        + report("ngara", 6000)
         + accepts(3, ["equity", "ngara"])
-        + says("otieno", "delivered", 2)
+        + says("otieno", :delivered, 2)
     )
     expect ran.exit_code == 0 and ran.stderr == ""
     expect story(ran.stdout) == [
@@ -884,7 +872,7 @@ fn with_bundle(bundle: Str) -> Text {
 
 test "a bundle has to be whole shillings that divide min_trip" with scenarios {
   with_network(with_bundle(each("5000", "0", "-1000", "300", "0.5", "null", `"1000"`)), () => {
-    ran = replay(report("ngara", 5783, 0))
+    ran = replay(report("ngara", 5783))
     expect ran.exit_code == 2 and ran.stdout == "" and ran.stderr.contains("bundle")
   })
 }
@@ -894,8 +882,8 @@ test "a trip is rounded up to whole bundles, and a shortage stays exact" with sc
     ran = replay(
       tills([("gikomba", 150_000), ("ngara", 5783), ("kibera", 2650)])
         + accepts(1, ["gikomba", "ngara"])
-        + says("otieno", "picked_up")
-        + says("otieno", "delivered")
+        + says("otieno", :picked_up)
+        + says("otieno", :delivered)
     )
     expect ran.exit_code == 0 and ran.stderr == ""
     expect story(ran.stdout) == [
@@ -923,10 +911,10 @@ test "a partner is chosen on the amounts before rounding" with scenarios {
 test "a draw is rounded up, and counts against its depot as rounded" with scenarios {
   with_network(with_bundle("1000"), () => {
     ran = replay(
-      depot_news("open")
+      opens("equity")
         + tills([("gikomba", 150_000), ("ngara", 6000), ("kibera", 2650)])
         + accepts(1, ["equity", "kibera"])
-        + says("otieno", "picked_up")
+        + says("otieno", :picked_up)
     )
     expect ran.exit_code == 0 and ran.stderr == ""
     expect story(ran.stdout) == [
@@ -946,10 +934,10 @@ test "a draw is rounded up, and counts against its depot as rounded" with scenar
 test "a deposit is rounded up" with scenarios {
   with_network(with_bundle("1000"), () => {
     ran = replay(
-      depot_news("open")
+      opens("equity")
         + tills([("gikomba", 60_000), ("ngara", 84_217), ("kibera", 40_000)])
         + accepts(1, ["ngara", "equity"])
-        + says("otieno", "delivered")
+        + says("otieno", :delivered)
     )
     expect ran.exit_code == 0 and ran.stderr == ""
     expect story(ran.stdout) == [
@@ -971,10 +959,9 @@ test "an open trip keeps its amount when the bundle changes" with scenarios {
     write_file("nairobi.json", with_bundle("500"))
     ran = replay(
       accepts(1, ["gikomba", "ngara"])
-        + says("otieno", "delivered")
-        + depot_news("open")
-        + `{"type":"report","kiosk":"kibera","taken_in":40000,"paid_out":0,"banked":37350}`
-        + "\n"
+        + says("otieno", :delivered)
+        + opens("equity")
+        + report("kibera", 40_000, banked: 37_350)
     )
     expect ran.exit_code == 0 and ran.stderr == ""
     expect story(ran.stdout) == [
@@ -1014,7 +1001,7 @@ test "setting the clock back doesn't recall the runner of a kiosk that's still s
     for minute in 0..=30 {
       if minute == 24 { process.type_text(accepts(1, ["gikomba", "ngara"])) }
       if minute == 26 { scenarios.move_clock(-90s) }
-      process.type_text(report("gikomba", 150_000, 0) + report("ngara", 60_000, 600 * minute))
+      process.type_text(report("gikomba", 150_000) + report("ngara", 60_000, 600 * minute))
       wait(1m)
     }
 
@@ -1024,11 +1011,7 @@ test "setting the clock back doesn't recall the runner of a kiosk that's still s
   })
 }
 
-// A report that was made long before the others.
-fn late_report(kiosk: Str, taken_in: Int) -> Text {
-  at = time.parse("2026-01-01T09:00:00Z")
-  json.encode(Message.report(Report { kiosk, taken_in, paid_out: 0, at })) + "\n"
-}
+fn long_ago() -> Moment? { time.parse("2026-01-01T09:00:00Z") }
 
 const only_kibera_is_silent = `"overflowing":[],"silent":["kibera"]}` + "\n"
 
@@ -1036,7 +1019,7 @@ test "a late slip doesn't get a short kiosk asked for cash, or shut out its true
     with scenarios {
   with_tool(() => {
     ran = replay(
-      report("gikomba", 15_000, 0) + late_report("gikomba", 150_000) + report("ngara", 6000, 0)
+      report("gikomba", 15_000) + report("gikomba", 150_000, at: long_ago()) + report("ngara", 6000)
     )
     expect ran.exit_code == 0
     expect ran.stderr
@@ -1046,8 +1029,7 @@ test "a late slip doesn't get a short kiosk asked for cash, or shut out its true
     expect ran.stdout.lines()[1].contains(`"cash":6000,"short_by":4000,`)
     expect ran.stdout.ends_with(only_kibera_is_silent)
 
-    topped_up =
-      replay(`{"type":"report","kiosk":"gikomba","taken_in":15000,"paid_out":0,"topped_up":110000}`)
+    topped_up = replay(report("gikomba", 15_000, topped_up: 110_000))
     expect topped_up.exit_code == 0 and topped_up.stderr == ""
     expect story(topped_up.stdout) == ["1 offered gikomba>ngara 34000"]
   })
@@ -1057,7 +1039,7 @@ test "a late slip is ignored even if the newest report wasn't believed" with sce
   with_tool(() => {
     ran = replay(
       tills([("gikomba", 60_000), ("gikomba", 50_000)])
-        + late_report("gikomba", 150_000)
+        + report("gikomba", 150_000, at: long_ago())
         + tills([("gikomba", 60_000), ("ngara", 6000)])
     )
     expect ran.exit_code == 0 and ran.stderr.lines().size == 2
@@ -1068,18 +1050,14 @@ test "a late slip is ignored even if the newest report wasn't believed" with sce
   })
 }
 
-fn agreed_transfer() -> Text {
-  tills([("gikomba", 150_000), ("ngara", 6000)]) + accepts(1, ["gikomba", "ngara"])
-}
-
 test "in a recording, a trip that's refused after it was agreed already has its runner"
     with scenarios {
   with_tool(() => {
     ran = replay(
       agreed_transfer()
-        + refusal(1, "ngara")
-        + says("otieno", "picked_up")
-        + says("otieno", "delivered")
+        + refuses(1, "ngara")
+        + says("otieno", :picked_up)
+        + says("otieno", :delivered)
     )
     expect ran.exit_code == 0 and ran.stderr == ""
     expect story(ran.stdout) == [
@@ -1101,10 +1079,9 @@ test "in a recording, a trip that's declined has its next runner before a report
   with_tool(() => {
     ran = replay(
       agreed_transfer()
-        + decline(1, "otieno")
-        + `{"type":"report","kiosk":"gikomba","taken_in":150000,"paid_out":0,"banked":100000}`
-        + "\n"
-        + says("wanjiru", "delivered")
+        + says("otieno", :decline)
+        + report("gikomba", 180_000, 30_000, banked: 100_000)
+        + says("wanjiru", :delivered)
     )
     expect ran.exit_code == 0 and ran.stderr == ""
     expect story(ran.stdout)[2..] == [
@@ -1124,12 +1101,12 @@ test "in a recording, a trip that's declined has its next runner before a report
 test "in a recording, an agreed draw has its runner before the depot closes" with scenarios {
   with_network(with_equity, () => {
     ran = replay(
-      depot_news("open")
-        + report("kibera", 2000, 0)
+      opens("equity")
+        + report("kibera", 2000)
         + accepts(1, ["equity", "kibera"])
-        + depot_news("close")
-        + says("otieno", "picked_up")
-        + says("otieno", "delivered")
+        + closes("equity")
+        + says("otieno", :picked_up)
+        + says("otieno", :delivered)
     )
     expect ran.exit_code == 0 and ran.stderr == ""
     expect story(ran.stdout)[2..] == [
@@ -1145,12 +1122,12 @@ test "in a recording, an agreed draw has its runner before the depot closes" wit
 test "in a recording, trips get their runners in the order that they're agreed" with scenarios {
   with_network(with_equity, () => {
     ran = replay(
-      depot_news("open")
+      opens("equity")
         + tills([("kibera", 2000), ("ngara", 6000)])
         + accepts(2, ["equity", "ngara"])
         + accepts(1, ["equity", "kibera"])
-        + says("otieno", "delivered", 2)
-        + says("wanjiru", "delivered")
+        + says("otieno", :delivered, 2)
+        + says("wanjiru", :delivered)
     )
     expect ran.exit_code == 0 and ran.stderr == ""
     expect story(ran.stdout)[..6] == [
@@ -1184,11 +1161,11 @@ fn Happening.lines(self) -> Text {
   match self {
     :agree(trip) => accepts(trip, owners)
     :agree_all => List.filled_by(4, at => accepts(4 - at, owners)).join("")
-    :refuse(trip) => refusal(trip, "gikomba")
-    :decline(trip) => decline(trip, "wanjiru") + decline(trip, "otieno")
-    :deliver(trip) => says("otieno", "delivered", trip) + says("wanjiru", "delivered", trip)
-    :report => report("gikomba", 0, 0)
-    :close_and_open => depot_news("close") + depot_news("open")
+    :refuse(trip) => refuses(trip, "gikomba")
+    :decline(trip) => says("wanjiru", :decline, trip) + says("otieno", :decline, trip)
+    :deliver(trip) => says("otieno", :delivered, trip) + says("wanjiru", :delivered, trip)
+    :report => report("gikomba", 0)
+    :close_and_open => closes("equity") + opens("equity")
   }
 }
 
@@ -1197,7 +1174,7 @@ test "in a recording, nothing happens while a trip waits for a runner who is fre
 ) with scenarios {
   // With this carrying limit, Gikomba needs ten draws.
   with_network(with_equity.replace("50000", "2000"), () => {
-    opening = depot_news("open") + report("gikomba", 0, 0)
+    opening = opens("equity") + report("gikomba", 0)
     ran = replay(opening + happenings.map(happening => happening.lines()).join(""))
     var waiting = Set<Int>(), unavailable = Set<Text>()
     for line in ran.stdout.lines() {
@@ -1223,9 +1200,9 @@ test "in a recording, nobody is sent on a trip that a report has already overtak
     ran = replay(
       tills([("gikomba", 150_000), ("ngara", 6000)])
         + accepts(1, ["gikomba"])
-        + report("ngara", 40_000, 0)
+        + report("ngara", 40_000)
         + accepts(1, ["ngara"])
-        + report("kibera", 40_000, 0)
+        + report("kibera", 40_000)
     )
     expect trip_headlines(ran.stdout) == ["offered 1", "agreed 1", "canceled 1"]
   })
@@ -1233,13 +1210,15 @@ test "in a recording, nobody is sent on a trip that a report has already overtak
 
 test "in a recording, a runner whose pause has ended is sent once the kiosks aren't silent"
     with scenarios {
-  (pause, gap, reports) =
-    each(("1m", 2m, ""), ("30m", 35m, tills([("gikomba", 150_000), ("ngara", 6000)])))
+  (pause, gap, reports) = each(("1m", 2m, ""), ("30m", 35m, opposite_needs()))
   with_tool(() => {
-    write_file("recording", agreed_transfer() + decline(1, "otieno") + decline(1, "wanjiru"))
+    write_file(
+      "recording",
+      agreed_transfer() + says("otieno", :decline) + says("wanjiru", :decline),
+    )
     _ = run_command("{usual} --pause {pause} recording")
     wait(gap)
-    ran = replay(reports + refusal(1, "ngara") + says("otieno", "delivered"))
+    ran = replay(reports + refuses(1, "ngara") + says("otieno", :delivered))
     expect trip_headlines(ran.stdout) == ["assigned 1", "recalled 1", "picked_up 1", "delivered 1"]
   })
 }
@@ -1248,12 +1227,12 @@ test "in a recording, a runner's first word follows the offers that the lines be
     with scenarios {
   with_network(with_equity, () => {
     ran = replay(
-      depot_news("open")
-        + report("gikomba", 19_000, 0)
+      opens("equity")
+        + report("gikomba", 19_000)
         + accepts(1, ["equity", "gikomba"])
-        + report("ngara", 6000, 0)
-        + says("otieno", "picked_up")
-        + report("kibera", 2000, 0)
+        + report("ngara", 6000)
+        + says("otieno", :picked_up)
+        + report("kibera", 2000)
         + accepts(2, ["equity", "ngara"])
     )
     expect ran.stderr == "" and story(ran.stdout).has("2 agreed equity>ngara 10000")
@@ -1315,7 +1294,7 @@ test "whenever a signal comes, each line that was read counts, and each notice i
     for wave in waves {
       wait(1s * wave.after)
       kiosks = crowd()[reported..].first_items(wave.kiosks)
-      process.type_text(kiosks.map(kiosk => report(kiosk, 4000, 0)).join(""))
+      process.type_text(kiosks.map(kiosk => report(kiosk, 4000)).join(""))
       reported += kiosks.size
     }
 
@@ -1331,10 +1310,10 @@ test "a line that was read counts even if the gateway goes away as the signal co
     with scenarios {
   is_signaled = each(true, false)
   with_slow_gateway(20s, 0s, () => {
-    _ = replay(first_trip() + says("otieno", "picked_up"))
+    _ = replay(agreed_transfer() + says("otieno", :picked_up))
     process = start_command(usual, program: "slow")
     wait(11s)
-    send(process, report("kibera", 4000, 0) + says("otieno", "delivered"))
+    send(process, report("kibera", 4000) + says("otieno", :delivered))
     process.close_output()
     wait(15s)
     if is_signaled { process.signal(:term) }
@@ -1350,7 +1329,7 @@ fn offer_then_fall_behind() -> HostProcess {
   process = start_command(usual, program: "slow")
   process.type_text(tills([("gikomba", 150_000), ("ngara", 6000)]))
   wait(11s)
-  process.type_text(crowd().map(kiosk => report(kiosk, 4000, 0)).join(""))
+  process.type_text(crowd().map(kiosk => report(kiosk, 4000)).join(""))
   wait(1s)
   expect headlines(process.stdout()) == ["offered 1"]
   process
@@ -1380,7 +1359,7 @@ test "a reply counts from when it's read, however long the gateway stalls" (
     wait(10s * first_gap)
     process.type_text(accepts(1, ["gikomba"]))
     wait(10s * second_gap)
-    process.type_text(if is_refused { refusal(1, "ngara") } else { accepts(1, ["ngara"]) })
+    process.type_text(if is_refused { refuses(1, "ngara") } else { accepts(1, ["ngara"]) })
     wait(15m)
     outcome = if 12s + 10s * (first_gap + second_gap) >= 5m {
       "1 canceled gikomba>ngara 34000 no_answer"
@@ -1398,7 +1377,7 @@ test "replies that were read count in time, even if the worker then has too much
     with scenarios {
   with_slow_gateway(330s, 0s, () => {
     process = offer_then_fall_behind()
-    filler = report("gikomba", 150_000, 0)
+    filler = report("gikomba", 150_000)
     process.type_text(filler.repeat(inbox.full_size - 100))
     wait(1s)
 
@@ -1450,13 +1429,13 @@ test "a signal stops a worker whose input has ended, and the next run writes wha
 test "books with a damaged byte are used or refused, and a report doesn't make them panic"
     with scenarios {
   with_tool(() => {
-    _ = replay(report("kibera", 4000, 0))
+    _ = replay(report("kibera", 4000))
     books = scenarios.read_file_bytes("books/state") else panic("they were saved")
     for at in 0..books.size {
       var damaged = copy books
       damaged[at] ^= 0x40
       write_file("books/state", damaged)
-      ran = replay(report("kibera", 4000, 0))
+      ran = replay(report("kibera", 4000))
       expect ran.exit_code == 0 or ran.stderr == "cash-runner: the saved state is damaged\n"
     }
   })
