@@ -1,5 +1,6 @@
 import ./fixtures { depot_at, minute, town, town_with }
 import ./messages { DepotNews }
+import ./story { story }
 
 // Each of these kiosks reports its opening cash at minute 0.
 fn opening(tills: [(Name, Shillings)], take map: Network = town()) -> Dispatcher {
@@ -19,16 +20,11 @@ fn Dispatcher.both_accept(edit self, at: Int, id: TripId) {
   }
 }
 
-// Plans at this minute, and describes what has happened to trips.
+// Plans at this minute, and tells the story of the trips. It leaves any shortage for `alerts`.
 fn Dispatcher.news(edit self, at: Int) -> List<Text> {
   @plan(minute(at))
-  @ledger.take_events().map(event => {
-    trip = event.trip
-    var line = "{event.id} {event.change.name} {trip.giver}>{trip.receiver} {trip.amount}"
-    if trip.runner() is some(runner) { line += " {runner}" }
-    if event.reason is some(reason) { line += " {reason.name}" }
-    line
-  })
+  events = @ledger.take_events().map(event => Notice.trip(@describe(event)).line(minute(at)))
+  story(events.join(""))
 }
 
 test "only nearby kiosks with opposite needs are paired" {

@@ -7,28 +7,17 @@ import tasks
 import time
 import ./command/script {
   Word, accepts, agreed_transfer, closes, lone_shortage, morning, morning_messages, opens,
-  opposite_needs, refuses, report, says, tills,
+  opposite_needs, refuses, report, says, tills, whole_trip,
 }
 import ./inbox
 import ./notices { Line }
+import ./story { story, trip_story }
 
 const nairobi: Str = embed "../demo/nairobi.json"
 const usual = "--network nairobi.json --state books"
 
 fn with_tool(scene: fn()) {
   scenarios.run(main, autostart: false, files: [("nairobi.json", nairobi)], scene)
-}
-
-// Reduces each line of output to a word or two, such as "offered 1" or "summary".
-fn headlines(output: Str) -> List<Text> {
-  output.lines().map(line => {
-    notice = json.parse(line)
-    if notice.at("event").opt_text() is some(event) {
-      "{event} {notice.at("trip").int()}"
-    } else {
-      "{notice.at("type").text()}"
-    }
-  })
 }
 
 // Each line is dealt with before the next is sent.
@@ -46,19 +35,11 @@ fn replay(recording: Str) -> scenarios.CommandResult {
   run_command("{usual} recording")
 }
 
-const whole_morning: List<Text> = [
-  "offered 1", "agreed 1", "assigned 1", "picked_up 1", "delivered 1",
-]
-
-fn trip_headlines(output: Str) -> List<Text> {
-  headlines(output).filter(line => line.contains(" "))
-}
-
 test "the demo makes one trip, and leaves one shortage unmet" with scenarios {
   with_tool(() => {
     ran = replay(morning)
     expect ran.exit_code == 0 and ran.stderr == ""
-    expect trip_headlines(ran.stdout) == whole_morning
+    expect trip_story(ran.stdout) == whole_trip
     expect ran.stdout.ends_with(
       `"totals":{"deliveries":1,"delivered":34000,"lost":0},"open":[],"unmet":[{"kiosk":"kibera",`
         + `"cash":4000,"short_by":6000,"minutes_left":0,"reason":"no_partner"}],`
@@ -70,11 +51,14 @@ test "the demo makes one trip, and leaves one shortage unmet" with scenarios {
 
 test "cash that's returned or lost doesn't reach the receiver" with scenarios {
   // After a loss, Gikomba is no longer overflowing.
-  (outcome, lost, next) = each((Word.returned, 0, "offered 2"), (Word.lost, 34_000, "shortage"))
+  (outcome, lost, next) = each(
+    (Word.returned, 0, "2 offered gikomba>ngara 34000"),
+    (Word.lost, 34_000, "ngara short no_partner"),
+  )
   with_tool(() => {
     _ = replay(lone_shortage() + agreed_transfer() + says("otieno", :picked_up))
     ran = run_command(usual, input: says("otieno", outcome))
-    expect headlines(ran.stdout) == ["{outcome.name} 1", next, "summary"]
+    expect story(ran.stdout) == ["1 {outcome.name} gikomba>ngara 34000 otieno", next, "summary"]
     expect ran.stdout.contains(`"totals":{"deliveries":0,"delivered":0,"lost":` + "{lost}}")
     expect ran.stdout.contains(`{"kiosk":"ngara","cash":6000,`)
   })
@@ -83,14 +67,19 @@ test "cash that's returned or lost doesn't reach the receiver" with scenarios {
 test "lost cash that turns up is counted once, and only on its own runner's word" with scenarios {
   with_tool(() => {
     lost = replay(agreed_transfer() + says("otieno", :picked_up) + says("otieno", :lost))
-    expect headlines(lost.stdout)[3..] == ["picked_up 1", "lost 1", "shortage", "summary"]
+    expect story(lost.stdout)[3..] == [
+      "1 picked_up gikomba>ngara 34000 otieno",
+      "1 lost gikomba>ngara 34000 otieno",
+      "ngara short no_partner",
+      "summary",
+    ]
     expect lost.stdout.contains(`"short_by":4000,"minutes_left":0,"reason":"no_partner"`)
     expect lost.stdout.contains(`"totals":{"deliveries":0,"delivered":0,"lost":34000}`)
     power_loss()
     found = replay(
       says("wanjiru", :delivered) + says("otieno", :delivered).repeat(2) + says("otieno", :returned)
     )
-    expect headlines(found.stdout) == ["delivered 1", "summary"]
+    expect story(found.stdout) == ["1 delivered gikomba>ngara 34000 otieno", "summary"]
     expect found.stdout.contains(
       `"totals":{"deliveries":1,"delivered":34000,"lost":0},"open":[],"unmet":[]`
     )
@@ -106,8 +95,13 @@ test "a runner's word after their decline is disputed, and moves no cash" with s
   words = says("otieno", :picked_up).repeat(2) + says("otieno", :delivered)
   with_tool(() => {
     ran = replay(agreed_transfer() + says("otieno", :decline) + words)
-    expect headlines(ran.stdout)[3..]
-      == ["declined 1", "assigned 1", "dispute", "dispute", "summary"]
+    expect story(ran.stdout)[3..] == [
+      "1 declined gikomba>ngara 34000 otieno",
+      "1 assigned gikomba>ngara 34000 wanjiru",
+      "dispute 1 gikomba>ngara 34000 otieno picked_up",
+      "dispute 1 gikomba>ngara 34000 otieno delivered",
+      "summary",
+    ]
     for at, said in ["picked_up", "delivered"] {
       expect ran.stdout.lines()[5 + at].ends_with(
         `Z","trip":1,"giver":"gikomba","receiver":"ngara","amount":34000,"runner":"otieno",`
@@ -123,7 +117,8 @@ test "a runner's word after their decline is disputed, and moves no cash" with s
     expect ran.stderr.starts_with("cash-runner: recording, line 7: ignored: ")
     expect ran.stderr.lines().size == 1
     power_loss()
-    expect headlines(replay(words + says("otieno", :lost)).stdout) == ["dispute", "summary"]
+    expect story(replay(words + says("otieno", :lost)).stdout)
+      == ["dispute 1 gikomba>ngara 34000 otieno lost", "summary"]
   })
 }
 
@@ -141,10 +136,11 @@ test "a kiosk that's dry behind an overdue runner is unmet until the cash comes"
     expect picked_up.stdout.contains(`"unmet":[]`)
     wait(2s)
     late = run_command("{usual} --deliver-within 1s")
-    expect headlines(late.stdout) == ["overdue 1", "summary"] and late.stdout.contains(unmet)
+    expect story(late.stdout) == ["1 overdue gikomba>ngara 34000 otieno", "summary"]
+      and late.stdout.contains(unmet)
     power_loss()
     further = replay(says("otieno", :picked_up))
-    expect headlines(further.stdout) == ["summary"] and further.stdout.contains(unmet)
+    expect story(further.stdout) == ["summary"] and further.stdout.contains(unmet)
     expect replay(says("otieno", :delivered)).stdout.contains(`"unmet":[]`)
   })
 }
@@ -156,11 +152,13 @@ test "a pickup after a recall is believed, and says so" with scenarios {
       agreed_transfer() + says("wanjiru", :picked_up) + banking + says("otieno", :picked_up)
     )
     expect ran.exit_code == 0 and ran.stderr.contains("line 5: ignored: ")
-    expect headlines(ran.stdout)[3..] == ["recalled 1", "picked_up 1", "shortage", "summary"]
-    lines = ran.stdout.lines()
-    expect lines[3].contains(`"reason":"giver_needs_cash"`)
-    expect lines[4].contains(`"reason":"after_recall"`)
-    expect lines[5].ends_with(
+    expect story(ran.stdout)[3..] == [
+      "1 recalled gikomba>ngara 34000 otieno giver_needs_cash",
+      "1 picked_up gikomba>ngara 34000 otieno after_recall",
+      "gikomba short no_partner",
+      "summary",
+    ]
+    expect ran.stdout.lines()[5].ends_with(
       `"kiosk":"gikomba","cash":16000,"short_by":4000,"minutes_left":0,"reason":"no_partner"}`
     )
   })
@@ -182,7 +180,7 @@ test "banking isn't taken for a run, nor a top-up for a rush of deposits" with s
   with_tool(() => {
     ran = replay(banking_day())
     expect ran.exit_code == 0 and ran.stderr == ""
-    expect headlines(ran.stdout) == ["summary"]
+    expect story(ran.stdout) == ["summary"]
     expect ran.stdout.contains(only_ngara_overflows + `"silent":[]`)
   })
 }
@@ -198,7 +196,7 @@ test "a banking total can't go down, by being left out, or be out of bounds" wit
     expect ran.exit_code == 1
     expect ran.stderr.contains("line 1: ignored: a running total went down")
     expect ran.stderr.contains("line 2: skipped: ") and ran.stderr.contains(field)
-    expect headlines(ran.stdout) == ["summary"]
+    expect story(ran.stdout) == ["summary"]
     expect ran.stdout.contains(only_ngara_overflows + `"silent":["gikomba"]`)
   })
 }
@@ -208,12 +206,17 @@ test "deadlines and summaries come while the input is quiet, and a signal brings
   with_tool(() => {
     process = start_command("{usual} --answer-within 1m --summary-every 2m")
     send(process, opposite_needs())
-    expect headlines(process.stdout()) == ["offered 1"]
+    expect story(process.stdout()) == ["1 offered gikomba>ngara 34000"]
     wait(2m)
-    expect headlines(process.stdout()) == ["offered 1", "canceled 1", "shortage", "summary"]
+    expect story(process.stdout()) == [
+      "1 offered gikomba>ngara 34000",
+      "1 canceled gikomba>ngara 34000 no_answer",
+      "ngara short owner_silent",
+      "summary",
+    ]
     process.signal(:term)
     expect process.wait_for_exit(2s) == 143
-    expect headlines(process.stdout())[4..] == ["summary"]
+    expect story(process.stdout())[4..] == ["summary"]
   })
 }
 
@@ -228,7 +231,7 @@ test "a signal in the middle of a line doesn't lose its message" with scenarios 
     wait(10ms)
     process.type_text(pickup[20..])
     expect process.wait_for_exit(2s) == 143
-    expect trip_headlines(process.stdout()).last() == "picked_up 1"
+    expect trip_story(process.stdout()).last() == "1 picked_up gikomba>ngara 34000 otieno"
   })
 }
 
@@ -247,28 +250,34 @@ test "wherever a signal comes, each line that was begun is dealt with or reporte
     expect process.wait_for_exit(5s) == 143
     expect process.stderr().count("ignored: ") == if is_finished { 2 } else { 1 }
     expect process.stderr().contains("line 2: skipped: ") == not is_finished
-    expect headlines(process.stdout()) == ["summary"]
+    expect story(process.stdout()) == ["summary"]
   })
 }
 
 test "each time limit on the command line runs out when it says" with scenarios {
-  (option, input, headline, reason) = each(
-    ("--answer-within", opposite_needs(), "canceled 1", "no_answer"),
+  (option, input, notice) = each(
+    ("--answer-within", opposite_needs(), "1 canceled gikomba>ngara 34000 no_answer"),
     (
       "--assign-within",
       lone_shortage() + agreed_transfer() + says("otieno", :decline) + says("wanjiru", :decline),
-      "canceled 1",
-      "no_runner",
+      "1 canceled gikomba>ngara 34000 no_runner",
     ),
-    ("--pickup-within", lone_shortage() + agreed_transfer(), "recalled 1", "no_pickup"),
+    (
+      "--pickup-within",
+      lone_shortage() + agreed_transfer(),
+      "1 recalled gikomba>ngara 34000 otieno no_pickup",
+    ),
     (
       "--deliver-within",
       lone_shortage() + agreed_transfer() + says("otieno", :picked_up),
-      "overdue 1",
-      "",
+      "1 overdue gikomba>ngara 34000 otieno",
     ),
-    ("--silent-after", lone_shortage() + agreed_transfer(), "recalled 1", "kiosk_silent"),
-    ("--pause", opposite_needs() + refuses(1, "gikomba"), "offered 2", ""),
+    (
+      "--silent-after",
+      lone_shortage() + agreed_transfer(),
+      "1 recalled gikomba>ngara 34000 otieno kiosk_silent",
+    ),
+    ("--pause", opposite_needs() + refuses(1, "gikomba"), "2 offered gikomba>ngara 34000"),
   )
   with_tool(() => {
     process = start_command("{usual} {option} 2m")
@@ -278,8 +287,7 @@ test "each time limit on the command line runs out when it says" with scenarios 
     expect process.stdout() == earlier
     wait(4s)
     later = process.stdout().trim_prefix(earlier)
-    expect headlines(later).first() == headline
-    expect (json.parse(later.lines()[0]).at("reason").opt_text() else "") == reason
+    expect story(later).first() == notice
   })
 }
 
@@ -289,9 +297,9 @@ test "summaries keep coming, every 15 minutes unless the command line says other
   with_tool(() => {
     process = start_command(usual + options)
     wait(30m - 5s, jumps: 1800)  // The usual jumps would skip the second when one is due.
-    expect headlines(process.stdout()).size == count - 1
+    expect story(process.stdout()).size == count - 1
     wait(10s)
-    expect headlines(process.stdout()).size == count
+    expect story(process.stdout()).size == count
   })
 }
 
@@ -302,7 +310,7 @@ test "the horizon on the command line is how far ahead a shortage is seen" with 
   with_tool(() => {
     ran = run_command("{usual} --horizon {horizon}", input)
     expect ran.exit_code == 0
-    expect headlines(ran.stdout).has("shortage") == is_short
+    expect story(ran.stdout).any(line => line.starts_with("ngara short ")) == is_short
   })
 }
 
@@ -317,7 +325,8 @@ test "two feeds that race for one kiosk's cash get it once" with scenarios {
       "{usual.replace("nairobi", "wide")} {each("feed0 feed1 feed2", "feed2 feed1 feed0")}"
     )
     expect ran.exit_code == 0
-    expect trip_headlines(ran.stdout) == ["offered 1"]
+    trips = trip_story(ran.stdout)
+    expect trips.size == 1 and trips[0].starts_with("1 offered gikomba>")
   })
 }
 
@@ -325,7 +334,7 @@ test "a total that goes down is doubted, even if it's read with the report befor
   input = report("gikomba", 180_000) + report("gikomba", 18_000) + report("ngara", 1000)
   with_tool(() => {
     ran = run_command(usual, input)
-    expect trip_headlines(ran.stdout) == []
+    expect trip_story(ran.stdout) == []
     expect ran.stderr.contains("line 2: ignored: a running total went down")
   })
 }
@@ -340,7 +349,7 @@ test "a damaged line is reported, and the work goes on" with scenarios {
       ran = run_command(usual, input: "\n{damaged}\n{lone_shortage()}")
       expect ran.exit_code == 1
       expect ran.stderr.starts_with("cash-runner: standard input, line 2: skipped: ")
-      expect headlines(ran.stdout) == ["shortage", "summary"]
+      expect story(ran.stdout) == ["kibera short no_partner", "summary"]
       scenarios.remove_file("books/state")
     }
   })
@@ -359,7 +368,7 @@ test "in service, owners who haven't been asked yet can't agree" with scenarios 
     process = start_command(usual)
     process.type_text(agreed_transfer())
     wait(2s)
-    expect headlines(process.stdout()) == ["offered 1"]
+    expect story(process.stdout()) == ["1 offered gikomba>ngara 34000"]
     expect process.stderr().count("ignored: that trip isn't open\n") == 2
   })
 }
@@ -375,9 +384,10 @@ test "in service, no question is written along with its answer" (bursts: Bursts)
       earlier = process.stdout()
       process.type_text(burst.map(line => morning_messages()[line]).join(""))
       wait(2s)
-      news = headlines(process.stdout().trim_prefix(earlier))
-      expect not (news.has("offered 1") and news.has("agreed 1"))
-      expect not (news.has("assigned 1") and news.has("picked_up 1"))
+      news = story(process.stdout().trim_prefix(earlier))
+      for pair in [["1 offered ", "1 agreed "], ["1 assigned ", "1 picked_up "]] {
+        expect not pair.all(event => news.any(line => line.starts_with(event)))
+      }
     }
   })
 }
@@ -390,9 +400,11 @@ test "an answer has to be read before it's due, even if the worker was stopped" 
     ran = run_command(usual, input: accepts(1, ["gikomba", "ngara"]))
     expect ran.exit_code == 0
     if is_in_time {
-      expect trip_headlines(ran.stdout) == ["agreed 1", "assigned 1"] and ran.stderr == ""
+      expect trip_story(ran.stdout)
+          == ["1 agreed gikomba>ngara 34000", "1 assigned gikomba>ngara 34000 otieno"]
+        and ran.stderr == ""
     } else {
-      expect trip_headlines(ran.stdout) == ["canceled 1"]
+      expect trip_story(ran.stdout) == ["1 canceled gikomba>ngara 34000 no_answer"]
       expect ran.stderr.count("ignored: that trip isn't open\n") == 2
     }
   })
@@ -426,7 +438,7 @@ test "a restart between any two messages changes no trip" with scenarios {
     first = replay(morning_messages()[..split].join(""))
     power_loss()
     second = replay(morning_messages()[split..].join(""))
-    expect trip_headlines(first.stdout + second.stdout) == whole_morning
+    expect trip_story(first.stdout + second.stdout) == whole_trip
   })
 }
 
@@ -438,15 +450,16 @@ test "a power cut between any two messages changes no trip" with scenarios {
     first = process.stdout()
     power_loss()
     second = replay(morning_messages()[split..].join(""))
-    expect trip_headlines(first + second.stdout) == whole_morning
+    expect trip_story(first + second.stdout) == whole_trip
   })
 }
 
 test "a restart doesn't announce a shortage again" with scenarios {
   with_tool(() => {
-    expect headlines(run_command(usual, lone_shortage()).stdout) == ["shortage", "summary"]
+    expect story(run_command(usual, lone_shortage()).stdout)
+      == ["kibera short no_partner", "summary"]
     power_loss()
-    expect headlines(run_command(usual, lone_shortage()).stdout) == ["summary"]
+    expect story(run_command(usual, lone_shortage()).stdout) == ["summary"]
   })
 }
 
@@ -455,9 +468,10 @@ test "a restart neither ends a pause nor makes it longer" with scenarios {
     _ = replay(opposite_needs() + refuses(1, "gikomba"))
     power_loss()
     wait(29m)
-    expect trip_headlines(run_command(usual, opposite_needs()).stdout) == []
+    expect trip_story(run_command(usual, opposite_needs()).stdout) == []
     wait(1m)
-    expect trip_headlines(run_command(usual, opposite_needs()).stdout) == ["offered 2"]
+    expect trip_story(run_command(usual, opposite_needs()).stdout)
+      == ["2 offered gikomba>ngara 34000"]
   })
 }
 
@@ -472,12 +486,16 @@ test "after a restart, a runner still sets out from their last stop" with scenar
     + report("gikomba", 180_000, 140_000)
     + accepts(2, ["gikomba", "ngara"])
   with_tool(() => {
-    expect trip_headlines(replay(trip_out).stdout).last() == "delivered 1"
+    expect trip_story(replay(trip_out).stdout).last() == "1 delivered gikomba>ngara 34000 wanjiru"
     power_loss()
     wait(24h)
     output = replay(trip_back).stdout
-    expect trip_headlines(output) == ["offered 2", "agreed 2", "assigned 2"]
-    expect output.contains(`"runner":"wanjiru"`) and not output.contains("otieno")
+    expect trip_story(output) == [
+      "2 offered ngara>gikomba 50000",
+      "2 agreed ngara>gikomba 50000",
+      "2 assigned ngara>gikomba 50000 wanjiru",
+    ]
+    expect not output.contains("otieno")
   })
 }
 
@@ -488,7 +506,7 @@ test "whatever fails, no notice is lost, and a replay moves no cash twice" with 
     simulate(() => { output = run_command("{usual} recording").stdout })
     again = replay(morning)
     expect again.exit_code == 0
-    expect Set.of(trip_headlines(output + again.stdout)).keys() == whole_morning
+    expect Set.of(trip_story(output + again.stdout)).keys() == whole_trip
     expect again.stdout.contains(`"totals":{"deliveries":1,"delivered":34000,"lost":0},"open":[]`)
   })
 }
@@ -546,7 +564,9 @@ test "a loss never stops a start, and is forgotten with its kiosks or its runner
     _ = replay(agreed_transfer() + says("otieno", :lost))
     write_file("edited.json", nairobi.replace(was, now))
     expect run_command(usual.replace("nairobi", "edited")).exit_code == 0
-    expect headlines(replay(says("otieno", :delivered)).stdout).has("delivered 1") == is_kept
+    expect story(replay(says("otieno", :delivered)).stdout)
+        .any(line => line.starts_with("1 delivered "))
+      == is_kept
   })
 }
 
@@ -556,10 +576,13 @@ test "a decline never stops a start, and is forgotten with its kiosks or its run
   with_tool(() => {
     _ = replay(agreed_transfer())
     recall = replay(refuses(1, "gikomba") + says("otieno", :decline))
-    expect trip_headlines(recall.stdout) == ["recalled 1", "canceled 1"]
+    expect trip_story(recall.stdout)
+      == ["1 recalled gikomba>ngara 34000 otieno refused", "1 canceled gikomba>ngara 34000 otieno"]
     write_file("edited.json", nairobi.replace(was, now))
     expect run_command(usual.replace("nairobi", "edited")).exit_code == 0
-    expect headlines(replay(says("otieno", :delivered)).stdout).has("dispute") == is_kept
+    expect story(replay(says("otieno", :delivered)).stdout)
+        .any(line => line.starts_with("dispute "))
+      == is_kept
   })
 }
 
@@ -578,21 +601,6 @@ fn with_network(map: Str, scene: fn()) {
   with_tool(() => {
     write_file("nairobi.json", map)
     scene()
-  })
-}
-
-// Describes each notice but the summaries, as in "1 assigned equity>kibera 38000 otieno".
-fn story(output: Str) -> List<Text> {
-  output.lines().filter_map(line => match json.decode_strict<Line>(line).notice.value {
-    :trip(about) => {
-      var told = "{about.trip} {about.event.name} {about.giver}>{about.receiver} {about.amount}"
-      if about.runner is some(runner) { told += " {runner}" }
-      if about.reason is some(reason) { told += " {reason.name}" }
-      told
-    }
-    :dispute(about) => "{about.trip} disputed {about.giver}>{about.receiver} {about.said.name}"
-    :shortage(shortage) => "{shortage.kiosk} short {shortage.reason.name}"
-    :summary(_) => none
   })
 }
 
@@ -616,7 +624,7 @@ test "a new depot is closed, and an unknown one can't be opened or closed" with 
     expect ran.exit_code == 0
     expect ran.stderr
       == "cash-runner: recording, line 1: ignored: that depot isn't in the network\n"
-    expect story(ran.stdout) == ["kibera short no_partner", "ngara short no_partner"]
+    expect story(ran.stdout) == ["kibera short no_partner", "ngara short no_partner", "summary"]
     expect has_equity(ran.stdout, is_open: false, drawn: 0, paid_in: 0, left: 60_000)
   })
 }
@@ -686,10 +694,11 @@ test "draws stop at a depot's limit, which comes back 24 hours after the pickups
       "2 picked_up equity>ngara 22000 wanjiru",
       "1 delivered equity>kibera 38000 otieno",
       "2 returned equity>ngara 22000 wanjiru",
+      "summary",
     ]
     power_loss()
     further = replay("").stdout
-    expect story(further) == []
+    expect story(further) == ["summary"]
     for output in [ran.stdout, further] {
       expect output.contains(ending)
       expect has_equity(output, is_open: true, drawn: 38_000, paid_in: 0, left: 0)
@@ -705,7 +714,8 @@ test "draws stop at a depot's limit, which comes back 24 hours after the pickups
 test "a kiosk that has a partner doesn't draw" with scenarios {
   with_network(with_equity, () => {
     ran = replay(tills([("gikomba", 150_000), ("ngara", 6000), ("kibera", 2000)]) + opens("equity"))
-    expect story(ran.stdout) == ["1 offered equity>kibera 38000", "2 offered gikomba>ngara 34000"]
+    expect story(ran.stdout)
+      == ["1 offered equity>kibera 38000", "2 offered gikomba>ngara 34000", "summary"]
     expect has_equity(ran.stdout, is_open: true, drawn: 0, paid_in: 0, left: 22_000)
   })
 }
@@ -726,6 +736,7 @@ test "a depot that refuses is paused, and a smaller one is asked" with scenarios
       "1 canceled equity>ngara 34000 refused",
       "2 offered posta>ngara 20000",
       "kibera short no_partner",
+      "summary",
     ]
     expect ran.stdout.ends_with(
       `"depots":[{"depot":"equity","open":true,"drawn":0,"paid_in":0,"left":60000},`
@@ -740,7 +751,9 @@ test "two feeds that race for a depot's limit share it" with scenarios {
     _ = replay(opens("equity"))
     for kiosk in ["ngara", "kibera"] { write_file(kiosk, report(kiosk, 2000)) }
     ran = run_command("{usual} {each("ngara kibera", "kibera ngara")}")
-    expect story(ran.stdout).map(line => line.last_bytes(5).to_int()) == [38_000, 22_000]
+    news = story(ran.stdout)
+    expect news[..2].map(line => line.last_bytes(5).to_int()) == [38_000, 22_000]
+    expect news[2..] == ["summary"]
   })
 }
 
@@ -763,6 +776,7 @@ test "closing recalls a draw that hasn't been picked up, which still counts" wit
       "1 lost equity>kibera 38000 otieno",
       "kibera short no_partner",
       "ngara short no_partner",
+      "summary",
     ]
     expect ran.stdout.contains(`"totals":{"deliveries":0,"delivered":0,"lost":38000}`)
     expect has_equity(ran.stdout, is_open: false, drawn: 38_000, paid_in: 0, left: 0)
@@ -779,10 +793,12 @@ test "a closed depot's cash can be picked up late, or disputed, and found" with 
     expect ran.stdout.contains(`"totals":{"deliveries":0,"delivered":0,"lost":0}`)
     found = "1 returned equity>kibera 38000 otieno"
     if is_declined {
-      expect story(ran.stdout) == [found, "2 disputed equity>ngara picked_up"]
+      expect story(ran.stdout)
+        == [found, "dispute 2 equity>ngara 22000 wanjiru picked_up", "summary"]
       expect has_equity(ran.stdout, is_open: false, drawn: 0, paid_in: 0, left: 22_000)
     } else {
-      expect story(ran.stdout) == ["2 picked_up equity>ngara 22000 wanjiru after_recall", found]
+      expect story(ran.stdout)
+        == ["2 picked_up equity>ngara 22000 wanjiru after_recall", found, "summary"]
       expect has_equity(ran.stdout, is_open: false, drawn: 22_000, paid_in: 0, left: 0)
     }
   })
@@ -825,6 +841,7 @@ test "kiosks that stay above their ceilings pay into a depot, the fullest first"
       "1 delivered gikomba>equity 50000 otieno",
       "2 canceled ngara>equity 50000 no_longer_needed",
       "3 offered gikomba>equity 50000",
+      "summary",
     ]
     expect ran.stdout.contains(`"totals":{"deliveries":1,"delivered":50000,"lost":0}`)
     power_loss()
@@ -861,6 +878,7 @@ test "the only runner takes a later draw before an older deposit" with scenarios
       "3 agreed equity>ngara 22000",
       "2 delivered equity>kibera 38000 otieno",
       "3 assigned equity>ngara 22000 otieno",
+      "summary",
     ]
     expect ran.stdout.contains(`"open":[{"trip":1,"stage":"waiting",`)
   })
@@ -893,6 +911,7 @@ test "a trip is rounded up to whole bundles, and a shortage stays exact" with sc
       "1 picked_up gikomba>ngara 35000 otieno",
       "1 delivered gikomba>ngara 35000 otieno",
       "kibera short no_partner",
+      "summary",
     ]
     expect ran.stdout.lines()[5].contains(`"kiosk":"kibera","cash":2650,"short_by":7350,`)
     expect ran.stdout.contains(`"totals":{"deliveries":1,"delivered":35000,"lost":0},"open":[],`)
@@ -903,7 +922,7 @@ test "a partner is chosen on the amounts before rounding" with scenarios {
   with_network(with_bundle("1000").replace(`"nearby_km": 3`, `"nearby_km": 9`), () => {
     ran = replay(tills([("gikomba", 1000), ("ngara", 70_200), ("kibera", 70_450)]))
     expect ran.exit_code == 0 and ran.stderr == ""
-    expect story(ran.stdout) == ["1 offered kibera>gikomba 31000"]
+    expect story(ran.stdout) == ["1 offered kibera>gikomba 31000", "summary"]
     expect ran.stdout.contains(`"overflowing":[{"kiosk":"ngara","cash":70200,"minutes_left":0}]`)
   })
 }
@@ -923,6 +942,7 @@ test "a draw is rounded up, and counts against its depot as rounded" with scenar
       "1 agreed equity>kibera 38000",
       "1 assigned equity>kibera 38000 otieno",
       "1 picked_up equity>kibera 38000 otieno",
+      "summary",
     ]
     expect ran.stdout.contains(
       `{"trip":2,"stage":"asking","giver":"gikomba","receiver":"ngara","amount":34000}`
@@ -946,6 +966,7 @@ test "a deposit is rounded up" with scenarios {
       "1 assigned ngara>equity 45000 otieno",
       "1 picked_up ngara>equity 45000 otieno",
       "1 delivered ngara>equity 45000 otieno",
+      "summary",
     ]
     expect has_equity(ran.stdout, is_open: true, drawn: 0, paid_in: 45_000, left: 60_000)
   })
@@ -954,7 +975,8 @@ test "a deposit is rounded up" with scenarios {
 test "an open trip keeps its amount when the bundle changes" with scenarios {
   with_network(with_equity, () => {
     exact = replay(tills([("gikomba", 150_000), ("ngara", 5783), ("kibera", 40_000)]))
-    expect exact.exit_code == 0 and story(exact.stdout) == ["1 offered gikomba>ngara 34217"]
+    expect exact.exit_code == 0
+      and story(exact.stdout) == ["1 offered gikomba>ngara 34217", "summary"]
     expect exact.stdout.contains(`"open":[{"trip":1,"stage":"asking",`)
     write_file("nairobi.json", with_bundle("500"))
     ran = replay(
@@ -970,6 +992,7 @@ test "an open trip keeps its amount when the bundle changes" with scenarios {
       "1 picked_up gikomba>ngara 34217 otieno",
       "1 delivered gikomba>ngara 34217 otieno",
       "2 offered equity>kibera 37500",
+      "summary",
     ]
     expect ran.stdout.contains(`"totals":{"deliveries":1,"delivered":34217,"lost":0}`)
     expect has_equity(ran.stdout, is_open: true, drawn: 0, paid_in: 0, left: 22_500)
@@ -1005,8 +1028,11 @@ test "setting the clock back doesn't recall the runner of a kiosk that's still s
       wait(1m)
     }
 
-    expect headlines(process.stdout()).filter(line => line != "summary")
-      == ["offered 1", "agreed 1", "assigned 1"]
+    expect story(process.stdout()).filter(line => line != "summary") == [
+      "1 offered gikomba>ngara 23800",
+      "1 agreed gikomba>ngara 23800",
+      "1 assigned gikomba>ngara 23800 otieno",
+    ]
     expect process.stderr() == ""
   })
 }
@@ -1024,14 +1050,14 @@ test "a late slip doesn't get a short kiosk asked for cash, or shut out its true
     expect ran.exit_code == 0
     expect ran.stderr
       == "cash-runner: recording, line 2: ignored: a later report has already come\n"
-    expect story(ran.stdout) == ["gikomba short no_partner", "ngara short no_partner"]
+    expect story(ran.stdout) == ["gikomba short no_partner", "ngara short no_partner", "summary"]
     expect ran.stdout.lines()[0].contains(`"cash":15000,"short_by":5000,`)
     expect ran.stdout.lines()[1].contains(`"cash":6000,"short_by":4000,`)
     expect ran.stdout.ends_with(only_kibera_is_silent)
 
     topped_up = replay(report("gikomba", 15_000, topped_up: 110_000))
     expect topped_up.exit_code == 0 and topped_up.stderr == ""
-    expect story(topped_up.stdout) == ["1 offered gikomba>ngara 34000"]
+    expect story(topped_up.stdout) == ["1 offered gikomba>ngara 34000", "summary"]
   })
 }
 
@@ -1045,7 +1071,7 @@ test "a late slip is ignored even if the newest report wasn't believed" with sce
     expect ran.exit_code == 0 and ran.stderr.lines().size == 2
     expect ran.stderr.contains("line 2: ignored: a running total went down")
     expect ran.stderr.contains("line 3: ignored: a later report has already come")
-    expect story(ran.stdout) == ["ngara short no_partner"]
+    expect story(ran.stdout) == ["ngara short no_partner", "summary"]
     expect ran.stdout.ends_with(only_kibera_is_silent)
   })
 }
@@ -1067,6 +1093,7 @@ test "in a recording, a trip that's refused after it was agreed already has its 
       "1 recalled gikomba>ngara 34000 otieno refused",
       "1 picked_up gikomba>ngara 34000 otieno after_recall",
       "1 delivered gikomba>ngara 34000 otieno",
+      "summary",
     ]
     expect ran.stdout.contains(
       `"totals":{"deliveries":1,"delivered":34000,"lost":0},"open":[],"unmet":[]`
@@ -1092,6 +1119,7 @@ test "in a recording, a trip that's declined has its next runner before a report
       "1 picked_up gikomba>ngara 34000 wanjiru after_recall",
       "1 delivered gikomba>ngara 34000 wanjiru",
       "gikomba short no_partner",
+      "summary",
     ]
     expect ran.stdout.contains(`"kiosk":"gikomba","cash":16000,"short_by":4000,`)
     expect ran.stdout.contains(`"totals":{"deliveries":1,"delivered":34000,"lost":0}`)
@@ -1114,6 +1142,7 @@ test "in a recording, an agreed draw has its runner before the depot closes" wit
       "1 recalled equity>kibera 38000 otieno depot_closed",
       "1 picked_up equity>kibera 38000 otieno after_recall",
       "1 delivered equity>kibera 38000 otieno",
+      "summary",
     ]
     expect has_equity(ran.stdout, is_open: false, drawn: 38_000, paid_in: 0, left: 22_000)
   })
@@ -1204,7 +1233,11 @@ test "in a recording, nobody is sent on a trip that a report has already overtak
         + accepts(1, ["ngara"])
         + report("kibera", 40_000)
     )
-    expect trip_headlines(ran.stdout) == ["offered 1", "agreed 1", "canceled 1"]
+    expect trip_story(ran.stdout) == [
+      "1 offered gikomba>ngara 34000",
+      "1 agreed gikomba>ngara 34000",
+      "1 canceled gikomba>ngara 34000 no_longer_needed",
+    ]
   })
 }
 
@@ -1219,7 +1252,12 @@ test "in a recording, a runner whose pause has ended is sent once the kiosks are
     _ = run_command("{usual} --pause {pause} recording")
     wait(gap)
     ran = replay(reports + refuses(1, "ngara") + says("otieno", :delivered))
-    expect trip_headlines(ran.stdout) == ["assigned 1", "recalled 1", "picked_up 1", "delivered 1"]
+    expect trip_story(ran.stdout) == [
+      "1 assigned gikomba>ngara 34000 otieno",
+      "1 recalled gikomba>ngara 34000 otieno refused",
+      "1 picked_up gikomba>ngara 34000 otieno after_recall",
+      "1 delivered gikomba>ngara 34000 otieno",
+    ]
   })
 }
 
@@ -1301,7 +1339,7 @@ test "whenever a signal comes, each line that was read counts, and each notice i
     wait(1s * last_wait + 50ms)
     process.signal(:term)
     expect process.wait_for_exit(9s) == 143 and process.stderr() == ""
-    expect story(process.stdout() + run_command(usual).stdout)
+    expect story(process.stdout() + run_command(usual).stdout).filter(line => line != "summary")
       == crowd()[..reported].map(kiosk => "{kiosk} short no_partner")
   })
 }
@@ -1318,7 +1356,7 @@ test "a line that was read counts even if the gateway goes away as the signal co
     wait(15s)
     if is_signaled { process.signal(:term) }
     expect process.wait_for_exit(9s) == if is_signaled { 143 } else { 2 }
-    expect story(run_command(usual).stdout)
+    expect story(run_command(usual).stdout).filter(line => line != "summary")
       == ["kibera short no_partner", "1 delivered gikomba>ngara 34000 otieno"]
   })
 }
@@ -1331,7 +1369,7 @@ fn offer_then_fall_behind() -> HostProcess {
   wait(11s)
   process.type_text(crowd().map(kiosk => report(kiosk, 4000)).join(""))
   wait(1s)
-  expect headlines(process.stdout()) == ["offered 1"]
+  expect story(process.stdout()) == ["1 offered gikomba>ngara 34000"]
   process
 }
 
@@ -1341,7 +1379,7 @@ test "owners who accept at once aren't taken for silent while the gateway is beh
     process = offer_then_fall_behind()
     process.type_text(accepts(1, ["gikomba", "ngara"]))
     wait(6m)
-    expect trip_headlines(process.stdout()) == ["offered 1", "agreed 1", "assigned 1"]
+    expect trip_story(process.stdout()) == whole_trip[..3]
     expect process.stderr() == "" and not process.stdout().contains("owner_silent")
   })
 }
@@ -1384,7 +1422,7 @@ test "replies that were read count in time, even if the worker then has too much
     // One read takes all of these, and passes the limit before it gets to the replies.
     process.type_text(filler.repeat(200) + accepts(1, ["gikomba", "ngara"]))
     wait(6m)
-    expect trip_headlines(process.stdout()) == ["offered 1", "agreed 1", "assigned 1"]
+    expect trip_story(process.stdout()) == whole_trip[..3]
   })
 }
 
@@ -1397,7 +1435,7 @@ test "replies are read while a new run writes the notices that it owes" with sce
     second = start_command(usual, program: "slow")
     send(second, accepts(1, ["gikomba", "ngara"]))
     wait(13m)
-    expect trip_headlines(second.stdout()) == ["offered 1", "agreed 1", "assigned 1"]
+    expect trip_story(second.stdout()) == whole_trip[..3]
   })
 }
 
@@ -1408,7 +1446,7 @@ test "reports that come together are as fresh as each other" with scenarios {
     + report("kibera", 30_000, 10_000)
   with_tool(() => {
     ran = replay(reports)
-    expect story(ran.stdout) == ["kibera short no_partner", "ngara short no_partner"]
+    expect story(ran.stdout) == ["kibera short no_partner", "ngara short no_partner", "summary"]
     expect ran.stdout.lines()[..2].all(line => line.contains(`"minutes_left":20,`))
   })
 }
@@ -1421,8 +1459,8 @@ test "a signal stops a worker whose input has ended, and the next run writes wha
     expect process.wait_for_exit(1m) is none
     process.signal(:term)
     expect process.wait_for_exit(9s) == 143 and process.stdout() == ""
-    expect headlines(run_command(usual).stdout)
-      == whole_morning + ["shortage", "summary", "summary"]
+    expect story(run_command(usual).stdout)
+      == whole_trip + ["kibera short no_partner", "summary", "summary"]
   })
 }
 

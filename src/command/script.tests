@@ -52,6 +52,15 @@ pub fn opposite_needs() -> Text {
 // Both owners accept that trip, and so it's assigned to Otieno.
 pub fn agreed_transfer() -> Text { opposite_needs() + accepts(1, ["gikomba", "ngara"]) }
 
+// The story of that trip, if all goes well.
+pub const whole_trip: List<Text> = [
+  "1 offered gikomba>ngara 34000",
+  "1 agreed gikomba>ngara 34000",
+  "1 assigned gikomba>ngara 34000 otieno",
+  "1 picked_up gikomba>ngara 34000 otieno",
+  "1 delivered gikomba>ngara 34000 otieno",
+]
+
 // Kibera has 4,000, and is too far from the others to have a partner.
 pub fn lone_shortage() -> Text { report("kibera", 25_000, 21_000) }
 
