@@ -5,6 +5,9 @@ import server/scenarios {
 }
 import tasks
 import time
+import ./command/machine {
+  has_equity, nairobi, replay, run_in, send, usual, with_equity, with_network, with_tool,
+}
 import ./command/script {
   Word, accepts, agreed_transfer, closes, lone_shortage, morning, morning_messages, opens,
   opposite_needs, refuses, report, says, tills, whole_trip,
@@ -12,28 +15,6 @@ import ./command/script {
 import ./inbox
 import ./notices { Line }
 import ./story { story, trip_story }
-
-const nairobi: Str = embed "../demo/nairobi.json"
-const usual = "--network nairobi.json --state books"
-
-fn with_tool(scene: fn()) {
-  scenarios.run(main, autostart: false, files: [("nairobi.json", nairobi)], scene)
-}
-
-// Each line is dealt with before the next is sent.
-fn send(process: HostProcess, lines: Str) {
-  for line in lines.lines() {
-    process.type_text("{line}\n")
-    wait(200ms)
-  }
-
-  wait(2s)
-}
-
-fn replay(recording: Str) -> scenarios.CommandResult {
-  write_file("recording", recording)
-  run_command("{usual} recording")
-}
 
 test "the demo makes one trip, and leaves one shortage unmet" with scenarios {
   with_tool(() => {
@@ -315,15 +296,12 @@ test "the horizon on the command line is how far ahead a shortage is seen" with 
 }
 
 test "two feeds that race for one kiosk's cash get it once" with scenarios {
-  with_tool(() => {
-    write_file("wide.json", nairobi.replace(`"nearby_km": 3`, `"nearby_km": 30`))
+  with_network(nairobi.replace(`"nearby_km": 3`, `"nearby_km": 30`), () => {
     for at, line in (opposite_needs() + lone_shortage()).lines() {
       write_file("feed{at}", "{line}\n")
     }
 
-    ran = run_command(
-      "{usual.replace("nairobi", "wide")} {each("feed0 feed1 feed2", "feed2 feed1 feed0")}"
-    )
+    ran = run_command("{usual} {each("feed0 feed1 feed2", "feed2 feed1 feed0")}")
     expect ran.exit_code == 0
     trips = trip_story(ran.stdout)
     expect trips.size == 1 and trips[0].starts_with("1 offered gikomba>")
@@ -416,7 +394,7 @@ test "a bad setting or a missing file exits with 2" with scenarios {
       "",
       "{usual} --pause 0s",
       "{usual} missing",
-      usual.replace("nairobi", "missing"),
+      usual.replace("network.json", "missing.json"),
     ] {
       expect run_command(arguments).exit_code == 2
     }
@@ -539,12 +517,11 @@ test "the network can't be changed under an open trip, but can afterward" with s
   )
   with_tool(() => {
     _ = replay(lone_shortage() + agreed_transfer())
-    write_file("edited.json", nairobi.replace(was, now))
-    edited = usual.replace("nairobi", "edited")
-    expect run_command(edited)
+    edited = nairobi.replace(was, now)
+    expect run_in(edited)
       == scenarios.CommandResult { exit_code: 2, stderr: "cash-runner: {complaint}\n" }
     _ = run_command(usual, input: says("otieno", :picked_up) + says("otieno", :delivered))
-    expect run_command(edited).exit_code == 0
+    expect run_in(edited).exit_code == 0
   })
 }
 
@@ -562,8 +539,7 @@ test "a loss never stops a start, and is forgotten with its kiosks or its runner
   (was, now, is_kept) = each(network_edits)
   with_tool(() => {
     _ = replay(agreed_transfer() + says("otieno", :lost))
-    write_file("edited.json", nairobi.replace(was, now))
-    expect run_command(usual.replace("nairobi", "edited")).exit_code == 0
+    expect run_in(nairobi.replace(was, now)).exit_code == 0
     expect story(replay(says("otieno", :delivered)).stdout)
         .any(line => line.starts_with("1 delivered "))
       == is_kept
@@ -578,8 +554,7 @@ test "a decline never stops a start, and is forgotten with its kiosks or its run
     recall = replay(refuses(1, "gikomba") + says("otieno", :decline))
     expect trip_story(recall.stdout)
       == ["1 recalled gikomba>ngara 34000 otieno refused", "1 canceled gikomba>ngara 34000 otieno"]
-    write_file("edited.json", nairobi.replace(was, now))
-    expect run_command(usual.replace("nairobi", "edited")).exit_code == 0
+    expect run_in(nairobi.replace(was, now)).exit_code == 0
     expect story(replay(says("otieno", :delivered)).stdout)
         .any(line => line.starts_with("dispute "))
       == is_kept
@@ -592,24 +567,6 @@ test "damaged books are left as they are" with scenarios {
     expect run_command(usual).stderr == "cash-runner: the saved state is damaged\n"
     expect read_file("books/state") == "nonsense"
   })
-}
-
-// The same town with the depot Equity, which reaches all three kiosks and gives 60,000 a day.
-const with_equity: Str = embed "../demo/payday.json"
-
-fn with_network(map: Str, scene: fn()) {
-  with_tool(() => {
-    write_file("nairobi.json", map)
-    scene()
-  })
-}
-
-// Whether the last summary ends with Equity, and says this of it.
-fn has_equity(output: Str, is_open: Bool, drawn: Int, paid_in: Int, left: Int) -> Bool {
-  output.ends_with(
-    `"depots":[{"depot":"equity","open":`
-      + "{is_open},\"drawn\":{drawn},\"paid_in\":{paid_in},\"left\":{left}}]}\n"
-  )
 }
 
 fn dry_morning() -> Text {
@@ -806,16 +763,14 @@ test "a closed depot's cash can be picked up late, or disputed, and found" with 
 
 test "a depot can be dropped once its trips are over, and comes back as it was" with scenarios {
   with_network(with_equity, () => {
-    write_file("edited.json", nairobi)
-    edited = usual.replace("nairobi", "edited")
     _ = replay(two_draws())
-    expect run_command(edited) == scenarios.CommandResult {
+    expect run_in(nairobi) == scenarios.CommandResult {
       exit_code: 2,
       stderr: "cash-runner: \"equity\" has an open trip, so has to stay in the network\n",
     }
 
     _ = replay(says("otieno", :delivered) + says("wanjiru", :delivered, 2))
-    without = run_command(edited)
+    without = run_in(nairobi)
     expect without.exit_code == 0 and not without.stdout.contains("depots")
     expect has_equity(replay("").stdout, is_open: true, drawn: 60_000, paid_in: 0, left: 0)
   })
@@ -978,7 +933,7 @@ test "an open trip keeps its amount when the bundle changes" with scenarios {
     expect exact.exit_code == 0
       and story(exact.stdout) == ["1 offered gikomba>ngara 34217", "summary"]
     expect exact.stdout.contains(`"open":[{"trip":1,"stage":"asking",`)
-    write_file("nairobi.json", with_bundle("500"))
+    write_file("network.json", with_bundle("500"))
     ran = replay(
       accepts(1, ["gikomba", "ngara"])
         + says("otieno", :delivered)
@@ -1304,7 +1259,7 @@ fn with_slow_gateway(stall: Duration, each_write: Duration, scene: fn()) {
   scenarios.run(
     main,
     autostart: false,
-    files: [("nairobi.json", nairobi.replace(kibera, more + kibera))],
+    files: [("network.json", nairobi.replace(kibera, more + kibera))],
     other_programs: _ => {
       with Stdout = SlowGateway { stalls_at: Clock.monotonic() + 10s, stall, each_write } { main() }
     },
