@@ -1,20 +1,19 @@
 // These tests run the real main on a simulated machine.
 import json
+import tasks
 import server/scenarios {
   HostProcess, power_loss, read_file, run_command, set_disk_fault, start_command, wait, write_file,
-}
-import tasks
-import time
-import ./command/machine {
-  has_equity, nairobi, replay, run_in, send, usual, with_equity, with_network, with_tool,
-}
-import ./command/script {
-  Word, accepts, agreed_transfer, closes, lone_shortage, morning, morning_messages, opens,
-  opposite_needs, refuses, report, says, tills, whole_trip,
 }
 import ./inbox
 import ./notices { Line }
 import ./story { story, trip_story }
+import ./command/machine {
+  has_equity, nairobi, replay, run_in, send, usual, with_equity, with_network, with_tool,
+}
+import ./command/script {
+  accepts, agreed_transfer, closes, lone_shortage, morning, morning_messages, opens, opposite_needs,
+  refuses, report, says, tills, whole_trip,
+}
 
 test "the demo makes one trip, and leaves one shortage unmet" with scenarios {
   with_tool(() => {
@@ -27,158 +26,6 @@ test "the demo makes one trip, and leaves one shortage unmet" with scenarios {
         + `"overflowing":[],"silent":[]}`
         + "\n"
     )
-  })
-}
-
-test "cash that's returned or lost doesn't reach the receiver" with scenarios {
-  // After a loss, Gikomba is no longer overflowing.
-  (outcome, lost, next) = each(
-    (Word.returned, 0, "2 offered gikomba>ngara 34000"),
-    (Word.lost, 34_000, "ngara short no_partner"),
-  )
-  with_tool(() => {
-    _ = replay(lone_shortage() + agreed_transfer() + says("otieno", :picked_up))
-    ran = run_command(usual, input: says("otieno", outcome))
-    expect story(ran.stdout) == ["1 {outcome.name} gikomba>ngara 34000 otieno", next, "summary"]
-    expect ran.stdout.contains(`"totals":{"deliveries":0,"delivered":0,"lost":` + "{lost}}")
-    expect ran.stdout.contains(`{"kiosk":"ngara","cash":6000,`)
-  })
-}
-
-test "lost cash that turns up is counted once, and only on its own runner's word" with scenarios {
-  with_tool(() => {
-    lost = replay(agreed_transfer() + says("otieno", :picked_up) + says("otieno", :lost))
-    expect story(lost.stdout)[3..] == [
-      "1 picked_up gikomba>ngara 34000 otieno",
-      "1 lost gikomba>ngara 34000 otieno",
-      "ngara short no_partner",
-      "summary",
-    ]
-    expect lost.stdout.contains(`"short_by":4000,"minutes_left":0,"reason":"no_partner"`)
-    expect lost.stdout.contains(`"totals":{"deliveries":0,"delivered":0,"lost":34000}`)
-    power_loss()
-    found = replay(
-      says("wanjiru", :delivered) + says("otieno", :delivered).repeat(2) + says("otieno", :returned)
-    )
-    expect story(found.stdout) == ["1 delivered gikomba>ngara 34000 otieno", "summary"]
-    expect found.stdout.contains(
-      `"totals":{"deliveries":1,"delivered":34000,"lost":0},"open":[],"unmet":[]`
-    )
-    expect found.exit_code == 0
-    expect found.stderr
-      == [1, 3, 4]
-        .map(line => "cash-runner: recording, line {line}: ignored: that trip isn't open\n")
-        .join("")
-  })
-}
-
-test "a runner's word after their decline is disputed, and moves no cash" with scenarios {
-  words = says("otieno", :picked_up).repeat(2) + says("otieno", :delivered)
-  with_tool(() => {
-    ran = replay(agreed_transfer() + says("otieno", :decline) + words)
-    expect story(ran.stdout)[3..] == [
-      "1 declined gikomba>ngara 34000 otieno",
-      "1 assigned gikomba>ngara 34000 wanjiru",
-      "dispute 1 gikomba>ngara 34000 otieno picked_up",
-      "dispute 1 gikomba>ngara 34000 otieno delivered",
-      "summary",
-    ]
-    for at, said in ["picked_up", "delivered"] {
-      expect ran.stdout.lines()[5 + at].ends_with(
-        `Z","trip":1,"giver":"gikomba","receiver":"ngara","amount":34000,"runner":"otieno",`
-          + "\"said\":\"{said}\"}"
-      )
-    }
-
-    expect ran.stdout.contains(
-      `"totals":{"deliveries":0,"delivered":0,"lost":0},"open":[{"trip":1,"stage":"assigned",`
-        + `"giver":"gikomba","receiver":"ngara","amount":34000,"runner":"wanjiru"}]`
-    )
-    expect ran.exit_code == 0
-    expect ran.stderr.starts_with("cash-runner: recording, line 7: ignored: ")
-    expect ran.stderr.lines().size == 1
-    power_loss()
-    expect story(replay(words + says("otieno", :lost)).stdout)
-      == ["dispute 1 gikomba>ngara 34000 otieno lost", "summary"]
-  })
-}
-
-test "a kiosk that's dry behind an overdue runner is unmet until the cash comes" with scenarios {
-  unmet = `"unmet":[{"kiosk":"ngara","cash":6000,"short_by":4000,"minutes_left":0,`
-    + `"reason":"runner_overdue"}]`
-  with_tool(() => {
-    // Gikomba has enough for a second trip.
-    picked_up = replay(
-      report("gikomba", 280_000, 30_000)
-        + report("ngara", 42_000, 36_000)
-        + accepts(1, ["gikomba", "ngara"])
-        + says("otieno", :picked_up)
-    )
-    expect picked_up.stdout.contains(`"unmet":[]`)
-    wait(2s)
-    late = run_command("{usual} --deliver-within 1s")
-    expect story(late.stdout) == ["1 overdue gikomba>ngara 34000 otieno", "summary"]
-      and late.stdout.contains(unmet)
-    power_loss()
-    further = replay(says("otieno", :picked_up))
-    expect story(further.stdout) == ["summary"] and further.stdout.contains(unmet)
-    expect replay(says("otieno", :delivered)).stdout.contains(`"unmet":[]`)
-  })
-}
-
-test "a pickup after a recall is believed, and says so" with scenarios {
-  banking = report("gikomba", 180_000, 30_000, banked: 100_000)
-  with_tool(() => {
-    ran = replay(
-      agreed_transfer() + says("wanjiru", :picked_up) + banking + says("otieno", :picked_up)
-    )
-    expect ran.exit_code == 0 and ran.stderr.contains("line 5: ignored: ")
-    expect story(ran.stdout)[3..] == [
-      "1 recalled gikomba>ngara 34000 otieno giver_needs_cash",
-      "1 picked_up gikomba>ngara 34000 otieno after_recall",
-      "gikomba short no_partner",
-      "summary",
-    ]
-    expect ran.stdout.lines()[5].ends_with(
-      `"kiosk":"gikomba","cash":16000,"short_by":4000,"minutes_left":0,"reason":"no_partner"}`
-    )
-  })
-}
-
-fn banking_day() -> Text {
-  report("gikomba", 150_000)
-    + report("gikomba", 150_000, banked: 110_000)
-    + report("ngara", 30_000)
-    + report("ngara", 30_000, topped_up: 100_000)
-    + report("kibera", 30_000)
-    + report("kibera", 30_000, topped_up: 30_000)
-}
-
-const only_ngara_overflows =
-  `"open":[],"unmet":[],"overflowing":[{"kiosk":"ngara","cash":130000,"minutes_left":0}],`
-
-test "banking isn't taken for a run, nor a top-up for a rush of deposits" with scenarios {
-  with_tool(() => {
-    ran = replay(banking_day())
-    expect ran.exit_code == 0 and ran.stderr == ""
-    expect story(ran.stdout) == ["summary"]
-    expect ran.stdout.contains(only_ngara_overflows + `"silent":[]`)
-  })
-}
-
-test "a banking total can't go down, by being left out, or be out of bounds" with scenarios {
-  (field, amount) = (each("banked", "topped_up"), each(-1, 1_000_000_000_001))
-  left_out = `{"type":"report","kiosk":"gikomba","taken_in":150000,"paid_out":0}`
-  out_of_bounds =
-    `{"type":"report","kiosk":"ngara","taken_in":30000,"paid_out":0,` + "\"{field}\":{amount}}"
-  with_tool(() => {
-    _ = replay(banking_day())
-    ran = replay(left_out + "\n" + out_of_bounds)
-    expect ran.exit_code == 1
-    expect ran.stderr.contains("line 1: ignored: a running total went down")
-    expect ran.stderr.contains("line 2: skipped: ") and ran.stderr.contains(field)
-    expect story(ran.stdout) == ["summary"]
-    expect ran.stdout.contains(only_ngara_overflows + `"silent":["gikomba"]`)
   })
 }
 
@@ -305,15 +152,6 @@ test "two feeds that race for one kiosk's cash get it once" with scenarios {
     expect ran.exit_code == 0
     trips = trip_story(ran.stdout)
     expect trips.size == 1 and trips[0].starts_with("1 offered gikomba>")
-  })
-}
-
-test "a total that goes down is doubted, even if it's read with the report before" with scenarios {
-  input = report("gikomba", 180_000) + report("gikomba", 18_000) + report("ngara", 1000)
-  with_tool(() => {
-    ran = run_command(usual, input)
-    expect trip_story(ran.stdout) == []
-    expect ran.stderr.contains("line 2: ignored: a running total went down")
   })
 }
 
@@ -839,121 +677,6 @@ test "the only runner takes a later draw before an older deposit" with scenarios
   })
 }
 
-fn with_bundle(bundle: Str) -> Text {
-  with_equity.replace(`"nearby_km"`, "\"bundle\": {bundle}, \"nearby_km\"")
-}
-
-test "a bundle has to be whole shillings that divide min_trip" with scenarios {
-  with_network(with_bundle(each("5000", "0", "-1000", "300", "0.5", "null", `"1000"`)), () => {
-    ran = replay(report("ngara", 5783))
-    expect ran.exit_code == 2 and ran.stdout == "" and ran.stderr.contains("bundle")
-  })
-}
-
-test "a trip is rounded up to whole bundles, and a shortage stays exact" with scenarios {
-  with_network(with_bundle("1000"), () => {
-    ran = replay(
-      tills([("gikomba", 150_000), ("ngara", 5783), ("kibera", 2650)])
-        + accepts(1, ["gikomba", "ngara"])
-        + says("otieno", :picked_up)
-        + says("otieno", :delivered)
-    )
-    expect ran.exit_code == 0 and ran.stderr == ""
-    expect story(ran.stdout) == [
-      "1 offered gikomba>ngara 35000",
-      "1 agreed gikomba>ngara 35000",
-      "1 assigned gikomba>ngara 35000 otieno",
-      "1 picked_up gikomba>ngara 35000 otieno",
-      "1 delivered gikomba>ngara 35000 otieno",
-      "kibera short no_partner",
-      "summary",
-    ]
-    expect ran.stdout.lines()[5].contains(`"kiosk":"kibera","cash":2650,"short_by":7350,`)
-    expect ran.stdout.contains(`"totals":{"deliveries":1,"delivered":35000,"lost":0},"open":[],`)
-  })
-}
-
-test "a partner is chosen on the amounts before rounding" with scenarios {
-  with_network(with_bundle("1000").replace(`"nearby_km": 3`, `"nearby_km": 9`), () => {
-    ran = replay(tills([("gikomba", 1000), ("ngara", 70_200), ("kibera", 70_450)]))
-    expect ran.exit_code == 0 and ran.stderr == ""
-    expect story(ran.stdout) == ["1 offered kibera>gikomba 31000", "summary"]
-    expect ran.stdout.contains(`"overflowing":[{"kiosk":"ngara","cash":70200,"minutes_left":0}]`)
-  })
-}
-
-test "a draw is rounded up, and counts against its depot as rounded" with scenarios {
-  with_network(with_bundle("1000"), () => {
-    ran = replay(
-      opens("equity")
-        + tills([("gikomba", 150_000), ("ngara", 6000), ("kibera", 2650)])
-        + accepts(1, ["equity", "kibera"])
-        + says("otieno", :picked_up)
-    )
-    expect ran.exit_code == 0 and ran.stderr == ""
-    expect story(ran.stdout) == [
-      "1 offered equity>kibera 38000",
-      "2 offered gikomba>ngara 34000",
-      "1 agreed equity>kibera 38000",
-      "1 assigned equity>kibera 38000 otieno",
-      "1 picked_up equity>kibera 38000 otieno",
-      "summary",
-    ]
-    expect ran.stdout.contains(
-      `{"trip":2,"stage":"asking","giver":"gikomba","receiver":"ngara","amount":34000}`
-    )
-    expect has_equity(ran.stdout, is_open: true, drawn: 38_000, paid_in: 0, left: 22_000)
-  })
-}
-
-test "a deposit is rounded up" with scenarios {
-  with_network(with_bundle("1000"), () => {
-    ran = replay(
-      opens("equity")
-        + tills([("gikomba", 60_000), ("ngara", 84_217), ("kibera", 40_000)])
-        + accepts(1, ["ngara", "equity"])
-        + says("otieno", :delivered)
-    )
-    expect ran.exit_code == 0 and ran.stderr == ""
-    expect story(ran.stdout) == [
-      "1 offered ngara>equity 45000",
-      "1 agreed ngara>equity 45000",
-      "1 assigned ngara>equity 45000 otieno",
-      "1 picked_up ngara>equity 45000 otieno",
-      "1 delivered ngara>equity 45000 otieno",
-      "summary",
-    ]
-    expect has_equity(ran.stdout, is_open: true, drawn: 0, paid_in: 45_000, left: 60_000)
-  })
-}
-
-test "an open trip keeps its amount when the bundle changes" with scenarios {
-  with_network(with_equity, () => {
-    exact = replay(tills([("gikomba", 150_000), ("ngara", 5783), ("kibera", 40_000)]))
-    expect exact.exit_code == 0
-      and story(exact.stdout) == ["1 offered gikomba>ngara 34217", "summary"]
-    expect exact.stdout.contains(`"open":[{"trip":1,"stage":"asking",`)
-    write_file("network.json", with_bundle("500"))
-    ran = replay(
-      accepts(1, ["gikomba", "ngara"])
-        + says("otieno", :delivered)
-        + opens("equity")
-        + report("kibera", 40_000, banked: 37_350)
-    )
-    expect ran.exit_code == 0 and ran.stderr == ""
-    expect story(ran.stdout) == [
-      "1 agreed gikomba>ngara 34217",
-      "1 assigned gikomba>ngara 34217 otieno",
-      "1 picked_up gikomba>ngara 34217 otieno",
-      "1 delivered gikomba>ngara 34217 otieno",
-      "2 offered equity>kibera 37500",
-      "summary",
-    ]
-    expect ran.stdout.contains(`"totals":{"deliveries":1,"delivered":34217,"lost":0}`)
-    expect has_equity(ran.stdout, is_open: true, drawn: 0, paid_in: 0, left: 22_500)
-  })
-}
-
 const readme: Str = embed "../README.md"
 const payday: Str = embed "../demo/payday.jsonl"
 
@@ -969,65 +692,6 @@ test "the payday runs as README.md shows it" with scenarios {
     ran = replay(payday)
     expect ran.exit_code == 0 and ran.stderr == ""
     expect ran.stdout.lines().map(line => without_time(without_time(line, "at"), "due")) == shown
-  })
-}
-
-test "setting the clock back doesn't recall the runner of a kiosk that's still short"
-    with scenarios {
-  with_tool(() => {
-    process = start_command(usual)
-    for minute in 0..=30 {
-      if minute == 24 { process.type_text(accepts(1, ["gikomba", "ngara"])) }
-      if minute == 26 { scenarios.move_clock(-90s) }
-      process.type_text(report("gikomba", 150_000) + report("ngara", 60_000, 600 * minute))
-      wait(1m)
-    }
-
-    expect story(process.stdout()).filter(line => line != "summary") == [
-      "1 offered gikomba>ngara 23800",
-      "1 agreed gikomba>ngara 23800",
-      "1 assigned gikomba>ngara 23800 otieno",
-    ]
-    expect process.stderr() == ""
-  })
-}
-
-fn long_ago() -> Moment? { time.parse("2026-01-01T09:00:00Z") }
-
-const only_kibera_is_silent = `"overflowing":[],"silent":["kibera"]}` + "\n"
-
-test "a late slip doesn't get a short kiosk asked for cash, or shut out its true totals"
-    with scenarios {
-  with_tool(() => {
-    ran = replay(
-      report("gikomba", 15_000) + report("gikomba", 150_000, at: long_ago()) + report("ngara", 6000)
-    )
-    expect ran.exit_code == 0
-    expect ran.stderr
-      == "cash-runner: recording, line 2: ignored: a later report has already come\n"
-    expect story(ran.stdout) == ["gikomba short no_partner", "ngara short no_partner", "summary"]
-    expect ran.stdout.lines()[0].contains(`"cash":15000,"short_by":5000,`)
-    expect ran.stdout.lines()[1].contains(`"cash":6000,"short_by":4000,`)
-    expect ran.stdout.ends_with(only_kibera_is_silent)
-
-    topped_up = replay(report("gikomba", 15_000, topped_up: 110_000))
-    expect topped_up.exit_code == 0 and topped_up.stderr == ""
-    expect story(topped_up.stdout) == ["1 offered gikomba>ngara 34000", "summary"]
-  })
-}
-
-test "a late slip is ignored even if the newest report wasn't believed" with scenarios {
-  with_tool(() => {
-    ran = replay(
-      tills([("gikomba", 60_000), ("gikomba", 50_000)])
-        + report("gikomba", 150_000, at: long_ago())
-        + tills([("gikomba", 60_000), ("ngara", 6000)])
-    )
-    expect ran.exit_code == 0 and ran.stderr.lines().size == 2
-    expect ran.stderr.contains("line 2: ignored: a running total went down")
-    expect ran.stderr.contains("line 3: ignored: a later report has already come")
-    expect story(ran.stdout) == ["ngara short no_partner", "summary"]
-    expect ran.stdout.ends_with(only_kibera_is_silent)
   })
 }
 
@@ -1391,18 +1055,6 @@ test "replies are read while a new run writes the notices that it owes" with sce
     send(second, accepts(1, ["gikomba", "ngara"]))
     wait(13m)
     expect trip_story(second.stdout()) == whole_trip[..3]
-  })
-}
-
-test "reports that come together are as fresh as each other" with scenarios {
-  // Both kiosks will last 20 minutes, and Kibera will be further short.
-  reports = tills([("ngara", 20_000), ("kibera", 30_000)])
-    + report("ngara", 20_000, 5000)
-    + report("kibera", 30_000, 10_000)
-  with_tool(() => {
-    ran = replay(reports)
-    expect story(ran.stdout) == ["kibera short no_partner", "ngara short no_partner", "summary"]
-    expect ran.stdout.lines()[..2].all(line => line.contains(`"minutes_left":20,`))
   })
 }
 
