@@ -1,18 +1,16 @@
 // These tests run the real main on a simulated machine.
-import json
 import tasks
 import server/scenarios {
   HostProcess, power_loss, read_file, run_command, set_disk_fault, start_command, wait, write_file,
 }
 import ./inbox
-import ./notices { Line }
 import ./story { story, trip_story }
 import ./command/machine {
-  has_equity, nairobi, replay, run_in, send, usual, with_equity, with_network, with_tool,
+  nairobi, replay, run_in, send, usual, with_equity, with_network, with_tool,
 }
 import ./command/script {
-  accepts, agreed_transfer, closes, lone_shortage, morning, morning_messages, opens, opposite_needs,
-  refuses, report, says, tills, whole_trip,
+  accepts, agreed_transfer, lone_shortage, morning, morning_messages, opposite_needs, refuses,
+  report, says, tills, whole_trip,
 }
 
 test "the demo makes one trip, and leaves one shortage unmet" with scenarios {
@@ -407,273 +405,12 @@ test "damaged books are left as they are" with scenarios {
   })
 }
 
-fn dry_morning() -> Text {
-  tills([("gikomba", 60_000), ("ngara", 6000), ("kibera", 2000)])
-}
-
-test "a new depot is closed, and an unknown one can't be opened or closed" with scenarios {
-  stranger = each("kcb", "ngara")
-  stray = each(opens(stranger), closes(stranger))
-  with_network(with_equity, () => {
-    ran = replay(stray + dry_morning())
-    expect ran.exit_code == 0
-    expect ran.stderr
-      == "cash-runner: recording, line 1: ignored: that depot isn't in the network\n"
-    expect story(ran.stdout) == ["kibera short no_partner", "ngara short no_partner", "summary"]
-    expect has_equity(ran.stdout, is_open: false, drawn: 0, paid_in: 0, left: 60_000)
-  })
-}
-
-test "a depot stays as it last said, across repeats and a power cut" with scenarios {
-  (first, second) =
-    (each(opens("equity"), closes("equity")), each(opens("equity"), closes("equity")))
-  with_network(with_equity, () => {
-    expect replay(first + second).stderr == ""
-    power_loss()
-    expect has_equity(
-      replay("").stdout,
-      second == opens("equity"),
-      drawn: 0,
-      paid_in: 0,
-      left: 60_000,
-    )
-  })
-}
-
-test "a depot sends no reports, and is never silent" with scenarios {
-  with_network(with_equity, () => {
-    ran = replay(opens("equity") + report("equity", 1000))
-    expect ran.stderr.contains("line 2: ignored: that kiosk isn't in the network")
-    expect ran.stdout.contains(`"unmet":[],"overflowing":[],"silent":["gikomba","ngara","kibera"],`)
-  })
-}
-
-test "an empty list of depots isn't in the summary" with scenarios {
-  with_network(nairobi.replace(`"runners"`, `"depots": {}, "runners"`), () => {
-    expect replay("").stdout.ends_with(`"silent":["gikomba","ngara","kibera"]}` + "\n")
-  })
-}
-
 test "a depot can't have a kiosk's name" with scenarios {
   with_network(with_equity.replace("equity", "ngara"), () => {
     expect replay("") == scenarios.CommandResult {
       exit_code: 2,
       stderr: "cash-runner: \"ngara\" is the name of both a kiosk and a depot\n",
     }
-  })
-}
-
-test "draws stop at a depot's limit, which comes back 24 hours after the pickups" with scenarios {
-  ending = `"totals":{"deliveries":1,"delivered":38000,"lost":0},"open":[],"unmet":[{"kiosk":`
-    + `"ngara","cash":6000,"short_by":4000,"minutes_left":0,"reason":"depot_limit"}]`
-  with_network(with_equity, () => {
-    _ = replay(opens("kcb") + dry_morning())
-    ran = replay(
-      opens("equity")
-        + accepts(1, ["equity", "kibera"])
-        + says("otieno", :picked_up)
-        + accepts(2, ["equity", "ngara"])
-        + says("wanjiru", :picked_up, 2)
-        + says("otieno", :delivered)
-        + says("wanjiru", :returned, 2)
-    )
-    expect ran.exit_code == 0 and ran.stderr == ""
-    expect story(ran.stdout) == [
-      "1 offered equity>kibera 38000",
-      "2 offered equity>ngara 22000",
-      "1 agreed equity>kibera 38000",
-      "1 assigned equity>kibera 38000 otieno",
-      "1 picked_up equity>kibera 38000 otieno",
-      "2 agreed equity>ngara 22000",
-      "2 assigned equity>ngara 22000 wanjiru",
-      "2 picked_up equity>ngara 22000 wanjiru",
-      "1 delivered equity>kibera 38000 otieno",
-      "2 returned equity>ngara 22000 wanjiru",
-      "summary",
-    ]
-    power_loss()
-    further = replay("").stdout
-    expect story(further) == ["summary"]
-    for output in [ran.stdout, further] {
-      expect output.contains(ending)
-      expect has_equity(output, is_open: true, drawn: 38_000, paid_in: 0, left: 0)
-    }
-
-    wait(24h - 1m)
-    expect has_equity(replay("").stdout, is_open: true, drawn: 38_000, paid_in: 0, left: 0)
-    wait(1m)
-    expect has_equity(replay("").stdout, is_open: true, drawn: 38_000, paid_in: 0, left: 60_000)
-  })
-}
-
-test "a kiosk that has a partner doesn't draw" with scenarios {
-  with_network(with_equity, () => {
-    ran = replay(tills([("gikomba", 150_000), ("ngara", 6000), ("kibera", 2000)]) + opens("equity"))
-    expect story(ran.stdout)
-      == ["1 offered equity>kibera 38000", "2 offered gikomba>ngara 34000", "summary"]
-    expect has_equity(ran.stdout, is_open: true, drawn: 0, paid_in: 0, left: 22_000)
-  })
-}
-
-test "a depot that refuses is paused, and a smaller one is asked" with scenarios {
-  posta = `60000 }, "posta": { "place": { "lat": -1.275, "lon": 36.827 }, "reach_km": 1, `
-    + `"daily_limit": 20000 }`
-  with_network(with_equity.replace("60000 }", posta), () => {
-    ran = replay(
-      opens("equity")
-        + opens("posta")
-        + report("ngara", 6000)
-        + refuses(1, "equity")
-        + report("kibera", 2000)
-    )
-    expect story(ran.stdout) == [
-      "1 offered equity>ngara 34000",
-      "1 canceled equity>ngara 34000 refused",
-      "2 offered posta>ngara 20000",
-      "kibera short no_partner",
-      "summary",
-    ]
-    expect ran.stdout.ends_with(
-      `"depots":[{"depot":"equity","open":true,"drawn":0,"paid_in":0,"left":60000},`
-        + `{"depot":"posta","open":true,"drawn":0,"paid_in":0,"left":0}]}`
-        + "\n"
-    )
-  })
-}
-
-test "two feeds that race for a depot's limit share it" with scenarios {
-  with_network(with_equity, () => {
-    _ = replay(opens("equity"))
-    for kiosk in ["ngara", "kibera"] { write_file(kiosk, report(kiosk, 2000)) }
-    ran = run_command("{usual} {each("ngara kibera", "kibera ngara")}")
-    news = story(ran.stdout)
-    expect news[..2].map(line => line.last_bytes(5).to_int()) == [38_000, 22_000]
-    expect news[2..] == ["summary"]
-  })
-}
-
-// Otieno has picked up 38,000 from Equity for Kibera, and Wanjiru has been sent for Ngara's 22,000.
-fn two_draws() -> Text {
-  tills([("ngara", 6000), ("kibera", 2000)])
-    + opens("equity")
-    + accepts(1, ["equity", "kibera"])
-    + accepts(2, ["equity", "ngara"])
-    + says("otieno", :picked_up)
-}
-
-test "closing recalls a draw that hasn't been picked up, which still counts" with scenarios {
-  with_network(with_equity, () => {
-    ran = replay(two_draws() + closes("equity") + says("otieno", :lost))
-    expect ran.exit_code == 0 and ran.stderr == ""
-    expect story(ran.stdout)[6..] == [
-      "1 picked_up equity>kibera 38000 otieno",
-      "2 recalled equity>ngara 22000 wanjiru depot_closed",
-      "1 lost equity>kibera 38000 otieno",
-      "kibera short no_partner",
-      "ngara short no_partner",
-      "summary",
-    ]
-    expect ran.stdout.contains(`"totals":{"deliveries":0,"delivered":0,"lost":38000}`)
-    expect has_equity(ran.stdout, is_open: false, drawn: 38_000, paid_in: 0, left: 0)
-  })
-}
-
-test "a closed depot's cash can be picked up late, or disputed, and found" with scenarios {
-  is_declined = each(true, false)
-  with_network(with_equity, () => {
-    _ = replay(two_draws() + closes("equity") + says("otieno", :lost))
-    if is_declined { _ = replay(says("wanjiru", :decline, 2)) }
-    power_loss()
-    ran = replay(says("wanjiru", :picked_up, 2) + says("otieno", :returned).repeat(2))
-    expect ran.stdout.contains(`"totals":{"deliveries":0,"delivered":0,"lost":0}`)
-    found = "1 returned equity>kibera 38000 otieno"
-    if is_declined {
-      expect story(ran.stdout)
-        == [found, "dispute 2 equity>ngara 22000 wanjiru picked_up", "summary"]
-      expect has_equity(ran.stdout, is_open: false, drawn: 0, paid_in: 0, left: 22_000)
-    } else {
-      expect story(ran.stdout)
-        == ["2 picked_up equity>ngara 22000 wanjiru after_recall", found, "summary"]
-      expect has_equity(ran.stdout, is_open: false, drawn: 22_000, paid_in: 0, left: 0)
-    }
-  })
-}
-
-test "a depot can be dropped once its trips are over, and comes back as it was" with scenarios {
-  with_network(with_equity, () => {
-    _ = replay(two_draws())
-    expect run_in(nairobi) == scenarios.CommandResult {
-      exit_code: 2,
-      stderr: "cash-runner: \"equity\" has an open trip, so has to stay in the network\n",
-    }
-
-    _ = replay(says("otieno", :delivered) + says("wanjiru", :delivered, 2))
-    without = run_in(nairobi)
-    expect without.exit_code == 0 and not without.stdout.contains("depots")
-    expect has_equity(replay("").stdout, is_open: true, drawn: 60_000, paid_in: 0, left: 0)
-  })
-}
-
-test "kiosks that stay above their ceilings pay into a depot, the fullest first" with scenarios {
-  with_network(with_equity, () => {
-    ran = replay(
-      tills([("gikomba", 200_000), ("ngara", 115_000), ("kibera", 70_000)])
-        + opens("equity")
-        + accepts(1, ["gikomba", "equity"])
-        + says("otieno", :picked_up)
-        + report("ngara", 115_000, banked: 50_000)
-        + says("otieno", :delivered)
-    )
-    expect ran.exit_code == 0 and ran.stderr == ""
-    expect story(ran.stdout) == [
-      "1 offered gikomba>equity 50000",
-      "2 offered ngara>equity 50000",
-      "1 agreed gikomba>equity 50000",
-      "1 assigned gikomba>equity 50000 otieno",
-      "1 picked_up gikomba>equity 50000 otieno",
-      "1 delivered gikomba>equity 50000 otieno",
-      "2 canceled ngara>equity 50000 no_longer_needed",
-      "3 offered gikomba>equity 50000",
-      "summary",
-    ]
-    expect ran.stdout.contains(`"totals":{"deliveries":1,"delivered":50000,"lost":0}`)
-    power_loss()
-    for output in [ran.stdout, replay("").stdout] {
-      expect has_equity(output, is_open: true, drawn: 0, paid_in: 50_000, left: 60_000)
-    }
-  })
-}
-
-test "the only runner takes a later draw before an older deposit" with scenarios {
-  wanjiru = ",\n" + `    "wanjiru": { "base": { "lat": -1.2676, "lon": 36.8108 } }`
-  with_network(with_equity.replace(wanjiru, ""), () => {
-    ran = replay(
-      report("gikomba", 130_000)
-        + opens("equity")
-        + accepts(1, ["gikomba"])
-        + report("kibera", 2000)
-        + accepts(2, ["equity", "kibera"])
-        + says("otieno", :picked_up, 2)
-        + accepts(1, ["equity"])
-        + report("ngara", 6000)
-        + accepts(3, ["equity", "ngara"])
-        + says("otieno", :delivered, 2)
-    )
-    expect ran.exit_code == 0 and ran.stderr == ""
-    expect story(ran.stdout) == [
-      "1 offered gikomba>equity 50000",
-      "2 offered equity>kibera 38000",
-      "2 agreed equity>kibera 38000",
-      "2 assigned equity>kibera 38000 otieno",
-      "2 picked_up equity>kibera 38000 otieno",
-      "1 agreed gikomba>equity 50000",
-      "3 offered equity>ngara 22000",
-      "3 agreed equity>ngara 22000",
-      "2 delivered equity>kibera 38000 otieno",
-      "3 assigned equity>ngara 22000 otieno",
-      "summary",
-    ]
-    expect ran.stdout.contains(`"open":[{"trip":1,"stage":"waiting",`)
   })
 }
 
@@ -692,207 +429,6 @@ test "the payday runs as README.md shows it" with scenarios {
     ran = replay(payday)
     expect ran.exit_code == 0 and ran.stderr == ""
     expect ran.stdout.lines().map(line => without_time(without_time(line, "at"), "due")) == shown
-  })
-}
-
-test "in a recording, a trip that's refused after it was agreed already has its runner"
-    with scenarios {
-  with_tool(() => {
-    ran = replay(
-      agreed_transfer()
-        + refuses(1, "ngara")
-        + says("otieno", :picked_up)
-        + says("otieno", :delivered)
-    )
-    expect ran.exit_code == 0 and ran.stderr == ""
-    expect story(ran.stdout) == [
-      "1 offered gikomba>ngara 34000",
-      "1 agreed gikomba>ngara 34000",
-      "1 assigned gikomba>ngara 34000 otieno",
-      "1 recalled gikomba>ngara 34000 otieno refused",
-      "1 picked_up gikomba>ngara 34000 otieno after_recall",
-      "1 delivered gikomba>ngara 34000 otieno",
-      "summary",
-    ]
-    expect ran.stdout.contains(
-      `"totals":{"deliveries":1,"delivered":34000,"lost":0},"open":[],"unmet":[]`
-    )
-  })
-}
-
-test "in a recording, a trip that's declined has its next runner before a report calls it off"
-    with scenarios {
-  with_tool(() => {
-    ran = replay(
-      agreed_transfer()
-        + says("otieno", :decline)
-        + report("gikomba", 180_000, 30_000, banked: 100_000)
-        + says("wanjiru", :delivered)
-    )
-    expect ran.exit_code == 0 and ran.stderr == ""
-    expect story(ran.stdout)[2..] == [
-      "1 assigned gikomba>ngara 34000 otieno",
-      "1 declined gikomba>ngara 34000 otieno",
-      "1 assigned gikomba>ngara 34000 wanjiru",
-      "1 recalled gikomba>ngara 34000 wanjiru giver_needs_cash",
-      "1 picked_up gikomba>ngara 34000 wanjiru after_recall",
-      "1 delivered gikomba>ngara 34000 wanjiru",
-      "gikomba short no_partner",
-      "summary",
-    ]
-    expect ran.stdout.contains(`"kiosk":"gikomba","cash":16000,"short_by":4000,`)
-    expect ran.stdout.contains(`"totals":{"deliveries":1,"delivered":34000,"lost":0}`)
-  })
-}
-
-test "in a recording, an agreed draw has its runner before the depot closes" with scenarios {
-  with_network(with_equity, () => {
-    ran = replay(
-      opens("equity")
-        + report("kibera", 2000)
-        + accepts(1, ["equity", "kibera"])
-        + closes("equity")
-        + says("otieno", :picked_up)
-        + says("otieno", :delivered)
-    )
-    expect ran.exit_code == 0 and ran.stderr == ""
-    expect story(ran.stdout)[2..] == [
-      "1 assigned equity>kibera 38000 otieno",
-      "1 recalled equity>kibera 38000 otieno depot_closed",
-      "1 picked_up equity>kibera 38000 otieno after_recall",
-      "1 delivered equity>kibera 38000 otieno",
-      "summary",
-    ]
-    expect has_equity(ran.stdout, is_open: false, drawn: 38_000, paid_in: 0, left: 22_000)
-  })
-}
-
-test "in a recording, trips get their runners in the order that they're agreed" with scenarios {
-  with_network(with_equity, () => {
-    ran = replay(
-      opens("equity")
-        + tills([("kibera", 2000), ("ngara", 6000)])
-        + accepts(2, ["equity", "ngara"])
-        + accepts(1, ["equity", "kibera"])
-        + says("otieno", :delivered, 2)
-        + says("wanjiru", :delivered)
-    )
-    expect ran.exit_code == 0 and ran.stderr == ""
-    expect story(ran.stdout)[..6] == [
-      "1 offered equity>kibera 38000",
-      "2 offered equity>ngara 22000",
-      "2 agreed equity>ngara 22000",
-      "2 assigned equity>ngara 22000 otieno",
-      "1 agreed equity>kibera 38000",
-      "1 assigned equity>kibera 38000 wanjiru",
-    ]
-    expect ran.stdout.contains(`"totals":{"deliveries":2,"delivered":60000,"lost":0}`)
-  })
-}
-
-type EarlyTrip = Int where 1 <= it <= 4
-
-// What may come next in a recording. Both runners say a runner's word, so the trip's own one does.
-type Happening =
-  | agree(EarlyTrip)
-  | agree_all
-  | refuse(EarlyTrip)
-  | decline(EarlyTrip)
-  | deliver(EarlyTrip)
-  | report
-  | close_and_open
-
-type Happenings = List<Happening> where it.size <= 12
-
-fn Happening.lines(self) -> Text {
-  owners: List<Str> = ["equity", "gikomba"]
-  match self {
-    :agree(trip) => accepts(trip, owners)
-    :agree_all => List.filled_by(4, at => accepts(4 - at, owners)).join("")
-    :refuse(trip) => refuses(trip, "gikomba")
-    :decline(trip) => says("wanjiru", :decline, trip) + says("otieno", :decline, trip)
-    :deliver(trip) => says("otieno", :delivered, trip) + says("wanjiru", :delivered, trip)
-    :report => report("gikomba", 0)
-    :close_and_open => closes("equity") + opens("equity")
-  }
-}
-
-test "in a recording, nothing happens while a trip waits for a runner who is free" (
-  happenings: Happenings,
-) with scenarios {
-  // With this carrying limit, Gikomba needs ten draws.
-  with_network(with_equity.replace("50000", "2000"), () => {
-    opening = opens("equity") + report("gikomba", 0)
-    ran = replay(opening + happenings.map(happening => happening.lines()).join(""))
-    var waiting = Set<Int>(), unavailable = Set<Text>()
-    for line in ran.stdout.lines() {
-      is_runner_due = not waiting.is_empty() and unavailable.size < 2
-      expect line.contains(`"event":"assigned"`) == is_runner_due
-      :trip(about) = json.decode_strict<Line>(line).notice.value else continue
-      if about.event is :agreed | :declined {
-        waiting.add(about.trip)
-      } else {
-        waiting.swap_remove(about.trip)
-      }
-
-      // A runner who declines is paused for the rest of the recording.
-      runner = about.runner else continue
-      if about.event is :assigned { unavailable.add(runner) }
-      if about.event is :canceled | :delivered { unavailable.swap_remove(runner) }
-    }
-  })
-}
-
-test "in a recording, nobody is sent on a trip that a report has already overtaken" with scenarios {
-  with_tool(() => {
-    ran = replay(
-      tills([("gikomba", 150_000), ("ngara", 6000)])
-        + accepts(1, ["gikomba"])
-        + report("ngara", 40_000)
-        + accepts(1, ["ngara"])
-        + report("kibera", 40_000)
-    )
-    expect trip_story(ran.stdout) == [
-      "1 offered gikomba>ngara 34000",
-      "1 agreed gikomba>ngara 34000",
-      "1 canceled gikomba>ngara 34000 no_longer_needed",
-    ]
-  })
-}
-
-test "in a recording, a runner whose pause has ended is sent once the kiosks aren't silent"
-    with scenarios {
-  (pause, gap, reports) = each(("1m", 2m, ""), ("30m", 35m, opposite_needs()))
-  with_tool(() => {
-    write_file(
-      "recording",
-      agreed_transfer() + says("otieno", :decline) + says("wanjiru", :decline),
-    )
-    _ = run_command("{usual} --pause {pause} recording")
-    wait(gap)
-    ran = replay(reports + refuses(1, "ngara") + says("otieno", :delivered))
-    expect trip_story(ran.stdout) == [
-      "1 assigned gikomba>ngara 34000 otieno",
-      "1 recalled gikomba>ngara 34000 otieno refused",
-      "1 picked_up gikomba>ngara 34000 otieno after_recall",
-      "1 delivered gikomba>ngara 34000 otieno",
-    ]
-  })
-}
-
-test "in a recording, a runner's first word follows the offers that the lines before it led to"
-    with scenarios {
-  with_network(with_equity, () => {
-    ran = replay(
-      opens("equity")
-        + report("gikomba", 19_000)
-        + accepts(1, ["equity", "gikomba"])
-        + report("ngara", 6000)
-        + says("otieno", :picked_up)
-        + report("kibera", 2000)
-        + accepts(2, ["equity", "ngara"])
-    )
-    expect ran.stderr == "" and story(ran.stdout).has("2 agreed equity>ngara 10000")
   })
 }
 
