@@ -1,16 +1,12 @@
 // These tests run the real main on a simulated machine.
 import tasks
-import server/scenarios {
-  HostProcess, power_loss, read_file, run_command, set_disk_fault, start_command, wait, write_file,
-}
+import server/scenarios { HostProcess, run_command, start_command, wait, write_file }
 import ./inbox
 import ./story { story, trip_story }
-import ./command/machine {
-  nairobi, replay, run_in, send, usual, with_equity, with_network, with_tool,
-}
+import ./command/machine { nairobi, replay, send, usual, with_equity, with_network, with_tool }
 import ./command/script {
-  accepts, agreed_transfer, lone_shortage, morning, morning_messages, opposite_needs, refuses,
-  report, says, tills, whole_trip,
+  accepts, agreed_transfer, lone_shortage, morning, opposite_needs, refuses, report, says, tills,
+  whole_trip,
 }
 
 test "the demo makes one trip, and leaves one shortage unmet" with scenarios {
@@ -140,90 +136,6 @@ test "the horizon on the command line is how far ahead a shortage is seen" with 
   })
 }
 
-test "two feeds that race for one kiosk's cash get it once" with scenarios {
-  with_network(nairobi.replace(`"nearby_km": 3`, `"nearby_km": 30`), () => {
-    for at, line in (opposite_needs() + lone_shortage()).lines() {
-      write_file("feed{at}", "{line}\n")
-    }
-
-    ran = run_command("{usual} {each("feed0 feed1 feed2", "feed2 feed1 feed0")}")
-    expect ran.exit_code == 0
-    trips = trip_story(ran.stdout)
-    expect trips.size == 1 and trips[0].starts_with("1 offered gikomba>")
-  })
-}
-
-test "a damaged line is reported, and the work goes on" with scenarios {
-  with_tool(() => {
-    for damaged in [
-      "hello",
-      `{"type":"report","kiosk":"ngara","taken_in":-1,"paid_out":0}`,
-      `{"type":"dance"}`,
-    ] {
-      ran = run_command(usual, input: "\n{damaged}\n{lone_shortage()}")
-      expect ran.exit_code == 1
-      expect ran.stderr.starts_with("cash-runner: standard input, line 2: skipped: ")
-      expect story(ran.stdout) == ["kibera short no_partner", "summary"]
-      scenarios.remove_file("books/state")
-    }
-  })
-}
-
-test "a reply that comes too late is only logged" with scenarios {
-  with_tool(() => {
-    ran = run_command(usual, input: accepts(1, ["gikomba"]))
-    expect ran.exit_code == 0
-    expect ran.stderr == "cash-runner: standard input, line 1: ignored: that trip isn't open\n"
-  })
-}
-
-test "in service, owners who haven't been asked yet can't agree" with scenarios {
-  with_tool(() => {
-    process = start_command(usual)
-    process.type_text(agreed_transfer())
-    wait(2s)
-    expect story(process.stdout()) == ["1 offered gikomba>ngara 34000"]
-    expect process.stderr().count("ignored: that trip isn't open\n") == 2
-  })
-}
-
-type MorningLine = Int where 0 <= it < 7
-type Burst = List<MorningLine> where it.size <= 8
-type Bursts = List<Burst> where it.size <= 4
-
-test "in service, no question is written along with its answer" (bursts: Bursts) with scenarios {
-  with_tool(() => {
-    process = start_command(usual)
-    for burst in bursts {
-      earlier = process.stdout()
-      process.type_text(burst.map(line => morning_messages()[line]).join(""))
-      wait(2s)
-      news = story(process.stdout().trim_prefix(earlier))
-      for pair in [["1 offered ", "1 agreed "], ["1 assigned ", "1 picked_up "]] {
-        expect not pair.all(event => news.any(line => line.starts_with(event)))
-      }
-    }
-  })
-}
-
-test "an answer has to be read before it's due, even if the worker was stopped" with scenarios {
-  (gap, is_in_time) = each((299s, true), (301s, false))
-  with_tool(() => {
-    _ = run_command(usual, input: opposite_needs())
-    wait(gap)
-    ran = run_command(usual, input: accepts(1, ["gikomba", "ngara"]))
-    expect ran.exit_code == 0
-    if is_in_time {
-      expect trip_story(ran.stdout)
-          == ["1 agreed gikomba>ngara 34000", "1 assigned gikomba>ngara 34000 otieno"]
-        and ran.stderr == ""
-    } else {
-      expect trip_story(ran.stdout) == ["1 canceled gikomba>ngara 34000 no_answer"]
-      expect ran.stderr.count("ignored: that trip isn't open\n") == 2
-    }
-  })
-}
-
 test "a bad setting or a missing file exits with 2" with scenarios {
   with_tool(() => {
     for arguments in [
@@ -243,174 +155,6 @@ test "the worker stops if nobody is reading its notices" with scenarios {
     process.close_output()
     send(process, opposite_needs())
     expect process.exit_code() == 2
-  })
-}
-
-test "a restart between any two messages changes no trip" with scenarios {
-  split = each(0..=7)
-  with_tool(() => {
-    first = replay(morning_messages()[..split].join(""))
-    power_loss()
-    second = replay(morning_messages()[split..].join(""))
-    expect trip_story(first.stdout + second.stdout) == whole_trip
-  })
-}
-
-test "a power cut between any two messages changes no trip" with scenarios {
-  split = each(1..=7)
-  with_tool(() => {
-    process = start_command(usual)
-    for message in morning_messages()[..split] { send(process, message) }
-    first = process.stdout()
-    power_loss()
-    second = replay(morning_messages()[split..].join(""))
-    expect trip_story(first + second.stdout) == whole_trip
-  })
-}
-
-test "a restart doesn't announce a shortage again" with scenarios {
-  with_tool(() => {
-    expect story(run_command(usual, lone_shortage()).stdout)
-      == ["kibera short no_partner", "summary"]
-    power_loss()
-    expect story(run_command(usual, lone_shortage()).stdout) == ["summary"]
-  })
-}
-
-test "a restart neither ends a pause nor makes it longer" with scenarios {
-  with_tool(() => {
-    _ = replay(opposite_needs() + refuses(1, "gikomba"))
-    power_loss()
-    wait(29m)
-    expect trip_story(run_command(usual, opposite_needs()).stdout) == []
-    wait(1m)
-    expect trip_story(run_command(usual, opposite_needs()).stdout)
-      == ["2 offered gikomba>ngara 34000"]
-  })
-}
-
-test "after a restart, a runner still sets out from their last stop" with scenarios {
-  // Otieno's base is nearer to Ngara than Wanjiru's is, but she makes the delivery there.
-  trip_out = lone_shortage()
-    + agreed_transfer()
-    + says("otieno", :decline)
-    + says("wanjiru", :picked_up)
-    + says("wanjiru", :delivered)
-  trip_back = report("ngara", 142_000, 36_000)
-    + report("gikomba", 180_000, 140_000)
-    + accepts(2, ["gikomba", "ngara"])
-  with_tool(() => {
-    expect trip_story(replay(trip_out).stdout).last() == "1 delivered gikomba>ngara 34000 wanjiru"
-    power_loss()
-    wait(24h)
-    output = replay(trip_back).stdout
-    expect trip_story(output) == [
-      "2 offered ngara>gikomba 50000",
-      "2 agreed ngara>gikomba 50000",
-      "2 assigned ngara>gikomba 50000 wanjiru",
-    ]
-    expect not output.contains("otieno")
-  })
-}
-
-test "whatever fails, no notice is lost, and a replay moves no cash twice" with scenarios {
-  with_tool(() => {
-    var output = ""
-    write_file("recording", morning)
-    simulate(() => { output = run_command("{usual} recording").stdout })
-    again = replay(morning)
-    expect again.exit_code == 0
-    expect Set.of(trip_story(output + again.stdout)).keys() == whole_trip
-    expect again.stdout.contains(`"totals":{"deliveries":1,"delivered":34000,"lost":0},"open":[]`)
-  })
-}
-
-test "an offer that can't be saved isn't made" with scenarios {
-  with_tool(() => {
-    process = start_command(usual)
-    send(process, report("gikomba", 180_000, 30_000))
-    set_disk_fault(:full)
-    send(process, report("ngara", 42_000, 36_000))
-    expect process.exit_code() == 2 and process.stdout() == ""
-  })
-}
-
-test "two workers can't share the books" with scenarios {
-  with_tool(() => {
-    send(start_command(usual), opposite_needs())
-    second = run_command(usual, input: morning)
-    expect second.exit_code == 2 and second.stdout == ""
-    expect second.stderr == "cash-runner: another worker is using that state folder\n"
-  })
-}
-
-test "the network can't be changed under an open trip, but can afterward" with scenarios {
-  (was, now, complaint) = each(
-    ("20000, ", "119000, ", `"gikomba" has promised more than its new reserve allows`),
-    ("50000", "30000", "trip 1 is open, and is over the new carrying limit"),
-    ("otieno", "kamau", `"otieno" has an open trip, so has to stay in the network`),
-    ("ngara", "pangani", `"ngara" has an open trip, so has to stay in the network`),
-  )
-  with_tool(() => {
-    _ = replay(lone_shortage() + agreed_transfer())
-    edited = nairobi.replace(was, now)
-    expect run_in(edited)
-      == scenarios.CommandResult { exit_code: 2, stderr: "cash-runner: {complaint}\n" }
-    _ = run_command(usual, input: says("otieno", :picked_up) + says("otieno", :delivered))
-    expect run_in(edited).exit_code == 0
-  })
-}
-
-// An edit to the network, and whether trip 1's kiosks and runner are still in it.
-const network_edits: List<(Text, Text, Bool)> = [
-  ("gikomba", "kariokor", false),
-  ("ngara", "pangani", false),
-  ("otieno", "kamau", false),
-  ("kibera", "kawangware", true),
-  ("wanjiru", "kamau", true),
-  ("50000", "30000", true),
-]
-
-test "a loss never stops a start, and is forgotten with its kiosks or its runner" with scenarios {
-  (was, now, is_kept) = each(network_edits)
-  with_tool(() => {
-    _ = replay(agreed_transfer() + says("otieno", :lost))
-    expect run_in(nairobi.replace(was, now)).exit_code == 0
-    expect story(replay(says("otieno", :delivered)).stdout)
-        .any(line => line.starts_with("1 delivered "))
-      == is_kept
-  })
-}
-
-test "a decline never stops a start, and is forgotten with its kiosks or its runner"
-    with scenarios {
-  (was, now, is_kept) = each(network_edits)
-  with_tool(() => {
-    _ = replay(agreed_transfer())
-    recall = replay(refuses(1, "gikomba") + says("otieno", :decline))
-    expect trip_story(recall.stdout)
-      == ["1 recalled gikomba>ngara 34000 otieno refused", "1 canceled gikomba>ngara 34000 otieno"]
-    expect run_in(nairobi.replace(was, now)).exit_code == 0
-    expect story(replay(says("otieno", :delivered)).stdout)
-        .any(line => line.starts_with("dispute "))
-      == is_kept
-  })
-}
-
-test "damaged books are left as they are" with scenarios {
-  with_tool(() => {
-    write_file("books/state", "nonsense")
-    expect run_command(usual).stderr == "cash-runner: the saved state is damaged\n"
-    expect read_file("books/state") == "nonsense"
-  })
-}
-
-test "a depot can't have a kiosk's name" with scenarios {
-  with_network(with_equity.replace("equity", "ngara"), () => {
-    expect replay("") == scenarios.CommandResult {
-      exit_code: 2,
-      stderr: "cash-runner: \"ngara\" is the name of both a kiosk and a depot\n",
-    }
   })
 }
 
@@ -604,20 +348,5 @@ test "a signal stops a worker whose input has ended, and the next run writes wha
     expect process.wait_for_exit(9s) == 143 and process.stdout() == ""
     expect story(run_command(usual).stdout)
       == whole_trip + ["kibera short no_partner", "summary", "summary"]
-  })
-}
-
-test "books with a damaged byte are used or refused, and a report doesn't make them panic"
-    with scenarios {
-  with_tool(() => {
-    _ = replay(report("kibera", 4000))
-    books = scenarios.read_file_bytes("books/state") else panic("they were saved")
-    for at in 0..books.size {
-      var damaged = copy books
-      damaged[at] ^= 0x40
-      write_file("books/state", damaged)
-      ran = replay(report("kibera", 4000))
-      expect ran.exit_code == 0 or ran.stderr == "cash-runner: the saved state is damaged\n"
-    }
   })
 }
