@@ -1,5 +1,5 @@
 // Decides which trips to make. It's given the messages and the time, and uses no ports.
-part depot_trips, pairing, reporting, review, rules
+part dispatch/depot_trips, dispatch/pairing, dispatch/reporting, dispatch/review, dispatch/rules
 
 import ./activity { Banking, Totals }
 import ./forecast { Forecast }

@@ -1,6 +1,6 @@
 // The books: each kiosk's cash, and the trips that are open. The dispatcher chooses what to do, but
 // can only do it through these methods, so the claims on Ledger hold whatever it chooses.
-part books, depots, former, history
+part ledger/books, ledger/depots, ledger/losses_and_declines, ledger/history
 
 import bytes { Bytes }
 import ./activity { Activity, Banking, Totals }

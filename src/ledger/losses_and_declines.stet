@@ -1,4 +1,5 @@
-// What runners say about trips that are no longer theirs.
+// The losses and declines that the books remember for seven days, in case a runner takes back their
+// word.
 part of ledger
 
 // A trip as it was when its runner declined it, and what they've been disputed for saying since.
