@@ -1,5 +1,10 @@
 // Decides which trips to make. It's given the messages and the time, and uses no ports.
-part dispatch/depot_trips, dispatch/pairing, dispatch/reporting, dispatch/review, dispatch/rules
+part dispatch/assignment
+part dispatch/depot_trips
+part dispatch/pairing
+part dispatch/reporting
+part dispatch/review
+part dispatch/rules
 
 import ./activity { Banking, Totals }
 import ./forecast { Forecast }
@@ -194,12 +199,6 @@ pub fn Dispatcher.receive(edit self, message: Message, now: Moment) {
     :open(news) => @ledger.open_depot(news.depot)
     :close(news) => @ledger.close_depot(news.depot, now)
   }
-}
-
-// Gives a runner to each trip that can have one, without the rest of a plan. Returns those trips.
-pub fn Dispatcher.send_runners(edit self, now: Moment) -> List<TripId> {
-  @end_pauses(now)
-  @assign_runners(now)
 }
 
 // Acts on the messages so far, and on the time that has passed.

@@ -455,8 +455,24 @@ pub fn Ledger.call_off(edit self, id: TripId, reason: Reason, now: Moment) {
   }
 }
 
-pub fn Ledger.is_free(self, runner: Name) -> Bool {
-  @trips.all((_, trip) => trip.runner() != runner)
+pub spec fn Ledger.is_free(self, runner: Name) -> Bool {
+  every _, trip in @trips { trip.runner() != runner }
+}
+
+// A recording asks this at most of its lines, so the trips are gone through just once.
+pub fn Ledger.busy_runners(self) -> Set<Name> {
+  claim every runner: Name { result.has(runner) or @is_free(runner) }
+
+  var busy = Set<Name>()
+  for _, trip in @trips {
+    invariant every id, done in @trips {
+      if not _rest.has(id) and done.runner() is some(runner) { busy.has(runner) }
+    }
+
+    if trip.runner() is some(runner) { busy.add(runner) }
+  }
+
+  busy
 }
 
 pub fn Ledger.assign(edit self, id: TripId, runner: Name, now: Moment) {

@@ -114,7 +114,7 @@ test "cash moves once at the pickup, and once at the delivery" {
   expect ledger.finish(1, "ann", :delivered, start) fails :unknown_trip
   expect ledger.cash("b") == 30_000 and ledger.incoming("b") == 0
   expect ledger.changes() == [(1, :picked_up), (1, :delivered)]
-  expect ledger.is_free("ann")
+  expect ledger.busy_runners().is_empty()
 }
 
 test "each outcome implies the pickup, and says where the cash went" {
@@ -153,14 +153,16 @@ test "nobody can back out once the cash has been picked up" {
 test "a trip that one runner declines waits for another" {
   var ledger = with_runner()
   ledger.decline(1, "ann", start)
-  expect ledger.trip(1).stage == :waiting and ledger.is_free("ann")
+  expect ledger.trip(1).stage == :waiting and ledger.busy_runners().is_empty()
 }
 
 test "a recalled trip holds its cash and its runner until the runner answers" {
   var ledger = with_runner()
   ledger.a_has_paid_out(65_000)
   expect ledger.changes() == [(1, :recalled)]
-  expect ledger.outgoing("a") == 30_000 and ledger.incoming("b") == 0 and not ledger.is_free("ann")
+  expect ledger.outgoing("a") == 30_000
+    and ledger.incoming("b") == 0
+    and ledger.busy_runners().has("ann")
   if each(true, false) {
     ledger.decline(1, "ann", start)
     expect ledger.cash("a") == 35_000 and ledger.trips.is_empty()

@@ -16,7 +16,7 @@ pub fn Replay.new() -> Replay { Replay {} }
 pub fn Replay.lead_up_to(edit self, edit desk: Dispatcher, message: Message, now: Moment) {
   // Reports that come together are weighed together, and none of them frees a runner.
   is_report = message is :report(_)
-  if not (is_report and @is_after_report) { @sent_since_plan.extend(desk.send_runners(now)) }
+  if not (is_report and @is_after_report) { @sent_since_plan.extend(desk.assign_runners(now)) }
   @is_after_report = is_report
 
   // A whole plan is slow in a large network, so it waits for a reply that shows that there was one.

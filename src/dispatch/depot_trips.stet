@@ -76,8 +76,7 @@ data Deposit { giver: Name, depot: Name, amount: Int, excess: Int }
 fn Dispatcher.offer_deposits(edit self, now: Moment) {
   depots = @open_depots(now)
   if depots.is_empty() { return }
-  var idle = @ledger.network.runners.count((runner, _) => @is_available(runner))
-    - @ledger.trips.count((_, trip) => trip.runner() is none)
+  var idle = @free_runners().size - @ledger.trips.count((_, trip) => trip.runner() is none)
   if idle <= 0 { return }
   var fullest = @ledger.network.kiosks.filter_map((name, _) => @next_deposit(name, depots, now))
   while idle > 0 and fullest.find_max_by(entry => entry.excess) is some(at) {

@@ -1,4 +1,4 @@
-// Matches short kiosks with overflowing ones, and agreed trips with runners.
+// Matches short kiosks with overflowing ones.
 part of dispatch
 
 // A kiosk with cash to spare. Every short kiosk may measure its distance to every one of these.
@@ -103,57 +103,4 @@ fn Dispatcher.best_partner(
   }
 
   partners.min_by(partner => (-partner.amount, partner.km))
-}
-
-// The oldest agreed trip gets the free runner who is nearest to its cash, but deposits come last.
-// Nobody is sent on a trip that the next review would call off. Returns the trips that got runners.
-fn Dispatcher.assign_runners(edit self, now: Moment) -> List<TripId> {
-  var sent = List<TripId>(), passed_over = Set<TripId>()
-  while @next_in_line(passed_over) is some(id) {
-    trip = @ledger.trip(id)
-    runner = @nearest_free_runner(@place_of(trip.giver)) else break
-    if now >= @timing.deadline(trip) or @change_in_demand(id, now) is not none {
-      passed_over.add(id)
-    } else {
-      @ledger.assign(id, runner, now)
-      sent.push(id)
-    }
-  }
-
-  sent
-}
-
-fn Dispatcher.next_in_line(self, passed_over: Set<TripId>) -> TripId? {
-  is_kiosk_waiting =
-    @ledger.trips.any((_, trip) => trip.stage is :waiting and trip.kind is not :deposit)
-  @ledger.trips
-    .filter_map((id, trip) => {
-      gives_way = is_kiosk_waiting and trip.kind is :deposit
-      if trip.stage is :waiting and not gives_way and not passed_over.has(id) { id } else { none }
-    })
-    .min()
-}
-
-fn Dispatcher.nearest_free_runner(self, pickup: Place) -> Name? {
-  claim if result is some(runner) {
-    @ledger.network.runners.has(runner) and @ledger.is_free(runner)
-  }
-
-  // A recording asks this at most of its lines, so the trips are gone through just once.
-  var busy = Set<Name>()
-  for _, trip in @ledger.trips {
-    invariant every id, done in @ledger.trips {
-      if not _rest.has(id) and done.runner() is some(runner) { busy.has(runner) }
-    }
-
-    if trip.runner() is some(runner) { busy.add(runner) }
-  }
-
-  free = @ledger.network.runners.entry_list()
-    .filter(runner => not busy.has(runner.key) and not @is_paused(:runner(runner.key)))
-  free.min_by(runner => (@last_stops.get(runner.key) else runner.value.base).km_to(pickup))?.key
-}
-
-fn Dispatcher.is_available(self, runner: Name) -> Bool {
-  @ledger.is_free(runner) and not @is_paused(:runner(runner))
 }

@@ -2,14 +2,22 @@
 // paired again.
 part of dispatch
 
+type Verdict = stands | timed_out | overtaken(Reason)
+
+fn Dispatcher.review(self, id: TripId, now: Moment) -> Verdict {
+  trip = @ledger.trip(id)
+  if now >= @timing.deadline(trip) { return :timed_out }
+  if not trip.is_requested() { return :stands }
+  if @change_in_demand(id, now) is some(reason) { :overtaken(reason) } else { :stands }
+}
+
 // The newest go first, so if a kiosk needs only some of its trips it keeps the oldest.
 fn Dispatcher.review_trips(edit self, now: Moment) {
   for id in reverse @ledger.trips.keys().sorted() {
-    trip = @ledger.trip(id)
-    if now >= @timing.deadline(trip) {
-      @time_out(id, now)
-    } else if trip.is_requested() and @change_in_demand(id, now) is some(reason) {
-      @ledger.call_off(id, reason, now)
+    match @review(id, now) {
+      :stands => {}
+      :timed_out => @time_out(id, now)
+      :overtaken(reason) => @ledger.call_off(id, reason, now)
     }
   }
 }
