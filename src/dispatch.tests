@@ -1,16 +1,17 @@
+// What the tests of the dispatcher's parts share. Those are in dispatch/, a file for each subject.
 import ./fixtures { depot_at, minute, town, town_with }
 import ./messages { DepotNews }
 import ./story { story }
 
-// Each of these kiosks reports its opening cash at minute 0.
-fn opening(tills: [(Name, Shillings)], take map: Network = town()) -> Dispatcher {
-  var desk = Dispatcher.new(map, Timing {})
-  for (kiosk, cash) in tills { desk.hear(0, kiosk, cash) }
-  desk
-}
-
 fn Dispatcher.hear(edit self, at: Int, kiosk: Name, taken_in: Shillings, paid_out: Shillings = 0) {
   @receive(:report(Report { kiosk, taken_in, paid_out }), minute(at))
+}
+
+// The same three kiosks report that they've had no customers.
+fn Dispatcher.hear_no_trade(edit self, at: Int) {
+  @hear(at, "a", 5000)
+  @hear(at, "b", 100_000)
+  @hear(at, "c", 100_000)
 }
 
 fn Dispatcher.both_accept(edit self, at: Int, id: TripId) {
@@ -27,53 +28,30 @@ fn Dispatcher.news(edit self, at: Int) -> List<Text> {
   story(events.join(""))
 }
 
-test "only nearby kiosks with opposite needs are paired" {
-  var desk = opening([("a", 5000), ("b", 90_000), ("far", 200_000)])
-  expect desk.news(0) == []
-  desk.hear(0, "d", 92_000)
-  expect desk.news(0) == ["1 offered d>a 42000"]
-  expect desk.news(1) == []
+fn Dispatcher.alerts(edit self, at: Int) -> List<(Name, Obstacle)> {
+  @plan(minute(at))
+  @take_notices(minute(at)).filter_map(notice => {
+    if notice is :shortage(shortage) { (copy shortage.kiosk, shortage.reason) } else { none }
+  })
 }
 
-test "kiosks are paired on a forecast, while both are still within their bounds" {
-  var desk = opening([("a", 40_000), ("b", 60_000)])
-  desk.hear(20, "a", 40_000, 10_000)
-  desk.hear(20, "b", 70_000)
-  expect desk.news(20) == ["1 offered b>a 40000"]
+fn Dispatcher.cash(self, kiosk: Name) -> Int? { @ledger.accounts.get(kiosk)?.cash() }
+
+// Each of these kiosks reports its opening cash at minute 0.
+fn opening(tills: [(Name, Shillings)], take map: Network = town()) -> Dispatcher {
+  var desk = Dispatcher.new(map, Timing {})
+  for (kiosk, cash) in tills { desk.hear(0, kiosk, cash) }
+  desk
 }
 
-test "a rush at opening time is seen, though the kiosk was shut all night" {
-  var desk = opening([("a", 40_000)])
-  desk.hear(720, "a", 40_000)
-  desk.hear(728, "a", 40_000, 12_000)
-  desk.hear(735, "a", 40_000, 25_000)
-  desk.hear(735, "b", 200_000)
-  expect desk.news(735) == ["1 offered b>a 50000"]
-}
+// The kiosks have reported, and every depot has opened.
+fn with_depots(tills: [(Name, Shillings)], take map: Network = town_with()) -> Dispatcher {
+  var desk = opening(tills, map)
+  for depot in desk.ledger.network.depots.keys() {
+    desk.receive(:open(DepotNews { depot }), minute(0))
+  }
 
-test "the partner is the nearest of those that can send the most" {
-  var desk = opening([("d", 5000), ("a", 200_000), ("b", 200_000), ("c", 91_000)])
-  expect desk.news(0) == ["1 offered b>d 45000"]
-}
-
-test "the kiosk that will run short first gets the cash, and it's promised only once" {
-  var desk = opening([("a", 50_000), ("b", 15_000), ("c", 95_000)])
-  desk.hear(20, "a", 50_000, 20_000)
-  desk.hear(20, "b", 15_000, 4000)
-  expect desk.news(20) == ["1 offered c>b 45000"]
-}
-
-test "a shortage above the carrying limit takes several trips, lined up one for each runner" {
-  var desk = opening([("a", 0), ("b", 200_000)], Network { ..town(), carry_limit: 4000 })
-  expect desk.news(0) == ["1 offered b>a 4000", "2 offered b>a 4000"]
-  desk.both_accept(1, 1)
-  desk.both_accept(1, 2)
-  expect desk.news(1)[2..]
-    == ["1 assigned b>a 4000 ann", "2 assigned b>a 4000 ben", "3 offered b>a 4000"]
-  desk.both_accept(2, 3)
-  expect desk.news(2) == ["3 agreed b>a 4000"]
-  desk.receive(:delivered(RunnerReply { trip: 2, runner: "ben" }), minute(9))
-  expect desk.news(9).last() == "3 assigned b>a 4000 ben"
+  desk
 }
 
 // Kiosk a is short, and has been offered b's cash as trip 1. Kiosk c could help too.
@@ -90,11 +68,16 @@ fn with_runner() -> Dispatcher {
   desk
 }
 
-// The same three kiosks report that they've had no customers.
-fn Dispatcher.hear_no_trade(edit self, at: Int) {
-  @hear(at, "a", 5000)
-  @hear(at, "b", 100_000)
-  @hear(at, "c", 100_000)
+// Both runners are out, and trips 3 and 4 have been waiting for them since minute 2.
+fn with_queue() -> Dispatcher {
+  var desk = opening([("a", 0), ("b", 200_000)], Network { ..town(), carry_limit: 3000 })
+  for (at, id) in [(0, 1), (0, 2), (2, 3), (2, 4)] {
+    desk.plan(minute(0))
+    desk.both_accept(at, id)
+  }
+
+  expect desk.news(2).last() == "4 agreed b>a 3000"
+  desk
 }
 
 test "either owner's refusal brings a new pairing, and isn't held against them for ever" {
@@ -114,83 +97,6 @@ test "a giver who refuses isn't asked for anyone, but one who is refused can hel
   kiosk = each("a", "b")
   desk.receive(:refuse(OwnerReply { trip: 1, kiosk }), minute(1))
   expect desk.news(1).has("2 offered b>c 45000") == (kiosk == "a")
-}
-
-test "what a giver has left after one offer has to be worth a trip" {
-  (cash, offers) = each((136_999, 1), (137_000, 2))
-  var desk =
-    opening([("a", 5000), ("b", cash), ("c", 5000)], Network { ..town(), min_trip: 42_000 })
-  expect desk.news(0).size == offers
-}
-
-// Both runners are out, and trips 3 and 4 have been waiting for them since minute 2.
-fn with_queue() -> Dispatcher {
-  var desk = opening([("a", 0), ("b", 200_000)], Network { ..town(), carry_limit: 3000 })
-  for (at, id) in [(0, 1), (0, 2), (2, 3), (2, 4)] {
-    desk.plan(minute(0))
-    desk.both_accept(at, id)
-  }
-
-  expect desk.news(2).last() == "4 agreed b>a 3000"
-  desk
-}
-
-test "the oldest agreed trip gets the next free runner" {
-  var desk = with_queue()
-  desk.receive(:delivered(RunnerReply { trip: 1, runner: "ann" }), minute(9))
-  expect desk.news(9).last() == "3 assigned b>a 3000 ann"
-}
-
-test "the wait for a runner is counted from the agreement" {
-  var desk = with_queue()
-  desk.timing.assign_within = 10m
-  expect desk.news(11) == []
-  expect desk.news(12)[..2] == ["4 canceled b>a 3000 no_runner", "3 canceled b>a 3000 no_runner"]
-}
-
-test "a trip that's declined has another hour to find a runner" {
-  var desk = with_runner()
-  desk.timing = Timing { pause: 2h, silent_after: 2h }
-  for (at, runner) in [(5, "ann"), (10, "ben")] {
-    desk.receive(:decline(RunnerReply { trip: 1, runner }), minute(at))
-    _ = desk.news(at)
-  }
-
-  expect desk.news(69) == []
-  expect desk.news(70).first() == "1 canceled b>a 45000 no_runner"
-}
-
-test "a runner who declines is replaced" {
-  var desk = with_runner()
-  desk.receive(:decline(RunnerReply { trip: 1, runner: "ann" }), minute(1))
-  expect desk.news(1) == ["1 declined b>a 45000 ann", "1 assigned b>a 45000 ben"]
-}
-
-test "a runner sets out from their last delivery" {
-  var desk = opening([("c", 5000), ("a", 100_000)])
-  expect desk.news(0) == ["1 offered a>c 45000"]
-  desk.both_accept(0, 1)
-  expect desk.news(0).last() == "1 assigned a>c 45000 ann"
-  desk.receive(:delivered(RunnerReply { trip: 1, runner: "ann" }), minute(9))
-  desk.hear(9, "c", 60_000)
-  desk.hear(9, "d", 5000)
-  expect desk.news(9).last() == "2 offered c>d 45000"
-  desk.both_accept(9, 2)
-  expect desk.news(9).last() == "2 assigned c>d 45000 ann"
-}
-
-test "a runner who didn't deliver sets out from the giver" {
-  var desk = opening([("c", 5000), ("a", 100_000)])
-  expect desk.news(0) == ["1 offered a>c 45000"]
-  desk.both_accept(0, 1)
-  expect desk.news(0).last() == "1 assigned a>c 45000 ann"
-  reply = RunnerReply { trip: 1, runner: "ann" }
-  desk.receive(each(Message.returned(reply), Message.lost(reply)), minute(9))
-  desk.hear(9, "c", 105_000)
-  desk.hear(9, "d", 5000)
-  expect desk.news(9).last() == "2 offered c>d 45000"
-  desk.both_accept(9, 2)
-  expect desk.news(9).last() == "2 assigned c>d 45000 ben"
 }
 
 test "lost cash that turns up calls off its replacement, and is its runner's last stop" {
@@ -253,55 +159,6 @@ test "work goes on after the worker's clock is set back" {
   expect desk.news(-9999) == ["1 offered b>a 45000"]
 }
 
-test "a giver who doesn't answer is passed over" {
-  var desk = with_offer()
-  desk.receive(:accept(OwnerReply { trip: 1, kiosk: "a" }), minute(1))
-  expect desk.news(4) == []
-  expect desk.news(5) == ["1 canceled b>a 45000 no_answer", "2 offered c>a 45000"]
-}
-
-test "a receiver who doesn't answer gives way to another" {
-  var desk = opening([("a", 0), ("b", 100_000), ("c", 5000)])
-  expect desk.news(0) == ["1 offered b>a 50000"]
-  desk.receive(:accept(OwnerReply { trip: 1, kiosk: "b" }), minute(1))
-  expect desk.news(5) == ["1 canceled b>a 50000 no_answer", "2 offered b>c 45000"]
-}
-
-test "an answer that's read when it's due is too late, though no plan has said so yet" {
-  var desk = with_offer()
-  desk.receive(:accept(OwnerReply { trip: 1, kiosk: "a" }), minute(5) - 1ms)
-  reply = OwnerReply { trip: 1, kiosk: "b" }
-  answer = each(Message.accept(reply), Message.refuse(reply))
-  expect desk.receive(answer, minute(5)) fails :unknown_trip
-  expect desk.news(5) == ["1 canceled b>a 45000 no_answer", "2 offered c>a 45000"]
-}
-
-test "a runner who declines after the pickup was due doesn't pass the trip on" {
-  var desk = with_runner()
-  desk.hear_no_trade(45)
-  desk.receive(:decline(RunnerReply { trip: 1, runner: "ann" }), minute(45))
-  expect desk.news(45)
-    == ["1 recalled b>a 45000 ann no_pickup", "1 canceled b>a 45000 ann", "2 offered b>a 45000"]
-}
-
-test "a late pickup that's read before any recall needs none" {
-  var desk = with_runner()
-  desk.receive(:picked_up(RunnerReply { trip: 1, runner: "ann" }), minute(45))
-  expect desk.news(45) == ["1 picked_up b>a 45000 ann"]
-}
-
-test "an agreement lapses if no runner takes it" {
-  var desk = with_runner()
-  desk.timing.assign_within = 10m
-  for runner in ["ann", "ben"] {
-    desk.receive(:decline(RunnerReply { trip: 1, runner }), minute(0))
-    _ = desk.news(0)
-  }
-
-  expect desk.news(9) == []
-  expect desk.news(10) == ["1 canceled b>a 45000 no_runner", "2 offered b>a 45000"]
-}
-
 test "a silent runner is recalled, and a late pickup calls off the replacement" {
   var desk = with_runner()
   desk.hear_no_trade(44)
@@ -311,8 +168,6 @@ test "a silent runner is recalled, and a late pickup calls off the replacement" 
   expect desk.news(46)
     == ["1 picked_up b>a 45000 ann after_recall", "2 canceled c>a 45000 no_longer_needed"]
 }
-
-fn Dispatcher.cash(self, kiosk: Name) -> Int? { @ledger.accounts.get(kiosk)?.cash() }
 
 // Ann has been recalled from trip 1, and Ben has been sent for c's cash instead, as trip 2.
 fn with_replacement() -> Dispatcher {
@@ -357,76 +212,6 @@ test "a pickup after a recall can take the giver's reserve, and it's then offere
     "1 picked_up b>a 45000 ann after_recall",
     "2 offered c>b 50000",
   ]
-}
-
-test "a recalled runner who stays silent is chased, and the giver's cash isn't offered again" {
-  var desk = with_runner()
-  desk.receive(:refuse(OwnerReply { trip: 1, kiosk: "a" }), minute(0))
-  _ = desk.ledger.take_events()
-  desk.timing.deliver_within = 40m
-  desk.hear(39, "a", 5000)
-  desk.hear(39, "b", 100_000)
-  expect desk.news(39) == []
-  expect desk.news(40) == ["1 overdue b>a 45000 ann"]
-}
-
-test "a late delivery raises the alarm again and again, and its cash still counts" {
-  var desk = with_runner()
-  desk.receive(:picked_up(RunnerReply { trip: 1, runner: "ann" }), minute(0))
-  expect desk.news(44) == ["1 picked_up b>a 45000 ann"]
-  for at in [45, 90] {
-    desk.hear_no_trade(at)
-    expect desk.news(at) == ["1 overdue b>a 45000 ann"]
-    expect desk.news(at + 1) == []
-  }
-}
-
-test "a run on the giver forces a new pairing before it reaches the reserve" {
-  var desk = with_runner()
-  desk.hear(5, "b", 100_000, 20_000)
-  expect desk.news(5) == ["1 recalled b>a 45000 ann giver_needs_cash", "2 offered c>a 45000"]
-
-  // Confirming the recall doesn't cost Ann the next trip.
-  desk.receive(:decline(RunnerReply { trip: 1, runner: "ann" }), minute(6))
-  expect not desk.is_paused(:runner("ann"))
-}
-
-test "a giver that banks keeps its trip for as long as it keeps its reserve" {
-  var desk = with_runner()
-  report = Report { kiosk: "b", taken_in: 100_000, paid_out: 0, banked: 45_000 }
-  desk.receive(:report(report), minute(5))
-  expect desk.news(5) == []
-  desk.receive(:report(Report { ..report, banked: 45_001 }), minute(6))
-  expect desk.news(6) == ["1 recalled b>a 45000 ann giver_needs_cash", "2 offered c>a 45000"]
-}
-
-test "a giver that can afford only one of its trips keeps the older" {
-  var desk = opening([("a", 5000), ("b", 200_000), ("c", 5000)])
-  expect desk.news(0) == ["1 offered b>a 45000", "2 offered b>c 45000"]
-  desk.hear(1, "b", 200_000, 30_000)
-  expect desk.news(1) == ["2 canceled b>c 45000 giver_needs_cash"]
-}
-
-test "a large deposit at the receiver calls off its trip, but a small one doesn't" {
-  var desk = with_offer()
-  desk.hear(1, "a", 12_000)
-  expect desk.news(1) == []
-  desk.hear(2, "a", 40_000)
-  expect desk.news(2) == ["1 canceled b>a 45000 no_longer_needed"]
-}
-
-test "a kiosk that stops reporting loses its trip" {
-  var desk = with_runner()
-  (kiosk, cash) = each(("a", 5000), ("b", 100_000))
-  desk.hear(30, kiosk, cash)
-  expect desk.news(30) == []
-  expect desk.news(31) == ["1 recalled b>a 45000 ann kiosk_silent"]
-}
-
-test "a kiosk whose totals start again isn't trusted with a trip" {
-  var desk = with_offer()
-  expect desk.hear(1, "b", 500) fails :totals_fell
-  expect desk.news(1) == ["1 canceled b>a 45000 kiosk_silent", "2 offered c>a 45000"]
 }
 
 test "a report that was held up doesn't clear the doubt that a newer one raised" {
@@ -571,149 +356,6 @@ test "a kiosk's forecast is as if the clock had stood still, each time that it's
   }
 }
 
-fn Dispatcher.alerts(edit self, at: Int) -> List<(Name, Obstacle)> {
-  @plan(minute(at))
-  @take_notices(minute(at)).filter_map(notice => {
-    if notice is :shortage(shortage) { (copy shortage.kiosk, shortage.reason) } else { none }
-  })
-}
-
-test "an unmet shortage is announced once, and again if it comes back" {
-  var desk = opening([("a", 9000), ("far", 200_000)])
-  expect desk.alerts(0) == [("a", :no_partner)]
-  desk.hear(1, "a", 11_000)
-  expect desk.alerts(1) == []
-  desk.hear(2, "a", 11_000, 2000)
-  expect desk.alerts(2) == []
-  desk.hear(3, "a", 50_000, 2000)
-  expect desk.alerts(3) == []
-  desk.hear(4, "a", 50_000, 45_000)
-  expect desk.alerts(4) == [("a", :no_partner)]
-}
-
-test "a shortage says what's in the way" {
-  var unstaffed = opening([("a", 0), ("b", 100_000)], Network { ..town(), runners: Map() })
-  expect unstaffed.alerts(0) == [("a", :runners_busy)]
-
-  var unanswered = with_offer()
-  expect unanswered.alerts(5) == [("a", :owner_silent)]
-
-  var small = opening([("a", 5000), ("b", 100_000)], Network { ..town(), min_trip: 46_000 })
-  expect small.alerts(0) == [("a", :too_small)]
-}
-
-test "overdue cash announces no shortage, but is left out of one that's announced anyway" {
-  var desk = opening([("a", 5000), ("b", 100_000)])
-  desk.plan(minute(0))
-  desk.both_accept(0, 1)
-  desk.plan(minute(0))
-  desk.receive(:picked_up(RunnerReply { trip: 1, runner: "ann" }), minute(0))
-  desk.hear(45, "a", 5000)
-  expect desk.alerts(45) == []
-
-  // At 12,000 an hour, it's short within four hours even with the 45,000.
-  desk.timing.horizon = 4h
-  desk.hear(45, "a", 5000, 5000)
-  desk.plan(minute(45))
-  expect desk.take_notices(minute(45)) == [
-    :shortage(Shortage {
-      kiosk: "a",
-      cash: 0,
-      short_by: 58_000,
-      minutes_left: 0,
-      reason: :runner_overdue,
-    }),
-  ]
-}
-
-test "a runner who was overdue with a recall isn't yet overdue with the cash" {
-  var desk = with_runner()
-  desk.receive(:refuse(OwnerReply { trip: 1, kiosk: "b" }), minute(0))
-  expect desk.news(45).last() == "1 overdue b>a 45000 ann"
-  desk.receive(:picked_up(RunnerReply { trip: 1, runner: "ann" }), minute(46))
-  desk.hear_no_trade(46)
-  desk.plan(minute(46))
-  expect desk.summary(minute(46)).unmet == []
-}
-
-test "the summary counts a shortage as unmet until a runner has been sent" {
-  expect with_offer().summary(minute(0)) == Summary {
-    totals: ledger.Tally {},
-    open: [
-      OpenTrip {
-        trip: 1,
-        stage: "asking",
-        giver: "b",
-        receiver: "a",
-        amount: 45_000,
-        runner: none,
-      },
-    ],
-    unmet: [
-      Shortage {
-        kiosk: "a",
-        cash: 5000,
-        short_by: 5000,
-        minutes_left: 0,
-        reason: :awaiting_owners,
-      },
-    ],
-    overflowing: [Overflow { kiosk: "c", cash: 100_000, minutes_left: 0 }],
-    silent: ["d", "far"],
-  }
-
-  var desk = with_runner()
-  expect desk.summary(minute(0)).unmet == []
-  desk.receive(:delivered(RunnerReply { trip: 1, runner: "ann" }), minute(9))
-  expect desk.summary(minute(9)).totals == ledger.Tally { deliveries: 1, delivered: 45_000 }
-}
-
-test "the summary names each trip's runner, and puts the most urgent shortage first" {
-  var desk = with_runner()
-  desk.hear(0, "d", 30_000)
-  desk.hear(20, "d", 30_000, 10_000)
-  desk.hear(20, "far", 9000)
-  desk.plan(minute(20))
-  summary = desk.summary(minute(20))
-  expect summary.open[0].runner == "ann"
-  expect summary.unmet.map(unmet => "{unmet.kiosk} {unmet.short_by} in {unmet.minutes_left}")
-    == ["far 1000 in 0", "d 20000 in 20"]
-}
-
-test "a full kiosk that's draining fast isn't said to be out of cash already" {
-  var desk = opening([("a", 140_000), ("b", 30_000)])
-  desk.hear(20, "a", 140_000, 40_000)
-  desk.hear(20, "b", 30_000, 10_000)
-  desk.plan(minute(20))
-  expect desk.summary(minute(20)).unmet.map(unmet => "{unmet.kiosk} in {unmet.minutes_left}")
-    == ["b in 20", "a in 45"]
-}
-
-test "a notice is one line of JSON" {
-  var desk = opening([("a", 5000), ("b", 100_000)])
-  desk.plan(minute(0))
-  expect desk.take_notices(minute(0)).map(notice => notice.line(minute(0))) == [
-    `{"type":"trip","at":"1970-01-01T00:00:00.000Z","event":"offered","trip":1,"giver":"b",`
-      + `"receiver":"a","amount":45000,"due":"1970-01-01T00:05:00.000Z"}`
-      + "\n",
-  ]
-}
-
-test "a notice that asks for a reply says when it's due" {
-  var desk = opening([("a", 5000), ("b", 100_000)])
-  desk.timing = Timing { answer_within: 3m, pickup_within: 10m, deliver_within: 20m }
-  desk.plan(minute(0))
-  desk.both_accept(1, 1)
-  desk.plan(minute(2))
-  desk.receive(:picked_up(RunnerReply { trip: 1, runner: "ann" }), minute(7))
-  desk.receive(:delivered(RunnerReply { trip: 1, runner: "ann" }), minute(9))
-  dues = desk.take_notices(minute(9)).filter_map(notice => {
-    if notice is :trip(about) and about.due is some(due) { (about.event, due) } else { none }
-  })
-
-  expect dues == [(:offered, minute(3)), (:assigned, minute(12)), (:picked_up, minute(27))]
-}
-
 type Stall = a | b | c
 
 type Step =
@@ -753,16 +395,6 @@ test "an owner who refused to give is still helped when the rush comes" {
   expect desk.news(1).last() == "2 offered c>a 45000"
   desk.hear(2, "b", 100_000, 95_000)
   expect desk.news(2) == ["3 offered c>b 50000"]
-}
-
-// The kiosks have reported, and every depot has opened.
-fn with_depots(tills: [(Name, Shillings)], take map: Network = town_with()) -> Dispatcher {
-  var desk = opening(tills, map)
-  for depot in desk.ledger.network.depots.keys() {
-    desk.receive(:open(DepotNews { depot }), minute(0))
-  }
-
-  desk
 }
 
 test "a kiosk draws only if it has no partner, though a depot could send more" {
