@@ -1,7 +1,9 @@
 // Decides which trips to make. It's given the messages and the time, and uses no ports.
 part dispatch/assignment
 part dispatch/depot_trips
+part dispatch/kiosk_reports
 part dispatch/pairing
+part dispatch/replies
 part dispatch/reporting
 part dispatch/review
 part dispatch/rules
@@ -238,45 +240,6 @@ pub fn Dispatcher.plan(edit self, now: Moment) {
   @offer_deposits(now)
 }
 
-fn Dispatcher.record(edit self, report: Report, now: Moment) {
-  // A kiosk's clock may be fast, but no report was made after it arrived.
-  at = min(report.at else now, now)
-  totals = Totals { at, taken_in: report.taken_in, paid_out: report.paid_out }
-  banking = Banking { banked: report.banked, topped_up: report.topped_up }
-  @ledger.report(report.kiosk, totals, banking, now)
-}
-
-// An owner who won't give isn't asked to again, but may well need cash soon. One who won't receive
-// is still short, so is offered another partner.
-fn Dispatcher.refuse(edit self, reply: OwnerReply, now: Moment) {
-  trip = @ledger.owners_trip(reply.trip, reply.kiosk)
-  @ledger.refuse(reply.trip, reply.kiosk, now)
-  @pause(
-    if reply.kiosk == trip.giver { :giver(trip.giver) } else { :pair(trip.giver, trip.receiver) },
-    now,
-  )
-}
-
-// A runner who only confirms a recall hasn't turned down any work.
-fn Dispatcher.decline(edit self, reply: RunnerReply, now: Moment) {
-  was_assigned = @ledger.trips.get(reply.trip)?.stage == :assigned(reply.runner)
-  @ledger.decline(reply.trip, reply.runner, now)
-  if was_assigned { @pause(:runner(reply.runner), now) }
-}
-
-fn Dispatcher.finish(edit self, reply: RunnerReply, outcome: ledger.Outcome, now: Moment) {
-  found = if outcome is :lost { none } else { @ledger.lost_by(reply.trip, reply.runner, now) }
-  trip = found else @ledger.runners_trip(reply.trip, reply.runner)
-  if found is none {
-    @ledger.finish(reply.trip, reply.runner, outcome, now)
-  } else {
-    @ledger.recover(reply.trip, outcome)
-  }
-
-  @last_stops[reply.runner] =
-    @place_of(if outcome is :delivered { trip.receiver } else { trip.giver })
-}
-
 fn Dispatcher.pause(edit self, who: Paused, now: Moment) {
   @paused_until[who] = now + @timing.pause
 }
@@ -287,31 +250,4 @@ fn Dispatcher.is_paused(self, who: Paused) -> Bool { @paused_until.has(who) }
 
 fn Dispatcher.place_of(self, name: Name) -> Place {
   @ledger.network.kiosks.get(name)?.place else @ledger.network.depot(name).place
-}
-
-// Returns none for a silent kiosk, which is one with no recent report that can be trusted.
-fn Dispatcher.forecast(self, name: Name, now: Moment) -> Forecast? {
-  // It rests on the kiosk's own bounds and cash, and counts every open trip.
-  claim if result is some(outlook) {
-    @ledger.network.kiosks.get(name) is some(listed)
-      and identical(outlook.kiosk, listed)
-      and @ledger.accounts.get(name) is some(its)
-      and outlook.cash == ledger.in_till(its)
-      and outlook.outgoing == ledger.uncollected(@ledger.trips, name)
-      and outlook.incoming == ledger.on_its_way(@ledger.trips, name)
-  }
-
-  kiosk = try @ledger.network.kiosks.get(name)
-  account = try @ledger.accounts.get(name)
-  age = (now - account.activity.latest.at).abs()  // The worker's own clock may have been set back.
-  if account.doubted_at is not none or age > @timing.silent_after { return none }
-  Forecast {
-    kiosk,
-    cash: account.cash(),
-    outgoing: @ledger.outgoing(name),
-    incoming: @ledger.incoming(name),
-    pace: account.activity.pace(),
-    age,
-    horizon: @timing.horizon,
-  }
 }

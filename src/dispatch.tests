@@ -80,282 +80,6 @@ fn with_queue() -> Dispatcher {
   desk
 }
 
-test "either owner's refusal brings a new pairing, and isn't held against them for ever" {
-  var desk = with_offer()
-  desk.receive(:refuse(OwnerReply { trip: 1, kiosk: each("a", "b") }), minute(1))
-  expect desk.news(1) == ["1 canceled b>a 45000 refused", "2 offered c>a 45000"]
-  desk.receive(:refuse(OwnerReply { trip: 2, kiosk: "c" }), minute(2))
-  expect desk.news(2) == ["2 canceled c>a 45000 refused"]
-  desk.hear_no_trade(30)
-  expect desk.news(30) == []
-  expect desk.news(31) == ["3 offered b>a 45000"]
-}
-
-test "a giver who refuses isn't asked for anyone, but one who is refused can help another" {
-  var desk = opening([("a", 0), ("b", 100_000), ("c", 5000)])
-  expect desk.news(0) == ["1 offered b>a 50000"]
-  kiosk = each("a", "b")
-  desk.receive(:refuse(OwnerReply { trip: 1, kiosk }), minute(1))
-  expect desk.news(1).has("2 offered b>c 45000") == (kiosk == "a")
-}
-
-test "lost cash that turns up calls off its replacement, and is its runner's last stop" {
-  var desk = with_runner()
-  reply = RunnerReply { trip: 1, runner: "ann" }
-  desk.receive(:lost(reply), minute(1))
-  expect desk.news(1).last() == "2 offered c>a 45000"
-  desk.both_accept(1, 2)
-  expect desk.news(1).last() == "2 assigned c>a 45000 ann"
-  desk.receive(:delivered(reply), minute(2))
-  expect desk.news(2) == ["1 delivered b>a 45000 ann", "2 recalled c>a 45000 ann no_longer_needed"]
-  expect desk.last_stops.get("ann") == desk.place_of("a")
-}
-
-test "a loss or a decline isn't kept in the books for more than seven days" {
-  var desk = with_runner()
-  reply = RunnerReply { trip: 1, runner: "ann" }
-  desk.receive(each(Message.lost(reply), Message.decline(reply)), minute(1))
-  desk.plan(minute(1) + 168h)
-  expect desk.ledger.losses.is_empty() and desk.ledger.declines.is_empty()
-}
-
-test "each runner who declined is disputed, even about cash that another lost and may yet find" {
-  var desk = with_runner()
-  (ann, ben) = (RunnerReply { trip: 1, runner: "ann" }, RunnerReply { trip: 1, runner: "ben" })
-  desk.receive(:decline(ann), minute(1))
-  desk.plan(minute(1))
-  is_lost = each(true, false)
-  desk.receive(if is_lost { :lost(ben) } else { :decline(ben) }, minute(2))
-  for reply in [ann, ben] { desk.receive(:delivered(reply), minute(3)) }
-  disputed = desk.ledger.take_disputes().map(dispute => dispute.runner).join(" ")
-  expect disputed == if is_lost { "ann" } else { "ann ben" }
-  expect desk.cash("a") == if is_lost { 50_000 } else { 5000 }
-}
-
-test "a report is as old as its date says, but is never from the future" {
-  (at, is_fresh) = each((-31, false), (-30, true), (9_999_999, true))
-  var desk = opening([("a", 5000)])
-  desk.receive(
-    :report(Report { kiosk: "b", taken_in: 100_000, paid_out: 0, at: minute(at) }),
-    minute(0),
-  )
-  expect desk.news(0).has("1 offered b>a 45000") == is_fresh
-}
-
-test "a report that's dated far ahead grows old like any other" {
-  var desk = opening([])
-  desk.receive(
-    :report(Report { kiosk: "b", taken_in: 100_000, paid_out: 0, at: minute(9_999_999) }),
-    minute(0),
-  )
-  desk.hear(31, "a", 0)
-  expect desk.news(31) == []
-}
-
-test "work goes on after the worker's clock is set back" {
-  var desk = opening([("a", 5000), ("b", 100_000)])
-  expect desk.news(-9999) == []
-  desk.hear_no_trade(-9999)
-  expect desk.news(-9999) == ["1 offered b>a 45000"]
-}
-
-test "a silent runner is recalled, and a late pickup calls off the replacement" {
-  var desk = with_runner()
-  desk.hear_no_trade(44)
-  expect desk.news(44) == []
-  expect desk.news(45) == ["1 recalled b>a 45000 ann no_pickup", "2 offered c>a 45000"]
-  desk.receive(:picked_up(RunnerReply { trip: 1, runner: "ann" }), minute(46))
-  expect desk.news(46)
-    == ["1 picked_up b>a 45000 ann after_recall", "2 canceled c>a 45000 no_longer_needed"]
-}
-
-// Ann has been recalled from trip 1, and Ben has been sent for c's cash instead, as trip 2.
-fn with_replacement() -> Dispatcher {
-  var desk = with_runner()
-  desk.hear_no_trade(45)
-  _ = desk.news(45)
-  desk.both_accept(45, 2)
-  expect desk.news(45) == ["2 agreed c>a 45000", "2 assigned c>a 45000 ben"]
-  desk
-}
-
-test "a pickup after a recall has the replacement's runner recalled, if there's still time" {
-  var desk = with_replacement()
-  desk.receive(:picked_up(RunnerReply { trip: 1, runner: "ann" }), minute(46))
-  expect desk.news(46)
-    == ["1 picked_up b>a 45000 ann after_recall", "2 recalled c>a 45000 ben no_longer_needed"]
-}
-
-// This test and the next show where rules 2 and 1 stop. README.md says so too.
-test "a pickup after a recall can put cash on the road twice, and both lots are accounted for" {
-  var desk = with_replacement()
-  (ann, ben) = (RunnerReply { trip: 1, runner: "ann" }, RunnerReply { trip: 2, runner: "ben" })
-  desk.receive(:picked_up(ben), minute(46))
-  desk.receive(:picked_up(ann), minute(47))
-  expect desk.news(47) == ["2 picked_up c>a 45000 ben", "1 picked_up b>a 45000 ann after_recall"]
-  expect desk.summary(minute(47)).overflowing.map(overflow => overflow.kiosk) == ["a"]
-
-  (ending, a, b) =
-    each((Message.delivered(ann), 95_000, 55_000), (Message.returned(ann), 50_000, 100_000))
-  desk.receive(:delivered(ben), minute(48))
-  desk.receive(ending, minute(48))
-  expect desk.cash("a") == a and desk.cash("b") == b and desk.cash("c") == 55_000
-}
-
-test "a pickup after a recall can take the giver's reserve, and it's then offered cash" {
-  var desk = with_runner()
-  desk.hear(5, "b", 100_000, 50_000)
-  desk.receive(:picked_up(RunnerReply { trip: 1, runner: "ann" }), minute(5))
-  expect desk.cash("b") == 5000
-  expect desk.news(5) == [
-    "1 recalled b>a 45000 ann giver_needs_cash",
-    "1 picked_up b>a 45000 ann after_recall",
-    "2 offered c>b 50000",
-  ]
-}
-
-test "a report that was held up doesn't clear the doubt that a newer one raised" {
-  var desk = opening([("a", 5000), ("b", 100_000)])
-  expect desk.hear(9, "b", 500) fails :totals_fell
-  held_up = Report { kiosk: "b", taken_in: 101_000, paid_out: 0, at: minute(5) }
-  expect desk.receive(:report(held_up), minute(10)) fails :old_report
-  expect desk.news(10) == []
-}
-
-test "a doubt can be cleared after the worker's clock is set back" {
-  var desk = opening([("a", 5000)])
-  expect desk.hear(9999, "a", 500) fails :totals_fell
-  report = Report { kiosk: "a", taken_in: 5000, paid_out: 0, at: minute(1) }
-  expect desk.receive(:report(report), minute(2)) fails :old_report
-  desk.receive(:report(Report { ..report, at: minute(3) }), minute(4))
-  expect desk.forecast("a", minute(4)) is not none
-}
-
-test "a late slip is still ignored just after the worker's clock is set back" {
-  var desk = opening([("a", 5000), ("b", 15_000)])
-  slip = Report { kiosk: "b", taken_in: 150_000, paid_out: 0, at: minute(-10) }
-  for _ in 0..2 {
-    expect desk.receive(:report(slip), minute(0) - 90s) fails :old_report
-  }
-
-  expect desk.news(-1) == [] and desk.forecast("b", minute(-1))?.cash == 15_000
-}
-
-test "a report with the newest one's date is believed, unless a total is down" {
-  var desk = opening([("a", 5000)])
-  report = Report { kiosk: "a", taken_in: 6000, paid_out: 0, at: minute(0) }
-  desk.receive(:report(report), minute(1))
-  expect desk.receive(:report(Report { ..report, taken_in: 5999 }), minute(1)) fails :old_report
-  expect desk.forecast("a", minute(1))?.cash == 6000
-}
-
-type Few = Int where 0 <= it <= 3
-
-// A report that's read some minutes after the one before. If it's dated, it was made this long ago.
-data Arrival { gap: Few, age: Few?, taken_in: Few, paid_out: Few, banked: Few, topped_up: Few }
-
-test "a kiosk is trusted just if its newest report was believed" (arrivals: List<Arrival>) {
-  var desk = opening([("a", 0)]), now = minute(0), newest = minute(0), was_believed = true
-  for Arrival { gap, age, taken_in, paid_out, banked, topped_up } in arrivals {
-    now += 1m * gap
-    at = age.map(minutes => now - 1m * minutes - 1s)
-    var is_believed = true
-    report = Report { kiosk: "a", taken_in, paid_out, banked, topped_up, at }
-    desk.receive(:report(report), now) catch _ { is_believed = false }
-
-    // Reports that have no date come in order.
-    if at.map(made => made > newest) else true {
-      newest = at else now
-      was_believed = is_believed
-    }
-
-    expect (desk.forecast("a", newest) is not none) == was_believed
-  }
-}
-
-test "the reports that come late leave no trace, whatever their totals" (arrivals: List<Arrival>) {
-  var desk = opening([("a", 0)]), spared = opening([("a", 0)]), now = minute(0), newest = minute(0)
-  for Arrival { gap, age, taken_in, paid_out, banked, topped_up } in arrivals {
-    now += 1m * gap
-    at = age.map(minutes => now - 1m * minutes)
-    report = Message.report(Report { kiosk: "a", taken_in, paid_out, banked, topped_up, at })
-    if (at else now) < newest {
-      expect desk.receive(report, now) fails :old_report
-    } else {
-      newest = at else now
-      desk.receive(report, now) catch _ {}
-      spared.receive(report, now) catch _ {}
-    }
-
-    desk = desk.restarted()
-    expect desk.snapshot() == spared.snapshot()
-  }
-}
-
-test "a report is ignored if any one of its totals has gone down" {
-  first = Report { kiosk: "a", taken_in: 9000, paid_out: 1000, banked: 4000, topped_up: 2000 }
-  fallen = each(
-    Report { ..first, taken_in: 8999 },
-    Report { ..first, paid_out: 999 },
-    Report { ..first, banked: 3999 },
-    Report { ..first, topped_up: 1999 },
-  )
-  var desk = opening([])
-  desk.receive(:report(first), minute(0))
-  expect desk.receive(:report(Report { ..fallen, at: minute(-1) }), minute(1)) fails :old_report
-  expect desk.forecast("a", minute(1))?.cash == 6000
-  expect desk.receive(:report(fallen), minute(1)) fails :totals_fell
-  expect desk.cash("a") == 6000 and desk.forecast("a", minute(1)) is none
-}
-
-// The minutes since a kiosk's last report, and the cash that has come and gone in them.
-data Spell { minutes: i8, taken_in: u16, paid_out: u16, banked: u16, topped_up: u16 }
-
-test "banking changes a kiosk's cash, and never its pace" (day: List<Spell>) {
-  // Kiosk a has the same customers as b, which never goes to the bank.
-  var desk = opening([]), at = 0, till = 0, totals = Report { kiosk: "a", taken_in: 0, paid_out: 0 }
-  for spell in day {
-    at += spell.minutes
-    till += Int(spell.taken_in) - spell.paid_out - spell.banked + spell.topped_up
-    totals.taken_in += spell.taken_in
-    totals.paid_out += spell.paid_out
-    totals.banked += spell.banked
-    totals.topped_up += spell.topped_up
-    desk.receive(:report(totals), minute(at))
-    desk.hear(at, "b", totals.taken_in, totals.paid_out)
-    desk = desk.restarted()
-    outlook = desk.forecast("a", minute(at)) else panic("it has just reported")
-    expect outlook.cash == till
-    expect outlook.pace == desk.forecast("b", minute(at))?.pace
-  }
-}
-
-// What the worker's clock says has passed since a kiosk's last report, and the trade since then.
-// A slip has a total that's down.
-data Reading { minutes: i8, taken_in: u16, paid_out: u16, is_slip: Bool }
-
-test "a kiosk's forecast is as if the clock had stood still, each time that it's set back" (
-  day: List<Reading>,
-) {
-  var jumpy = opening([("a", 50_000)]), steady = opening([("a", 50_000)])
-  var jumpy_at = 0, steady_at = 0, taken_in: Shillings = 50_000, paid_out: Shillings = 0
-  for reading in day {
-    jumpy_at += reading.minutes
-    steady_at += max(reading.minutes, 0)
-    taken_in += reading.taken_in
-    paid_out += reading.paid_out
-    if reading.is_slip {
-      expect jumpy.hear(jumpy_at, "a", 0, paid_out) fails :totals_fell
-      expect steady.hear(steady_at, "a", 0, paid_out) fails :totals_fell
-    } else {
-      jumpy.hear(jumpy_at, "a", taken_in, paid_out)
-      steady.hear(steady_at, "a", taken_in, paid_out)
-    }
-
-    expect jumpy.forecast("a", minute(jumpy_at)) == steady.forecast("a", minute(steady_at))
-  }
-}
-
 type Stall = a | b | c
 
 type Step =
@@ -386,15 +110,6 @@ test "no amount or jump of the clock breaks a plan, a summary or a restart" (ste
     expect restarted.news(at) == []
     expect restarted.summary(minute(at)) == desk.summary(minute(at))
   }
-}
-
-test "an owner who refused to give is still helped when the rush comes" {
-  var desk = opening([("a", 5000), ("b", 100_000), ("c", 200_000)])
-  expect desk.news(0) == ["1 offered b>a 45000"]
-  desk.receive(:refuse(OwnerReply { trip: 1, kiosk: "b" }), minute(1))
-  expect desk.news(1).last() == "2 offered c>a 45000"
-  desk.hear(2, "b", 100_000, 95_000)
-  expect desk.news(2) == ["3 offered c>b 50000"]
 }
 
 test "a kiosk draws only if it has no partner, though a depot could send more" {
