@@ -6,6 +6,7 @@ part dispatch/pairing
 part dispatch/replies
 part dispatch/reporting
 part dispatch/review
+part dispatch/rounding
 part dispatch/rules
 
 import ./activity { Banking, Totals }

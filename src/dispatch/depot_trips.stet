@@ -57,7 +57,7 @@ fn Dispatcher.offer_draw(
     return :blocked(if has_depot { :depot_limit } else { :no_partner })
   }
 
-  amount = @ledger.network.in_bundles(best.amount, min(best.most, room))
+  amount = best.rounded(@ledger.network, room)
   @ledger.offer(best.name, receiver, amount, now, :draw)
   :offered
 }

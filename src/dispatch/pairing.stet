@@ -4,14 +4,6 @@ part of dispatch
 // A kiosk with cash to spare. Every short kiosk may measure its distance to every one of these.
 data Giver { name: Name, point: Point }
 
-// A kiosk or a depot that could send cash to a short kiosk.
-data Partner {
-  name: Name,
-  amount: Int,  // before rounding
-  most: Int,    // that it could send, if the amount is rounded up
-  km: F64,
-}
-
 type Relief = offered | covered | blocked(Obstacle)
 
 // The kiosks that will run short soonest choose first.
@@ -59,7 +51,7 @@ fn Dispatcher.relieve(
   partner = @best_partner(receiver, outlook.wanted(), givers, now)
     else return @offer_draw(receiver, outlook.wanted(), outlook.room(), depots, now)
 
-  amount = @ledger.network.in_bundles(partner.amount, min(partner.most, outlook.room()))
+  amount = partner.rounded(@ledger.network, outlook.room())
   @ledger.offer(partner.name, receiver, amount, now)
   :offered
 }
