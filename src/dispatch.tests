@@ -1,5 +1,5 @@
-// What the tests of the dispatcher's parts share. Those are in dispatch/, a file for each subject.
-import ./fixtures { depot_at, minute, town, town_with }
+// What the tests in dispatch/ share, and one test of the whole dispatcher.
+import ./fixtures { minute, town, town_with }
 import ./messages { DepotNews }
 import ./story { story }
 

@@ -71,6 +71,17 @@ test "a draw is rounded up, and counts against its depot as rounded" with scenar
   })
 }
 
+test "a draw is rounded down to fit its depot's limit" with scenarios {
+  with_network(with_bundle("1000").replace("60000", "37500"), () => {
+    ran = replay(opens("equity") + tills([("kibera", 2650), ("ngara", 6000)]))
+    expect ran.exit_code == 0 and ran.stderr == ""
+    expect story(ran.stdout)
+      == ["1 offered equity>kibera 37000", "ngara short depot_limit", "summary"]
+    expect ran.stdout.lines()[1].contains(`"short_by":4000,`)
+    expect has_equity(ran.stdout, is_open: true, drawn: 0, paid_in: 0, left: 500)
+  })
+}
+
 test "a deposit is rounded up" with scenarios {
   with_network(with_bundle("1000"), () => {
     ran = replay(

@@ -121,3 +121,25 @@ test "setting the clock back doesn't recall the runner of a kiosk that's still s
     expect process.stderr() == ""
   })
 }
+
+test "a date in the future counts as now, and of two with one date a lower total is ignored"
+    with scenarios {
+  with_tool(() => {
+    dated = replay(
+      report("gikomba", 150_000, at: time.parse("2099-01-01T09:00:00Z"))
+        + [5000, 6000, 5999].map(cash => report("ngara", cash, at: long_ago())).join("")
+    )
+    expect dated.exit_code == 0 and story(dated.stdout) == ["summary"]
+    expect dated.stderr
+      == "cash-runner: recording, line 4: ignored: a later report has already come\n"
+    expect dated.stdout.contains(
+      `"overflowing":[{"kiosk":"gikomba","cash":150000,"minutes_left":0}],`
+        + `"silent":["ngara","kibera"]}`
+    )
+
+    fresh = replay(report("ngara", 6000))
+    expect fresh.exit_code == 0 and fresh.stderr == ""
+    expect story(fresh.stdout) == ["1 offered gikomba>ngara 34000", "summary"]
+    expect fresh.stdout.ends_with(only_kibera_is_silent)
+  })
+}

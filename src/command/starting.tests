@@ -2,7 +2,9 @@
 import server/scenarios { read_file, run_command, start_command, write_file }
 import ../story { story, trip_story }
 import ./machine { nairobi, replay, run_in, send, usual, with_equity, with_network, with_tool }
-import ./script { agreed_transfer, lone_shortage, morning, opposite_needs, refuses, report, says }
+import ./script {
+  agreed_transfer, lone_shortage, morning, opposite_needs, opposite_needs, refuses, report, says,
+}
 
 // An edit to the network, and whether trip 1's kiosks and runner are still in it.
 const network_edits: List<(Text, Text, Bool)> = [
@@ -26,7 +28,11 @@ test "two workers can't share the books" with scenarios {
 test "damaged books are left as they are" with scenarios {
   with_tool(() => {
     write_file("books/state", "nonsense")
-    expect run_command(usual).stderr == "cash-runner: the saved state is damaged\n"
+    expect replay(report("ngara", 6000)) == scenarios.CommandResult {
+      exit_code: 2,
+      stderr: "cash-runner: the saved state is damaged\n",
+    }
+
     expect read_file("books/state") == "nonsense"
   })
 }
@@ -69,6 +75,19 @@ test "the network can't be changed under an open trip, but can afterward" with s
       == scenarios.CommandResult { exit_code: 2, stderr: "cash-runner: {complaint}\n" }
     _ = run_command(usual, input: says("otieno", :picked_up) + says("otieno", :delivered))
     expect run_in(edited).exit_code == 0
+  })
+}
+
+test "a reserve can be raised as far as an open offer would leave its kiosk, and no further"
+    with scenarios {
+  with_tool(() => {
+    _ = replay(opposite_needs())
+    expect run_in(nairobi.replace("20000, ", "116001, ")) == scenarios.CommandResult {
+      exit_code: 2,
+      stderr: "cash-runner: \"gikomba\" has promised more than its new reserve allows\n",
+    }
+
+    expect run_in(nairobi.replace("20000, ", "116000, ")).exit_code == 0
   })
 }
 
