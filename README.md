@@ -270,7 +270,7 @@ of the cash. They have no checksum, so other damage to the file can go unnoticed
   worker's own books pass the check on each pace's times, which rule 6 leaves out.
 
 src/town.tests runs whole days, paydays and market days in a simulated town with its own tills.
-src/runners.tests checks whatever runners say against a plain model, and src/branches.tests does the same
-for each draw and deposit that's offered. src/bundles.tests compares offers with and without a bundle.
+src/runner_model.tests checks whatever runners say against a plain model, and src/depot_model.tests does the same
+for each draw and deposit that's offered. src/bundle_model.tests compares offers with and without a bundle.
 test/gateway.py stalls the gateway on real pipes and sockets.
 test/load.py runs 500,000 reports from 5,000 kiosks, with and without 200 depots.

@@ -1,6 +1,6 @@
-// Tills jump, depots open and close, and people answer or don't, over several days. A plain model,
-// which knows only what it has sent and the notices, says which draws and deposits should be
-// offered.
+// The depots' model. Tills jump, depots open and close, and people answer or don't, over several
+// days. A plain model, which knows only what it has sent and the notices, says which draws and
+// deposits should be offered.
 import random
 import ./dispatch { Dispatcher }
 import ./fixtures { depot_at, minute, town_with }
