@@ -49,3 +49,15 @@ pub fn Message.confirmation(self) -> (RunnerReply, Confirmation)? {
     :report(_) | :accept(_) | :refuse(_) | :decline(_) | :open(_) | :close(_) => none
   }
 }
+
+// Why a message was ignored.
+pub table Rejection | message: LogLine {
+  unknown_kiosk     | "that kiosk isn't in the network"
+  unknown_depot     | "that depot isn't in the network"
+  old_report        | "a later report has already come"
+  totals_fell       | "a running total went down, so the kiosk is left out until that's mended"
+  unknown_trip      | "that trip isn't open"
+  not_yours         | "the sender has no part in that trip"
+  too_late          | "the cash has already been picked up, or the trip recalled"
+  already_disputed  | "the runner declined that trip, and this has already been disputed"
+}
