@@ -1,6 +1,8 @@
 // The books: each kiosk's cash, and the trips that are open. The dispatcher chooses what to do, but
 // can only do it through these methods, so the claims on Ledger hold whatever it chooses.
+part ledger/accounts
 part ledger/books
+part ledger/cash
 part ledger/depots
 part ledger/history
 part ledger/losses_and_declines
@@ -11,32 +13,6 @@ import ./activity { Activity, Banking, Totals }
 import ./messages { Rejection }
 import ./network { Name, Network, Shillings }
 import ./trips { Change, Confirmation, Dispute, Event, Kind, Reason, Stage, Trip, TripId }
-
-// A kiosk gets an account with its first report.
-pub data Account {
-  activity: Activity,
-  banking: Banking = Banking {},
-  moved: Int = 0,              // what runners have brought, less what they've taken
-  doubted_at: Moment? = none,  // the time of its newest report, if that contradicts earlier ones
-}
-
-pub fn Account.cash(self) -> Int { @activity.latest.net() + @banking.net() + @moved }
-
-// When the newest report was made, whether or not it was believed.
-fn Account.newest_at(self) -> Moment {
-  max(@activity.latest.at, @doubted_at else @activity.latest.at)
-}
-
-// If the worker's clock has been set back past the newest report, no time has passed since that.
-fn Account.follow_clock(edit self, now: Moment) {
-  gap = @newest_at() - now
-  if gap <= 0s { return }
-  @activity = @activity.earlier_by(gap)
-  if @doubted_at is some(at) { @doubted_at = at - gap }
-}
-
-// The trips that have been completed, and the shillings that have been delivered and lost.
-pub data Tally { deliveries: Int = 0, delivered: Int = 0, lost: Int = 0 }
 
 pub type Ledger {
   pub readonly network: Network,
@@ -150,40 +126,7 @@ pub type Ledger {
   claim every method { @next_id >= old @next_id }
   claim every id, _ in @trips { id < @next_id }
 
-// Where the cash that a runner picked up has gone.
-pub table Outcome | change: Change {
-  delivered       | :delivered
-  returned        | :returned
-  lost            | :lost
-}
-
 pub fn Ledger.trip(self, id: TripId) -> Trip { @trips.get(id) else panic("the trip is open") }
-
-// What a giver has set aside. That includes a recalled trip's cash, which may be gone.
-pub fn Ledger.outgoing(self, giver: Name) -> Int { set_aside(@trips, giver) }
-
-fn set_aside(open: Map<TripId, Trip>, kiosk: Name) -> Int {
-  claim result == uncollected(open, kiosk)
-
-  var total = 0
-  for _, trip in open {
-    if trip.giver == kiosk and trip.stage is not :carrying(_) { total += trip.amount }
-  }
-
-  total
-}
-
-// Cash counts as on its way from the moment that it's offered.
-pub fn Ledger.incoming(self, kiosk: Name) -> Int {
-  claim result == on_its_way(@trips, kiosk)
-
-  var total = 0
-  for _, trip in @trips {
-    if trip.receiver == kiosk and trip.stage is not :recalled(_) { total += trip.amount }
-  }
-
-  total
-}
 
 // Returns what has happened to trips since the last call.
 pub fn Ledger.take_events(edit self) -> List<Event> {
@@ -191,82 +134,6 @@ pub fn Ledger.take_events(edit self) -> List<Event> {
 
   @told = proof_only(@books())
   replace(edit @events, [])
-}
-
-// Records a kiosk's report, and calls off the pickups that it can no longer afford.
-pub fn Ledger.report(edit self, name: Name, totals: Totals, banking: Banking, now: Moment) {
-  // The kiosk's cash is what it reported, along with what runners have moved.
-  claim if succeeds {
-    @accounts.get(name) is some(account)
-      and account.activity.latest.taken_in == totals.taken_in
-      and account.activity.latest.paid_out == totals.paid_out
-      and account.banking == banking
-      and account.moved == ((old @accounts).get(name)?.moved else 0)
-  }
-
-  // No other kiosk's cash changes, and nor does this one's if the report is ignored.
-  claim every other: Name {
-    if fails or other != name { @reported(other) == (old self).reported(other) }
-  }
-
-  // A report from a known kiosk is ignored just if it's late, or one of its totals has gone down.
-  claim fails
-    == (not @network.kiosks.has(name)
-      or (old self).is_late(name, totals.at, now)
-      or ((old @accounts).get(name) is some(was)
-        and (totals.taken_in < was.activity.latest.taken_in
-          or totals.paid_out < was.activity.latest.paid_out
-          or banking.banked < was.banking.banked
-          or banking.topped_up < was.banking.topped_up)))
-
-  // A late report calls off no trip, and neither raises a doubt nor clears one.
-  claim if (old self).is_late(name, totals.at, now) {
-    identical(@trips, old @trips) and @is_doubted(name) == (old self).is_doubted(name)
-  }
-
-  // Whatever becomes of this report, any that's dated before it will be late.
-  claim every at: Moment {
-    if @network.kiosks.has(name) and at < totals.at <= now { @is_late(name, at, now) }
-  }
-
-  reserve = @network.kiosks.get(name)?.reserve else fail Rejection.unknown_kiosk
-  var account = @accounts.get(name) else Account { activity: Activity.new(totals) }
-  account.follow_clock(now)
-  if totals.at < account.newest_at() {
-    // It has to follow the clock even so, or its dated reports would be late until that caught up.
-    @accounts[name] = account
-    fail Rejection.old_report
-  }
-
-  // Reports that are dated by their arrival come in order, even if they come together.
-  is_newest = totals.at > account.newest_at() or totals.at >= now
-  if not totals.can_follow(account.activity.latest) or not banking.can_follow(account.banking) {
-    if not is_newest { fail Rejection.old_report }
-    @accounts[name] = Account { ..account, doubted_at: totals.at }
-    fail Rejection.totals_fell
-  }
-
-  if is_newest { account.doubted_at = none }
-  account.activity.add(totals)
-  account.banking = banking
-  while account.cash() - @outgoing(name) < reserve {
-    id = @easiest_to_call_off(name) else break
-    @call_off(id, :giver_needs_cash, now)
-  }
-
-  @accounts[name] = account
-}
-
-// Chooses a trip with no runner if there is one, and the newest of those.
-fn Ledger.easiest_to_call_off(self, giver: Name) -> TripId? {
-  claim match result {
-    some(id) => @trips.get(id) is some(trip) and trip.is_requested()
-    none => every _, trip in @trips { not (trip.giver == giver and trip.is_requested()) }
-  }
-
-  requested =
-    @trips.entry_list().filter(entry => entry.value.giver == giver and entry.value.is_requested())
-  requested.max_by(entry => (entry.value.stage is not :assigned(_), entry.key))?.key
 }
 
 // Opens a trip, and asks its two owners.
@@ -489,77 +356,4 @@ pub fn Ledger.mark_overdue(edit self, id: TripId, now: Moment) {
   trip = Trip { ..was, since: now, is_cash_overdue: was.stage is :carrying(_) }
   @trips[id] = trip
   @events.push(Event { change: :overdue, id, trip })
-}
-
-// Puts a trip's cash where its runner says that it went.
-fn credit(
-  edit accounts: Map<Name, Account>,
-  edit depots: Map<Name, DepotAccount>,
-  edit tally: Tally,
-  trip: Trip,
-  outcome: Outcome,
-) {
-  claim accounts.values().sum(account => account.moved) + net_paid_in(depots) + tally.lost
-    == (old accounts).values().sum(account => account.moved)
-      + net_paid_in(old depots)
-      + old tally.lost
-      + trip.amount
-  claim every name: Name {
-    depots.get(name)?.pickups == (old depots).get(name)?.pickups
-      and depots.get(name)?.is_open == (old depots).get(name)?.is_open
-  }
-
-  claim every name: Name {
-    accounts.has(name) == (old accounts).has(name) and depots.has(name) == (old depots).has(name)
-  }
-
-  claim every name: Name {
-    if (old accounts).get(name) is some(was) {
-      accounts.get(name) is some(now)
-        and reported_by(now) == reported_by(was)
-        and now.moved >= was.moved
-    }
-  }
-
-  claim every till: Till {
-    moved_in(accounts, depots, till)
-      == moved_in(old accounts, old depots, till) + match outcome {
-        :delivered if till == destination(trip) => trip.amount
-        :returned if till == source(trip) => trip.amount
-        else => 0
-      }
-  }
-
-  match outcome {
-    :delivered => {
-      if trip.kind is :deposit {
-        depot_account(edit depots, trip.receiver).paid_in += trip.amount
-      } else {
-        move_cash(edit accounts, trip.receiver, trip.amount)
-      }
-
-      tally.deliveries += 1
-      tally.delivered += trip.amount
-    }
-    :returned if trip.kind is :draw => depot_account(edit depots, trip.giver).drawn -= trip.amount
-    :returned => move_cash(edit accounts, trip.giver, trip.amount)
-    :lost => tally.lost += trip.amount
-  }
-}
-
-fn move_cash(edit accounts: Map<Name, Account>, kiosk: Name, amount: Int) {
-  claim accounts.values().sum(account => account.moved)
-    == (old accounts).values().sum(account => account.moved) + amount
-  claim every other: Name {
-    other == kiosk or accounts.get(other) == (old accounts).get(other)
-  }
-
-  claim (old accounts).get(kiosk) is some(was)
-    and accounts.get(kiosk) is some(now)
-    and now.activity == was.activity
-    and now.banking == was.banking
-    and now.moved == was.moved + amount
-
-  edit account = accounts.get(kiosk) else panic("a kiosk reports before it's offered a trip")
-  account.moved += amount
 }

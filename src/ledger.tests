@@ -45,55 +45,6 @@ test "a refusal frees the cash, and a late yes doesn't bring the trip back" {
   expect ledger.accept(1, "a", start) fails :unknown_trip
 }
 
-test "a report calls off just the pickups that would break the reserve" {
-  var ledger = with_offer()
-  ledger.offer("a", "b", 20_000, start)
-  expect ledger.changes() == [(2, :offered)]
-  ledger.a_has_paid_out(40_000)
-  expect ledger.changes() == []
-  ledger.a_has_paid_out(40_001)
-  expect ledger.changes() == [(2, :canceled)]
-  ledger.a_has_paid_out(60_001)
-  expect ledger.changes() == [(1, :canceled)]
-}
-
-test "a report calls off a trip with no runner before it recalls one" {
-  var ledger = with_offer()
-  ledger.offer("a", "b", 20_000, start)
-  for kiosk in ["a", "b"] { ledger.accept(2, kiosk, start) }
-  ledger.assign(2, "ann", start)
-  _ = ledger.changes()
-  ledger.a_has_paid_out(40_001)
-  expect ledger.changes() == [(1, :canceled)]
-}
-
-test "a report that's repeated, overtaken or a stranger's changes no cash" {
-  var ledger = with_offer()
-  ledger.a_has_paid_out(9000, at: 5)
-  ledger.a_has_paid_out(9000, at: 5)
-  expect ledger.a_has_paid_out(1000, at: 4) fails :old_report
-  expect ledger.report(
-    "z",
-    Totals { at: start, taken_in: 1, paid_out: 0 },
-    Banking {},
-    start,
-  ) fails :unknown_kiosk
-  expect ledger.cash("a") == 91_000 and ledger.cash("z") is none
-  expect ledger.accounts.get("a")?.doubted_at is none
-}
-
-test "a kiosk whose totals go down is doubted until they recover" {
-  var ledger = with_offer()
-  ledger.a_has_paid_out(9000, at: 5)
-  expect ledger.a_has_paid_out(0, at: 6) fails :totals_fell
-
-  // A repeat of an earlier report settles nothing.
-  expect ledger.a_has_paid_out(9000, at: 5) fails :old_report
-  expect ledger.accounts.get("a")?.doubted_at == minute(6)
-  ledger.a_has_paid_out(9000, at: 7)
-  expect ledger.accounts.get("a")?.doubted_at is none
-}
-
 // Both owners have agreed to trip 1, and Ann has been sent for the cash.
 fn with_runner() -> Ledger {
   var ledger = with_offer()
@@ -102,37 +53,6 @@ fn with_runner() -> Ledger {
   ledger.assign(1, "ann", start)
   expect ledger.changes() == [(1, :agreed), (1, :assigned)]
   ledger
-}
-
-test "cash moves once at the pickup, and once at the delivery" {
-  var ledger = with_runner()
-  ledger.pick_up(1, "ann", start)
-  ledger.pick_up(1, "ann", start)
-  expect ledger.cash("a") == 70_000 and ledger.outgoing("a") == 0
-  expect ledger.cash("b") == 0 and ledger.incoming("b") == 30_000
-  ledger.finish(1, "ann", :delivered, start)
-  expect ledger.finish(1, "ann", :delivered, start) fails :unknown_trip
-  expect ledger.cash("b") == 30_000 and ledger.incoming("b") == 0
-  expect ledger.changes() == [(1, :picked_up), (1, :delivered)]
-  expect ledger.busy_runners().is_empty()
-}
-
-test "each outcome implies the pickup, and says where the cash went" {
-  (outcome, a, b, lost) = each(
-    (Outcome.delivered, 70_000, 30_000, 0),
-    (Outcome.returned, 100_000, 0, 0),
-    (Outcome.lost, 70_000, 0, 30_000),
-  )
-  var ledger = with_runner()
-  ledger.finish(1, "ann", outcome, start)
-  expect ledger.cash("a") == a and ledger.cash("b") == b and ledger.tally.lost == lost
-}
-
-test "a report that crosses with a pickup doesn't bring the cash back" {
-  var ledger = with_runner()
-  ledger.pick_up(1, "ann", minute(5))
-  ledger.a_has_paid_out(1000, at: each(4, 6))
-  expect ledger.cash("a") == 69_000
 }
 
 test "only a trip's own runner speaks for it" {
