@@ -9,7 +9,7 @@ part dispatch/review
 part dispatch/rounding
 part dispatch/rules
 
-import ./activity { Banking, Totals }
+import ./activity { Banking }
 import ./forecast { Forecast }
 import ./ledger { Books, DepotAccount, Ledger, Till }
 import ./messages { Message, OwnerReply, Report, RunnerReply }
@@ -191,7 +191,7 @@ pub fn Dispatcher.receive(edit self, message: Message, now: Moment) {
 
   if message.answered_trip() is some(id) { @call_off_if_due(id, now) }
   match message {
-    :report(report) => @record(report, now)
+    :report(report) => @ledger.report(report, now)
     :accept(reply) => @ledger.accept(reply.trip, reply.kiosk, now)
     :refuse(reply) => @refuse(reply, now)
     :decline(reply) => @decline(reply, now)

@@ -12,9 +12,10 @@ pub fn Origin.log(self, problem: LogLine) {
   Log.line("cash-runner: {system.unquoted_line(@feed)}, line {@line}: {problem}")
 }
 
-// A message counts from when it was read. But the reports of the last second count as made now, so
-// that those that came together are weighed together, and none goes first for being a little older.
-pub fn Input.counts_from(self, now: Moment) -> Moment {
+// A message arrives when it's read. But the reports of the last second arrive now, so that those
+// that came together are weighed together, and none goes first for being a little older. When a
+// report was made is a matter for ledger/dating.stet.
+pub fn Input.arrival(self, now: Moment) -> Moment {
   if @message is :report(_) and now - @read_at < 1s { now } else { @read_at }
 }
 

@@ -3,6 +3,7 @@
 part ledger/accounts
 part ledger/books
 part ledger/cash
+part ledger/dating
 part ledger/depots
 part ledger/history
 part ledger/losses_and_declines
@@ -11,7 +12,7 @@ part ledger/trip_steps
 
 import bytes { Bytes }
 import ./activity { Activity, Banking, Totals }
-import ./messages { Rejection }
+import ./messages { Rejection, Report }
 import ./network { Name, Network, Shillings }
 import ./trips { Change, Confirmation, Dispute, Event, Kind, Reason, Stage, Trip, TripId }
 

@@ -6,8 +6,8 @@ const start = Moment.epoch()
 // Kiosk a has 100,000, and has been asked to send 30,000 to b, as trip 1.
 fn with_offer() -> Ledger {
   var ledger = Ledger.restore(town(), Books {})
-  ledger.report("a", Totals { at: start, taken_in: 100_000, paid_out: 0 }, Banking {}, start)
-  ledger.report("b", Totals { at: start, taken_in: 0, paid_out: 0 }, Banking {}, start)
+  ledger.report(Report { kiosk: "a", taken_in: 100_000, paid_out: 0 }, start)
+  ledger.report(Report { kiosk: "b", taken_in: 0, paid_out: 0 }, start)
   ledger.offer("a", "b", 30_000, start)
   expect ledger.changes() == [(1, :offered)]
   ledger
@@ -21,7 +21,7 @@ fn Ledger.cash(self, kiosk: Name) -> Int? { @accounts.get(kiosk)?.cash() }
 
 // Each report is read at minute 10, whenever it was made.
 fn Ledger.a_has_paid_out(edit self, paid_out: Shillings, at: Int = 1) {
-  @report("a", Totals { at: minute(at), taken_in: 100_000, paid_out }, Banking {}, minute(10))
+  @report(Report { kiosk: "a", taken_in: 100_000, paid_out, at: minute(at) }, minute(10))
 }
 
 // Both owners have agreed to trip 1, and Ann has been sent for the cash.
@@ -37,8 +37,8 @@ fn with_runner() -> Ledger {
 // Trip 1 is for 30,000, from the bank to b or from a to the bank. Ann has been sent for the cash.
 fn with_depot_trip(kind: Kind) -> Ledger {
   var ledger = Ledger.restore(town_with(), Books {})
-  ledger.report("a", Totals { at: start, taken_in: 100_000, paid_out: 0 }, Banking {}, start)
-  ledger.report("b", Totals { at: start, taken_in: 0, paid_out: 0 }, Banking {}, start)
+  ledger.report(Report { kiosk: "a", taken_in: 100_000, paid_out: 0 }, start)
+  ledger.report(Report { kiosk: "b", taken_in: 0, paid_out: 0 }, start)
   ledger.open_depot("bank")
   (giver, receiver) = if kind is :draw { ("bank", "b") } else { ("a", "bank") }
   ledger.offer(giver, receiver, 30_000, start, kind)

@@ -124,7 +124,7 @@ fn Worker.round(edit self, inputs: [Input], is_last: Bool = false) {
   var replay = Replay.new()
   for input in inputs {
     if input.origin.is_recording { replay.lead_up_to(edit @desk, input.message, input.read_at) }
-    @desk.receive(input.message, input.counts_from(now)) catch e {
+    @desk.receive(input.message, input.arrival(now)) catch e {
       input.origin.log("ignored: {e.message}")
     }
   }

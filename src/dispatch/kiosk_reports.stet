@@ -1,14 +1,6 @@
 // What the dispatcher makes of a kiosk's reports.
 part of dispatch
 
-fn Dispatcher.record(edit self, report: Report, now: Moment) {
-  // A kiosk's clock may be fast, but no report was made after it arrived.
-  at = min(report.at else now, now)
-  totals = Totals { at, taken_in: report.taken_in, paid_out: report.paid_out }
-  banking = Banking { banked: report.banked, topped_up: report.topped_up }
-  @ledger.report(report.kiosk, totals, banking, now)
-}
-
 // Returns none for a silent kiosk, which is one with no recent report that can be trusted.
 fn Dispatcher.forecast(self, name: Name, now: Moment) -> Forecast? {
   // It rests on the kiosk's own bounds and cash, and counts every open trip.

@@ -11,27 +11,36 @@ pub data Account {
 
 pub fn Account.cash(self) -> Int { @activity.latest.net() + @banking.net() + @moved }
 
-// When the newest report was made, whether or not it was believed.
-fn Account.newest_at(self) -> Moment {
-  max(@activity.latest.at, @doubted_at else @activity.latest.at)
-}
+// Returns the reason that the report isn't believed, if there is one. The account may change even
+// so.
+fn Account.record(edit self, totals: Totals, banking: Banking, now: Moment) -> Rejection? {
+  // Even a late report does this, or the kiosk's others would be late until the clock caught up.
+  @follow_clock(now)
+  recency = @recency(totals.at, now)
+  has_fallen = not totals.can_follow(@activity.latest) or not banking.can_follow(@banking)
+  if recency is :late or (recency is :tied and has_fallen) { return :old_report }
+  if has_fallen {
+    @doubted_at = totals.at
+    return :totals_fell
+  }
 
-// If the worker's clock has been set back past the newest report, no time has passed since that.
-fn Account.follow_clock(edit self, now: Moment) {
-  gap = @newest_at() - now
-  if gap <= 0s { return }
-  @activity = @activity.earlier_by(gap)
-  if @doubted_at is some(at) { @doubted_at = at - gap }
+  if recency is :newest { @doubted_at = none }
+  @activity.add(totals)
+  @banking = banking
+  none
 }
 
 // Records a kiosk's report, and calls off the pickups that it can no longer afford.
-pub fn Ledger.report(edit self, name: Name, totals: Totals, banking: Banking, now: Moment) {
+pub fn Ledger.report(edit self, report: Report, now: Moment) {
+  spec name = report.kiosk
+  spec dated = report.at else now
+
   // The kiosk's cash is what it reported, along with what runners have moved.
   claim if succeeds {
     @accounts.get(name) is some(account)
-      and account.activity.latest.taken_in == totals.taken_in
-      and account.activity.latest.paid_out == totals.paid_out
-      and account.banking == banking
+      and account.activity.latest.taken_in == report.taken_in
+      and account.activity.latest.paid_out == report.paid_out
+      and account.banking == Banking { banked: report.banked, topped_up: report.topped_up }
       and account.moved == ((old @accounts).get(name)?.moved else 0)
   }
 
@@ -43,49 +52,39 @@ pub fn Ledger.report(edit self, name: Name, totals: Totals, banking: Banking, no
   // A report from a known kiosk is ignored just if it's late, or one of its totals has gone down.
   claim fails
     == (not @network.kiosks.has(name)
-      or (old self).is_late(name, totals.at, now)
+      or (old self).is_late(name, dated, now)
       or ((old @accounts).get(name) is some(was)
-        and (totals.taken_in < was.activity.latest.taken_in
-          or totals.paid_out < was.activity.latest.paid_out
-          or banking.banked < was.banking.banked
-          or banking.topped_up < was.banking.topped_up)))
+        and (report.taken_in < was.activity.latest.taken_in
+          or report.paid_out < was.activity.latest.paid_out
+          or report.banked < was.banking.banked
+          or report.topped_up < was.banking.topped_up)))
 
   // A late report calls off no trip, and neither raises a doubt nor clears one.
-  claim if (old self).is_late(name, totals.at, now) {
+  claim if (old self).is_late(name, dated, now) {
     identical(@trips, old @trips) and @is_doubted(name) == (old self).is_doubted(name)
   }
 
   // Whatever becomes of this report, any that's dated before it will be late.
   claim every at: Moment {
-    if @network.kiosks.has(name) and at < totals.at <= now { @is_late(name, at, now) }
+    if @network.kiosks.has(name) and at < dated and at < now { @is_late(name, at, now) }
   }
 
-  reserve = @network.kiosks.get(name)?.reserve else fail Rejection.unknown_kiosk
-  var account = @accounts.get(name) else Account { activity: Activity.new(totals) }
-  account.follow_clock(now)
-  if totals.at < account.newest_at() {
-    // It has to follow the clock even so, or its dated reports would be late until that caught up.
-    @accounts[name] = account
-    fail Rejection.old_report
-  }
+  reserve = @network.kiosks.get(report.kiosk)?.reserve else fail Rejection.unknown_kiosk
+  totals = Totals { at: made_at(report, now), taken_in: report.taken_in, paid_out: report.paid_out }
+  banking = Banking { banked: report.banked, topped_up: report.topped_up }
+  var account = @accounts.get(report.kiosk) else Account { activity: Activity.new(totals) }
+  rejection = account.record(totals, banking, now)
+  if rejection is none { @trim_pickups(report.kiosk, account.cash() - reserve, now) }
+  @accounts[report.kiosk] = account
+  if rejection is some(reason) { fail reason }
+}
 
-  // Reports that are dated by their arrival come in order, even if they come together.
-  is_newest = totals.at > account.newest_at() or totals.at >= now
-  if not totals.can_follow(account.activity.latest) or not banking.can_follow(account.banking) {
-    if not is_newest { fail Rejection.old_report }
-    @accounts[name] = Account { ..account, doubted_at: totals.at }
-    fail Rejection.totals_fell
-  }
-
-  if is_newest { account.doubted_at = none }
-  account.activity.add(totals)
-  account.banking = banking
-  while account.cash() - @outgoing(name) < reserve {
-    id = @easiest_to_call_off(name) else break
+// Calls off a giver's pickups until they come to no more than it can afford, or none can be.
+fn Ledger.trim_pickups(edit self, giver: Name, affordable: Int, now: Moment) {
+  while @outgoing(giver) > affordable {
+    id = @easiest_to_call_off(giver) else break
     @call_off(id, :giver_needs_cash, now)
   }
-
-  @accounts[name] = account
 }
 
 // Chooses a trip with no runner if there is one, and the newest of those.

@@ -27,12 +27,7 @@ test "a report that's repeated, overtaken or a stranger's changes no cash" {
   ledger.a_has_paid_out(9000, at: 5)
   ledger.a_has_paid_out(9000, at: 5)
   expect ledger.a_has_paid_out(1000, at: 4) fails :old_report
-  expect ledger.report(
-    "z",
-    Totals { at: start, taken_in: 1, paid_out: 0 },
-    Banking {},
-    start,
-  ) fails :unknown_kiosk
+  expect ledger.report(Report { kiosk: "z", taken_in: 1, paid_out: 0 }, start) fails :unknown_kiosk
   expect ledger.cash("a") == 91_000 and ledger.cash("z") is none
   expect ledger.accounts.get("a")?.doubted_at is none
 }
