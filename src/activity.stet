@@ -49,8 +49,10 @@ pub fn Activity.new(first: Totals) -> Activity {
 pub fn Activity.is_sound(self) -> Bool { @latest.at - @next_start.at < window }
 
 pub fn Activity.add(edit self, totals: Totals) {
+  proved require totals.at >= @latest.at
+
   previous = @latest
-  @latest = Totals { ..totals, at: max(totals.at, @latest.at) }
+  @latest = totals
   step = (@latest.at - @next_start.at).round_down(window)
   if step < window { return }
   mark = @next_start.at + step
