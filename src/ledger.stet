@@ -3,6 +3,7 @@
 part ledger/accounts
 part ledger/books
 part ledger/cash
+part ledger/checks
 part ledger/dating
 part ledger/depots
 part ledger/history
@@ -13,7 +14,7 @@ part ledger/trip_steps
 import bytes { Bytes }
 import ./activity { Activity, Banking, Totals }
 import ./messages { Rejection, Report }
-import ./network { Name, Network, Shillings }
+import ./network { End, Name, Network, Shillings }
 import ./trips { Change, Confirmation, Dispute, Event, Kind, Reason, Stage, Trip, TripId }
 
 pub type Ledger {

@@ -44,8 +44,35 @@ pub fn Network.depot(self, name: Name) -> Depot {
   @depots.get(name) else panic("a depot's name is checked where it comes in")
 }
 
-pub fn Network.lists(self, name: Name, is_depot: Bool) -> Bool {
-  if is_depot { @depots.has(name) } else { @kiosks.has(name) }
+// Where a trip starts or finishes.
+pub type End = kiosk(Name) | depot(Name)
+
+pub fn End.name(self) -> Name {
+  match self {
+    :kiosk(name) | :depot(name) => name
+  }
+}
+
+pub fn Network.lists(self, end: End) -> Bool {
+  match end {
+    :kiosk(name) => @kiosks.has(name)
+    :depot(name) => @depots.has(name)
+  }
+}
+
+pub data SharedName { name: Name }
+
+pub SharedName is Shown {
+  fn text(self) -> LogLine { "{@name} is the name of both a kiosk and a depot" }
+}
+
+// This isn't in Network's `where`, whose message couldn't say which name it is.
+pub fn Network.check_names(self) {
+  claim succeeds == every name, _ in @depots { not @kiosks.has(name) }
+
+  for name, _ in @depots {
+    if @kiosks.has(name) { fail SharedName { name } }
+  }
 }
 
 // Rounds an amount up to whole bundles, or down if that would pass `most` or the carrying limit.

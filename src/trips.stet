@@ -1,6 +1,6 @@
 // A trip takes cash from a kiosk that has too much to one that has too little. A depot can take the
 // place of either.
-import ./network { Name, Shillings }
+import ./network { End, Name, Shillings }
 
 pub type TripId = Int
 
@@ -38,6 +38,15 @@ pub fn Trip.runner(self) -> Name? {
 
 // Whether the giver is still being asked for this cash.
 pub fn Trip.is_requested(self) -> Bool { @stage is :asking | :waiting | :assigned(_) }
+
+// The giver's, and then the receiver's.
+pub fn Trip.ends(self) -> [End; 2] {
+  match @kind {
+    :transfer => [:kiosk(@giver), :kiosk(@receiver)]
+    :draw => [:depot(@giver), :kiosk(@receiver)]
+    :deposit => [:kiosk(@giver), :depot(@receiver)]
+  }
+}
 
 pub fn Trip.depot(self) -> Name? {
   match @kind {

@@ -23,26 +23,6 @@ data AccountV1 { activity: Activity, moved: Int = 0, is_doubted: Bool = false }
 
 pub AccountV1 is Bytes
 
-// Why saved books can't be used with a network.
-pub type Misfit =
-  | shared_name(Name)
-  | unknown_name(Name)
-  | below_reserve(Name)
-  | over_limit(TripId)
-  | damaged
-
-pub Misfit is Shown {
-  fn text(self) -> LogLine {
-    match self {
-      :shared_name(name) => "{name} is the name of both a kiosk and a depot"
-      :unknown_name(name) => "{name} has an open trip, so has to stay in the network"
-      :below_reserve(name) => "{name} has promised more than its new reserve allows"
-      :over_limit(id) => "trip {id} is open, and is over the new carrying limit"
-      :damaged => "the saved state is damaged"
-    }
-  }
-}
-
 pub fn Ledger.books(self) -> Books {
   // Nothing is left out, and a restart in the same network won't refuse them.
   claim identical(result.accounts, @accounts) and identical(result.trips, @trips)
@@ -68,7 +48,7 @@ pub fn Ledger.restore(take network: Network, take books: Books) -> Ledger {
   claim if succeeds { result.books().is_restored_from(old books, old network) }
   claim if succeeds { identical(result.network, old network) }
 
-  check_books(network, books)
+  check_start(network, books)
   books.forget_strangers(network)
   spec kept = books
   Books { accounts, depots, trips: open, losses, declines, tally, next_id } = take books
@@ -83,36 +63,6 @@ pub fn Ledger.restore(take network: Network, take books: Books) -> Ledger {
     next_id,
     told: proof_only(kept),
   }
-}
-
-fn check_books(network: Network, books: Books) {
-  claim succeeds == books.fit(network)
-
-  check_names(network)
-  Books { accounts, depots, trips: open, tally, next_id, .. } = books
-  for id, trip in open {
-    check_end(network, books, trip.giver, trip.kind is :draw)
-    check_end(network, books, trip.receiver, trip.kind is :deposit)
-    if trip.runner() is some(name) and not network.runners.has(name) {
-      fail Misfit.unknown_name(name)
-    }
-
-    if trip.amount > network.carry_limit { fail Misfit.over_limit(id) }
-    if trip.is_requested() and trip.depot() is some(name) and depots.get(name)?.is_open != true {
-      fail Misfit.damaged
-    }
-  }
-
-  check_reserves(network, accounts, open)
-  check_loads(open, network.carry_limit)
-  is_sound = open.all((id, _) => id < next_id)
-    and open.all((_, trip) => trip.stage is :asking or (trip.giver_agreed and trip.receiver_agreed))
-    and accounts.values().sum(account => account.moved)
-        + depots.values().sum(account => account.paid_in - account.drawn)
-        + with_runners(open)
-        + tally.lost
-      == 0
-  if not is_sound { fail Misfit.damaged }
 }
 
 // What's remembered of a runner's old trips never stops a start, so it's forgotten if it doesn't
@@ -136,20 +86,15 @@ fn knows(
   depots: Map<Name, DepotAccount>,
   trip: Trip,
 ) -> Bool {
-  network.lists(trip.giver, trip.kind is :draw)
-    and has_account(accounts, depots, trip.giver, trip.kind is :draw)
-    and network.lists(trip.receiver, trip.kind is :deposit)
-    and has_account(accounts, depots, trip.receiver, trip.kind is :deposit)
+  trip.ends().all(end => network.lists(end) and has_account(accounts, depots, end))
     and if trip.runner() is some(runner) { network.runners.has(runner) } else { true }
 }
 
-fn has_account(
-  accounts: Map<Name, Account>,
-  depots: Map<Name, DepotAccount>,
-  name: Name,
-  is_depot: Bool,
-) -> Bool {
-  if is_depot { depots.has(name) } else { accounts.has(name) }
+fn has_account(accounts: Map<Name, Account>, depots: Map<Name, DepotAccount>, end: End) -> Bool {
+  match end {
+    :kiosk(name) => accounts.has(name)
+    :depot(name) => depots.has(name)
+  }
 }
 
 // Whether these are the saved books, less just the losses and declines that don't fit.
@@ -250,44 +195,4 @@ spec fn is_listed(
     :kiosk(name) => network.kiosks.has(name) and accounts.has(name)
     :draws(name) | :deposits(name) => network.depots.has(name) and depots.has(name)
   }
-}
-
-fn check_names(network: Network) {
-  claim succeeds == has_distinct_names(network)
-
-  for name, _ in network.depots {
-    if network.kiosks.has(name) { fail Misfit.shared_name(name) }
-  }
-}
-
-fn check_end(network: Network, books: Books, name: Name, is_depot: Bool) {
-  if not network.lists(name, is_depot) { fail Misfit.unknown_name(name) }
-  if not has_account(books.accounts, books.depots, name, is_depot) { fail Misfit.damaged }
-}
-
-fn check_reserves(network: Network, accounts: Map<Name, Account>, open: Map<TripId, Trip>) {
-  claim succeeds == keeps_reserves(network, accounts, open)
-
-  for _, trip in open {
-    if not trip.is_requested() or trip.kind is :draw { continue }
-    account = accounts.get(trip.giver) else fail Misfit.damaged
-    if account.cash() - set_aside(open, trip.giver) < network.kiosk(trip.giver).reserve {
-      fail Misfit.below_reserve(trip.giver)
-    }
-  }
-}
-
-fn check_loads(open: Map<TripId, Trip>, limit: Shillings) {
-  claim succeeds == every runner: Name { load(open, runner) <= limit }
-
-  for _, trip in open {
-    runner = trip.runner() else continue
-    total = open.values().sum(other => if other.runner() == runner { Int(other.amount) } else { 0 })
-    prove total == load(open, runner)
-    if total > limit { fail Misfit.damaged }
-  }
-}
-
-fn with_runners(open: Map<TripId, Trip>) -> Int {
-  open.values().sum(trip => if trip.stage is :carrying(_) { Int(trip.amount) } else { 0 })
 }

@@ -1,4 +1,4 @@
-import ../fixtures { depot_at, kiosk_at, town, town_with }
+import ../fixtures { town, town_with }
 
 test "a loss or a decline that the books contradict is forgotten, and doesn't stop a start" {
   var books = with_runner().books()
@@ -6,35 +6,6 @@ test "a loss or a decline that the books contradict is forgotten, and doesn't st
   books.losses[each(1, 2)] = trip
   books.declines[(1, "ann")] = Decline { trip }
   expect Ledger.restore(town(), books).books() == with_runner().books()
-}
-
-test "books that don't add up aren't restored" {
-  var books = with_runner().books()
-  trip = with_runner().trip(1)
-  match each(0..4) {
-    0 => books.next_id = 1
-    1 => books.tally.lost = 5
-    2 => books.trips[1] = Trip { ..trip, giver_agreed: false }
-    else => books.trips[0] = trip
-  }
-
-  expect Ledger.restore(town(), books) fails Misfit.damaged
-}
-
-test "a depot that has an open trip can't be dropped, or become a kiosk" {
-  var edited = town()
-  if each(true, false) { edited.kiosks["bank"] = kiosk_at(2.0) }
-  expect Ledger.restore(
-    edited,
-    with_depot_trip(each(Kind.draw, Kind.deposit)).books(),
-  ) fails Misfit.unknown_name("bank")
-}
-
-test "a kiosk that has an open trip can't become a depot" {
-  name = each("a", "b")
-  var edited = town_with([(name, depot_at(0.0))])
-  edited.kiosks.swap_remove(name)
-  expect Ledger.restore(edited, with_runner().books()) fails Misfit.unknown_name(name)
 }
 
 test "a depot that's dropped loses its losses and declines, and keeps its account" {
@@ -45,10 +16,4 @@ test "a depot that's dropped loses its losses and declines, and keeps its accoun
   expect Ledger.restore(town_with(), ledger.books()).books() == ledger.books()
   expect Ledger.restore(town(), ledger.books()).books()
     == Books { ..ledger.books(), losses: Map(), declines: Map() }
-}
-
-test "books that ask a closed depot for a trip aren't restored" {
-  var books = with_depot_trip(each(Kind.draw, Kind.deposit)).books()
-  books.depots["bank"] = DepotAccount { is_open: false }
-  expect Ledger.restore(town_with(), books) fails Misfit.damaged
 }
