@@ -59,6 +59,8 @@ pub type Ledger {
     is_known(decline.trip, @network, @accounts, @depots)
       and has_no_part(key.1, key.0, @trips, @losses)
   }
+  // Nor would it take the times that a kiosk's pace rests on for damage.
+  claim every _, account in @accounts { account.activity.is_sound() }
   // The reserves and the limit stay as the operator gave them.
   claim every method { identical(@network, old @network) }
   // What has left the kiosks and depots, and not reached one, is with a runner or was reported

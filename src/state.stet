@@ -25,9 +25,7 @@ pub fn StateFolder.open(folder: Path) -> StateFolder {
 
 pub fn StateFolder.load(self) -> Saved {
   contents = io.read(@file) catch io.Error { reason: :missing, .. } { return Saved {} }
-  saved = bytes.try_decode<Saved>(contents) else fail Misfit.damaged
-  is_sound = saved.snapshot.books.accounts.all((_, account) => account.activity.is_sound())
-  if is_sound { saved } else { fail Misfit.damaged }
+  bytes.try_decode<Saved>(contents) else fail Misfit.damaged
 }
 
 // The file is private, because it says who is carrying how much, and where.

@@ -140,6 +140,7 @@ spec fn has_no_part(
 // Whether the books keep the ledger's rules in this network.
 pub spec fn Books.fit(self, network: Network) -> Bool {
   has_distinct_names(network)
+    and (every _, account in @accounts { account.activity.is_sound() })
     and @accounts.values().sum(account => account.moved)
         + net_paid_in(@depots)
         + carried(@trips)

@@ -19,6 +19,7 @@ pub Misfit is Shown {
 fn check_start(network: Network, books: Books) {
   claim succeeds == books.fit(network)
 
+  if not books.accounts.all((_, account) => account.activity.is_sound()) { fail Misfit.damaged }
   network.check_names()
   for id, trip in books.trips { check_trip(network, books, id, trip) }
   check_reserves(network, books.accounts, books.trips)

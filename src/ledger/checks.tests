@@ -1,4 +1,4 @@
-import ../fixtures { depot_at, kiosk_at, town, town_with }
+import ../fixtures { depot_at, kiosk_at, minute, town, town_with }
 
 test "books that don't add up aren't restored" {
   var books = with_runner().books()
@@ -10,6 +10,13 @@ test "books that don't add up aren't restored" {
     else => books.trips[0] = trip
   }
 
+  expect Ledger.restore(town(), books) fails Misfit.damaged
+}
+
+test "books whose last report is too far ahead of the rest of its trade aren't restored" {
+  var books = with_offer().books()
+  edit account = books.accounts.get("a") else panic("it has reported")
+  account.activity.latest.at = minute(20)
   expect Ledger.restore(town(), books) fails Misfit.damaged
 }
 
