@@ -22,8 +22,9 @@ fn Forecast.expected(self) -> Int { @balance() + @drift() }
 // Trips aim for the middle, from where a kiosk lasts longest whichever way demand turns.
 fn Forecast.middle(self) -> Int { (@kiosk.reserve + @kiosk.ceiling) / 2 }
 
-// A kiosk that was left at just its reserve would be short again after one customer.
-fn Forecast.cushion(self) -> Int { (@kiosk.reserve + @middle()) / 2 }
+// A quarter of the way up the range. A kiosk that was left at just its reserve would be short again
+// after one customer.
+fn Forecast.quarter(self) -> Int { (@kiosk.reserve + @middle()) / 2 }
 
 fn Forecast.lowest(self) -> Int { min(@balance(), @expected()) }
 
@@ -37,7 +38,7 @@ pub fn Forecast.is_short(self) -> Bool {
 }
 
 // This asks more than `not is_short`, so a forecast that wavers doesn't call trips off and on.
-pub fn Forecast.is_comfortable(self) -> Bool { @lowest() >= @cushion() }
+pub fn Forecast.is_comfortable(self) -> Bool { @lowest() >= @quarter() }
 
 pub fn Forecast.is_overflowing(self) -> Bool {
   not @is_short() and max(@balance(), @expected()) > @kiosk.ceiling
@@ -63,7 +64,7 @@ pub fn Forecast.wanted(self) -> Int {
   claim result == 0 or (result > 0 and @cash + @incoming + result <= @kiosk.ceiling)
 
   if not @is_short() { return 0 }
-  top_up = max(@middle() - @expected(), @cushion() - @balance())
+  top_up = max(@middle() - @expected(), @quarter() - @balance())
   max(min(top_up, @room()), 0)
 }
 
@@ -76,11 +77,11 @@ pub fn Forecast.spare(self) -> Int {
   claim result == 0 or @expected() - result >= @kiosk.reserve
 
   if not @is_overflowing() { return 0 }
-  max(min(@expected() - @middle(), @cash - @outgoing - @cushion()), 0)
+  max(min(@expected() - @middle(), @cash - @outgoing - @quarter()), 0)
 }
 
-// How far what it spares may be rounded up. That can pass the middle, but not the cushion.
-pub fn Forecast.most_to_spare(self) -> Int { min(@cash - @outgoing, @expected()) - @cushion() }
+// How far what it spares may be rounded up. That can pass the middle, but not the quarter.
+pub fn Forecast.most_to_spare(self) -> Int { min(@cash - @outgoing, @expected()) - @quarter() }
 
 // A deposit rests on this, and so never on cash that has yet to come from customers or runners.
 fn Forecast.low_point(self) -> Int { @cash - @outgoing + min(@drift(), 0) }
@@ -94,10 +95,10 @@ pub fn Forecast.to_deposit(self) -> Int {
 }
 
 // How far a deposit may be rounded up. Any more would be called off as soon as it was offered.
-pub fn Forecast.most_to_deposit(self) -> Int { @low_point() - @cushion() }
+pub fn Forecast.most_to_deposit(self) -> Int { @low_point() - @quarter() }
 
 // Whether the deposits that have already been arranged are still worth making.
-pub fn Forecast.has_use_for_deposits(self) -> Bool { @low_point() >= @cushion() }
+pub fn Forecast.has_use_for_deposits(self) -> Bool { @low_point() >= @quarter() }
 
 // How long the kiosk can last before it passes its reserve or its ceiling, or none if it's steady.
 // A short kiosk lasts until its reserve, even if it's above its ceiling for now.

@@ -1,6 +1,6 @@
 import ./network { Place }
 
-// The middle is 50,000 and the cushion is 30,000.
+// The middle is 50,000 and the quarter is 30,000.
 fn forecast(cash: Int, pace: Int = 0, incoming: Int = 0, outgoing: Int = 0) -> Forecast {
   kiosk = Kiosk { place: Place { lat: 0.0, lon: 0.0 }, reserve: 10_000, ceiling: 90_000 }
   Forecast { kiosk, cash, outgoing, incoming, pace, age: 0s, horizon: 1h }
