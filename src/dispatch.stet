@@ -9,6 +9,7 @@ part dispatch/review
 part dispatch/rounding
 part dispatch/rules
 
+import bytes { Bytes }
 import ./activity { Banking }
 import ./forecast { Forecast }
 import ./ledger { Books, DepotAccount, Ledger, Till }
@@ -21,7 +22,13 @@ import ./timing { Timing }
 import ./trips { Dispute, Event, Kind, Reason, Stage, Trip, TripId }
 
 // Someone who isn't to be asked again for a while.
-pub type Paused = kiosk(Name) | giver(Name) | pair(giver: Name, receiver: Name) | runner(Name)
+pub type Paused =
+  | owner(Name)  // A kiosk's owner or a depot's clerk didn't answer, and is asked nothing.
+  | giver(Name)  // They refused to give, and may still receive.
+  | pair(giver: Name, receiver: Name)  // The receiver refused this partner.
+  | runner(Name)  // They declined a trip.
+
+pub Paused is Bytes { owner as "kiosk" }  // That's what the saved books call it.
 
 pub type Dispatcher {
   pub readonly ledger: Ledger,

@@ -30,8 +30,18 @@ test "books that were saved before there were depots keep their trips, losses an
     == [("gikomba", 182_000), ("ngara", 6000)]
 }
 
+// Saved after Otieno declined trip 1, Ngara refused it, and Equity's clerk didn't answer trip 2.
+const fourth_version: [u8] = embed "../test/data/books-v4.bin"
+
+test "books that call a paused owner a kiosk keep their pauses" {
+  saved = bytes.try_decode<Saved>(fourth_version) else panic("they were refused")
+  expect saved.snapshot.paused_until.keys()
+    == [:runner("otieno"), :pair("gikomba", "ngara"), :owner("equity")]
+}
+
 test "the trade in books from earlier versions isn't taken for damage" {
-  saved = bytes.try_decode<Saved>(each(first_version, second_version, third_version))
+  saved =
+    bytes.try_decode<Saved>(each(first_version, second_version, third_version, fourth_version))
   books = saved?.snapshot.books else panic("they were refused")
   expect books.accounts.all((_, account) => account.activity.is_sound())
 }

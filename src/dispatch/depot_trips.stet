@@ -19,7 +19,7 @@ fn Dispatcher.open_depots(self, now: Moment) -> List<OpenDepot> {
   claim @are_open(result)
 
   @ledger.network.depots.filter_map((name, depot) => {
-    if not @ledger.is_open(name) or @is_paused(:kiosk(name)) { return none }
+    if not @ledger.is_open(name) or @is_paused(:owner(name)) { return none }
     is_spent = @ledger.left(name, now) < @ledger.network.min_trip
     OpenDepot { name, point: depot.place.point(), reach_km: depot.reach_km, is_spent }
   })
@@ -101,7 +101,7 @@ fn Dispatcher.next_deposit(self, giver: Name, depots: [OpenDepot], now: Moment) 
   outlook = try @forecast(giver, now)
   amount = min(outlook.to_deposit(), @ledger.network.carry_limit)
   if amount < @ledger.network.min_trip { return none }
-  if @is_paused(:kiosk(giver)) or @is_paused(:giver(giver)) { return none }
+  if @is_paused(:owner(giver)) or @is_paused(:giver(giver)) { return none }
   origin = outlook.kiosk.place.point()
   nearest = try depots
     .filter(depot => depot.reaches(origin) and not @is_paused(:pair(giver, depot.name)))

@@ -12,7 +12,7 @@ fn Dispatcher.pair_kiosks(edit self, now: Moment) {
   for name, _ in @ledger.network.kiosks {
     outlook = @forecast(name, now) else continue
     if outlook.is_short() { short.push((name, outlook)) }
-    if @is_paused(:kiosk(name)) or @is_paused(:giver(name)) { continue }
+    if @is_paused(:owner(name)) or @is_paused(:giver(name)) { continue }
     if outlook.spare() >= @ledger.network.min_trip {
       givers.push(Giver { name, point: outlook.kiosk.place.point() })
     }
@@ -45,7 +45,7 @@ fn Dispatcher.relieve(
 
   outlook = @forecast(receiver, now) else panic("a short kiosk has a forecast")
   if not outlook.is_short() { return :covered }
-  if @is_paused(:kiosk(receiver)) { return :blocked(:owner_silent) }
+  if @is_paused(:owner(receiver)) { return :blocked(:owner_silent) }
   if outlook.wanted() < @ledger.network.min_trip { return :blocked(:too_small) }
   if @has_full_queue() { return :blocked(:runners_busy) }
   partner = @best_partner(receiver, outlook.wanted(), givers, now)

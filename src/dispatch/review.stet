@@ -33,8 +33,8 @@ fn Dispatcher.time_out(edit self, id: TripId, now: Moment) {
   match trip.stage {
     :asking => {
       @ledger.call_off(id, :no_answer, now)
-      if not trip.giver_agreed { @pause(:kiosk(trip.giver), now) }
-      if not trip.receiver_agreed { @pause(:kiosk(trip.receiver), now) }
+      if not trip.giver_agreed { @pause(:owner(trip.giver), now) }
+      if not trip.receiver_agreed { @pause(:owner(trip.receiver), now) }
     }
     :waiting => @ledger.call_off(id, :no_runner, now)
     :assigned(_) => @ledger.call_off(id, :no_pickup, now)
