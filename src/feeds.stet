@@ -6,6 +6,7 @@ import system
 import tasks
 import ./inbox { Inbox, Input, Origin }
 import ./messages { Message }
+import ./stopping
 
 shared port Feeds = OpenFeeds { end_one }
 
@@ -72,13 +73,10 @@ fn each_whole_line(take reader: io.Reader, file: io.File?, handle: fn([u8])) {
   }
 }
 
-// This leaves most of main's 10 s for the last round.
-const finish_within = 3s
-
 // Reads a byte at a time, to leave the next line in the pipe. It gives up if the rest doesn't come.
 fn finish_line(reader: io.Reader, file: io.File?) -> List<u8> {
   var line = copy reader.buffered()
-  tasks.uncanceled(finish_within, () => {
+  tasks.uncanceled(stopping.last_line_within, () => {
     while next_byte(file, reader.position() + line.size) is some(byte) and byte != '\n' {
       line.push(byte)
     }

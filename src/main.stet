@@ -7,6 +7,7 @@ import ./dispatch { Dispatcher }
 import ./ledger { Ledger }
 import ./network { Network }
 import ./state { StateFolder }
+import ./stopping
 import ./timing { Period, Timing }
 import ./worker { Worker }
 
@@ -79,7 +80,7 @@ fn run(options: Options) -> u8 {
 
 fn main() -> u8 {
   options = cli.read<Options>("cash-runner") catch e { return cli.report(e) }
-  (exit_code, received) = sockets.until_signal([:int, :term, :hup], 10s, () => {
+  (exit_code, received) = sockets.until_signal([:int, :term, :hup], stopping.time_in_all, () => {
     run(options) catch e { io.report(2, "cash-runner: {e}") }
   })
 

@@ -10,6 +10,7 @@ import ./network { Network }
 import ./notices { Notice }
 import ./replay { Replay }
 import ./state { Saved, StateFolder }
+import ./stopping
 import ./timing { Timing }
 
 // How often deadlines are looked at while no messages come.
@@ -17,10 +18,6 @@ const tick = 1s
 
 // Each round saves the state, so messages are left to gather for this long between rounds.
 const gather_time = 100ms
-
-// After a signal, the gateway has this long to take the last notices. Main's 10 s also have to
-// cover the feeds' last lines, and 2 s for a write that has begun.
-const send_within = 3s
 
 // A pipe takes a write of this many bytes whole or not at all.
 const atomic_write_size = 4096
@@ -84,7 +81,9 @@ fn Worker.serve(edit self) {
 // What the gateway doesn't take in time is left in the state folder, for the next run.
 fn Worker.finish(edit self) {
   @round(Inbox.take_all(), is_last: true)
-  if not @unsent.is_empty() { tasks.uncanceled(send_within, () => @save_and_send()) }
+  if not @unsent.is_empty() {
+    tasks.uncanceled(stopping.last_notices_within, () => @save_and_send())
+  }
 }
 
 fn Worker.round(edit self, inputs: [Input], is_last: Bool = false) {
