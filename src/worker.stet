@@ -74,6 +74,9 @@ fn Worker.serve(edit self) {
   while inbox.wait_for_input(tick) {
     inputs = Inbox.take_all()
     @round(inputs)
+
+    // A full batch has held up the feeds, and a sleep would limit how fast the worker catches up
+    // with them. An empty one has already waited for a tick.
     if 0 < inputs.size < inbox.full_size { _ = tasks.sleep(gather_time) }
   }
 }
@@ -182,14 +185,19 @@ fn send(lines: Str) -> Int {
   while sent < lines.size {
     invariant 0 <= sent <= lines.size and written() == lines.bytes[..sent]
 
-    rest = lines.bytes[sent..]
-    end = rest.first_items(atomic_write_size).find_last('\n') else rest.find_or_end('\n')
-    piece = rest.first_items(end + 1)
+    piece = next_write(lines.bytes[sent..])
     io.write_stdout(piece) catch io.Error { reason: :canceled, .. } { break }
     sent += piece.size
   }
 
   sent
+}
+
+// As many whole lines as a pipe takes at once. A line that's longer than that goes by itself, and a
+// cancel may cut it. None of it then counts as sent, so it's written again from its start.
+fn next_write(lines: [u8]) -> [u8] {
+  end = lines.first_items(atomic_write_size).find_last('\n') else lines.find_or_end('\n')
+  lines.first_items(end + 1)
 }
 
 // All that the gateway has been given by writes that finished.
