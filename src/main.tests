@@ -1,18 +1,30 @@
 // The demos and the command line. The command's other tests are in command/, a file for each
 // subject.
-import server/scenarios { run_command, start_command, wait }
+import server/scenarios { run_command, start_command, wait, write_file }
 import ./story { story, trip_story }
-import ./command/machine { replay, send, usual, with_equity, with_network, with_tool }
+import ./command/machine { replay, send, usual, with_tool }
 import ./command/script {
   agreed_transfer, lone_shortage, morning, opposite_needs, refuses, report, says, whole_trip,
 }
 
 const readme: Str = embed "../README.md"
-const payday: Str = embed "../demo/payday.jsonl"
+const demo = embed "../demo/"
 
 fn without_time(line: Str, field: Str) -> Text {
   (before, some(rest)) = line.cut_text(",\"{field}\":\"") else return line
   before + (rest.cut('"').1 else panic("a time is in quotes"))
+}
+
+// The arguments of README.md's command for a recording, and the notices that it shows next.
+fn example(recording: Str) -> (Text, List<Text>) {
+  lines = readme.lines().map(line => copy line.trim())
+  at = lines.find_where(line => line.starts_with("tmp/main ") and line.ends_with(recording))
+    else panic("README.md runs it")
+  first = at
+    + (lines[at..].find_where(line => line.starts_with(`{"type":`))
+      else panic("it shows the notices"))
+  count = lines[first..].find_where(line => line.is_empty()) else panic("a blank line follows them")
+  (lines[at].trim_prefix("tmp/main "), copy lines[first..first + count])
 }
 
 test "the demo makes one trip, and leaves one shortage unmet" with scenarios {
@@ -29,11 +41,11 @@ test "the demo makes one trip, and leaves one shortage unmet" with scenarios {
   })
 }
 
-test "the payday runs as README.md shows it" with scenarios {
-  shown =
-    readme.lines().filter(line => line.starts_with(`    {"type":`)).map(line => copy line.trim())
-  with_network(with_equity, () => {
-    ran = replay(payday)
+test "the morning and the payday run as README.md shows them" with scenarios {
+  (arguments, shown) = example(each("demo/morning.jsonl", "demo/payday.jsonl"))
+  with_tool(() => {
+    for (name, contents) in demo { write_file("demo/{name}", contents) }
+    ran = run_command(arguments)
     expect ran.exit_code == 0 and ran.stderr == ""
     expect ran.stdout.lines().map(line => without_time(without_time(line, "at"), "due")) == shown
   })
