@@ -292,9 +292,9 @@ Nothing proves that an offer is ever made, or that the worker never panics. Thes
   `due` that the owners were told.
 - The daily limit goes by the worker's clock, so a clock that jumps forward frees it early.
 - A kiosk's pace survives the worker's clock being set back, but is overstated for up to 40 minutes, and time
-  limits run longer by what the clock lost. The kiosk's next report is ignored if it's dated in the past, even if it was
-  prompt. If the clock goes back by more than `--silent-after`, a kiosk can be silent until it next reports,
-  and lose its trips.
+  limits run longer by what the clock lost. A report that arrives just afterwards can be taken for late,
+  even if it was prompt. If the clock goes back by more than `--silent-after`, a kiosk can be silent until
+  it next reports, and lose its trips.
 - A kiosk whose own clock is set back is ignored until its dates catch up.
 
 ### Pipes, stops and crashes
